@@ -1,0 +1,20 @@
+# Notes
+
+## Open questions about the spec
+- **Should a nearby deficit win even when its link is slow?** The spec says "nearby", and doesn't
+  ask for the fewest rounds. So distance is counted in links, and a slow direct link is used in
+  preference to a fast detour, however many rounds that takes.
+- **Does a link with a limit of 0 connect its ends?** It can never carry anything, so we say no.
+- **What is a node's share when its whole group has no capacity?** There is none, so the call is
+  refused if that group holds any load. If it holds none, it's left alone.
+- **Can a relay pass on units in the round in which they arrive?** We say no, which is safe under
+  either reading: a node only sends what it held when the round began.
+
+## Rules that must always hold
+1. No node is asked to send more in a round than it held when that round began.
+2. Units only travel over my links, and no link carries more in a round than its limit.
+3. No unit is ever lost or made up.
+4. After the last round, every node is less than one unit from its proportional share of its
+   connected group's load.
+5. Every valid network gets a plan, and its rounds come to an end.
+6. No effort is wasted: units don't travel both ways over a link, or further than the targets need.
