@@ -1,0 +1,70 @@
+// What the caller describes, and the reasons that it may be refused.
+
+// A place that holds whole units. Nodes are known by their positions in the caller's list.
+pub data Node {
+  load: Int,
+  capacity: Int = 1,  // This is relative to the other nodes, and isn't a ceiling on the load.
+}
+
+// Lets nodes a and b exchange up to `limit` units in each round, in either direction.
+pub data Link { a: Int, b: Int, limit: Int }
+
+// Each case holds the position of the node or link that's at fault.
+pub type Problem =
+  | negative_load(Size)
+  | negative_capacity(Size)
+  | load_overflow(Size)
+  | capacity_overflow(Size)
+  | unknown_node(Size)
+  | negative_limit(Size)
+
+Problem is Shown {
+  fn text(self) -> Text {
+    match self {
+      :negative_load(node) => "node {node} has a negative load"
+      :negative_capacity(node) => "node {node} has a negative capacity"
+      :load_overflow(node) => "the loads up to node {node} add up to more than an Int holds"
+      :capacity_overflow(node) => {
+        "the capacities up to node {node} add up to more than an Int holds"
+      }
+      :unknown_node(link) => "link {link} names a node that doesn't exist"
+      :negative_limit(link) => "link {link} has a negative limit"
+    }
+  }
+}
+
+// Whether a link can move anything from one node to another. Links that can't are ignored.
+pub fn Link.is_open(self) -> Bool { @limit > 0 and @a != @b }
+
+pub fn check_nodes(nodes: [Node]) fails Problem {
+  claim succeeds == are_valid_nodes(nodes)
+
+  var load = 0, capacity = 0
+  for at, node in nodes {
+    if node.load < 0 { fail :negative_load(at) }
+    if node.capacity < 0 { fail :negative_capacity(at) }
+    load = load.checked_add(node.load) else fail :load_overflow(at)
+    capacity = capacity.checked_add(node.capacity) else fail :capacity_overflow(at)
+  }
+}
+
+pub fn check_links(links: [Link], node_count: Size) fails Problem {
+  claim succeeds == are_valid_links(links, node_count)
+
+  for at, link in links {
+    if not (0 <= link.a < node_count and 0 <= link.b < node_count) { fail :unknown_node(at) }
+    if link.limit < 0 { fail :negative_limit(at) }
+  }
+}
+
+pub spec fn are_valid_nodes(nodes: [Node]) -> Bool {
+  (every node in nodes { node.load >= 0 and node.capacity >= 0 })
+    and nodes.sum(node => node.load) <= Int.max_value()
+    and nodes.sum(node => node.capacity) <= Int.max_value()
+}
+
+pub spec fn are_valid_links(links: [Link], node_count: Int) -> Bool {
+  every link in links {
+    0 <= link.a < node_count and 0 <= link.b < node_count and link.limit >= 0
+  }
+}
