@@ -15,6 +15,7 @@ pub type Problem =
   | negative_capacity(Size)
   | load_overflow(Size)
   | capacity_overflow(Size)
+  | no_capacity(Size)  // This node holds units, but no node in its group has any capacity.
   | unknown_node(Size)
   | negative_limit(Size)
 
@@ -27,6 +28,7 @@ Problem is Shown {
       :capacity_overflow(node) => {
         "the capacities up to node {node} add up to more than an Int holds"
       }
+      :no_capacity(node) => "node {node} has a load, but its group has no capacity"
       :unknown_node(link) => "link {link} names a node that doesn't exist"
       :negative_limit(link) => "link {link} has a negative limit"
     }

@@ -1,0 +1,120 @@
+// Decides how many units each node should end up with.
+
+import ./network { Node, Problem, are_valid_nodes }
+
+type Totals { load: Int = 0, capacity: Int = 0 }
+
+// A node's exact share is `whole`, plus `remainder` divided by its group's capacity.
+type Share { whole: Int, remainder: Int }
+
+// Returns each node's share of its group's load, rounded up or down so that a group's targets add
+// up to its load.
+pub fn find_targets(nodes: [Node], groups: [Size]) -> List<Int> fails Problem {
+  proved require are_valid_nodes(nodes), groups.size == nodes.size
+  proved require every group in groups { group < nodes.size }
+  claim fails == any at, node in nodes {
+    node.load > 0 and group_capacity(nodes, groups, groups[at]) == 0
+  }
+
+  claim if succeeds {
+    result.size == nodes.size and every at, node in nodes {
+      result[at] >= 0
+        and is_near_share(
+          result[at],
+          node.capacity,
+          group_load(nodes, groups, groups[at]),
+          group_capacity(nodes, groups, groups[at]),
+        )
+    }
+  }
+
+  totals = add_up(nodes, groups)
+  for at, node in nodes {
+    if node.load > 0 and totals[groups[at]].capacity == 0 { fail :no_capacity(at) }
+  }
+
+  shares = List.filled_by(nodes.size, at => share_of(nodes[at].capacity, totals[groups[at]]))
+  var spare = totals.map(total => total.load)
+  for at, share in shares { spare[groups[at]] -= share.whole }
+
+  var targets = shares.map(share => share.whole)
+  for at in rounding_order(nodes, shares) {
+    invariant targets.size == shares.size
+    invariant every node, share in shares {
+      targets[node] == share.whole or (share.remainder > 0 and targets[node] == share.whole + 1)
+    }
+
+    if shares[at].remainder > 0 and spare[groups[at]] > 0 {
+      targets[at] = shares[at].whole + 1
+      spare[groups[at]] -= 1
+    }
+  }
+
+  targets
+}
+
+// Returns the totals of each group, at the position that names it.
+fn add_up(nodes: [Node], groups: [Size]) -> List<Totals> {
+  proved require are_valid_nodes(nodes), groups.size == nodes.size
+  claim result.size == nodes.size
+  claim every group, total in result {
+    total.load == group_load(nodes, groups, group)
+      and total.load >= 0
+      and total.capacity == group_capacity(nodes, groups, group)
+      and total.capacity >= 0
+  }
+
+  var totals = List.filled(nodes.size, Totals {})
+  for at, node in nodes {
+    invariant totals.size == nodes.size
+    invariant every group, total in totals {
+      total.load >= 0
+        and total.load
+          == range_list(0, at).sum(i => if groups[i] == group { nodes[i].load } else { 0 })
+    }
+
+    invariant every group, total in totals {
+      total.capacity >= 0
+        and total.capacity
+          == range_list(0, at).sum(i => if groups[i] == group { nodes[i].capacity } else { 0 })
+    }
+
+    totals[groups[at]].load += node.load
+    totals[groups[at]].capacity += node.capacity
+  }
+
+  totals
+}
+
+fn share_of(capacity: Int, group: Totals) -> Share {
+  if group.capacity == 0 { return Share { whole: 0, remainder: 0 } }
+  product = i128(group.load) * capacity
+  Share { whole: Int(product / group.capacity), remainder: Int(product % group.capacity) }
+}
+
+// Returns the nodes in the order in which they're offered a spare unit. Those that already hold it
+// come first, so that a level network stays as it is. After that, the larger fraction wins.
+fn rounding_order(nodes: [Node], shares: [Share]) -> List<Int> {
+  var order = List.filled_by(nodes.size, at => at)
+  order.sort_by(at => (nodes[at].load <= shares[at].whole, -shares[at].remainder))
+  order
+}
+
+// Whether `amount` is less than one unit from `total_load * capacity / total_capacity`.
+pub spec fn is_near_share(
+  amount: Int,
+  capacity: Int,
+  total_load: Int,
+  total_capacity: Int,
+) -> Bool {
+  if total_capacity == 0 { return amount == 0 }
+  (amount - 1) * total_capacity < total_load * capacity < (amount + 1) * total_capacity
+}
+
+pub spec fn group_load(nodes: [Node], groups: [Size], group: Int) -> Int {
+  range_list(0, nodes.size).sum(i => if groups.get(i) == group { nodes[i].load } else { 0 })
+}
+
+pub spec fn group_capacity(nodes: [Node], groups: [Size], group: Int) -> Int {
+  range_list(0, nodes.size).sum(i => if groups.get(i) == group { nodes[i].capacity } else { 0 })
+}
