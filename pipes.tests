@@ -1,0 +1,57 @@
+import graph
+
+fn pipes_with_limits(links: [Link], take surplus: List<Int>) -> Pipes {
+  var pipes = Pipes.new(links, surplus)
+  for at, link in links { pipes.set_capacities(at, link.limit, 0) }
+  pipes
+}
+
+test "what doesn't fit stays behind the full link, until that's widened" {
+  links = [Link { a: 0, b: 1, limit: 9 }, Link { a: 1, b: 2, limit: 2 }]
+  var pipes = pipes_with_limits(links, [5, 0, -5])
+  expect pipes.drain() == [true, true, false]
+  expect pipes.flow(1) == 2 and pipes.has_surplus()
+
+  pipes.set_capacities(1, 5, 0)
+  _ = pipes.drain()
+  expect pipes.flow(0) == 5 and pipes.flow(1) == 5 and not pipes.has_surplus()
+}
+
+test "an earlier flow is canceled to make way for a surplus that has no other outlet" {
+  links = [
+    Link { a: 0, b: 2, limit: 1 },
+    Link { a: 0, b: 3, limit: 1 },
+    Link { a: 1, b: 2, limit: 1 },
+  ]
+  var pipes = Pipes.new(links, [1, 1, -1, -1])
+  pipes.set_capacities(0, 1, 0)
+  _ = pipes.drain()
+  expect pipes.flow(0) == 1
+
+  for link in 1..3 { pipes.set_capacities(link, 1, 0) }
+  _ = pipes.drain()
+  expect pipes.flow(0) == 0 and pipes.flow(1) == 1 and pipes.flow(2) == 1
+}
+
+type Place = Int where 0 <= it < 6
+type Amount = Int where -9 <= it <= 9
+
+test "it delivers as much as the graph library's maximum flow" (
+  surplus: [Amount; 6],
+  ends: List<(Place, Place, Place)>,
+) {
+  links = ends.map(((a, b, limit)) => Link { a, b, limit })
+  var pipes = pipes_with_limits(links, surplus.map(amount => Int(amount)))
+  _ = pipes.drain()
+
+  (source, sink) = (6, 7)
+  var edges = links.map(link => (link.a, link.b)), capacities = links.map(link => u32(link.limit))
+  for node, amount in surplus {
+    edges.push(if amount > 0 { (source, node) } else { (node, sink) })
+    capacities.push(u32(amount.abs()))
+  }
+
+  reference = graph.Network.from_edges(8, edges) else panic("every node exists")
+  delivered = surplus.sum(amount => max(amount, 0)) - pipes.surplus.sum(amount => max(amount, 0))
+  expect delivered == reference.max_flow(source, sink, capacities).total
+}
