@@ -70,3 +70,7 @@ pub spec fn are_valid_links(links: [Link], node_count: Int) -> Bool {
     0 <= link.a < node_count and 0 <= link.b < node_count and link.limit >= 0
   }
 }
+
+pub spec fn joins(link: Link, from: Int, to: Int) -> Bool {
+  (link.a == from and link.b == to) or (link.b == from and link.a == to)
+}

@@ -1,0 +1,93 @@
+import graph
+import random
+
+fn link(a: Int, b: Int, limit: Int = 1) -> Link { Link { a, b, limit } }
+
+fn chain(node_count: Int) -> List<Link> { List.filled_by(node_count - 1, at => link(at, at + 1)) }
+
+// Returns the flow over each link, which is negative if it goes from b to a.
+fn net_flows(links: [Link], surplus: [Int]) -> List<Int> {
+  flows = route(links, surplus).flows
+  List.filled_by(links.size, at => {
+    if flows[at].from == links[at].a { flows[at].amount } else { -flows[at].amount }
+  })
+}
+
+test "each surplus goes to the deficit that's near it" {
+  ring = chain(6) + [link(5, 0)]
+  expect net_flows(ring, [4, 0, -7, 7, 0, -4]) == [0, 0, -7, 0, 0, -4]
+}
+
+test "flows that would cross a link in opposite directions are canceled" {
+  // Node 3 is next to the deficit at node 2, but filling it would leave node 0 to send the other
+  // way.
+  expect net_flows(chain(6), [1, 0, -1, 1, 0, -1]) == [1, 1, 0, 1, 1]
+}
+
+test "a link that carries nothing is no shortcut" {
+  links = [link(0, 2, limit: 0), link(0, 0)] + chain(3)
+  expect net_flows(links, [3, 0, -3]) == [0, 0, 3, 3]
+}
+
+test "the largest amount can be routed" {
+  most = Int.max_value()
+  expect net_flows(chain(3), [-most, 0, most]) == [-most, -most]
+}
+
+test "the checks reject a flow that's misplaced, uphill or the wrong size" {
+  good = Flow { from: 0, to: 1, amount: 2 }
+  expect is_downhill([good], chain(2), [1, 0]) and settles([good], [2, -2])
+  expect not is_downhill([good], chain(2), [0, 0])
+  expect not is_downhill([good], [link(0, 1, limit: 0)], [1, 0])
+  expect not is_downhill([good], [link(0, 2)], [1, 0, 0])
+  expect not settles([good], [3, -3])
+}
+
+type Case { links: List<Link>, surplus: List<Int> }
+
+// Surpluses are made by shifting units over the links, so that each group's add up to 0.
+fn random_case(seed: Int) -> Case {
+  var rng = random.new(seed)
+  node_count = rng.between(1, 30)
+  var links = List<Link>(), surplus = List.filled(node_count, 0)
+  for _ in 0..rng.below(3 * node_count) {
+    made = link(rng.below(node_count), rng.below(node_count), rng.below(8))
+    amount = if made.limit > 0 { rng.below(40) } else { 0 }
+    surplus[made.a] += amount
+    surplus[made.b] -= amount
+    links.push(made)
+  }
+
+  Case { links, surplus }
+}
+
+// Asks the graph library for the fewest link crossings that settle every surplus, if each link may
+// be used for so many rounds. Returns none if that isn't enough.
+fn fewest_crossings(given: Case, rounds: Int) -> Int? {
+  (source, sink) = (given.surplus.size, given.surplus.size + 1)
+  var edges = List<(Int, Int)>(), capacities = List<u32>(), costs = List<u32>()
+  for each_link in given.links {
+    edges.extend([(each_link.a, each_link.b), (each_link.b, each_link.a)])
+    capacities.grow_by(2, u32(each_link.limit * rounds))
+    costs.grow_by(2, 1)
+  }
+
+  for node, amount in given.surplus {
+    edges.push(if amount > 0 { (source, node) } else { (node, sink) })
+    capacities.push(u32(amount.abs()))
+    costs.push(0)
+  }
+
+  total = given.surplus.sum(amount => max(amount, 0))
+  reference = graph.Network.from_edges(sink + 1, edges) else panic("every node exists")
+  flow = reference.min_cost_flow(source, sink, capacities, costs, total)
+  if flow.total == total { Int(flow.cost(costs)) } else { none }
+}
+
+const ample_rounds = 1_000_000
+
+test "units cross as few links as in the graph library's cheapest flow" (seed: Int) {
+  given = random_case(seed)
+  crossings = route(given.links, given.surplus).flows.sum(flow => flow.amount)
+  expect crossings == fewest_crossings(given, ample_rounds)
+}
