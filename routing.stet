@@ -19,7 +19,8 @@ pub fn route(links: [Link], surplus: [Int]) -> Routing {
   claim runs_downhill(result.flows, links, result.heights) and result.heights.size == surplus.size
   claim every node, amount in surplus { amount + net_inflow(result.flows, node) == 0 }
 
-  (heights, pipes) = find_heights(links, surplus)
+  heights = find_heights(links, surplus)
+  pipes = spread(links, surplus, heights)
   flows = List.filled_by(links.size, at => flow_over(links[at], pipes.flow(at)))
 
   // The search isn't proved, so its answer is checked before anything is planned around it.
@@ -36,7 +37,7 @@ fn flow_over(link: Link, net_flow: Int) -> Flow {
   Flow { from: link.b, to: link.a, amount: -net_flow }
 }
 
-fn find_heights(links: [Link], surplus: [Int]) -> (List<Int>, Pipes) {
+fn find_heights(links: [Link], surplus: [Int]) -> List<Int> {
   var heights = List.filled(surplus.size, 0), pipes = Pipes.new(links, copy surplus)
 
   // Sloping away from the surpluses serves one large surplus in a single pass, but would take a
@@ -49,7 +50,7 @@ fn find_heights(links: [Link], surplus: [Int]) -> (List<Int>, Pipes) {
     sign = -sign
   }
 
-  (heights, pipes)
+  heights
 }
 
 // With a sign of 1, lowers each node until the nearest surplus can run down to it. With -1, raises
@@ -80,6 +81,37 @@ fn add_slope(edit heights: [Int], pipes: Pipes, sign: Int) {
   for node, found in costs {
     if found is some(change) { heights[node] -= sign * change }
   }
+}
+
+// Every downhill routing is equally short, so this finds one whose busiest link needs the fewest
+// rounds. It allows each link some rounds' worth of its limit, and adds rounds until all fits.
+fn spread(links: [Link], surplus: [Int], heights: [Int]) -> Pipes {
+  var pipes = Pipes.new(links, copy surplus), rounds = 0
+  loop {
+    is_cut_off = pipes.drain()
+    if not pipes.has_surplus() { return pipes }
+
+    // What's left has to leave the cut-off nodes by links that are full, so it needs at least this
+    // many more rounds. There's such a link, since the heights let every surplus run off.
+    left = pipes.surplus.sum(amount => max(amount, 0))
+    rate = outflow_per_round(links, heights, is_cut_off)
+    rounds += Int((left + rate - 1) / rate)
+
+    // No flow can be larger than an Int, so the largest Int is as good as any larger capacity.
+    open_downhill(edit pipes, links, heights, link => link.limit.saturating_mul(rounds))
+  }
+}
+
+// Returns how much can run downhill out of a region in one round.
+fn outflow_per_round(links: [Link], heights: [Int], is_inside: [Bool]) -> i128 {
+  var rate = i128(0)
+  for link in links {
+    if is_inside[link.a] == is_inside[link.b] { continue }
+    (inner, outer) = if is_inside[link.a] { (link.a, link.b) } else { (link.b, link.a) }
+    if heights[inner] > heights[outer] { rate += link.limit }
+  }
+
+  rate
 }
 
 // Lets each link carry its capacity downhill, and nothing uphill or on the level.

@@ -29,9 +29,32 @@ test "a link that carries nothing is no shortcut" {
   expect net_flows(links, [3, 0, -3]) == [0, 0, 3, 3]
 }
 
+test "parallel links share a flow by their limits" {
+  expect net_flows([link(0, 1, limit: 1), link(1, 0, limit: 9)], [100, -100]) == [10, -90]
+}
+
+test "of two equally short routes, the faster takes more" {
+  diamond = [
+    link(0, 1, limit: 50),
+    link(1, 3, limit: 1),
+    link(0, 2, limit: 4),
+    link(2, 3, limit: 50),
+  ]
+  expect net_flows(diamond, [50, 0, 0, -50]) == [10, 10, 40, 40]
+}
+
+test "a slow direct link is used before a fast detour" {
+  triangle = [link(0, 2, limit: 1), link(0, 1, limit: 50), link(1, 2, limit: 50)]
+  expect net_flows(triangle, [50, 0, -50]) == [50, 0, 0]
+}
+
 test "the largest amount can be routed" {
   most = Int.max_value()
   expect net_flows(chain(3), [-most, 0, most]) == [-most, -most]
+
+  wide = [link(0, 1, limit: most), link(0, 1, limit: most), link(1, 2, limit: 2)]
+  flows = net_flows(wide, [most, 0, -most])
+  expect flows[0] + flows[1] == most and flows[2] == most
 }
 
 test "the checks reject a flow that's misplaced, uphill or the wrong size" {
@@ -90,4 +113,18 @@ test "units cross as few links as in the graph library's cheapest flow" (seed: I
   given = random_case(seed)
   crossings = route(given.links, given.surplus).flows.sum(flow => flow.amount)
   expect crossings == fewest_crossings(given, ample_rounds)
+}
+
+test "no routing that's as short has a less busy busiest link" (seed: Int) {
+  given = random_case(seed)
+  var busiest = 0
+  for at, flow in route(given.links, given.surplus).flows {
+    if flow.amount > 0 {
+      busiest = max(busiest, flow.amount.ceil_div(given.links[at].limit))
+    }
+  }
+
+  if busiest > 0 {
+    expect fewest_crossings(given, busiest - 1) != fewest_crossings(given, ample_rounds)
+  }
 }
