@@ -1,0 +1,237 @@
+// Turns the flow over each link into rounds of transfers.
+
+import ./network { Link, joins }
+import ./routing { Flow, Routing, net_inflow, runs_downhill }
+
+// Some units to send over a link, which is known by its position in the caller's list.
+pub data Transfer { link: Size, from: Size, to: Size, amount: Int }
+
+// Gives the rounds one at a time, since there may be far more of them than fit in memory.
+pub type Rounds {
+  pub readonly links: List<Link>,
+  pub readonly loads: List<Int>,  // What each node holds after the rounds that have been given.
+  pub readonly targets: List<Int>,
+  flows: List<Flow>,  // What has still to cross each link.
+  outlets: List<List<Size>>,  // The links on which each node still has to send, most urgent last.
+  ready: List<Size>,  // Only these nodes may be able to send, so a round needn't look at others.
+  heights: ProofOnly<List<Int>>,
+}
+  claim @heights.size == @loads.size and runs_downhill(@flows, @links, @heights)
+  claim every load in @loads { load >= 0 }
+  claim leads_to(@flows, @loads, @targets)
+  claim holds_own_links(@outlets, @flows)
+  claim has_every_sender(@ready, @loads, @outlets)
+  claim every link, flow in @flows { @outlets[flow.from].count_of(link) == min(flow.amount, 1) }
+
+pub fn Rounds.new(
+  take links: List<Link>,
+  take loads: List<Int>,
+  take targets: List<Int>,
+  routing: Routing,
+) -> Rounds {
+  proved require routing.heights.size == loads.size,
+    runs_downhill(routing.flows, links, routing.heights)
+  proved require leads_to(routing.flows, loads, targets), every load in loads { load >= 0 }
+  claim result.links == old links and result.loads == old loads and result.targets == old targets
+
+  Rounds {
+    outlets: list_outlets(routing.flows, loads.size),
+    ready: List.filled_by(loads.size, node => Size(node)),
+    flows: routing.flows,
+    heights: proof_only(routing.heights),
+    links,
+    loads,
+    targets,
+  }
+}
+
+fn list_outlets(flows: [Flow], node_count: Size) -> List<List<Size>> {
+  proved require every flow in flows { flow.from < node_count and flow.amount >= 0 }
+  claim result.size == node_count and holds_own_links(result, flows)
+  claim every link, flow in flows { result[flow.from].count_of(link) == min(flow.amount, 1) }
+
+  var outlets = List.filled(node_count, List<Size>())
+  for at, flow in flows {
+    invariant outlets.size == node_count and holds_own_links(outlets, flows)
+    invariant every link, each in flows {
+      outlets[each.from].count_of(link) == if link < at { min(each.amount, 1) } else { 0 }
+    }
+
+    if flow.amount > 0 { outlets[flow.from].push(at) }
+  }
+
+  outlets
+}
+
+pub Rounds is Iterator {
+  // Returns the next round's transfers, or none once every node is at its target.
+  fn next(edit self) -> List<Transfer>? {
+    claim @links == old @links and @targets == old @targets
+    claim if result is none { @loads == old @loads and @loads == @targets }
+    claim if result is some(round) {
+      round.size > 0
+        and is_allowed(round, old @loads, @links)
+        and @units_left() < (old self).units_left()
+    }
+
+    claim if result is some(round) {
+      every node, load in @loads {
+        load == (old @loads)[node] - sent(round, node) + received(round, node)
+      }
+    }
+
+    claim @loads.size == old @loads.size and @loads.sum() == old @loads.sum()
+
+    spec before = self
+
+    // All units leave before any arrive, so a relay only passes on what earlier rounds brought it.
+    var round = List<Transfer>()
+    while @ready.last() is some(from) {
+      invariant @loads.size == before.loads.size and runs_downhill(@flows, @links, @heights)
+      invariant holds_own_links(@outlets, @flows)
+      invariant has_every_sender(@ready, @loads, @outlets)
+      invariant every node, load in @loads {
+        load >= 0 and load == before.loads[node] - sent(round, node)
+      }
+
+      invariant every node, load in @loads {
+        load + received(round, node) + net_inflow(@flows, node) == @targets[node]
+      }
+
+      invariant every each in round {
+        each.link < @flows.size
+          and each.amount > 0
+          and each.from == @flows[each.link].from
+          and each.to == @flows[each.link].to
+      }
+
+      invariant every link, flow in @flows {
+        @outlets[flow.from].count_of(link) + uses_of(round, link)
+          == min(before.flows[link].amount, 1)
+      }
+
+      invariant every link, flow in @flows {
+        if uses_of(round, link) == 0 {
+          carried(round, link) == 0 and flow.amount == before.flows[link].amount
+        } else {
+          carried(round, link) <= @links[link].limit
+        }
+      }
+
+      invariant @loads.sum() + round.sum(each => each.amount) == before.loads.sum()
+      invariant @flows.sum(flow => flow.amount) + round.size <= before.units_left()
+
+      if @loads[from] > 0 and @outlets[from].pop() is some(link) {
+        amount = min(@loads[from], min(@links[link].limit, @flows[link].amount))
+        @loads[from] -= amount
+        @flows[link].amount -= amount
+        round.push(Transfer { link, from, to: @flows[link].to, amount })
+      } else {
+        _ = @ready.pop()
+      }
+    }
+
+    if round.is_empty() {
+      proof never_stalls(@flows, @links, @heights, @loads, @targets)
+      return none
+    }
+
+    spec sent_off = @loads
+
+    // Going backward puts each node's unfinished links back in the order that they had.
+    for at, transfer in reverse round {
+      invariant @loads.size == sent_off.size
+      invariant holds_own_links(@outlets, @flows)
+      invariant has_every_sender(@ready, @loads, @outlets)
+      invariant every node, load in @loads {
+        load >= 0 and load == sent_off[node] + received(round[at..], node)
+      }
+
+      invariant every link, flow in @flows {
+        flow.amount == 0 or @outlets[flow.from].count_of(link) + uses_of(round[..at], link) == 1
+      }
+
+      invariant @loads.sum() == sent_off.sum() + round[at..].sum(each => each.amount)
+
+      @loads[transfer.to] += transfer.amount
+      @ready.push(transfer.to)
+      if @flows[transfer.link].amount > 0 {
+        @outlets[transfer.from].push(transfer.link)
+        @ready.push(transfer.from)
+      }
+    }
+
+    round
+  }
+}
+
+// Whether the nodes and links could carry out a round, with each transfer made at the same moment.
+pub spec fn is_allowed(round: [Transfer], loads: [Int], links: [Link]) -> Bool {
+  (every each in round {
+    each.amount > 0 and each.link < links.size and joins(links[each.link], each.from, each.to)
+  })
+    and (every node, load in loads { sent(round, node) <= load })
+    and every at, link in links { carried(round, at) <= max(link.limit, 0) }
+}
+
+pub spec fn sent(round: [Transfer], node: Int) -> Int {
+  round.sum(each => if each.from == node { each.amount } else { 0 })
+}
+
+pub spec fn received(round: [Transfer], node: Int) -> Int {
+  round.sum(each => if each.to == node { each.amount } else { 0 })
+}
+
+pub spec fn carried(round: [Transfer], link: Int) -> Int {
+  round.sum(each => if each.link == link { each.amount } else { 0 })
+}
+
+// How many more times a unit has to cross a link. Every round lowers it, so the rounds must end.
+pub spec fn Rounds.units_left(self) -> Int {
+  claim result >= 0
+
+  @flows.sum(flow => flow.amount)
+}
+
+spec fn uses_of(round: [Transfer], link: Int) -> Int { round.count(each => each.link == link) }
+
+// Whether finishing these flows would bring each node to its target.
+pub spec fn leads_to(flows: [Flow], loads: [Int], targets: [Int]) -> Bool {
+  targets.size == loads.size and every node, target in targets {
+    target >= 0 and loads[node] + net_inflow(flows, node) == target
+  }
+}
+
+spec fn holds_own_links(outlets: [List<Size>], flows: [Flow]) -> Bool {
+  every node, links in outlets {
+    every link in links {
+      link < flows.size and flows[link].from == node and flows[link].amount > 0
+    }
+  }
+}
+
+spec fn has_every_sender(ready: [Size], loads: [Int], outlets: [List<Size>]) -> Bool {
+  outlets.size == loads.size
+    and (every node in ready { node < loads.size })
+    and every node, load in loads { load == 0 or outlets[node].size == 0 or ready.has(node) }
+}
+
+// If no node can send, then nothing is left to send. Otherwise the highest node that had something
+// to send would have nothing more coming to it, and so would already hold all that it owed.
+proof fn never_stalls(flows: [Flow], links: [Link], heights: [Int], loads: [Int], targets: [Int]) {
+  require heights.size == loads.size,
+    runs_downhill(flows, links, heights),
+    leads_to(flows, loads, targets)
+  require flows.size <= Size.max_items()
+  require every flow in flows { flow.amount == 0 or loads[flow.from] == 0 }
+  claim loads == targets
+
+  if flows.filter(flow => flow.amount > 0).max_by(flow => heights[flow.from]) is some(top) {
+    prove every flow in flows { flow.amount == 0 or heights[flow.from] <= heights[top.from] }
+    prove flows.sum(flow => if flow.to == top.from { flow.amount } else { 0 }) == 0
+    prove flows.sum(flow => if flow.from == top.from { flow.amount } else { 0 }) > 0
+  }
+
+  prove every flow in flows { flow.amount == 0 }
+  prove every node in 0..loads.size { net_inflow(flows, node) == 0 }
+}
