@@ -2,6 +2,7 @@
 
 import ./network { Link, joins }
 import ./routing { Flow, Routing, net_inflow, runs_downhill }
+import ./urgency { urgencies }
 
 // Some units to send over a link, which is known by its position in the caller's list.
 pub data Transfer { link: Size, from: Size, to: Size, amount: Int }
@@ -35,7 +36,7 @@ pub fn Rounds.new(
   claim result.links == old links and result.loads == old loads and result.targets == old targets
 
   Rounds {
-    outlets: list_outlets(routing.flows, loads.size),
+    outlets: list_outlets(routing.flows, urgencies(links, routing), loads.size),
     ready: List.filled_by(loads.size, node => Size(node)),
     flows: routing.flows,
     heights: proof_only(routing.heights),
@@ -45,7 +46,7 @@ pub fn Rounds.new(
   }
 }
 
-fn list_outlets(flows: [Flow], node_count: Size) -> List<List<Size>> {
+fn list_outlets(flows: [Flow], link_urgencies: [i128], node_count: Size) -> List<List<Size>> {
   proved require every flow in flows { flow.from < node_count and flow.amount >= 0 }
   claim result.size == node_count and holds_own_links(result, flows)
   claim every link, flow in flows { result[flow.from].count_of(link) == min(flow.amount, 1) }
@@ -60,6 +61,7 @@ fn list_outlets(flows: [Flow], node_count: Size) -> List<List<Size>> {
     if flow.amount > 0 { outlets[flow.from].push(at) }
   }
 
+  for edit links in outlets { links.sort_by(link => link_urgencies[link]) }
   outlets
 }
 

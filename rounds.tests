@@ -34,3 +34,17 @@ test "the loads follow the rounds, and stay put after the last" {
   expect rounds.next() is not none and rounds.loads == [0, 3]
   expect rounds.next() is none and rounds.next() is none and rounds.loads == [0, 3]
 }
+
+test "a node that's short of units serves a chain of relays before a neighbor that only keeps them" {
+  (to_keeper, to_relay) = (link(1, 2, 1), link(1, 3, 1))
+  branches = each([to_keeper, to_relay], [to_relay, to_keeper])
+  links = [link(0, 1, 1), link(3, 4, 1), link(4, 5, 1)][..] + branches
+  rounds = rounds_between(links, [2, 0, 0, 0, 0, 0], [0, 0, 1, 0, 0, 1])
+  expect described(rounds) == ["0>1:1", "0>1:1 1>3:1", "3>4:1 1>2:1", "4>5:1"]
+}
+
+test "a node that's short of units keeps its slowest link busy" {
+  (fast, slow) = (link(1, 2, 2), link(1, 3, 1))
+  links = [link(0, 1, 2)][..] + each([fast, slow], [slow, fast])
+  expect rounds_between(links, [200, 0, 0, 0], [0, 0, 100, 100]).count() == 101
+}
