@@ -1,9 +1,73 @@
 // Evens out whole units across a network in which only linked nodes can exchange them.
+//
+//     nodes = [Node { load: 9 }, Node { load: 0 }, Node { load: 0 }]
+//     links = [Link { a: 0, b: 1, limit: 4 }, Link { a: 1, b: 2, limit: 4 }]
+//     for round in leveling.plan(nodes, links) {
+//       for transfer in round { send(transfer.from, transfer.to, transfer.amount) }
+//     }
 
 pub module
 
-import ./network
+import ./groups { are_connected, find_groups }
+import ./network { are_valid_links, are_valid_nodes, check_links, check_nodes }
+import ./rounds
+import ./routing { route }
+import ./shares { find_targets, group_capacity, group_load, is_near_share }
 
 pub type Node = network.Node
 pub type Link = network.Link
 pub type Problem = network.Problem
+pub type Transfer = rounds.Transfer
+pub type Rounds = rounds.Rounds
+
+// Returns the rounds of transfers that bring each node to its share of its connected group's load.
+// A round's transfers can be made in any order, or all at once, but must end before the next
+// round's begin.
+pub fn plan(nodes: [Node], links: [Link]) -> Rounds fails Problem {
+  claim succeeds == can_be_leveled(nodes, links)
+  claim if succeeds {
+    result.links == links and result.loads == nodes.map(node => node.load)
+  }
+
+  claim if succeeds { is_level(result.targets, nodes, links) }
+
+  check_nodes(nodes)
+  check_links(links, nodes.size)
+  node_groups = find_groups(links, nodes.size)
+  prove every node in 0..nodes.size {
+    connected_load(nodes, links, node) == group_load(nodes, node_groups, node_groups[node])
+      and connected_capacity(nodes, links, node)
+        == group_capacity(nodes, node_groups, node_groups[node])
+  }
+
+  targets = find_targets(nodes, node_groups)
+  surplus = List.filled_by(nodes.size, node => nodes[node].load - targets[node])
+  rounds.schedule(links, nodes.map(node => node.load), targets, route(links, surplus))
+}
+
+pub spec fn can_be_leveled(nodes: [Node], links: [Link]) -> Bool {
+  are_valid_nodes(nodes)
+    and are_valid_links(links, nodes.size)
+    and every at, node in nodes { node.load == 0 or connected_capacity(nodes, links, at) != 0 }
+}
+
+// Whether each of these loads is less than one unit from its node's proportional share.
+pub spec fn is_level(loads: [Int], nodes: [Node], links: [Link]) -> Bool {
+  loads.size == nodes.size and every at, node in nodes {
+    is_near_share(
+      loads[at],
+      node.capacity,
+      connected_load(nodes, links, at),
+      connected_capacity(nodes, links, at),
+    )
+  }
+}
+
+spec fn connected_load(nodes: [Node], links: [Link], node: Int) -> Int {
+  range_list(0, nodes.size).sum(i => if are_connected(links, i, node) { nodes[i].load } else { 0 })
+}
+
+spec fn connected_capacity(nodes: [Node], links: [Link], node: Int) -> Int {
+  range_list(0, nodes.size)
+    .sum(i => if are_connected(links, i, node) { nodes[i].capacity } else { 0 })
+}

@@ -24,7 +24,7 @@ pub type Rounds {
   claim has_every_sender(@ready, @loads, @outlets)
   claim every link, flow in @flows { @outlets[flow.from].count_of(link) == min(flow.amount, 1) }
 
-pub fn Rounds.new(
+pub fn schedule(
   take links: List<Link>,
   take loads: List<Int>,
   take targets: List<Int>,

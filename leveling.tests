@@ -1,0 +1,138 @@
+import random
+
+fn link(a: Int, b: Int, limit: Int) -> Link { Link { a, b, limit } }
+
+fn equal_nodes(loads: [Int]) -> List<Node> { loads.map(load => Node { load }) }
+
+test "a surplus is relayed along a chain" {
+  rounds = plan(equal_nodes([9, 0, 0]), [link(0, 1, 4), link(1, 2, 4)])
+  expect rounds.targets == [3, 3, 3]
+  expect rounds.list() == [
+    [Transfer { link: 0, from: 0, to: 1, amount: 4 }],
+    [
+      Transfer { link: 0, from: 0, to: 1, amount: 2 },
+      Transfer { link: 1, from: 1, to: 2, amount: 3 },
+    ],
+  ]
+}
+
+test "a network that's empty, unlinked or level needs no rounds" {
+  expect plan([], []).count() == 0
+  expect plan(equal_nodes([9, 0]), []).count() == 0
+  expect plan(equal_nodes([9, 0]), [link(0, 1, 0), link(0, 0, 5)]).count() == 0
+  expect plan(equal_nodes([4, 5]), [link(0, 1, 5)]).count() == 0
+}
+
+test "a network that can't be leveled is refused" {
+  expect plan(equal_nodes([-1]), []) fails :negative_load(0)
+  expect plan(equal_nodes([1]), [link(0, 1, 1)]) fails :unknown_node(0)
+  expect plan(
+    [Node { load: 0 }, Node { load: 1, capacity: 0 }],
+    [link(0, 1, 0)],
+  ) fails :no_capacity(1)
+}
+
+test "a plan can be started though it has more rounds than would fit in memory" {
+  var rounds = plan(equal_nodes([Int.max_value(), 0]), [link(0, 1, 1)])
+  expect rounds.next() == [Transfer { link: 0, from: 0, to: 1, amount: 1 }]
+}
+
+// What follows is a referee that's written from the spec, and uses none of the package's helpers.
+
+fn reachable_from(start: Int, links: [Link]) -> Set<Int> {
+  var found = Set.of([start])
+  for _ in links {
+    for each_link in links {
+      if each_link.limit > 0 and (found.has(each_link.a) or found.has(each_link.b)) {
+        found.extend([each_link.a, each_link.b])
+      }
+    }
+  }
+
+  found
+}
+
+// Carries out every round, checking each, and returns the loads that are left.
+fn carry_out(nodes: [Node], links: [Link]) -> List<Int> {
+  var loads = nodes.map(node => node.load), senders = Map<Int, Int>()
+  for round in plan(nodes, links) {
+    expect not round.is_empty() and Set.of(round.map(transfer => transfer.link)).size == round.size
+    for transfer in round {
+      used = links[transfer.link]
+      expect [Int(transfer.from), transfer.to][..].sorted() == [used.a, used.b][..].sorted()
+      expect 1 <= transfer.amount <= used.limit
+      expect senders.get_or_insert(transfer.link, transfer.from) == transfer.from
+      loads[transfer.from] -= transfer.amount
+      expect loads[transfer.from] >= 0
+    }
+
+    for transfer in round { loads[transfer.to] += transfer.amount }
+  }
+
+  loads
+}
+
+fn referee(nodes: [Node], links: [Link]) {
+  members = List.filled_by(nodes.size, node => reachable_from(node, links).keys())
+  loads = members.map(group => group.sum(node => nodes[node].load))
+  capacities = members.map(group => group.sum(node => nodes[node].capacity))
+  for at, node in nodes {
+    if node.load > 0 and capacities[at] == 0 {
+      expect plan(nodes, links) fails :no_capacity(found) and found == at
+      return
+    }
+  }
+
+  ends = carry_out(nodes, links)
+  for at, node in nodes {
+    expect members[at].sum(member => ends[member]) == loads[at]
+    error = i128(ends[at]) * capacities[at] - i128(loads[at]) * node.capacity
+    expect capacities[at] == 0 or -capacities[at] < error < capacities[at]
+  }
+
+  again = List.filled_by(nodes.size, at => Node { ..nodes[at], load: ends[at] })
+  expect plan(again, links).count() == 0
+}
+
+test "every small triangle is leveled by the rules" {
+  nodes = [
+    Node { load: 0, capacity: 0 },
+    Node { load: 0, capacity: 2 },
+    Node { load: 1 },
+    Node { load: 3, capacity: 0 },
+    Node { load: 7, capacity: 3 },
+  ]
+  for x in nodes {
+    for y in nodes {
+      for z in nodes {
+        for limits in 0..27 {
+          referee(
+            [x, y, z],
+            [link(0, 1, limits % 3), link(2, 1, limits / 3 % 3), link(2, 0, limits / 9)],
+          )
+        }
+      }
+    }
+  }
+}
+
+test "random networks are leveled by the rules, with small numbers or huge ones" (seed: Int) {
+  var rng = random.new(seed)
+  for scale in [1, 1 << 50] {
+    node_count = rng.between(1, 20)
+    nodes = List.filled_by(node_count, _ => {
+      Node { load: rng.below(2) * rng.below(100 * scale), capacity: rng.below(4 * scale) }
+    })
+
+    // A limit grows with the loads, or there would be too many rounds to go through.
+    links = List.filled_by(rng.below(2 * node_count), _ => {
+      link(
+        rng.below(node_count),
+        rng.below(node_count),
+        rng.below(12) * rng.between(scale, 2 * scale - 1),
+      )
+    })
+
+    referee(nodes, links)
+  }
+}
