@@ -68,6 +68,7 @@ fn list_outlets(flows: [Flow], link_urgencies: [i128], node_count: Size) -> List
 pub Rounds is Iterator {
   // Returns the next round's transfers, or none once every node is at its target.
   fn next(edit self) -> List<Transfer>? {
+    claim terminates
     claim @links == old @links and @targets == old @targets
     claim if result is none { @loads == old @loads and @loads == @targets }
     claim if result is some(round) {
@@ -89,6 +90,7 @@ pub Rounds is Iterator {
     // All units leave before any arrive, so a relay only passes on what earlier rounds brought it.
     var round = List<Transfer>()
     while @ready.last() is some(from) {
+      decreases (@flows.sum(flow => flow.amount), @ready.size)
       invariant @loads.size == before.loads.size and runs_downhill(@flows, @links, @heights)
       invariant holds_own_links(@outlets, @flows)
       invariant has_every_sender(@ready, @loads, @outlets)
