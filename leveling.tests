@@ -37,6 +37,17 @@ test "a plan can be started though it has more rounds than would fit in memory" 
   expect rounds.next() == [Transfer { link: 0, from: 0, to: 1, amount: 1 }]
 }
 
+test "the largest load can be moved whole, or a unit at a time" {
+  most = Int.max_value()
+  nodes = [
+    Node { load: most, capacity: 0 },
+    Node { load: 0, capacity: 0 },
+    Node { load: 0, capacity: most },
+  ]
+  expect carry_out(nodes, [link(0, 1, most), link(2, 1, most), link(1, 2, most)]) == [0, 0, most]
+  expect plan(nodes, [link(0, 1, 1), link(1, 2, 1)]).get(2)?.size == 2
+}
+
 // What follows is a referee that's written from the spec, and uses none of the package's helpers.
 
 fn reachable_from(start: Int, links: [Link]) -> Set<Int> {

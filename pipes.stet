@@ -71,7 +71,7 @@ pub fn Pipes.set_capacities(edit self, link: Size, forward: Int, backward: Int) 
   @arcs[@arcs[arc].twin].capacity = backward
 }
 
-pub fn Pipes.has_surplus(self) -> Bool { @surplus.any(amount => amount > 0) }
+pub fn Pipes.total_surplus(self) -> Int { @surplus.sum(amount => max(amount, 0)) }
 
 // Moves surplus until what's left can't reach a deficit. That may be left at any node along its
 // way. Returns whether each node is cut off from every deficit.

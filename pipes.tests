@@ -10,11 +10,11 @@ test "what doesn't fit stays behind the full link, until that's widened" {
   links = [Link { a: 0, b: 1, limit: 9 }, Link { a: 1, b: 2, limit: 2 }]
   var pipes = pipes_with_limits(links, [5, 0, -5])
   expect pipes.drain() == [true, true, false]
-  expect pipes.flow(1) == 2 and pipes.has_surplus()
+  expect pipes.flow(1) == 2 and pipes.total_surplus() == 3
 
   pipes.set_capacities(1, 5, 0)
   _ = pipes.drain()
-  expect pipes.flow(0) == 5 and pipes.flow(1) == 5 and not pipes.has_surplus()
+  expect pipes.flow(0) == 5 and pipes.flow(1) == 5 and pipes.total_surplus() == 0
 }
 
 test "an earlier flow is canceled to make way for a surplus that has no other outlet" {

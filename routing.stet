@@ -42,11 +42,13 @@ fn find_heights(links: [Link], surplus: [Int]) -> List<Int> {
 
   // Sloping away from the surpluses serves one large surplus in a single pass, but would take a
   // pass for each step around one large deficit. So the passes take turns.
-  var sign = 1
-  while pipes.has_surplus() {
+  var sign = 1, left = pipes.total_surplus()
+  while left > 0 {
     add_slope(edit heights, pipes, sign)
     open_downhill(edit pipes, links, heights, _ => Int.max_value())
     _ = pipes.drain()
+    if pipes.total_surplus() >= left { panic("a surplus has no deficit in its group") }
+    left = pipes.total_surplus()
     sign = -sign
   }
 
@@ -89,11 +91,11 @@ fn spread(links: [Link], surplus: [Int], heights: [Int]) -> Pipes {
   var pipes = Pipes.new(links, copy surplus), rounds = 0
   loop {
     is_cut_off = pipes.drain()
-    if not pipes.has_surplus() { return pipes }
+    left = pipes.total_surplus()
+    if left == 0 { return pipes }
 
     // What's left has to leave the cut-off nodes by links that are full, so it needs at least this
     // many more rounds. There's such a link, since the heights let every surplus run off.
-    left = pipes.surplus.sum(amount => max(amount, 0))
     rate = outflow_per_round(links, heights, is_cut_off)
     rounds += Int((left + rate - 1) / rate)
 
