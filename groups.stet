@@ -13,17 +13,17 @@ pub fn find_groups(links: [Link], node_count: Size) -> List<Size> {
 
   var sets = graph.UnionFind.new()
   for at, link in links {
-    invariant every node in 0..node_count { 0 <= sets.smallest_in_set(node) <= node }
     invariant every node in 0..node_count { are_connected(links, node, sets.smallest_in_set(node)) }
     invariant every done in links[..at] {
       if done.limit > 0 { sets.smallest_in_set(done.a) == sets.smallest_in_set(done.b) }
     }
 
-    prove if link.limit > 0 { are_connected(links, link.a, link.b) }
     if link.is_open() { _ = sets.union(link.a, link.b) }
   }
 
   groups = sets.labels(node_count)
+
+  // The groups are themselves a coloring, so nodes in different groups aren't connected.
   prove respects_links(Coloring { colors: groups }, links)
   groups
 }

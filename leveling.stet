@@ -34,6 +34,8 @@ pub fn plan(nodes: [Node], links: [Link]) -> Rounds fails Problem {
   check_nodes(nodes)
   check_links(links, nodes.size)
   node_groups = find_groups(links, nodes.size)
+
+  // A node's group is exactly the nodes that it's connected to, so the two have the same totals.
   prove every node in 0..nodes.size {
     connected_load(nodes, links, node) == group_load(nodes, node_groups, node_groups[node])
       and connected_capacity(nodes, links, node)

@@ -24,6 +24,7 @@ pub type Rounds {
   claim has_every_sender(@ready, @loads, @outlets)
   claim every link, flow in @flows { @outlets[flow.from].count_of(link) == min(flow.amount, 1) }
 
+// Returns the rounds that carry out a routing. Each sends all that the loads and limits allow.
 pub fn schedule(
   take links: List<Link>,
   take loads: List<Int>,
@@ -53,7 +54,6 @@ fn list_outlets(flows: [Flow], link_urgencies: [i128], node_count: Size) -> List
 
   var outlets = List.filled(node_count, List<Size>())
   for at, flow in flows {
-    invariant outlets.size == node_count and holds_own_links(outlets, flows)
     invariant every link, each in flows {
       outlets[each.from].count_of(link) == if link < at { min(each.amount, 1) } else { 0 }
     }
@@ -98,6 +98,7 @@ pub Rounds is Iterator {
         load >= 0 and load == before.loads[node] - sent(round, node)
       }
 
+      // Counting what's on its way, each node is still headed for its target.
       invariant every node, load in @loads {
         load + received(round, node) + net_inflow(@flows, node) == @targets[node]
       }
@@ -109,6 +110,7 @@ pub Rounds is Iterator {
           and each.to == @flows[each.link].to
       }
 
+      // A link is either waiting at its node or in this round, so it's never used twice.
       invariant every link, flow in @flows {
         @outlets[flow.from].count_of(link) + uses_of(round, link)
           == min(before.flows[link].amount, 1)
@@ -231,11 +233,9 @@ proof fn never_stalls(flows: [Flow], links: [Link], heights: [Int], loads: [Int]
   claim loads == targets
 
   if flows.filter(flow => flow.amount > 0).max_by(flow => heights[flow.from]) is some(top) {
+    // Anything that flowed into the top node would have to come from a higher one.
     prove every flow in flows { flow.amount == 0 or heights[flow.from] <= heights[top.from] }
     prove flows.sum(flow => if flow.to == top.from { flow.amount } else { 0 }) == 0
     prove flows.sum(flow => if flow.from == top.from { flow.amount } else { 0 }) > 0
   }
-
-  prove every flow in flows { flow.amount == 0 }
-  prove every node in 0..loads.size { net_inflow(flows, node) == 0 }
 }

@@ -148,7 +148,6 @@ fn settles(flows: [Flow], surplus: [Int]) -> Bool {
 
   var left = surplus.map(amount => i128(amount))
   for at, flow in flows {
-    invariant left.size == surplus.size
     invariant every node, amount in left { amount == surplus[node] + net_inflow(flows[..at], node) }
 
     left[flow.from] -= flow.amount

@@ -40,6 +40,8 @@ pub fn find_targets(nodes: [Node], groups: [Size]) -> List<Int> fails Problem {
   var targets = shares.map(share => share.whole)
   for at in rounding_order(nodes, shares) {
     invariant targets.size == shares.size
+
+    // Only a share that has a fraction is rounded up, so no target is a whole unit away.
     invariant every node, share in shares {
       targets[node] == share.whole or (share.remainder > 0 and targets[node] == share.whole + 1)
     }
