@@ -18,3 +18,14 @@
    connected group's load.
 5. Every valid network gets a plan, and its rounds come to an end.
 6. No effort is wasted: units don't travel both ways over a link, or further than the targets need.
+
+## Other rules
+- When shares have fractions, the spare units go first to nodes that already hold more than their
+  share, so a level network gets no rounds. Then they go to the largest fractions, and then to the
+  lowest-numbered nodes. Distance plays no part in that choice.
+- A share that's a whole number is met exactly.
+- A link from a node to itself is accepted, and never used.
+- A link has at most one transfer in a round.
+- The same input always gives the same rounds. The order of transfers within a round means nothing.
+- If there are several problems, the nodes are reported first, then the links, and then a group
+  with no capacity.
