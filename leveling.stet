@@ -9,7 +9,10 @@
 pub module
 
 import ./groups { are_connected, find_groups }
-import ./network { are_valid_links, are_valid_nodes, check_links, check_nodes }
+import ./network {
+  are_valid_links, are_valid_nodes, check_links, check_nodes, is_first_link_problem,
+  is_first_node_problem,
+}
 import ./rounds
 import ./routing { route }
 import ./shares { find_targets, group_capacity, group_load, is_near_share }
@@ -25,6 +28,7 @@ pub type Rounds = rounds.Rounds
 // round's begin.
 pub fn plan(nodes: [Node], links: [Link]) -> Rounds fails Problem {
   claim succeeds == can_be_leveled(nodes, links)
+  claim if fails problem { is_first_problem(problem, nodes, links) }
   claim if succeeds {
     result.links == links and result.loads == nodes.map(node => node.load)
   }
@@ -50,7 +54,24 @@ pub fn plan(nodes: [Node], links: [Link]) -> Rounds fails Problem {
 pub spec fn can_be_leveled(nodes: [Node], links: [Link]) -> Bool {
   are_valid_nodes(nodes)
     and are_valid_links(links, nodes.size)
-    and every at, node in nodes { node.load == 0 or connected_capacity(nodes, links, at) != 0 }
+    and every at in 0..nodes.size { not is_stranded(nodes, links, at) }
+}
+
+// The nodes are reported first, then the links, and then a group with no capacity.
+pub spec fn is_first_problem(problem: Problem, nodes: [Node], links: [Link]) -> Bool {
+  if not are_valid_nodes(nodes) { return is_first_node_problem(problem, nodes) }
+  if not are_valid_links(links, nodes.size) {
+    return is_first_link_problem(problem, links, nodes.size)
+  }
+
+  problem is :no_capacity(at)
+    and is_stranded(nodes, links, at)
+    and every earlier in 0..at { not is_stranded(nodes, links, earlier) }
+}
+
+// Whether a node holds units that no node in its group has the capacity for.
+spec fn is_stranded(nodes: [Node], links: [Link], at: Int) -> Bool {
+  nodes.get(at) is some(node) and node.load != 0 and connected_capacity(nodes, links, at) == 0
 }
 
 // Whether each of these loads is less than one unit from its node's proportional share.

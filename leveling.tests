@@ -32,6 +32,17 @@ test "a network that can't be leveled is refused" {
   ) fails :no_capacity(1)
 }
 
+test "the nodes are reported first, then the links, and then a group with no capacity" {
+  stranded = Node { load: 1, capacity: 0 }
+  bad_links = [link(0, 0, 1), link(0, 0, -1), link(0, 9, 1)]
+  bad_nodes = [stranded, Node { load: 0, capacity: -1 }, Node { load: -1 }]
+  expect plan(bad_nodes, bad_links) fails :negative_capacity(1)
+  expect plan([stranded, Node { load: Int.max_value() }], bad_links) fails :load_overflow(1)
+  expect plan([stranded, stranded], bad_links) fails :negative_limit(1)
+  expect plan([stranded, stranded], bad_links[2..]) fails :unknown_node(0)
+  expect plan([stranded, stranded], bad_links[..1]) fails :no_capacity(0)
+}
+
 test "a plan can be started though it has more rounds than would fit in memory" {
   var rounds = plan(equal_nodes([Int.max_value(), 0]), [link(0, 1, 1)])
   expect rounds.next() == [Transfer { link: 0, from: 0, to: 1, amount: 1 }]

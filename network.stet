@@ -40,6 +40,7 @@ pub fn Link.is_open(self) -> Bool { @limit > 0 and @a != @b }
 
 pub fn check_nodes(nodes: [Node]) fails Problem {
   claim succeeds == are_valid_nodes(nodes)
+  claim if fails problem { is_first_node_problem(problem, nodes) }
 
   var load = 0, capacity = 0
   for at, node in nodes {
@@ -52,6 +53,7 @@ pub fn check_nodes(nodes: [Node]) fails Problem {
 
 pub fn check_links(links: [Link], node_count: Size) fails Problem {
   claim succeeds == are_valid_links(links, node_count)
+  claim if fails problem { is_first_link_problem(problem, links, node_count) }
 
   for at, link in links {
     if not (0 <= link.a < node_count and 0 <= link.b < node_count) { fail :unknown_node(at) }
@@ -68,6 +70,40 @@ pub spec fn are_valid_nodes(nodes: [Node]) -> Bool {
 pub spec fn are_valid_links(links: [Link], node_count: Int) -> Bool {
   every link in links {
     0 <= link.a < node_count and 0 <= link.b < node_count and link.limit >= 0
+  }
+}
+
+// Whether a problem is true of the node that it names, and the nodes before that one have none.
+pub spec fn is_first_node_problem(problem: Problem, nodes: [Node]) -> Bool {
+  match problem {
+    :negative_load(at) => is_valid_before(nodes, at) and nodes[at].load < 0
+    :negative_capacity(at) => is_valid_before(nodes, at) and nodes[at].capacity < 0
+    :load_overflow(at) => {
+      is_valid_before(nodes, at) and nodes[..=at].sum(node => node.load) > Int.max_value()
+    }
+    :capacity_overflow(at) => {
+      is_valid_before(nodes, at) and nodes[..=at].sum(node => node.capacity) > Int.max_value()
+    }
+    else => false
+  }
+}
+
+spec fn is_valid_before(nodes: [Node], at: Int) -> Bool {
+  0 <= at < nodes.size and are_valid_nodes(nodes[..at])
+}
+
+// Whether a problem is true of the link that it names, and the links before that one have none.
+pub spec fn is_first_link_problem(problem: Problem, links: [Link], node_count: Int) -> Bool {
+  match problem {
+    :unknown_node(at) => {
+      at < links.size
+        and are_valid_links(links[..at], node_count)
+        and not (0 <= links[at].a < node_count and 0 <= links[at].b < node_count)
+    }
+    :negative_limit(at) => {
+      at < links.size and are_valid_links(links[..at], node_count) and links[at].limit < 0
+    }
+    else => false
   }
 }
 

@@ -20,4 +20,13 @@ test "a refusal names the link at fault" {
   expect check_links([good, Link { ..good, limit: -1 }], 2) fails :negative_limit(1)
 }
 
-expect "{Problem.unknown_node(3)}" == "link 3 names a node that doesn't exist"
+test "each problem is put in its own words" {
+  expect "{Problem.negative_load(1)}" == "node 1 has a negative load"
+  expect "{Problem.negative_capacity(2)}" == "node 2 has a negative capacity"
+  expect "{Problem.unknown_node(3)}" == "link 3 names a node that doesn't exist"
+  expect "{Problem.negative_limit(4)}" == "link 4 has a negative limit"
+  expect "{Problem.no_capacity(5)}" == "node 5 has a load, but its group has no capacity"
+  expect "{Problem.load_overflow(6)}" == "the loads up to node 6 add up to more than an Int holds"
+  expect "{Problem.capacity_overflow(7)}"
+    == "the capacities up to node 7 add up to more than an Int holds"
+}

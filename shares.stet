@@ -16,6 +16,16 @@ pub fn find_targets(nodes: [Node], groups: [Size]) -> List<Int> fails Problem {
     node.load > 0 and group_capacity(nodes, groups, groups[at]) == 0
   }
 
+  claim if fails problem {
+    problem is :no_capacity(at)
+      and at < nodes.size
+      and nodes[at].load > 0
+      and group_capacity(nodes, groups, groups[at]) == 0
+      and every i in 0..at {
+        nodes[i].load == 0 or group_capacity(nodes, groups, groups[i]) != 0
+      }
+  }
+
   claim if succeeds {
     result.size == nodes.size and every at, node in nodes {
       result[at] >= 0
