@@ -15,7 +15,7 @@ import ./network {
 }
 import ./rounds
 import ./routing { route }
-import ./shares { find_targets, group_capacity, group_load, is_near_share }
+import ./shares { find_targets, group_capacity, group_load, group_sum, is_near_share }
 
 pub type Node = network.Node
 pub type Link = network.Link
@@ -35,6 +35,13 @@ pub fn plan(nodes: [Node], links: [Link]) -> Rounds fails Problem {
 
   claim if succeeds { is_level(result.targets, nodes, links) }
 
+  // A group's targets add up to its load.
+  claim if succeeds {
+    every node in 0..nodes.size {
+      connected_sum(result.targets, links, node) == connected_load(nodes, links, node)
+    }
+  }
+
   check_nodes(nodes)
   check_links(links, nodes.size)
   node_groups = find_groups(links, nodes.size)
@@ -47,6 +54,10 @@ pub fn plan(nodes: [Node], links: [Link]) -> Rounds fails Problem {
   }
 
   targets = find_targets(nodes, node_groups)
+  prove every node in 0..nodes.size {
+    connected_sum(targets, links, node) == group_sum(targets, node_groups, node_groups[node])
+  }
+
   surplus = List.filled_by(nodes.size, node => nodes[node].load - targets[node])
   rounds.schedule(links, nodes.map(node => node.load), targets, route(links, surplus))
 }
@@ -84,6 +95,10 @@ pub spec fn is_level(loads: [Int], nodes: [Node], links: [Link]) -> Bool {
       connected_capacity(nodes, links, at),
     )
   }
+}
+
+spec fn connected_sum(amounts: [Int], links: [Link], node: Int) -> Int {
+  range_list(0, amounts.size).sum(i => if are_connected(links, i, node) { amounts[i] } else { 0 })
 }
 
 spec fn connected_load(nodes: [Node], links: [Link], node: Int) -> Int {

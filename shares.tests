@@ -37,6 +37,32 @@ test "shares are exact at the largest totals" {
   expect targets_of([(0, 1 << 61), (most, 1 << 61)]) == [most / 2, most / 2 + 1]
 }
 
+type Few = Int where 0 <= it < 5
+
+test "spare units go to holders, then the largest fractions, then the first nodes" (
+  members: List<(Few, Few)>,
+) {
+  before = members.map(((load, capacity)) => (Int(load), Int(capacity))) + [(0, 1)]
+  load = before.sum(member => member.0)
+  capacity = before.sum(member => member.1)
+
+  // Round every share down, and hand out what's left a unit at a time.
+  var expected = before.map(member => load * member.1 / capacity)
+  while expected.sum() < load {
+    var best: (Bool, Int, Int)? = none
+    for at, (held, weight) in before {
+      short_by = load * weight - expected[at] * capacity
+      rank = (held * capacity > load * weight, short_by, -at)
+      if short_by > 0 and (best is none or rank > (best else rank)) { best = rank }
+    }
+
+    (_, _, negated_at) = best else panic("some share has a fraction")
+    expected[-negated_at] += 1
+  }
+
+  expect targets_of(before) == expected
+}
+
 test "targets add up to the load, and are their own targets" (members: List<(u32, u8)>) {
   // The last node makes sure that the group has some capacity.
   before = members.map(((load, capacity)) => (Int(load), Int(capacity))) + [(0, 1)]
