@@ -77,6 +77,10 @@ fn reachable_from(start: Int, links: [Link]) -> Set<Int> {
 // Carries out every round, checking each, and returns the loads that are left.
 fn carry_out(nodes: [Node], links: [Link]) -> List<Int> {
   var loads = nodes.map(node => node.load), senders = Map<Int, Int>()
+
+  // Each link and end that had both room and units to spare in some round, so can't be needed
+  // later.
+  var idled = Set<(Int, Int)>()
   for round in plan(nodes, links) {
     expect not round.is_empty() and Set.of(round.map(transfer => transfer.link)).size == round.size
     for transfer in round {
@@ -84,8 +88,19 @@ fn carry_out(nodes: [Node], links: [Link]) -> List<Int> {
       expect [Int(transfer.from), transfer.to][..].sorted() == [used.a, used.b][..].sorted()
       expect 1 <= transfer.amount <= used.limit
       expect senders.get_or_insert(transfer.link, transfer.from) == transfer.from
+      expect not idled.has((transfer.link, transfer.from))
       loads[transfer.from] -= transfer.amount
       expect loads[transfer.from] >= 0
+    }
+
+    for at, each_link in links {
+      if round.any(transfer => transfer.link == at and transfer.amount == each_link.limit) {
+        continue
+      }
+
+      for end in [each_link.a, each_link.b] {
+        if loads[end] > 0 { idled.add((at, end)) }
+      }
     }
 
     for transfer in round { loads[transfer.to] += transfer.amount }

@@ -2,7 +2,7 @@
 // claims about single calls add up to the spec's promises about a whole plan.
 
 import ./leveling { Link, Node, Transfer, can_be_leveled, is_level, plan }
-import ./rounds { is_allowed, received, sent }
+import ./rounds { is_allowed, is_held_up, received, sent, uses_of }
 
 pub fn all_rounds(nodes: [Node], links: [Link]) -> List<List<Transfer>> {
   claim succeeds == can_be_leveled(nodes, links)
@@ -22,8 +22,29 @@ pub fn all_rounds(nodes: [Node], links: [Link]) -> List<List<Transfer>> {
   // After the last round, every node is within one unit of its share.
   claim if succeeds { is_level(loads_after(nodes, result), nodes, links) }
 
+  // Units never go both ways between two nodes, even by different links or in different rounds. So
+  // a link from a node to itself is never used.
+  claim if succeeds { goes_one_way(result) }
+
+  // A link has at most one transfer in a round.
+  claim if succeeds {
+    every round in result {
+      every link in 0..links.size { uses_of(round, link) <= 1 }
+    }
+  }
+
+  // No transfer is put off. In each earlier round, its link was full or its node sent all it held.
+  claim if succeeds {
+    every at, round in result {
+      every each in round {
+        was_held_up(result[..at], each.link, each.from, nodes, links)
+      }
+    }
+  }
+
   var rounds = plan(nodes, links), done = List<List<Transfer>>()
   spec targets = rounds.targets
+  spec heights = rounds.slope()
   while rounds.next() is some(round) {
     decreases rounds.units_left()
     invariant rounds.links == links and rounds.targets == targets
@@ -31,6 +52,26 @@ pub fn all_rounds(nodes: [Node], links: [Link]) -> List<List<Transfer>> {
     invariant every at, each in done { is_allowed(each, loads_after(nodes, done[..at]), links) }
     invariant every count in 0..=done.size {
       loads_after(nodes, done[..count]).sum() == nodes.sum(node => node.load)
+    }
+
+    invariant rounds.slope() == heights and every earlier in done {
+      every each in earlier {
+        each.from < heights.size
+          and each.to < heights.size
+          and heights[each.from] > heights[each.to]
+      }
+    }
+
+    invariant every earlier in done {
+      every link in 0..links.size { uses_of(earlier, link) <= 1 }
+    }
+
+    invariant every link, flow in rounds.unsent() {
+      flow.amount == 0 or was_held_up(done, link, flow.from, nodes, links)
+    }
+
+    invariant every at, earlier in done {
+      every each in earlier { was_held_up(done[..at], each.link, each.from, nodes, links) }
     }
 
     done.push(round)
@@ -44,4 +85,27 @@ spec fn loads_after(nodes: [Node], rounds: [List<Transfer>]) -> [Int] {
   last = rounds.last() else return nodes.map(node => node.load)
   before = loads_after(nodes, rounds[..rounds.size - 1])
   range_list(0, before.size).map(node => before[node] - sent(last, node) + received(last, node))
+}
+
+spec fn goes_one_way(rounds: [List<Transfer>]) -> Bool {
+  every first in rounds {
+    every second in rounds {
+      every out in first {
+        every back in second { back.from != out.to or back.to != out.from }
+      }
+    }
+  }
+}
+
+// Whether a node couldn't have sent more over a link in any of these rounds.
+spec fn was_held_up(
+  rounds: [List<Transfer>],
+  link: Int,
+  from: Int,
+  nodes: [Node],
+  links: [Link],
+) -> Bool {
+  every at, round in rounds {
+    is_held_up(round, link, from, loads_after(nodes, rounds[..at]), links)
+  }
 }

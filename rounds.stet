@@ -84,6 +84,13 @@ pub Rounds is Iterator {
     }
 
     claim @loads.size == old @loads.size and @loads.sum() == old @loads.sum()
+    claim @slope() == (old self).slope()
+    claim if result is none { @units_left() == 0 and (old self).units_left() == 0 }
+    claim if result is some(round) {
+      carries_out(round, (old self).unsent(), @unsent())
+        and @units_left() == (old self).units_left() - units_in(round)
+        and sends_all_it_can(round, (old self).unsent(), old @loads, @links)
+    }
 
     spec before = self
 
@@ -103,29 +110,27 @@ pub Rounds is Iterator {
         load + received(round, node) + net_inflow(@flows, node) == @targets[node]
       }
 
-      invariant every each in round {
-        each.link < @flows.size
-          and each.amount > 0
-          and each.from == @flows[each.link].from
-          and each.to == @flows[each.link].to
-      }
-
       // A link is either waiting at its node or in this round, so it's never used twice.
       invariant every link, flow in @flows {
         @outlets[flow.from].count_of(link) + uses_of(round, link)
           == min(before.flows[link].amount, 1)
       }
 
-      invariant every link, flow in @flows {
-        if uses_of(round, link) == 0 {
-          carried(round, link) == 0 and flow.amount == before.flows[link].amount
-        } else {
-          carried(round, link) <= @links[link].limit
-        }
+      invariant every link in 0..@flows.size {
+        carried(round, link) <= if uses_of(round, link) == 0 { 0 } else { @links[link].limit }
       }
 
-      invariant @loads.sum() + round.sum(each => each.amount) == before.loads.sum()
-      invariant @flows.sum(flow => flow.amount) + round.size <= before.units_left()
+      invariant every each in round { carried(round, each.link) == each.amount }
+
+      invariant @loads.sum() + units_in(round) == before.loads.sum()
+      invariant @flows.sum(flow => flow.amount) + units_in(round) == before.units_left()
+      invariant carries_out(round, before.flows, @flows)
+
+      // A link only gets less than it could take if its node has run out.
+      invariant every each in round {
+        each.amount == min(@links[each.link].limit, before.flows[each.link].amount)
+          or @loads[each.from] == 0
+      }
 
       if @loads[from] > 0 and @outlets[from].pop() is some(link) {
         amount = min(@loads[from], min(@links[link].limit, @flows[link].amount))
@@ -137,6 +142,13 @@ pub Rounds is Iterator {
       }
     }
 
+    prove every link, flow in @flows {
+      flow.amount == 0 or carried(round, link) == @links[link].limit or @loads[flow.from] == 0
+    } by {
+      cases uses_of(round, link) == 0
+    }
+
+    prove sends_all_it_can(round, before.flows, before.loads, @links)
     if round.is_empty() {
       proof never_stalls(@flows, @links, @heights, @loads, @targets)
       return none
@@ -199,7 +211,60 @@ pub spec fn Rounds.units_left(self) -> Int {
   @flows.sum(flow => flow.amount)
 }
 
-spec fn uses_of(round: [Transfer], link: Int) -> Int { round.count(each => each.link == link) }
+// What has still to cross each link.
+internal spec fn Rounds.unsent(self) -> [Flow] {
+  claim runs_downhill(result, @links, @slope())
+
+  @flows
+}
+
+// A height for each node, such that units only go downhill.
+internal spec fn Rounds.slope(self) -> [Int] { @heights }
+
+// Whether a round follows the flows, with at most one transfer for each, and leaves the rest.
+pub spec fn carries_out(round: [Transfer], before: [Flow], after: [Flow]) -> Bool {
+  after.size == before.size
+    and (every each in round {
+      each.link < before.size
+        and 0 < each.amount <= before[each.link].amount
+        and each.from == before[each.link].from
+        and each.to == before[each.link].to
+    })
+    and every link, flow in before {
+      uses_of(round, link) <= 1
+        and after[link].from == flow.from
+        and after[link].to == flow.to
+        and after[link].amount == flow.amount - carried(round, link)
+    }
+}
+
+// Whether each flow that a round leaves unfinished has filled its link or emptied its node.
+pub spec fn sends_all_it_can(
+  round: [Transfer],
+  flows: [Flow],
+  loads: [Int],
+  links: [Link],
+) -> Bool {
+  every link, flow in flows {
+    carried(round, link) == flow.amount or is_held_up(round, link, flow.from, loads, links)
+  }
+}
+
+// Whether a node couldn't have sent more over a link, as that was full or it sent all that it held.
+pub spec fn is_held_up(
+  round: [Transfer],
+  link: Int,
+  from: Int,
+  loads: [Int],
+  links: [Link],
+) -> Bool {
+  (0 <= link < links.size and carried(round, link) == links[link].limit)
+    or (0 <= from < loads.size and sent(round, from) == loads[from])
+}
+
+pub spec fn units_in(round: [Transfer]) -> Int { round.sum(each => each.amount) }
+
+pub spec fn uses_of(round: [Transfer], link: Int) -> Int { round.count(each => each.link == link) }
 
 // Whether finishing these flows would bring each node to its target.
 pub spec fn leads_to(flows: [Flow], loads: [Int], targets: [Int]) -> Bool {
@@ -230,7 +295,7 @@ proof fn never_stalls(flows: [Flow], links: [Link], heights: [Int], loads: [Int]
     leads_to(flows, loads, targets)
   require flows.size <= Size.max_items()
   require every flow in flows { flow.amount == 0 or loads[flow.from] == 0 }
-  claim loads == targets
+  claim loads == targets and flows.sum(flow => flow.amount) == 0
 
   if flows.filter(flow => flow.amount > 0).max_by(flow => heights[flow.from]) is some(top) {
     // Anything that flowed into the top node would have to come from a higher one.
