@@ -18,7 +18,7 @@ pub type Rounds {
   heights: ProofOnly<List<Int>>,
 }
   claim @heights.size == @loads.size and runs_downhill(@flows, @links, @heights)
-  claim every load in @loads { load >= 0 }
+  claim (every load in @loads { load >= 0 }) and @loads.sum() <= Int.max_value()
   claim leads_to(@flows, @loads, @targets)
   claim holds_own_links(@outlets, @flows)
   claim has_every_sender(@ready, @loads, @outlets)
@@ -34,6 +34,9 @@ pub fn schedule(
   proved require routing.heights.size == loads.size,
     runs_downhill(routing.flows, links, routing.heights)
   proved require leads_to(routing.flows, loads, targets), every load in loads { load >= 0 }
+  proved require loads.sum() <= Int.max_value()
+  claim never panics
+  claim terminates
   claim result.links == old links and result.loads == old loads and result.targets == old targets
 
   Rounds {
@@ -49,6 +52,8 @@ pub fn schedule(
 
 fn list_outlets(flows: [Flow], link_urgencies: [i128], node_count: Size) -> List<List<Size>> {
   proved require every flow in flows { flow.from < node_count and flow.amount >= 0 }
+  proved require link_urgencies.size == flows.size
+  claim never panics
   claim result.size == node_count and holds_own_links(result, flows)
   claim every link, flow in flows { result[flow.from].count_of(link) == min(flow.amount, 1) }
 
@@ -61,13 +66,18 @@ fn list_outlets(flows: [Flow], link_urgencies: [i128], node_count: Size) -> List
     if flow.amount > 0 { outlets[flow.from].push(at) }
   }
 
-  for edit links in outlets { links.sort_by(link => link_urgencies[link]) }
+  for edit links in outlets {
+    prove every link in links { link < link_urgencies.size }
+    links.sort_by(link => link_urgencies[link])
+  }
+
   outlets
 }
 
 pub Rounds is Iterator {
   // Returns the next round's transfers, or none once every node is at its target.
   fn next(edit self) -> List<Transfer>? {
+    claim never panics
     claim terminates
     claim @links == old @links and @targets == old @targets
     claim if result is none { @loads == old @loads and @loads == @targets }
