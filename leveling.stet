@@ -13,6 +13,7 @@ import ./network {
   are_valid_links, are_valid_nodes, check_links, check_nodes, is_first_link_problem,
   is_first_node_problem,
 }
+import ./pipes { total_of }
 import ./rounds
 import ./routing { route }
 import ./shares { find_targets, group_capacity, group_load, group_sum, is_near_share }
@@ -59,6 +60,7 @@ pub fn plan(nodes: [Node], links: [Link]) -> Rounds fails Problem {
   }
 
   surplus = List.filled_by(nodes.size, node => nodes[node].load - targets[node])
+  prove total_of(surplus) <= nodes.sum(node => node.load)
   rounds.schedule(links, nodes.map(node => node.load), targets, route(links, surplus))
 }
 

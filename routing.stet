@@ -5,8 +5,8 @@
 // that height in fewer. The work is in finding heights that let every surplus run down to a
 // deficit.
 
-import ./network { Link, joins }
-import ./pipes { Pipes }
+import ./network { Link, are_valid_links, joins }
+import ./pipes { Pipes, total_of }
 
 // All that crosses one link. Flows in opposite directions have already been canceled.
 pub data Flow { from: Size, to: Size, amount: Int }
@@ -16,6 +16,7 @@ pub data Routing { flows: List<Flow>, heights: List<Int> }
 
 // A deficit is a negative surplus. Those of each connected group have to add up to 0.
 pub fn route(links: [Link], surplus: [Int]) -> Routing {
+  proved require are_valid_links(links, surplus.size), total_of(surplus) <= Int.max_value()
   claim runs_downhill(result.flows, links, result.heights) and result.heights.size == surplus.size
   claim every node, amount in surplus { amount + net_inflow(result.flows, node) == 0 }
 
@@ -38,6 +39,8 @@ fn flow_over(link: Link, net_flow: Int) -> Flow {
 }
 
 fn find_heights(links: [Link], surplus: [Int]) -> List<Int> {
+  proved require are_valid_links(links, surplus.size), total_of(surplus) <= Int.max_value()
+
   var heights = List.filled(surplus.size, 0), pipes = Pipes.new(links, copy surplus)
 
   // Sloping away from the surpluses serves one large surplus in a single pass, but would take a
@@ -88,6 +91,8 @@ fn add_slope(edit heights: [Int], pipes: Pipes, sign: Int) {
 // Every downhill routing is equally short, so this finds one whose busiest link needs the fewest
 // rounds. It allows each link some rounds' worth of its limit, and adds rounds until all fits.
 fn spread(links: [Link], surplus: [Int], heights: [Int]) -> Pipes {
+  proved require are_valid_links(links, surplus.size), total_of(surplus) <= Int.max_value()
+
   var pipes = Pipes.new(links, copy surplus), rounds = 0
   loop {
     is_cut_off = pipes.drain()
