@@ -3,7 +3,7 @@
 // library, because amounts need 64 bits, and routing has to resume a flow after changing its
 // capacities.
 
-part proofs/pipes
+part proofs/pipes, proofs/draining
 
 import ./network { Link, are_valid_links, joins }
 
@@ -186,44 +186,120 @@ pub fn Pipes.total_surplus(self) -> Int {
 // Moves surplus until what's left can't reach a deficit. That may be left at any node along its
 // way. Returns whether each node is cut off from every deficit.
 pub fn Pipes.drain(edit self) -> List<Bool> {
+  claim never panics
+  claim terminates
+  claim @has_network_of(old self) and @capacities == old @capacities
+  claim @is_blocked_at(result)
+
+  spec var known = @surplus.map(_ => 0)
   loop {
-    var search = @start_search()
+    invariant @has_network_of(old self) and @capacities == old @capacities
+    invariant @are_distances(known)
+    decreases effort_left(@surplus, known)
+
+    var search = @start_search(proof_only(known))
     if search.queue.is_empty() {
+      proof unreachable_is_blocked(self, search.distances)
       return search.distances.map(distance => distance == unreachable)
     }
+
+    proof further_is_less_effort(@surplus, known, search.distances)
+    spec effort = effort_left(@surplus, known)
 
     // Distances go stale as deficits fill. Starting again costs one pass over the network, so it's
     // done after about that much work.
     var work = 0
     while work <= @arcs.size and search.queue.pop_front() is some(node) {
-      work += @discharge(edit search, node)
+      invariant @has_network_of(old self) and @capacities == old @capacities
+      invariant @is_sound(search) and effort_left(@surplus, search.distances) <= effort
+
+      // The first node in the queue always gets somewhere.
+      invariant effort_left(@surplus, search.distances) < effort
+        or (work == 0
+          and search.queue.size > 0
+          and @can_send(search.distances, search.queue.items()[0]))
+      decreases (effort_left(@surplus, search.distances), search.queue.size)
+
+      work = work.saturating_add(@discharge(edit search, node))
     }
+
+    spec known = search.distances
   }
 }
 
-// Measures every node's distance to a deficit, over the arcs that have room.
-fn Pipes.start_search(self) -> Search {
+// Measures every node's distance to a deficit, over the arcs that have room. None is less than
+// what was known of it.
+fn Pipes.start_search(self, known: ProofOnly<List<Int>>) -> Search {
+  proved require @are_distances(known)
+  claim never panics
+  claim terminates
+  claim @is_sound(result) and @finds_every_route(result.distances)
+  claim every node, distance in result.distances { min(known[node], @surplus.size) <= distance }
+  claim every node in result.queue.items() { @can_send(result.distances, node) }
+  claim result.queue.size > 0
+    or every node in 0..@surplus.size { not @can_send(result.distances, node) }
+
   var distances = List.filled(@surplus.size, unreachable), reached = List<Size>()
+  spec var places = @surplus.map(_ => 0)
   for node, amount in @surplus {
+    invariant lists_reached(reached, places, distances) and distances.size == @surplus.size
+    invariant every i, distance in distances {
+      distance == if i < node and @surplus[i] < 0 { 0 } else { unreachable }
+    }
+
     if amount >= 0 { continue }
     distances[node] = 0
+    spec places = places.with_item_at(node, reached.size)
     reached.push(node)
   }
 
   var visited = 0
   while reached.get(visited) is some(node) {
-    visited += 1
-    for arc in @arcs_from(node) {
+    invariant lists_reached(reached, places, distances) and distances.size == @surplus.size
+    invariant 0 <= visited <= reached.size and @are_bounded(distances, known)
+    invariant is_in_order(reached, distances, visited)
+    invariant every i, arc in @arcs {
+      if arc.has_room() and distances[arc.to] != unreachable and places[arc.to] < visited {
+        distances[@layout.owners[i]] <= distances[arc.to] + 1
+      }
+    }
+
+    decreases @surplus.size - visited
+
+    for at, arc in @arcs_from(node) {
+      invariant lists_reached(reached, places, distances) and distances.size == @surplus.size
+      invariant visited < reached.size
+        and reached[visited] == node
+        and @are_bounded(distances, known)
+      invariant is_in_order(reached, distances, visited)
+      invariant every i, each in @arcs {
+        if each.has_room()
+            and distances[each.to] != unreachable
+            and (places[each.to] < visited
+              or (each.to == node and each.twin < @starts[node] + at)) {
+          distances[@layout.owners[i]] <= distances[each.to] + 1
+        }
+      }
+
+      prove arc == @arcs[@starts[node] + at]
+        and @arcs[arc.twin].to == node
+        and @layout.owners[arc.twin] == arc.to
       if distances[arc.to] == unreachable and @arcs[arc.twin].has_room() {
         distances[arc.to] = distances[node] + 1
+        spec places = places.with_item_at(arc.to, reached.size)
         reached.push(arc.to)
       }
     }
+
+    visited += 1
   }
 
   // The furthest nodes go first, so that surpluses merge on their way and then move as one.
   var queue = Deque<Size>()
-  for node in reverse reached {
+  for at, node in reverse reached {
+    invariant every queued in queue.items() { @can_send(distances, queued) }
+    invariant queue.size > 0 or every i in at..reached.size { @surplus[reached[i]] <= 0 }
+
     if @surplus[node] > 0 { queue.push_back(node) }
   }
 
@@ -232,12 +308,33 @@ fn Pipes.start_search(self) -> Search {
 
 // Passes a node's surplus to neighbors that are nearer a deficit. Returns how many arcs it tried.
 fn Pipes.discharge(edit self, edit search: Search, node: Size) -> Int {
+  spec effort = effort_left(old @surplus, old search.distances)
+  spec could_send = (old self).can_send(old search.distances, node)
+
+  proved require @is_sound(search), node < @surplus.size
+  claim never panics
+  claim terminates
+  claim @has_network_of(old self) and @capacities == old @capacities and @is_sound(search)
+  claim effort_left(@surplus, search.distances) < effort
+    or (not could_send
+      and effort_left(@surplus, search.distances) == effort
+      and search.queue.size == old search.queue.size)
+
   var work = 0
   while @surplus[node] > 0 and search.distances[node] != unreachable {
-    work += 1
+    invariant @has_network_of(old self) and @capacities == old @capacities and @is_sound(search)
+    invariant effort_left(@surplus, search.distances) < effort
+      or (@surplus == old @surplus
+        and search.distances == old search.distances
+        and search.queue.size == old search.queue.size)
+    decreases (effort_left(@surplus, search.distances), @starts[node + 1] - search.next_arcs[node])
+
+    work = work.saturating_add(1)
     at = search.next_arcs[node]
     if at == @starts[node + 1] {
-      search.distances[node] = @distance_by_neighbors(search.distances, node)
+      distance = @distance_by_neighbors(search.distances, node)
+      proof moving_away_is_progress(@surplus, search.distances, node, distance)
+      search.distances[node] = distance
       search.next_arcs[node] = @starts[node]
       continue
     }
@@ -250,6 +347,7 @@ fn Pipes.discharge(edit self, edit search: Search, node: Size) -> Int {
 
     amount = arc.fit(@surplus[node])
     if -amount < @surplus[arc.to] <= 0 { search.queue.push_back(arc.to) }
+    proof pushing_is_progress(@surplus, search.distances, node, arc.to, amount)
     @push(node, at, amount)
   }
 
@@ -260,8 +358,8 @@ fn Pipes.discharge(edit self, edit search: Search, node: Size) -> Int {
 inline fn Pipes.push(edit self, node: Size, at: Size, amount: Int) {
   spec to = (old @arcs)[at].to
 
-  require node < @surplus.size, @starts[node] <= at < @starts[node + 1], at < @arcs.size
-  require 0 < amount <= @surplus[node], @arcs[at].flow + amount <= @arcs[at].capacity
+  proved require node < @surplus.size, @starts[node] <= at < @starts[node + 1], at < @arcs.size
+  proved require 0 < amount <= @surplus[node], @arcs[at].flow + amount <= @arcs[at].capacity
   claim never panics
   claim @has_network_of(old self) and @capacities == old @capacities
   claim to != node
@@ -288,8 +386,24 @@ inline fn Pipes.push(edit self, node: Size, at: Size, amount: Int) {
 }
 
 fn Pipes.distance_by_neighbors(self, distances: [Int], node: Size) -> Int {
+  proved require @are_distances(distances), node < @surplus.size, distances[node] != unreachable
+  proved require every i in @starts[node]..@starts[node + 1] {
+    if @arcs[i].has_room() { distances[node] <= distances[@arcs[i].to] }
+  }
+
+  claim never panics
+  claim distances[node] < result and (result < @surplus.size or result == unreachable)
+  claim every i in @starts[node]..@starts[node + 1] {
+    if @arcs[i].has_room() { min(result, @surplus.size) <= distances[@arcs[i].to] + 1 }
+  }
+
   var nearest = unreachable
-  for arc in @arcs_from(node) {
+  for at, arc in @arcs_from(node) {
+    invariant distances[node] <= nearest
+    invariant every i in @starts[node]..@starts[node] + at {
+      if @arcs[i].has_room() { nearest <= distances[@arcs[i].to] }
+    }
+
     if arc.has_room() { nearest = min(nearest, distances[arc.to]) }
   }
 
@@ -307,6 +421,18 @@ pub spec fn Pipes.has_network_of(self, other: Pipes) -> Bool {
     and @supply == other.supply
     and @starts == other.starts
     and identical(@layout, other.layout)
+}
+
+// Whether a region has every surplus and no deficit, and nothing more can flow out of it.
+pub spec fn Pipes.is_blocked_at(self, is_inside: [Bool]) -> Bool {
+  is_inside.size == @surplus.size
+    and (every node, amount in @surplus {
+      if is_inside[node] { amount >= 0 } else { amount <= 0 }
+    })
+    and every at, link in @links {
+      is_inside[link.a] == is_inside[link.b]
+        or @flows[at] == if is_inside[link.a] { @capacities[at].0 } else { -@capacities[at].1 }
+    }
 }
 
 // Adds up the surpluses, and leaves out the deficits.
