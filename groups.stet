@@ -2,11 +2,13 @@
 
 import graph
 import ./network { Link, are_valid_links }
+import ./regions { is_closed }
 
 // Returns each node's group, which is named by its lowest node.
 pub fn find_groups(links: [Link], node_count: Size) -> List<Size> {
   proved require are_valid_links(links, node_count)
   claim result.size == node_count and every group in result { group < node_count }
+  claim every node, group in result { are_connected(links, node, group) }
   claim every a in 0..node_count {
     every b in 0..node_count { (result[a] == result[b]) == are_connected(links, a, b) }
   }
@@ -34,6 +36,15 @@ pub spec fn are_connected(links: [Link], a: Int, b: Int) -> Bool {
   every coloring: Coloring {
     if respects_links(coloring, links) { coloring.colors.get(a) == coloring.colors.get(b) }
   }
+}
+
+// A region that no open link leaves has the whole of a group, or none of it.
+pub proof fn stays_inside(links: [Link], is_inside: [Bool], a: Int, b: Int) {
+  require are_valid_links(links, is_inside.size), is_closed(is_inside, links)
+  require 0 <= a < is_inside.size, 0 <= b < is_inside.size, are_connected(links, a, b)
+  claim is_inside[a] == is_inside[b]
+
+  prove respects_links(Coloring { colors: is_inside.map(inside => Int(inside)) }, links)
 }
 
 spec data Coloring { colors: List<Int> }

@@ -8,12 +8,15 @@
 
 pub module
 
-import ./groups { are_connected, find_groups }
+part proofs/leveling
+
+import ./groups { are_connected, find_groups, stays_inside }
 import ./network {
   are_valid_links, are_valid_nodes, check_links, check_nodes, is_first_link_problem,
   is_first_node_problem,
 }
 import ./pipes { total_of }
+import ./regions { Region, is_balanced, is_closed, sum_inside }
 import ./rounds
 import ./routing { route }
 import ./shares { find_targets, group_capacity, group_load, group_sum, is_near_share }
@@ -60,6 +63,7 @@ pub fn plan(nodes: [Node], links: [Link]) -> Rounds fails Problem {
   }
 
   surplus = List.filled_by(nodes.size, node => nodes[node].load - targets[node])
+  proof groups_are_balanced(nodes, links, node_groups, targets, surplus)
   prove total_of(surplus) <= nodes.sum(node => node.load)
   rounds.schedule(links, nodes.map(node => node.load), targets, route(links, surplus))
 }

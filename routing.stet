@@ -7,6 +7,7 @@
 
 import ./network { Link, are_valid_links, joins }
 import ./pipes { Pipes, total_of }
+import ./regions { is_balanced }
 
 // All that crosses one link. Flows in opposite directions have already been canceled.
 pub data Flow { from: Size, to: Size, amount: Int }
@@ -17,6 +18,7 @@ pub data Routing { flows: List<Flow>, heights: List<Int> }
 // A deficit is a negative surplus. Those of each connected group have to add up to 0.
 pub fn route(links: [Link], surplus: [Int]) -> Routing {
   proved require are_valid_links(links, surplus.size), total_of(surplus) <= Int.max_value()
+  proved require is_balanced(surplus, links)
   claim runs_downhill(result.flows, links, result.heights) and result.heights.size == surplus.size
   claim every node, amount in surplus { amount + net_inflow(result.flows, node) == 0 }
 
