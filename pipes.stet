@@ -147,20 +147,30 @@ fn find_starts(links: [Link], node_count: Size) -> List<Size> {
 }
 
 pub fn Pipes.arcs_from(self, node: Size) -> [Arc] {
-  require node < @surplus.size
+  proved require node < @surplus.size
   claim never panics
+  claim result.size == @links_from(node).size and every i, at in @links_from(node) {
+    0 <= at < @links.size
+      and @links[at].is_open()
+      and joins(@links[at], node, result[i].to)
+      and (result[i].flow == 0) == (@flows[at] == 0)
+  }
 
   @arcs[@starts[node]..@starts[node + 1]]
 }
 
 // Returns the net flow over a link, which is negative if it goes from b to a.
 pub fn Pipes.flow(self, link: Size) -> Int {
+  proved require link < @links.size
+  claim never panics
+  claim result == @flows[link]
+
   if @forward_arcs[link] is some(arc) { @arcs[arc].flow } else { 0 }
 }
 
 // Sets how much may flow from a to b, and from b to a. Both have to allow for what already does.
 pub fn Pipes.set_capacities(edit self, link: Size, forward: Int, backward: Int) {
-  require link < @forward_arcs.size, -backward <= @flow(link) <= forward
+  proved require link < @links.size, -backward <= @flows[link] <= forward
   claim never panics
   claim @has_network_of(old self) and @flows == old @flows and @surplus == old @surplus
   claim @capacities
@@ -415,6 +425,16 @@ fn Arc.has_room(self) -> Bool { @flow < @capacity }
 
 // Returns as much of an amount as there's room for. Canceling the twin's flow makes room too.
 fn Arc.fit(self, amount: Int) -> Int { Int(min(i128(amount), i128(@capacity) - @flow)) }
+
+// The link that each of a node's arcs stands for.
+pub spec fn Pipes.links_from(self, node: Int) -> [Int] {
+  require 0 <= node < @surplus.size
+  claim every at, link in @links {
+    if link.is_open() and (link.a == node or link.b == node) { result.has(at) }
+  }
+
+  @layout.arc_links[@starts[node]..@starts[node + 1]]
+}
 
 pub spec fn Pipes.has_network_of(self, other: Pipes) -> Bool {
   @links == other.links

@@ -2,6 +2,7 @@
 
 import ./network { Link, joins }
 import ./routing { Flow, Routing, net_inflow, runs_downhill }
+import ./slopes { Height }
 import ./urgency { urgencies }
 
 // Some units to send over a link, which is known by its position in the caller's list.
@@ -15,7 +16,7 @@ pub type Rounds {
   flows: List<Flow>,  // What has still to cross each link.
   outlets: List<List<Size>>,  // The links on which each node still has to send, most urgent last.
   ready: List<Size>,  // Only these nodes may be able to send, so a round needn't look at others.
-  heights: ProofOnly<List<Int>>,
+  heights: ProofOnly<List<Height>>,
 }
   claim @heights.size == @loads.size and runs_downhill(@flows, @links, @heights)
   claim (every load in @loads { load >= 0 }) and @loads.sum() <= Int.max_value()
@@ -299,7 +300,13 @@ spec fn has_every_sender(ready: [Size], loads: [Int], outlets: [List<Size>]) -> 
 
 // If no node can send, then nothing is left to send. Otherwise the highest node that had something
 // to send would have nothing more coming to it, and so would already hold all that it owed.
-proof fn never_stalls(flows: [Flow], links: [Link], heights: [Int], loads: [Int], targets: [Int]) {
+proof fn never_stalls(
+  flows: [Flow],
+  links: [Link],
+  heights: [Height],
+  loads: [Int],
+  targets: [Int],
+) {
   require heights.size == loads.size,
     runs_downhill(flows, links, heights),
     leads_to(flows, loads, targets)

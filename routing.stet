@@ -5,20 +5,28 @@
 // that height in fewer. The work is in finding heights that let every surplus run down to a
 // deficit.
 
+part proofs/routing
+
 import ./network { Link, are_valid_links, joins }
-import ./pipes { Pipes, total_of }
-import ./regions { is_balanced }
+import ./pipes { Pipes, fits, gain, inflow, total_of }
+import ./regions {
+  Region, holds_at_most_all, is_balanced, leaving, outflow, parts_surplus, region_is_conserved,
+  stays_balanced, sum_inside,
+}
+import ./slopes { Height, add_slope, follows_slope, is_gentle, is_trap, is_within, leads_down_from }
 
 // All that crosses one link. Flows in opposite directions have already been canceled.
 pub data Flow { from: Size, to: Size, amount: Int }
 
 // There's a flow for each link, and a height for each node.
-pub data Routing { flows: List<Flow>, heights: List<Int> }
+pub data Routing { flows: List<Flow>, heights: List<Height> }
 
 // A deficit is a negative surplus. Those of each connected group have to add up to 0.
 pub fn route(links: [Link], surplus: [Int]) -> Routing {
   proved require are_valid_links(links, surplus.size), total_of(surplus) <= Int.max_value()
   proved require is_balanced(surplus, links)
+  claim never panics
+  claim terminates
   claim runs_downhill(result.flows, links, result.heights) and result.heights.size == surplus.size
   claim every node, amount in surplus { amount + net_inflow(result.flows, node) == 0 }
 
@@ -26,12 +34,13 @@ pub fn route(links: [Link], surplus: [Int]) -> Routing {
   pipes = spread(links, surplus, heights)
   flows = List.filled_by(links.size, at => flow_over(links[at], pipes.flow(at)))
 
-  // The search isn't proved, so its answer is checked before anything is planned around it.
-  if not is_downhill(flows, links, heights) or heights.size != surplus.size {
-    panic("a flow was routed where it can't go")
+  proof nothing_is_left(pipes)
+  prove every node in 0..surplus.size {
+    net_inflow(flows, node) == inflow(links, pipes.flows, node)
+  } by {
+    flows_agree(flows, links, pipes.flows, node)
   }
 
-  if not settles(flows, surplus) { panic("the routing left a surplus or a deficit") }
   Routing { flows, heights }
 }
 
@@ -40,81 +49,88 @@ fn flow_over(link: Link, net_flow: Int) -> Flow {
   Flow { from: link.b, to: link.a, amount: -net_flow }
 }
 
-fn find_heights(links: [Link], surplus: [Int]) -> List<Int> {
+fn find_heights(links: [Link], surplus: [Int]) -> List<Height> {
   proved require are_valid_links(links, surplus.size), total_of(surplus) <= Int.max_value()
+  proved require is_balanced(surplus, links)
+  claim never panics
+  claim terminates
+  claim result.size == surplus.size and is_gentle(result, links)
+  claim can_run_off(surplus, links, result)
 
-  var heights = List.filled(surplus.size, 0), pipes = Pipes.new(links, copy surplus)
+  var heights = List.filled(surplus.size, Height(0)), pipes = Pipes.new(links, copy surplus)
 
   // Sloping away from the surpluses serves one large surplus in a single pass, but would take a
   // pass for each step around one large deficit. So the passes take turns.
   var sign = 1, left = pipes.total_surplus()
   while left > 0 {
+    invariant pipes.links == links and pipes.supply == surplus and heights.size == surplus.size
+    invariant left == total_of(pipes.surplus) and (sign == 1 or sign == -1)
+    invariant is_gentle(heights, links) and follows_slope(pipes.flows, links, heights)
+    invariant every height in heights { is_within(height, Int.max_value() - left) }
+    decreases left
+
     add_slope(edit heights, pipes, sign)
-    open_downhill(edit pipes, links, heights, _ => Int.max_value())
-    _ = pipes.drain()
-    if pipes.total_surplus() >= left { panic("a surplus has no deficit in its group") }
+    spec before = pipes
+    open_downhill(edit pipes, links, heights, Int.max_value())
+    is_cut_off = pipes.drain()
+    proof pass_gets_somewhere(before, pipes, heights, is_cut_off)
     left = pipes.total_surplus()
     sign = -sign
   }
 
+  proof has_run_off(pipes, heights)
   heights
-}
-
-// With a sign of 1, lowers each node until the nearest surplus can run down to it. With -1, raises
-// each until it can run down to the nearest deficit. Links that are in use keep their slope.
-fn add_slope(edit heights: [Int], pipes: Pipes, sign: Int) {
-  // This is Dijkstra's search. A step costs 0, 1 or 2, so three lists can serve as its queue.
-  var costs = List<Int?>.filled(heights.size, none), queues = List.filled(3, List<Size>())
-  for node, amount in pipes.surplus {
-    if amount.sign() == sign { queues[0].push(node) }
-  }
-
-  var cost = 0
-  while queues.any(queue => not queue.is_empty()) {
-    while queues[cost % 3].pop() is some(node) {
-      if costs[node] is not none { continue }
-      costs[node] = cost
-      for arc in pipes.arcs_from(node) {
-        if costs[arc.to] is not none { continue }
-        step = if arc.flow != 0 { 0 } else { 1 - sign * (heights[node] - heights[arc.to]) }
-        queues[(cost + step) % 3].push(arc.to)
-      }
-    }
-
-    cost += 1
-  }
-
-  // The search doesn't enter a group that's already level.
-  for node, found in costs {
-    if found is some(change) { heights[node] -= sign * change }
-  }
 }
 
 // Every downhill routing is equally short, so this finds one whose busiest link needs the fewest
 // rounds. It allows each link some rounds' worth of its limit, and adds rounds until all fits.
-fn spread(links: [Link], surplus: [Int], heights: [Int]) -> Pipes {
+fn spread(links: [Link], surplus: [Int], heights: [Height]) -> Pipes {
   proved require are_valid_links(links, surplus.size), total_of(surplus) <= Int.max_value()
+  proved require heights.size == surplus.size, can_run_off(surplus, links, heights)
+  claim never panics
+  claim terminates
+  claim result.links == links and result.supply == surplus and total_of(result.surplus) == 0
+  claim follows_slope(result.flows, links, heights)
 
   var pipes = Pipes.new(links, copy surplus), rounds = 0
   loop {
+    invariant pipes.links == links and pipes.supply == surplus and rounds >= 0
+    invariant pipes.capacities == downhill_capacities(links, heights, rounds)
+    decreases Int.max_value() - rounds
+
     is_cut_off = pipes.drain()
     left = pipes.total_surplus()
     if left == 0 { return pipes }
 
     // What's left has to leave the cut-off nodes by links that are full, so it needs at least this
     // many more rounds. There's such a link, since the heights let every surplus run off.
-    rate = outflow_per_round(links, heights, is_cut_off)
-    rounds += Int((left + rate - 1) / rate)
+    proof outlets_are_full(pipes, heights, rounds, is_cut_off)
+    prove any link in links {
+      leads_down_from(Region { is_inside: is_cut_off }.is_inside, link, heights)
+    }
 
-    // No flow can be larger than an Int, so the largest Int is as good as any larger capacity.
-    open_downhill(edit pipes, links, heights, link => link.limit.saturating_mul(rounds))
+    rate = outflow_per_round(links, heights, is_cut_off)
+    more = Int((left + rate - 1) / rate)
+    prove 1 <= more <= left
+    proof more_rounds_fit(pipes.flows, links, heights, rounds, rounds + more)
+    rounds += more
+    open_downhill(edit pipes, links, heights, rounds)
   }
 }
 
 // Returns how much can run downhill out of a region in one round.
-fn outflow_per_round(links: [Link], heights: [Int], is_inside: [Bool]) -> i128 {
+fn outflow_per_round(links: [Link], heights: [Height], is_inside: [Bool]) -> i128 {
+  proved require are_valid_links(links, heights.size), is_inside.size == heights.size
+  claim never panics
+  claim result <= links.size * Int.max_value()
+  claim result > 0 or every link in links { not leads_down_from(is_inside, link, heights) }
+
   var rate = i128(0)
-  for link in links {
+  for at, link in links {
+    invariant 0 <= rate <= at * Int.max_value()
+    invariant rate > 0
+      or every done in links[..at] { not leads_down_from(is_inside, done, heights) }
+
     if is_inside[link.a] == is_inside[link.b] { continue }
     (inner, outer) = if is_inside[link.a] { (link.a, link.b) } else { (link.b, link.a) }
     if heights[inner] > heights[outer] { rate += link.limit }
@@ -123,45 +139,29 @@ fn outflow_per_round(links: [Link], heights: [Int], is_inside: [Bool]) -> i128 {
   rate
 }
 
-// Lets each link carry its capacity downhill, and nothing uphill or on the level.
-fn open_downhill(edit pipes: Pipes, links: [Link], heights: [Int], capacity: fn(Link) -> Int) {
+// Lets each link carry some rounds' worth of its limit downhill, and nothing uphill or on the
+// level.
+fn open_downhill(edit pipes: Pipes, links: [Link], heights: [Height], rounds: Int) {
+  proved require pipes.links == links, heights.size == pipes.surplus.size, rounds >= 0
+  proved require fits(pipes.flows, links, downhill_capacities(links, heights, rounds))
+  claim never panics
+  claim pipes.has_network_of(old pipes)
+  claim pipes.flows == old pipes.flows and pipes.surplus == old pipes.surplus
+  claim pipes.capacities == downhill_capacities(links, heights, rounds)
+
   for at, link in links {
-    drop = heights[link.a] - heights[link.b]
-    forward = if drop > 0 { capacity(link) } else { 0 }
-    backward = if drop < 0 { capacity(link) } else { 0 }
+    invariant pipes.has_network_of(old pipes)
+    invariant pipes.flows == old pipes.flows and pipes.surplus == old pipes.surplus
+    invariant every done in 0..at {
+      pipes.capacities[done] == downhill_capacities(links, heights, rounds)[done]
+    }
+
+    // No flow can be larger than an Int, so the largest Int is as good as any larger capacity.
+    capacity = link.limit.saturating_mul(rounds)
+    forward = if heights[link.a] > heights[link.b] { capacity } else { 0 }
+    backward = if heights[link.a] < heights[link.b] { capacity } else { 0 }
     pipes.set_capacities(at, forward, backward)
   }
-}
-
-fn is_downhill(flows: [Flow], links: [Link], heights: [Int]) -> Bool {
-  claim result == runs_downhill(flows, links, heights)
-
-  if flows.size != links.size { return false }
-  for at, flow in flows {
-    link = links[at]
-    ends = (Int(flow.from), Int(flow.to))
-    if ends != (link.a, link.b) and ends != (link.b, link.a) { return false }
-    if flow.from >= heights.size or flow.to >= heights.size or flow.amount < 0 { return false }
-    if flow.amount > 0 and (link.limit <= 0 or heights[flow.from] <= heights[flow.to]) {
-      return false
-    }
-  }
-
-  true
-}
-
-fn settles(flows: [Flow], surplus: [Int]) -> Bool {
-  claim result == every node, amount in surplus { amount + net_inflow(flows, node) == 0 }
-
-  var left = surplus.map(amount => i128(amount))
-  for at, flow in flows {
-    invariant every node, amount in left { amount == surplus[node] + net_inflow(flows[..at], node) }
-
-    left[flow.from] -= flow.amount
-    left[flow.to] += flow.amount
-  }
-
-  left.all(amount => amount == 0)
 }
 
 // Each flow is on its own link, and goes to a lower node, so flows can't form a cycle.

@@ -57,15 +57,6 @@ test "the largest amount can be routed" {
   expect flows[0] + flows[1] == most and flows[2] == most
 }
 
-test "the checks reject a flow that's misplaced, uphill or the wrong size" {
-  good = Flow { from: 0, to: 1, amount: 2 }
-  expect is_downhill([good], chain(2), [1, 0]) and settles([good], [2, -2])
-  expect not is_downhill([good], chain(2), [0, 0])
-  expect not is_downhill([good], [link(0, 1, limit: 0)], [1, 0])
-  expect not is_downhill([good], [link(0, 2)], [1, 0, 0])
-  expect not settles([good], [3, -3])
-}
-
 type Case { links: List<Link>, surplus: List<Int> }
 
 // Surpluses are made by shifting units over the links, so that each group's add up to 0.

@@ -16,7 +16,7 @@ pub fn urgencies(links: [Link], routing: Routing) -> List<i128> {
   in_use.retain(at => routing.flows[at].amount > 0)
 
   // Going uphill, all that leaves a node is ranked before anything that enters it.
-  in_use.sort_by_int(at => routing.heights[routing.flows[at].from])
+  in_use.sort_by(at => routing.heights[routing.flows[at].from])
   var by_link = List.filled(links.size, i128(0))
   var by_node = List.filled(routing.heights.size, i128(0))
   for turn, at in in_use {

@@ -1,0 +1,131 @@
+// Why each pass of the search gets somewhere. If one is blocked, then counting what has crossed the
+// border of the cut-off nodes shows what blocks it.
+
+part of routing
+
+spec fn downhill_capacities(links: [Link], heights: [Int], rounds: Int) -> [(Int, Int)] {
+  require are_valid_links(links, heights.size)
+
+  links.map(link => {
+    capacity = if link.is_open() { min(link.limit * rounds, Int.max_value()) } else { 0 }
+    (
+      if heights[link.a] > heights[link.b] { capacity } else { 0 },
+      if heights[link.a] < heights[link.b] { capacity } else { 0 },
+    )
+  })
+}
+
+// Whether every region that has more surplus than deficit has a link that leads down from it.
+spec fn can_run_off(surplus: [Int], links: [Link], heights: [Int]) -> Bool {
+  require are_valid_links(links, surplus.size), heights.size == surplus.size
+
+  every region: Region {
+    if region.is_inside.size == surplus.size and sum_inside(surplus, region.is_inside) > 0 {
+      any link in links { leads_down_from(region.is_inside, link, heights) }
+    }
+  }
+}
+
+proof fn more_rounds_fit(flows: [Int], links: [Link], heights: [Int], rounds: Int, more: Int) {
+  require are_valid_links(links, heights.size), 0 <= rounds <= more
+  require fits(flows, links, downhill_capacities(links, heights, rounds))
+  claim fits(flows, links, downhill_capacities(links, heights, more))
+
+  prove every link in links { link.limit * rounds <= link.limit * more } by {
+    scaling_keeps_order(rounds, more, link.limit)
+  }
+}
+
+// The cut-off nodes began with all that's left, and all that has gone down their full links. That
+// fits in an Int, and so bounds the rounds.
+proof fn outlets_are_full(pipes: Pipes, heights: [Int], rounds: Int, is_inside: [Bool]) {
+  spec left = total_of(pipes.surplus)
+
+  require heights.size == pipes.surplus.size,
+    0 <= rounds <= Int.max_value(),
+    pipes.is_blocked_at(is_inside)
+  require pipes.capacities == downhill_capacities(pipes.links, heights, rounds)
+
+  claim sum_inside(pipes.supply, is_inside) >= left
+  claim every link in pipes.links {
+    if leads_down_from(is_inside, link, heights) { left + rounds <= Int.max_value() }
+  }
+
+  region_is_conserved(pipes.surplus, pipes.supply, pipes.links, pipes.flows, is_inside)
+  holds_at_most_all(pipes.surplus, is_inside)
+  holds_at_most_all(pipes.supply, is_inside)
+  prove every link in pipes.links { link.limit == 0 or rounds <= link.limit * rounds } by {
+    scaling_keeps_order(1, link.limit, rounds)
+  }
+
+  prove every at, link in pipes.links {
+    leaving(link, pipes.flows[at], is_inside)
+      >= if leads_down_from(is_inside, link, heights) { rounds } else { 0 }
+  }
+
+  prove every at, link in pipes.links {
+    leaving(link, pipes.flows[at], is_inside) <= outflow(pipes.links, pipes.flows, is_inside)
+  }
+}
+
+// If draining delivered nothing, the nodes that it cut off would have been a trap before it began.
+proof fn pass_gets_somewhere(before: Pipes, after: Pipes, heights: [Int], is_inside: [Bool]) {
+  require after.links == before.links,
+    after.supply == before.supply,
+    heights.size == after.surplus.size
+  require follows_slope(before.flows, before.links, heights), total_of(before.surplus) > 0
+  require every region: Region { not is_trap(region.is_inside, before, heights) }
+  require after.capacities == downhill_capacities(after.links, heights, Int.max_value())
+  require after.is_blocked_at(is_inside)
+  claim total_of(after.surplus) < total_of(before.surplus)
+
+  if total_of(after.surplus) > 0 {
+    outlets_are_full(after, heights, Int.max_value(), is_inside)
+    prove every at, link in before.links { leaving(link, before.flows[at], is_inside) <= 0 }
+    prove outflow(before.links, before.flows, is_inside) <= 0
+    prove outflow(before.links, before.flows, is_inside) < 0
+      or every at, link in before.links { leaving(link, before.flows[at], is_inside) == 0 }
+
+    region_is_conserved(before.surplus, before.supply, before.links, before.flows, is_inside)
+    holds_at_most_all(before.surplus, is_inside)
+    prove not is_trap(Region { is_inside }.is_inside, before, heights)
+  }
+}
+
+// Every surplus has run off, so every region that had some to spare has a way down.
+proof fn has_run_off(pipes: Pipes, heights: [Int]) {
+  require heights.size == pipes.surplus.size, total_of(pipes.surplus) == 0
+  require follows_slope(pipes.flows, pipes.links, heights)
+  claim can_run_off(pipes.supply, pipes.links, heights)
+
+  prove every region: Region {
+    if region.is_inside.size == heights.size and sum_inside(pipes.supply, region.is_inside) > 0 {
+      any link in pipes.links { leads_down_from(region.is_inside, link, heights) }
+    }
+  } by {
+    region_is_conserved(pipes.surplus, pipes.supply, pipes.links, pipes.flows, region.is_inside)
+    holds_at_most_all(pipes.surplus, region.is_inside)
+    prove any at, link in pipes.links { leaving(link, pipes.flows[at], region.is_inside) > 0 }
+  }
+}
+
+// With no surplus left, there can be no deficit either.
+proof fn nothing_is_left(pipes: Pipes) {
+  require is_balanced(pipes.supply, pipes.links), total_of(pipes.surplus) == 0
+  claim every amount in pipes.surplus { amount == 0 }
+
+  everywhere = pipes.surplus.map(_ => true)
+  stays_balanced(pipes.surplus, pipes.supply, pipes.links, pipes.flows, everywhere)
+  holds_at_most_all(pipes.surplus, everywhere)
+}
+
+proof fn flows_agree(flows: [Flow], links: [Link], net_flows: [Int], node: Int) {
+  require flows.size == links.size, net_flows.size == links.size
+  require every at, flow in flows {
+    (if flow.to == node { flow.amount } else { 0 })
+        - (if flow.from == node { flow.amount } else { 0 })
+      == gain(links[at], net_flows[at], node)
+  }
+
+  claim net_inflow(flows, node) == inflow(links, net_flows, node)
+}
