@@ -8,6 +8,9 @@
 
 pub module
 
+must not panic
+must terminate
+
 part proofs/leveling
 
 import ./groups { are_connected, find_groups, stays_inside }
@@ -31,6 +34,8 @@ pub type Rounds = rounds.Rounds
 // A round's transfers can be made in any order, or all at once, but must end before the next
 // round's begin.
 pub fn plan(nodes: [Node], links: [Link]) -> Rounds fails Problem {
+  claim never panics
+  claim terminates
   claim succeeds == can_be_leveled(nodes, links)
   claim if fails problem { is_first_problem(problem, nodes, links) }
   claim if succeeds {

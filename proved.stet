@@ -5,6 +5,9 @@ import ./leveling { Link, Node, Transfer, can_be_leveled, is_level, plan }
 import ./rounds { is_allowed, is_held_up, received, sent, uses_of }
 
 pub fn all_rounds(nodes: [Node], links: [Link]) -> List<List<Transfer>> {
+  // Every valid network gets a plan, and its rounds come to an end.
+  claim never panics
+  claim terminates
   claim succeeds == can_be_leveled(nodes, links)
 
   // No round sends more than a node holds or a link can carry.
