@@ -1,4 +1,5 @@
 import random
+import ./cheapest { ample_rounds, fewest_crossings }
 
 fn link(a: Int, b: Int, limit: Int) -> Link { Link { a, b, limit } }
 
@@ -171,5 +172,36 @@ test "random networks are leveled by the rules, with small numbers or huge ones"
     })
 
     referee(nodes, links)
+  }
+}
+
+test "a plan's rounds are as short as the cheapest flow, and its busiest link the least busy" (
+  seed: Int,
+) {
+  var rng = random.new(seed)
+  node_count = rng.between(1, 20)
+  nodes = List.filled_by(node_count, _ => Node { load: rng.below(60), capacity: rng.between(1, 4) })
+  links = List.filled_by(rng.below(3 * node_count), _ => {
+    link(rng.below(node_count), rng.below(node_count), rng.below(8))
+  })
+
+  var surplus = List.filled(node_count, 0), carried = List.filled(links.size, 0)
+  for round in plan(nodes, links) {
+    for transfer in round {
+      surplus[transfer.from] += transfer.amount
+      surplus[transfer.to] -= transfer.amount
+      carried[transfer.link] += transfer.amount
+    }
+  }
+
+  expect fewest_crossings(links, surplus, ample_rounds) == carried.sum()
+
+  var busiest = 0
+  for at, amount in carried {
+    if amount > 0 { busiest = max(busiest, amount.ceil_div(links[at].limit)) }
+  }
+
+  if busiest > 0 {
+    expect fewest_crossings(links, surplus, busiest - 1) != carried.sum()
   }
 }

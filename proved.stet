@@ -1,8 +1,11 @@
 // This file is only here for its proofs, and the package's users can't import it. It shows that the
 // claims about single calls add up to the spec's promises about a whole plan.
 
+part proofs/crossings
+
 import ./leveling { Link, Node, Transfer, can_be_leveled, is_level, plan }
-import ./rounds { is_allowed, is_held_up, received, sent, uses_of }
+import ./network { joins }
+import ./rounds { is_allowed, is_held_up, received, sent, units_in, uses_of }
 
 pub fn all_rounds(nodes: [Node], links: [Link]) -> List<List<Transfer>> {
   // Every valid network gets a plan, and its rounds come to an end.
@@ -28,6 +31,17 @@ pub fn all_rounds(nodes: [Node], links: [Link]) -> List<List<Transfer>> {
   // Units never go both ways between two nodes, even by different links or in different rounds. So
   // a link from a node to itself is never used.
   claim if succeeds { goes_one_way(result) }
+
+  // Units go no further than they need to. No transfers could reach the same loads with fewer
+  // crossings of a link, even if they ignored the limits and what each node holds.
+  claim if succeeds {
+    every other: List<Transfer> {
+      if follows_links(other, links)
+          and moved(loads_after(nodes, []), other) == loads_after(nodes, result) {
+        result.sum(round => units_in(round)) <= units_in(other)
+      }
+    }
+  }
 
   // A link has at most one transfer in a round.
   claim if succeeds {
@@ -77,7 +91,24 @@ pub fn all_rounds(nodes: [Node], links: [Link]) -> List<List<Transfer>> {
       every each in earlier { was_held_up(done[..at], each.link, each.from, nodes, links) }
     }
 
+    invariant done.sum(earlier => units_in(earlier))
+      == total_height(loads_after(nodes, []), heights)
+        - total_height(loads_after(nodes, done), heights)
+
+    spec earlier_rounds = done
+    proof height_lost(round, loads_after(nodes, done), heights)
+    prove loads_after(nodes, done + [round]) == moved(loads_after(nodes, done), round)
     done.push(round)
+    prove every count in 0..done.size { done[..count] == earlier_rounds[..count] }
+  }
+
+  prove every other: List<Transfer> {
+    if follows_links(other, links)
+        and moved(loads_after(nodes, []), other) == loads_after(nodes, done) {
+      done.sum(round => units_in(round)) <= units_in(other)
+    }
+  } by {
+    height_lost(other, loads_after(nodes, []), heights)
   }
 
   done
@@ -85,9 +116,24 @@ pub fn all_rounds(nodes: [Node], links: [Link]) -> List<List<Transfer>> {
 
 // What each node holds once these rounds have been carried out.
 spec fn loads_after(nodes: [Node], rounds: [List<Transfer>]) -> [Int] {
+  claim result.size == nodes.size
+
   last = rounds.last() else return nodes.map(node => node.load)
-  before = loads_after(nodes, rounds[..rounds.size - 1])
-  range_list(0, before.size).map(node => before[node] - sent(last, node) + received(last, node))
+  moved(loads_after(nodes, rounds[..rounds.size - 1]), last)
+}
+
+spec fn moved(loads: [Int], transfers: [Transfer]) -> [Int] {
+  range_list(0, loads.size)
+    .map(node => loads[node] - sent(transfers, node) + received(transfers, node))
+}
+
+spec fn follows_links(transfers: [Transfer], links: [Link]) -> Bool {
+  every each in transfers {
+    each.amount >= 0
+      and links.get(each.link) is some(link)
+      and link.limit > 0
+      and joins(link, each.from, each.to)
+  }
 }
 
 spec fn goes_one_way(rounds: [List<Transfer>]) -> Bool {

@@ -2,7 +2,7 @@
 
 import ./network { Link, joins }
 import ./routing { Flow, Routing, net_inflow, runs_downhill }
-import ./slopes { Height }
+import ./slopes { Height, is_gentle }
 import ./urgency { urgencies }
 
 // Some units to send over a link, which is known by its position in the caller's list.
@@ -20,6 +20,7 @@ pub type Rounds {
 }
   claim @heights.size == @loads.size and runs_downhill(@flows, @links, @heights)
   claim (every load in @loads { load >= 0 }) and @loads.sum() <= Int.max_value()
+  claim is_gentle(@heights, @links)
   claim leads_to(@flows, @loads, @targets)
   claim holds_own_links(@outlets, @flows)
   claim has_every_sender(@ready, @loads, @outlets)
@@ -35,7 +36,7 @@ pub fn schedule(
   proved require routing.heights.size == loads.size,
     runs_downhill(routing.flows, links, routing.heights)
   proved require leads_to(routing.flows, loads, targets), every load in loads { load >= 0 }
-  proved require loads.sum() <= Int.max_value()
+  proved require loads.sum() <= Int.max_value(), is_gentle(routing.heights, links)
   claim never panics
   claim terminates
   claim result.links == old links and result.loads == old loads and result.targets == old targets

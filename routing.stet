@@ -28,6 +28,7 @@ pub fn route(links: [Link], surplus: [Int]) -> Routing {
   claim never panics
   claim terminates
   claim runs_downhill(result.flows, links, result.heights) and result.heights.size == surplus.size
+  claim is_gentle(result.heights, links)
   claim every node, amount in surplus { amount + net_inflow(result.flows, node) == 0 }
 
   heights = find_heights(links, surplus)

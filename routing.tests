@@ -1,5 +1,5 @@
-import graph
 import random
+import ./cheapest { ample_rounds, fewest_crossings }
 
 fn link(a: Int, b: Int, limit: Int = 1) -> Link { Link { a, b, limit } }
 
@@ -75,35 +75,10 @@ fn random_case(seed: Int) -> Case {
   Case { links, surplus }
 }
 
-// Asks the graph library for the fewest link crossings that settle every surplus, if each link may
-// be used for so many rounds. Returns none if that isn't enough.
-fn fewest_crossings(given: Case, rounds: Int) -> Int? {
-  (source, sink) = (given.surplus.size, given.surplus.size + 1)
-  var edges = List<(Int, Int)>(), capacities = List<u32>(), costs = List<u32>()
-  for each_link in given.links {
-    edges.extend([(each_link.a, each_link.b), (each_link.b, each_link.a)])
-    capacities.grow_by(2, u32(each_link.limit * rounds))
-    costs.grow_by(2, 1)
-  }
-
-  for node, amount in given.surplus {
-    edges.push(if amount > 0 { (source, node) } else { (node, sink) })
-    capacities.push(u32(amount.abs()))
-    costs.push(0)
-  }
-
-  total = given.surplus.sum(amount => max(amount, 0))
-  reference = graph.Network.from_edges(sink + 1, edges) else panic("every node exists")
-  flow = reference.min_cost_flow(source, sink, capacities, costs, total)
-  if flow.total == total { Int(flow.cost(costs)) } else { none }
-}
-
-const ample_rounds = 1_000_000
-
 test "units cross as few links as in the graph library's cheapest flow" (seed: Int) {
   given = random_case(seed)
   crossings = route(given.links, given.surplus).flows.sum(flow => flow.amount)
-  expect crossings == fewest_crossings(given, ample_rounds)
+  expect crossings == fewest_crossings(given.links, given.surplus, ample_rounds)
 }
 
 test "no routing that's as short has a less busy busiest link" (seed: Int) {
@@ -116,6 +91,7 @@ test "no routing that's as short has a less busy busiest link" (seed: Int) {
   }
 
   if busiest > 0 {
-    expect fewest_crossings(given, busiest - 1) != fewest_crossings(given, ample_rounds)
+    expect fewest_crossings(given.links, given.surplus, busiest - 1)
+      != fewest_crossings(given.links, given.surplus, ample_rounds)
   }
 }

@@ -1,0 +1,64 @@
+// Why no plan could be shorter. A unit loses at most 1 in height for each link that it crosses, and
+// ours lose exactly 1. Any way to the same loads has to lose the same height in all.
+
+part of proved
+
+// Adds up the heights of all the units.
+spec fn total_height(loads: [Int], heights: [Int]) -> Int {
+  opaque
+
+  require loads.size == heights.size
+
+  range_list(0, loads.size).sum(node => loads[node] * heights[node])
+}
+
+spec fn drop_of(transfer: Transfer, heights: [Int]) -> Int {
+  (heights.get(transfer.from) else 0) - (heights.get(transfer.to) else 0)
+}
+
+proof fn height_lost(transfers: [Transfer], loads: [Int], heights: [Int]) {
+  spec lost = total_height(loads, heights) - total_height(moved(loads, transfers), heights)
+
+  require loads.size == heights.size
+  require every each in transfers {
+    each.from < loads.size
+      and each.to < loads.size
+      and each.amount >= 0
+      and drop_of(each, heights) <= 1
+  }
+
+  decreases transfers.size
+
+  claim lost <= units_in(transfers)
+  claim if every each in transfers { drop_of(each, heights) == 1 } { lost == units_in(transfers) }
+
+  if transfers.last() is some(last) {
+    earlier = transfers[..transfers.size - 1]
+    height_lost(earlier, loads, heights)
+    before = moved(loads, earlier)
+    between = before.with_item_at(last.from, before[last.from] - last.amount)
+    one_load_changes(before, heights, last.from, -last.amount)
+    one_load_changes(between, heights, last.to, last.amount)
+    prove moved(loads, transfers) == between.with_item_at(last.to, between[last.to] + last.amount)
+    scaling_keeps_order(drop_of(last, heights), 1, last.amount)
+  } else {
+    prove moved(loads, transfers) == loads
+  }
+}
+
+proof fn one_load_changes(loads: [Int], heights: [Int], node: Int, change: Int) {
+  spec changed = loads.with_item_at(node, loads[node] + change)
+
+  require loads.size == heights.size, 0 <= node < loads.size
+
+  claim total_height(changed, heights) == total_height(loads, heights) + change * heights[node]
+
+  unfold total_height(changed, heights)
+  unfold total_height(loads, heights)
+  sum_differs_at(
+    range_list(0, loads.size),
+    node,
+    i => loads[i] * heights[i],
+    i => changed[i] * heights[i],
+  )
+}
