@@ -17,6 +17,17 @@ test "a surplus is relayed along a chain" {
   ]
 }
 
+test "the README's example" {
+  nodes = [Node { load: 12 }, Node { load: 0 }, Node { load: 0, capacity: 2 }]
+  rounds = plan(nodes, [link(0, 1, 5), link(1, 2, 5)])
+  expect rounds.targets == [3, 3, 6]
+  lines = rounds.map(round => {
+    round.map(each => "{each.amount} from {each.from} to {each.to}").join(", ")
+  })
+
+  expect lines == ["5 from 0 to 1", "4 from 0 to 1, 5 from 1 to 2", "1 from 1 to 2"]
+}
+
 test "a network that's empty, unlinked or level needs no rounds" {
   expect plan([], []).count() == 0
   expect plan(equal_nodes([9, 0]), []).count() == 0

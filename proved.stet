@@ -7,7 +7,8 @@ import ./leveling { Link, Node, Transfer, can_be_leveled, is_level, plan }
 import ./network { joins }
 import ./rounds { is_allowed, is_held_up, received, sent, units_in, uses_of }
 
-pub fn all_rounds(nodes: [Node], links: [Link]) -> List<List<Transfer>> {
+// It may use no clock, random numbers or other port, so the same input gives the same rounds.
+pub fn all_rounds(nodes: [Node], links: [Link]) -> List<List<Transfer>> uses nothing {
   // Every valid network gets a plan, and its rounds come to an end.
   claim never panics
   claim terminates
@@ -43,10 +44,10 @@ pub fn all_rounds(nodes: [Node], links: [Link]) -> List<List<Transfer>> {
     }
   }
 
-  // A link has at most one transfer in a round.
+  // No round is empty, and a link has at most one transfer in each.
   claim if succeeds {
     every round in result {
-      every link in 0..links.size { uses_of(round, link) <= 1 }
+      round.size > 0 and every link in 0..links.size { uses_of(round, link) <= 1 }
     }
   }
 
@@ -80,7 +81,7 @@ pub fn all_rounds(nodes: [Node], links: [Link]) -> List<List<Transfer>> {
     }
 
     invariant every earlier in done {
-      every link in 0..links.size { uses_of(earlier, link) <= 1 }
+      earlier.size > 0 and every link in 0..links.size { uses_of(earlier, link) <= 1 }
     }
 
     invariant every link, flow in rounds.unsent() {
