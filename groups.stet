@@ -33,7 +33,6 @@ pub fn find_groups(links: [Link], node_count: Size) -> List<Size> {
 
   // A node's parent comes before it, so already points to the root.
   for node in 0..node_count {
-    invariant groups.size == node_count and leads_to_roots(groups, roots)
     invariant every done in 0..node { groups[done] == roots[done] }
 
     groups[node] = groups[groups[node]]
@@ -53,7 +52,6 @@ fn find_root(edit parents: [Size], node: Size, roots: ProofOnly<List<Int>>) -> S
 
   var at = node
   while parents[at] != at {
-    invariant at < parents.size and leads_to_roots(parents, roots) and roots[at] == roots[node]
     decreases at
 
     parents[at] = parents[parents[at]]

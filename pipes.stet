@@ -133,13 +133,11 @@ fn find_starts(links: [Link], node_count: Size) -> List<Size> {
 
   spec degrees = starts
   for node in 0..node_count {
-    invariant starts.size == node_count + 1 and starts[0] == 0
     invariant starts[node] == degrees[..=node].sum()
     invariant every i in 0..node_count {
       starts[i + 1] == degrees[i + 1] + if i < node { starts[i] } else { 0 }
     }
 
-    prove degrees[..node + 2].sum() <= degrees.sum()
     starts[node + 1] += starts[node]
   }
 
@@ -203,7 +201,7 @@ pub fn Pipes.drain(edit self) -> List<Bool> {
 
   spec var known = @surplus.map(_ => 0)
   loop {
-    invariant @has_network_of(old self) and @capacities == old @capacities
+    // Each search finds distances that are at least those with which the last one ended.
     invariant @are_distances(known)
     decreases effort_left(@surplus, known)
 
@@ -220,7 +218,6 @@ pub fn Pipes.drain(edit self) -> List<Bool> {
     // done after about that much work.
     var work = 0
     while work <= @arcs.size and search.queue.pop_front() is some(node) {
-      invariant @has_network_of(old self) and @capacities == old @capacities
       invariant @is_sound(search) and effort_left(@surplus, search.distances) <= effort
 
       // The first node in the queue always gets somewhere.
@@ -252,11 +249,6 @@ fn Pipes.start_search(self, known: ProofOnly<List<Int>>) -> Search {
   var distances = List.filled(@surplus.size, unreachable), reached = List<Size>()
   spec var places = @surplus.map(_ => 0)
   for node, amount in @surplus {
-    invariant lists_reached(reached, places, distances) and distances.size == @surplus.size
-    invariant every i, distance in distances {
-      distance == if i < node and @surplus[i] < 0 { 0 } else { unreachable }
-    }
-
     if amount >= 0 { continue }
     distances[node] = 0
     spec places = places.with_item_at(node, reached.size)
@@ -267,13 +259,9 @@ fn Pipes.start_search(self, known: ProofOnly<List<Int>>) -> Search {
   while reached.get(visited) is some(node) {
     invariant lists_reached(reached, places, distances) and distances.size == @surplus.size
     invariant 0 <= visited <= reached.size and @are_bounded(distances, known)
-    invariant is_in_order(reached, distances, visited)
-    invariant every i, arc in @arcs {
-      if arc.has_room() and distances[arc.to] != unreachable and places[arc.to] < visited {
-        distances[@layout.owners[i]] <= distances[arc.to] + 1
-      }
-    }
 
+    // Nodes are visited nearest first, so the first distance that a node is given is its shortest.
+    invariant is_in_order(reached, distances, visited)
     decreases @surplus.size - visited
 
     for at, arc in @arcs_from(node) {
@@ -307,7 +295,6 @@ fn Pipes.start_search(self, known: ProofOnly<List<Int>>) -> Search {
   // The furthest nodes go first, so that surpluses merge on their way and then move as one.
   var queue = Deque<Size>()
   for at, node in reverse reached {
-    invariant every queued in queue.items() { @can_send(distances, queued) }
     invariant queue.size > 0 or every i in at..reached.size { @surplus[reached[i]] <= 0 }
 
     if @surplus[node] > 0 { queue.push_back(node) }

@@ -68,7 +68,8 @@ pub fn all_rounds(nodes: [Node], links: [Link]) -> List<List<Transfer>> uses not
     invariant rounds.links == links and rounds.targets == targets
     invariant rounds.loads == loads_after(nodes, done)
     invariant every at, each in done { is_allowed(each, loads_after(nodes, done[..at]), links) }
-    invariant every count in 0..=done.size {
+    invariant rounds.loads.sum() == nodes.sum(node => node.load)
+    invariant every count in 0..done.size {
       loads_after(nodes, done[..count]).sum() == nodes.sum(node => node.load)
     }
 

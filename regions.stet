@@ -55,9 +55,6 @@ pub proof fn region_is_conserved(
     == sum_inside(supply, is_inside) - outflow(links, flows, is_inside)
 
   links_cross(links, flows, is_inside, links.size)
-  prove sum_inside(surplus, is_inside)
-    == sum_inside(supply, is_inside) + range_list(0, surplus.size)
-      .sum(node => if is_inside[node] { inflow(links, flows, node) } else { 0 })
 }
 
 // What the nodes inside gain by the first `count` links is what those carry over the border.
@@ -97,10 +94,7 @@ pub proof fn stays_balanced(
   require is_balanced(supply, links), is_inside.size == surplus.size, is_closed(is_inside, links)
   claim sum_inside(surplus, is_inside) == 0
 
-  unfold is_balanced(supply, links)
-  prove sum_inside(supply, Region { is_inside }.is_inside) == 0
   region_is_conserved(surplus, supply, links, flows, is_inside)
-  prove outflow(links, flows, is_inside) == 0
 }
 
 // A region only holds the whole of the surplus if it has every surplus and no deficit.

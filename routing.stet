@@ -64,7 +64,6 @@ fn find_heights(links: [Link], surplus: [Int]) -> List<Height> {
   // pass for each step around one large deficit. So the passes take turns.
   var sign = 1, left = pipes.total_surplus()
   while left > 0 {
-    invariant pipes.links == links and pipes.supply == surplus and heights.size == surplus.size
     invariant left == total_of(pipes.surplus) and (sign == 1 or sign == -1)
     invariant is_gentle(heights, links) and follows_slope(pipes.flows, links, heights)
     invariant every height in heights { is_within(height, Int.max_value() - left) }
@@ -95,7 +94,6 @@ fn spread(links: [Link], surplus: [Int], heights: [Height]) -> Pipes {
 
   var pipes = Pipes.new(links, copy surplus), rounds = 0
   loop {
-    invariant pipes.links == links and pipes.supply == surplus and rounds >= 0
     invariant pipes.capacities == downhill_capacities(links, heights, rounds)
     decreases Int.max_value() - rounds
 
@@ -106,13 +104,8 @@ fn spread(links: [Link], surplus: [Int], heights: [Height]) -> Pipes {
     // What's left has to leave the cut-off nodes by links that are full, so it needs at least this
     // many more rounds. There's such a link, since the heights let every surplus run off.
     proof outlets_are_full(pipes, heights, rounds, is_cut_off)
-    prove any link in links {
-      leads_down_from(Region { is_inside: is_cut_off }.is_inside, link, heights)
-    }
-
     rate = outflow_per_round(links, heights, is_cut_off)
     more = Int((left + rate - 1) / rate)
-    prove 1 <= more <= left
     proof more_rounds_fit(pipes.flows, links, heights, rounds, rounds + more)
     rounds += more
     open_downhill(edit pipes, links, heights, rounds)
@@ -127,11 +120,7 @@ fn outflow_per_round(links: [Link], heights: [Height], is_inside: [Bool]) -> i12
   claim result > 0 or every link in links { not leads_down_from(is_inside, link, heights) }
 
   var rate = i128(0)
-  for at, link in links {
-    invariant 0 <= rate <= at * Int.max_value()
-    invariant rate > 0
-      or every done in links[..at] { not leads_down_from(is_inside, done, heights) }
-
+  for link in links {
     if is_inside[link.a] == is_inside[link.b] { continue }
     (inner, outer) = if is_inside[link.a] { (link.a, link.b) } else { (link.b, link.a) }
     if heights[inner] > heights[outer] { rate += link.limit }
@@ -151,8 +140,6 @@ fn open_downhill(edit pipes: Pipes, links: [Link], heights: [Height], rounds: In
   claim pipes.capacities == downhill_capacities(links, heights, rounds)
 
   for at, link in links {
-    invariant pipes.has_network_of(old pipes)
-    invariant pipes.flows == old pipes.flows and pipes.surplus == old pipes.surplus
     invariant every done in 0..at {
       pipes.capacities[done] == downhill_capacities(links, heights, rounds)[done]
     }

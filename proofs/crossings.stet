@@ -54,7 +54,6 @@ proof fn one_load_changes(loads: [Int], heights: [Int], node: Int, change: Int) 
   claim total_height(changed, heights) == total_height(loads, heights) + change * heights[node]
 
   unfold total_height(changed, heights)
-  unfold total_height(loads, heights)
   sum_differs_at(
     range_list(0, loads.size),
     node,

@@ -108,8 +108,6 @@ proof fn further_is_less_effort_at(surplus: Int, near: Int, far: Int, node_count
   }
 
   unfold effort_at(surplus, far, node_count)
-  unfold effort_at(surplus, near, node_count)
-  scaling_keeps_order(min(near, node_count), min(far, node_count), (1 << 63) - max(surplus, 0))
 }
 
 proof fn further_is_less_effort(surplus: [Int], near: [Int], far: [Int]) {
@@ -120,8 +118,6 @@ proof fn further_is_less_effort(surplus: [Int], near: [Int], far: [Int]) {
 
   claim effort_left(surplus, far) <= effort_left(surplus, near)
 
-  unfold effort_left(surplus, far)
-  unfold effort_left(surplus, near)
   prove every node, amount in surplus {
     effort_at(amount, far[node], surplus.size) <= effort_at(amount, near[node], surplus.size)
   } by {
@@ -144,8 +140,6 @@ proof fn one_effort_changes(
   claim effort_left(new_surplus, new_distances) - effort_at(amount, distance, surplus.size)
     == effort_left(surplus, distances) - effort_at(surplus[node], distances[node], surplus.size)
 
-  unfold effort_left(new_surplus, new_distances)
-  unfold effort_left(surplus, distances)
   sum_differs_at(
     range_list(0, surplus.size),
     node,
@@ -161,8 +155,6 @@ proof fn moving_away_is_progress(surplus: [Int], distances: [Int], node: Int, di
     < effort_left(surplus, distances)
 
   one_effort_changes(surplus, distances, node, surplus[node], distance)
-  prove surplus.with_item_at(node, surplus[node]) == surplus
-  further_is_less_effort_at(surplus[node], distances[node], distance, surplus.size)
 }
 
 proof fn pushing_is_progress(surplus: [Int], distances: [Int], from: Int, to: Int, amount: Int) {
@@ -178,18 +170,6 @@ proof fn pushing_is_progress(surplus: [Int], distances: [Int], from: Int, to: In
 
   one_effort_changes(surplus, distances, from, surplus[from] - amount, distances[from])
   one_effort_changes(sent, distances, to, surplus[to] + amount, distances[to])
-  prove distances.with_item_at(from, distances[from]) == distances
-  prove distances.with_item_at(to, distances[to]) == distances
-  one_step_nearer(surplus[from], surplus[to], amount, distances[to], surplus.size)
-}
-
-proof fn one_step_nearer(from: Int, to: Int, amount: Int, distance: Int, node_count: Int) {
-  require 0 < amount <= from, 0 <= distance < node_count - 1
-  claim effort_at(from - amount, distance + 1, node_count)
-      + effort_at(to + amount, distance, node_count)
-    < effort_at(from, distance + 1, node_count) + effort_at(to, distance, node_count)
-
-  scaling_keeps_order(max(to + amount, 0), max(to, 0) + amount, distance)
 }
 
 proof fn unreachable_is_blocked(pipes: Pipes, distances: [Int]) {

@@ -23,7 +23,6 @@ proof fn groups_are_balanced(
 
   claim is_balanced(surplus, links)
 
-  unfold is_balanced(surplus, links)
   prove every group in 0..nodes.size { group_sum(surplus, node_groups, group) == 0 } by {
     prove group_sum(surplus, node_groups, group)
       == group_load(nodes, node_groups, group) - group_sum(targets, node_groups, group)

@@ -112,6 +112,4 @@ proof fn one_flow_changes(links: [Link], flows: [Int], at: Int, flow: Int, node_
 proof fn two_surpluses_fit(surplus: [Int], a: Int, b: Int) {
   require 0 <= a < surplus.size, 0 <= b < surplus.size, a != b
   claim max(surplus[a], 0) + max(surplus[b], 0) <= total_of(surplus)
-
-  prove max(surplus[b], 0) <= total_of(surplus.with_item_at(a, 0))
 }

@@ -30,10 +30,6 @@ proof fn more_rounds_fit(flows: [Int], links: [Link], heights: [Int], rounds: In
   require are_valid_links(links, heights.size), 0 <= rounds <= more
   require fits(flows, links, downhill_capacities(links, heights, rounds))
   claim fits(flows, links, downhill_capacities(links, heights, more))
-
-  prove every link in links { link.limit * rounds <= link.limit * more } by {
-    scaling_keeps_order(rounds, more, link.limit)
-  }
 }
 
 // The cut-off nodes began with all that's left, and all that has gone down their full links. That
@@ -54,9 +50,6 @@ proof fn outlets_are_full(pipes: Pipes, heights: [Int], rounds: Int, is_inside: 
   region_is_conserved(pipes.surplus, pipes.supply, pipes.links, pipes.flows, is_inside)
   holds_at_most_all(pipes.surplus, is_inside)
   holds_at_most_all(pipes.supply, is_inside)
-  prove every link in pipes.links { link.limit == 0 or rounds <= link.limit * rounds } by {
-    scaling_keeps_order(1, link.limit, rounds)
-  }
 
   prove every at, link in pipes.links {
     leaving(link, pipes.flows[at], is_inside)
@@ -88,6 +81,8 @@ proof fn pass_gets_somewhere(before: Pipes, after: Pipes, heights: [Int], is_ins
 
     region_is_conserved(before.surplus, before.supply, before.links, before.flows, is_inside)
     holds_at_most_all(before.surplus, is_inside)
+
+    // So they held more than is left in them now, or else some surplus was outside them.
     prove not is_trap(Region { is_inside }.is_inside, before, heights)
   }
 }
@@ -116,7 +111,6 @@ proof fn nothing_is_left(pipes: Pipes) {
 
   everywhere = pipes.surplus.map(_ => true)
   stays_balanced(pipes.surplus, pipes.supply, pipes.links, pipes.flows, everywhere)
-  holds_at_most_all(pipes.surplus, everywhere)
 }
 
 proof fn flows_agree(flows: [Flow], links: [Link], net_flows: [Int], node: Int) {

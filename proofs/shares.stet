@@ -48,18 +48,10 @@ proof fn spare_units_fit(nodes: [Node], shares: [Share], groups: [Size], group: 
 
   claim 0 <= spare <= fractions_in(range_list(0, nodes.size), shares, groups, group)
 
-  if capacity == 0 {
-    prove load == 0
-  } else {
+  if capacity != 0 {
     fractions_add_up(nodes, shares, groups, group, load, capacity, nodes.size)
     prove group_sum(shares.map(share => share.whole), groups, group)
       == range_list(0, nodes.size).sum(i => if groups[i] == group { shares[i].whole } else { 0 })
-    scaling_keeps_order(spare, 0, capacity)
-    scaling_keeps_order(
-      spare,
-      fractions_in(range_list(0, nodes.size), shares, groups, group),
-      capacity,
-    )
   }
 }
 

@@ -207,12 +207,11 @@ proof fn leaves_no_trap(
   if is_trap(is_inside, pipes, heights) {
     sources = Region { is_inside: is_inside.map(inside => inside == (sign == 1)) }
     prove keeps_cheapest_ways(sources.is_inside, costs, before, pipes, sign)
-    prove every node, found in costs { found is none or sources.is_inside[node] }
 
-    // So the nodes on the other side of the search are whole groups too.
+    // The search would then have stayed on its own side of the trap. So some whole groups would
+    // have every surplus and no deficit, though they're balanced.
     givers = costs.map(found => (found is not none) == (sign == 1))
     prove parts_surplus(pipes.surplus, givers)
     stays_balanced(pipes.surplus, pipes.supply, pipes.links, pipes.flows, givers)
-    holds_at_most_all(pipes.surplus, givers)
   }
 }
