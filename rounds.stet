@@ -68,12 +68,29 @@ fn list_outlets(flows: [Flow], link_urgencies: [i128], node_count: Size) -> List
     if flow.amount > 0 { outlets[flow.from].push(at) }
   }
 
-  for edit links in outlets {
-    prove every link in links { link < link_urgencies.size }
-    links.sort_by(link => link_urgencies[link])
+  spec unsorted = outlets
+  for node in 0..node_count {
+    invariant outlets.size == node_count and holds_own_links(outlets, flows)
+    invariant every i, links in outlets { is_permutation(links, unsorted[i]) }
+
+    sort_by_urgency(edit outlets[node], link_urgencies)
+  }
+
+  prove every link, flow in flows {
+    outlets[flow.from].count_of(link) == unsorted[flow.from].count_of(link)
+  } by {
+    permutation_count_of(outlets[flow.from], unsorted[flow.from], Size(link))
   }
 
   outlets
+}
+
+fn sort_by_urgency(edit links: [Size], link_urgencies: [i128]) {
+  proved require every link in links { link < link_urgencies.size }
+  claim never panics
+  claim is_permutation(links, old links) and every link in links { (old links).has(link) }
+
+  links.sort_by(link => link_urgencies[link])
 }
 
 pub Rounds is Iterator {
