@@ -265,7 +265,6 @@ fn Pipes.start_search(self, known: ProofOnly<List<Int>>) -> Search {
     decreases @surplus.size - visited
 
     for at, arc in @arcs_from(node) {
-      invariant lists_reached(reached, places, distances) and distances.size == @surplus.size
       invariant visited < reached.size
         and reached[visited] == node
         and @are_bounded(distances, known)

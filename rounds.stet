@@ -68,18 +68,10 @@ fn list_outlets(flows: [Flow], link_urgencies: [i128], node_count: Size) -> List
     if flow.amount > 0 { outlets[flow.from].push(at) }
   }
 
-  spec unsorted = outlets
   for node in 0..node_count {
     invariant outlets.size == node_count and holds_own_links(outlets, flows)
-    invariant every i, links in outlets { is_permutation(links, unsorted[i]) }
 
     sort_by_urgency(edit outlets[node], link_urgencies)
-  }
-
-  prove every link, flow in flows {
-    outlets[flow.from].count_of(link) == unsorted[flow.from].count_of(link)
-  } by {
-    permutation_count_of(outlets[flow.from], unsorted[flow.from], Size(link))
   }
 
   outlets

@@ -106,7 +106,6 @@ fn spread(links: [Link], surplus: [Int], heights: [Height]) -> Pipes {
     proof outlets_are_full(pipes, heights, rounds, is_cut_off)
     rate = outflow_per_round(links, heights, is_cut_off)
     more = Int((left + rate - 1) / rate)
-    proof more_rounds_fit(pipes.flows, links, heights, rounds, rounds + more)
     rounds += more
     open_downhill(edit pipes, links, heights, rounds)
   }

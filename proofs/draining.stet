@@ -100,16 +100,6 @@ spec fn effort_at(surplus: Int, distance: Int, node_count: Int) -> Int {
   max(surplus, 0) * steps + (1 << 63) * max(node_count - steps, 0)
 }
 
-proof fn further_is_less_effort_at(surplus: Int, near: Int, far: Int, node_count: Int) {
-  require surplus <= Int.max_value(), 0 <= min(near, node_count) <= far
-  claim effort_at(surplus, far, node_count) <= effort_at(surplus, near, node_count)
-  claim if near < min(far, node_count) {
-    effort_at(surplus, far, node_count) < effort_at(surplus, near, node_count)
-  }
-
-  unfold effort_at(surplus, far, node_count)
-}
-
 proof fn further_is_less_effort(surplus: [Int], near: [Int], far: [Int]) {
   require near.size == surplus.size, far.size == surplus.size
   require every node, amount in surplus {
@@ -120,8 +110,6 @@ proof fn further_is_less_effort(surplus: [Int], near: [Int], far: [Int]) {
 
   prove every node, amount in surplus {
     effort_at(amount, far[node], surplus.size) <= effort_at(amount, near[node], surplus.size)
-  } by {
-    further_is_less_effort_at(amount, near[node], far[node], surplus.size)
   }
 }
 

@@ -26,12 +26,6 @@ spec fn can_run_off(surplus: [Int], links: [Link], heights: [Int]) -> Bool {
   }
 }
 
-proof fn more_rounds_fit(flows: [Int], links: [Link], heights: [Int], rounds: Int, more: Int) {
-  require are_valid_links(links, heights.size), 0 <= rounds <= more
-  require fits(flows, links, downhill_capacities(links, heights, rounds))
-  claim fits(flows, links, downhill_capacities(links, heights, more))
-}
-
 // The cut-off nodes began with all that's left, and all that has gone down their full links. That
 // fits in an Int, and so bounds the rounds.
 proof fn outlets_are_full(pipes: Pipes, heights: [Int], rounds: Int, is_inside: [Bool]) {
@@ -75,7 +69,6 @@ proof fn pass_gets_somewhere(before: Pipes, after: Pipes, heights: [Int], is_ins
   if total_of(after.surplus) > 0 {
     outlets_are_full(after, heights, Int.max_value(), is_inside)
     prove every at, link in before.links { leaving(link, before.flows[at], is_inside) <= 0 }
-    prove outflow(before.links, before.flows, is_inside) <= 0
     prove outflow(before.links, before.flows, is_inside) < 0
       or every at, link in before.links { leaving(link, before.flows[at], is_inside) == 0 }
 

@@ -211,7 +211,6 @@ proof fn leaves_no_trap(
     // The search would then have stayed on its own side of the trap. So some whole groups would
     // have every surplus and no deficit, though they're balanced.
     givers = costs.map(found => (found is not none) == (sign == 1))
-    prove parts_surplus(pipes.surplus, givers)
     stays_balanced(pipes.surplus, pipes.supply, pipes.links, pipes.flows, givers)
   }
 }
