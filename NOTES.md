@@ -28,4 +28,4 @@
 - A link has at most one transfer in a round.
 - The same input always gives the same rounds. The order of transfers within a round means nothing.
 - If there are several problems, the nodes are reported first, then the links, and then a group
-  with no capacity.
+  with no capacity. Among nodes, or among links, the first in the list that's at fault is named.

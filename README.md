@@ -48,26 +48,44 @@ total doesn't fit in an Int, and a group of connected nodes that has a load but 
 2. Surpluses are routed so that units cross as few links as they can in all, which also cancels
    opposing flows. Among routings that are as short, it takes one whose busiest link needs the
    fewest rounds. It doesn't make a detour around a slow link.
-3. In each round, every node sends as much as it holds and its links allow. One that's short serves
-   long chains of relays and slow links first. This isn't always the fewest rounds possible.
+3. In each round, every node sends as much of what's routed through it as it holds and its links
+   allow. One that's short serves long chains of relays and slow links first. This isn't always the
+   fewest rounds possible.
 
 Planning took under half a second for 10,000 nodes, and up to 6 seconds for a tree, grid or mesh of
 100,000. A single long chain is the slowest shape tried, at about a minute for 100,000 nodes with
 scattered loads. After that, a round takes time in proportion to its transfers.
 
 ## What's proved
-These hold for every network, whenever a call returns. proved.stet states them for a whole plan.
+These hold for every network, as long as memory doesn't run out. proved.stet states them for a whole
+plan, apart from the two that name `plan` and `targets`, which are in leveling.stet.
+- Every valid network gets a plan, and its rounds come to an end. Neither planning nor `next()` can
+  panic or loop forever.
+- `plan` fails for the reasons above, and for no others. The problem is true of the node or link
+  that it names. That's the first node at fault, or else the first link, or else the first node
+  whose load has no capacity to go to.
 - No node sends more in a round than it held when the round began.
-- Every transfer is over a link between its two nodes, and no link carries more than its limit.
+- Every transfer is over a link between its two nodes, and no link carries more than its limit. No
+  round is empty, and a link has at most one transfer in each.
 - The total load is the same after every round.
-- No round is empty, and the rounds come to an end. Every node is then less than one unit from its
-  proportional share of its connected group's load.
-- `plan` fails for the reasons above, and for no others.
+- Each connected group's `targets` add up to its load.
+- After the last round, every node is less than one unit from its proportional share of its
+  connected group's load.
+- Units never go both ways between two nodes, or from a node to itself.
+- No other transfers could reach the same loads with fewer crossings of a link.
+- No transfer is put off: in every earlier round, its link was full or its node sent all that it
+  held.
 
-**Checked on every call.** The search for routes isn't proved. Before `plan` returns, it checks that
-the routes follow your links, have no cycle and bring every node to its target, and panics if they
-don't. The proofs above rest on that check.
+**Where the proofs stop.** They rely on what Stet's standard library claims, such as for its sorts.
+They don't limit how long planning takes, or how many rounds there are. The plan is the shortest for
+the targets that were chosen, and rounding the shares another way could give a shorter one. No rule
+rests on a check at run time.
 
-**Only tested.** That the search always ends and passes that check, and that nothing else panics;
-that the routing is the shortest and its busiest link the least busy, which are compared with the
-graph library's flows; which way a share is rounded; and which link a node serves first.
+`stet add` still counts a few guards and loops as unproved, since it doesn't run the claims that
+cover them. `stet prove deps` does.
+
+**Only tested.**
+- Which way a share is rounded, against a plain model, and so that a level network gets no rounds.
+- That the busiest link is as little busy as it can be, against the graph library's flows.
+- Which link a node serves first when it's short.
+- The wording of each `Problem`.
