@@ -1,5 +1,5 @@
-// Checks that a long network doesn't take much longer to plan than it takes to read. The measure is
-// the time for the same network when it's already level, so a slow machine gets a longer limit.
+// Checks that long networks are planned quickly, wherever their loads and capacities are. The
+// measure is the time for the same links with level loads, so a slow machine gets a longer limit.
 import leveling { Link, Node }
 
 const node_count = 60_000
@@ -7,31 +7,55 @@ const node_count = 60_000
 // Work that grows with the square of the length is several times over this.
 const most_times_slower = 400
 
+type Shape = chain | ring | ladder
+
+// Which nodes have a load, or a capacity. A node with neither only relays.
+type Places = one_end | spaced_out | far_apart | far_half
+
+fn make_links(shape: Shape) -> List<Link> {
+  var links = List<Link>()
+  for b in 1..node_count {
+    if shape is not :ladder or b % 2 == 1 { links.push(Link { a: b - 1, b, limit: 100 }) }
+    if shape is :ladder and b >= 2 { links.push(Link { a: b - 2, b, limit: 100 }) }
+  }
+
+  if shape is :ring { links.push(Link { a: node_count - 1, b: 0, limit: 100 }) }
+  links
+}
+
+fn amount_at(places: Places, node: Int) -> Int {
+  match places {
+    :one_end => if node == 0 { node_count } else { 0 }
+    :spaced_out => if node % 10 == 9 { 10 } else { 0 }
+    :far_apart => if node % 200 == 100 { 200 } else { 0 }
+    :far_half => if node % 10 == 9 and node >= node_count / 2 { 20 } else { 0 }
+  }
+}
+
 fn micros_to_plan(nodes: [Node], links: [Link]) -> Int {
   start = Clock.monotonic()
   _ = leveling.plan(nodes, links)
   (Clock.monotonic() - start).micros()
 }
 
-fn is_quick(name: Str, nodes: [Node], links: [Link]) -> Bool {
+fn check_speed(name: Str, nodes: [Node], links: [Link]) {
   measure = micros_to_plan(nodes.map(_ => Node { load: 1 }), links)
   taken = micros_to_plan(nodes, links)
   Console.print("{name}: {taken / 1000} ms, or {taken / measure} times as long as when it's level")
-  taken <= most_times_slower * measure
+  if taken > most_times_slower * measure { panic("planning was too slow") }
 }
 
-fn main() -> u8 {
-  chain = List.filled_by(node_count - 1, at => Link { a: at, b: at + 1, limit: 100 })
-  handing_out = List.filled_by(node_count, at => {
-    Node { load: if at == 0 { node_count } else { 0 }, capacity: Int(at % 10 == 9) }
-  })
+fn main() {
+  for shape in Shape.all {
+    links = make_links(shape)
+    for loads in Places.all {
+      for capacities in Places.all {
+        nodes = List.filled_by(node_count, node => {
+          Node { load: amount_at(loads, node), capacity: amount_at(capacities, node) }
+        })
 
-  gathering =
-    List.filled_by(node_count, at => { Node { load: Int(at % 10 == 9), capacity: Int(at == 0) } })
-
-  results = [
-    is_quick("one node supplies every tenth", handing_out, chain),
-    is_quick("one node gathers from every tenth", gathering, chain),
-  ]
-  if results.has(false) { 1 } else { 0 }
+        check_speed("{shape}, from {loads} to {capacities}", nodes, links)
+      }
+    }
+  }
 }
