@@ -39,7 +39,7 @@ pub type Pipes {
 type Search {
   distances: List<Int>,
   next_arcs: List<Size>,  // A node's earlier arcs are of no use until its distance grows.
-  queue: Deque<Size>,     // The nodes that have a surplus, and may be able to pass it on.
+  queue: Deque<Size>,     // The nodes that may have a surplus to pass on.
 }
 
 const unreachable = Int.max_value()
@@ -242,9 +242,11 @@ fn Pipes.start_search(self, known: ProofOnly<List<Int>>) -> Search {
   claim terminates
   claim @is_sound(result) and @finds_every_route(result.distances)
   claim every node, distance in result.distances { min(known[node], @surplus.size) <= distance }
-  claim every node in result.queue.items() { @can_send(result.distances, node) }
-  claim result.queue.size > 0
-    or every node in 0..@surplus.size { not @can_send(result.distances, node) }
+  claim if result.queue.size > 0 {
+    @can_send(result.distances, result.queue.items()[0])
+  } else {
+    every node in 0..@surplus.size { not @can_send(result.distances, node) }
+  }
 
   var distances = List.filled(@surplus.size, unreachable), reached = List<Size>()
   spec var places = @surplus.map(_ => 0)
@@ -291,12 +293,14 @@ fn Pipes.start_search(self, known: ProofOnly<List<Int>>) -> Search {
     visited += 1
   }
 
-  // The furthest nodes go first, so that surpluses merge on their way and then move as one.
+  // The furthest nodes go first, so that surpluses merge on their way and then move as one. Nodes
+  // that have none yet get a turn too, or surpluses with gaps between them would never meet.
   var queue = Deque<Size>()
   for at, node in reverse reached {
     invariant queue.size > 0 or every i in at..reached.size { @surplus[reached[i]] <= 0 }
+    invariant queue.size == 0 or @can_send(distances, queue.items()[0])
 
-    if @surplus[node] > 0 { queue.push_back(node) }
+    if @surplus[node] > 0 or not queue.is_empty() { queue.push_back(node) }
   }
 
   Search { distances, next_arcs: copy @starts, queue }
