@@ -32,6 +32,7 @@ pub type Pipes {
   claim fits(@flows, @links, @capacities)
   claim is_conserved(@surplus, @supply, @links, @flows)
   claim total_of(@surplus) <= total_of(@supply) <= Int.max_value()
+  claim lack_of(@surplus) <= lack_of(@supply) <= Int.max_value()
   claim @starts.size == @surplus.size + 1 and is_laid_out(@layout, @links, @starts, @forward_arcs)
   claim arcs_agree(@arcs, @layout, @links, @flows, @capacities)
 
@@ -44,9 +45,13 @@ type Search {
 
 const unreachable = Int.max_value()
 
+// Most drains need fewer searches than this, and pulling would only slow them down.
+const searches_before_pulling = 8
+
 // Every link starts with no flow and no capacity.
 pub fn Pipes.new(links: [Link], take surplus: List<Int>) -> Pipes {
-  proved require are_valid_links(links, surplus.size), total_of(surplus) <= Int.max_value()
+  proved require are_valid_links(links, surplus.size)
+  proved require total_of(surplus) <= Int.max_value(), lack_of(surplus) <= Int.max_value()
   claim never panics
   claim result.links == links and result.supply == old surplus and result.surplus == old surplus
   claim every at in 0..links.size { result.flows[at] == 0 and result.capacities[at] == (0, 0) }
@@ -192,7 +197,7 @@ pub fn Pipes.total_surplus(self) -> Int {
 }
 
 // Moves surplus until what's left can't reach a deficit. That may be left at any node along its
-// way. Returns whether each node is cut off from every deficit.
+// way, and so may a deficit. Returns whether each node is cut off from every deficit.
 pub fn Pipes.drain(edit self) -> List<Bool> {
   claim never panics
   claim terminates
@@ -200,10 +205,11 @@ pub fn Pipes.drain(edit self) -> List<Bool> {
   claim @is_blocked_at(result)
 
   spec var known = @surplus.map(_ => 0)
+  var searches = 0
   loop {
     // Each search finds distances that are at least those with which the last one ended.
     invariant @are_distances(known)
-    decreases effort_left(@surplus, known)
+    decreases (total_of(@surplus), effort_left(@surplus, known))
 
     var search = @start_search(proof_only(known))
     if search.queue.is_empty() {
@@ -212,25 +218,77 @@ pub fn Pipes.drain(edit self) -> List<Bool> {
     }
 
     proof further_is_less_effort(@surplus, known, search.distances)
-    spec effort = effort_left(@surplus, known)
-
-    // Distances go stale as deficits fill. Starting again costs one pass over the network, so it's
-    // done after about that much work.
-    var work = 0
-    while work <= @arcs.size and search.queue.pop_front() is some(node) {
-      invariant @is_sound(search) and effort_left(@surplus, search.distances) <= effort
-
-      // The first node in the queue always gets somewhere.
-      invariant effort_left(@surplus, search.distances) < effort
-        or (work == 0
-          and search.queue.size > 0
-          and @can_send(search.distances, search.queue.items()[0]))
-      decreases (effort_left(@surplus, search.distances), search.queue.size)
-
-      work = work.saturating_add(@discharge(edit search, node))
-    }
-
+    left = @total_surplus()
+    @follow(edit search)
     spec known = search.distances
+    searches = min(searches + 1, searches_before_pulling)
+    if searches == searches_before_pulling and @total_surplus() < left {
+      @pull()
+      spec known = @surplus.map(_ => 0)
+    }
+  }
+}
+
+// Moves the deficits toward the surpluses, for one search. A surplus that's on its way past many
+// deficits needs a new search for each of them, but they can merge and come to it as one.
+fn Pipes.pull(edit self) {
+  claim never panics
+  claim terminates
+  claim @has_network_of(old self) and @capacities == old @capacities
+  claim total_of(@surplus) <= total_of(old @surplus)
+
+  @mirror()
+  var search = @start_search(proof_only(@surplus.map(_ => 0)))
+  @follow(edit search)
+  @mirror()
+}
+
+// Turns surpluses into deficits, and the other way round, and reverses every flow and capacity.
+fn Pipes.mirror(edit self) {
+  claim never panics
+  claim @links == old @links and @starts == old @starts and identical(@layout, old @layout)
+  claim @supply == negated(old @supply) and @surplus == negated(old @surplus)
+  claim @capacities == (old @capacities).map(((forward, backward)) => (backward, forward))
+
+  proof negating_swaps_totals(@supply)
+  proof negating_swaps_totals(@surplus)
+  proof negating_conserves(@surplus, @supply, @links, @flows)
+  @arcs =
+    @arcs.map(arc => Arc { ..arc, flow: @arcs[arc.twin].flow, capacity: @arcs[arc.twin].capacity })
+  @surplus = @surplus.map(amount => -amount)
+  @supply = proof_only(negated(@supply))
+  @flows = proof_only(negated(@flows))
+  @capacities = proof_only(@capacities.map(((forward, backward)) => (backward, forward)))
+}
+
+// Gives the queue's nodes their turns. Distances go stale as deficits fill, and starting again
+// costs one pass over the network, so this stops after about that much work.
+fn Pipes.follow(edit self, edit search: Search) {
+  spec effort = effort_left(old @surplus, old search.distances)
+
+  proved require @is_sound(search)
+  proved require search.queue.size == 0 or @can_send(search.distances, search.queue.items()[0])
+  claim never panics
+  claim terminates
+  claim @has_network_of(old self) and @capacities == old @capacities and @is_sound(search)
+  claim @is_as_level_as(old self)
+  claim old search.queue.size == 0 or effort_left(@surplus, search.distances) < effort
+
+  spec has_work = search.queue.size > 0
+  var work = 0
+  while work <= @arcs.size and search.queue.pop_front() is some(node) {
+    invariant @is_sound(search) and effort_left(@surplus, search.distances) <= effort
+    invariant @is_as_level_as(old self)
+
+    // The first node in the queue always gets somewhere.
+    invariant not has_work
+      or effort_left(@surplus, search.distances) < effort
+      or (work == 0
+        and search.queue.size > 0
+        and @can_send(search.distances, search.queue.items()[0]))
+    decreases (effort_left(@surplus, search.distances), search.queue.size)
+
+    work = work.saturating_add(@discharge(edit search, node))
   }
 }
 
@@ -315,6 +373,7 @@ fn Pipes.discharge(edit self, edit search: Search, node: Size) -> Int {
   claim never panics
   claim terminates
   claim @has_network_of(old self) and @capacities == old @capacities and @is_sound(search)
+  claim @is_as_level_as(old self)
   claim effort_left(@surplus, search.distances) < effort
     or (not could_send
       and effort_left(@surplus, search.distances) == effort
@@ -323,6 +382,7 @@ fn Pipes.discharge(edit self, edit search: Search, node: Size) -> Int {
   var work = 0
   while @surplus[node] > 0 and search.distances[node] != unreachable {
     invariant @has_network_of(old self) and @capacities == old @capacities and @is_sound(search)
+    invariant @is_as_level_as(old self)
     invariant effort_left(@surplus, search.distances) < effort
       or (@surplus == old @surplus
         and search.distances == old search.distances
@@ -362,6 +422,7 @@ inline fn Pipes.push(edit self, node: Size, at: Size, amount: Int) {
   proved require 0 < amount <= @surplus[node], @arcs[at].flow + amount <= @arcs[at].capacity
   claim never panics
   claim @has_network_of(old self) and @capacities == old @capacities
+  claim @is_as_level_as(old self)
   claim to != node
     and @surplus == (old @surplus)
       .with_item_at(node, (old @surplus)[node] - amount)
@@ -433,6 +494,10 @@ pub spec fn Pipes.has_network_of(self, other: Pipes) -> Bool {
     and identical(@layout, other.layout)
 }
 
+spec fn Pipes.is_as_level_as(self, other: Pipes) -> Bool {
+  total_of(@surplus) <= total_of(other.surplus) and lack_of(@surplus) <= lack_of(other.surplus)
+}
+
 // Whether a region has every surplus and no deficit, and nothing more can flow out of it.
 pub spec fn Pipes.is_blocked_at(self, is_inside: [Bool]) -> Bool {
   is_inside.size == @surplus.size
@@ -447,6 +512,9 @@ pub spec fn Pipes.is_blocked_at(self, is_inside: [Bool]) -> Bool {
 
 // Adds up the surpluses, and leaves out the deficits.
 pub spec fn total_of(surplus: [Int]) -> Int { surplus.sum(amount => max(amount, 0)) }
+
+// Adds up the deficits, as a positive number.
+pub spec fn lack_of(surplus: [Int]) -> Int { surplus.sum(amount => max(-amount, 0)) }
 
 // Whether each flow is on an open link, and within its capacities.
 pub spec fn fits(flows: [Int], links: [Link], capacities: [(Int, Int)]) -> Bool {

@@ -33,6 +33,18 @@ test "an earlier flow is canceled to make way for a surplus that has no other ou
   expect pipes.flow(0) == 0 and pipes.flow(1) == 1 and pipes.flow(2) == 1
 }
 
+test "deficits that are pulled toward a surplus take as much as the links allow" {
+  links = [
+    Link { a: 0, b: 1, limit: 4 },
+    Link { a: 1, b: 2, limit: 9 },
+    Link { a: 2, b: 3, limit: 9 },
+  ]
+  var pipes = pipes_with_limits(links, [9, -1, 0, -5])
+  pipes.pull()
+  expect pipes.flow(0) == 4 and pipes.total_surplus() == 5
+  expect pipes.drain() == [true, false, false, false]
+}
+
 type Place = Int where 0 <= it < 6
 type Amount = Int where -9 <= it <= 9
 

@@ -2,7 +2,7 @@
 // border.
 
 import ./network { Link, are_valid_links }
-import ./pipes { gain, inflow, is_conserved, total_of }
+import ./pipes { gain, inflow, is_conserved, lack_of, total_of }
 
 // Lets a claim speak of every set of nodes.
 pub spec data Region { is_inside: List<Bool> }
@@ -95,6 +95,17 @@ pub proof fn stays_balanced(
   claim sum_inside(surplus, is_inside) == 0
 
   region_is_conserved(surplus, supply, links, flows, is_inside)
+}
+
+pub proof fn deficits_match(surplus: [Int], links: [Link]) {
+  require are_valid_links(links, surplus.size), is_balanced(surplus, links)
+  claim lack_of(surplus) == total_of(surplus)
+
+  everywhere = Region { is_inside: surplus.map(_ => true) }
+  unfold is_balanced(surplus, links)
+  prove is_closed(everywhere.is_inside, links)
+  prove sum_inside(surplus, everywhere.is_inside) == 0
+  prove surplus.sum() == 0
 }
 
 // A region only holds the whole of the surplus if it has every surplus and no deficit.

@@ -10,8 +10,8 @@ part proofs/routing
 import ./network { Link, are_valid_links, joins }
 import ./pipes { Pipes, fits, gain, inflow, total_of }
 import ./regions {
-  Region, holds_at_most_all, is_balanced, leaving, outflow, parts_surplus, region_is_conserved,
-  stays_balanced, sum_inside,
+  Region, deficits_match, holds_at_most_all, is_balanced, leaving, outflow, parts_surplus,
+  region_is_conserved, stays_balanced, sum_inside,
 }
 import ./slopes { Height, add_slope, follows_slope, is_gentle, is_trap, is_within, leads_down_from }
 
@@ -58,6 +58,7 @@ fn find_heights(links: [Link], surplus: [Int]) -> List<Height> {
   claim result.size == surplus.size and is_gentle(result, links)
   claim can_run_off(surplus, links, result)
 
+  proof deficits_match(surplus, links)
   var heights = List.filled(surplus.size, Height(0)), pipes = Pipes.new(links, copy surplus)
 
   // Sloping away from the surpluses serves one large surplus in a single pass, but would take a
@@ -86,12 +87,14 @@ fn find_heights(links: [Link], surplus: [Int]) -> List<Height> {
 // rounds. It allows each link some rounds' worth of its limit, and adds rounds until all fits.
 fn spread(links: [Link], surplus: [Int], heights: [Height]) -> Pipes {
   proved require are_valid_links(links, surplus.size), total_of(surplus) <= Int.max_value()
+  proved require is_balanced(surplus, links)
   proved require heights.size == surplus.size, can_run_off(surplus, links, heights)
   claim never panics
   claim terminates
   claim result.links == links and result.supply == surplus and total_of(result.surplus) == 0
   claim follows_slope(result.flows, links, heights)
 
+  proof deficits_match(surplus, links)
   var pipes = Pipes.new(links, copy surplus), rounds = 0
   loop {
     invariant pipes.capacities == downhill_capacities(links, heights, rounds)

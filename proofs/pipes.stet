@@ -113,3 +113,26 @@ proof fn two_surpluses_fit(surplus: [Int], a: Int, b: Int) {
   require 0 <= a < surplus.size, 0 <= b < surplus.size, a != b
   claim max(surplus[a], 0) + max(surplus[b], 0) <= total_of(surplus)
 }
+
+spec fn negated(amounts: [Int]) -> [Int] { amounts.map(amount => -amount) }
+
+proof fn negating_swaps_totals(surplus: [Int]) {
+  claim total_of(negated(surplus)) == lack_of(surplus)
+  claim lack_of(negated(surplus)) == total_of(surplus)
+}
+
+proof fn negating_conserves(surplus: [Int], supply: [Int], links: [Link], flows: [Int]) {
+  require is_conserved(surplus, supply, links, flows)
+  claim is_conserved(negated(surplus), negated(supply), links, negated(flows))
+
+  prove every node in 0..surplus.size {
+    inflow(links, negated(flows), node) == -inflow(links, flows, node)
+  } by {
+    sum_scaled(
+      range_list(0, links.size),
+      -1,
+      at => gain(links[at], flows[at], node),
+      at => gain(links[at], negated(flows)[at], node),
+    )
+  }
+}
