@@ -1,6 +1,7 @@
 // Checks that long networks are planned quickly, wherever their loads and capacities are. The
 // measure is the time for the same links with level loads, so a slow machine gets a longer limit.
 import leveling { Link, Node }
+import random
 
 const node_count = 60_000
 
@@ -46,6 +47,11 @@ fn check_speed(name: Str, nodes: [Node], links: [Link]) {
 }
 
 fn main() {
+  var rng = random.new(1)
+  restocking =
+    List.filled_by(node_count, _ => Node { load: if rng.below(100) == 0 { 0 } else { 1000 } })
+  check_speed("ring, with some new nodes", restocking, make_links(:ring))
+
   for shape in Shape.all {
     links = make_links(shape)
     for loads in Places.all {
