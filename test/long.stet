@@ -13,6 +13,8 @@ type Shape = chain | ring | ladder
 // Which nodes have a load, or a capacity. A node with neither only relays.
 type Places = one_end | spaced_out | far_apart | far_half
 
+type Scatter = few_empty | few_full | any_load | any_magnitude | mostly_relays
+
 fn make_links(shape: Shape) -> List<Link> {
   var links = List<Link>()
   for b in 1..node_count {
@@ -33,6 +35,16 @@ fn amount_at(places: Places, node: Int) -> Int {
   }
 }
 
+fn draw_node(scatter: Scatter, edit rng: random.Rng) -> Node {
+  match scatter {
+    :few_empty => Node { load: if rng.below(100) == 0 { 0 } else { 1000 } }
+    :few_full => Node { load: if rng.below(1000) == 0 { 100_000 } else { 0 } }
+    :any_load => Node { load: rng.below(1000), capacity: rng.between(1, 4) }
+    :any_magnitude => Node { load: rng.below(1 << rng.below(40)) }
+    :mostly_relays => Node { load: rng.below(1000), capacity: Int(rng.below(10) == 0) }
+  }
+}
+
 fn micros_to_plan(nodes: [Node], links: [Link]) -> Int {
   start = Clock.monotonic()
   _ = leveling.plan(nodes, links)
@@ -48,12 +60,13 @@ fn check_speed(name: Str, nodes: [Node], links: [Link]) {
 
 fn main() {
   var rng = random.new(1)
-  restocking =
-    List.filled_by(node_count, _ => Node { load: if rng.below(100) == 0 { 0 } else { 1000 } })
-  check_speed("ring, with some new nodes", restocking, make_links(:ring))
-
   for shape in Shape.all {
     links = make_links(shape)
+    for scatter in Scatter.all {
+      nodes = List.filled_by(node_count, _ => draw_node(scatter, edit rng))
+      check_speed("{shape}, {scatter}", nodes, links)
+    }
+
     for loads in Places.all {
       for capacities in Places.all {
         nodes = List.filled_by(node_count, node => {
