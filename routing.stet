@@ -7,13 +7,22 @@
 
 part proofs/routing
 
+import ./forest { Forest }
 import ./network { Link, are_valid_links, joins }
 import ./pipes { Pipes, fits, gain, inflow, total_of }
 import ./regions {
   Region, deficits_match, holds_at_most_all, is_balanced, leaving, outflow, parts_surplus,
   region_is_conserved, stays_balanced, sum_inside,
 }
-import ./slopes { Height, add_slope, follows_slope, is_gentle, is_trap, is_within, leads_down_from }
+import ./slopes {
+  Height, add_slope, follows_slope, is_gentle, is_trap, is_within, leads_down_from, most_passes,
+}
+
+// Simple loads are settled in this many passes, and rough copies would only slow them down.
+const trial_passes = 8
+
+// How many powers of 16 fit in an Int.
+const scale_count = 16
 
 // All that crosses one link. Flows in opposite directions have already been canceled.
 pub data Flow { from: Size, to: Size, amount: Int }
@@ -59,17 +68,61 @@ fn find_heights(links: [Link], surplus: [Int]) -> List<Height> {
   claim can_run_off(surplus, links, result)
 
   proof deficits_match(surplus, links)
-  var heights = List.filled(surplus.size, Height(0)), pipes = Pipes.new(links, copy surplus)
+  pipes = Pipes.new(links, copy surplus)
+  forest = Forest.new(pipes)
+
+  // A network that's not much longer than a square grid never needs many passes.
+  is_long = forest.depth > 4 * surplus.size.isqrt()
+  var heights = List.filled(surplus.size, Height(0))
+  if settle(edit heights, links, surplus, if is_long { trial_passes } else { none }) {
+    return heights
+  }
+
+  // Scattered loads on a long one can need a pass for every few links. But heights that suit a
+  // rough copy of the surpluses are only a few passes from those for a slightly finer copy.
+  for scale in reverse 1..scale_count {
+    invariant heights.size == surplus.size and is_gentle(heights, links)
+    invariant every height in heights {
+      is_within(height, (1 + scale_count - scale) * Int.max_value())
+    }
+
+    step = 1 << (4 * scale)
+    if step > pipes.total_surplus() { continue }
+    _ = settle(edit heights, links, forest.roughen(surplus, step))
+  }
+
+  _ = settle(edit heights, links, surplus)
+  heights
+}
+
+// Adjusts the heights until every surplus can run down to a deficit. Returns false if it runs out
+// of passes first.
+fn settle(edit heights: [Height], links: [Link], surplus: [Int], pass_limit: Int? = none) -> Bool {
+  proved require heights.size == surplus.size, is_gentle(heights, links)
+  proved require every height in heights { is_within(height, most_passes - Int.max_value()) }
+  proved require is_balanced(surplus, links), total_of(surplus) <= Int.max_value()
+  claim never panics
+  claim terminates
+  claim is_gentle(heights, links)
+  claim if result { can_run_off(surplus, links, heights) } else { pass_limit is not none }
+  claim every node, height in heights { is_within(height - (old heights)[node], Int.max_value()) }
+
+  proof deficits_match(surplus, links)
+  var pipes = Pipes.new(links, copy surplus)
+  open_downhill(edit pipes, links, heights, Int.max_value())
+  _ = pipes.drain()
 
   // Sloping away from the surpluses serves one large surplus in a single pass, but would take a
   // pass for each step around one large deficit. So the passes take turns.
-  var sign = 1, left = pipes.total_surplus()
+  var sign = 1, passes = 0, left = pipes.total_surplus()
   while left > 0 {
     invariant left == total_of(pipes.surplus) and (sign == 1 or sign == -1)
     invariant is_gentle(heights, links) and follows_slope(pipes.flows, links, heights)
-    invariant every height in heights { is_within(height, Int.max_value() - left) }
+    invariant 0 <= passes <= Int.max_value() - left
+    invariant every node, height in heights { is_within(height - (old heights)[node], passes) }
     decreases left
 
+    if passes == pass_limit { return false }
     add_slope(edit heights, pipes, sign)
     spec before = pipes
     open_downhill(edit pipes, links, heights, Int.max_value())
@@ -77,10 +130,11 @@ fn find_heights(links: [Link], surplus: [Int]) -> List<Height> {
     proof pass_gets_somewhere(before, pipes, heights, is_cut_off)
     left = pipes.total_surplus()
     sign = -sign
+    passes += 1
   }
 
   proof has_run_off(pipes, heights)
-  heights
+  true
 }
 
 // Every downhill routing is equally short, so this finds one whose busiest link needs the fewest

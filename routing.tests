@@ -81,6 +81,20 @@ test "units cross as few links as in the graph library's cheapest flow" (seed: I
   expect crossings == fewest_crossings(given.links, given.surplus, ample_rounds)
 }
 
+test "a long network, which is first routed roughly, still gets the cheapest flow" (seed: Int) {
+  var rng = random.new(seed), links = chain(120)
+  for _ in 0..rng.below(20) {
+    at = rng.below(117)
+    links.push(link(at, at + rng.between(1, 3)))
+  }
+
+  if rng.below(2) == 0 { links.push(link(119, 0)) }
+  var surplus = List.filled_by(119, _ => rng.below(2) * rng.between(-300, 300))
+  surplus.push(-surplus.sum())
+  crossings = route(links, surplus).flows.sum(flow => flow.amount)
+  expect crossings == fewest_crossings(links, surplus, ample_rounds)
+}
+
 test "no routing that's as short has a less busy busiest link" (seed: Int) {
   given = random_case(seed)
   var busiest = 0

@@ -14,12 +14,15 @@ pub type Height = i128
 // No pass changes a height by more than this, which is twice as many nodes as a list can hold.
 const most_per_pass = 1 << 49
 
+// Each pass delivers at least a unit, and the heights are settled at most 32 times.
+pub const most_passes = i128(Int.max_value()) * 32
+
 // With a sign of 1, lowers each node until the nearest surplus can run down to it. With -1, raises
 // each until it can run down to the nearest deficit. Links that are in use keep their slope.
 pub fn add_slope(edit heights: [Height], pipes: Pipes, sign: Int) {
   proved require sign == 1 or sign == -1, heights.size == pipes.surplus.size
   proved require is_gentle(heights, pipes.links), follows_slope(pipes.flows, pipes.links, heights)
-  proved require every height in heights { is_within(height, Int.max_value()) }
+  proved require every height in heights { is_within(height, most_passes) }
   proved require is_balanced(pipes.supply, pipes.links), total_of(pipes.surplus) > 0
   claim never panics
   claim terminates

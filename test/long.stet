@@ -5,15 +5,18 @@ import random
 
 const node_count = 60_000
 
-// Work that grows with the square of the length is several times over this.
-const most_times_slower = 400
-
-type Shape = chain | ring | ladder
+// Each limit is a few times what the slowest case needs, and well under what work that grew with
+// the square of the length would. A ladder has a choice of routes at every rung, so needs more.
+table Shape | most_times_slower: Int {
+  chain     | 400
+  ring      | 400
+  ladder    | 1500
+}
 
 // Which nodes have a load, or a capacity. A node with neither only relays.
 type Places = one_end | spaced_out | far_apart | far_half
 
-type Scatter = few_empty | few_full | any_load | any_magnitude | mostly_relays
+type Pattern = half_full | rising | few_empty | few_full | any_load | any_magnitude | mostly_relays
 
 fn make_links(shape: Shape) -> List<Link> {
   var links = List<Link>()
@@ -35,8 +38,10 @@ fn amount_at(places: Places, node: Int) -> Int {
   }
 }
 
-fn draw_node(scatter: Scatter, edit rng: random.Rng) -> Node {
-  match scatter {
+fn make_node(pattern: Pattern, node: Int, edit rng: random.Rng) -> Node {
+  match pattern {
+    :half_full => Node { load: if node < node_count / 2 { 200 } else { 0 } }
+    :rising => Node { load: node }
     :few_empty => Node { load: if rng.below(100) == 0 { 0 } else { 1000 } }
     :few_full => Node { load: if rng.below(1000) == 0 { 100_000 } else { 0 } }
     :any_load => Node { load: rng.below(1000), capacity: rng.between(1, 4) }
@@ -51,20 +56,20 @@ fn micros_to_plan(nodes: [Node], links: [Link]) -> Int {
   (Clock.monotonic() - start).micros()
 }
 
-fn check_speed(name: Str, nodes: [Node], links: [Link]) {
+fn check_speed(shape: Shape, name: Str, nodes: [Node], links: [Link]) {
   measure = micros_to_plan(nodes.map(_ => Node { load: 1 }), links)
   taken = micros_to_plan(nodes, links)
-  Console.print("{name}: {taken / 1000} ms, or {taken / measure} times as long as when it's level")
-  if taken > most_times_slower * measure { panic("planning was too slow") }
+  Console.print("{shape}, {name}: {taken / 1000} ms, or {taken / measure} times the measure")
+  if taken > shape.most_times_slower * measure { panic("planning was too slow") }
 }
 
 fn main() {
   var rng = random.new(1)
   for shape in Shape.all {
     links = make_links(shape)
-    for scatter in Scatter.all {
-      nodes = List.filled_by(node_count, _ => draw_node(scatter, edit rng))
-      check_speed("{shape}, {scatter}", nodes, links)
+    for pattern in Pattern.all {
+      nodes = List.filled_by(node_count, node => make_node(pattern, node, edit rng))
+      check_speed(shape, "{pattern}", nodes, links)
     }
 
     for loads in Places.all {
@@ -73,7 +78,7 @@ fn main() {
           Node { load: amount_at(loads, node), capacity: amount_at(capacities, node) }
         })
 
-        check_speed("{shape}, from {loads} to {capacities}", nodes, links)
+        check_speed(shape, "from {loads} to {capacities}", nodes, links)
       }
     }
   }
