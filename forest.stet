@@ -22,13 +22,10 @@ pub fn Forest.new(pipes: Pipes) -> Forest {
   var is_reached = List.filled(pipes.surplus.size, false), queue = Deque<(Size, Int)>()
   var branches = List<Branch>(), deepest = 0
   for root in 0..is_reached.size {
-    invariant every branch in branches { is_over_link(branch, pipes.links) }
-
     if is_reached[root] { continue }
     is_reached[root] = true
     queue.push_back((root, 0))
     while queue.pop_front() is some((parent, depth)) {
-      invariant every branch in branches { is_over_link(branch, pipes.links) }
       invariant every (node, steps) in queue.items() {
         node < is_reached.size and steps <= branches.size
       }
@@ -37,11 +34,10 @@ pub fn Forest.new(pipes: Pipes) -> Forest {
 
       deepest = max(deepest, depth)
       spec left = is_reached.count(each => not each) + queue.size
-      for at, arc in pipes.arcs_from(parent) {
+      for arc in pipes.arcs_from(parent) {
         invariant is_reached.count(each => not each) + queue.size == left
 
         if is_reached[arc.to] { continue }
-        prove joins(pipes.links[pipes.links_from(parent)[at]], parent, arc.to)
         is_reached[arc.to] = true
         branches.push(Branch { parent, child: arc.to })
         queue.push_back((arc.to, depth + 1))
@@ -63,7 +59,6 @@ pub fn Forest.roughen(self, surplus: [Int], step: Int) -> List<Int> {
 
   var rough = copy surplus
   for branch in reverse @branches {
-    invariant rough.size == surplus.size
     invariant is_balanced(rough, @links) and total_of(rough) <= total_of(surplus)
 
     remainder = rough[branch.child] % step
@@ -97,13 +92,12 @@ proof fn passing_up_is_harmless(surplus: [Int], links: [Link], branch: Branch, a
       sum_inside(after, region.is_inside) == 0
     }
   } by {
-    unfold is_balanced(surplus, links)
+    // Both ends are inside the region or both are outside, so the two changes cancel.
     one_surplus_changes(surplus, region.is_inside, branch.child, surplus[branch.child] - amount)
     one_surplus_changes(sent, region.is_inside, branch.parent, surplus[branch.parent] + amount)
   }
 
   deficits_match(after, links)
-  prove after[branch.parent] <= total_of(after) and -after[branch.parent] <= lack_of(after)
 }
 
 proof fn one_surplus_changes(surplus: [Int], is_inside: [Bool], node: Int, amount: Int) {

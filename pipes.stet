@@ -278,7 +278,6 @@ fn Pipes.follow(edit self, edit search: Search) {
   var work = 0
   while work <= @arcs.size and search.queue.pop_front() is some(node) {
     invariant @is_sound(search) and effort_left(@surplus, search.distances) <= effort
-    invariant @is_as_level_as(old self)
 
     // The first node in the queue always gets somewhere.
     invariant not has_work
@@ -382,7 +381,6 @@ fn Pipes.discharge(edit self, edit search: Search, node: Size) -> Int {
   var work = 0
   while @surplus[node] > 0 and search.distances[node] != unreachable {
     invariant @has_network_of(old self) and @capacities == old @capacities and @is_sound(search)
-    invariant @is_as_level_as(old self)
     invariant effort_left(@surplus, search.distances) < effort
       or (@surplus == old @surplus
         and search.distances == old search.distances

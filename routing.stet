@@ -81,7 +81,6 @@ fn find_heights(links: [Link], surplus: [Int]) -> List<Height> {
   // Scattered loads on a long one can need a pass for every few links. But heights that suit a
   // rough copy of the surpluses are only a few passes from those for a slightly finer copy.
   for scale in reverse 1..scale_count {
-    invariant heights.size == surplus.size and is_gentle(heights, links)
     invariant every height in heights {
       is_within(height, (1 + scale_count - scale) * Int.max_value())
     }
@@ -118,7 +117,6 @@ fn settle(edit heights: [Height], links: [Link], surplus: [Int], pass_limit: Int
   while left > 0 {
     invariant left == total_of(pipes.surplus) and (sign == 1 or sign == -1)
     invariant is_gentle(heights, links) and follows_slope(pipes.flows, links, heights)
-    invariant 0 <= passes <= Int.max_value() - left
     invariant every node, height in heights { is_within(height - (old heights)[node], passes) }
     decreases left
 

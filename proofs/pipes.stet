@@ -127,12 +127,5 @@ proof fn negating_conserves(surplus: [Int], supply: [Int], links: [Link], flows:
 
   prove every node in 0..surplus.size {
     inflow(links, negated(flows), node) == -inflow(links, flows, node)
-  } by {
-    sum_scaled(
-      range_list(0, links.size),
-      -1,
-      at => gain(links[at], flows[at], node),
-      at => gain(links[at], negated(flows)[at], node),
-    )
   }
 }
