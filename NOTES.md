@@ -3,7 +3,16 @@
 ## Open questions about the spec
 - **Should a nearby deficit win even when its link is slow?** The spec says "nearby", and doesn't
   ask for the fewest rounds. So distance is counted in links, and a slow direct link is used in
-  preference to a fast detour, however many rounds that takes.
+  preference to a fast detour, however many rounds that takes. A million units take a million rounds
+  over a direct link with a limit of 1, though two wide links beside it could carry them in 2.
+- **Should a spare unit go to a nearby node?** The spec sets targets before it routes, so we round
+  the shares without looking at distance. On a chain of 1,000 equal nodes with limits of 1, where
+  every fourth holds 2, that sends the spare units to the lowest-numbered nodes: 82,835 crossings in
+  332 rounds. Letting the routing choose who rounds up would need 250 crossings in 1 round.
+- **Should each group finish as soon as it can?** The spec only speaks of the last round, so we only
+  keep the whole network's busiest link as little busy as we can. Two nodes that hold 67 and 0, with
+  links of 1, 10 and 10, are level in 2 rounds alone, but took 33 beside an unrelated slow group.
+  The alternative is to spread each group's flows by themselves.
 - **Does a link with a limit of 0 connect its ends?** It can never carry anything, so we say no.
 - **What is a node's share when its whole group has no capacity?** There is none, so the call is
   refused if that group holds any load. If it holds none, it's left alone.

@@ -31,7 +31,7 @@ demo/main.stet is a longer example.
 | Name | What it is |
 |-|-|
 | `Node { load, capacity }` | Nodes are numbered by their places in your list. Capacity is relative, and is 1 unless you say. A node with 0 is emptied, but can still relay. |
-| `Link { a, b, limit }` | Carries up to `limit` units in a round, in either direction. Two nodes may have several links. |
+| `Link { a, b, limit }` | Carries up to `limit` units in a round, in either direction. Two nodes may have several links. One with a limit of 0 doesn't connect its nodes. |
 | `plan(nodes, links)` | Returns `Rounds`, or fails with a `Problem` that names the node or link at fault. |
 | `Rounds` | An iterator whose items are lists of transfers. Loop over it, or call `next()`, `list()` or `count()`. `targets` is where the nodes end up, and `loads` is where they are after the rounds that `next()` has returned. |
 | `Transfer { link, from, to, amount }` | `link` is the link's place in your list. |
@@ -47,14 +47,16 @@ total doesn't fit in an Int, and a group of connected nodes that has a load but 
 1. Each node's target is its share of its group's load, rounded up or down.
 2. Surpluses are routed so that units cross as few links as they can in all, which also cancels
    opposing flows. Among routings that are as short, it takes one whose busiest link needs the
-   fewest rounds. It doesn't make a detour around a slow link.
+   fewest rounds. That's the busiest of the whole network, so a group with less to do may finish
+   later than it would alone. It doesn't make a detour around a slow link.
 3. In each round, every node sends as much of what's routed through it as it holds and its links
    allow. One that's short serves long chains of relays and slow links first. This isn't always the
    fewest rounds possible.
 
-Planning took under half a second for 10,000 nodes, and up to 6 seconds for a tree, grid or mesh of
-100,000. A single long chain is the slowest shape tried, at about a minute for 100,000 nodes with
-scattered loads. After that, a round takes time in proportion to its transfers.
+Planning took under half a second for each network of 10,000 nodes that was tried. For 100,000, it
+took up to 3 seconds for a chain or a ring, 5 for a mesh and 11 for a grid. A long band a few nodes
+wide is the slowest shape tried, at up to 25 seconds. After that, a round takes time in proportion
+to its transfers.
 
 ## What's proved
 These hold for every network, as long as memory doesn't run out. proved.stet states them for a whole
@@ -82,10 +84,12 @@ the targets that were chosen, and rounding the shares another way could give a s
 rests on a check at run time.
 
 `stet add` still counts a few guards and loops as unproved, since it doesn't run the claims that
-cover them. `stet prove deps` does.
+cover them. `stet prove deps` does. For the same reason, a file that says `must not panic` can't
+call `plan`. Have it say `must only panic explicitly`.
 
 **Only tested.**
 - Which way a share is rounded, against a plain model, and so that a level network gets no rounds.
 - That the busiest link is as little busy as it can be, against the graph library's flows.
 - Which link a node serves first when it's short.
 - The wording of each `Problem`.
+- That long chains, rings and ladders are planned quickly, by test/long.stet.
