@@ -13,6 +13,9 @@
   keep the whole network's busiest link as little busy as we can. Two nodes that hold 67 and 0, with
   links of 1, 10 and 10, are level in 2 rounds alone, but took 33 beside an unrelated slow group.
   The alternative is to spread each group's flows by themselves.
+- **How large can a network be?** The spec gives no size. We take under a minute for 100,000 nodes
+  as enough. A long, narrow band is the weak shape (slow/rising_ladder.stet), and speeding that up
+  would probably need another method for maximum flow.
 - **Does a link with a limit of 0 connect its ends?** It can never carry anything, so we say no.
 - **What is a node's share when its whole group has no capacity?** There is none, so the call is
   refused if that group holds any load. If it holds none, it's left alone.

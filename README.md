@@ -53,10 +53,11 @@ total doesn't fit in an Int, and a group of connected nodes that has a load but 
    allow. One that's short serves long chains of relays and slow links first. This isn't always the
    fewest rounds possible.
 
-Planning took under half a second for each network of 10,000 nodes that was tried. For 100,000, it
-took up to 3 seconds for a chain or a ring, 5 for a mesh and 11 for a grid. A long band a few nodes
-wide is the slowest shape tried, at up to 25 seconds. After that, a round takes time in proportion
-to its transfers.
+Planning took under a second for each network of 10,000 nodes that was tried. For 100,000, it took
+up to 3 seconds for a chain or a ring, 5 for a mesh and about 12 for a grid. A long band a few nodes
+wide can still take time that grows with the square of its length. The slowest that was tried is a
+ladder whose loads rise steadily, at about 45 seconds for 100,000 nodes. After planning, a round
+takes time in proportion to its transfers.
 
 ## What's proved
 These hold for every network, as long as memory doesn't run out. proved.stet states them for a whole
@@ -92,4 +93,4 @@ call `plan`. Have it say `must only panic explicitly`.
 - That the busiest link is as little busy as it can be, against the graph library's flows.
 - Which link a node serves first when it's short.
 - The wording of each `Problem`.
-- That long chains, rings and ladders are planned quickly, by test/long.stet.
+- How long planning takes for long chains, rings and ladders, by test/long.stet and slow/.

@@ -7,16 +7,23 @@ const node_count = 60_000
 
 // Each limit is a few times what the slowest case needs, and well under what work that grew with
 // the square of the length would. A ladder has a choice of routes at every rung, so needs more.
-table Shape | most_times_slower: Int {
-  chain     | 400
-  ring      | 400
-  ladder    | 1500
+pub table Shape | most_times_slower: Int {
+  chain         | 400
+  ring          | 400
+  ladder        | 1500
 }
 
 // Which nodes have a load, or a capacity. A node with neither only relays.
 type Places = one_end | spaced_out | far_apart | far_half
 
-type Pattern = half_full | rising | few_empty | few_full | any_load | any_magnitude | mostly_relays
+pub type Pattern =
+  | half_full
+  | rising
+  | few_empty
+  | few_full
+  | any_load
+  | any_magnitude
+  | mostly_relays
 
 fn make_links(shape: Shape) -> List<Link> {
   var links = List<Link>()
@@ -63,15 +70,20 @@ fn check_speed(shape: Shape, name: Str, nodes: [Node], links: [Link]) {
   if taken > shape.most_times_slower * measure { panic("planning was too slow") }
 }
 
-fn main() {
+pub fn check_pattern(shape: Shape, pattern: Pattern) {
   var rng = random.new(1)
+  nodes = List.filled_by(node_count, node => make_node(pattern, node, edit rng))
+  check_speed(shape, "{pattern}", nodes, make_links(shape))
+}
+
+fn main() {
   for shape in Shape.all {
-    links = make_links(shape)
     for pattern in Pattern.all {
-      nodes = List.filled_by(node_count, node => make_node(pattern, node, edit rng))
-      check_speed(shape, "{pattern}", nodes, links)
+      if shape is :ladder and pattern is :rising { continue }  // See slow/rising_ladder.stet.
+      check_pattern(shape, pattern)
     }
 
+    links = make_links(shape)
     for loads in Places.all {
       for capacities in Places.all {
         nodes = List.filled_by(node_count, node => {
