@@ -44,11 +44,12 @@ than would fit in memory.
 total doesn't fit in an Int, and a group of connected nodes that has a load but no capacity.
 
 ## How it plans
+Each connected group is planned by itself, and gets the same targets and transfers as if it were
+alone. All groups start in the first round, and share one list of rounds.
 1. Each node's target is its share of its group's load, rounded up or down.
 2. Surpluses are routed so that units cross as few links as they can in all, which also cancels
    opposing flows. Among routings that are as short, it takes one whose busiest link needs the
-   fewest rounds. That's the busiest of the whole network, so a group with less to do may finish
-   later than it would alone. It doesn't make a detour around a slow link.
+   fewest rounds. It doesn't make a detour around a slow link.
 3. In each round, every node sends as much of what's routed through it as it holds and its links
    allow. One that's short serves long chains of relays and slow links first. This isn't always the
    fewest rounds possible.

@@ -13,6 +13,7 @@ must terminate
 
 part proofs/leveling
 
+import ./apart { route_apart }
 import ./groups { are_connected, find_groups, stays_inside }
 import ./network {
   are_valid_links, are_valid_nodes, check_links, check_nodes, is_first_link_problem,
@@ -21,7 +22,6 @@ import ./network {
 import ./pipes { total_of }
 import ./regions { Region, is_balanced, is_closed, sum_inside }
 import ./rounds
-import ./routing { route }
 import ./shares { find_targets, group_capacity, group_load, group_sum, is_near_share }
 
 pub type Node = network.Node
@@ -70,7 +70,8 @@ pub fn plan(nodes: [Node], links: [Link]) -> Rounds fails Problem {
   surplus = List.filled_by(nodes.size, node => nodes[node].load - targets[node])
   proof groups_are_balanced(nodes, links, node_groups, targets, surplus)
   prove total_of(surplus) <= nodes.sum(node => node.load)
-  rounds.schedule(links, nodes.map(node => node.load), targets, route(links, surplus))
+  routing = route_apart(links, node_groups, surplus)
+  rounds.schedule(links, nodes.map(node => node.load), targets, routing)
 }
 
 pub spec fn can_be_leveled(nodes: [Node], links: [Link]) -> Bool {

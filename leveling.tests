@@ -5,6 +5,16 @@ fn link(a: Int, b: Int, limit: Int) -> Link { Link { a, b, limit } }
 
 fn equal_nodes(loads: [Int]) -> List<Node> { loads.map(load => Node { load }) }
 
+// Returns all that crosses each link.
+fn carried_by(links: [Link], rounds: [List<Transfer>]) -> List<Int> {
+  var carried = List.filled(links.size, 0)
+  for round in rounds {
+    for transfer in round { carried[transfer.link] += transfer.amount }
+  }
+
+  carried
+}
+
 test "a surplus is relayed along a chain" {
   rounds = plan(equal_nodes([9, 0, 0]), [link(0, 1, 4), link(1, 2, 4)])
   expect rounds.targets == [3, 3, 3]
@@ -69,6 +79,33 @@ test "the largest load can be moved whole, or a unit at a time" {
   ]
   expect carry_out(nodes, [link(0, 1, most), link(2, 1, most), link(1, 2, most)]) == [0, 0, most]
   expect plan(nodes, [link(0, 1, 1), link(1, 2, 1)]).get(2)?.size == 2
+}
+
+// Returns the last round in which a node is sent anything, counting from 1.
+fn last_round_to(node: Int, rounds: [List<Transfer>]) -> Int? {
+  1 + try rounds.find_last_where(round => round.any(transfer => transfer.to == node))
+}
+
+test "parallel links are all used, though a slow pair is planned with them" {
+  links = [link(0, 1, 1), link(0, 1, 10), link(0, 1, 10), link(2, 3, 1)]
+  planned = plan(equal_nodes([67, 0, 200, 0]), links)
+  expect planned.targets == [34, 33, 100, 100]
+  rounds = planned.list()
+  expect rounds.size == 100 and last_round_to(1, rounds) == 2 and last_round_to(0, rounds) is none
+}
+
+test "the faster of two routes takes more, though a slow pair is planned with them" {
+  nodes = [(22, 0), (0, 0), (0, 0), (0, 1), (200, 1), (0, 1)].map(((load, capacity)) => Node {
+    load,
+    capacity,
+  })
+
+  links = [link(0, 1, 1), link(1, 3, 1), link(4, 5, 1), link(0, 2, 10), link(2, 3, 10)]
+  planned = plan(nodes, links)
+  expect planned.targets == [0, 0, 0, 22, 100, 100]
+  rounds = planned.list()
+  expect rounds.size == 100 and last_round_to(3, rounds) == 3
+  expect carried_by(links, rounds) == [2, 2, 100, 20, 20]
 }
 
 // What follows is a referee that's written from the spec, and uses none of the package's helpers.
@@ -186,33 +223,73 @@ test "random networks are leveled by the rules, with small numbers or huge ones"
   }
 }
 
-test "a plan's rounds are as short as the cheapest flow, and its busiest link the least busy" (
-  seed: Int,
-) {
+type Network { nodes: List<Node>, links: List<Link> }
+
+// Most of these have several groups, whose nodes and links are mixed up with each other's.
+fn random_network(seed: Int) -> Network {
   var rng = random.new(seed)
-  node_count = rng.between(1, 20)
+  node_count = rng.between(1, 30)
+  sites = rng.between(1, 3)
   nodes = List.filled_by(node_count, _ => Node { load: rng.below(60), capacity: rng.between(1, 4) })
-  links = List.filled_by(rng.below(3 * node_count), _ => {
+  var links = List.filled_by(rng.below(3 * sites * node_count), _ => {
     link(rng.below(node_count), rng.below(node_count), rng.below(8))
   })
 
-  var surplus = List.filled(node_count, 0), carried = List.filled(links.size, 0)
-  for round in plan(nodes, links) {
+  links.retain(made => made.limit == 0 or made.a % sites == made.b % sites)
+  Network { nodes, links }
+}
+
+test "each group's rounds are as short as the cheapest flow, and its busiest link the least busy" (
+  seed: Int,
+) {
+  Network { nodes, links } = random_network(seed)
+  planned = plan(nodes, links)
+  targets = planned.targets
+  carried = carried_by(links, planned.list())
+  for first in 0..nodes.size {
+    group = reachable_from(first, links)
+    if group.any(node => node < first) { continue }
+
+    var crossings = 0, busiest = 0
+    for at, amount in carried {
+      if amount == 0 or not group.has(links[at].a) { continue }
+      crossings += amount
+      busiest = max(busiest, amount.ceil_div(links[at].limit))
+    }
+
+    surplus = List.filled_by(nodes.size, at => {
+      if group.has(at) { nodes[at].load - targets[at] } else { 0 }
+    })
+
+    expect fewest_crossings(links, surplus, ample_rounds) == crossings
+    expect busiest == 0 or fewest_crossings(links, surplus, busiest - 1) != crossings
+  }
+}
+
+// Describes each transfer that's sent from one of these nodes, which are numbered from 0 again.
+fn sent_by(members: [Int], rounds: [List<Transfer>]) -> List<(Int, Int, Int, Int)> {
+  var sent = List<(Int, Int, Int, Int)>()
+  for at, round in rounds {
     for transfer in round {
-      surplus[transfer.from] += transfer.amount
-      surplus[transfer.to] -= transfer.amount
-      carried[transfer.link] += transfer.amount
+      from = members.find(transfer.from) else continue
+      to = members.find(transfer.to) else panic("a transfer left its group")
+      sent.push((at, from, to, transfer.amount))
     }
   }
 
-  expect fewest_crossings(links, surplus, ample_rounds) == carried.sum()
+  sent.sorted()
+}
 
-  var busiest = 0
-  for at, amount in carried {
-    if amount > 0 { busiest = max(busiest, amount.ceil_div(links[at].limit)) }
-  }
+test "a group gets the same targets and transfers as if it were alone" (seed: Int) {
+  Network { nodes, links } = random_network(seed)
+  members = reachable_from(nodes.size / 2, links).keys().sorted()
+  own_links = links.filter_map(each_link => {
+    link(try members.find(each_link.a), try members.find(each_link.b), each_link.limit)
+  })
 
-  if busiest > 0 {
-    expect fewest_crossings(links, surplus, busiest - 1) != carried.sum()
-  }
+  alone = plan(members.map(node => nodes[node]), own_links)
+  together = plan(nodes, links)
+  expect members.map(node => together.targets[node]) == alone.targets
+  expect sent_by(members, together.list())
+    == sent_by(List.filled_by(members.size, at => at), alone.list())
 }
