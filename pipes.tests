@@ -45,6 +45,15 @@ test "deficits that are pulled toward a surplus take as much as the links allow"
   expect pipes.drain() == [true, false, false, false]
 }
 
+test "a sweep fills every narrow rung between two wide lanes" {
+  rungs = List.filled_by(5, at => Link { a: at, b: at + 5, limit: 1 })
+  upper = List.filled_by(4, at => Link { a: at, b: at + 1, limit: 9 })
+  lower = List.filled_by(4, at => Link { a: at + 6, b: at + 5, limit: 9 })
+  var pipes = pipes_with_limits(rungs + upper + lower, [6, 0, 0, 0, 0, -6, 0, 0, 0, 0])
+  pipes.sweep()
+  expect pipes.total_surplus() == 1
+}
+
 type Place = Int where 0 <= it < 6
 type Amount = Int where -9 <= it <= 9
 
@@ -54,6 +63,7 @@ test "it delivers as much as the graph library's maximum flow" (
 ) {
   links = ends.map(((a, b, limit)) => Link { a, b, limit })
   var pipes = pipes_with_limits(links, surplus.map(amount => Int(amount)))
+  if each(false, true) { pipes.sweep() }
   _ = pipes.drain()
 
   (source, sink) = (6, 7)

@@ -7,18 +7,19 @@ const node_count = 60_000
 
 // Each limit is a few times what the slowest case needs, and well under what work that grew with
 // the square of the length would. A ladder has a choice of routes at every rung, so needs more.
-pub table Shape | most_times_slower: Int {
-  chain         | 400
-  ring          | 400
-  ladder        | 1500
+table Shape | most_times_slower: Int {
+  chain     | 400
+  ring      | 400
+  ladder    | 1500
 }
 
 // Which nodes have a load, or a capacity. A node with neither only relays.
 type Places = one_end | spaced_out | far_apart | far_half
 
-pub type Pattern =
+type Pattern =
   | half_full
   | rising
+  | one_empty
   | few_empty
   | few_full
   | any_load
@@ -49,6 +50,7 @@ fn make_node(pattern: Pattern, node: Int, edit rng: random.Rng) -> Node {
   match pattern {
     :half_full => Node { load: if node < node_count / 2 { 200 } else { 0 } }
     :rising => Node { load: node }
+    :one_empty => Node { load: if node == 0 { 0 } else { node_count / 2 } }
     :few_empty => Node { load: if rng.below(100) == 0 { 0 } else { 1000 } }
     :few_full => Node { load: if rng.below(1000) == 0 { 100_000 } else { 0 } }
     :any_load => Node { load: rng.below(1000), capacity: rng.between(1, 4) }
@@ -70,7 +72,7 @@ fn check_speed(shape: Shape, name: Str, nodes: [Node], links: [Link]) {
   if taken > shape.most_times_slower * measure { panic("planning was too slow") }
 }
 
-pub fn check_pattern(shape: Shape, pattern: Pattern) {
+fn check_pattern(shape: Shape, pattern: Pattern) {
   var rng = random.new(1)
   nodes = List.filled_by(node_count, node => make_node(pattern, node, edit rng))
   check_speed(shape, "{pattern}", nodes, make_links(shape))
@@ -78,10 +80,7 @@ pub fn check_pattern(shape: Shape, pattern: Pattern) {
 
 fn main() {
   for shape in Shape.all {
-    for pattern in Pattern.all {
-      if shape is :ladder and pattern is :rising { continue }  // See slow/rising_ladder.stet.
-      check_pattern(shape, pattern)
-    }
+    for pattern in Pattern.all { check_pattern(shape, pattern) }
 
     links = make_links(shape)
     for loads in Places.all {
