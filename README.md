@@ -46,9 +46,10 @@ total doesn't fit in an Int, and a group of connected nodes that has a load but 
 ## How it plans
 Each connected group is planned by itself, and gets the same targets and transfers as if it were
 alone. All groups start in the first round, and share one list of rounds.
-1. Each node's target is its share of its group's load, rounded up or down.
-2. Surpluses are routed so that units cross as few links as they can in all, which also cancels
-   opposing flows. Among routings that are as short, it takes one whose busiest link needs the
+1. Each node's target is its share of its group's load, rounded up or down. A whole share is met
+   exactly. The others are rounded in whichever way lets units cross the fewest links in all.
+2. Surpluses are routed with just that many crossings, which also cancels opposing flows. Among
+   routings to those targets that are as short, each group takes one whose busiest link needs the
    fewest rounds. It doesn't make a detour around a slow link.
 3. In each round, every node sends as much of what's routed through it as it holds and its links
    allow. One that's short serves long chains of relays and slow links first. This isn't always the

@@ -2,7 +2,6 @@
 
 import ./network { Link, are_valid_links }
 import ./pipes { total_of }
-import ./regions { is_balanced }
 import ./routing { Flow, Routing, net_inflow, route, runs_downhill }
 import ./slopes { is_gentle }
 
@@ -12,24 +11,26 @@ type Roster {
   places: List<Size>,  // Where each one is among its group's members.
 }
 
-// A deficit is a negative surplus. Those of each group have to add up to 0.
-pub fn route_apart(links: [Link], groups: [Size], surplus: [Int]) -> Routing {
+// Does what `route` does, for each group.
+pub fn route_apart(links: [Link], groups: [Size], surplus: [Int], room: [Int]) -> Routing {
   proved require are_valid_links(links, surplus.size), total_of(surplus) <= Int.max_value()
-  proved require is_balanced(surplus, links)
   claim never panics
   claim terminates
   claim runs_downhill(result.flows, links, result.heights) and result.heights.size == surplus.size
   claim is_gentle(result.heights, links)
-  claim every node, amount in surplus { amount + net_inflow(result.flows, node) == 0 }
+  claim every node, amount in surplus {
+    amount + net_inflow(result.flows, node) == result.kept[node]
+  }
 
   node_roster = Roster.new(groups.size, groups.size, node => groups[node])
   link_roster = Roster.new(links.size, groups.size, at => group_of(links[at], groups))
   routings = List.filled_by(groups.size, group => {
     members = node_roster.members[group]
-    if members.is_empty() { return Routing { flows: [], heights: [] } }
+    if members.is_empty() { return Routing { flows: [], heights: [], kept: [] } }
     route(
       link_roster.members[group].map(at => renumbered(links[at], node_roster.places)),
       members.map(node => surplus[node]),
+      members.map(node => room[node]),
     )
   })
 
@@ -43,7 +44,8 @@ pub fn route_apart(links: [Link], groups: [Size], surplus: [Int]) -> Routing {
 
   heights =
     List.filled_by(groups.size, node => routings[groups[node]].heights[node_roster.places[node]])
-  Routing { flows, heights }
+  kept = List.filled_by(groups.size, node => routings[groups[node]].kept[node_roster.places[node]])
+  Routing { flows, heights, kept }
 }
 
 // A link that can't carry anything may join two groups, so it's in neither.

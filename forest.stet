@@ -2,7 +2,7 @@
 
 import ./network { Link, are_valid_links, joins }
 import ./pipes { Pipes, lack_of, total_of }
-import ./regions { Region, deficits_match, is_balanced, is_closed, sum_inside }
+import ./regions { Region, is_closed, sum_inside }
 
 // A tree for each group, which reaches every node by as few links as it can.
 pub type Forest {
@@ -52,14 +52,13 @@ pub fn Forest.new(pipes: Pipes) -> Forest {
 // don't add up along a tree: what has to cross a branch changes by less than one step.
 pub fn Forest.roughen(self, surplus: [Int], step: Int) -> List<Int> {
   proved require are_valid_links(@links, surplus.size), step > 0
-  proved require is_balanced(surplus, @links), total_of(surplus) <= Int.max_value()
+  proved require total_of(surplus) <= Int.max_value(), lack_of(surplus) <= Int.max_value()
   claim never panics
-  claim result.size == surplus.size
-  claim is_balanced(result, @links) and total_of(result) <= total_of(surplus)
+  claim is_rough_copy(result, surplus, @links)
 
   var rough = copy surplus
   for branch in reverse @branches {
-    invariant is_balanced(rough, @links) and total_of(rough) <= total_of(surplus)
+    invariant is_rough_copy(rough, surplus, @links)
 
     remainder = rough[branch.child] % step
     proof passing_up_is_harmless(rough, @links, branch, remainder)
@@ -70,34 +69,44 @@ pub fn Forest.roughen(self, surplus: [Int], step: Int) -> List<Int> {
   rough
 }
 
+// Whether a copy has no more surplus or deficit, and the same sum in each region that no open link
+// leaves.
+pub spec fn is_rough_copy(rough: [Int], surplus: [Int], links: [Link]) -> Bool {
+  rough.size == surplus.size
+    and total_of(rough) <= total_of(surplus)
+    and lack_of(rough) <= lack_of(surplus)
+    and every region: Region {
+      if region.is_inside.size == surplus.size and is_closed(region.is_inside, links) {
+        sum_inside(rough, region.is_inside) == sum_inside(surplus, region.is_inside)
+      }
+    }
+}
+
 spec fn is_over_link(branch: Branch, links: [Link]) -> Bool {
   any link in links { link.is_open() and joins(link, branch.parent, branch.child) }
 }
 
-// Passing on some of a surplus or a deficit keeps each group balanced, and can't make more of
+// Passing on some of a surplus or a deficit keeps each group's sum, and can't make more of
 // either.
 proof fn passing_up_is_harmless(surplus: [Int], links: [Link], branch: Branch, amount: Int) {
   spec sent = surplus.with_item_at(branch.child, surplus[branch.child] - amount)
   spec after = sent.with_item_at(branch.parent, surplus[branch.parent] + amount)
 
   require are_valid_links(links, surplus.size), is_over_link(branch, links)
-  require is_balanced(surplus, links)
   require min(surplus[branch.child], 0) <= amount <= max(surplus[branch.child], 0)
 
-  claim is_balanced(after, links) and total_of(after) <= total_of(surplus)
-  claim -total_of(surplus) <= surplus[branch.parent] + amount <= total_of(surplus)
+  claim is_rough_copy(after, surplus, links)
+  claim -lack_of(surplus) <= surplus[branch.parent] + amount <= total_of(surplus)
 
   prove every region: Region {
     if region.is_inside.size == surplus.size and is_closed(region.is_inside, links) {
-      sum_inside(after, region.is_inside) == 0
+      sum_inside(after, region.is_inside) == sum_inside(surplus, region.is_inside)
     }
   } by {
     // Both ends are inside the region or both are outside, so the two changes cancel.
     one_surplus_changes(surplus, region.is_inside, branch.child, surplus[branch.child] - amount)
     one_surplus_changes(sent, region.is_inside, branch.parent, surplus[branch.parent] + amount)
   }
-
-  deficits_match(after, links)
 }
 
 proof fn one_surplus_changes(surplus: [Int], is_inside: [Bool], node: Int, amount: Int) {

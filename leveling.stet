@@ -11,18 +11,14 @@ pub module
 must not panic
 must terminate
 
-part proofs/leveling
-
 import ./apart { route_apart }
-import ./groups { are_connected, find_groups, stays_inside }
+import ./groups { are_connected, find_groups }
 import ./network {
   are_valid_links, are_valid_nodes, check_links, check_nodes, is_first_link_problem,
   is_first_node_problem,
 }
-import ./pipes { total_of }
-import ./regions { Region, is_balanced, is_closed, sum_inside }
 import ./rounds
-import ./shares { find_targets, group_capacity, group_load, group_sum, is_near_share }
+import ./shares { find_shares, group_capacity, group_load, group_sum, is_near_share }
 
 pub type Node = network.Node
 pub type Link = network.Link
@@ -62,15 +58,10 @@ pub fn plan(nodes: [Node], links: [Link]) -> Rounds fails Problem {
         == group_capacity(nodes, node_groups, node_groups[node])
   }
 
-  targets = find_targets(nodes, node_groups)
-  prove every node in 0..nodes.size {
-    connected_sum(targets, links, node) == group_sum(targets, node_groups, node_groups[node])
-  }
-
-  surplus = List.filled_by(nodes.size, node => nodes[node].load - targets[node])
-  proof groups_are_balanced(nodes, links, node_groups, targets, surplus)
-  prove total_of(surplus) <= nodes.sum(node => node.load)
-  routing = route_apart(links, node_groups, surplus)
+  shares = find_shares(nodes, node_groups)
+  surplus = List.filled_by(nodes.size, node => nodes[node].load - shares[node].whole)
+  routing = route_apart(links, node_groups, surplus, shares.map(share => share.room()))
+  targets = List.filled_by(nodes.size, node => shares[node].whole + routing.kept[node])
   rounds.schedule(links, nodes.map(node => node.load), targets, routing)
 }
 

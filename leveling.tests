@@ -3,6 +3,10 @@ import ./cheapest { ample_rounds, fewest_crossings }
 
 fn link(a: Int, b: Int, limit: Int) -> Link { Link { a, b, limit } }
 
+fn chain(node_count: Int) -> List<Link> {
+  List.filled_by(node_count - 1, at => link(at, at + 1, 1))
+}
+
 fn equal_nodes(loads: [Int]) -> List<Node> { loads.map(load => Node { load }) }
 
 // Returns all that crosses each link.
@@ -79,6 +83,73 @@ test "the largest load can be moved whole, or a unit at a time" {
   ]
   expect carry_out(nodes, [link(0, 1, most), link(2, 1, most), link(1, 2, most)]) == [0, 0, most]
   expect plan(nodes, [link(0, 1, 1), link(1, 2, 1)]).get(2)?.size == 2
+}
+
+// Returns the targets for one group on a chain, given each node's load and capacity.
+fn targets_of(members: [(Int, Int)]) -> List<Int> {
+  plan(members.map(((load, capacity)) => Node { load, capacity }), chain(members.size)).targets
+}
+
+// Writes each round as text, with its transfers in the order of their links.
+fn described(take rounds: Rounds) -> List<Text> {
+  (take rounds).map(round => {
+    round.sorted_by(each => each.link).map(each => "{each.from}>{each.to}:{each.amount}").join(" ")
+  })
+}
+
+test "a spare unit stays where it is" {
+  expect targets_of([(0, 9), (1, 1)]) == [0, 1]
+  expect targets_of([(0, 1), (0, 1), (7, 1)]) == [2, 2, 3]
+}
+
+test "a spare unit that has to move goes to the nearest node that can keep it" {
+  rounds = plan(equal_nodes([5, 5, 5, 5, 7]), chain(5))
+  expect rounds.targets == [5, 5, 5, 6, 6] and described(rounds) == ["4>3:1"]
+}
+
+test "a spare unit leaves a neighbor free for one that has no other" {
+  rounds = plan(equal_nodes([0, 0, 2, 0, 2]), chain(5))
+  expect rounds.targets == [0, 1, 1, 1, 1] and described(rounds) == ["2>1:1 4>3:1"]
+}
+
+test "a node that began above its share may be rounded down" {
+  rounds = plan(equal_nodes([4, 6, 5, 5, 7]), chain(5))
+  expect rounds.targets == [5, 5, 5, 6, 6] and described(rounds) == ["1>0:1 4>3:1"]
+}
+
+test "the smallest fraction is rounded up if it's the nearest" {
+  nodes = [(0, 2), (0, 3), (0, 1), (2, 2)].map(((load, capacity)) => Node { load, capacity })
+  rounds = plan(nodes, chain(4))
+  expect rounds.targets == [0, 0, 1, 1] and described(rounds) == ["3>2:1"]
+}
+
+test "a spare unit passes a node that has no capacity" {
+  nodes = [(0, 1), (0, 1), (0, 0), (2, 1)].map(((load, capacity)) => Node { load, capacity })
+  rounds = plan(nodes, chain(4))
+  expect rounds.targets == [0, 1, 0, 1] and described(rounds) == ["3>2:1", "2>1:1"]
+}
+
+test "if every fourth node of a long chain holds 2, each only sends 1 to a neighbor" {
+  nodes = List.filled_by(1000, at => Node { load: if at % 4 == 0 { 2 } else { 0 } })
+  [round] = plan(nodes, chain(1000)).list() else panic("there should be one round")
+  expect round.size == 250 and round.all(transfer => transfer.amount == 1)
+}
+
+test "the largest load is rounded up nearest to where it began" {
+  most = Int.max_value()
+  expect targets_of([(0, 1 << 61), (most, 1 << 61)]) == [most / 2, most / 2 + 1]
+  expect targets_of([(most, 0), (0, 1), (0, 1)]) == [0, most / 2 + 1, most / 2]
+
+  long = targets_of(List.filled_by(1000, at => (if at == 0 { most } else { 0 }, 1)))
+  expect long == List.filled_by(1000, at => most / 1000 + Int(at < most % 1000))
+}
+
+test "targets add up to the load, and are their own targets" (members: List<(u32, u8)>) {
+  // The last node makes sure that the group has some capacity.
+  before = members.map(((load, capacity)) => (Int(load), Int(capacity))) + [(0, 1)]
+  targets = targets_of(before)
+  expect targets.sum() == before.sum(member => member.0)
+  expect targets_of(List.filled_by(before.size, at => (targets[at], before[at].1))) == targets
 }
 
 // Returns the last round in which a node is sent anything, counting from 1.
@@ -264,6 +335,37 @@ test "each group's rounds are as short as the cheapest flow, and its busiest lin
     expect fewest_crossings(links, surplus, ample_rounds) == crossings
     expect busiest == 0 or fewest_crossings(links, surplus, busiest - 1) != crossings
   }
+}
+
+// This tries every way to round the shares up or down, so it knows nothing of heights or room.
+test "no other rounding could be reached with fewer crossings" (seed: Int) {
+  var rng = random.new(seed)
+  (node_count, largest) = (rng.between(1, 8), rng.between(1, 12))
+  var nodes = List.filled_by(node_count, _ => {
+    Node { load: rng.between(0, largest), capacity: rng.below(4) }
+  })
+
+  nodes[rng.below(node_count)].capacity += 1
+  var links = List.filled_by(node_count - 1, at => link(rng.between(at / 2, at), at + 1, 3))
+  for _ in 0..rng.below(4) {
+    links.push(link(rng.below(node_count), rng.below(node_count), rng.below(3)))
+  }
+
+  (load, capacity) = (nodes.sum(node => node.load), nodes.sum(node => node.capacity))
+  var options = List<Int>()
+  for choice in 0..1 << node_count {
+    surplus = List.filled_by(node_count, at => {
+      exact = load * nodes[at].capacity
+      nodes[at].load
+        - if ((choice >> at) & 1) == 1 { exact.ceil_div(capacity) } else { exact / capacity }
+    })
+
+    if surplus.sum() == 0 and fewest_crossings(links, surplus, ample_rounds) is some(crossings) {
+      options.push(crossings)
+    }
+  }
+
+  expect carried_by(links, plan(nodes, links).list()).sum() == options.min()
 }
 
 // Describes each transfer that's sent from one of these nodes, which are numbered from 0 again.

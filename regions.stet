@@ -7,13 +7,14 @@ import ./pipes { gain, inflow, is_conserved, lack_of, total_of }
 // Lets a claim speak of every set of nodes.
 pub spec data Region { is_inside: List<Bool> }
 
-// Whether the surpluses and deficits add up to 0 in every region that no open link leaves.
-pub spec fn is_balanced(surplus: [Int], links: [Link]) -> Bool {
+// Whether every region that no open link leaves has enough to fill its deficits, and room to keep
+// the rest.
+pub spec fn can_be_kept(surplus: [Int], room: [Int], links: [Link]) -> Bool {
   opaque
 
-  every region: Region {
+  room.size == surplus.size and every region: Region {
     if region.is_inside.size == surplus.size and is_closed(region.is_inside, links) {
-      sum_inside(surplus, region.is_inside) == 0
+      0 <= sum_inside(surplus, region.is_inside) <= sum_inside(room, region.is_inside)
     }
   }
 }
@@ -79,33 +80,6 @@ proof fn one_link_crosses(link: Link, flow: Int, is_inside: [Bool], count: Int) 
   require 0 <= count <= is_inside.size
   claim range_list(0, count).sum(node => if is_inside[node] { gain(link, flow, node) } else { 0 })
     == -leaving(link, flow, is_inside[..count])
-}
-
-// Flows can't upset the balance of a region that they can't enter or leave.
-pub proof fn stays_balanced(
-  surplus: [Int],
-  supply: [Int],
-  links: [Link],
-  flows: [Int],
-  is_inside: [Bool],
-) {
-  require are_valid_links(links, surplus.size), is_conserved(surplus, supply, links, flows)
-  require every at, link in links { flows[at] == 0 or link.is_open() }
-  require is_balanced(supply, links), is_inside.size == surplus.size, is_closed(is_inside, links)
-  claim sum_inside(surplus, is_inside) == 0
-
-  region_is_conserved(surplus, supply, links, flows, is_inside)
-}
-
-pub proof fn deficits_match(surplus: [Int], links: [Link]) {
-  require are_valid_links(links, surplus.size), is_balanced(surplus, links)
-  claim lack_of(surplus) == total_of(surplus)
-
-  everywhere = Region { is_inside: surplus.map(_ => true) }
-  unfold is_balanced(surplus, links)
-  prove is_closed(everywhere.is_inside, links)
-  prove sum_inside(surplus, everywhere.is_inside) == 0
-  prove surplus.sum() == 0
 }
 
 // A region only holds the whole of the surplus if it has every surplus and no deficit.

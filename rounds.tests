@@ -4,7 +4,7 @@ fn link(a: Int, b: Int, limit: Int) -> Link { Link { a, b, limit } }
 
 fn rounds_between(links: [Link], loads: [Int], targets: [Int]) -> Rounds {
   surplus = List.filled_by(loads.size, node => loads[node] - targets[node])
-  schedule(links, loads, targets, route(links, surplus))
+  schedule(links, loads, targets, route(links, surplus, loads.map(_ => 0)))
 }
 
 // Writes each round as text, with its transfers in the order of their links.

@@ -4,22 +4,21 @@
 // unit then crosses exactly as many links as it loses in height, and no other routing could lose
 // that height in fewer. The work is in finding heights that let every surplus run down to a
 // deficit.
+//
+// The heights also decide which nodes keep a spare unit. It's the highest, so that no other choice
+// could lose less height in all.
 
 part proofs/routing
 
+import ./basin { Basin }
 import ./forest { Forest }
 import ./network { Link, are_valid_links, joins }
 import ./pipes { Pipes, fits, gain, inflow, total_of }
-import ./regions {
-  Region, deficits_match, holds_at_most_all, is_balanced, leaving, outflow, parts_surplus,
-  region_is_conserved, stays_balanced, sum_inside,
-}
-import ./slopes {
-  Height, add_slope, follows_slope, is_gentle, is_trap, is_within, leads_down_from, most_passes,
-}
+import ./regions { Region, holds_at_most_all, leaving, outflow, region_is_conserved, sum_inside }
+import ./slopes { Height, add_slope, follows_slope, is_gentle, leads_down_from }
 
 // Simple loads are settled in this many passes, and rough copies would only slow them down.
-const trial_passes = 8
+const trial_passes = 4
 
 // How many powers of 16 fit in an Int.
 const scale_count = 16
@@ -27,21 +26,28 @@ const scale_count = 16
 // All that crosses one link. Flows in opposite directions have already been canceled.
 pub data Flow { from: Size, to: Size, amount: Int }
 
-// There's a flow for each link, and a height for each node.
-pub data Routing { flows: List<Flow>, heights: List<Height> }
+// There's a flow for each link. Each node has a height, and keeps some of the spare units. One
+// above 0 fills its room, and one below keeps nothing.
+pub data Routing { flows: List<Flow>, heights: List<Height>, kept: List<Int> }
 
-// A deficit is a negative surplus. Those of each connected group have to add up to 0.
-pub fn route(links: [Link], surplus: [Int]) -> Routing {
+// A deficit is a negative surplus. What's spare once those are filled is kept by nodes that have
+// room, so each connected group has to have enough of that.
+pub fn route(links: [Link], surplus: [Int], room: [Int]) -> Routing {
   proved require are_valid_links(links, surplus.size), total_of(surplus) <= Int.max_value()
-  proved require is_balanced(surplus, links)
   claim never panics
   claim terminates
   claim runs_downhill(result.flows, links, result.heights) and result.heights.size == surplus.size
   claim is_gentle(result.heights, links)
-  claim every node, amount in surplus { amount + net_inflow(result.flows, node) == 0 }
+  claim every node, amount in surplus {
+    amount + net_inflow(result.flows, node) == result.kept[node]
+  }
 
-  heights = find_heights(links, surplus)
-  pipes = spread(links, surplus, heights)
+  var heights = List.filled(surplus.size, Height(0))
+  basin = find_heights(edit heights, links, surplus, room)
+  for edit height in heights { height -= basin.level }
+  kept = List.filled_by(surplus.size, node => basin.kept(node))
+
+  pipes = spread(links, List.filled_by(surplus.size, node => surplus[node] - kept[node]), heights)
   flows = List.filled_by(links.size, at => flow_over(links[at], pipes.flow(at)))
 
   proof nothing_is_left(pipes)
@@ -51,7 +57,7 @@ pub fn route(links: [Link], surplus: [Int]) -> Routing {
     flows_agree(flows, links, pipes.flows, node)
   }
 
-  Routing { flows, heights }
+  Routing { flows, heights, kept }
 }
 
 fn flow_over(link: Link, net_flow: Int) -> Flow {
@@ -59,94 +65,61 @@ fn flow_over(link: Link, net_flow: Int) -> Flow {
   Flow { from: link.b, to: link.a, amount: -net_flow }
 }
 
-fn find_heights(links: [Link], surplus: [Int]) -> List<Height> {
-  proved require are_valid_links(links, surplus.size), total_of(surplus) <= Int.max_value()
-  proved require is_balanced(surplus, links)
-  claim never panics
-  claim terminates
-  claim result.size == surplus.size and is_gentle(result, links)
-  claim can_run_off(surplus, links, result)
-
-  proof deficits_match(surplus, links)
+// Returns a basin in which every surplus has run off, down the heights that were found.
+fn find_heights(edit heights: [Height], links: [Link], surplus: [Int], room: [Int]) -> Basin {
   pipes = Pipes.new(links, copy surplus)
   forest = Forest.new(pipes)
 
   // A network that's not much longer than a square grid never needs many passes.
   is_long = forest.depth > 4 * surplus.size.isqrt()
-  var heights = List.filled(surplus.size, Height(0))
-  if settle(edit heights, links, surplus, if is_long { trial_passes } else { none }) {
-    return heights
-  }
+  trial = settle(edit heights, links, surplus, room, if is_long { trial_passes } else { none })
+  if trial.pipes.total_surplus() == 0 { return trial }
 
-  // Scattered loads on a long one can need a pass for every few links. But heights that suit a
-  // rough copy of the surpluses are only a few passes from those for a slightly finer copy.
+  // Scattered loads on a long one can need a pass for every few links, and a heap of spare units
+  // one for each node that keeps one. But heights that suit a rough copy of the surpluses and the
+  // room are only a few passes from those for a slightly finer copy.
   for scale in reverse 1..scale_count {
-    invariant every height in heights {
-      is_within(height, (1 + scale_count - scale) * Int.max_value())
-    }
-
     step = 1 << (4 * scale)
     if step > pipes.total_surplus() { continue }
-    _ = settle(edit heights, links, forest.roughen(surplus, step))
+    _ = settle(edit heights, links, forest.roughen(surplus, step), forest.roughen(room, step))
   }
 
-  _ = settle(edit heights, links, surplus)
-  heights
+  settle(edit heights, links, surplus, room)
 }
 
-// Adjusts the heights until every surplus can run down to a deficit. Returns false if it runs out
+// Adjusts the heights until every surplus has run down to a deficit or is kept, unless it runs out
 // of passes first.
-fn settle(edit heights: [Height], links: [Link], surplus: [Int], pass_limit: Int? = none) -> Bool {
-  proved require heights.size == surplus.size, is_gentle(heights, links)
-  proved require every height in heights { is_within(height, most_passes - Int.max_value()) }
-  proved require is_balanced(surplus, links), total_of(surplus) <= Int.max_value()
-  claim never panics
-  claim terminates
-  claim is_gentle(heights, links)
-  claim if result { can_run_off(surplus, links, heights) } else { pass_limit is not none }
-  claim every node, height in heights { is_within(height - (old heights)[node], Int.max_value()) }
-
-  proof deficits_match(surplus, links)
-  var pipes = Pipes.new(links, copy surplus)
-  open_downhill(edit pipes, links, heights, Int.max_value())
-  _ = pipes.drain()
-
-  // Sloping away from the surpluses serves one large surplus in a single pass, but would take a
-  // pass for each step around one large deficit. So the passes take turns.
-  var sign = 1, passes = 0, left = pipes.total_surplus()
-  while left > 0 {
-    invariant left == total_of(pipes.surplus) and (sign == 1 or sign == -1)
-    invariant is_gentle(heights, links) and follows_slope(pipes.flows, links, heights)
-    invariant every node, height in heights { is_within(height - (old heights)[node], passes) }
-    decreases left
-
-    if passes == pass_limit { return false }
-    add_slope(edit heights, pipes, sign)
-    spec before = pipes
-    open_downhill(edit pipes, links, heights, Int.max_value())
-    is_cut_off = pipes.drain()
-    proof pass_gets_somewhere(before, pipes, heights, is_cut_off)
-    left = pipes.total_surplus()
-    sign = -sign
+fn settle(
+  edit heights: [Height],
+  links: [Link],
+  surplus: [Int],
+  room: [Int],
+  pass_limit: Int? = none,
+) -> Basin {
+  var basin = Basin.new(links, surplus, room, heights), passes = 0
+  while basin.pipes.total_surplus() > 0 and passes != pass_limit {
+    // The first gives each surplus a way to a deficit or into the pool, and the second gives each
+    // deficit a way from a surplus or out of the pool. It may take both to deliver anything.
+    add_slope(edit heights, basin, -1)
+    add_slope(edit heights, basin, 1)
+    basin.drain(heights)
     passes += 1
   }
 
-  proof has_run_off(pipes, heights)
-  true
+  basin
 }
 
 // Every downhill routing is equally short, so this finds one whose busiest link needs the fewest
 // rounds. It allows each link some rounds' worth of its limit, and adds rounds until all fits.
 fn spread(links: [Link], surplus: [Int], heights: [Height]) -> Pipes {
   proved require are_valid_links(links, surplus.size), total_of(surplus) <= Int.max_value()
-  proved require is_balanced(surplus, links)
+  proved require surplus.sum() == 0
   proved require heights.size == surplus.size, can_run_off(surplus, links, heights)
   claim never panics
   claim terminates
   claim result.links == links and result.supply == surplus and total_of(result.surplus) == 0
   claim follows_slope(result.flows, links, heights)
 
-  proof deficits_match(surplus, links)
   var pipes = Pipes.new(links, copy surplus), rounds = 0
   loop {
     invariant pipes.capacities == downhill_capacities(links, heights, rounds)

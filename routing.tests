@@ -5,9 +5,14 @@ fn link(a: Int, b: Int, limit: Int = 1) -> Link { Link { a, b, limit } }
 
 fn chain(node_count: Int) -> List<Link> { List.filled_by(node_count - 1, at => link(at, at + 1)) }
 
+// No node has room to keep anything.
+fn route_all(links: [Link], surplus: [Int]) -> Routing {
+  route(links, surplus, surplus.map(_ => 0))
+}
+
 // Returns the flow over each link, which is negative if it goes from b to a.
 fn net_flows(links: [Link], surplus: [Int]) -> List<Int> {
-  flows = route(links, surplus).flows
+  flows = route_all(links, surplus).flows
   List.filled_by(links.size, at => {
     if flows[at].from == links[at].a { flows[at].amount } else { -flows[at].amount }
   })
@@ -77,7 +82,7 @@ fn random_case(seed: Int) -> Case {
 
 test "units cross as few links as in the graph library's cheapest flow" (seed: Int) {
   given = random_case(seed)
-  crossings = route(given.links, given.surplus).flows.sum(flow => flow.amount)
+  crossings = route_all(given.links, given.surplus).flows.sum(flow => flow.amount)
   expect crossings == fewest_crossings(given.links, given.surplus, ample_rounds)
 }
 
@@ -91,14 +96,36 @@ test "a long network, which is first routed roughly, still gets the cheapest flo
   if rng.below(2) == 0 { links.push(link(119, 0)) }
   var surplus = List.filled_by(119, _ => rng.below(2) * rng.between(-300, 300))
   surplus.push(-surplus.sum())
-  crossings = route(links, surplus).flows.sum(flow => flow.amount)
+  crossings = route_all(links, surplus).flows.sum(flow => flow.amount)
   expect crossings == fewest_crossings(links, surplus, ample_rounds)
+}
+
+test "a long network keeps its spare units where the cheapest flow does" (seed: Int) {
+  var rng = random.new(seed), links = chain(150)
+  for _ in 0..rng.below(20) {
+    at = rng.below(147)
+    links.push(link(at, at + rng.between(1, 3)))
+  }
+
+  if rng.below(2) == 0 { links.push(link(149, 0)) }
+  (largest, rarity) = (1 << rng.below(10), rng.between(1, 20))
+  room = List.filled_by(150, _ => Int(rng.below(rarity) < 5))
+  var surplus =
+    List.filled_by(150, _ => Int(rng.below(rarity) == 0) * rng.between(-largest, largest))
+  lacking = rng.between(0, room.sum()) - surplus.sum()
+  surplus[rng.below(150)] += lacking
+
+  routing = route(links, surplus, room)
+  expect routing.kept.sum() == surplus.sum()
+  for node, kept in routing.kept { expect 0 <= kept <= room[node] }
+  expect routing.flows.sum(flow => flow.amount)
+    == fewest_crossings(links, surplus, ample_rounds, room)
 }
 
 test "no routing that's as short has a less busy busiest link" (seed: Int) {
   given = random_case(seed)
   var busiest = 0
-  for at, flow in route(given.links, given.surplus).flows {
+  for at, flow in route_all(given.links, given.surplus).flows {
     if flow.amount > 0 {
       busiest = max(busiest, flow.amount.ceil_div(given.links[at].limit))
     }

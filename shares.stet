@@ -1,4 +1,4 @@
-// Decides how many units each node should end up with.
+// Works out each node's share of its group's load.
 
 part proofs/shares
 
@@ -7,11 +7,13 @@ import ./network { Node, Problem, are_valid_nodes }
 type Totals { load: Int = 0, capacity: Int = 0 }
 
 // A node's exact share is `whole`, plus `remainder` divided by its group's capacity.
-type Share { whole: Int, remainder: Int }
+pub data Share { whole: Int, remainder: Int }
 
-// Returns each node's share of its group's load, rounded up or down so that a group's targets add
-// up to its load.
-pub fn find_targets(nodes: [Node], groups: [Size]) -> List<Int> fails Problem {
+// How much a node may end with beyond `whole`. Only a share that has a fraction can be rounded up.
+pub fn Share.room(self) -> Int { Int(@remainder > 0) }
+
+// Which shares are rounded up is left to the routing.
+pub fn find_shares(nodes: [Node], groups: [Size]) -> List<Share> fails Problem {
   proved require are_valid_nodes(nodes), groups.size == nodes.size
   proved require every group in groups { group < nodes.size }
   claim never panics
@@ -32,19 +34,12 @@ pub fn find_targets(nodes: [Node], groups: [Size]) -> List<Int> fails Problem {
 
   claim if succeeds {
     result.size == nodes.size and every at, node in nodes {
-      result[at] >= 0
-        and is_near_share(
-          result[at],
-          node.capacity,
-          group_load(nodes, groups, groups[at]),
-          group_capacity(nodes, groups, groups[at]),
-        )
-    }
-  }
-
-  claim if succeeds {
-    every group in 0..nodes.size {
-      group_sum(result, groups, group) == group_load(nodes, groups, group)
+      is_share(
+        result[at],
+        node.capacity,
+        group_load(nodes, groups, groups[at]),
+        group_capacity(nodes, groups, groups[at]),
+      )
     }
   }
 
@@ -57,61 +52,7 @@ pub fn find_targets(nodes: [Node], groups: [Size]) -> List<Int> fails Problem {
     member_is_within_group(nodes, groups, at)
   }
 
-  shares = List.filled_by(nodes.size, at => share_of(nodes[at].capacity, totals[groups[at]]))
-  var targets = shares.map(share => share.whole)
-  prove every group, total in totals {
-    0
-      <= total.load - group_sum(targets, groups, group)
-      <= fractions_in(range_list(0, nodes.size), shares, groups, group)
-  } by {
-    spare_units_fit(nodes, shares, groups, group)
-  }
-
-  var spare = totals.map(total => total.load)
-  for at, share in shares {
-    invariant spare.size == totals.size and every group, total in totals {
-      spare[group]
-        == total.load
-          - range_list(0, at).sum(i => if groups.get(i) == group { targets[i] } else { 0 })
-    }
-
-    spare[groups[at]] -= share.whole
-  }
-
-  order = rounding_order(nodes, shares)
-  prove every group in 0..nodes.size {
-    fractions_in(order, shares, groups, group)
-      == fractions_in(range_list(0, nodes.size), shares, groups, group)
-  }
-
-  for turn, at in order {
-    invariant targets.size == shares.size and spare.size == totals.size
-    invariant every later in turn..order.size {
-      targets[order[later]] == shares[order[later]].whole
-    }
-
-    invariant every group, total in totals {
-      group_sum(targets, groups, group) + spare[group] == total.load
-    }
-
-    // Each spare unit still has a node to go to, so none is left at the end.
-    invariant every group, count in spare {
-      0 <= count <= fractions_in(order[turn..], shares, groups, group)
-    }
-
-    // Only a share that has a fraction is rounded up, so no target is a whole unit away.
-    invariant every node, share in shares {
-      targets[node] == share.whole or (share.remainder > 0 and targets[node] == share.whole + 1)
-    }
-
-    if shares[at].remainder > 0 and spare[groups[at]] > 0 {
-      proof one_amount_changes(targets, groups, at, shares[at].whole + 1)
-      targets[at] = shares[at].whole + 1
-      spare[groups[at]] -= 1
-    }
-  }
-
-  targets
+  List.filled_by(nodes.size, at => share_of(nodes[at].capacity, totals[groups[at]]))
 }
 
 // Returns the totals of each group, at the position that names it.
@@ -158,22 +99,6 @@ fn share_of(capacity: Int, group: Totals) -> Share {
   if group.capacity == 0 { return Share { whole: 0, remainder: 0 } }
   product = i128(group.load) * capacity
   Share { whole: Int(product / group.capacity), remainder: Int(product % group.capacity) }
-}
-
-// Returns the nodes in the order in which they're offered a spare unit. Those that already hold it
-// come first, so that a level network stays as it is. After that, the larger fraction wins.
-fn rounding_order(nodes: [Node], shares: [Share]) -> List<Int> {
-  proved require shares.size == nodes.size, every share in shares { share.remainder >= 0 }
-  claim never panics
-  claim is_permutation(result, range_list(0, nodes.size))
-  claim every at in result { 0 <= at < nodes.size }
-  claim every j in 0..result.size {
-    every i in 0..j { result[i] != result[j] }
-  }
-
-  var order = List.filled_by(nodes.size, at => at)
-  order.sort_by(at => (nodes[at].load <= shares[at].whole, -shares[at].remainder))
-  order
 }
 
 // Whether `amount` is less than one unit from `total_load * capacity / total_capacity`.

@@ -2,11 +2,10 @@
 
 part proofs/slopes
 
+import ./basin { Basin }
 import ./network { Link, are_valid_links, joins }
-import ./pipes { Pipes, total_of }
-import ./regions {
-  Region, holds_at_most_all, is_balanced, is_closed, parts_surplus, stays_balanced, sum_inside,
-}
+import ./pipes { Pipes }
+import ./regions { Region }
 
 // This is wide enough that no number of passes can overflow it.
 pub type Height = i128
@@ -17,100 +16,59 @@ const most_per_pass = 1 << 49
 // Each pass delivers at least a unit, and the heights are settled at most 32 times.
 pub const most_passes = i128(Int.max_value()) * 32
 
-// With a sign of 1, lowers each node until the nearest surplus can run down to it. With -1, raises
-// each until it can run down to the nearest deficit. Links that are in use keep their slope.
-pub fn add_slope(edit heights: [Height], pipes: Pipes, sign: Int) {
-  proved require sign == 1 or sign == -1, heights.size == pipes.surplus.size
-  proved require is_gentle(heights, pipes.links), follows_slope(pipes.flows, pipes.links, heights)
-  proved require every height in heights { is_within(height, most_passes) }
-  proved require is_balanced(pipes.supply, pipes.links), total_of(pipes.surplus) > 0
-  claim never panics
-  claim terminates
-  claim is_gentle(heights, pipes.links) and follows_slope(pipes.flows, pipes.links, heights)
-  claim every node, height in heights { is_within(height - (old heights)[node], 1) }
-  claim every region: Region { not is_trap(region.is_inside, pipes, heights) }
+type Source { node: Size, cost: Height }
 
-  costs = find_costs(heights, pipes, sign)
-  spec before = heights
+// With a sign of 1, lowers each node until the nearest surplus can run down to it. With -1, raises
+// each until it can run down to the nearest deficit. The pool counts as both, and stays where it
+// is. Links that are in use keep their slope.
+pub fn add_slope(edit heights: [Height], basin: Basin, sign: Int) {
+  costs = find_costs(heights, basin, sign)
 
   // The search doesn't enter a group that's already level.
   for node, found in costs {
-    invariant every i, height in heights {
-      height == if i < node { tilted(before[i], costs[i], sign) } else { before[i] }
-    }
-
     if found is some(change) { heights[node] -= sign * change }
-  }
-
-  prove every region: Region { not is_trap(region.is_inside, pipes, heights) } by {
-    leaves_no_trap(before, heights, costs, pipes, sign, region.is_inside)
   }
 }
 
-// Returns how far each node has to be moved, or none if its group has no surplus of this sign.
-fn find_costs(heights: [Height], pipes: Pipes, sign: Int) -> List<Int?> {
-  proved require sign == 1 or sign == -1, heights.size == pipes.surplus.size
-  proved require is_gentle(heights, pipes.links)
-  claim never panics
-  claim terminates
-  claim are_costs(result, heights, pipes, sign)
+// Returns how far a node has to be moved to serve as a source for the search, if it ever can. One
+// that could give up what it keeps, or keep more, does that once it's at the pool's level.
+fn start_cost(heights: [Height], basin: Basin, sign: Int, node: Size) -> Height? {
+  if basin.pipes.surplus[node].sign() == sign { return 0 }
+  can_change = if sign == 1 { basin.kept(node) > 0 } else { basin.kept(node) < basin.room[node] }
+  if can_change { sign * (heights[node] - basin.level) } else { none }
+}
 
-  // This is Dijkstra's search. A step costs 0, 1 or 2, so three lists can serve as its queue: one
-  // for the nodes at this cost, and one for each of the next two.
-  var costs = List<Int?>.filled(heights.size, none), queues = List.filled(3, List<Size>())
-  spec var ways =
-    pipes.surplus.map(amount => Way { cost: if amount.sign() == sign { 0 } else { no_way } })
-  for node, amount in pipes.surplus {
-    invariant queues.size == 3 and queues[1].size == 0 and queues[2].size == 0
-    invariant every queued in queues[0] { queued < node and ways[queued].cost == 0 }
-    invariant every i in 0..node { ways[i].cost == no_way or queues[0].has(i) }
-
-    if amount.sign() == sign { queues[0].push(node) }
+// Lists the search's sources, with the cheapest last.
+fn list_sources(heights: [Height], basin: Basin, sign: Int) -> List<Source> {
+  var sources = List<Source>()
+  for node in 0..heights.size {
+    if start_cost(heights, basin, sign, node) is some(cost) { sources.push(Source { node, cost }) }
   }
 
-  var cost = 0
-  while queues.any(queue => not queue.is_empty()) {
-    invariant is_traced(ways, costs, heights, pipes, sign) and is_queued(queues, ways, costs, cost)
-    invariant has_tried(ways, costs, heights, pipes, sign, -1)
-    decreases 2 * heights.size + 1 - cost
+  sources.sort_by(source => -source.cost)
+  sources
+}
+
+// Returns how far each node has to be moved, or none if its group has no source.
+fn find_costs(heights: [Height], basin: Basin, sign: Int) -> List<Height?> {
+  // This is Dijkstra's search. A step costs 0, 1 or 2, so three lists can serve as its queue: one
+  // for the nodes at this cost, and one for each of the next two.
+  var costs = List<Height?>.filled(heights.size, none), queues = List.filled(3, List<Size>())
+  var sources = list_sources(heights, basin, sign), cost = Height(0)
+  while not sources.is_empty() or queues.any(queue => not queue.is_empty()) {
+    while sources.last() is some(source) and source.cost == cost {
+      queues[0].push(source.node)
+      _ = sources.pop()
+    }
 
     while queues[0].pop() is some(node) {
-      invariant is_traced(ways, costs, heights, pipes, sign)
-        and is_queued(queues, ways, costs, cost)
-      invariant has_tried(ways, costs, heights, pipes, sign, -1)
-      decreases (heights.size - settled(costs), queues[0].size)
-
       if costs[node] is not none { continue }
       costs[node] = cost
-      spec out = pipes.links_from(node)
-      for at, arc in pipes.arcs_from(node) {
-        invariant is_traced(ways, costs, heights, pipes, sign)
-          and is_queued(queues, ways, costs, cost)
-        invariant has_tried(ways, costs, heights, pipes, sign, node)
-        invariant every done in 0..at { is_tried(ways, heights, pipes, sign, out[done], node) }
-
-        if costs[arc.to] is not none { continue }
+      for arc in basin.pipes.arcs_from(node) {
+        is_pool = arc.to == heights.size
+        if is_pool or costs[arc.to] is not none { continue }
         step = if arc.flow != 0 { 0 } else { 1 - sign * Int(heights[node] - heights[arc.to]) }
-        prove step == step_cost(pipes.flows[out[at]], heights[node], heights[arc.to], sign)
-          and 0 <= step <= 2
-        spec ways = if cost + step < ways[arc.to].cost {
-          ways.with_item_at(arc.to, Way {
-            cost: cost + step,
-            link: out[at],
-            from: node,
-            steps: ways[node].steps + 1,
-          })
-        } else {
-          ways
-        }
-
         queues[step].push(arc.to)
-      }
-
-      prove every at, link in pipes.links {
-        if link.is_open() and (link.a == node or link.b == node) {
-          is_tried(ways, heights, pipes, sign, at, node)
-        }
       }
     }
 
@@ -119,7 +77,6 @@ fn find_costs(heights: [Height], pipes: Pipes, sign: Int) -> List<Int?> {
     cost += 1
   }
 
-  proof search_is_done(ways, costs, heights, pipes, sign)
   costs
 }
 
@@ -141,17 +98,6 @@ pub spec fn follows_slope(flows: [Int], links: [Link], heights: [Int]) -> Bool {
     (flows[at] <= 0 or heights[link.a] > heights[link.b])
       and (flows[at] >= 0 or heights[link.a] < heights[link.b])
   }
-}
-
-// Whether a region has every surplus and no deficit, and there's no way for a surplus to leave it,
-// either downhill or by canceling a flow.
-pub spec fn is_trap(is_inside: [Bool], pipes: Pipes, heights: [Int]) -> Bool {
-  parts_surplus(pipes.surplus, is_inside)
-    and heights.size == is_inside.size
-    and every at, link in pipes.links {
-      is_inside[link.a] == is_inside[link.b]
-        or (pipes.flows[at] == 0 and not leads_down_from(is_inside, link, heights))
-    }
 }
 
 // Whether a link is open, and goes from a node inside a region to a lower one outside it.

@@ -26,7 +26,7 @@ test "a link ranks by the slowest chain that it feeds, in whatever order the lin
     links.push(link)
   }
 
-  routing = route(links, surplus)
+  routing = route(links, surplus, surplus.map(_ => 0))
   expect urgencies(links, routing)
     == List.filled_by(links.size, at => i128(rounds_needed(links, routing.flows, at)))
 }

@@ -55,31 +55,6 @@ proof fn outlets_are_full(pipes: Pipes, heights: [Int], rounds: Int, is_inside: 
   }
 }
 
-// If draining delivered nothing, the nodes that it cut off would have been a trap before it began.
-proof fn pass_gets_somewhere(before: Pipes, after: Pipes, heights: [Int], is_inside: [Bool]) {
-  require after.links == before.links,
-    after.supply == before.supply,
-    heights.size == after.surplus.size
-  require follows_slope(before.flows, before.links, heights), total_of(before.surplus) > 0
-  require every region: Region { not is_trap(region.is_inside, before, heights) }
-  require after.capacities == downhill_capacities(after.links, heights, Int.max_value())
-  require after.is_blocked_at(is_inside)
-  claim total_of(after.surplus) < total_of(before.surplus)
-
-  if total_of(after.surplus) > 0 {
-    outlets_are_full(after, heights, Int.max_value(), is_inside)
-    prove every at, link in before.links { leaving(link, before.flows[at], is_inside) <= 0 }
-    prove outflow(before.links, before.flows, is_inside) < 0
-      or every at, link in before.links { leaving(link, before.flows[at], is_inside) == 0 }
-
-    region_is_conserved(before.surplus, before.supply, before.links, before.flows, is_inside)
-    holds_at_most_all(before.surplus, is_inside)
-
-    // So they held more than is left in them now, or else some surplus was outside them.
-    prove not is_trap(Region { is_inside }.is_inside, before, heights)
-  }
-}
-
 // Every surplus has run off, so every region that had some to spare has a way down.
 proof fn has_run_off(pipes: Pipes, heights: [Int]) {
   require heights.size == pipes.surplus.size, total_of(pipes.surplus) == 0
@@ -99,11 +74,11 @@ proof fn has_run_off(pipes: Pipes, heights: [Int]) {
 
 // With no surplus left, there can be no deficit either.
 proof fn nothing_is_left(pipes: Pipes) {
-  require is_balanced(pipes.supply, pipes.links), total_of(pipes.surplus) == 0
+  require pipes.supply.sum() == 0, total_of(pipes.surplus) == 0
   claim every amount in pipes.surplus { amount == 0 }
 
   everywhere = pipes.surplus.map(_ => true)
-  stays_balanced(pipes.surplus, pipes.supply, pipes.links, pipes.flows, everywhere)
+  region_is_conserved(pipes.surplus, pipes.supply, pipes.links, pipes.flows, everywhere)
 }
 
 proof fn flows_agree(flows: [Flow], links: [Link], net_flows: [Int], node: Int) {

@@ -2,7 +2,7 @@
 
 part of shares
 
-spec fn is_share(share: Share, capacity: Int, total_load: Int, total_capacity: Int) -> Bool {
+pub spec fn is_share(share: Share, capacity: Int, total_load: Int, total_capacity: Int) -> Bool {
   if total_capacity == 0 { return share.whole == 0 and share.remainder == 0 }
   share.whole * total_capacity + share.remainder == total_load * capacity
     and 0 <= share.remainder < total_capacity
@@ -85,22 +85,5 @@ proof fn fractions_add_up(
   if count > 0 {
     fractions_add_up(nodes, shares, groups, group, load, capacity, count - 1)
     cases groups[count - 1] == group, shares[count - 1].remainder > 0
-  }
-}
-
-proof fn one_amount_changes(amounts: [Int], groups: [Size], at: Int, amount: Int) {
-  require 0 <= at < amounts.size, groups.size == amounts.size
-  claim every group in 0..groups.size {
-    group_sum(amounts.with_item_at(at, amount), groups, group)
-      == group_sum(amounts, groups, group)
-        + if groups[at] == group { amount - amounts[at] } else { 0 }
-  } by {
-    changed = amounts.with_item_at(at, amount)
-    sum_differs_at(
-      range_list(0, amounts.size),
-      at,
-      i => if groups.get(i) == group { amounts[i] } else { 0 },
-      i => if groups.get(i) == group { changed[i] } else { 0 },
-    )
   }
 }

@@ -186,31 +186,3 @@ proof fn way_stays_inside(
     way_stays_inside(ways, costs, heights, pipes, sign, is_inside, ways[node].from)
   }
 }
-
-// The nodes that have a cost are whole groups, so they have both a surplus and a deficit. The
-// cheapest way from one to the other is open once the heights have moved, so it's in no trap.
-proof fn leaves_no_trap(
-  before: [Int],
-  heights: [Int],
-  costs: [Int?],
-  pipes: Pipes,
-  sign: Int,
-  is_inside: [Bool],
-) {
-  require sign == 1 or sign == -1,
-    are_costs(costs, before, pipes, sign),
-    heights.size == before.size
-  require every node, height in heights { height == tilted(before[node], costs[node], sign) }
-  require is_balanced(pipes.supply, pipes.links), total_of(pipes.surplus) > 0
-  claim not is_trap(is_inside, pipes, heights)
-
-  if is_trap(is_inside, pipes, heights) {
-    sources = Region { is_inside: is_inside.map(inside => inside == (sign == 1)) }
-    prove keeps_cheapest_ways(sources.is_inside, costs, before, pipes, sign)
-
-    // The search would then have stayed on its own side of the trap. So some whole groups would
-    // have every surplus and no deficit, though they're balanced.
-    givers = costs.map(found => (found is not none) == (sign == 1))
-    stays_balanced(pipes.surplus, pipes.supply, pipes.links, pipes.flows, givers)
-  }
-}
