@@ -16,7 +16,7 @@ table Shape | most_times_slower: Int {
 // Which nodes have a load, or a capacity. A node with neither only relays.
 type Places = one_end | spaced_out | far_apart | far_half
 
-type Pattern =
+pub type Pattern =
   | half_full
   | rising
   | one_empty
@@ -25,6 +25,9 @@ type Pattern =
   | any_load
   | any_magnitude
   | mostly_relays
+  | spare_heap
+  | spare_heaps
+  | nearly_level
 
 fn make_links(shape: Shape) -> List<Link> {
   var links = List<Link>()
@@ -46,16 +49,21 @@ fn amount_at(places: Places, node: Int) -> Int {
   }
 }
 
-fn make_node(pattern: Pattern, node: Int, edit rng: random.Rng) -> Node {
+pub fn make_node(pattern: Pattern, node: Int, count: Int, edit rng: random.Rng) -> Node {
   match pattern {
-    :half_full => Node { load: if node < node_count / 2 { 200 } else { 0 } }
+    :half_full => Node { load: if node < count / 2 { 200 } else { 0 } }
     :rising => Node { load: node }
-    :one_empty => Node { load: if node == 0 { 0 } else { node_count / 2 } }
+    :one_empty => Node { load: if node == 0 { 0 } else { count / 2 } }
     :few_empty => Node { load: if rng.below(100) == 0 { 0 } else { 1000 } }
     :few_full => Node { load: if rng.below(1000) == 0 { 100_000 } else { 0 } }
     :any_load => Node { load: rng.below(1000), capacity: rng.between(1, 4) }
     :any_magnitude => Node { load: rng.below(1 << rng.below(40)) }
     :mostly_relays => Node { load: rng.below(1000), capacity: Int(rng.below(10) == 0) }
+
+    // In these, choosing which shares to round up is most of the work.
+    :spare_heap => Node { load: if node == count / 2 { count * 21 / 2 } else { 0 } }
+    :spare_heaps => Node { load: if rng.below(1000) == 0 { rng.below(1000) } else { 0 } }
+    :nearly_level => Node { load: rng.below(4), capacity: rng.between(1, 3) }
   }
 }
 
@@ -74,7 +82,7 @@ fn check_speed(shape: Shape, name: Str, nodes: [Node], links: [Link]) {
 
 fn check_pattern(shape: Shape, pattern: Pattern) {
   var rng = random.new(1)
-  nodes = List.filled_by(node_count, node => make_node(pattern, node, edit rng))
+  nodes = List.filled_by(node_count, node => make_node(pattern, node, node_count, edit rng))
   check_speed(shape, "{pattern}", nodes, make_links(shape))
 }
 
