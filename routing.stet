@@ -18,7 +18,7 @@ import ./regions { Region, holds_at_most_all, leaving, outflow, region_is_conser
 import ./slopes { Height, add_slope, follows_slope, is_gentle, leads_down_from }
 
 // Simple loads are settled in this many passes, and rough copies would only slow them down.
-const trial_passes = 4
+const trial_passes = 8
 
 // How many powers of 16 fit in an Int.
 const scale_count = 16
@@ -70,14 +70,14 @@ fn find_heights(edit heights: [Height], links: [Link], surplus: [Int], room: [In
   pipes = Pipes.new(links, copy surplus)
   forest = Forest.new(pipes)
 
-  // A network that's not much longer than a square grid never needs many passes.
-  is_long = forest.depth > 4 * surplus.size.isqrt()
-  trial = settle(edit heights, links, surplus, room, if is_long { trial_passes } else { none })
+  // Scattered loads on a network that's much longer than a square grid can need a pass for every
+  // few links. A heap of spare units needs one for each link that it spreads, on any network.
+  may_be_slow = forest.depth > 4 * surplus.size.isqrt() or room.any(amount => amount > 0)
+  trial = settle(edit heights, links, surplus, room, if may_be_slow { trial_passes } else { none })
   if trial.pipes.total_surplus() == 0 { return trial }
 
-  // Scattered loads on a long one can need a pass for every few links, and a heap of spare units
-  // one for each node that keeps one. But heights that suit a rough copy of the surpluses and the
-  // room are only a few passes from those for a slightly finer copy.
+  // Heights that suit a rough copy of the surpluses and the room are only a few passes from those
+  // for a slightly finer copy.
   for scale in reverse 1..scale_count {
     step = 1 << (4 * scale)
     if step > pipes.total_surplus() { continue }
