@@ -11,14 +11,20 @@ pub module
 must not panic
 must terminate
 
+part proofs/leveling
+
 import ./apart { route_apart }
+import ./basin { highest_keep }
 import ./groups { are_connected, find_groups }
 import ./network {
   are_valid_links, are_valid_nodes, check_links, check_nodes, is_first_link_problem,
   is_first_node_problem,
 }
+import ./pipes { total_of }
 import ./rounds
-import ./shares { find_shares, group_capacity, group_load, group_sum, is_near_share }
+import ./shares {
+  Share, find_shares, group_capacity, group_load, group_sum, is_near_share, is_share, rounds_to,
+}
 
 pub type Node = network.Node
 pub type Link = network.Link
@@ -47,6 +53,9 @@ pub fn plan(nodes: [Node], links: [Link]) -> Rounds fails Problem {
     }
   }
 
+  // proved.stet shows from this that no other rounding would take fewer crossings.
+  claim if succeeds { is_rounded_by(result.slope(), result.targets, nodes, links) }
+
   check_nodes(nodes)
   check_links(links, nodes.size)
   node_groups = find_groups(links, nodes.size)
@@ -60,8 +69,20 @@ pub fn plan(nodes: [Node], links: [Link]) -> Rounds fails Problem {
 
   shares = find_shares(nodes, node_groups)
   surplus = List.filled_by(nodes.size, node => nodes[node].load - shares[node].whole)
-  routing = route_apart(links, node_groups, surplus, shares.map(share => share.room()))
+  room = shares.map(share => share.room())
+  proof spare_units_add_up(nodes, node_groups, shares, surplus)
+  prove total_of(surplus) <= nodes.sum(node => node.load) and room.sum() <= room.size
+  prove every link in links { link.limit == 0 or are_connected(links, link.a, link.b) }
+  routing = route_apart(links, node_groups, surplus, room)
+
   targets = List.filled_by(nodes.size, node => shares[node].whole + routing.kept[node])
+  prove are_shares(shares, nodes, links)
+  proof targets_are_level(nodes, links, shares, routing.kept, routing.heights, targets)
+  proof targets_add_up(nodes, node_groups, surplus, routing.kept, targets)
+  prove every node in 0..nodes.size {
+    connected_sum(targets, links, node) == group_sum(targets, node_groups, node_groups[node])
+  }
+
   rounds.schedule(links, nodes.map(node => node.load), targets, routing)
 }
 
@@ -99,6 +120,26 @@ pub spec fn is_level(loads: [Int], nodes: [Node], links: [Link]) -> Bool {
     )
   }
 }
+
+// Whether no node above 0 could end with more and still be level, and none below 0 with less.
+internal spec fn is_rounded_by(
+  heights: [Int],
+  targets: [Int],
+  nodes: [Node],
+  links: [Link],
+) -> Bool {
+  heights.size == nodes.size and targets.size == nodes.size and every other: Loads {
+    if is_level(other.loads, nodes, links) {
+      every node, height in heights {
+        (height <= 0 or other.loads[node] <= targets[node])
+          and (height >= 0 or other.loads[node] >= targets[node])
+      }
+    }
+  }
+}
+
+// Lets a claim speak of every list of loads.
+internal spec data Loads { loads: List<Int> }
 
 spec fn connected_sum(amounts: [Int], links: [Link], node: Int) -> Int {
   range_list(0, amounts.size).sum(i => if are_connected(links, i, node) { amounts[i] } else { 0 })

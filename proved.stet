@@ -3,7 +3,7 @@
 
 part proofs/crossings
 
-import ./leveling { Link, Node, Transfer, can_be_leveled, is_level, plan }
+import ./leveling { Link, Loads, Node, Transfer, can_be_leveled, is_level, is_rounded_by, plan }
 import ./network { joins }
 import ./rounds { is_allowed, is_held_up, received, sent, units_in, uses_of }
 
@@ -33,16 +33,20 @@ pub fn all_rounds(nodes: [Node], links: [Link]) -> List<List<Transfer>> uses not
   // a link from a node to itself is never used.
   claim if succeeds { goes_one_way(result) }
 
-  // Units go no further than they need to. No transfers could reach the same loads with fewer
-  // crossings of a link, even if they ignored the limits and what each node holds.
+  // Units go no further than they need to. No transfers could bring every node to within one unit
+  // of its share with fewer crossings of a link, even if they ignored the limits and what each node
+  // holds.
   claim if succeeds {
     every other: List<Transfer> {
       if follows_links(other, links)
-          and moved(loads_after(nodes, []), other) == loads_after(nodes, result) {
+          and is_level(moved(loads_after(nodes, []), other), nodes, links) {
         result.sum(round => units_in(round)) <= units_in(other)
       }
     }
   }
+
+  // So a network that's already level gets no rounds.
+  claim if succeeds and is_level(loads_after(nodes, []), nodes, links) { result.size == 0 }
 
   // No round is empty, and a link has at most one transfer in each.
   claim if succeeds {
@@ -106,11 +110,23 @@ pub fn all_rounds(nodes: [Node], links: [Link]) -> List<List<Transfer>> uses not
 
   prove every other: List<Transfer> {
     if follows_links(other, links)
-        and moved(loads_after(nodes, []), other) == loads_after(nodes, done) {
+        and is_level(moved(loads_after(nodes, []), other), nodes, links) {
       done.sum(round => units_in(round)) <= units_in(other)
     }
   } by {
     height_lost(other, loads_after(nodes, []), heights)
+    targets_are_highest(
+      Loads { loads: moved(loads_after(nodes, []), other) },
+      targets,
+      heights,
+      nodes,
+      links,
+    )
+  }
+
+  prove if is_level(loads_after(nodes, []), nodes, links) { done.size == 0 } by {
+    targets_are_highest(Loads { loads: loads_after(nodes, []) }, targets, heights, nodes, links)
+    prove every at, round in done { units_in(round) > 0 }
   }
 
   done

@@ -2,7 +2,7 @@
 // border.
 
 import ./network { Link, are_valid_links }
-import ./pipes { gain, inflow, is_conserved, lack_of, total_of }
+import ./pipes { Pipes, gain, inflow, is_conserved, lack_of, total_of }
 
 // Lets a claim speak of every set of nodes.
 pub spec data Region { is_inside: List<Bool> }
@@ -80,6 +80,73 @@ proof fn one_link_crosses(link: Link, flow: Int, is_inside: [Bool], count: Int) 
   require 0 <= count <= is_inside.size
   claim range_list(0, count).sum(node => if is_inside[node] { gain(link, flow, node) } else { 0 })
     == -leaving(link, flow, is_inside[..count])
+}
+
+// Flows don't change the total.
+pub proof fn total_is_conserved(pipes: Pipes) {
+  claim pipes.surplus.sum() == pipes.supply.sum()
+
+  everywhere = pipes.surplus.map(_ => true)
+  region_is_conserved(pipes.surplus, pipes.supply, pipes.links, pipes.flows, everywhere)
+  prove every at, link in pipes.links { leaving(link, pipes.flows[at], everywhere) == 0 }
+  prove outflow(pipes.links, pipes.flows, everywhere) == 0
+  prove sum_inside(pipes.surplus, everywhere) == pipes.surplus.sum()
+  prove sum_inside(pipes.supply, everywhere) == pipes.supply.sum()
+}
+
+pub proof fn sum_by_sign(surplus: [Int]) {
+  claim surplus.sum() == total_of(surplus) - lack_of(surplus)
+}
+
+// The whole network is a region that no link leaves.
+pub proof fn spare_fits(surplus: [Int], room: [Int], links: [Link]) {
+  require are_valid_links(links, surplus.size), can_be_kept(surplus, room, links)
+  claim room.size == surplus.size and 0 <= surplus.sum() <= room.sum()
+  claim lack_of(surplus) <= total_of(surplus)
+
+  sum_by_sign(surplus)
+  everywhere = Region { is_inside: surplus.map(_ => true) }
+  unfold can_be_kept(surplus, room, links)
+  prove is_closed(everywhere.is_inside, links)
+  prove sum_inside(surplus, everywhere.is_inside) == surplus.sum()
+  prove sum_inside(room, everywhere.is_inside) == room.sum()
+}
+
+// If draining delivered nothing, the nodes that it cut off were blocked before it began.
+pub proof fn drains_unless_blocked(before: Pipes, after: Pipes, is_inside: [Bool]) {
+  require after.links == before.links, after.supply == before.supply
+  require after.capacities == before.capacities, after.is_blocked_at(is_inside)
+  claim total_of(after.surplus) < total_of(before.surplus) or before.is_blocked_at(is_inside)
+
+  region_is_conserved(before.surplus, before.supply, before.links, before.flows, is_inside)
+  region_is_conserved(after.surplus, after.supply, after.links, after.flows, is_inside)
+  holds_at_most_all(before.surplus, is_inside)
+  holds_at_most_all(after.surplus, is_inside)
+
+  prove every at, link in before.links {
+    leaving(link, before.flows[at], is_inside) <= leaving(link, after.flows[at], is_inside)
+  }
+
+  outflow_grows(before.links, before.flows, after.flows, is_inside, before.links.size)
+}
+
+proof fn outflow_grows(links: [Link], less: [Int], more: [Int], is_inside: [Bool], count: Int) {
+  spec low = range_list(0, count).sum(at => leaving(links[at], less[at], is_inside))
+  spec high = range_list(0, count).sum(at => leaving(links[at], more[at], is_inside))
+
+  require less.size == links.size, more.size == links.size, 0 <= count <= links.size
+  require every at, link in links {
+    leaving(link, less[at], is_inside) <= leaving(link, more[at], is_inside)
+  }
+
+  decreases count
+
+  claim low <= high
+  claim low < high or every at in 0..count {
+    leaving(links[at], less[at], is_inside) == leaving(links[at], more[at], is_inside)
+  }
+
+  if count > 0 { outflow_grows(links, less, more, is_inside, count - 1) }
 }
 
 // A region only holds the whole of the surplus if it has every surplus and no deficit.

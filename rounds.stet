@@ -40,6 +40,7 @@ pub fn schedule(
   claim never panics
   claim terminates
   claim result.links == old links and result.loads == old loads and result.targets == old targets
+  claim result.slope() == routing.heights
 
   Rounds {
     outlets: list_outlets(routing.flows, urgencies(links, routing), loads.size),

@@ -10,12 +10,19 @@
 
 part proofs/routing
 
-import ./basin { Basin }
-import ./forest { Forest }
+import ./basin {
+  Basin, can_route, highest_keep, keeping_leaves_less, less_kept, nodes_add_up, unkept,
+}
+import ./forest { Forest, is_rough_copy }
 import ./network { Link, are_valid_links, joins }
-import ./pipes { Pipes, fits, gain, inflow, total_of }
-import ./regions { Region, holds_at_most_all, leaving, outflow, region_is_conserved, sum_inside }
-import ./slopes { Height, add_slope, follows_slope, is_gentle, leads_down_from }
+import ./pipes { Pipes, fits, gain, inflow, is_conserved, lack_of, total_of }
+import ./regions {
+  Region, can_be_kept, holds_at_most_all, leaving, outflow, region_is_conserved, spare_fits,
+  sum_by_sign, sum_inside, total_is_conserved,
+}
+import ./slopes {
+  Height, add_slope, follows_slope, is_gentle, is_within, leads_down_from, most_slopes,
+}
 
 // Simple loads are settled in this many passes, and rough copies would only slow them down.
 const trial_passes = 8
@@ -33,21 +40,20 @@ pub data Routing { flows: List<Flow>, heights: List<Height>, kept: List<Int> }
 // A deficit is a negative surplus. What's spare once those are filled is kept by nodes that have
 // room, so each connected group has to have enough of that.
 pub fn route(links: [Link], surplus: [Int], room: [Int]) -> Routing {
-  proved require are_valid_links(links, surplus.size), total_of(surplus) <= Int.max_value()
+  proved require can_route(links, surplus, room)
   claim never panics
   claim terminates
-  claim runs_downhill(result.flows, links, result.heights) and result.heights.size == surplus.size
-  claim is_gentle(result.heights, links)
-  claim every node, amount in surplus {
-    amount + net_inflow(result.flows, node) == result.kept[node]
-  }
+  claim is_routing(result, links, surplus, room) and result.kept.sum() == surplus.sum()
 
   var heights = List.filled(surplus.size, Height(0))
   basin = find_heights(edit heights, links, surplus, room)
-  for edit height in heights { height -= basin.level }
+  prove every height in heights { is_within(height - basin.level, 2 * most_slopes) }
+  from_level = heights.map(height => height - basin.level)
   kept = List.filled_by(surplus.size, node => basin.kept(node))
+  prove kept == basin.keeps()
 
-  pipes = spread(links, List.filled_by(surplus.size, node => surplus[node] - kept[node]), heights)
+  proof has_run_off(basin, from_level)
+  pipes = spread(links, less_kept(surplus, kept), from_level)
   flows = List.filled_by(links.size, at => flow_over(links[at], pipes.flow(at)))
 
   proof nothing_is_left(pipes)
@@ -57,7 +63,7 @@ pub fn route(links: [Link], surplus: [Int], room: [Int]) -> Routing {
     flows_agree(flows, links, pipes.flows, node)
   }
 
-  Routing { flows, heights, kept }
+  Routing { flows, heights: from_level, kept }
 }
 
 fn flow_over(link: Link, net_flow: Int) -> Flow {
@@ -67,24 +73,43 @@ fn flow_over(link: Link, net_flow: Int) -> Flow {
 
 // Returns a basin in which every surplus has run off, down the heights that were found.
 fn find_heights(edit heights: [Height], links: [Link], surplus: [Int], room: [Int]) -> Basin {
+  proved require can_route(links, surplus, room), heights.size == surplus.size
+  proved require every height in heights { height == 0 }
+  claim never panics
+  claim terminates
+  claim result.links == links and result.supply == surplus and result.room == room
+  claim result.suits(heights) and total_of(result.pipes.surplus) == 0
+  claim is_within(result.level, most_slopes)
+    and every height in heights { is_within(height, most_slopes) }
+
+  proof spare_fits(surplus, room, links)
+  proof room_is_all_surplus(room)
   pipes = Pipes.new(links, copy surplus)
   forest = Forest.new(pipes)
 
   // Scattered loads on a network that's much longer than a square grid can need a pass for every
   // few links. A heap of spare units needs one for each link that it spreads, on any network.
   may_be_slow = forest.depth > 4 * surplus.size.isqrt() or room.any(amount => amount > 0)
-  trial = settle(edit heights, links, surplus, room, if may_be_slow { trial_passes } else { none })
+  pass_limit = if may_be_slow { trial_passes } else { none }
+  trial = settle(edit heights, links, surplus, room, proof_only(0), pass_limit)
   if trial.pipes.total_surplus() == 0 { return trial }
 
   // Heights that suit a rough copy of the surpluses and the room are only a few passes from those
   // for a slightly finer copy.
+  spec var added = slopes_per_settle
   for scale in reverse 1..scale_count {
+    invariant is_gentle(heights, links) and every height in heights { is_within(height, added) }
+    invariant 0 <= added <= (1 + scale_count - scale) * slopes_per_settle
+
     step = 1 << (4 * scale)
     if step > pipes.total_surplus() { continue }
-    _ = settle(edit heights, links, forest.roughen(surplus, step), forest.roughen(room, step))
+    (rough_surplus, rough_room) = (forest.roughen(surplus, step), forest.roughen(room, step))
+    proof rough_copies_can_route(links, surplus, room, rough_surplus, rough_room)
+    _ = settle(edit heights, links, rough_surplus, rough_room, proof_only(added))
+    spec added += slopes_per_settle
   }
 
-  settle(edit heights, links, surplus, room)
+  settle(edit heights, links, surplus, room, proof_only(added))
 }
 
 // Adjusts the heights until every surplus has run down to a deficit or is kept, unless it runs out
@@ -94,14 +119,31 @@ fn settle(
   links: [Link],
   surplus: [Int],
   room: [Int],
+  added: ProofOnly<i128>,  // How many slopes the heights may already have had.
   pass_limit: Int? = none,
 ) -> Basin {
+  proved require can_route(links, surplus, room), heights.size == surplus.size
+  proved require is_gentle(heights, links), every height in heights { is_within(height, added) }
+  proved require 0 <= added <= most_slopes - slopes_per_settle
+  claim never panics
+  claim terminates
+  claim result.links == links and result.supply == surplus and result.room == room
+  claim result.suits(heights) and is_within(result.level, added)
+  claim total_of(result.pipes.surplus) == 0 or pass_limit is not none
+  claim every height in heights { is_within(height, added + slopes_per_settle) }
+
   var basin = Basin.new(links, surplus, room, heights), passes = 0
   while basin.pipes.total_surplus() > 0 and passes != pass_limit {
+    invariant basin.links == links and basin.supply == surplus and basin.room == room
+    invariant basin.suits(heights) and is_within(basin.level, added)
+    invariant 0 <= passes and passes + total_of(basin.pipes.surplus) <= Int.max_value()
+    invariant every height in heights { is_within(height, added + 2 * passes) }
+    decreases total_of(basin.pipes.surplus)
+
     // The first gives each surplus a way to a deficit or into the pool, and the second gives each
     // deficit a way from a surplus or out of the pool. It may take both to deliver anything.
-    add_slope(edit heights, basin, -1)
-    add_slope(edit heights, basin, 1)
+    add_slope(edit heights, basin, -1, proof_only(added + 2 * passes))
+    add_slope(edit heights, basin, 1, proof_only(added + 2 * passes + 1))
     basin.drain(heights)
     passes += 1
   }
@@ -120,6 +162,7 @@ fn spread(links: [Link], surplus: [Int], heights: [Height]) -> Pipes {
   claim result.links == links and result.supply == surplus and total_of(result.surplus) == 0
   claim follows_slope(result.flows, links, heights)
 
+  proof sum_by_sign(surplus)
   var pipes = Pipes.new(links, copy surplus), rounds = 0
   loop {
     invariant pipes.capacities == downhill_capacities(links, heights, rounds)
@@ -177,6 +220,17 @@ fn open_downhill(edit pipes: Pipes, links: [Link], heights: [Height], rounds: In
     backward = if heights[link.a] < heights[link.b] { capacity } else { 0 }
     pipes.set_capacities(at, forward, backward)
   }
+}
+
+// Whether the flows run down gentle heights, and leave each node with just what it keeps.
+pub spec fn is_routing(routing: Routing, links: [Link], surplus: [Int], room: [Int]) -> Bool {
+  routing.heights.size == surplus.size
+    and runs_downhill(routing.flows, links, routing.heights)
+    and is_gentle(routing.heights, links)
+    and highest_keep(routing.kept, room, routing.heights, 0)
+    and every node, amount in surplus {
+      amount + net_inflow(routing.flows, node) == routing.kept[node]
+    }
 }
 
 // Each flow is on its own link, and goes to a lower node, so flows can't form a cycle.

@@ -43,6 +43,16 @@ pub fn find_shares(nodes: [Node], groups: [Size]) -> List<Share> fails Problem {
     }
   }
 
+  // There are at least as many fractions in a group as units that were rounded off.
+  claim if succeeds {
+    every group in 0..nodes.size {
+      0
+        <= group_load(nodes, groups, group)
+          - group_sum(result.map(share => share.whole), groups, group)
+        <= group_sum(result.map(share => share.room()), groups, group)
+    }
+  }
+
   totals = add_up(nodes, groups)
   for at, node in nodes {
     if node.load > 0 and totals[groups[at]].capacity == 0 { fail :no_capacity(at) }
@@ -52,7 +62,18 @@ pub fn find_shares(nodes: [Node], groups: [Size]) -> List<Share> fails Problem {
     member_is_within_group(nodes, groups, at)
   }
 
-  List.filled_by(nodes.size, at => share_of(nodes[at].capacity, totals[groups[at]]))
+  shares = List.filled_by(nodes.size, at => share_of(nodes[at].capacity, totals[groups[at]]))
+  prove every group in 0..nodes.size {
+    0
+      <= group_load(nodes, groups, group)
+        - group_sum(shares.map(share => share.whole), groups, group)
+      <= group_sum(shares.map(share => share.room()), groups, group)
+  } by {
+    spare_units_fit(nodes, shares, groups, group)
+    fractions_are_room(shares, groups, group)
+  }
+
+  shares
 }
 
 // Returns the totals of each group, at the position that names it.
@@ -99,6 +120,14 @@ fn share_of(capacity: Int, group: Totals) -> Share {
   if group.capacity == 0 { return Share { whole: 0, remainder: 0 } }
   product = i128(group.load) * capacity
   Share { whole: Int(product / group.capacity), remainder: Int(product % group.capacity) }
+}
+
+pub spec fn is_share(share: Share, capacity: Int, total_load: Int, total_capacity: Int) -> Bool {
+  if total_capacity == 0 { return share.whole == 0 and share.remainder == 0 }
+  share.whole * total_capacity + share.remainder == total_load * capacity
+    and 0 <= share.remainder < total_capacity
+    and 0 <= share.whole <= total_load
+    and (share.remainder == 0 or share.whole < total_load)
 }
 
 // Whether `amount` is less than one unit from `total_load * capacity / total_capacity`.

@@ -1,5 +1,5 @@
 // Why no plan could be shorter. A unit loses at most 1 in height for each link that it crosses, and
-// ours lose exactly 1. Any way to the same loads has to lose the same height in all.
+// ours lose exactly 1. Any other way to level loads has to lose at least as much height in all.
 
 part of proved
 
@@ -44,6 +44,30 @@ proof fn height_lost(transfers: [Transfer], loads: [Int], heights: [Int]) {
   } else {
     prove moved(loads, transfers) == loads
   }
+}
+
+// The highest nodes are rounded up, so no level loads are higher in all than the targets.
+proof fn targets_are_highest(
+  other: Loads,
+  targets: [Int],
+  heights: [Int],
+  nodes: [Node],
+  links: [Link],
+) {
+  require is_level(other.loads, nodes, links), is_rounded_by(heights, targets, nodes, links)
+  claim total_height(other.loads, heights) <= total_height(targets, heights)
+
+  unfold total_height(other.loads, heights)
+  unfold total_height(targets, heights)
+  prove every node, height in heights { other.loads[node] * height <= targets[node] * height } by {
+    cases height > 0, height < 0
+  }
+
+  sum_le(
+    range_list(0, heights.size),
+    node => other.loads[node] * heights[node],
+    node => targets[node] * heights[node],
+  )
 }
 
 proof fn one_load_changes(loads: [Int], heights: [Int], node: Int, change: Int) {

@@ -81,6 +81,12 @@ spec fn Pipes.are_bounded(self, distances: [Int], known: [Int]) -> Bool {
     }
 }
 
+spec fn are_nodes(lists: [List<Size>], node_count: Int) -> Bool {
+  every list in lists {
+    every node in list { node < node_count }
+  }
+}
+
 // This falls whenever a surplus moves nearer a deficit, or a node turns out to be further from one.
 spec fn effort_left(surplus: [Int], distances: [Int]) -> Int {
   opaque

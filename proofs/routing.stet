@@ -3,6 +3,9 @@
 
 part of routing
 
+// A pass adds two slopes, and delivers at least a unit.
+const slopes_per_settle = i128(Int.max_value()) * 2
+
 spec fn downhill_capacities(links: [Link], heights: [Int], rounds: Int) -> [(Int, Int)] {
   require are_valid_links(links, heights.size)
 
@@ -55,21 +58,61 @@ proof fn outlets_are_full(pipes: Pipes, heights: [Int], rounds: Int, is_inside: 
   }
 }
 
-// Every surplus has run off, so every region that had some to spare has a way down.
-proof fn has_run_off(pipes: Pipes, heights: [Int]) {
-  require heights.size == pipes.surplus.size, total_of(pipes.surplus) == 0
-  require follows_slope(pipes.flows, pipes.links, heights)
-  claim can_run_off(pipes.supply, pipes.links, heights)
+// Every surplus has run off or been kept, so every region that had more to spare has a way down.
+proof fn has_run_off(basin: Basin, heights: [Int]) {
+  spec surplus = unkept(basin.supply, basin.keeps())
+
+  require heights.size == basin.room.size, total_of(basin.pipes.surplus) == 0
+  require follows_slope(basin.flows(), basin.links, heights)
+
+  claim can_run_off(surplus, basin.links, heights)
+  claim surplus.sum() == 0 and basin.keeps().sum() == basin.supply.sum()
+
+  nothing_is_left(basin.pipes)
+  nodes_add_up(basin)
+  left = basin.surplus()
+  prove is_conserved(left, surplus, basin.links, basin.flows())
+  prove every at, link in basin.links {
+    basin.pipes.links[at] == link and (link.is_open() or basin.flows()[at] == 0)
+  }
 
   prove every region: Region {
-    if region.is_inside.size == heights.size and sum_inside(pipes.supply, region.is_inside) > 0 {
-      any link in pipes.links { leads_down_from(region.is_inside, link, heights) }
+    if region.is_inside.size == heights.size and sum_inside(surplus, region.is_inside) > 0 {
+      any link in basin.links { leads_down_from(region.is_inside, link, heights) }
     }
   } by {
-    region_is_conserved(pipes.surplus, pipes.supply, pipes.links, pipes.flows, region.is_inside)
-    holds_at_most_all(pipes.surplus, region.is_inside)
-    prove any at, link in pipes.links { leaving(link, pipes.flows[at], region.is_inside) > 0 }
+    region_is_conserved(left, surplus, basin.links, basin.flows(), region.is_inside)
+    prove sum_inside(left, region.is_inside) == 0
+    prove any at, link in basin.links { leaving(link, basin.flows()[at], region.is_inside) > 0 }
   }
+
+  region_is_conserved(left, surplus, basin.links, basin.flows(), left.map(_ => true))
+  prove outflow(basin.links, basin.flows(), left.map(_ => true)) == 0
+  prove sum_inside(left, left.map(_ => true)) == 0
+  prove sum_inside(surplus, left.map(_ => true)) == surplus.sum()
+  keeping_leaves_less(basin.supply, basin.keeps(), surplus)
+}
+
+proof fn room_is_all_surplus(room: [Int]) {
+  claim (every amount in room { amount >= 0 }) == (lack_of(room) == 0)
+  claim room.sum() == total_of(room) - lack_of(room)
+}
+
+proof fn rough_copies_can_route(
+  links: [Link],
+  surplus: [Int],
+  room: [Int],
+  rough_surplus: [Int],
+  rough_room: [Int],
+) {
+  require can_route(links, surplus, room)
+  require is_rough_copy(rough_surplus, surplus, links), is_rough_copy(rough_room, room, links)
+  claim can_route(links, rough_surplus, rough_room)
+
+  room_is_all_surplus(room)
+  room_is_all_surplus(rough_room)
+  unfold can_be_kept(surplus, room, links)
+  unfold can_be_kept(rough_surplus, rough_room, links)
 }
 
 // With no surplus left, there can be no deficit either.
@@ -77,8 +120,7 @@ proof fn nothing_is_left(pipes: Pipes) {
   require pipes.supply.sum() == 0, total_of(pipes.surplus) == 0
   claim every amount in pipes.surplus { amount == 0 }
 
-  everywhere = pipes.surplus.map(_ => true)
-  region_is_conserved(pipes.surplus, pipes.supply, pipes.links, pipes.flows, everywhere)
+  total_is_conserved(pipes)
 }
 
 proof fn flows_agree(flows: [Flow], links: [Link], net_flows: [Int], node: Int) {

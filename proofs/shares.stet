@@ -2,19 +2,25 @@
 
 part of shares
 
-pub spec fn is_share(share: Share, capacity: Int, total_load: Int, total_capacity: Int) -> Bool {
-  if total_capacity == 0 { return share.whole == 0 and share.remainder == 0 }
-  share.whole * total_capacity + share.remainder == total_load * capacity
-    and 0 <= share.remainder < total_capacity
-    and 0 <= share.whole <= total_load
-    and (share.remainder == 0 or share.whole < total_load)
-}
-
 // How many of these nodes are in the group, and have a share that could be rounded up.
 spec fn fractions_in(members: [Int], shares: [Share], groups: [Size], group: Int) -> Int {
   members.count(
     i => groups.get(i) == group and shares.get(i) is some(share) and share.remainder > 0
   )
+}
+
+proof fn fractions_are_room(shares: [Share], groups: [Size], group: Int) {
+  claim fractions_in(range_list(0, shares.size), shares, groups, group)
+    == group_sum(shares.map(share => share.room()), groups, group)
+}
+
+// The amounts that are less than one unit from a share are just those that it can be rounded to.
+pub proof fn rounds_to(share: Share, capacity: Int, load: Int, total_capacity: Int, amount: Int) {
+  require is_share(share, capacity, load, total_capacity)
+  claim is_near_share(amount, capacity, load, total_capacity)
+    == (share.whole <= amount <= share.whole + share.room())
+
+  cases amount < share.whole, amount == share.whole, amount == share.whole + 1
 }
 
 proof fn member_is_within_group(nodes: [Node], groups: [Size], at: Int) {
