@@ -86,8 +86,6 @@ fn Roster.new(groups: [Size?], group_count: Size) -> Roster {
 
   var members = List.filled(group_count, List<Int>()), places = List.filled(groups.size, Size(0))
   for at, found in groups {
-    invariant members.size == group_count and lists(members, places, groups, at)
-
     group = found else continue
     places[at] = members[group].size
     members[group].push(at)

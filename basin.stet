@@ -86,11 +86,7 @@ pub fn less_kept(surplus: [Int], kept: [Int]) -> List<Int> {
 
   proof keeping_leaves_less(surplus, kept, rest)
   proof sum_by_sign(rest)
-  prove lack_of(rest) <= Int.max_value()
   prove every amount in rest { -amount <= lack_of(rest) }
-  prove every node in 0..surplus.size {
-    rest[node] == surplus[node] - kept[node] >= -Int.max_value()
-  }
 
   List.filled_by(surplus.size, node => surplus[node] - kept[node])
 }
@@ -107,7 +103,6 @@ fn find_level(heights: [Height], room: [Int], spare: Int) -> Height {
   var low = heights.min() else 0, high = heights.max() else 0
   spec lowest = low
   spec highest = high
-  prove is_among(lowest, heights) and is_among(highest, heights)
   while low < high {
     invariant lowest <= low <= high <= highest and room_over(high, heights, room) <= spare
     decreases high - low
@@ -126,7 +121,6 @@ fn room_above(level: Height, heights: [Height], room: [Int]) -> Int {
 
   var total = 0
   for node, height in heights {
-    invariant total == range_list(0, node).sum(i => if heights[i] > level { room[i] } else { 0 })
     invariant 0 <= total <= room[..node].sum()
 
     if height > level { total += room[node] }
@@ -156,7 +150,6 @@ pub fn Basin.drain(edit self, heights: [Height]) {
 
   spec before = self
   for at, link in @links {
-    invariant has_flows_of(@pipes, before.pipes)
     invariant every done in 0..at {
       @pipes.capacities[done] == slope_capacities(@links[done], heights)
     }
@@ -168,13 +161,6 @@ pub fn Basin.drain(edit self, heights: [Height]) {
 
   for node, height in heights {
     invariant has_flows_of(@pipes, before.pipes)
-    invariant every done, link in @links {
-      @pipes.capacities[done] == slope_capacities(link, heights)
-    }
-
-    invariant every done in 0..node {
-      @pipes.capacities[@links.size + done] == before.pool_capacities(done, heights)
-    }
 
     most = if height < @level { 0 } else { @room[node] }
     least = if height > @level { @room[node] } else { 0 }

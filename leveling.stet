@@ -23,7 +23,7 @@ import ./network {
 import ./pipes { total_of }
 import ./rounds
 import ./shares {
-  Share, find_shares, group_capacity, group_load, group_sum, is_near_share, is_share, rounds_to,
+  Share, find_shares, group_capacity, group_load, group_sum, is_near_share, is_share,
 }
 
 pub type Node = network.Node

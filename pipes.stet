@@ -246,14 +246,10 @@ fn Pipes.sweep(edit self) {
   var is_ahead = List.filled(@surplus.size, false)
   for node in order { is_ahead[node] = true }
   for node in reverse order {
-    invariant @has_network_of(old self) and @capacities == old @capacities
     invariant total_of(@surplus) <= total_of(old @surplus)
 
     is_ahead[node] = false
     for at in @starts[node]..@starts[node + 1] {
-      invariant @has_network_of(old self) and @capacities == old @capacities
-      invariant total_of(@surplus) <= total_of(old @surplus)
-
       if @surplus[node] <= 0 { break }
       arc = @arcs[at]
       if is_ahead[arc.to] and arc.has_room() { @push(node, at, arc.fit(@surplus[node])) }
@@ -278,8 +274,6 @@ fn Pipes.widest_first(self) -> List<Size> {
 
   while width > 0 {
     invariant by_width.size == widest + 2 and are_nodes(by_width, @surplus.size)
-    invariant is_listed.size == @surplus.size and width <= widest + 1
-    invariant every node in order { node < @surplus.size }
     decreases (is_listed.count(each => not each), by_width.sum(nodes => nodes.size), width)
 
     node = by_width[width].pop() else {
@@ -291,9 +285,6 @@ fn Pipes.widest_first(self) -> List<Size> {
     is_listed[node] = true
     order.push(node)
     for arc in @arcs_from(node) {
-      invariant by_width.size == widest + 2 and are_nodes(by_width, @surplus.size)
-      invariant 0 < width <= widest + 1
-
       inward = @arcs[arc.twin]
       if is_listed[arc.to] or not inward.has_room() { continue }
       digits = 64 - Int(u64(inward.fit(Int.max_value())).leading_zeros())

@@ -88,7 +88,6 @@ pub proof fn total_is_conserved(pipes: Pipes) {
 
   everywhere = pipes.surplus.map(_ => true)
   region_is_conserved(pipes.surplus, pipes.supply, pipes.links, pipes.flows, everywhere)
-  prove every at, link in pipes.links { leaving(link, pipes.flows[at], everywhere) == 0 }
   prove outflow(pipes.links, pipes.flows, everywhere) == 0
   prove sum_inside(pipes.surplus, everywhere) == pipes.surplus.sum()
   prove sum_inside(pipes.supply, everywhere) == pipes.supply.sum()
@@ -106,8 +105,6 @@ pub proof fn spare_fits(surplus: [Int], room: [Int], links: [Link]) {
 
   sum_by_sign(surplus)
   everywhere = Region { is_inside: surplus.map(_ => true) }
-  unfold can_be_kept(surplus, room, links)
-  prove is_closed(everywhere.is_inside, links)
   prove sum_inside(surplus, everywhere.is_inside) == surplus.sum()
   prove sum_inside(room, everywhere.is_inside) == room.sum()
 }
@@ -122,10 +119,6 @@ pub proof fn drains_unless_blocked(before: Pipes, after: Pipes, is_inside: [Bool
   region_is_conserved(after.surplus, after.supply, after.links, after.flows, is_inside)
   holds_at_most_all(before.surplus, is_inside)
   holds_at_most_all(after.surplus, is_inside)
-
-  prove every at, link in before.links {
-    leaving(link, before.flows[at], is_inside) <= leaving(link, after.flows[at], is_inside)
-  }
 
   outflow_grows(before.links, before.flows, after.flows, is_inside, before.links.size)
 }

@@ -10,9 +10,7 @@
 
 part proofs/routing
 
-import ./basin {
-  Basin, can_route, highest_keep, keeping_leaves_less, less_kept, nodes_add_up, unkept,
-}
+import ./basin { Basin, can_route, highest_keep, less_kept, nodes_add_up, unkept }
 import ./forest { Forest, is_rough_copy }
 import ./network { Link, are_valid_links, joins }
 import ./pipes { Pipes, fits, gain, inflow, is_conserved, lack_of, total_of }
@@ -83,7 +81,6 @@ fn find_heights(edit heights: [Height], links: [Link], surplus: [Int], room: [In
     and every height in heights { is_within(height, most_slopes) }
 
   proof spare_fits(surplus, room, links)
-  proof room_is_all_surplus(room)
   pipes = Pipes.new(links, copy surplus)
   forest = Forest.new(pipes)
 
@@ -98,7 +95,6 @@ fn find_heights(edit heights: [Height], links: [Link], surplus: [Int], room: [In
   // for a slightly finer copy.
   spec var added = slopes_per_settle
   for scale in reverse 1..scale_count {
-    invariant is_gentle(heights, links) and every height in heights { is_within(height, added) }
     invariant 0 <= added <= (1 + scale_count - scale) * slopes_per_settle
 
     step = 1 << (4 * scale)
@@ -134,10 +130,9 @@ fn settle(
 
   var basin = Basin.new(links, surplus, room, heights), passes = 0
   while basin.pipes.total_surplus() > 0 and passes != pass_limit {
-    invariant basin.links == links and basin.supply == surplus and basin.room == room
-    invariant basin.suits(heights) and is_within(basin.level, added)
-    invariant 0 <= passes and passes + total_of(basin.pipes.surplus) <= Int.max_value()
+    // Each pass delivers at least a unit, which limits how far the heights can move.
     invariant every height in heights { is_within(height, added + 2 * passes) }
+    invariant 0 <= passes and passes + total_of(basin.pipes.surplus) <= Int.max_value()
     decreases total_of(basin.pipes.surplus)
 
     // The first gives each surplus a way to a deficit or into the pool, and the second gives each

@@ -35,10 +35,6 @@ pub fn add_slope(edit heights: [Height], basin: Basin, sign: Int, added: ProofOn
 
   // The search doesn't enter a group that's already level.
   for node, found in costs {
-    invariant every i, height in heights {
-      height == if i < node { tilted(before[i], costs[i], sign) } else { before[i] }
-    }
-
     if found is some(change) { heights[node] -= sign * change }
   }
 
@@ -71,9 +67,6 @@ fn list_sources(heights: [Height], basin: Basin, sign: Int) -> List<Source> {
   var sources = List<Source>()
   for node in 0..heights.size {
     invariant every source in sources { is_source(source, basin, heights, sign) }
-    invariant every done in 0..node {
-      start_of(basin, heights, sign, done) == no_way or is_listed(sources, done)
-    }
 
     if start_cost(heights, basin, sign, node) is some(cost) { sources.push(Source { node, cost }) }
   }

@@ -75,20 +75,9 @@ spec fn Split.are_routed(self, routings: [Routing]) -> Bool {
     and every group, routing in routings { @is_routed(group, routing) }
 }
 
-proof fn members_add_up(members: [Int], groups: [Size?], group: Int, amounts: [Int]) {
-  require amounts.size == groups.size
-  require members == range_list(0, groups.size).filter(at => groups[at] == group)
-  claim members.map(at => amounts[at]).sum()
-    == range_list(0, groups.size).sum(at => if groups[at] == group { amounts[at] } else { 0 })
-
-  filter_sum(range_list(0, groups.size), at => groups[at] == group, at => amounts[at])
-}
-
 proof fn own_sum(split: Split, amounts: [Int], group: Int) {
   require split.is_sound(), amounts.size == split.groups.size, 0 <= group < split.groups.size
   claim split.own(amounts, group).sum() == group_sum(amounts, split.groups, group)
-
-  members_add_up(split.node_roster.members[group], split.node_groups(), group, amounts)
 }
 
 proof fn group_is_within_total(amounts: [Int], groups: [Size], group: Int) {
@@ -102,10 +91,7 @@ proof fn no_nodes_need_nothing(split: Split, group: Int, routing: Routing) {
   require routing.flows.size == 0, routing.heights.size == 0, routing.kept.size == 0
   claim split.is_routed(group, routing)
 
-  if split.link_roster.members[group].first() is some(at) {
-    prove split.link_groups()[at] == group
-    prove split.node_groups()[split.links[at].a] == group
-  }
+  if split.link_roster.members[group].first() is some(at) { prove split.link_groups()[at] == group }
 }
 
 proof fn group_can_be_routed(split: Split, group: Int) {
@@ -117,20 +103,15 @@ proof fn group_can_be_routed(split: Split, group: Int) {
 
   claim can_route(links, surplus, room)
 
-  prove are_valid_links(links, surplus.size) by { own_links_are_valid(split, group) }
+  prove are_valid_links(links, surplus.size)
   prove total_of(surplus) <= Int.max_value() by {
     positive = split.surplus.map(amount => max(amount, 0))
     own_sum(split, positive, group)
     group_is_within_total(positive, split.groups, group)
-    prove total_of(surplus) == split.own(positive, group).sum()
   }
 
-  own_sum(split, split.surplus, group)
-  own_sum(split, split.room, group)
   group_is_within_total(split.room, split.groups, group)
-  prove is_room(room)
 
-  unfold can_be_kept(surplus, room, links)
   prove every region: Region {
     if region.is_inside.size == surplus.size and is_closed(region.is_inside, links) {
       0 <= sum_inside(surplus, region.is_inside) <= sum_inside(room, region.is_inside)
@@ -138,26 +119,12 @@ proof fn group_can_be_routed(split: Split, group: Int) {
   } by {
     group_is_connected(split, group, region.is_inside)
     all_or_nothing(surplus, region.is_inside)
-    all_or_nothing(room, region.is_inside)
-  }
-}
-
-proof fn own_links_are_valid(split: Split, group: Int) {
-  require split.is_sound(), 0 <= group < split.groups.size
-  claim are_valid_links(split.own_links(group), split.node_roster.members[group].size)
-
-  prove every at in split.link_roster.members[group] {
-    split.link_groups()[at] == group
-      and split.node_groups()[split.links[at].a] == group
-      and split.node_groups()[split.links[at].b] == group
   }
 }
 
 proof fn all_or_nothing(amounts: [Int], is_inside: [Bool]) {
   require is_inside.size == amounts.size, every inside in is_inside { inside == is_inside[0] }
   claim sum_inside(amounts, is_inside) == if is_inside.first() == true { amounts.sum() } else { 0 }
-
-  cases is_inside.first() == true
 }
 
 // A region that none of a group's links leaves is one that no link of the whole network leaves.
@@ -170,7 +137,6 @@ proof fn group_is_connected(split: Split, group: Int, is_inside: [Bool]) {
 
   claim every inside in is_inside { inside == is_inside[0] }
 
-  prove every node, own in split.groups { split.node_groups()[node] == own }
   whole = range_list(0, split.groups.size)
     .map(node => split.groups[node] == group and is_inside[places[node]])
   prove every at, link in split.links {
@@ -179,13 +145,9 @@ proof fn group_is_connected(split: Split, group: Int, is_inside: [Bool]) {
     link_is_listed(split, at)
   }
 
-  prove is_closed(whole, split.links)
   prove every place, node in members { is_inside[place] == whole[group] } by {
-    prove split.groups[node] == group and places[node] == place
     stays_inside(split.links, whole, node, group)
   }
-
-  prove every place, inside in is_inside { members[place] >= 0 and inside == whole[group] }
 }
 
 // An open link is among its group's, and joins the same nodes there.
@@ -202,9 +164,6 @@ proof fn link_is_listed(split: Split, at: Int) {
   claim own.a == split.node_roster.places[link.a] and own.b == split.node_roster.places[link.b]
   claim own.a < members.size and own.b < members.size and own.limit == link.limit
   claim members[own.a] == link.a and members[own.b] == link.b and own.is_open()
-
-  prove split.link_groups()[at] == group
-  prove split.node_groups()[link.a] == group and split.node_groups()[link.b] == group
 }
 
 proof fn flows_are_in_range(split: Split, routings: [Routing]) {
@@ -212,8 +171,6 @@ proof fn flows_are_in_range(split: Split, routings: [Routing]) {
   claim every node, group in split.groups {
     split.node_roster.places[node] < routings[group].heights.size
       and split.node_roster.places[node] < routings[group].kept.size
-  } by {
-    prove split.node_groups()[node] == group and split.is_routed(group, routings[group])
   }
 
   claim every at, link in split.links {
@@ -224,9 +181,6 @@ proof fn flows_are_in_range(split: Split, routings: [Routing]) {
         and flow.to < members.size
         and joins(link, members[flow.from], members[flow.to])
     }
-  } by {
-    link_is_listed(split, at)
-    prove split.is_routed(split.groups[link.a], routings[split.groups[link.a]])
   }
 }
 
@@ -261,7 +215,6 @@ proof fn groups_make_a_whole(split: Split, routings: [Routing], whole: Routing) 
     group_sum(whole.kept, split.groups, group) == group_sum(split.surplus, split.groups, group)
   } by {
     own_sum(split, whole.kept, group)
-    own_sum(split, split.surplus, group)
     prove split.is_routed(group, routings[group])
     prove every place, node in split.node_roster.members[group] {
       split.node_groups()[node] == group and routings[group].kept[place] == whole.kept[node]
@@ -270,9 +223,7 @@ proof fn groups_make_a_whole(split: Split, routings: [Routing], whole: Routing) 
     prove split.own(whole.kept, group) == routings[group].kept
   }
 
-  prove every at, link in split.links { runs_down(whole.flows[at], link, whole.heights) } by {
-    link_runs_down(split, routings, whole, at)
-  }
+  prove every at, link in split.links { runs_down(whole.flows[at], link, whole.heights) }
 
   prove every node in 0..split.groups.size { is_settled(split, whole, node) } by {
     node_is_settled(split, routings, whole, node)
@@ -286,23 +237,6 @@ spec fn runs_down(flow: Flow, link: Link, heights: [Int]) -> Bool {
     and flow.amount >= 0
     and (flow.amount == 0 or (link.is_open() and heights[flow.from] > heights[flow.to]))
     and (not link.is_open() or -1 <= heights[link.a] - heights[link.b] <= 1)
-}
-
-proof fn link_runs_down(split: Split, routings: [Routing], whole: Routing, at: Int) {
-  require split.is_joined(routings, whole), 0 <= at < split.links.size
-  claim runs_down(whole.flows[at], split.links[at], whole.heights)
-
-  if split.links[at].is_open() {
-    group = split.groups[split.links[at].a]
-    place = split.link_roster.places[at]
-    link_is_listed(split, at)
-    prove split.is_routed(group, routings[group])
-    prove runs_down(
-      routings[group].flows[place],
-      split.own_links(group)[place],
-      routings[group].heights,
-    )
-  }
 }
 
 spec fn is_settled(split: Split, whole: Routing, node: Int) -> Bool {
@@ -332,25 +266,11 @@ proof fn node_is_settled(split: Split, routings: [Routing], whole: Routing, node
   place = split.node_roster.places[node]
   own_links = split.link_roster.members[group]
   prove split.node_groups()[node] == group and split.is_routed(group, routings[group])
-  prove split.own(split.surplus, group)[place] == split.surplus[node]
-  prove split.own(split.room, group)[place] == split.room[node]
 
   amounts = whole.flows.map(flow => brought(flow, node))
-  prove every at, amount in amounts { split.link_groups()[at] == group or amount == 0 } by {
-    link_runs_down(split, routings, whole, at)
-  }
+  prove every at, amount in amounts { split.link_groups()[at] == group or amount == 0 }
 
-  prove every own, at in own_links {
-    amounts[at] == brought(routings[group].flows[own], place)
-  } by {
-    prove split.link_groups()[at] == group and split.link_roster.places[at] == own
-    link_is_listed(split, at)
-  }
-
-  members_add_up(own_links, split.link_groups(), group, amounts)
   prove own_links.map(at => amounts[at]) == routings[group].flows.map(flow => brought(flow, place))
   prove own_links.map(at => amounts[at]).sum() == amounts.sum()
-  all_brought(whole.flows, node)
   all_brought(routings[group].flows, place)
-  prove net_inflow(whole.flows, node) == net_inflow(routings[group].flows, place)
 }

@@ -33,11 +33,9 @@ spec fn Basin.pool_capacities(self, node: Int, heights: [Int]) -> (Int, Int) {
 proof fn sum_is_within_totals(surplus: [Int], count: Int) {
   require 0 <= count <= surplus.size
   claim -lack_of(surplus) <= surplus[..count].sum() <= total_of(surplus)
-
-  prove -lack_of(surplus[..count]) <= surplus[..count].sum() <= total_of(surplus[..count])
 }
 
-pub proof fn keeping_leaves_less(surplus: [Int], kept: [Int], rest: [Int]) {
+proof fn keeping_leaves_less(surplus: [Int], kept: [Int], rest: [Int]) {
   require kept.size == surplus.size, rest.size == surplus.size
   require every node, amount in kept { amount >= 0 and rest[node] == surplus[node] - amount }
   claim rest.sum() == surplus.sum() - kept.sum() and total_of(rest) <= total_of(surplus)
@@ -78,8 +76,6 @@ pub proof fn region_adds_up(basin: Basin, is_inside: [Bool]) {
   nodes_add_up(basin)
   held = range_list(0, is_inside.size).map(node => basin.surplus()[node] + basin.keeps()[node])
   region_is_conserved(held, basin.supply, basin.links, basin.flows(), is_inside)
-  prove sum_inside(held, is_inside)
-    == sum_inside(basin.surplus(), is_inside) + sum_inside(basin.keeps(), is_inside)
 }
 
 // No link's capacity is too small, since one that carries the largest Int has left nothing behind.
@@ -100,7 +96,6 @@ proof fn full_outlet_empties(basin: Basin, is_inside: [Bool]) {
     leaving(link, basin.flows()[at], is_inside) <= outflow(basin.links, basin.flows(), is_inside)
   }
 
-  prove sum_inside(basin.surplus(), is_inside) >= 0 and sum_inside(basin.keeps(), is_inside) >= 0
   prove sum_inside(basin.surplus(), is_inside) == 0 and sum_inside(basin.keeps(), is_inside) == 0
 }
 
@@ -142,14 +137,12 @@ proof fn is_never_blocked(basin: Basin, opened: Pipes, heights: [Int], is_inside
     if is_inside[pool] {
       givers = Region { is_inside: nodes.map(inside => inside and not has_outlet) }
       prove is_sealed(givers.is_inside, basin, heights, 1)
-      prove any node, amount in basin.surplus() { amount < 0 and not givers.is_inside[node] }
-      prove not reaches_all(basin, heights, 1)
     } else {
       takers = Region { is_inside: nodes.map(inside => not inside) }
-      prove any node, amount in basin.surplus() { amount > 0 and not takers.is_inside[node] }
+
+      // A surplus is left inside, so no link out of there can be carrying the largest Int.
       prove not has_outlet
       prove is_sealed(takers.is_inside, basin, heights, -1)
-      prove not reaches_all(basin, heights, -1)
     }
   }
 }

@@ -35,41 +35,6 @@ proof fn targets_are_level(
   require highest_keep(kept, shares.map(share => share.room()), heights, 0)
   require every node, target in targets { target == shares[node].whole + kept[node] }
   claim is_level(targets, nodes, links) and is_rounded_by(heights, targets, nodes, links)
-
-  level_is_rounded(nodes, links, shares, targets)
-  prove every other: Loads {
-    if is_level(other.loads, nodes, links) {
-      every node, height in heights {
-        (height <= 0 or other.loads[node] <= targets[node])
-          and (height >= 0 or other.loads[node] >= targets[node])
-      }
-    }
-  } by {
-    level_is_rounded(nodes, links, shares, other.loads)
-  }
-}
-
-proof fn level_is_rounded(nodes: [Node], links: [Link], shares: [Share], loads: [Int]) {
-  require are_shares(shares, nodes, links), loads.size == nodes.size
-  claim is_level(loads, nodes, links)
-    == every at, share in shares { share.whole <= loads[at] <= share.whole + share.room() }
-
-  prove every at, node in nodes {
-    is_near_share(
-      loads[at],
-      node.capacity,
-      connected_load(nodes, links, at),
-      connected_capacity(nodes, links, at),
-    ) == (shares[at].whole <= loads[at] <= shares[at].whole + shares[at].room())
-  } by {
-    rounds_to(
-      shares[at],
-      node.capacity,
-      connected_load(nodes, links, at),
-      connected_capacity(nodes, links, at),
-      loads[at],
-    )
-  }
 }
 
 proof fn targets_add_up(

@@ -71,7 +71,6 @@ proof fn has_run_off(basin: Basin, heights: [Int]) {
   nothing_is_left(basin.pipes)
   nodes_add_up(basin)
   left = basin.surplus()
-  prove is_conserved(left, surplus, basin.links, basin.flows())
   prove every at, link in basin.links {
     basin.pipes.links[at] == link and (link.is_open() or basin.flows()[at] == 0)
   }
@@ -83,14 +82,11 @@ proof fn has_run_off(basin: Basin, heights: [Int]) {
   } by {
     region_is_conserved(left, surplus, basin.links, basin.flows(), region.is_inside)
     prove sum_inside(left, region.is_inside) == 0
-    prove any at, link in basin.links { leaving(link, basin.flows()[at], region.is_inside) > 0 }
   }
 
   region_is_conserved(left, surplus, basin.links, basin.flows(), left.map(_ => true))
   prove outflow(basin.links, basin.flows(), left.map(_ => true)) == 0
-  prove sum_inside(left, left.map(_ => true)) == 0
   prove sum_inside(surplus, left.map(_ => true)) == surplus.sum()
-  keeping_leaves_less(basin.supply, basin.keeps(), surplus)
 }
 
 proof fn room_is_all_surplus(room: [Int]) {
@@ -110,9 +106,7 @@ proof fn rough_copies_can_route(
   claim can_route(links, rough_surplus, rough_room)
 
   room_is_all_surplus(room)
-  room_is_all_surplus(rough_room)
   unfold can_be_kept(surplus, room, links)
-  unfold can_be_kept(rough_surplus, rough_room, links)
 }
 
 // With no surplus left, there can be no deficit either.

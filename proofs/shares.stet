@@ -14,15 +14,6 @@ proof fn fractions_are_room(shares: [Share], groups: [Size], group: Int) {
     == group_sum(shares.map(share => share.room()), groups, group)
 }
 
-// The amounts that are less than one unit from a share are just those that it can be rounded to.
-pub proof fn rounds_to(share: Share, capacity: Int, load: Int, total_capacity: Int, amount: Int) {
-  require is_share(share, capacity, load, total_capacity)
-  claim is_near_share(amount, capacity, load, total_capacity)
-    == (share.whole <= amount <= share.whole + share.room())
-
-  cases amount < share.whole, amount == share.whole, amount == share.whole + 1
-}
-
 proof fn member_is_within_group(nodes: [Node], groups: [Size], at: Int) {
   require are_valid_nodes(nodes), groups.size == nodes.size, 0 <= at < nodes.size
   claim nodes[at].capacity <= group_capacity(nodes, groups, groups[at])

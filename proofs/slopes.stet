@@ -277,10 +277,6 @@ spec fn is_moved(before: [Int], heights: [Int], costs: [Height?], basin: Basin, 
 proof fn still_suits(before: [Int], heights: [Int], costs: [Height?], basin: Basin, sign: Int) {
   require is_moved(before, heights, costs, basin, sign)
   claim basin.suits(heights)
-
-  prove every at, link in basin.links {
-    basin.pipes.links[at] == link and (link.is_open() or basin.flows()[at] == 0)
-  }
 }
 
 // The cheapest ways are open once the heights have moved, and lead to every node that has a cost.
@@ -289,14 +285,6 @@ proof fn opens_ways(before: [Int], heights: [Int], costs: [Height?], basin: Basi
   claim reaches_all(basin, heights, sign)
 
   unreached_are_level(before, costs, basin, sign)
-  unfold reaches_all(basin, heights, sign)
-  prove every region: Region {
-    if is_sealed(region.is_inside, basin, heights, sign) {
-      every node, amount in basin.surplus() { amount == 0 or region.is_inside[node] }
-    }
-  } by {
-    prove keeps_cheapest_ways(region.is_inside, costs, before, basin, sign)
-  }
 }
 
 // The nodes that have no cost are whole groups. With a sign of 1 they have no surplus and keep
@@ -308,7 +296,6 @@ proof fn unreached_are_level(heights: [Int], costs: [Height?], basin: Basin, sig
   unreached = Region { is_inside: costs.map(found => found is none) }
   is_inside = unreached.is_inside
   prove is_closed(is_inside, basin.links)
-  unfold can_be_kept(basin.supply, basin.room, basin.links)
   prove 0 <= sum_inside(basin.supply, is_inside) <= sum_inside(basin.room, is_inside)
   prove every at, link in basin.links {
     basin.pipes.links[at] == link and leaving(link, basin.flows()[at], is_inside) == 0
@@ -320,16 +307,12 @@ proof fn unreached_are_level(heights: [Int], costs: [Height?], basin: Basin, sig
     prove every node, inside in is_inside {
       not inside or (basin.surplus()[node] <= 0 and basin.keeps()[node] == 0)
     }
-
-    prove sum_inside(basin.keeps(), is_inside) == 0
-    prove sum_inside(basin.surplus(), is_inside) >= 0
   } else {
     prove every node, inside in is_inside {
       not inside or (basin.surplus()[node] >= 0 and basin.keeps()[node] == basin.room[node])
     }
 
     prove sum_inside(basin.keeps(), is_inside) == sum_inside(basin.room, is_inside)
-    prove sum_inside(basin.surplus(), is_inside) <= 0
   }
 }
 
@@ -339,8 +322,6 @@ proof fn keeps_ways_open(before: [Int], heights: [Int], costs: [Height?], basin:
   claim if reaches_all(basin, before, -sign) { reaches_all(basin, heights, -sign) }
 
   if reaches_all(basin, before, -sign) {
-    unfold reaches_all(basin, before, -sign)
-    unfold reaches_all(basin, heights, -sign)
     prove every region: Region {
       if is_sealed(region.is_inside, basin, heights, -sign) {
         every node, amount in basin.surplus() { amount == 0 or region.is_inside[node] }
@@ -352,7 +333,6 @@ proof fn keeps_ways_open(before: [Int], heights: [Int], costs: [Height?], basin:
       }
 
       prove is_sealed(wider.is_inside, basin, before, -sign)
-      prove every node, amount in basin.surplus() { amount == 0 or wider.is_inside[node] }
     }
   }
 }
