@@ -56,10 +56,9 @@ alone. All groups start in the first round, and share one list of rounds.
    fewest rounds possible.
 
 Planning took under a second for each network of 10,000 nodes that was tried. For 100,000, it took
-up to 3 seconds for a chain or a ring, 5 for a mesh and about 12 for a grid. A long band a few nodes
-wide can still take time that grows with the square of its length. The slowest that was tried is a
-ladder whose loads rise steadily, at about 45 seconds for 100,000 nodes. After planning, a round
-takes time in proportion to its transfers.
+up to about 5 seconds for a chain or a ring, 9 for a ladder, 15 for a mesh, and 30 for a grid or a
+long band a few nodes wide. Those were on a busy machine, and a quiet one took half as long. After
+planning, a round takes time in proportion to its transfers.
 
 ## What's proved
 These hold for every network, as long as memory doesn't run out. proved.stet states them for a whole
@@ -77,22 +76,26 @@ plan, apart from the two that name `plan` and `targets`, which are in leveling.s
 - After the last round, every node is less than one unit from its proportional share of its
   connected group's load.
 - Units never go both ways between two nodes, or from a node to itself.
-- No other transfers could reach the same loads with fewer crossings of a link.
+- No other transfers could bring every node to less than one unit from its share with fewer
+  crossings. A crossing is one unit passing over one link.
+- A network that's already level gets no rounds.
+- The same input always gives the same targets and rounds.
 - No transfer is put off: in every earlier round, its link was full or its node sent all that it
   held.
 
 **Where the proofs stop.** They rely on what Stet's standard library claims, such as for its sorts.
-They don't limit how long planning takes, or how many rounds there are. The plan is the shortest for
-the targets that were chosen, and rounding the shares another way could give a shorter one. No rule
-rests on a check at run time.
+They don't limit how long planning takes, or how many rounds there are. No rule rests on a check at
+run time.
 
 `stet add` still counts a few guards and loops as unproved, since it doesn't run the claims that
 cover them. `stet prove deps` does. For the same reason, a file that says `must not panic` can't
 call `plan`. Have it say `must only panic explicitly`.
 
 **Only tested.**
-- Which way a share is rounded, against a plain model, and so that a level network gets no rounds.
-- That the busiest link is as little busy as it can be, against the graph library's flows.
+- That each group's busiest link is as little busy as its targets allow, against the graph library's
+  flows. Where several roundings are equally short, another might have allowed fewer rounds.
+- That a group gets the same targets and transfers as if it were alone. So the rule that a slow group
+  never holds up another is tested, and not proved.
 - Which link a node serves first when it's short.
 - The wording of each `Problem`.
-- How long planning takes for long chains, rings and ladders, by test/long.stet and slow/.
+- How long planning takes, by test/long.stet and slow/full_size.stet.
