@@ -56,7 +56,7 @@ alone. All groups start in the first round, and share one list of rounds.
    fewest rounds possible.
 
 Planning took under a second for each network of 10,000 nodes that was tried. For 100,000, it took
-up to about 5 seconds for a chain or a ring, 9 for a ladder, 15 for a mesh, and 30 for a grid or a
+up to about 5 seconds for a chain or a ring, 9 for a ladder, 15 for a mesh, and 35 for a grid or a
 long band a few nodes wide. Those were on a busy machine, and a quiet one took half as long. After
 planning, a round takes time in proportion to its transfers.
 
@@ -94,8 +94,8 @@ call `plan`. Have it say `must only panic explicitly`.
 **Only tested.**
 - That each group's busiest link is as little busy as its targets allow, against the graph library's
   flows. Where several roundings are equally short, another might have allowed fewer rounds.
-- That a group gets the same targets and transfers as if it were alone. So the rule that a slow group
-  never holds up another is tested, and not proved.
+- That a group gets the same targets and transfers as if it were alone. So the rule that a slow
+  group never holds up another is tested, and not proved.
 - Which link a node serves first when it's short.
 - The wording of each `Problem`.
 - How long planning takes, by test/long.stet and slow/full_size.stet.
