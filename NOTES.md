@@ -10,31 +10,51 @@ None.
 3. No unit is ever lost or made up.
 4. After the last round, every node is less than one unit from its proportional share of its
    connected group's load.
-5. Every valid network gets a plan, and its rounds come to an end.
-6. No effort is wasted: units don't travel both ways over a link, and no other transfers could bring
-   every node to less than one unit from its share with fewer crossings. A crossing is one unit
-   passing over one link.
-7. A slow group never makes another group's busiest link busier than its targets need.
+5. Every valid network gets an ordinary plan, which is one with no deadline, and its rounds come to
+   an end.
+6. The ordinary plan wastes no effort: units don't travel both ways over a link, and no other
+   transfers could bring every node to less than one unit from its share with fewer crossings. A
+   crossing is one unit passing over one link.
+7. In the ordinary plan, a slow group never makes another group's busiest link busier than its
+   targets need.
+8. A plan to a deadline leaves every node level by that round.
+9. I'm never told that a deadline can't be met when some plan could meet it. The fewest rounds can
+   be met, and one fewer can't.
+10. No plan that meets the same deadline has fewer crossings.
 
 ## Other rules
 - Each target is the node's share, rounded up or down, and a group's targets add up to its load. A
   whole share is met exactly, so a node with no capacity ends empty.
-- Only the crossings decide which shares are rounded up. A node that holds more than its share may
-  be rounded down, and a small fraction may be rounded up ahead of a large one. Where several
-  choices are equally short, any of them will do.
-- A network that's already level gets no rounds.
-- Among the shortest routings to a group's targets, it gets one whose busiest link needs the fewest
-  rounds. All groups start in the first round, and share one list of rounds.
-- "Nearby" is counted in links. A plan makes no detour around a slow link, however many rounds that
-  would save.
+- Only the crossings, and any deadline, decide which shares are rounded up. A node that holds more
+  than its share may be rounded down, and a small fraction may be rounded up ahead of a large one.
+  Where several choices are equally short, any of them will do.
+- A network that's already level gets no rounds, so its fewest rounds is 0. No round is empty.
+- Each group is planned as if it were alone. All groups start in the first round, and share one list
+  of rounds.
+- Among the shortest routings to a group's targets, the ordinary plan takes one whose busiest link
+  needs the fewest rounds.
+- "Nearby" is counted in links. The ordinary plan makes no detour around a slow link, however many
+  rounds that would save.
+- A plan to a deadline may make detours, hold units back, and have a node lend units that it gets
+  back later. So units may cross a link both ways, in different rounds.
+- A group whose ordinary plan meets the deadline gets exactly those targets and transfers, in the
+  same rounds.
+- A deadline runs from 0 to 1,000 rounds. One that can't be met is refused with the lowest node in
+  any group that can't meet it. Asking for the fewest rounds, where 1,000 are too few, gets the
+  refusal that a deadline of 1,000 would.
 - A link with a limit of 0 connects nothing.
 - A group with a load and no capacity is refused. One with neither is left alone.
-- No network is refused for its size. On the shapes that README.md names, planning should take a few
-  seconds at most for 10,000 nodes, and about a minute at most for 100,000, also when most shares
-  have fractions.
+- No network is refused for its size. On the shapes that README.md names, the ordinary plan should
+  take a few seconds at most for 10,000 nodes, and about a minute at most for 100,000, also when
+  most shares have fractions.
+- A plan to a deadline, or the fewest rounds, should take a few seconds at most for 100 nodes, 300
+  links and 100 rounds, and about a minute at most for ten times the network or the rounds, however
+  large the loads are. A deadline that the ordinary plan meets should cost little more than going
+  through that plan, on any network.
 - A link from a node to itself is accepted, and never used.
 - A link has at most one transfer in a round.
 - The same input always gives the same targets and rounds. The order of transfers within a round
   means nothing.
 - If there are several problems, the nodes are reported first, then the links, and then a group
   with no capacity. Among nodes, or among links, the first in the list that's at fault is named.
+  After those comes a deadline that's out of range, and last one that can't be met.
