@@ -1,0 +1,50 @@
+import graph
+import random
+
+fn link(a: Int, b: Int, limit: Int) -> Link { Link { a, b, limit } }
+
+test "a link only carries units forward, and within its limit" {
+  expect Freight { links: [link(0, 1, 3)], is_paid: [true], supply: [3, -3] }.can_be_delivered()
+  blocked = each(link(1, 0, 3), link(0, 1, 2))
+  expect not Freight { links: [blocked], is_paid: [true], supply: [3, -3] }.can_be_delivered()
+}
+
+test "a free route is filled before a paid one, however large the amounts are" {
+  most = Int.max_value()
+  freight = Freight {
+    links: [link(0, 2, most), link(0, 1, most), link(1, 2, 5)],
+    is_paid: [true, false, false],
+    supply: [most, 0, -most],
+  }
+
+  expect freight.cheapest_flows() == [most - 5, 5, 5]
+}
+
+test "random freight costs what the graph library's cheapest flow does" (seed: Int) {
+  var rng = random.new(seed)
+  (last, total) = (rng.between(1, 9), rng.below(12))
+  links = List.filled_by(rng.below(60), _ => {
+    a = rng.between(0, last)
+    link(a, (a + rng.between(1, last)) % (last + 1), rng.below(6))
+  })
+
+  supply = List.filled_by(last + 1, node => total * (Int(node == 0) - Int(node == last)))
+  freight = Freight { links, is_paid: links.map(_ => rng.below(4) > 0), supply }
+
+  costs = freight.is_paid.map(is_paid => u32(Int(is_paid)))
+  edges = links.map(made => (made.a, made.b))
+  reference = graph.Network.from_edges(last + 1, edges) else panic("every node exists")
+  expected = reference.min_cost_flow(0, last, links.map(made => u32(made.limit)), costs, total)
+  expect freight.can_be_delivered() == (expected.total == total)
+  if expected.total < total { return }
+
+  var left = supply, cost = 0
+  for at, flow in freight.cheapest_flows() {
+    expect 0 <= flow <= links[at].limit
+    left[links[at].a] -= flow
+    left[links[at].b] += flow
+    cost += flow * costs[at]
+  }
+
+  expect left.all(amount => amount == 0) and cost == expected.cost(costs)
+}
