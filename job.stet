@@ -1,0 +1,91 @@
+// Says what it means for any rounds, ours or not, to level a network by a deadline.
+
+import ./network { Link, are_valid_links, joins }
+import ./rounds { Transfer, carried, received, sent, units_in, uses_of }
+
+pub const latest_deadline = 1000
+
+pub type Deadline = Int where 0 <= it <= latest_deadline
+
+// Each node has to end with its `least`, and has `room` for some more.
+pub data Job { links: List<Link>, loads: List<Int>, least: List<Int>, room: List<Int> }
+
+// What's left once each node has its least.
+pub fn Job.spare(self) -> Int {
+  proved require @is_valid()
+  claim never panics
+  claim result == @loads.sum() - @least.sum()
+
+  @loads.sum() - @least.sum()
+}
+
+pub spec fn Job.is_valid(self) -> Bool {
+  are_valid_links(@links, @loads.size)
+    and @least.size == @loads.size
+    and @room.size == @loads.size
+    and (every node, load in @loads { load >= 0 and @least[node] >= 0 and @room[node] >= 0 })
+    and @least.sum() <= @loads.sum() <= Int.max_value()
+}
+
+// A group's job has none of the links that can't carry anything.
+pub spec fn Job.is_for_group(self) -> Bool {
+  @is_valid() and every link in @links { link.is_open() }
+}
+
+// Lets a claim speak of every list of rounds.
+pub spec data Plan { rounds: List<List<Transfer>> }
+
+pub spec fn Job.is_possible_by(self, deadline: Int) -> Bool {
+  any plan: Plan { plan.rounds.size <= deadline and @is_done_by(plan.rounds) }
+}
+
+// Whether no plan that meets a deadline has fewer crossings than this.
+pub spec fn Job.needs_crossings(self, count: Int, deadline: Int) -> Bool {
+  every plan: Plan {
+    if plan.rounds.size <= deadline and @is_done_by(plan.rounds) { count <= crossings(plan.rounds) }
+  }
+}
+
+pub spec fn Job.is_done_by(self, rounds: [List<Transfer>]) -> Bool {
+  @least.size == @loads.size
+    and @room.size == @loads.size
+    and (every round in rounds { fits_links(round, @links) })
+    and every node, load in @loads {
+      is_never_short(rounds, node, load)
+        and @least[node] <= load + gained(rounds, node) <= @least[node] + @room[node]
+    }
+}
+
+// Whether each transfer is over a link between two nodes, and no link carries more than its limit.
+pub spec fn fits_links(round: [Transfer], links: [Link]) -> Bool {
+  are_over_links(round, links) and every at, link in links { carried(round, at) <= link.limit }
+}
+
+pub spec fn are_over_links(round: [Transfer], links: [Link]) -> Bool {
+  every each in round {
+    each.amount > 0
+      and each.link < links.size
+      and links[each.link].is_open()
+      and joins(links[each.link], each.from, each.to)
+  }
+}
+
+// Whether a node that begins with this load only sends what it held when each round began.
+pub spec fn is_never_short(rounds: [List<Transfer>], node: Int, load: Int) -> Bool {
+  every at, round in rounds { sent(round, node) <= load + gained(rounds[..at], node) }
+}
+
+// Whether no round is empty, and a link has at most one transfer in each.
+pub spec fn are_tidy(rounds: [List<Transfer>], links: [Link]) -> Bool {
+  every round in rounds { round.size > 0 and uses_links_once(round, links) }
+}
+
+pub spec fn uses_links_once(round: [Transfer], links: [Link]) -> Bool {
+  every link in 0..links.size { uses_of(round, link) <= 1 }
+}
+
+pub spec fn gained(rounds: [List<Transfer>], node: Int) -> Int {
+  rounds.sum(round => received(round, node) - sent(round, node))
+}
+
+pub spec fn crossings(rounds: [List<Transfer>]) -> Int { rounds.sum(round => units_in(round)) }
