@@ -1,0 +1,26 @@
+// Moves a load from one end of an empty chain to the other.
+fn relay(load: Int, link_count: Int, limit: Int) -> Job {
+  zeros = List.filled(link_count, 0)
+  Job {
+    links: List.filled_by(link_count, at => Link { a: at, b: at + 1, limit }),
+    loads: [load] + zeros,
+    least: zeros + [load],
+    room: zeros + [0],
+  }
+}
+
+test "each relay adds a round to what the bottleneck needs" {
+  relays = each(0..40)
+  expect bottleneck_rounds(relay(10, relays + 1, 3)) == 4
+  expect earliest_deadline(relay(10, relays + 1, 3)) == 4 + relays
+}
+
+test "the search ends at the latest deadline" {
+  expect earliest_deadline(relay(998, 3, 1)) == 1000
+  expect earliest_deadline(relay(each(999, 1000, 1001, Int.max_value()), 3, 1)) is none
+}
+
+test "a region only keeps as many spare units as there are, and as it has room for" {
+  job = Job { links: [Link { a: 0, b: 1, limit: 1 }], loads: [9, 0], least: [4, 4], room: [5, 1] }
+  expect bottleneck_rounds(job) == 4 and bottleneck_rounds(Job { ..job, room: [0, 1] }) == 5
+}
