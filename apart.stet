@@ -11,9 +11,9 @@ import ./routing { Flow, Routing, is_routing, net_inflow, route }
 import ./shares { group_sum }
 
 // Lists the nodes, or the links, that are in each group. They keep the order that they had.
-type Roster {
-  members: List<List<Int>>,
-  places: List<Size>,  // Where each one is among its group's members.
+pub type Roster {
+  pub readonly members: List<List<Int>>,
+  pub readonly places: List<Size>,  // Where each one is among its group's members.
 }
 
 // Does what `route` does, for each group.
@@ -69,16 +69,16 @@ pub fn route_apart(links: [Link], groups: [Size], surplus: [Int], room: [Int]) -
 }
 
 // A link that can't carry anything may join two groups, so it's in neither.
-fn group_of(link: Link, groups: [Size]) -> Size? {
+pub fn group_of(link: Link, groups: [Size]) -> Size? {
   if link.is_open() { groups[link.a] } else { none }
 }
 
-fn renumbered(link: Link, places: [Size]) -> Link {
+pub fn renumbered(link: Link, places: [Size]) -> Link {
   Link { ..link, a: places[link.a], b: places[link.b] }
 }
 
 // Takes the group of each node or link, if it has one.
-fn Roster.new(groups: [Size?], group_count: Size) -> Roster {
+pub fn Roster.new(groups: [Size?], group_count: Size) -> Roster {
   proved require every found in groups { found is not some(group) or group < group_count }
   claim never panics
   claim result.members.size == group_count and result.places.size == groups.size

@@ -15,7 +15,9 @@ part proofs/leveling
 
 import ./apart { route_apart }
 import ./basin { highest_keep }
+import ./deadlines { Jobs }
 import ./groups { are_connected, find_groups }
+import ./job { Job }
 import ./network {
   are_valid_links, are_valid_nodes, check_links, check_nodes, is_first_link_problem,
   is_first_node_problem,
@@ -56,18 +58,7 @@ pub fn plan(nodes: [Node], links: [Link]) -> Rounds fails Problem {
   // proved.stet shows from this that no other rounding would take fewer crossings.
   claim if succeeds { is_rounded_by(result.slope(), result.targets, nodes, links) }
 
-  check_nodes(nodes)
-  check_links(links, nodes.size)
-  node_groups = find_groups(links, nodes.size)
-
-  // A node's group is exactly the nodes that it's connected to, so the two have the same totals.
-  prove every node in 0..nodes.size {
-    connected_load(nodes, links, node) == group_load(nodes, node_groups, node_groups[node])
-      and connected_capacity(nodes, links, node)
-        == group_capacity(nodes, node_groups, node_groups[node])
-  }
-
-  shares = find_shares(nodes, node_groups)
+  (node_groups, shares) = share_out(nodes, links)
   surplus = List.filled_by(nodes.size, node => nodes[node].load - shares[node].whole)
   room = shares.map(share => share.room())
   proof spare_units_add_up(nodes, node_groups, shares, surplus)
@@ -84,6 +75,48 @@ pub fn plan(nodes: [Node], links: [Link]) -> Rounds fails Problem {
   }
 
   rounds.schedule(links, nodes.map(node => node.load), targets, routing)
+}
+
+// Returns the smallest deadline that can be met.
+pub fn fewest_rounds(nodes: [Node], links: [Link]) -> Int fails Problem {
+  claim never panics
+  claim terminates
+
+  list_jobs(nodes, links).fewest_rounds()
+}
+
+fn list_jobs(nodes: [Node], links: [Link]) -> Jobs fails Problem {
+  claim never panics
+
+  (node_groups, shares) = share_out(nodes, links)
+  whole = Job {
+    links,
+    loads: nodes.map(node => node.load),
+    least: shares.map(share => share.whole),
+    room: shares.map(share => share.room()),
+  }
+
+  Jobs.new(whole, node_groups)
+}
+
+// Checks a network, and returns each node's group and its share.
+fn share_out(nodes: [Node], links: [Link]) -> (List<Size>, List<Share>) fails Problem {
+  claim never panics
+  claim terminates
+
+  check_nodes(nodes)
+  check_links(links, nodes.size)
+  node_groups = find_groups(links, nodes.size)
+
+  // A node's group is exactly the nodes that it's connected to, so the two have the same totals.
+  prove every node in 0..nodes.size {
+    connected_load(nodes, links, node) == group_load(nodes, node_groups, node_groups[node])
+      and connected_capacity(nodes, links, node)
+        == group_capacity(nodes, node_groups, node_groups[node])
+  }
+
+  shares = find_shares(nodes, node_groups)
+  (node_groups, shares)
 }
 
 pub spec fn can_be_leveled(nodes: [Node], links: [Link]) -> Bool {

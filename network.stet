@@ -18,6 +18,7 @@ pub type Problem =
   | no_capacity(Size)  // This node holds units, but no node in its group has any capacity.
   | unknown_node(Size)
   | negative_limit(Size)
+  | too_soon(Size, Int)  // This node's group can't be level by this deadline.
 
 Problem is Shown {
   fn text(self) -> Text {
@@ -31,6 +32,7 @@ Problem is Shown {
       :no_capacity(node) => "node {node} has a load, but its group has no capacity"
       :unknown_node(link) => "link {link} names a node that doesn't exist"
       :negative_limit(link) => "link {link} has a negative limit"
+      :too_soon(node, deadline) => "the group of node {node} can't be level by round {deadline}"
     }
   }
 }

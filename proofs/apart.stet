@@ -3,7 +3,7 @@
 part of apart
 
 // Whether these are the members of each group, and their places, among the first `count`.
-spec fn lists(members: [List<Int>], places: [Size], groups: [Size?], count: Int) -> Bool {
+pub spec fn lists(members: [List<Int>], places: [Size], groups: [Size?], count: Int) -> Bool {
   places.size == groups.size
     and 0 <= count <= groups.size
     and (every group, list in members {
