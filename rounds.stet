@@ -16,6 +16,7 @@ pub type Rounds {
   flows: List<Flow>,  // What has still to cross each link.
   outlets: List<List<Size>>,  // The links on which each node still has to send, most urgent last.
   ready: List<Size>,  // Only these nodes may be able to send, so a round needn't look at others.
+  timetable: Deque<List<Transfer>>,  // The rounds to come for groups that a deadline has hurried.
   heights: ProofOnly<List<Height>>,
 }
   claim @heights.size == @loads.size and runs_downhill(@flows, @links, @heights)
@@ -46,6 +47,7 @@ pub fn schedule(
     outlets: list_outlets(routing.flows, urgencies(links, routing), loads.size),
     ready: List.filled_by(loads.size, node => Size(node)),
     flows: routing.flows,
+    timetable: Deque<List<Transfer>>(),
     heights: proof_only(routing.heights),
     links,
     loads,
@@ -114,95 +116,148 @@ pub Rounds is Iterator {
         and sends_all_it_can(round, (old self).unsent(), old @loads, @links)
     }
 
-    spec before = self
-
-    // All units leave before any arrive, so a relay only passes on what earlier rounds brought it.
-    var round = List<Transfer>()
-    while @ready.last() is some(from) {
-      decreases (@flows.sum(flow => flow.amount), @ready.size)
-      invariant @loads.size == before.loads.size and runs_downhill(@flows, @links, @heights)
-      invariant holds_own_links(@outlets, @flows)
-      invariant has_every_sender(@ready, @loads, @outlets)
-      invariant every node, load in @loads {
-        load >= 0 and load == before.loads[node] - sent(round, node)
-      }
-
-      // Counting what's on its way, each node is still headed for its target.
-      invariant every node, load in @loads {
-        load + received(round, node) + net_inflow(@flows, node) == @targets[node]
-      }
-
-      // A link is either waiting at its node or in this round, so it's never used twice.
-      invariant every link, flow in @flows {
-        @outlets[flow.from].count_of(link) + uses_of(round, link)
-          == min(before.flows[link].amount, 1)
-      }
-
-      invariant every link in 0..@flows.size {
-        carried(round, link) <= if uses_of(round, link) == 0 { 0 } else { @links[link].limit }
-      }
-
-      invariant every each in round { carried(round, each.link) == each.amount }
-
-      invariant @loads.sum() + units_in(round) == before.loads.sum()
-      invariant @flows.sum(flow => flow.amount) + units_in(round) == before.units_left()
-      invariant carries_out(round, before.flows, @flows)
-
-      // A link only gets less than it could take if its node has run out.
-      invariant every each in round {
-        each.amount == min(@links[each.link].limit, before.flows[each.link].amount)
-          or @loads[each.from] == 0
-      }
-
-      if @loads[from] > 0 and @outlets[from].pop() is some(link) {
-        amount = min(@loads[from], min(@links[link].limit, @flows[link].amount))
-        @loads[from] -= amount
-        @flows[link].amount -= amount
-        round.push(Transfer { link, from, to: @flows[link].to, amount })
-      } else {
-        _ = @ready.pop()
-      }
-    }
-
-    prove every link, flow in @flows {
-      flow.amount == 0 or carried(round, link) == @links[link].limit or @loads[flow.from] == 0
-    } by {
-      cases uses_of(round, link) == 0
-    }
-
-    prove sends_all_it_can(round, before.flows, before.loads, @links)
-    if round.is_empty() {
-      proof never_stalls(@flows, @links, @heights, @loads, @targets)
-      return none
-    }
-
-    spec sent_off = @loads
-
-    // Going backward puts each node's unfinished links back in the order that they had.
-    for at, transfer in reverse round {
-      invariant @loads.size == sent_off.size
-      invariant holds_own_links(@outlets, @flows)
-      invariant has_every_sender(@ready, @loads, @outlets)
-      invariant every node, load in @loads {
-        load >= 0 and load == sent_off[node] + received(round[at..], node)
-      }
-
-      invariant every link, flow in @flows {
-        flow.amount == 0 or @outlets[flow.from].count_of(link) + uses_of(round[..at], link) == 1
-      }
-
-      invariant @loads.sum() == sent_off.sum() + round[at..].sum(each => each.amount)
-
-      @loads[transfer.to] += transfer.amount
-      @ready.push(transfer.to)
-      if @flows[transfer.link].amount > 0 {
-        @outlets[transfer.from].push(transfer.link)
-        @ready.push(transfer.from)
-      }
-    }
-
-    round
+    var round = @send_flows()
+    round += @send_timed()
+    if round.is_empty() { none } else { round }
   }
+}
+
+// Returns the round that would follow so many more, if there's one.
+internal fn Rounds.round_after(self, count: Int) -> List<Transfer>? {
+  claim never panics
+  claim terminates
+
+  var ahead = copy self
+  for _ in 0..count { _ = ahead.next() }
+  ahead.next()
+}
+
+// Has some whole groups follow a timetable, in place of all that they were to do.
+internal fn Rounds.follow(edit self, take timetable: List<List<Transfer>>, is_timed: [Bool]) {
+  claim never panics
+  claim terminates
+
+  var ends = copy @loads
+  for round in timetable { carry_out(edit ends, round) }
+
+  @targets =
+    List.filled_by(ends.size, node => if is_timed[node] { ends[node] } else { @targets[node] })
+  @outlets =
+    List.filled_by(ends.size, node => if is_timed[node] { List<Size>() } else { @outlets[node] })
+  @flows = @flows.map(flow => if is_timed[flow.from] { Flow { ..flow, amount: 0 } } else { flow })
+  @timetable = Deque.of(timetable)
+}
+
+// Takes the next round from the timetable.
+fn Rounds.send_timed(edit self) -> List<Transfer> {
+  claim never panics
+
+  round = @timetable.pop_front() else return []
+  carry_out(edit @loads, round)
+  round
+}
+
+fn carry_out(edit loads: [Int], round: [Transfer]) {
+  claim never panics
+
+  for transfer in round {
+    loads[transfer.from] -= transfer.amount
+    loads[transfer.to] += transfer.amount
+  }
+}
+
+// Sends as much of each flow as the loads and limits allow.
+fn Rounds.send_flows(edit self) -> List<Transfer> {
+  claim never panics
+  claim terminates
+
+  spec before = self
+
+  // All units leave before any arrive, so a relay only passes on what earlier rounds brought it.
+  var round = List<Transfer>()
+  while @ready.last() is some(from) {
+    decreases (@flows.sum(flow => flow.amount), @ready.size)
+    invariant @loads.size == before.loads.size and runs_downhill(@flows, @links, @heights)
+    invariant holds_own_links(@outlets, @flows)
+    invariant has_every_sender(@ready, @loads, @outlets)
+    invariant every node, load in @loads {
+      load >= 0 and load == before.loads[node] - sent(round, node)
+    }
+
+    // Counting what's on its way, each node is still headed for its target.
+    invariant every node, load in @loads {
+      load + received(round, node) + net_inflow(@flows, node) == @targets[node]
+    }
+
+    // A link is either waiting at its node or in this round, so it's never used twice.
+    invariant every link, flow in @flows {
+      @outlets[flow.from].count_of(link) + uses_of(round, link) == min(before.flows[link].amount, 1)
+    }
+
+    invariant every link in 0..@flows.size {
+      carried(round, link) <= if uses_of(round, link) == 0 { 0 } else { @links[link].limit }
+    }
+
+    invariant every each in round { carried(round, each.link) == each.amount }
+
+    invariant @loads.sum() + units_in(round) == before.loads.sum()
+    invariant @flows.sum(flow => flow.amount) + units_in(round) == before.units_left()
+    invariant carries_out(round, before.flows, @flows)
+
+    // A link only gets less than it could take if its node has run out.
+    invariant every each in round {
+      each.amount == min(@links[each.link].limit, before.flows[each.link].amount)
+        or @loads[each.from] == 0
+    }
+
+    if @loads[from] > 0 and @outlets[from].pop() is some(link) {
+      amount = min(@loads[from], min(@links[link].limit, @flows[link].amount))
+      @loads[from] -= amount
+      @flows[link].amount -= amount
+      round.push(Transfer { link, from, to: @flows[link].to, amount })
+    } else {
+      _ = @ready.pop()
+    }
+  }
+
+  prove every link, flow in @flows {
+    flow.amount == 0 or carried(round, link) == @links[link].limit or @loads[flow.from] == 0
+  } by {
+    cases uses_of(round, link) == 0
+  }
+
+  prove sends_all_it_can(round, before.flows, before.loads, @links)
+  if round.is_empty() {
+    proof never_stalls(@flows, @links, @heights, @loads, @targets)
+    return round
+  }
+
+  spec sent_off = @loads
+
+  // Going backward puts each node's unfinished links back in the order that they had.
+  for at, transfer in reverse round {
+    invariant @loads.size == sent_off.size
+    invariant holds_own_links(@outlets, @flows)
+    invariant has_every_sender(@ready, @loads, @outlets)
+    invariant every node, load in @loads {
+      load >= 0 and load == sent_off[node] + received(round[at..], node)
+    }
+
+    invariant every link, flow in @flows {
+      flow.amount == 0 or @outlets[flow.from].count_of(link) + uses_of(round[..at], link) == 1
+    }
+
+    invariant @loads.sum() == sent_off.sum() + round[at..].sum(each => each.amount)
+
+    @loads[transfer.to] += transfer.amount
+    @ready.push(transfer.to)
+    if @flows[transfer.link].amount > 0 {
+      @outlets[transfer.from].push(transfer.link)
+      @ready.push(transfer.from)
+    }
+  }
+
+  round
 }
 
 // Whether the nodes and links could carry out a round, with each transfer made at the same moment.

@@ -48,3 +48,21 @@ test "a node that's short of units keeps its slowest link busy" {
   links = [link(0, 1, 2)][..] + each([fast, slow], [slow, fast])
   expect rounds_between(links, [200, 0, 0, 0], [0, 0, 100, 100]).count() == 101
 }
+
+test "looking ahead finds a later round, and uses none up" {
+  rounds = rounds_between([link(0, 1, 2)], [3, 0], [0, 3])
+  expect rounds.round_after(1) == [Transfer { link: 0, from: 0, to: 1, amount: 1 }]
+  expect rounds.round_after(each(2, 9)) is none and rounds.loads == [3, 0]
+}
+
+test "one group follows a timetable, while another's flows run beside it" {
+  var rounds = rounds_between([link(0, 1, 1), link(2, 3, 5)], [3, 0, 9, 0], [0, 3, 0, 9])
+  out = Transfer { link: 1, from: 2, to: 3, amount: 5 }
+  rounds.follow(
+    [[out], [Transfer { ..out, from: 3, to: 2, amount: 1 }]],
+    [false, false, true, true],
+  )
+  expect rounds.targets == [0, 3, 5, 4]
+  expect described(rounds) == ["0>1:1 2>3:5", "0>1:1 3>2:1", "0>1:1"]
+  expect rounds.next() is not none and rounds.loads == [2, 1, 4, 5]
+}
