@@ -1,9 +1,11 @@
 // Holds each connected group to a deadline as a network of its own.
 
 import ./apart { Roster, group_of, renumbered }
-import ./fewest { earliest_deadline }
-import ./job { Deadline, Job, latest_deadline }
-import ./network { Problem }
+import ./fewest { bottleneck_rounds, earliest_deadline }
+import ./job { Job }
+import ./network { Deadline, Problem, latest_deadline }
+import ./rounds { Rounds, Transfer }
+import ./unrolled { cheapest_rounds }
 
 // A whole network's job, with the nodes and links of each group listed.
 pub type Jobs {
@@ -37,6 +39,49 @@ pub fn Jobs.fewest_rounds(self) -> Deadline fails Problem {
   }
 
   slowest
+}
+
+// Takes the ordinary plan, and gives a timetable to each group that it would level too late.
+pub fn Jobs.hurry(self, take rounds: Rounds, deadline: Deadline) -> Rounds fails Problem {
+  claim never panics
+  claim terminates
+
+  // A group sends something in every round until it's level, so the first look finds all that are
+  // late.
+  var is_late = List.filled(@groups.size, false)
+  while rounds.round_after(deadline) is some(overrun) {
+    for transfer in overrun { is_late[@groups[transfer.from]] = true }
+    rounds.follow(@timetable(is_late, deadline), @groups.map(group => is_late[group]))
+  }
+
+  rounds
+}
+
+// Returns the cheapest rounds for the late groups, which all start in the first.
+fn Jobs.timetable(self, is_late: [Bool], deadline: Deadline) -> List<List<Transfer>> fails Problem {
+  claim never panics
+  claim terminates
+
+  var timetable = List.filled(deadline, List<Transfer>())
+  for group in 0..@groups.size {
+    if not is_late[group] { continue }
+    job = @job_of(group)
+    if deadline < bottleneck_rounds(job) { fail :too_soon(group, deadline) }
+    own_rounds = cheapest_rounds(job, deadline) else fail :too_soon(group, deadline)
+    for at, round in own_rounds { timetable[at] += round.map(each => @restored(each, group)) }
+  }
+
+  timetable.filter(round => round.size > 0)
+}
+
+// Gives a group's transfer the numbers that its link and nodes have in the whole network.
+fn Jobs.restored(self, transfer: Transfer, group: Size) -> Transfer {
+  Transfer {
+    link: @link_roster.members[group][transfer.link],
+    from: @node_roster.members[group][transfer.from],
+    to: @node_roster.members[group][transfer.to],
+    amount: transfer.amount,
+  }
 }
 
 fn Jobs.job_of(self, group: Size) -> Job {

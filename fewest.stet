@@ -1,7 +1,7 @@
 // Finds the fewest rounds in which one group can be leveled.
 
-import ./job { Deadline, Job, latest_deadline }
-import ./network { Link }
+import ./job { Job }
+import ./network { Deadline, Link, latest_deadline }
 import ./pipes { Pipes }
 import ./unrolled { can_meet }
 

@@ -3,10 +3,6 @@
 import ./network { Link, are_valid_links, joins }
 import ./rounds { Transfer, carried, received, sent, units_in, uses_of }
 
-pub const latest_deadline = 1000
-
-pub type Deadline = Int where 0 <= it <= latest_deadline
-
 // Each node has to end with its `least`, and has `room` for some more.
 pub data Job { links: List<Link>, loads: List<Int>, least: List<Int>, room: List<Int> }
 

@@ -20,7 +20,7 @@ import ./groups { are_connected, find_groups }
 import ./job { Job }
 import ./network {
   are_valid_links, are_valid_nodes, check_links, check_nodes, is_first_link_problem,
-  is_first_node_problem,
+  is_first_node_problem, latest_deadline,
 }
 import ./pipes { total_of }
 import ./rounds
@@ -75,6 +75,17 @@ pub fn plan(nodes: [Node], links: [Link]) -> Rounds fails Problem {
   }
 
   rounds.schedule(links, nodes.map(node => node.load), targets, routing)
+}
+
+// Returns the plan with the fewest crossings among those that take at most `deadline` rounds. A
+// group that `plan` levels in time gets just what it would from `plan`.
+pub fn plan_by(nodes: [Node], links: [Link], deadline: Int) -> Rounds fails Problem {
+  claim never panics
+  claim terminates
+
+  jobs = list_jobs(nodes, links)
+  if not (0 <= deadline <= latest_deadline) { fail :deadline_out_of_range }
+  jobs.hurry(plan(nodes, links), deadline)
 }
 
 // Returns the smallest deadline that can be met.

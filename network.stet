@@ -9,7 +9,12 @@ pub data Node {
 // Lets nodes a and b exchange up to `limit` units in each round, in either direction.
 pub data Link { a: Int, b: Int, limit: Int }
 
-// Each case holds the position of the node or link that's at fault.
+pub const latest_deadline = 1000
+
+// The most rounds that a plan may take.
+pub type Deadline = Int where 0 <= it <= latest_deadline
+
+// A case that's about a node or a link holds its position.
 pub type Problem =
   | negative_load(Size)
   | negative_capacity(Size)
@@ -18,6 +23,7 @@ pub type Problem =
   | no_capacity(Size)  // This node holds units, but no node in its group has any capacity.
   | unknown_node(Size)
   | negative_limit(Size)
+  | deadline_out_of_range
   | too_soon(Size, Int)  // This node's group can't be level by this deadline.
 
 Problem is Shown {
@@ -32,6 +38,7 @@ Problem is Shown {
       :no_capacity(node) => "node {node} has a load, but its group has no capacity"
       :unknown_node(link) => "link {link} names a node that doesn't exist"
       :negative_limit(link) => "link {link} has a negative limit"
+      :deadline_out_of_range => "the deadline must be from 0 to {latest_deadline} rounds"
       :too_soon(node, deadline) => "the group of node {node} can't be level by round {deadline}"
     }
   }

@@ -26,6 +26,7 @@ test "each problem is put in its own words" {
   expect "{Problem.unknown_node(3)}" == "link 3 names a node that doesn't exist"
   expect "{Problem.negative_limit(4)}" == "link 4 has a negative limit"
   expect "{Problem.no_capacity(5)}" == "node 5 has a load, but its group has no capacity"
+  expect "{Problem.deadline_out_of_range}" == "the deadline must be from 0 to 1000 rounds"
   expect "{Problem.too_soon(5, 4)}" == "the group of node 5 can't be level by round 4"
   expect "{Problem.load_overflow(6)}" == "the loads up to node 6 add up to more than an Int holds"
   expect "{Problem.capacity_overflow(7)}"

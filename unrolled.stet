@@ -6,8 +6,8 @@
 // to one more node, the pool. So every plan is a flow, and every flow is a plan.
 
 import ./freight { Freight }
-import ./job { Deadline, Job, are_tidy, crossings }
-import ./network { Link }
+import ./job { Job, are_tidy, crossings }
+import ./network { Deadline, Link }
 import ./rounds { Transfer }
 
 pub fn can_meet(job: Job, deadline: Deadline) -> Bool {
