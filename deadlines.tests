@@ -1,3 +1,4 @@
+import random
 import ./leveling { Link, Node, fewest_rounds, plan, plan_by }
 
 type Network { nodes: List<Node>, links: List<Link> }
@@ -156,4 +157,124 @@ test "what the ordinary plan refuses is reported before the deadline" {
 
   expect broken.within(each(-1, 0, 1001)) fails found and found == problem
   expect broken.fewest() fails first and first == problem
+}
+
+// What follows is a slow model that's written from the ticket. It tries every round that the rules
+// allow, so knows nothing of flows or heights.
+
+// Partway through a round: what each node may still send, and what it'll hold afterward.
+data Moment { free: List<Int>, loads: List<Int> }
+
+fn keep_fewer<K: Key + Copy>(edit crossings: Map<K, Int>, take key: K, count: Int) {
+  edit fewest = crossings.get_or_insert(key, count)
+  fewest = min(fewest, count)
+}
+
+// Takes the fewest crossings that lead to each list of loads, and allows one more round.
+fn one_round_later(reached: Map<List<Int>, Int>, links: [Link]) -> Map<List<Int>, Int> {
+  var moments = Map<Moment, Int>()
+  for loads, count in reached { moments[Moment { free: loads, loads }] = count }
+  for link in links {
+    var next = Map<Moment, Int>()
+    for moment, count in moments {
+      for amount in -min(link.limit, moment.free[link.b])..=min(link.limit, moment.free[link.a]) {
+        var after = copy moment
+        after.free[if amount > 0 { link.a } else { link.b }] -= amount.abs()
+        after.loads[link.a] -= amount
+        after.loads[link.b] += amount
+        keep_fewer(edit next, after, count + amount.abs())
+      }
+    }
+
+    moments = next
+  }
+
+  var later = Map<List<Int>, Int>()
+  for moment, count in moments { keep_fewer(edit later, moment.loads, count) }
+  later
+}
+
+fn is_level_group(loads: [Int], nodes: [Node]) -> Bool {
+  (load, capacity) = (loads.sum(), nodes.sum(node => node.capacity))
+  List
+    .filled_by(nodes.size, at => loads[at] * capacity - load * nodes[at].capacity)
+    .all(error => error.abs() < capacity)
+}
+
+// Makes one connected group, with slow links and fast ones, and its load mostly on a few nodes.
+fn random_group(node_count: Int, load: Int, edit rng: random.Rng) -> Network {
+  var nodes = List.filled_by(node_count, _ => Node { load: 0, capacity: rng.below(3) })
+  nodes[node_count - 1].capacity += 1
+  for _ in 0..load { nodes[rng.between(0, rng.below(node_count))].load += 1 }
+
+  var ends = List.filled_by(node_count - 1, at => (rng.between(0, at), at + 1))
+  for _ in 0..node_count { ends.push((rng.below(node_count), rng.below(node_count))) }
+  Network { nodes, links: ends.map(((a, b)) => Link { a, b, limit: 1 + 3 * rng.below(2) }) }
+}
+
+test "the fewest rounds and crossings are those of trying every plan" (seed: Int) {
+  var rng = random.new(seed)
+  group = random_group(rng.between(2, 4), rng.between(1, 8), edit rng)
+  var reached = Map.of_pairs([(group.nodes.map(node => node.load), 0)])
+  for deadline in 0..=group.ordinary().rounds.size {
+    options = reached.filter((loads, _) => is_level_group(loads, group.nodes))
+    if options.values().min() is some(crossings) {
+      outcome = group.within(deadline)
+      expect is_level_group(outcome.targets, group.nodes) and outcome.crossings() == crossings
+      expect group.fewest() <= deadline
+    } else {
+      expect group.within(deadline) fails :too_soon(0, found) and found == deadline
+      expect group.fewest() > deadline
+    }
+
+    reached = one_round_later(reached, group.links)
+  }
+}
+
+test "each group gets what it would alone, which is its ordinary plan if that's in time" (
+  seed: Int,
+) {
+  var rng = random.new(seed)
+  size = rng.between(2, 8)
+  parts = List.filled_by(3, _ => random_group(size, rng.below(60), edit rng))
+
+  // The groups take turns in the lists of nodes and links.
+  together = Network {
+    nodes: List.filled_by(3 * size, at => parts[at % 3].nodes[at / 3]),
+    links: List.filled_by(3 * parts[0].links.size, at => {
+      own = parts[at % 3].links[at / 3]
+      Link { ..own, a: 3 * own.a + at % 3, b: 3 * own.b + at % 3 }
+    }) + [Link { a: 0, b: 1, limit: 0 }],
+  }
+
+  fewest = parts.map(group => group.fewest())
+  expect together.fewest() == fewest.max()
+  for deadline in fewest + [together.fewest() + 1] {
+    if fewest.find_where(count => count > deadline) is some(first) {
+      expect together.within(deadline) fails :too_soon(node, _) and node == first
+      continue
+    }
+
+    outcome = together.within(deadline)
+    for at, group in parts {
+      alone = group.within(deadline)
+      expect outcome.every_third(at) == alone
+      expect (alone == group.ordinary()) == (group.ordinary().rounds.size <= deadline)
+    }
+  }
+}
+
+// Picks out one of three groups, up to its last round, and numbers it from 0 again.
+fn Outcome.every_third(self, first: Int) -> Outcome {
+  var own = @rounds.map(round => {
+    round.filter(made => made.from % 3 == first).map(made => {
+      Transfer { ..made, link: made.link / 3, from: made.from / 3, to: made.to / 3 }
+    })
+  })
+
+  while own.last()?.size == 0 { _ = own.pop() }
+  Outcome {
+    targets: List.filled_by(@targets.size / 3, at => @targets[3 * at + first]),
+    rounds: own,
+  }
 }
