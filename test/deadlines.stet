@@ -1,0 +1,125 @@
+// Checks how long a deadline and the fewest rounds take, with loads counted in bytes and about
+// three links for each node.
+import leveling { Link, Node }
+import random
+
+type Shape = chain | band | grid | mesh | racks
+type Pattern = heap | half_full | any_load | mostly_relays
+type Limits = alike | any_magnitude
+
+// Returns the earlier nodes that a node is linked to.
+fn neighbors(shape: Shape, node: Int, node_count: Int, edit rng: random.Rng) -> List<Int> {
+  width = node_count.isqrt()
+  earlier: List<Int> = match shape {
+    :chain => [node - 1, node - 1, node - 1]
+    :band => [node - 1, node - 2, node - 3]
+    :grid if node % width == 0 => [node - width]
+    :grid => [node - 1, node - width, node - width - 1]
+    :mesh => [rng.below(node), rng.below(node), rng.below(node)]
+    :racks => [node - 1, node - 10, if node % 10 == 0 { 0 } else { node - node % 10 }]
+  }
+
+  earlier.filter(other => other >= 0)
+}
+
+fn make_links(shape: Shape, limits: Limits, node_count: Int, edit rng: random.Rng) -> List<Link> {
+  var links = List<Link>()
+  for b in 1..node_count {
+    for a in neighbors(shape, b, node_count, edit rng) {
+      most = if limits is :alike { 1 << 30 } else { 1 << rng.between(16, 36) }
+      links.push(Link { a, b, limit: rng.between(most / 10, most) })
+    }
+  }
+
+  links
+}
+
+fn make_node(pattern: Pattern, node: Int, count: Int, edit rng: random.Rng) -> Node {
+  match pattern {
+    :heap => Node { load: if node == 0 { 999 } else { 0 } }
+    :half_full => Node { load: if node < count / 2 { 999 } else { 0 } }
+    :any_load => Node { load: rng.below(1000), capacity: rng.between(1, 4) }
+    :mostly_relays => Node {
+      load: rng.below(1000) * Int(node % 7 == 0),
+      capacity: Int(node % 10 == 9),
+    }
+  }
+}
+
+// Multiplies the loads until the links need about so many rounds. That's when one round would just
+// do, if the links were that many times as fast and every node had plenty to lend.
+fn scaled(nodes: [Node], links: [Link], rounds: Int) -> List<Node> {
+  (load, capacity) = (nodes.sum(node => node.load), nodes.sum(node => node.capacity))
+  faster = links.map(link => Link { ..link, limit: link.limit * rounds })
+  var scale = 1
+  for bit in reverse 0..32 {
+    trial = scale + (1 << bit)
+    stocked = nodes.map(node => {
+      Node { load: (1 << 50) + node.load * trial - load * trial * node.capacity / capacity }
+    })
+
+    _ = leveling.plan_by(stocked, faster, 1) catch :too_soon(_, _) { continue }
+    scale = trial
+  }
+
+  nodes.map(node => Node { ..node, load: node.load * scale })
+}
+
+fn check_time<E>(name: Str, limit: Duration, work: fn() -> Int fails E) -> Int {
+  start = Clock.monotonic()
+  rounds = work()
+  taken = Clock.monotonic() - start
+  Console.print("{name}: {rounds} rounds in {taken.ms()} ms")
+  if taken > limit { panic("planning was too slow") }
+  rounds
+}
+
+fn check_network(name: Str, nodes: [Node], links: [Link], deadline: Int, limit: Duration) {
+  // On a long network, units may have further to go than there are rounds.
+  used = check_time("{name}, by round {deadline}", limit, () => {
+    leveling.plan_by(nodes, links, deadline).count() catch :too_soon(_, _) { 0 }
+  })
+
+  if used == 0 { return }
+  fewest = check_time("{name}, the fewest", limit, () => leveling.fewest_rounds(nodes, links))
+  tight = check_time("{name}, by then", limit, () => leveling.plan_by(nodes, links, fewest).count())
+  if not (tight == fewest and fewest <= used <= deadline) { panic("the answers don't agree") }
+}
+
+pub fn check_size(node_count: Int, deadline: Int, limit: Duration) {
+  for shape in Shape.all {
+    for limits in Limits.all {
+      for pattern in Pattern.all {
+        var rng = random.new(1)
+        links = make_links(shape, limits, node_count, edit rng)
+        nodes = List.filled_by(node_count, node => make_node(pattern, node, node_count, edit rng))
+        name = "{node_count} nodes, {shape}, {limits}, {pattern}"
+        check_network(name, scaled(nodes, links, deadline * 9 / 10), links, deadline, limit)
+      }
+    }
+  }
+}
+
+// A large group that's in time mustn't be unrolled, even if a small one beside it is late.
+fn check_in_time(node_count: Int) {
+  var rng = random.new(1)
+  var links = make_links(:mesh, :alike, node_count, edit rng)
+  var nodes = List.filled_by(node_count, _ => Node { load: rng.below(1 << 35) })
+
+  start = Clock.monotonic()
+  ordinary = leveling.plan(nodes, links).count()
+  measure = Clock.monotonic() - start
+  Console.print("the ordinary plan: {ordinary} rounds in {measure.ms()} ms")
+  used = check_time("in time", measure * 5, () => leveling.plan_by(nodes, links, 1000).count())
+  if used != ordinary { panic("that isn't the ordinary plan") }
+
+  (a, b, relay) = (node_count, node_count + 1, node_count + 2)
+  nodes += [Node { load: 4000 }, Node { load: 0 }, Node { load: 2000 }]
+  links += [Link { a, b, limit: 1 }, Link { a, b: relay, limit: 9 }, Link { a: relay, b, limit: 9 }]
+  _ = check_time("one group late", measure * 5, () => leveling.plan_by(nodes, links, 1000).count())
+}
+
+fn main() {
+  check_size(100, 100, 5s)
+  check_in_time(30_000)
+}
