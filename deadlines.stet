@@ -1,10 +1,13 @@
 // Holds each connected group to a deadline as a network of its own.
 
-import ./apart { Roster, group_of, renumbered }
+part proofs/deadlines
+
+import ./apart { Roster, group_of, lists, renumbered }
 import ./fewest { bottleneck_rounds, earliest_deadline }
 import ./job { Job }
-import ./network { Deadline, Problem, latest_deadline }
+import ./network { Deadline, Link, Problem, latest_deadline }
 import ./rounds { Rounds, Transfer }
+import ./shares { group_sum }
 import ./unrolled { cheapest_rounds }
 
 // A whole network's job, with the nodes and links of each group listed.
@@ -14,9 +17,20 @@ pub type Jobs {
   node_roster: Roster,
   link_roster: Roster,
 }
+  claim can_split(@whole, @groups)
+  claim @node_roster.members.size == @groups.size and @link_roster.members.size == @groups.size
+  claim lists(@node_roster.members, @node_roster.places, node_groups(@groups), @groups.size)
+  claim lists(
+    @link_roster.members,
+    @link_roster.places,
+    link_groups(@whole.links, @groups),
+    @whole.links.size,
+  )
 
 pub fn Jobs.new(take whole: Job, take groups: List<Size>) -> Jobs {
+  proved require can_split(whole, groups)
   claim never panics
+  claim result.whole == old whole and result.groups == old groups
 
   Jobs {
     node_roster: Roster.new(groups.map(group => some(group)), groups.size),
@@ -85,8 +99,11 @@ fn Jobs.restored(self, transfer: Transfer, group: Size) -> Transfer {
 }
 
 fn Jobs.job_of(self, group: Size) -> Job {
+  proved require group < @groups.size
   claim never panics
+  claim result == @own_job(group) and result.is_for_group()
 
+  proof group_is_valid(self, group)
   members = @node_roster.members[group]
   Job {
     links: @link_roster.members[group].map(at => renumbered(@whole.links[at], @node_roster.places)),
@@ -94,4 +111,15 @@ fn Jobs.job_of(self, group: Size) -> Job {
     least: members.map(node => @whole.least[node]),
     room: members.map(node => @whole.room[node]),
   }
+}
+
+// Whether no open link joins two groups, and each holds the least that its nodes must end with.
+pub spec fn can_split(job: Job, groups: [Size]) -> Bool {
+  job.is_valid()
+    and groups.size == job.loads.size
+    and (every group in groups { group < groups.size and groups[group] == group })
+    and (every link in job.links { link.limit == 0 or groups[link.a] == groups[link.b] })
+    and every group in 0..groups.size {
+      group_sum(job.least, groups, group) <= group_sum(job.loads, groups, group)
+    }
 }

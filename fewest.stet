@@ -1,8 +1,9 @@
 // Finds the fewest rounds in which one group can be leveled.
 
-import ./job { Job }
+import ./job { Job, Plan, border_is_slow, border_limit, held_after, loads_stay_in_range }
 import ./network { Deadline, Link, latest_deadline }
-import ./pipes { Pipes }
+import ./pipes { Pipes, total_of }
+import ./regions { sum_by_sign, sum_inside }
 import ./unrolled { can_meet }
 
 const too_many = latest_deadline + 1
@@ -23,6 +24,9 @@ pub fn earliest_deadline(job: Job) -> Deadline? {
   first = bottleneck_rounds(job)
   var needed = first, enough = too_many
   while needed < enough {
+    invariant first <= needed <= enough <= too_many and not job.is_possible_by(needed - 1)
+    invariant enough == too_many or job.is_possible_by(enough)
+
     trial = min(needed + (needed - first), (needed + enough) / 2)
     if can_meet(job, trial) { enough = trial } else { needed = trial + 1 }
   }
@@ -41,14 +45,29 @@ pub fn bottleneck_rounds(job: Job) -> Int {
   pool = job.loads.size
   to_pool = List.filled_by(pool, node => Link { a: node, b: pool, limit: job.room[node] })
   surplus = List.filled_by(pool, node => job.loads[node] - job.least[node])
-  var pipes = Pipes.new(job.links + to_pool, surplus + [-job.spare()]), rounds = 0
-  for node, room in job.room { pipes.set_capacities(job.links.size + node, room, 0) }
+  prove surplus.sum() == job.loads.sum() - job.least.sum() and total_of(surplus) <= job.loads.sum()
+  supply = surplus + [-job.spare()]
+  proof sum_by_sign(supply)
+  var pipes = Pipes.new(job.links + to_pool, supply), rounds = 0
+  for node, room in job.room {
+    invariant every at in 0..job.links.size { pipes.capacities[at] == (0, 0) }
+
+    pipes.set_capacities(job.links.size + node, room, 0)
+  }
+
   loop {
+    invariant 0 <= rounds <= too_many and not job.is_possible_by(rounds - 1)
+    invariant every at, link in job.links { is_within(pipes.capacities[at], link.limit * rounds) }
+    decreases too_many - rounds
+
     is_cut_off = pipes.drain()
     needed = rounds_to_leave(job, is_cut_off[..pool])
     if needed <= rounds { return rounds }
+    prove every link in job.links { link.limit * rounds <= link.limit * needed }
     rounds = needed
     for at, link in job.links {
+      invariant every i, each in job.links { is_within(pipes.capacities[i], each.limit * rounds) }
+
       // No flow can be larger than an Int, so the largest Int is as good as any larger capacity.
       capacity = link.limit.saturating_mul(rounds)
       pipes.set_capacities(at, capacity, capacity)
@@ -64,16 +83,66 @@ fn rounds_to_leave(job: Job, is_inside: [Bool]) -> Int {
 
   var surplus = i128(0), room = i128(0), rate = i128(0)
   for node, load in job.loads {
+    invariant surplus
+      == sum_inside(job.loads[..node], is_inside[..node])
+        - sum_inside(job.least[..node], is_inside[..node])
+    invariant room == sum_inside(job.room[..node], is_inside[..node])
+
     if not is_inside[node] { continue }
     surplus += load - job.least[node]
     room += job.room[node]
   }
 
-  for link in job.links {
+  for at, link in job.links {
+    invariant rate == border_limit(job.links[..at], is_inside)
+
     if is_inside[link.a] != is_inside[link.b] { rate += link.limit }
   }
 
   leaving = surplus - min(room, i128(job.spare()))
+  proof leaving_takes_time(job, is_inside, leaving)
   if leaving <= 0 { return 0 }
-  if leaving > rate * latest_deadline { too_many } else { Int((leaving + rate - 1) / rate) }
+  needed = if leaving > rate * latest_deadline {
+    too_many
+  } else {
+    Int((leaving + rate - 1) / rate)
+  }
+
+  prove (needed - 1) * rate < leaving
+  prove every count in 0..needed { count * rate < leaving } by {
+    scaling_keeps_order(count, needed - 1, rate)
+  }
+
+  needed
+}
+
+spec fn is_within(capacities: (Int, Int), most: Int) -> Bool {
+  max(capacities.0, capacities.1) <= most
+}
+
+// A region can't end with more than it has room for, or with so much that the rest go short.
+proof fn leaving_takes_time(job: Job, is_inside: [Bool], leaving: Int) {
+  require job.is_valid(), is_inside.size == job.loads.size
+  require leaving
+    == sum_inside(job.loads, is_inside)
+      - sum_inside(job.least, is_inside)
+      - min(sum_inside(job.room, is_inside), job.loads.sum() - job.least.sum())
+  claim every plan: Plan {
+    if job.is_done_by(plan.rounds) {
+      leaving <= plan.rounds.size * border_limit(job.links, is_inside)
+    }
+  } by {
+    border_is_slow(plan.rounds, job.links, job.loads, is_inside)
+    loads_stay_in_range(plan.rounds, job.links, job.loads)
+    little_is_kept(job, held_after(job.loads, plan.rounds), is_inside)
+  }
+}
+
+proof fn little_is_kept(job: Job, ends: [Int], is_inside: [Bool]) {
+  spec kept = sum_inside(ends, is_inside) - sum_inside(job.least, is_inside)
+
+  require job.is_valid(), ends.size == job.loads.size, is_inside.size == ends.size
+  require every node, load in ends { job.least[node] <= load <= job.least[node] + job.room[node] }
+
+  claim kept <= sum_inside(job.room, is_inside) and kept <= ends.sum() - job.least.sum()
 }

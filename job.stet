@@ -1,6 +1,10 @@
 // Says what it means for any rounds, ours or not, to level a network by a deadline.
 
+part proofs/job
+
 import ./network { Link, are_valid_links, joins }
+import ./pipes { inflow }
+import ./regions { outflow, region_is_conserved, sum_inside }
 import ./rounds { Transfer, carried, received, sent, units_in, uses_of }
 
 // Each node has to end with its `least`, and has `room` for some more.
@@ -8,7 +12,7 @@ pub data Job { links: List<Link>, loads: List<Int>, least: List<Int>, room: List
 
 // What's left once each node has its least.
 pub fn Job.spare(self) -> Int {
-  proved require @is_valid()
+  proved require @is_for_group()
   claim never panics
   claim result == @loads.sum() - @least.sum()
 
@@ -20,12 +24,12 @@ pub spec fn Job.is_valid(self) -> Bool {
     and @least.size == @loads.size
     and @room.size == @loads.size
     and (every node, load in @loads { load >= 0 and @least[node] >= 0 and @room[node] >= 0 })
-    and @least.sum() <= @loads.sum() <= Int.max_value()
+    and @loads.sum() <= Int.max_value()
 }
 
-// A group's job has none of the links that can't carry anything.
+// A group's job has enough units to go round, and none of the links that can't carry anything.
 pub spec fn Job.is_for_group(self) -> Bool {
-  @is_valid() and every link in @links { link.is_open() }
+  @is_valid() and @least.sum() <= @loads.sum() and every link in @links { link.is_open() }
 }
 
 // Lets a claim speak of every list of rounds.

@@ -15,7 +15,7 @@ part proofs/leveling
 
 import ./apart { route_apart }
 import ./basin { highest_keep }
-import ./deadlines { Jobs }
+import ./deadlines { Jobs, can_split }
 import ./groups { are_connected, find_groups }
 import ./job { Job }
 import ./network {
@@ -63,11 +63,9 @@ pub fn plan(nodes: [Node], links: [Link]) -> Rounds fails Problem {
   room = shares.map(share => share.room())
   proof spare_units_add_up(nodes, node_groups, shares, surplus)
   prove total_of(surplus) <= nodes.sum(node => node.load) and room.sum() <= room.size
-  prove every link in links { link.limit == 0 or are_connected(links, link.a, link.b) }
   routing = route_apart(links, node_groups, surplus, room)
 
   targets = List.filled_by(nodes.size, node => shares[node].whole + routing.kept[node])
-  prove are_shares(shares, nodes, links)
   proof targets_are_level(nodes, links, shares, routing.kept, routing.heights, targets)
   proof targets_add_up(nodes, node_groups, surplus, routing.kept, targets)
   prove every node in 0..nodes.size {
@@ -98,6 +96,10 @@ pub fn fewest_rounds(nodes: [Node], links: [Link]) -> Int fails Problem {
 
 fn list_jobs(nodes: [Node], links: [Link]) -> Jobs fails Problem {
   claim never panics
+  claim terminates
+  claim succeeds == can_be_leveled(nodes, links)
+  claim if fails problem { is_first_problem(problem, nodes, links) }
+  claim if succeeds { is_job_of(result.whole, nodes, links) }
 
   (node_groups, shares) = share_out(nodes, links)
   whole = Job {
@@ -107,6 +109,7 @@ fn list_jobs(nodes: [Node], links: [Link]) -> Jobs fails Problem {
     room: shares.map(share => share.room()),
   }
 
+  proof shares_make_a_job(whole, node_groups, shares, nodes, links)
   Jobs.new(whole, node_groups)
 }
 
@@ -114,6 +117,9 @@ fn list_jobs(nodes: [Node], links: [Link]) -> Jobs fails Problem {
 fn share_out(nodes: [Node], links: [Link]) -> (List<Size>, List<Share>) fails Problem {
   claim never panics
   claim terminates
+  claim succeeds == can_be_leveled(nodes, links)
+  claim if fails problem { is_first_problem(problem, nodes, links) }
+  claim if succeeds { is_shared_out(result.0, result.1, nodes, links) }
 
   check_nodes(nodes)
   check_links(links, nodes.size)
@@ -127,6 +133,12 @@ fn share_out(nodes: [Node], links: [Link]) -> (List<Size>, List<Share>) fails Pr
   }
 
   shares = find_shares(nodes, node_groups)
+  prove are_shares(shares, nodes, links)
+  prove every node in 0..nodes.size {
+    connected_load(nodes, links, node) <= nodes.sum(each => each.load)
+  }
+
+  prove every link in links { link.limit == 0 or are_connected(links, link.a, link.b) }
   (node_groups, shares)
 }
 

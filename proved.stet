@@ -5,6 +5,7 @@ part proofs/crossings
 
 import ./leveling { Link, Loads, Node, Transfer, can_be_leveled, is_level, is_rounded_by, plan }
 import ./network { joins }
+import ./regions { one_move_loses_height, total_height }
 import ./rounds { is_allowed, is_held_up, received, sent, units_in, uses_of }
 
 // It may use no clock, random numbers or other port, so the same input gives the same rounds.

@@ -1,5 +1,5 @@
-// This file is only for proofs. It reasons about what a set of nodes holds, and what crosses its
-// border.
+// This file is only for proofs. It reasons about what a set of nodes holds, what crosses its
+// border, and how high its units are.
 
 import ./network { Link, are_valid_links }
 import ./pipes { Pipes, gain, inflow, is_conserved, lack_of, total_of }
@@ -157,4 +157,53 @@ pub spec fn parts_surplus(surplus: [Int], is_inside: [Bool]) -> Bool {
   is_inside.size == surplus.size and every node, amount in surplus {
     if is_inside[node] { amount >= 0 } else { amount <= 0 }
   }
+}
+
+// Adds up the heights of all the units.
+pub spec fn total_height(loads: [Int], heights: [Int]) -> Int {
+  opaque
+
+  require loads.size == heights.size
+
+  range_list(0, loads.size).sum(node => loads[node] * heights[node])
+}
+
+proof fn one_load_changes(loads: [Int], heights: [Int], node: Int, change: Int) {
+  spec changed = loads.with_item_at(node, loads[node] + change)
+
+  require loads.size == heights.size, 0 <= node < loads.size
+
+  claim total_height(changed, heights) == total_height(loads, heights) + change * heights[node]
+
+  unfold total_height(changed, heights)
+  sum_differs_at(
+    range_list(0, loads.size),
+    node,
+    i => loads[i] * heights[i],
+    i => changed[i] * heights[i],
+  )
+}
+
+pub proof fn one_move_loses_height(
+  before: [Int],
+  after: [Int],
+  heights: [Int],
+  from: Int,
+  to: Int,
+  amount: Int,
+) {
+  require before.size == heights.size, after.size == heights.size
+  require 0 <= from < heights.size, 0 <= to < heights.size
+  require every node, load in before {
+    after[node]
+      == load - (if node == from { amount } else { 0 }) + if node == to { amount } else { 0 }
+  }
+
+  claim total_height(before, heights) - total_height(after, heights)
+    == amount * (heights[from] - heights[to])
+
+  between = before.with_item_at(from, before[from] - amount)
+  one_load_changes(before, heights, from, -amount)
+  one_load_changes(between, heights, to, amount)
+  prove after == between.with_item_at(to, between[to] + amount)
 }

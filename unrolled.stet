@@ -5,10 +5,19 @@
 // last copy, each node demands the least that it may end with, and passes what it keeps beyond that
 // to one more node, the pool. So every plan is a flow, and every flow is a plan.
 
-import ./freight { Freight }
-import ./job { Job, are_tidy, crossings }
-import ./network { Deadline, Link }
-import ./rounds { Transfer }
+part proofs/unrolled
+
+import ./freight { Delivery, Freight, are_within_limits }
+import ./job {
+  Job, Plan, are_over_links, are_tidy, at_a, at_b, backward, crossings, ends_add_up, fits_links,
+  forward, gained, held_after, inflow_by_ends, is_never_short, last_round_counts,
+  loads_stay_in_range, padded, padding_does_nothing, round_by_links, sent_over,
+  tidying_does_nothing, uses_links_once,
+}
+import ./network { Deadline, Link, latest_deadline }
+import ./pipes { inflow, total_of }
+import ./regions { sum_inside }
+import ./rounds { Transfer, received, sent, units_in, uses_of }
 
 pub fn can_meet(job: Job, deadline: Deadline) -> Bool {
   proved require job.is_for_group()
@@ -35,18 +44,33 @@ pub fn cheapest_rounds(job: Job, deadline: Deadline) -> List<List<Transfer>>? {
   if not freight.can_be_delivered() { return none }
   flows = freight.cheapest_flows()
   width = job.loads.size + 2 * job.links.size
-  rounds = List.filled_by(deadline, at => round_of(job, flows[at * width..(at + 1) * width]))
+  var rounds = List<List<Transfer>>()
+  for at in 0..deadline {
+    invariant at * width <= flows.size and rounds == rounds_from(job, flows, at)
+
+    proof scaling_keeps_order(at + 1, deadline, width)
+    rounds.push(round_of(job, flows[at * width..(at + 1) * width]))
+  }
+
+  proof delivery_is_plan(freight, job, deadline, flows)
+  proof plans_are_deliveries(freight, job, deadline)
   rounds.filter(round => round.size > 0)
 }
 
 fn unroll(job: Job, deadline: Deadline) -> Freight {
   proved require job.is_for_group()
   claim never panics
+  claim is_unrolled(result, job, deadline) and result.is_valid()
+  claim result.has_delivery() == job.is_possible_by(deadline)
 
   node_count = job.loads.size
   moves = list_moves(job)
   var links = List<Link>(), is_paid = List<Bool>(), supply = job.loads
   for round in 0..deadline {
+    invariant links == layers(job, round) and is_paid == paid_moves(job, round)
+    invariant supply.size == copy_start(job, round) + node_count
+    invariant every at, amount in supply { amount == (job.loads.get(at) else 0) }
+
     first = round * node_count
     links += moves.map(move => Link { ..move, a: first + move.a, b: first + node_count + move.b })
     is_paid += moves.map(move => move.a != move.b)
@@ -61,13 +85,25 @@ fn unroll(job: Job, deadline: Deadline) -> Freight {
   })
 
   is_paid.grow_by(node_count, false)
-  for node, least in job.least { supply[last + node] -= least }
+  for node, least in job.least {
+    invariant supply.size == pool and every at, amount in supply {
+      amount == (job.loads.get(at) else 0) - (job.least[..node].get(at - last) else 0)
+    }
+
+    supply[last + node] -= least
+  }
+
   supply.push(-job.spare())
-  Freight { links, is_paid, supply }
+  freight = Freight { links, is_paid, supply }
+  proof unrolled_is_valid(freight, job, deadline)
+  proof both_are_possible(freight, job, deadline)
+  freight
 }
 
 // Lists where a unit can go in a round: nowhere, or over a link from a to b, or from b to a.
 fn list_moves(job: Job) -> List<Link> {
+  claim result == moves_of(job)
+
   List.filled_by(job.loads.size, node => Link { a: node, b: node, limit: Int.max_value() })
     + job.links
     + job.links.map(link => Link { ..link, a: link.b, b: link.a })
@@ -75,10 +111,15 @@ fn list_moves(job: Job) -> List<Link> {
 
 // Takes how many units make each move. Those that would pass each other on a link stay put.
 fn round_of(job: Job, amounts: [Int]) -> List<Transfer> {
+  proved require job.is_for_group(), amounts.size == moves_of(job).size
+  proved require every amount in amounts { amount >= 0 }
   claim never panics
+  claim result == net_round(job, amounts, job.links.size)
 
   var round = List<Transfer>()
   for at, link in job.links {
+    invariant round == net_round(job, amounts, at)
+
     amount = amounts[job.loads.size + at] - amounts[job.loads.size + job.links.size + at]
     if amount > 0 {
       round.push(Transfer { link: at, from: link.a, to: link.b, amount })

@@ -3,15 +3,6 @@
 
 part of proved
 
-// Adds up the heights of all the units.
-spec fn total_height(loads: [Int], heights: [Int]) -> Int {
-  opaque
-
-  require loads.size == heights.size
-
-  range_list(0, loads.size).sum(node => loads[node] * heights[node])
-}
-
 spec fn drop_of(transfer: Transfer, heights: [Int]) -> Int {
   (heights.get(transfer.from) else 0) - (heights.get(transfer.to) else 0)
 }
@@ -35,11 +26,14 @@ proof fn height_lost(transfers: [Transfer], loads: [Int], heights: [Int]) {
   if transfers.last() is some(last) {
     earlier = transfers[..transfers.size - 1]
     height_lost(earlier, loads, heights)
-    before = moved(loads, earlier)
-    between = before.with_item_at(last.from, before[last.from] - last.amount)
-    one_load_changes(before, heights, last.from, -last.amount)
-    one_load_changes(between, heights, last.to, last.amount)
-    prove moved(loads, transfers) == between.with_item_at(last.to, between[last.to] + last.amount)
+    one_move_loses_height(
+      moved(loads, earlier),
+      moved(loads, transfers),
+      heights,
+      last.from,
+      last.to,
+      last.amount,
+    )
     scaling_keeps_order(drop_of(last, heights), 1, last.amount)
   } else {
     prove moved(loads, transfers) == loads
@@ -59,20 +53,4 @@ proof fn targets_are_highest(
 
   // That's true of each node by itself, since the heights are measured from the pool's level.
   prove every node, height in heights { other.loads[node] * height <= targets[node] * height }
-}
-
-proof fn one_load_changes(loads: [Int], heights: [Int], node: Int, change: Int) {
-  spec changed = loads.with_item_at(node, loads[node] + change)
-
-  require loads.size == heights.size, 0 <= node < loads.size
-
-  claim total_height(changed, heights) == total_height(loads, heights) + change * heights[node]
-
-  unfold total_height(changed, heights)
-  sum_differs_at(
-    range_list(0, loads.size),
-    node,
-    i => loads[i] * heights[i],
-    i => changed[i] * heights[i],
-  )
 }

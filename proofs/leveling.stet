@@ -53,3 +53,98 @@ proof fn targets_add_up(
         + group_sum(kept, node_groups, group)
   }
 }
+
+// Whether these are the connected groups and each node's share, with room for what's rounded off.
+spec fn is_shared_out(node_groups: [Size], shares: [Share], nodes: [Node], links: [Link]) -> Bool {
+  node_groups.size == nodes.size
+    and are_valid_nodes(nodes)
+    and are_valid_links(links, nodes.size)
+    and are_shares(shares, nodes, links)
+    and (every share in shares { share.whole + share.room() <= Int.max_value() })
+    and (every node, group in node_groups {
+      group < nodes.size and are_connected(links, node, group)
+    })
+    and (every a in 0..nodes.size {
+      every b in 0..nodes.size {
+        (node_groups[a] == node_groups[b]) == are_connected(links, a, b)
+      }
+    })
+    and (every link in links {
+      link.limit == 0 or node_groups[link.a] == node_groups[link.b]
+    })
+    and every group in 0..nodes.size {
+      0
+        <= group_load(nodes, node_groups, group)
+          - group_sum(shares.map(share => share.whole), node_groups, group)
+        <= group_sum(shares.map(share => share.room()), node_groups, group)
+    }
+}
+
+// Whether a job begins with these nodes' loads, and may end with just the loads that are level.
+spec fn is_job_of(whole: Job, nodes: [Node], links: [Link]) -> Bool {
+  whole.is_valid()
+    and whole.links == links
+    and whole.loads == nodes.map(node => node.load)
+    and every other: Loads {
+      is_level(other.loads, nodes, links) == may_end_with(whole, other.loads)
+    }
+}
+
+spec fn may_end_with(whole: Job, loads: [Int]) -> Bool {
+  loads.size == whole.least.size and loads.size == whole.room.size and every node, load in loads {
+    whole.least[node] <= load <= whole.least[node] + whole.room[node]
+  }
+}
+
+proof fn near_is_rounded(
+  share: Share,
+  amount: Int,
+  capacity: Int,
+  total_load: Int,
+  total_capacity: Int,
+) {
+  require is_share(share, capacity, total_load, total_capacity)
+  claim is_near_share(amount, capacity, total_load, total_capacity)
+    == (share.whole <= amount <= share.whole + share.room())
+}
+
+proof fn shares_make_a_job(
+  whole: Job,
+  node_groups: [Size],
+  shares: [Share],
+  nodes: [Node],
+  links: [Link],
+) {
+  require is_shared_out(node_groups, shares, nodes, links)
+  require whole.links == links, whole.loads == nodes.map(node => node.load)
+  require whole.least == shares.map(share => share.whole),
+    whole.room == shares.map(share => share.room())
+  claim can_split(whole, node_groups) and is_job_of(whole, nodes, links)
+
+  prove every group in 0..nodes.size {
+    group_sum(whole.loads, node_groups, group) == group_load(nodes, node_groups, group)
+  }
+
+  prove every other: Loads {
+    is_level(other.loads, nodes, links) == may_end_with(whole, other.loads)
+  } by {
+    if other.loads.size == nodes.size {
+      prove every at, load in other.loads {
+        is_near_share(
+          load,
+          nodes[at].capacity,
+          connected_load(nodes, links, at),
+          connected_capacity(nodes, links, at),
+        ) == (whole.least[at] <= load <= whole.least[at] + whole.room[at])
+      } by {
+        near_is_rounded(
+          shares[at],
+          load,
+          nodes[at].capacity,
+          connected_load(nodes, links, at),
+          connected_capacity(nodes, links, at),
+        )
+      }
+    }
+  }
+}

@@ -1,0 +1,185 @@
+// Why a surplus that's stuck can't be delivered, and why raising it leads to the cheapest flow.
+
+part of freight
+
+// A blocked region already sends out all that any flow could.
+proof fn drained_if_possible(freight: Freight, pipes: Pipes, is_inside: [Bool]) {
+  require freight.is_valid(), pipes.links == freight.links, pipes.supply == freight.supply
+  require pipes.is_blocked_at(is_inside)
+  require every at, link in freight.links { pipes.capacities[at] == (link.limit, 0) }
+  claim (total_of(pipes.surplus) == 0) == freight.has_delivery()
+
+  if total_of(pipes.surplus) == 0 {
+    all_is_delivered(pipes)
+    prove freight.is_delivered_by(Delivery { flows: pipes.flows }.flows)
+  } else {
+    holds_at_most_all(pipes.surplus, is_inside)
+    region_is_conserved(pipes.surplus, pipes.supply, pipes.links, pipes.flows, is_inside)
+    nothing = freight.supply.map(_ => 0)
+    prove sum_inside(nothing, is_inside) == 0
+    prove every other: Delivery {
+      if freight.is_delivered_by(other.flows) { false }
+    } by {
+      region_is_conserved(nothing, pipes.supply, pipes.links, other.flows, is_inside)
+      sum_le(
+        range_list(0, pipes.links.size),
+        at => leaving(pipes.links[at], other.flows[at], is_inside),
+        at => leaving(pipes.links[at], pipes.flows[at], is_inside),
+      )
+    }
+  }
+}
+
+proof fn all_is_delivered(pipes: Pipes) {
+  require pipes.supply.sum() == 0, total_of(pipes.surplus) == 0
+  claim every amount in pipes.surplus { amount == 0 }
+
+  total_is_conserved(pipes)
+  sum_by_sign(pipes.surplus)
+}
+
+spec fn drop_over(link: Link, heights: [Int]) -> Int {
+  (heights.get(link.a) else 0) - (heights.get(link.b) else 0)
+}
+
+// How much further a link drops than it costs.
+spec fn Freight.profit(self, heights: [Int], at: Int) -> Int {
+  require 0 <= at < @links.size, @is_paid.size == @links.size
+
+  drop_over(@links[at], heights) - Int(@is_paid[at])
+}
+
+spec fn Freight.capacities_for(self, heights: [Int], at: Int) -> (Int, Int) {
+  require 0 <= at < @links.size, @is_paid.size == @links.size
+
+  (profit, limit) = (@profit(heights, at), @links[at].limit)
+  (if profit >= 0 { limit } else { 0 }, if profit > 0 { -limit } else { 0 })
+}
+
+// Whether each link that makes a profit is full, and each that makes a loss is empty.
+spec fn Freight.suits(self, flows: [Int], heights: [Int]) -> Bool {
+  @is_valid()
+    and heights.size == @supply.size
+    and are_within_limits(flows, @links)
+    and every at, flow in flows {
+      (@profit(heights, at) >= 0 or flow == 0)
+        and (@profit(heights, at) <= 0 or flow == @links[at].limit)
+    }
+}
+
+// What has been spent, plus the height that's still to be lost. No delivery costs less.
+spec fn Freight.estimate(self, pipes: Pipes, heights: [Int]) -> Int {
+  opaque
+
+  require pipes.flows.size == @is_paid.size, pipes.surplus.size == heights.size
+
+  @cost_of(pipes.flows) + total_height(pipes.surplus, heights)
+}
+
+proof fn estimate_is_low(
+  freight: Freight,
+  pipes: Pipes,
+  heights: [Int],
+  left: [Int],
+  flows: [Int],
+) {
+  require pipes.links == freight.links, pipes.supply == freight.supply
+  require freight.suits(pipes.flows, heights), are_within_limits(flows, freight.links)
+  require is_conserved(left, freight.supply, freight.links, flows)
+  claim freight.estimate(pipes, heights) <= freight.cost_of(flows) + total_height(left, heights)
+
+  height_is_conserved(freight, pipes.surplus, pipes.flows, heights)
+  height_is_conserved(freight, left, flows, heights)
+  prove every at, flow in flows {
+    flow * freight.profit(heights, at) <= pipes.flows[at] * freight.profit(heights, at)
+  }
+
+  sum_le(
+    range_list(0, flows.size),
+    at => flows[at] * freight.profit(heights, at),
+    at => pipes.flows[at] * freight.profit(heights, at),
+  )
+}
+
+// The height that units lose is either cost or profit.
+proof fn height_is_conserved(freight: Freight, left: [Int], flows: [Int], heights: [Int]) {
+  require freight.is_valid(), heights.size == left.size
+  require is_conserved(left, freight.supply, freight.links, flows)
+  claim total_height(freight.supply, heights) - total_height(left, heights)
+    == freight.cost_of(flows)
+      + range_list(0, flows.size).sum(at => flows[at] * freight.profit(heights, at))
+
+  links_lose_height(freight, flows, heights, flows.size)
+  prove left == left_after(freight, flows, flows.size)
+}
+
+// What each node would have if only the first `count` links carried their flows.
+spec fn left_after(freight: Freight, flows: [Int], count: Int) -> [Int] {
+  require flows.size == freight.links.size, 0 <= count <= flows.size
+
+  range_list(0, freight.supply.size).map(node => {
+    freight.supply[node] + range_list(0, count).sum(at => gain(freight.links[at], flows[at], node))
+  })
+}
+
+proof fn links_lose_height(freight: Freight, flows: [Int], heights: [Int], count: Int) {
+  require freight.is_valid(), heights.size == freight.supply.size
+  require flows.size == freight.links.size, 0 <= count <= flows.size
+  decreases count
+  claim total_height(freight.supply, heights)
+      - total_height(left_after(freight, flows, count), heights)
+    == range_list(0, count).sum(at => if freight.is_paid[at] { flows[at] } else { 0 })
+      + range_list(0, count).sum(at => flows[at] * freight.profit(heights, at))
+
+  if count > 0 {
+    links_lose_height(freight, flows, heights, count - 1)
+    (link, flow) = (freight.links[count - 1], flows[count - 1])
+    (before, after) = (left_after(freight, flows, count - 1), left_after(freight, flows, count))
+    one_move_loses_height(before, after, heights, link.a, link.b, flow)
+    prove flow * heights[link.a] - flow * heights[link.b]
+      == flow * freight.profit(heights, count - 1)
+        + if freight.is_paid[count - 1] { flow } else { 0 }
+  } else {
+    prove left_after(freight, flows, count) == freight.supply
+  }
+}
+
+proof fn no_delivery_costs_less(freight: Freight, pipes: Pipes, heights: [Int]) {
+  require pipes.links == freight.links, pipes.supply == freight.supply
+  require freight.suits(pipes.flows, heights)
+  claim every other: Delivery {
+    if freight.is_delivered_by(other.flows) {
+      freight.estimate(pipes, heights) <= freight.cost_of(other.flows) <= freight.highest_cost()
+    }
+  } by {
+    nothing = freight.supply.map(_ => 0)
+    estimate_is_low(freight, pipes, heights, nothing, other.flows)
+    prove total_height(nothing, heights) == 0
+    cost_is_limited(other.flows, freight.is_paid, other.flows.size)
+  }
+}
+
+proof fn cost_is_limited(flows: [Int], is_paid: [Bool], count: Int) {
+  require 0 <= count <= flows.size, is_paid.size == flows.size
+  require every flow in flows { flow <= Int.max_value() }
+  claim range_list(0, count).sum(at => if is_paid[at] { flows[at] } else { 0 })
+    <= count * Int.max_value()
+}
+
+spec fn Freight.highest_cost(self) -> Int { @links.size * Int.max_value() }
+
+// Raising what's stuck adds to the estimate, which can't go on forever.
+proof fn raising_adds(surplus: [Int], is_inside: [Bool], heights: [Int], raised: [Int]) {
+  require parts_surplus(surplus, is_inside), heights.size == surplus.size
+  require raised.size == heights.size
+  require every node, height in heights { raised[node] == height + Int(is_inside[node]) }
+  claim total_height(surplus, raised) == total_height(surplus, heights) + total_of(surplus)
+
+  holds_at_most_all(surplus, is_inside)
+  prove every node, amount in surplus {
+    amount * raised[node] == amount * heights[node] + if is_inside[node] { amount } else { 0 }
+  }
+
+  prove total_height(surplus, raised)
+    == total_height(surplus, heights) + sum_inside(surplus, is_inside)
+}
