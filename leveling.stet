@@ -55,6 +55,8 @@ pub fn plan(nodes: [Node], links: [Link]) -> Rounds fails Problem {
     }
   }
 
+  claim if succeeds { result.is_ordinary() }
+
   // proved.stet shows from this that no other rounding would take fewer crossings.
   claim if succeeds { is_rounded_by(result.slope(), result.targets, nodes, links) }
 

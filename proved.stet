@@ -70,7 +70,7 @@ pub fn all_rounds(nodes: [Node], links: [Link]) -> List<List<Transfer>> uses not
   spec heights = rounds.slope()
   while rounds.next() is some(round) {
     decreases rounds.units_left()
-    invariant rounds.links == links and rounds.targets == targets
+    invariant rounds.links == links and rounds.targets == targets and rounds.is_ordinary()
     invariant rounds.loads == loads_after(nodes, done)
     invariant every at, each in done { is_allowed(each, loads_after(nodes, done[..at]), links) }
     invariant rounds.loads.sum() == nodes.sum(node => node.load)

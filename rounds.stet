@@ -1,6 +1,13 @@
 // Turns the flow over each link into rounds of transfers.
 
-import ./network { Link, joins }
+part proofs/rounds
+
+import ./job {
+  are_over_links, are_tidy, crossings, fits_links, gained, held_after, is_never_short,
+  never_overdrawn, uses_links_once,
+}
+import ./network { Link, are_valid_links, joins }
+import ./regions { is_closed, one_move_loses_height, total_height }
 import ./routing { Flow, Routing, net_inflow, runs_downhill }
 import ./slopes { Height, is_gentle }
 import ./urgency { urgencies }
@@ -18,11 +25,16 @@ pub type Rounds {
   ready: List<Size>,  // Only these nodes may be able to send, so a round needn't look at others.
   timetable: Deque<List<Transfer>>,  // The rounds to come for groups that a deadline has hurried.
   heights: ProofOnly<List<Height>>,
+  is_timed: ProofOnly<List<Bool>>,  // Whether each node is in such a group.
+  flow_ends: ProofOnly<List<Int>>,  // The loads that the flows alone would leave.
 }
   claim @heights.size == @loads.size and runs_downhill(@flows, @links, @heights)
   claim (every load in @loads { load >= 0 }) and @loads.sum() <= Int.max_value()
   claim is_gentle(@heights, @links)
-  claim leads_to(@flows, @loads, @targets)
+  claim leads_to(@flows, @loads, @flow_ends) and @targets.size == @loads.size
+  claim leaves_alone(@flows, @is_timed)
+  claim is_timetable(@timetable.items(), @is_timed, @loads, @links)
+  claim @targets == held_after(@flow_ends, @timetable.items())
   claim holds_own_links(@outlets, @flows)
   claim has_every_sender(@ready, @loads, @outlets)
   claim every link, flow in @flows { @outlets[flow.from].count_of(link) == min(flow.amount, 1) }
@@ -38,10 +50,11 @@ pub fn schedule(
     runs_downhill(routing.flows, links, routing.heights)
   proved require leads_to(routing.flows, loads, targets), every load in loads { load >= 0 }
   proved require loads.sum() <= Int.max_value(), is_gentle(routing.heights, links)
+  proved require are_valid_links(links, loads.size)
   claim never panics
   claim terminates
   claim result.links == old links and result.loads == old loads and result.targets == old targets
-  claim result.slope() == routing.heights
+  claim result.slope() == routing.heights and result.is_ordinary()
 
   Rounds {
     outlets: list_outlets(routing.flows, urgencies(links, routing), loads.size),
@@ -49,6 +62,8 @@ pub fn schedule(
     flows: routing.flows,
     timetable: Deque<List<Transfer>>(),
     heights: proof_only(routing.heights),
+    is_timed: proof_only(loads.map(_ => false)),
+    flow_ends: proof_only(targets),
     links,
     loads,
     targets,
@@ -111,56 +126,133 @@ pub Rounds is Iterator {
     claim @slope() == (old self).slope()
     claim if result is none { @units_left() == 0 and (old self).units_left() == 0 }
     claim if result is some(round) {
+      @units_left() == (old self).units_left() - units_in(round)
+        and are_over_links(round, @links)
+        and uses_links_once(round, @links)
+    }
+
+    claim @timed_nodes() == (old self).timed_nodes()
+    claim @timed_rounds().size == max((old self).timed_rounds().size - 1, 0)
+    claim if result is some(round) and (old self).timed_rounds().size == 0 {
       carries_out(round, (old self).unsent(), @unsent())
-        and @units_left() == (old self).units_left() - units_in(round)
         and sends_all_it_can(round, (old self).unsent(), old @loads, @links)
     }
 
-    var round = @send_flows()
-    round += @send_timed()
+    spec before = @loads
+    flowing = @send_flows()
+    spec between = @loads
+    timed = @send_timed()
+    proof rounds_join(flowing, timed, @is_timed, before, between, @links)
+    prove timed.size > 0 or flowing + timed == flowing
+    round = flowing + timed
     if round.is_empty() { none } else { round }
   }
 }
 
 // Returns the round that would follow so many more, if there's one.
 internal fn Rounds.round_after(self, count: Int) -> List<Transfer>? {
+  proved require @timed_rounds().size <= count
+  claim never panics
+  claim terminates
+  claim (result is none) == (@after(count).units_left() == 0)
+  claim if result is some(round) {
+    round.size > 0 and every each in round { @timed_nodes().get(each.from) == false }
+  }
+
+  var ahead = copy self
+  for done in 0..count {
+    invariant identical(ahead, @after(done)) and ahead.timed_nodes() == @timed_nodes()
+    invariant ahead.timed_rounds().size <= count - done
+
+    ahead = ahead.advanced()
+  }
+
+  ahead.next()
+}
+
+internal fn Rounds.advanced(take self) -> Rounds {
   claim never panics
   claim terminates
 
-  var ahead = copy self
-  for _ in 0..count { _ = ahead.next() }
-  ahead.next()
+  _ = @next()
+  self
 }
 
 // Has some whole groups follow a timetable, in place of all that they were to do.
 internal fn Rounds.follow(edit self, take timetable: List<List<Transfer>>, is_timed: [Bool]) {
+  proved require is_timetable(timetable, is_timed, @loads, @links)
+  proved require every node, was_timed in @timed_nodes() { not was_timed or is_timed[node] }
   claim never panics
   claim terminates
+  claim @links == old @links and @loads == old @loads and @slope() == (old self).slope()
+  claim @timed_rounds() == old timetable and @timed_nodes() == is_timed
+  claim every node, target in @targets {
+    target
+      == if is_timed[node] {
+        @loads[node] + gained(old timetable, node)
+      } else {
+        (old @targets)[node]
+      }
+  }
 
+  spec before = self
   var ends = copy @loads
-  for round in timetable { carry_out(edit ends, round) }
+  for at, round in timetable {
+    invariant ends == held_after(@loads, timetable[..at])
+    invariant (every load in ends { load >= 0 }) and ends.sum() == @loads.sum()
+
+    carry_out(edit ends, round)
+  }
 
   @targets =
     List.filled_by(ends.size, node => if is_timed[node] { ends[node] } else { @targets[node] })
   @outlets =
     List.filled_by(ends.size, node => if is_timed[node] { List<Size>() } else { @outlets[node] })
   @flows = @flows.map(flow => if is_timed[flow.from] { Flow { ..flow, amount: 0 } } else { flow })
+  @is_timed = proof_only(is_timed)
+  @flow_ends = proof_only(
+    range_list(0, ends.size).map(node => if is_timed[node] { @loads[node] } else { @targets[node] })
+  )
+  proof flows_are_stopped(before, @flows, is_timed)
+  proof others_are_idle(timetable, is_timed, @links)
+  proof others_are_idle(before.timed_rounds(), before.is_timed, @links)
   @timetable = Deque.of(timetable)
 }
 
 // Takes the next round from the timetable.
 fn Rounds.send_timed(edit self) -> List<Transfer> {
   claim never panics
+  claim terminates
+  claim @has_sent(result, old self) and @flows == old @flows
+  claim every each in result { @is_timed[each.from] }
+  claim (result.size == 0) == (old @timetable.size == 0)
+    and @timetable.size == max(old @timetable.size - 1, 0)
 
+  spec before = self
   round = @timetable.pop_front() else return []
+  prove before.timed_rounds() == [round] + @timetable.items()
+  proof first_round_is_allowed(before.timed_rounds(), @is_timed, @loads, @links)
   carry_out(edit @loads, round)
+  @flow_ends = proof_only(
+    range_list(0, @loads.size).map(node => @flow_ends[node] + @loads[node] - before.loads[node])
+  )
+  proof timetable_goes_on(before, round, @timetable.items(), @loads, @flow_ends)
   round
 }
 
 fn carry_out(edit loads: [Int], round: [Transfer]) {
+  proved require (every load in loads { load >= 0 }), loads.sum() <= Int.max_value()
+  proved require every each in round { each.amount > 0 and max(each.from, each.to) < loads.size }
+  proved require every node, load in loads { sent(round, node) <= load }
   claim never panics
+  claim terminates
+  claim is_after(loads, round, old loads)
+  claim (every load in loads { load >= 0 }) and loads.sum() == old loads.sum()
 
-  for transfer in round {
+  for at, transfer in round {
+    invariant loads.sum() == old loads.sum() and is_after(loads, round[..at], old loads)
+    invariant every node, load in loads { 0 <= sent(round[at..], node) <= load }
+
     loads[transfer.from] -= transfer.amount
     loads[transfer.to] += transfer.amount
   }
@@ -170,6 +262,11 @@ fn carry_out(edit loads: [Int], round: [Transfer]) {
 fn Rounds.send_flows(edit self) -> List<Transfer> {
   claim never panics
   claim terminates
+  claim @has_sent(result, old self) and identical(@timetable, old @timetable)
+  claim every each in result { not @is_timed[each.from] }
+  claim carries_out(result, old @flows, @flows)
+  claim sends_all_it_can(result, old @flows, old @loads, @links)
+  claim result.size > 0 or (@loads == @flow_ends and @flows.sum(flow => flow.amount) == 0)
 
   spec before = self
 
@@ -186,7 +283,7 @@ fn Rounds.send_flows(edit self) -> List<Transfer> {
 
     // Counting what's on its way, each node is still headed for its target.
     invariant every node, load in @loads {
-      load + received(round, node) + net_inflow(@flows, node) == @targets[node]
+      load + received(round, node) + net_inflow(@flows, node) == @flow_ends[node]
     }
 
     // A link is either waiting at its node or in this round, so it's never used twice.
@@ -201,7 +298,8 @@ fn Rounds.send_flows(edit self) -> List<Transfer> {
     invariant every each in round { carried(round, each.link) == each.amount }
 
     invariant @loads.sum() + units_in(round) == before.loads.sum()
-    invariant @flows.sum(flow => flow.amount) + units_in(round) == before.units_left()
+    invariant @flows.sum(flow => flow.amount) + units_in(round)
+      == before.flows.sum(flow => flow.amount)
     invariant carries_out(round, before.flows, @flows)
 
     // A link only gets less than it could take if its node has run out.
@@ -228,7 +326,8 @@ fn Rounds.send_flows(edit self) -> List<Transfer> {
 
   prove sends_all_it_can(round, before.flows, before.loads, @links)
   if round.is_empty() {
-    proof never_stalls(@flows, @links, @heights, @loads, @targets)
+    proof never_stalls(@flows, @links, @heights, @loads, @flow_ends)
+    proof timetable_is_spared(before, round, @flows, @loads)
     return round
   }
 
@@ -257,6 +356,7 @@ fn Rounds.send_flows(edit self) -> List<Transfer> {
     }
   }
 
+  proof timetable_is_spared(before, round, @flows, @loads)
   round
 }
 
@@ -285,7 +385,7 @@ pub spec fn carried(round: [Transfer], link: Int) -> Int {
 pub spec fn Rounds.units_left(self) -> Int {
   claim result >= 0
 
-  @flows.sum(flow => flow.amount)
+  @flows.sum(flow => flow.amount) + crossings(@timetable.items())
 }
 
 // What has still to cross each link.
@@ -293,6 +393,26 @@ internal spec fn Rounds.unsent(self) -> [Flow] {
   claim runs_downhill(result, @links, @slope())
 
   @flows
+}
+
+internal spec fn Rounds.timed_rounds(self) -> [List<Transfer>] { @timetable.items() }
+
+internal spec fn Rounds.timed_nodes(self) -> [Bool] {
+  claim result.size == @loads.size
+
+  @is_timed
+}
+
+// Whether no group has been hurried.
+internal spec fn Rounds.is_ordinary(self) -> Bool {
+  @timed_rounds().size == 0 and every is_timed in @timed_nodes() { not is_timed }
+}
+
+// What's left after so many more rounds.
+internal spec fn Rounds.after(self, count: Int) -> Rounds {
+  decreases count
+
+  if count <= 0 { self } else { @after(count - 1).advanced() }
 }
 
 // A height for each node, such that units only go downhill.
