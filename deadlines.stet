@@ -4,9 +4,15 @@ part proofs/deadlines
 
 import ./apart { Roster, group_of, lists, renumbered }
 import ./fewest { bottleneck_rounds, earliest_deadline }
-import ./job { Job }
-import ./network { Deadline, Link, Problem, latest_deadline }
-import ./rounds { Rounds, Transfer }
+import ./job {
+  Job, Plan, are_over_links, are_tidy, crossings, empty_rounds_do_nothing, fits_links, gained,
+  held_after, is_never_short, last_round_counts, padded, padding_does_nothing, uses_links_once,
+}
+import ./network { Deadline, Link, Problem, joins, latest_deadline }
+import ./rounds {
+  Rounds, Transfer, are_among, carried, crossings_from, flows_are_needed, is_timetable, received,
+  sent, units_from, units_in, uses_of,
+}
 import ./shares { group_sum }
 import ./unrolled { cheapest_rounds }
 
@@ -44,57 +50,149 @@ pub fn Jobs.new(take whole: Job, take groups: List<Size>) -> Jobs {
 pub fn Jobs.fewest_rounds(self) -> Deadline fails Problem {
   claim never panics
   claim terminates
+  claim if fails problem { is_too_soon(problem, @whole, latest_deadline) }
+  claim if succeeds {
+    @whole.is_possible_by(result) and not @whole.is_possible_by(result - 1)
+  }
 
   var slowest: Deadline = 0
   for group, named in @groups {
+    invariant not @whole.is_possible_by(slowest - 1)
+    invariant every done in 0..group {
+      @groups[done] != done or @own_job(done).is_possible_by(slowest)
+    }
+
     if named != group { continue }
+    proof whole_needs_each_group(self, group, latest_deadline)
     fewest = earliest_deadline(@job_of(group)) else fail :too_soon(group, latest_deadline)
+    proof whole_needs_each_group(self, group, fewest - 1)
     slowest = max(slowest, fewest)
   }
 
+  proof groups_make_a_whole(self, @groups.size, slowest)
   slowest
 }
 
 // Takes the ordinary plan, and gives a timetable to each group that it would level too late.
 pub fn Jobs.hurry(self, take rounds: Rounds, deadline: Deadline) -> Rounds fails Problem {
+  proved require rounds.is_ordinary() and is_plan_for(rounds, @whole)
+  proved require ends_highest(@whole, rounds.targets, rounds.slope())
   claim never panics
   claim terminates
+  claim if fails problem { is_too_soon(problem, @whole, deadline) }
+  claim if succeeds {
+    is_plan_for(result, @whole) and result.after(deadline).units_left() == 0
+  }
+
+  claim if succeeds { @whole.needs_crossings(result.units_left(), deadline) }
+
+  spec ordinary = rounds
 
   // A group sends something in every round until it's level, so the first look finds all that are
   // late.
   var is_late = List.filled(@groups.size, false)
+  proof nothing_levels_nothing(self, is_late, [])
+  prove rounds.timed_nodes() == @among(is_late, 0)
   while rounds.round_after(deadline) is some(overrun) {
-    for transfer in overrun { is_late[@groups[transfer.from]] = true }
+    invariant is_plan_for(rounds, @whole) and rounds.slope() == ordinary.slope()
+    invariant is_late.size == @groups.size and rounds.timed_rounds().size <= deadline
+    invariant every node, is_timed in rounds.timed_nodes() {
+      is_timed == is_late[@groups[node]]
+        and (is_timed or rounds.targets[node] == ordinary.targets[node])
+    }
+
+    invariant region_needs(@whole, rounds.timed_nodes(), crossings(rounds.timed_rounds()), deadline)
+    decreases is_late.count(late => not late)
+
+    @mark_senders(edit is_late, overrun)
     rounds.follow(@timetable(is_late, deadline), @groups.map(group => is_late[group]))
   }
 
+  proof all_crossings_are_needed(@whole, rounds, ordinary.targets, deadline)
   rounds
+}
+
+fn Jobs.mark_senders(self, edit is_late: [Bool], round: [Transfer]) {
+  spec unmarked = (old is_late).count(late => not late)
+
+  proved require is_late.size == @groups.size, every each in round { each.from < @groups.size }
+  proved require round.size > 0, not is_late[@groups[round[0].from]]
+  claim never panics
+  claim is_late.count(late => not late) < unmarked
+  claim every group, was_late in old is_late { is_late[group] or not was_late }
+
+  for at, transfer in round {
+    invariant if at == 0 {
+      is_late == old is_late
+    } else {
+      is_late.count(late => not late) < unmarked
+    }
+
+    is_late[@groups[transfer.from]] = true
+  }
 }
 
 // Returns the cheapest rounds for the late groups, which all start in the first.
 fn Jobs.timetable(self, is_late: [Bool], deadline: Deadline) -> List<List<Transfer>> fails Problem {
+  spec is_timed = @groups.map(group => is_late[group])
+
+  proved require is_late.size == @groups.size
   claim never panics
   claim terminates
-
-  var timetable = List.filled(deadline, List<Transfer>())
-  for group in 0..@groups.size {
-    if not is_late[group] { continue }
-    job = @job_of(group)
-    if deadline < bottleneck_rounds(job) { fail :too_soon(group, deadline) }
-    own_rounds = cheapest_rounds(job, deadline) else fail :too_soon(group, deadline)
-    for at, round in own_rounds { timetable[at] += round.map(each => @restored(each, group)) }
+  claim if fails problem { is_too_soon(problem, @whole, deadline) }
+  claim if succeeds {
+    result.size <= deadline
+      and is_timetable(result, is_timed, @whole.loads, @whole.links)
+      and levels_region(@whole, result, is_timed)
+      and region_needs(@whole, is_timed, crossings(result), deadline)
   }
 
+  var timetable = List.filled(deadline, List<Transfer>())
+  proof nothing_levels_nothing(self, is_late, timetable)
+  for group in 0..@groups.size {
+    invariant timetable.size == deadline
+      and levels_region(@whole, timetable, @among(is_late, group))
+    invariant every round in timetable { uses_links_once(round, @whole.links) }
+    invariant region_needs(@whole, @among(is_late, group), crossings(timetable), deadline)
+
+    prove is_late[group] or @among(is_late, group + 1) == @among(is_late, group)
+    if not is_late[group] { continue }
+    job = @job_of(group)
+    proof whole_needs_each_group(self, group, deadline)
+    if deadline < bottleneck_rounds(job) { fail :too_soon(group, deadline) }
+    own_rounds = cheapest_rounds(job, deadline) else fail :too_soon(group, deadline)
+    proof own_rounds_are_in_range(self, group, own_rounds)
+    proof plan_is_merged(self, is_late, group, timetable, own_rounds)
+    proof needs_add_up(self, is_late, group, crossings(timetable), crossings(own_rounds), deadline)
+    @merge(edit timetable, own_rounds, group)
+  }
+
+  prove @among(is_late, @groups.size) == is_timed
+  proof timetable_is_tidied(@whole, timetable, is_timed)
   timetable.filter(round => round.size > 0)
 }
 
-// Gives a group's transfer the numbers that its link and nodes have in the whole network.
-fn Jobs.restored(self, transfer: Transfer, group: Size) -> Transfer {
-  Transfer {
-    link: @link_roster.members[group][transfer.link],
-    from: @node_roster.members[group][transfer.from],
-    to: @node_roster.members[group][transfer.to],
-    amount: transfer.amount,
+// Adds a group's rounds, with the numbers that their links and nodes have in the whole network.
+fn Jobs.merge(self, edit timetable: [List<Transfer>], own_rounds: [List<Transfer>], group: Size) {
+  proved require own_rounds.size <= timetable.size, group < @groups.size
+  proved require every round in own_rounds { @is_own(round, group) }
+  claim never panics
+  claim timetable == @merged(old timetable, own_rounds, group).rounds
+
+  (links, nodes) = (@link_roster.members[group][..], @node_roster.members[group][..])
+  for at, round in own_rounds {
+    invariant every i, each in timetable {
+      each
+        == if i < at {
+          @merged(old timetable, own_rounds, group).rounds[i]
+        } else {
+          (old timetable)[i]
+        }
+    }
+
+    timetable[at] += round.map(each => {
+      Transfer { ..each, link: links[each.link], from: nodes[each.from], to: nodes[each.to] }
+    })
   }
 }
 
@@ -122,4 +220,24 @@ pub spec fn can_split(job: Job, groups: [Size]) -> Bool {
     and every group in 0..groups.size {
       group_sum(job.least, groups, group) <= group_sum(job.loads, groups, group)
     }
+}
+
+// Whether a problem gives this deadline, and no plan could meet it.
+pub spec fn is_too_soon(problem: Problem, job: Job, deadline: Int) -> Bool {
+  problem is :too_soon(_, round) and round == deadline and not job.is_possible_by(deadline)
+}
+
+pub spec fn is_plan_for(rounds: Rounds, job: Job) -> Bool {
+  rounds.links == job.links and rounds.loads == job.loads and job.may_end_with(rounds.targets)
+}
+
+// Whether no plan leaves a node above 0 with more than its target, or one below 0 with less.
+pub spec fn ends_highest(job: Job, targets: [Int], heights: [Int]) -> Bool {
+  targets.size == job.loads.size and heights.size == job.loads.size and every plan: Plan {
+    if job.is_done_by(plan.rounds) {
+      every node, load in held_after(job.loads, plan.rounds) {
+        load * heights[node] <= targets[node] * heights[node]
+      }
+    }
+  }
 }

@@ -56,6 +56,12 @@ pub spec fn Job.is_done_by(self, rounds: [List<Transfer>]) -> Bool {
     }
 }
 
+pub spec fn Job.may_end_with(self, loads: [Int]) -> Bool {
+  loads.size == @least.size
+    and loads.size == @room.size
+    and every node, load in loads { @least[node] <= load <= @least[node] + @room[node] }
+}
+
 // Whether each transfer is over a link between two nodes, and no link carries more than its limit.
 pub spec fn fits_links(round: [Transfer], links: [Link]) -> Bool {
   are_over_links(round, links) and every at, link in links { carried(round, at) <= link.limit }

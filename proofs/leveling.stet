@@ -86,14 +86,8 @@ spec fn is_job_of(whole: Job, nodes: [Node], links: [Link]) -> Bool {
     and whole.links == links
     and whole.loads == nodes.map(node => node.load)
     and every other: Loads {
-      is_level(other.loads, nodes, links) == may_end_with(whole, other.loads)
+      is_level(other.loads, nodes, links) == whole.may_end_with(other.loads)
     }
-}
-
-spec fn may_end_with(whole: Job, loads: [Int]) -> Bool {
-  loads.size == whole.least.size and loads.size == whole.room.size and every node, load in loads {
-    whole.least[node] <= load <= whole.least[node] + whole.room[node]
-  }
 }
 
 proof fn near_is_rounded(
@@ -126,7 +120,7 @@ proof fn shares_make_a_job(
   }
 
   prove every other: Loads {
-    is_level(other.loads, nodes, links) == may_end_with(whole, other.loads)
+    is_level(other.loads, nodes, links) == whole.may_end_with(other.loads)
   } by {
     if other.loads.size == nodes.size {
       prove every at, load in other.loads {
