@@ -70,10 +70,14 @@ pub fn route_apart(links: [Link], groups: [Size], surplus: [Int], room: [Int]) -
 
 // A link that can't carry anything may join two groups, so it's in neither.
 pub fn group_of(link: Link, groups: [Size]) -> Size? {
+  proved require 0 <= link.a < groups.size
+
   if link.is_open() { groups[link.a] } else { none }
 }
 
 pub fn renumbered(link: Link, places: [Size]) -> Link {
+  proved require 0 <= link.a < places.size, 0 <= link.b < places.size
+
   Link { ..link, a: places[link.a], b: places[link.b] }
 }
 

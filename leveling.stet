@@ -15,15 +15,15 @@ part proofs/leveling
 
 import ./apart { route_apart }
 import ./basin { highest_keep }
-import ./deadlines { Jobs, can_split }
+import ./deadlines { Jobs, can_split, ends_highest }
 import ./groups { are_connected, find_groups }
-import ./job { Job }
+import ./job { Job, Plan, crossings, fits_links, gained, held_after }
 import ./network {
   are_valid_links, are_valid_nodes, check_links, check_nodes, is_first_link_problem,
   is_first_node_problem, latest_deadline,
 }
 import ./pipes { total_of }
-import ./rounds
+import ./rounds { carried, is_allowed, sent }
 import ./shares {
   Share, find_shares, group_capacity, group_load, group_sum, is_near_share, is_share,
 }
@@ -82,18 +82,45 @@ pub fn plan(nodes: [Node], links: [Link]) -> Rounds fails Problem {
 pub fn plan_by(nodes: [Node], links: [Link], deadline: Int) -> Rounds fails Problem {
   claim never panics
   claim terminates
+  claim if fails problem { is_refusal(problem, nodes, links, deadline) }
+  claim if succeeds { can_be_leveled(nodes, links) and 0 <= deadline <= 1000 }
+  claim if succeeds {
+    result.links == links and result.loads == nodes.map(node => node.load)
+  }
+
+  claim if succeeds {
+    is_level(result.targets, nodes, links) and result.after(deadline).units_left() == 0
+  }
+
+  claim if succeeds {
+    every other: Plan {
+      if other.rounds.size <= deadline and levels(other.rounds, nodes, links) {
+        result.units_left() <= crossings(other.rounds)
+      }
+    }
+  }
 
   jobs = list_jobs(nodes, links)
   if not (0 <= deadline <= latest_deadline) { fail :deadline_out_of_range }
-  jobs.hurry(plan(nodes, links), deadline)
+  ordinary = plan(nodes, links)
+  proof ordinary_ends_highest(jobs.whole, ordinary.targets, ordinary.slope(), nodes, links)
+  proof job_is_to_level(jobs.whole, nodes, links)
+  jobs.hurry(ordinary, deadline)
 }
 
 // Returns the smallest deadline that can be met.
 pub fn fewest_rounds(nodes: [Node], links: [Link]) -> Int fails Problem {
   claim never panics
   claim terminates
+  claim if fails problem { is_refusal(problem, nodes, links, 1000) }
+  claim if succeeds { can_be_leveled(nodes, links) and 0 <= result <= 1000 }
+  claim if succeeds {
+    can_be_level_by(result, nodes, links) and not can_be_level_by(result - 1, nodes, links)
+  }
 
-  list_jobs(nodes, links).fewest_rounds()
+  jobs = list_jobs(nodes, links)
+  proof job_is_to_level(jobs.whole, nodes, links)
+  jobs.fewest_rounds()
 }
 
 fn list_jobs(nodes: [Node], links: [Link]) -> Jobs fails Problem {
@@ -160,6 +187,28 @@ pub spec fn is_first_problem(problem: Problem, nodes: [Node], links: [Link]) -> 
   problem is :no_capacity(at)
     and is_stranded(nodes, links, at)
     and every earlier in 0..at { not is_stranded(nodes, links, earlier) }
+}
+
+// The network's own problems come first, then the deadline's range, and then whether it can be met.
+pub spec fn is_refusal(problem: Problem, nodes: [Node], links: [Link], deadline: Int) -> Bool {
+  if not can_be_leveled(nodes, links) { return is_first_problem(problem, nodes, links) }
+  if not (0 <= deadline <= 1000) { return problem is :deadline_out_of_range }
+  problem is :too_soon(_, round) and round == deadline and not can_be_level_by(round, nodes, links)
+}
+
+pub spec fn can_be_level_by(deadline: Int, nodes: [Node], links: [Link]) -> Bool {
+  any other: Plan {
+    other.rounds.size <= deadline and levels(other.rounds, nodes, links)
+  }
+}
+
+// Whether the nodes and links could carry out these rounds, and would then be level.
+pub spec fn levels(all: [List<Transfer>], nodes: [Node], links: [Link]) -> Bool {
+  loads = nodes.map(node => node.load)
+  is_level(held_after(loads, all), nodes, links) and every at, round in all {
+    is_allowed(round, held_after(loads, all[..at]), links)
+      and every each in round { each.from != each.to }
+  }
 }
 
 // Whether a node holds units that no node in its group has the capacity for.

@@ -3,7 +3,11 @@
 
 part proofs/crossings
 
-import ./leveling { Link, Loads, Node, Transfer, can_be_leveled, is_level, is_rounded_by, plan }
+import ./job { Plan, crossings, held_after }
+import ./leveling {
+  Link, Loads, Node, Transfer, can_be_leveled, is_level, is_rounded_by, plan, can_be_level_by,
+  levels, plan_by,
+}
 import ./network { joins }
 import ./regions { one_move_loses_height, total_height }
 import ./rounds { is_allowed, is_held_up, received, sent, units_in, uses_of }
@@ -131,6 +135,116 @@ pub fn all_rounds(nodes: [Node], links: [Link]) -> List<List<Transfer>> uses not
   }
 
   done
+}
+
+// Does the same for a plan to a deadline.
+pub fn all_rounds_by(nodes: [Node], links: [Link], deadline: Int) -> List<List<Transfer>>
+    uses nothing {
+  // A deadline is met whenever any plan could meet it.
+  claim never panics
+  claim terminates
+  claim succeeds
+    == (can_be_leveled(nodes, links)
+      and 0 <= deadline <= 1000
+      and can_be_level_by(deadline, nodes, links))
+
+  // Every node is level by that round.
+  claim if succeeds {
+    result.size <= deadline and is_level(loads_after(nodes, result), nodes, links)
+  }
+
+  // No round sends more than a node holds or a link can carry.
+  claim if succeeds {
+    every at, round in result { is_allowed(round, loads_after(nodes, result[..at]), links) }
+  }
+
+  // The total load never changes.
+  claim if succeeds {
+    every count in 0..=result.size {
+      loads_after(nodes, result[..count]).sum() == nodes.sum(node => node.load)
+    }
+  }
+
+  // No plan that meets the same deadline has fewer crossings.
+  claim if succeeds {
+    every other: Plan {
+      if other.rounds.size <= deadline and levels(other.rounds, nodes, links) {
+        crossings(result) <= crossings(other.rounds)
+      }
+    }
+  }
+
+  // So a network that's already level gets no rounds.
+  claim if succeeds and is_level(loads_after(nodes, []), nodes, links) { result.size == 0 }
+
+  // No round is empty, and a link has at most one transfer in each.
+  claim if succeeds {
+    every round in result {
+      round.size > 0 and every link in 0..links.size { uses_of(round, link) <= 1 }
+    }
+  }
+
+  var rounds = plan_by(nodes, links, deadline), done = List<List<Transfer>>()
+  spec first = rounds
+  loop {
+    decreases rounds.units_left()
+    invariant identical(rounds, first.after(done.size)) and done.size <= deadline
+    invariant rounds.links == links and rounds.targets == first.targets
+    invariant rounds.loads == loads_after(nodes, done)
+    invariant crossings(done) + rounds.units_left() == first.units_left()
+      and crossings(done) >= done.size
+    invariant every at, each in done { is_allowed(each, loads_after(nodes, done[..at]), links) }
+    invariant rounds.loads.sum() == nodes.sum(node => node.load)
+    invariant every count in 0..done.size {
+      loads_after(nodes, done[..count]).sum() == nodes.sum(node => node.load)
+    }
+
+    invariant every earlier in done {
+      earlier.size > 0
+        and (every each in earlier { each.from != each.to })
+        and every link in 0..links.size { uses_of(earlier, link) <= 1 }
+    }
+
+    spec following = rounds.advanced()
+    round = rounds.next() else break
+    prove identical(rounds, following)
+    spec earlier_rounds = done
+    prove loads_after(nodes, done + [round]) == moved(loads_after(nodes, done), round)
+    done.push(round)
+    prove every count in 0..done.size { done[..count] == earlier_rounds[..count] }
+  }
+
+  proof rounds_level(Plan { rounds: done }, nodes, links)
+  prove if is_level(loads_after(nodes, []), nodes, links) { done.size == 0 } by {
+    rounds_level(Plan { rounds: [] }, nodes, links)
+  }
+
+  done
+}
+
+proof fn rounds_level(done: Plan, nodes: [Node], links: [Link]) {
+  require is_level(loads_after(nodes, done.rounds), nodes, links)
+  require every at, round in done.rounds {
+    is_allowed(round, loads_after(nodes, done.rounds[..at]), links)
+      and every each in round { each.from != each.to }
+  }
+
+  claim levels(done.rounds, nodes, links)
+
+  loads_are_held(nodes, done.rounds)
+  prove every at in 0..done.rounds.size {
+    loads_after(nodes, done.rounds[..at])
+      == held_after(nodes.map(node => node.load), done.rounds[..at])
+  } by {
+    loads_are_held(nodes, done.rounds[..at])
+  }
+}
+
+proof fn loads_are_held(nodes: [Node], rounds: [List<Transfer>]) {
+  decreases rounds.size
+  claim loads_after(nodes, rounds) == held_after(nodes.map(node => node.load), rounds)
+
+  if rounds.size > 0 { loads_are_held(nodes, rounds[..rounds.size - 1]) }
 }
 
 // What each node holds once these rounds have been carried out.

@@ -1,4 +1,5 @@
 // Why the routing is always given room for the spare units, and why what it keeps is level.
+// Then why doing the job that a deadline is given is the same as leveling the network.
 
 part of leveling
 
@@ -138,6 +139,52 @@ proof fn shares_make_a_job(
           connected_load(nodes, links, at),
           connected_capacity(nodes, links, at),
         )
+      }
+    }
+  }
+}
+
+proof fn ordinary_ends_highest(
+  whole: Job,
+  targets: [Int],
+  heights: [Int],
+  nodes: [Node],
+  links: [Link],
+) {
+  require is_job_of(whole, nodes, links), is_level(targets, nodes, links)
+  require is_rounded_by(heights, targets, nodes, links)
+  claim whole.may_end_with(targets) and ends_highest(whole, targets, heights)
+
+  prove whole.may_end_with(Loads { loads: targets }.loads)
+  prove every other: Plan {
+    if whole.is_done_by(other.rounds) {
+      every node, load in held_after(whole.loads, other.rounds) {
+        load * heights[node] <= targets[node] * heights[node]
+      }
+    }
+  } by {
+    ends = Loads { loads: held_after(whole.loads, other.rounds) }
+    prove whole.may_end_with(ends.loads)
+    prove is_level(ends.loads, nodes, links)
+  }
+}
+
+proof fn job_is_to_level(whole: Job, nodes: [Node], links: [Link]) {
+  require is_job_of(whole, nodes, links)
+  claim every other: Plan {
+    whole.is_done_by(other.rounds) == levels(other.rounds, nodes, links)
+  } by {
+    ends = Loads { loads: held_after(whole.loads, other.rounds) }
+    prove whole.may_end_with(ends.loads) == is_level(ends.loads, nodes, links)
+    prove every at, round in other.rounds {
+      (is_allowed(round, held_after(whole.loads, other.rounds[..at]), links)
+          and every each in round { each.from != each.to })
+        == (fits_links(round, links) and every node, load in whole.loads {
+          sent(round, node) <= load + gained(other.rounds[..at], node)
+        })
+    } by {
+      if every each in round { each.amount > 0 } {
+        prove every each in round { carried(round, each.link) > 0 }
       }
     }
   }
