@@ -53,6 +53,13 @@ test "the fewest rounds are refused if 1,000 are too few" {
   expect pair(each(2002, exa), 0).fewest() fails :too_soon(0, 1000)
 }
 
+test "a refusal names the lowest node, though a later group is more plainly too slow" {
+  links = [(3, 5, 1), (1, 5, 1), (2, 4, 1)]
+  network = make_network([7, 0, exa, 1000, 0, 0], links, [1, 1, 1, 0, 1, 0])
+  expect network.fewest() fails :too_soon(1, 1000)
+  expect network.within(1000) fails :too_soon(1, 1000)
+}
+
 data Outcome { targets: List<Int>, rounds: List<List<Transfer>> }
 
 fn Outcome.crossings(self) -> Int { @rounds.sum(round => round.sum(transfer => transfer.amount)) }

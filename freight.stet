@@ -45,54 +45,84 @@ pub fn Freight.cheapest_flows(self) -> List<Int> {
     if @is_delivered_by(other.flows) { @cost_of(result) <= @cost_of(other.flows) }
   }
 
-  proof sum_by_sign(@supply)
-  var pipes = Pipes.new(@links, @supply), heights = List.filled(@supply.size, i128(0))
-  prove @cost_of(pipes.flows) == 0 and total_height(pipes.surplus, heights) == 0
+  var flows = List.filled(@links.size, 0), surplus = copy @supply
+  var heights = List.filled(@supply.size, i128(0))
+  prove @cost_of(flows) == 0 and total_height(surplus, heights) == 0
   spec var passes = 0
-  while pipes.total_surplus() > 0 {
-    invariant pipes.links == @links and pipes.supply == @supply and @suits(pipes.flows, heights)
+  while surplus.any(amount => amount > 0) {
+    invariant @suits(flows, heights) and @leaves(flows, surplus)
     invariant 0 <= passes <= @highest_cost() + 1
-    invariant total_of(pipes.surplus) == 0 or passes <= @estimate(pipes, heights)
+    invariant total_of(surplus) == 0 or passes <= @estimate(flows, surplus, heights)
     invariant every height in heights { 0 <= height <= passes }
     decreases @highest_cost() + 1 - passes
 
-    spec before = pipes
-    @open_by(edit pipes, heights)
-    is_cut_off = pipes.drain()
-    proof estimate_is_low(self, before, heights, pipes.surplus, pipes.flows)
-
+    prove total_of(surplus) > 0
+    proof no_delivery_costs_less(self, flows, surplus, heights)
+    is_cut_off = @drain(edit flows, edit surplus, heights)
     raised = List.filled_by(heights.size, node => heights[node] + Int(is_cut_off[node]))
-    proof raising_adds(pipes.surplus, is_cut_off, heights, raised)
+    proof raising_adds(surplus, is_cut_off, heights, raised)
     heights = raised
-    proof no_delivery_costs_less(self, pipes, heights)
     spec passes += 1
   }
 
-  proof all_is_delivered(pipes)
-  proof no_delivery_costs_less(self, pipes, heights)
-  prove total_height(pipes.surplus, heights) == 0
-  flows = List.filled_by(@links.size, at => pipes.flow(at))
-  prove flows == pipes.flows
+  proof all_is_delivered(surplus)
+  proof no_delivery_costs_less(self, flows, surplus, heights)
+  prove total_height(surplus, heights) == 0
   flows
 }
 
-// Lets the flow change only on the links that drop by just what they cost.
-fn Freight.open_by(self, edit pipes: Pipes, heights: [i128]) {
-  proved require pipes.links == @links, @suits(pipes.flows, heights)
+// Moves all the surplus that it can over the links that drop by just what they cost, forward or by
+// taking back their flow. Returns whether each node is cut off from every demand.
+fn Freight.drain(
+  self,
+  edit flows: List<Int>,
+  edit surplus: List<Int>,
+  heights: [i128],
+) -> List<Bool> {
+  proved require @suits(flows, heights), @leaves(flows, surplus)
   proved require every height in heights { height >= 0 }
   claim never panics
-  claim pipes.has_network_of(old pipes)
-  claim pipes.flows == old pipes.flows and pipes.surplus == old pipes.surplus
-  claim every at in 0..@links.size { pipes.capacities[at] == @capacities_for(heights, at) }
-
-  for at, link in @links {
-    invariant every done in 0..at { pipes.capacities[done] == @capacities_for(heights, done) }
-
-    profit = heights[link.a] - heights[link.b] - Int(@is_paid[at])
-    most = if profit >= 0 { link.limit } else { 0 }
-    least = if profit > 0 { link.limit } else { 0 }
-    pipes.set_capacities(at, most, -least)
+  claim terminates
+  claim @suits(flows, heights) and @leaves(flows, surplus) and parts_surplus(surplus, result)
+  claim @estimate(flows, surplus, heights) >= @estimate(old flows, old surplus, heights)
+  claim every at, link in @links {
+    if @profit(heights, at) == 0 and result[link.a] != result[link.b] {
+      flows[at] == if result[link.a] { link.limit } else { 0 }
+    }
   }
+
+  // Those are few, so it pays to lay new pipes and spare each search the rest.
+  usable = List.filled_by(@links.size, at => {
+    link = @links[at]
+    if heights[link.a] - heights[link.b] == Int(@is_paid[at]) {
+      link
+    } else {
+      Link { ..link, limit: 0 }
+    }
+  })
+
+  proof sum_by_sign(surplus)
+  var pipes = Pipes.new(usable, surplus)
+  for at, link in usable {
+    invariant every done in 0..at {
+      usable[done].limit == 0
+        or pipes.capacities[done] == (usable[done].limit - flows[done], flows[done])
+    }
+
+    if link.limit > 0 { pipes.set_capacities(at, link.limit - flows[at], flows[at]) }
+  }
+
+  is_cut_off = pipes.drain()
+  changed = List.filled_by(flows.size, at => flows[at] + pipes.flow(at))
+  proof total_is_conserved(pipes)
+  prove is_conserved(pipes.surplus, @supply, @links, changed) by {
+    flows_add_up(@links, flows, pipes, changed)
+  }
+
+  proof estimate_is_low(self, flows, surplus, heights, changed, pipes.surplus)
+  flows = changed
+  surplus = pipes.surplus
+  is_cut_off
 }
 
 pub spec fn Freight.is_valid(self) -> Bool {

@@ -10,7 +10,8 @@ proof fn drained_if_possible(freight: Freight, pipes: Pipes, is_inside: [Bool]) 
   claim (total_of(pipes.surplus) == 0) == freight.has_delivery()
 
   if total_of(pipes.surplus) == 0 {
-    all_is_delivered(pipes)
+    total_is_conserved(pipes)
+    all_is_delivered(pipes.surplus)
     prove freight.is_delivered_by(Delivery { flows: pipes.flows }.flows)
   } else {
     holds_at_most_all(pipes.surplus, is_inside)
@@ -30,12 +31,18 @@ proof fn drained_if_possible(freight: Freight, pipes: Pipes, is_inside: [Bool]) 
   }
 }
 
-proof fn all_is_delivered(pipes: Pipes) {
-  require pipes.supply.sum() == 0, total_of(pipes.surplus) == 0
-  claim every amount in pipes.surplus { amount == 0 }
+proof fn all_is_delivered(surplus: [Int]) {
+  require surplus.sum() == 0, total_of(surplus) == 0
+  claim every amount in surplus { amount == 0 }
 
-  total_is_conserved(pipes)
-  sum_by_sign(pipes.surplus)
+  sum_by_sign(surplus)
+}
+
+// Whether flows leave each node with this surplus, and there's as much demand for it.
+spec fn Freight.leaves(self, flows: [Int], surplus: [Int]) -> Bool {
+  is_conserved(surplus, @supply, @links, flows)
+    and surplus.sum() == 0
+    and total_of(surplus) <= Int.max_value()
 }
 
 spec fn drop_over(link: Link, heights: [Int]) -> Int {
@@ -47,13 +54,6 @@ spec fn Freight.profit(self, heights: [Int], at: Int) -> Int {
   require 0 <= at < @links.size, @is_paid.size == @links.size
 
   drop_over(@links[at], heights) - Int(@is_paid[at])
-}
-
-spec fn Freight.capacities_for(self, heights: [Int], at: Int) -> (Int, Int) {
-  require 0 <= at < @links.size, @is_paid.size == @links.size
-
-  (profit, limit) = (@profit(heights, at), @links[at].limit)
-  (if profit >= 0 { limit } else { 0 }, if profit > 0 { -limit } else { 0 })
 }
 
 // Whether each link that makes a profit is full, and each that makes a loss is empty.
@@ -68,36 +68,51 @@ spec fn Freight.suits(self, flows: [Int], heights: [Int]) -> Bool {
 }
 
 // What has been spent, plus the height that's still to be lost. No delivery costs less.
-spec fn Freight.estimate(self, pipes: Pipes, heights: [Int]) -> Int {
+spec fn Freight.estimate(self, flows: [Int], surplus: [Int], heights: [Int]) -> Int {
   opaque
 
-  require pipes.flows.size == @is_paid.size, pipes.surplus.size == heights.size
+  require flows.size == @is_paid.size, surplus.size == heights.size
 
-  @cost_of(pipes.flows) + total_height(pipes.surplus, heights)
+  @cost_of(flows) + total_height(surplus, heights)
 }
 
+proof fn flows_add_up(links: [Link], flows: [Int], pipes: Pipes, both: [Int]) {
+  require flows.size == links.size, both.size == links.size, pipes.links.size == links.size
+  require every at, link in links {
+    pipes.links[at].a == link.a
+      and pipes.links[at].b == link.b
+      and both[at] == flows[at] + pipes.flows[at]
+  }
+
+  claim every node in 0..pipes.surplus.size {
+    inflow(links, both, node) == inflow(links, flows, node) + inflow(pipes.links, pipes.flows, node)
+  }
+}
+
+// Flows that suit the heights make the most profit, so no others give a lower estimate.
 proof fn estimate_is_low(
   freight: Freight,
-  pipes: Pipes,
-  heights: [Int],
-  left: [Int],
   flows: [Int],
+  surplus: [Int],
+  heights: [Int],
+  others: [Int],
+  left: [Int],
 ) {
-  require pipes.links == freight.links, pipes.supply == freight.supply
-  require freight.suits(pipes.flows, heights), are_within_limits(flows, freight.links)
-  require is_conserved(left, freight.supply, freight.links, flows)
-  claim freight.estimate(pipes, heights) <= freight.cost_of(flows) + total_height(left, heights)
+  require freight.suits(flows, heights), freight.leaves(flows, surplus)
+  require are_within_limits(others, freight.links),
+    is_conserved(left, freight.supply, freight.links, others)
+  claim freight.estimate(flows, surplus, heights) <= freight.estimate(others, left, heights)
 
-  height_is_conserved(freight, pipes.surplus, pipes.flows, heights)
-  height_is_conserved(freight, left, flows, heights)
+  height_is_conserved(freight, surplus, flows, heights)
+  height_is_conserved(freight, left, others, heights)
   prove every at, flow in flows {
-    flow * freight.profit(heights, at) <= pipes.flows[at] * freight.profit(heights, at)
+    others[at] * freight.profit(heights, at) <= flow * freight.profit(heights, at)
   }
 
   sum_le(
     range_list(0, flows.size),
+    at => others[at] * freight.profit(heights, at),
     at => flows[at] * freight.profit(heights, at),
-    at => pipes.flows[at] * freight.profit(heights, at),
   )
 }
 
@@ -144,16 +159,17 @@ proof fn links_lose_height(freight: Freight, flows: [Int], heights: [Int], count
   }
 }
 
-proof fn no_delivery_costs_less(freight: Freight, pipes: Pipes, heights: [Int]) {
-  require pipes.links == freight.links, pipes.supply == freight.supply
-  require freight.suits(pipes.flows, heights)
+proof fn no_delivery_costs_less(freight: Freight, flows: [Int], surplus: [Int], heights: [Int]) {
+  require freight.suits(flows, heights), freight.leaves(flows, surplus)
   claim every other: Delivery {
     if freight.is_delivered_by(other.flows) {
-      freight.estimate(pipes, heights) <= freight.cost_of(other.flows) <= freight.highest_cost()
+      freight.estimate(flows, surplus, heights)
+        <= freight.cost_of(other.flows)
+        <= freight.highest_cost()
     }
   } by {
     nothing = freight.supply.map(_ => 0)
-    estimate_is_low(freight, pipes, heights, nothing, other.flows)
+    estimate_is_low(freight, flows, surplus, heights, other.flows, nothing)
     prove total_height(nothing, heights) == 0
     cost_is_limited(other.flows, freight.is_paid, other.flows.size)
   }

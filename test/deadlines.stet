@@ -98,6 +98,25 @@ pub fn check_size(node_count: Int, deadline: Int, limit: Duration) {
       }
     }
   }
+
+  check_shortcuts(node_count, deadline, limit)
+}
+
+// This is the slowest shape that's known. A fast chain with slow shortcuts has detours of every
+// length, and the cheapest plan needs them all.
+fn check_shortcuts(node_count: Int, deadline: Int, limit: Duration) {
+  var rng = random.new(1)
+  var links = List.filled_by(node_count - 1, a => Link { a, b: a + 1, limit: Int.max_value() })
+  for skip in [2, 7] {
+    for b in skip..node_count {
+      links.push(Link { a: b - skip, b, limit: rng.between(1, 1 << rng.below(40)) })
+    }
+  }
+
+  var nodes = List.filled(node_count, Node { load: 1 << 50 })
+  nodes[0].load *= 2
+  nodes[node_count - 1].load = 0
+  check_network("{node_count} nodes, shortcuts", nodes, links, deadline, limit)
 }
 
 // A large group that's in time mustn't be unrolled, even if a small one beside it is late.
