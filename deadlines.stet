@@ -57,6 +57,7 @@ pub fn Jobs.fewest_rounds(self) -> Deadline fails Problem {
 
   var slowest: Deadline = 0
   for group, named in @groups {
+    // The network can't be faster than its slowest group, and the others can wait for that.
     invariant not @whole.is_possible_by(slowest - 1)
     invariant every done in 0..group {
       @groups[done] != done or @own_job(done).is_possible_by(slowest)
@@ -65,7 +66,6 @@ pub fn Jobs.fewest_rounds(self) -> Deadline fails Problem {
     if named != group { continue }
     proof whole_needs_each_group(self, group, latest_deadline)
     fewest = earliest_deadline(@job_of(group)) else fail :too_soon(group, latest_deadline)
-    proof whole_needs_each_group(self, group, fewest - 1)
     slowest = max(slowest, fewest)
   }
 
@@ -89,18 +89,18 @@ pub fn Jobs.hurry(self, take rounds: Rounds, deadline: Deadline) -> Rounds fails
   spec ordinary = rounds
 
   // A group sends something in every round until it's level, so the first look finds all that are
-  // late.
+  // late. The second finds none, since one group's timetable has no effect on another.
   var is_late = List.filled(@groups.size, false)
   proof nothing_levels_nothing(self, is_late, [])
   prove rounds.timed_nodes() == @among(is_late, 0)
   while rounds.round_after(deadline) is some(overrun) {
     invariant is_plan_for(rounds, @whole) and rounds.slope() == ordinary.slope()
-    invariant is_late.size == @groups.size and rounds.timed_rounds().size <= deadline
     invariant every node, is_timed in rounds.timed_nodes() {
       is_timed == is_late[@groups[node]]
         and (is_timed or rounds.targets[node] == ordinary.targets[node])
     }
 
+    // No plan that meets the deadline has fewer crossings in the late groups than the timetable.
     invariant region_needs(@whole, rounds.timed_nodes(), crossings(rounds.timed_rounds()), deadline)
     decreases is_late.count(late => not late)
 
@@ -121,15 +121,7 @@ fn Jobs.mark_senders(self, edit is_late: [Bool], round: [Transfer]) {
   claim is_late.count(late => not late) < unmarked
   claim every group, was_late in old is_late { is_late[group] or not was_late }
 
-  for at, transfer in round {
-    invariant if at == 0 {
-      is_late == old is_late
-    } else {
-      is_late.count(late => not late) < unmarked
-    }
-
-    is_late[@groups[transfer.from]] = true
-  }
+  for transfer in round { is_late[@groups[transfer.from]] = true }
 }
 
 // Returns the cheapest rounds for the late groups, which all start in the first.
@@ -152,7 +144,8 @@ fn Jobs.timetable(self, is_late: [Bool], deadline: Deadline) -> List<List<Transf
   for group in 0..@groups.size {
     invariant timetable.size == deadline
       and levels_region(@whole, timetable, @among(is_late, group))
-    invariant every round in timetable { uses_links_once(round, @whole.links) }
+
+    // Each group is as cheap as it could be by itself, and so all those so far are too.
     invariant region_needs(@whole, @among(is_late, group), crossings(timetable), deadline)
 
     prove is_late[group] or @among(is_late, group + 1) == @among(is_late, group)
@@ -161,13 +154,11 @@ fn Jobs.timetable(self, is_late: [Bool], deadline: Deadline) -> List<List<Transf
     proof whole_needs_each_group(self, group, deadline)
     if deadline < bottleneck_rounds(job) { fail :too_soon(group, deadline) }
     own_rounds = cheapest_rounds(job, deadline) else fail :too_soon(group, deadline)
-    proof own_rounds_are_in_range(self, group, own_rounds)
     proof plan_is_merged(self, is_late, group, timetable, own_rounds)
     proof needs_add_up(self, is_late, group, crossings(timetable), crossings(own_rounds), deadline)
     @merge(edit timetable, own_rounds, group)
   }
 
-  prove @among(is_late, @groups.size) == is_timed
   proof timetable_is_tidied(@whole, timetable, is_timed)
   timetable.filter(round => round.size > 0)
 }
@@ -181,15 +172,6 @@ fn Jobs.merge(self, edit timetable: [List<Transfer>], own_rounds: [List<Transfer
 
   (links, nodes) = (@link_roster.members[group][..], @node_roster.members[group][..])
   for at, round in own_rounds {
-    invariant every i, each in timetable {
-      each
-        == if i < at {
-          @merged(old timetable, own_rounds, group).rounds[i]
-        } else {
-          (old timetable)[i]
-        }
-    }
-
     timetable[at] += round.map(each => {
       Transfer { ..each, link: links[each.link], from: nodes[each.from], to: nodes[each.to] }
     })

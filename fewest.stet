@@ -24,6 +24,7 @@ pub fn earliest_deadline(job: Job) -> Deadline? {
   first = bottleneck_rounds(job)
   var needed = first, enough = too_many
   while needed < enough {
+    // The answer is always from `needed` to `enough`.
     invariant first <= needed <= enough <= too_many and not job.is_possible_by(needed - 1)
     invariant enough == too_many or job.is_possible_by(enough)
 

@@ -162,12 +162,10 @@ fn share_out(nodes: [Node], links: [Link]) -> (List<Size>, List<Share>) fails Pr
   }
 
   shares = find_shares(nodes, node_groups)
-  prove are_shares(shares, nodes, links)
   prove every node in 0..nodes.size {
     connected_load(nodes, links, node) <= nodes.sum(each => each.load)
   }
 
-  prove every link in links { link.limit == 0 or are_connected(links, link.a, link.b) }
   (node_groups, shares)
 }
 

@@ -232,12 +232,6 @@ proof fn rounds_level(done: Plan, nodes: [Node], links: [Link]) {
   claim levels(done.rounds, nodes, links)
 
   loads_are_held(nodes, done.rounds)
-  prove every at in 0..done.rounds.size {
-    loads_after(nodes, done.rounds[..at])
-      == held_after(nodes.map(node => node.load), done.rounds[..at])
-  } by {
-    loads_are_held(nodes, done.rounds[..at])
-  }
 }
 
 proof fn loads_are_held(nodes: [Node], rounds: [List<Transfer>]) {

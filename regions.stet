@@ -205,5 +205,4 @@ pub proof fn one_move_loses_height(
   between = before.with_item_at(from, before[from] - amount)
   one_load_changes(before, heights, from, -amount)
   one_load_changes(between, heights, to, amount)
-  prove after == between.with_item_at(to, between[to] + amount)
 }

@@ -48,7 +48,6 @@ pub fn cheapest_rounds(job: Job, deadline: Deadline) -> List<List<Transfer>>? {
   for at in 0..deadline {
     invariant at * width <= flows.size and rounds == rounds_from(job, flows, at)
 
-    proof scaling_keeps_order(at + 1, deadline, width)
     rounds.push(round_of(job, flows[at * width..(at + 1) * width]))
   }
 
@@ -118,8 +117,6 @@ fn round_of(job: Job, amounts: [Int]) -> List<Transfer> {
 
   var round = List<Transfer>()
   for at, link in job.links {
-    invariant round == net_round(job, amounts, at)
-
     amount = amounts[job.loads.size + at] - amounts[job.loads.size + job.links.size + at]
     if amount > 0 {
       round.push(Transfer { link: at, from: link.a, to: link.b, amount })

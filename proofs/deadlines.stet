@@ -44,10 +44,6 @@ proof fn links_are_renumbered(jobs: Jobs, group: Int) {
       and own.limit == link.limit
       and members.get(own.a) == link.a
       and members.get(own.b) == link.b
-  } by {
-    link = jobs.whole.links[at]
-    prove link_groups(jobs.whole.links, jobs.groups)[at] == group
-    prove node_groups(jobs.groups)[link.a] == group and node_groups(jobs.groups)[link.b] == group
   }
 }
 
@@ -158,8 +154,6 @@ proof fn fares_the_same(
 
   if rounds.size > 0 {
     fares_the_same(rounds[..rounds.size - 1], node, others[..rounds.size - 1], other, load)
-    last_round_counts(rounds, node, load)
-    last_round_counts(others, other, load)
   }
 }
 
@@ -214,12 +208,6 @@ proof fn part_is_renumbered(jobs: Jobs, group: Int, part: [Transfer], own: [Tran
   }
 
   claim jobs.is_own(own, group) and jobs.whole_round(own, group) == part
-
-  prove every each in part {
-    link_groups(jobs.whole.links, jobs.groups)[each.link] == group
-      and node_groups(jobs.groups)[each.from] == group
-      and node_groups(jobs.groups)[each.to] == group
-  }
 }
 
 proof fn part_is_all_it_sees(round: [Transfer], groups: [Size], group: Int) {
@@ -334,8 +322,6 @@ proof fn nothing_levels_nothing(jobs: Jobs, is_chosen: [Bool], rounds: [List<Tra
 proof fn own_rounds_are_in_range(jobs: Jobs, group: Int, own: [List<Transfer>]) {
   require 0 <= group < jobs.groups.size, jobs.own_job(group).is_done_by(own)
   claim every round in own { jobs.is_own(round, group) }
-
-  group_is_valid(jobs, group)
 }
 
 proof fn round_is_merged(jobs: Jobs, group: Int, round: [Transfer], own: [Transfer]) {
@@ -402,7 +388,6 @@ proof fn plan_is_merged(
   group_is_valid(jobs, group)
   padding_does_nothing(jobs.own_job(group), own, rounds.size)
   longer = padded(own, rounds.size)
-  prove every at, round in both { round == rounds[at] + jobs.whole_round(longer[at], group) }
   rounds_are_merged(jobs, is_chosen, group, rounds, longer, both)
 }
 
@@ -434,10 +419,6 @@ proof fn rounds_are_merged(
     round_is_merged(jobs, group, rounds[at], own[at])
   }
 
-  prove every round in rounds {
-    every each in round { jobs.groups[each.from] != group and is_inside[each.from] }
-  }
-
   prove every at, round in both {
     fits_links(round, links)
       and units_in(round) == units_in(rounds[at]) + units_in(own[at])
@@ -446,14 +427,12 @@ proof fn rounds_are_merged(
     round_is_merged(jobs, group, rounds[at], own[at])
   }
 
-  crossings_add_up(both, rounds, own)
   prove every node, load in jobs.whole.loads {
     if is_inside[node] {
       is_never_short(both, node, load)
         and 0 <= load + gained(both, node) - jobs.whole.least[node] <= jobs.whole.room[node]
     }
   } by {
-    prove node_groups(jobs.groups)[node] == jobs.groups[node]
     place = jobs.node_roster.places[node]
     if jobs.groups[node] == group {
       prove every at, round in both {
@@ -464,7 +443,6 @@ proof fn rounds_are_merged(
       }
 
       fares_the_same(both, node, own, place, load)
-      prove jobs.own_job(group).loads[place] == load
     } else {
       prove every at, round in both {
         sent(round, node) == sent(rounds[at], node)
@@ -476,19 +454,6 @@ proof fn rounds_are_merged(
       fares_the_same(both, node, rounds, node, load)
     }
   }
-}
-
-proof fn crossings_add_up(
-  both: [List<Transfer>],
-  some_rounds: [List<Transfer>],
-  others: [List<Transfer>],
-) {
-  require some_rounds.size == both.size, others.size == both.size
-  require every at, round in both {
-    units_in(round) == units_in(some_rounds[at]) + units_in(others[at])
-  }
-
-  claim crossings(both) == crossings(some_rounds) + crossings(others)
 }
 
 proof fn needs_add_up(
@@ -521,10 +486,6 @@ proof fn regions_add_up(rounds: [List<Transfer>], both: [Bool], first: [Bool], s
   require every node, inside in both { Int(inside) == Int(first[node]) + Int(second[node]) }
   claim crossings_from(rounds, both)
     == crossings_from(rounds, first) + crossings_from(rounds, second)
-
-  prove every round in rounds {
-    units_from(round, both) == units_from(round, first) + units_from(round, second)
-  }
 }
 
 // Whether the groups whose names are less than `count` could all be leveled by one plan.
@@ -579,7 +540,6 @@ proof fn timetable_is_tidied(job: Job, rounds: [List<Transfer>], is_inside: [Boo
   claim levels_region(job, busy, is_inside) and is_timetable(busy, is_inside, job.loads, job.links)
   claim crossings(busy) == crossings(rounds)
 
-  empty_rounds_do_nothing(rounds, 0, 0)
   prove every node, load in job.loads {
     if is_inside[node] {
       is_never_short(busy, node, load) and gained(busy, node) == gained(rounds, node)

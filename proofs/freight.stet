@@ -11,13 +11,11 @@ proof fn drained_if_possible(freight: Freight, pipes: Pipes, is_inside: [Bool]) 
 
   if total_of(pipes.surplus) == 0 {
     total_is_conserved(pipes)
-    all_is_delivered(pipes.surplus)
     prove freight.is_delivered_by(Delivery { flows: pipes.flows }.flows)
   } else {
     holds_at_most_all(pipes.surplus, is_inside)
     region_is_conserved(pipes.surplus, pipes.supply, pipes.links, pipes.flows, is_inside)
     nothing = freight.supply.map(_ => 0)
-    prove sum_inside(nothing, is_inside) == 0
     prove every other: Delivery {
       if freight.is_delivered_by(other.flows) { false }
     } by {
@@ -34,8 +32,6 @@ proof fn drained_if_possible(freight: Freight, pipes: Pipes, is_inside: [Bool]) 
 proof fn all_is_delivered(surplus: [Int]) {
   require surplus.sum() == 0, total_of(surplus) == 0
   claim every amount in surplus { amount == 0 }
-
-  sum_by_sign(surplus)
 }
 
 // Whether flows leave each node with this surplus, and there's as much demand for it.
@@ -105,9 +101,6 @@ proof fn estimate_is_low(
 
   height_is_conserved(freight, surplus, flows, heights)
   height_is_conserved(freight, left, others, heights)
-  prove every at, flow in flows {
-    others[at] * freight.profit(heights, at) <= flow * freight.profit(heights, at)
-  }
 
   sum_le(
     range_list(0, flows.size),
@@ -125,7 +118,6 @@ proof fn height_is_conserved(freight: Freight, left: [Int], flows: [Int], height
       + range_list(0, flows.size).sum(at => flows[at] * freight.profit(heights, at))
 
   links_lose_height(freight, flows, heights, flows.size)
-  prove left == left_after(freight, flows, flows.size)
 }
 
 // What each node would have if only the first `count` links carried their flows.
@@ -151,11 +143,6 @@ proof fn links_lose_height(freight: Freight, flows: [Int], heights: [Int], count
     (link, flow) = (freight.links[count - 1], flows[count - 1])
     (before, after) = (left_after(freight, flows, count - 1), left_after(freight, flows, count))
     one_move_loses_height(before, after, heights, link.a, link.b, flow)
-    prove flow * heights[link.a] - flow * heights[link.b]
-      == flow * freight.profit(heights, count - 1)
-        + if freight.is_paid[count - 1] { flow } else { 0 }
-  } else {
-    prove left_after(freight, flows, count) == freight.supply
   }
 }
 
@@ -170,7 +157,6 @@ proof fn no_delivery_costs_less(freight: Freight, flows: [Int], surplus: [Int], 
   } by {
     nothing = freight.supply.map(_ => 0)
     estimate_is_low(freight, flows, surplus, heights, other.flows, nothing)
-    prove total_height(nothing, heights) == 0
     cost_is_limited(other.flows, freight.is_paid, other.flows.size)
   }
 }
@@ -191,11 +177,7 @@ proof fn raising_adds(surplus: [Int], is_inside: [Bool], heights: [Int], raised:
   require every node, height in heights { raised[node] == height + Int(is_inside[node]) }
   claim total_height(surplus, raised) == total_height(surplus, heights) + total_of(surplus)
 
-  holds_at_most_all(surplus, is_inside)
   prove every node, amount in surplus {
     amount * raised[node] == amount * heights[node] + if is_inside[node] { amount } else { 0 }
   }
-
-  prove total_height(surplus, raised)
-    == total_height(surplus, heights) + sum_inside(surplus, is_inside)
 }

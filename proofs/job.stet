@@ -81,12 +81,6 @@ proof fn one_link_gains(links: [Link], amounts: [Int], link: Int, more: Int, nod
     at => if links[at].a == node { amounts[at] } else { 0 },
     at => if links[at].a == node { after[at] } else { 0 },
   )
-  sum_differs_at(
-    range_list(0, links.size),
-    link,
-    at => if links[at].b == node { amounts[at] } else { 0 },
-    at => if links[at].b == node { after[at] } else { 0 },
-  )
 }
 
 pub proof fn last_round_counts(rounds: [List<Transfer>], node: Int, load: Int) {
@@ -98,19 +92,12 @@ pub proof fn last_round_counts(rounds: [List<Transfer>], node: Int, load: Int) {
   claim gained(rounds, node) == gained(earlier, node) + received(last, node) - sent(last, node)
   claim is_never_short(rounds, node, load)
     == (is_never_short(earlier, node, load) and sent(last, node) <= load + gained(earlier, node))
-
-  prove every at in 0..earlier.size { earlier[..at] == rounds[..at] }
 }
 
 pub proof fn never_overdrawn(rounds: [List<Transfer>], links: [Link], node: Int, load: Int) {
   require load >= 0, is_never_short(rounds, node, load)
   require every round in rounds { are_over_links(round, links) }
   claim load + gained(rounds, node) >= 0
-
-  if rounds.last() is some(last) {
-    last_round_counts(rounds, node, load)
-    prove received(last, node) >= 0
-  }
 }
 
 pub proof fn empty_rounds_do_nothing(rounds: [List<Transfer>], node: Int, load: Int) {
@@ -124,13 +111,8 @@ pub proof fn empty_rounds_do_nothing(rounds: [List<Transfer>], node: Int, load: 
   if rounds.last() is some(last) {
     earlier = rounds[..rounds.size - 1]
     empty_rounds_do_nothing(earlier, node, load)
-    last_round_counts(rounds, node, load)
     if last.size > 0 {
       prove busy == earlier.filter(round => round.size > 0) + [last]
-      prove busy[..busy.size - 1] == earlier.filter(round => round.size > 0)
-      last_round_counts(busy, node, load)
-    } else {
-      prove busy == earlier.filter(round => round.size > 0)
     }
   }
 }
@@ -142,7 +124,6 @@ pub proof fn tidying_does_nothing(job: Job, rounds: [List<Transfer>]) {
 
   claim job.is_done_by(busy) and are_tidy(busy, job.links) and crossings(busy) == crossings(rounds)
 
-  empty_rounds_do_nothing(rounds, 0, 0)
   prove every node, load in job.loads {
     is_never_short(busy, node, load) and gained(busy, node) == gained(rounds, node)
   } by {
@@ -164,15 +145,12 @@ pub proof fn padding_does_nothing(job: Job, rounds: [List<Transfer>], count: Int
   longer = padded(rounds, count)
   if count > rounds.size {
     padding_does_nothing(job, rounds, count - 1)
-    prove longer[..count - 1] == padded(rounds, count - 1)
     prove every node, load in job.loads {
       is_never_short(longer, node, load)
         and gained(longer, node) == gained(longer[..count - 1], node)
     } by {
       last_round_counts(longer, node, load)
     }
-  } else {
-    prove longer == rounds
   }
 }
 
@@ -234,7 +212,6 @@ proof fn one_round_crosses(
   flows = range_list(0, links.size).map(at => out[at] - back[at])
   prove every node, load in after { load == before[node] + inflow(links, flows, node) } by {
     round_by_links(round, links, node)
-    inflow_by_ends(links, flows, node)
     ends_add_up(links, out, flows, back, node)
   }
 

@@ -91,18 +91,6 @@ spec fn is_job_of(whole: Job, nodes: [Node], links: [Link]) -> Bool {
     }
 }
 
-proof fn near_is_rounded(
-  share: Share,
-  amount: Int,
-  capacity: Int,
-  total_load: Int,
-  total_capacity: Int,
-) {
-  require is_share(share, capacity, total_load, total_capacity)
-  claim is_near_share(amount, capacity, total_load, total_capacity)
-    == (share.whole <= amount <= share.whole + share.room())
-}
-
 proof fn shares_make_a_job(
   whole: Job,
   node_groups: [Size],
@@ -119,29 +107,6 @@ proof fn shares_make_a_job(
   prove every group in 0..nodes.size {
     group_sum(whole.loads, node_groups, group) == group_load(nodes, node_groups, group)
   }
-
-  prove every other: Loads {
-    is_level(other.loads, nodes, links) == whole.may_end_with(other.loads)
-  } by {
-    if other.loads.size == nodes.size {
-      prove every at, load in other.loads {
-        is_near_share(
-          load,
-          nodes[at].capacity,
-          connected_load(nodes, links, at),
-          connected_capacity(nodes, links, at),
-        ) == (whole.least[at] <= load <= whole.least[at] + whole.room[at])
-      } by {
-        near_is_rounded(
-          shares[at],
-          load,
-          nodes[at].capacity,
-          connected_load(nodes, links, at),
-          connected_capacity(nodes, links, at),
-        )
-      }
-    }
-  }
 }
 
 proof fn ordinary_ends_highest(
@@ -155,7 +120,6 @@ proof fn ordinary_ends_highest(
   require is_rounded_by(heights, targets, nodes, links)
   claim whole.may_end_with(targets) and ends_highest(whole, targets, heights)
 
-  prove whole.may_end_with(Loads { loads: targets }.loads)
   prove every other: Plan {
     if whole.is_done_by(other.rounds) {
       every node, load in held_after(whole.loads, other.rounds) {
@@ -165,7 +129,6 @@ proof fn ordinary_ends_highest(
   } by {
     ends = Loads { loads: held_after(whole.loads, other.rounds) }
     prove whole.may_end_with(ends.loads)
-    prove is_level(ends.loads, nodes, links)
   }
 }
 
@@ -176,16 +139,5 @@ proof fn job_is_to_level(whole: Job, nodes: [Node], links: [Link]) {
   } by {
     ends = Loads { loads: held_after(whole.loads, other.rounds) }
     prove whole.may_end_with(ends.loads) == is_level(ends.loads, nodes, links)
-    prove every at, round in other.rounds {
-      (is_allowed(round, held_after(whole.loads, other.rounds[..at]), links)
-          and every each in round { each.from != each.to })
-        == (fits_links(round, links) and every node, load in whole.loads {
-          sent(round, node) <= load + gained(other.rounds[..at], node)
-        })
-    } by {
-      if every each in round { each.amount > 0 } {
-        prove every each in round { carried(round, each.link) > 0 }
-      }
-    }
   }
 }

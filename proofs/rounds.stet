@@ -56,11 +56,7 @@ spec fn keeps_the_rules(round: [Transfer], loads: [Int], links: [Link]) -> Bool 
 
 pub proof fn others_are_idle(rounds: [List<Transfer>], is_inside: [Bool], links: [Link]) {
   require are_among(rounds, is_inside, links)
-  claim every node, inside in is_inside { inside or gained(rounds, node) == 0 } by {
-    if not inside {
-      prove every round in rounds { sent(round, node) == 0 and received(round, node) == 0 }
-    }
-  }
+  claim every node, inside in is_inside { inside or gained(rounds, node) == 0 }
 }
 
 proof fn rounds_join(
@@ -91,14 +87,6 @@ proof fn rounds_join(
       sent(timed, node) == 0
     }
   }
-
-  prove every at, link in links {
-    if is_timed[link.a] {
-      carried(flowing, at) == 0 and uses_of(flowing, at) == 0
-    } else {
-      carried(timed, at) == 0 and uses_of(timed, at) == 0
-    }
-  }
 }
 
 proof fn timetable_is_spared(before: Rounds, round: [Transfer], flows: [Flow], loads: [Int]) {
@@ -106,14 +94,6 @@ proof fn timetable_is_spared(before: Rounds, round: [Transfer], flows: [Flow], l
   claim leaves_alone(flows, before.is_timed) and are_over_links(round, before.links)
   claim every each in round { not before.is_timed[each.from] }
   claim is_timetable(before.timetable.items(), before.is_timed, loads, before.links)
-
-  prove is_closed(before.is_timed, before.links)
-  prove every each in round {
-    not before.is_timed[each.from] and not before.is_timed[each.to]
-  }
-
-  prove every link, flow in before.flows { flow.amount > 0 or carried(round, link) == 0 }
-  prove every node, load in loads { not before.is_timed[node] or load == before.loads[node] }
 }
 
 proof fn first_round_is_allowed(
@@ -126,8 +106,6 @@ proof fn first_round_is_allowed(
   require every load in loads { load >= 0 }
   claim keeps_the_rules(rounds[0], loads, links) and rounds[0].size > 0
   claim every each in rounds[0] { max(each.from, each.to) < loads.size and is_timed[each.from] }
-
-  prove every node, load in loads { sent(rounds[0], node) <= load } by { cases is_timed[node] }
 }
 
 proof fn first_round_counts(round: List<Transfer>, rest: [List<Transfer>], node: Int, load: Int) {
@@ -135,13 +113,6 @@ proof fn first_round_counts(round: List<Transfer>, rest: [List<Transfer>], node:
 
   claim gained([round] + rest, node) == change + gained(rest, node)
   claim if is_never_short([round] + rest, node, load) { is_never_short(rest, node, load + change) }
-
-  whole = [round] + rest
-  prove every at, later in rest {
-    whole[at + 1] == later and gained(whole[..at + 1], node) == change + gained(rest[..at], node)
-  } by {
-    prove whole[..at + 1] == [round] + rest[..at]
-  }
 }
 
 proof fn timetable_goes_on(
@@ -160,15 +131,11 @@ proof fn timetable_goes_on(
 
   is_timed = before.timed_nodes()
   prove are_among([round] + rest, is_timed, before.links) and are_tidy([round] + rest, before.links)
-  prove every at, later in rest { ([round] + rest)[at + 1] == later }
-  prove ([round] + rest)[0] == round
   prove every each in round { is_timed[each.from] and is_timed[each.to] }
-  prove every node, load in loads { is_timed[node] or load == before.loads[node] }
   prove every flow in before.flows {
     flow.amount == 0 or not (is_timed[flow.from] or is_timed[flow.to])
   }
 
-  prove every node, inside in is_timed { not inside or net_inflow(before.flows, node) == 0 }
   prove every node, inside in is_timed { not inside or before.outlets[node].first() is none }
   prove every node, load in loads {
     (not is_timed[node] or is_never_short(rest, node, load))
@@ -219,7 +186,6 @@ internal proof fn flows_are_needed(rounds: Rounds, other: [List<Transfer>]) {
   flows_lose_height(rounds.flows, rounds.loads, rounds.flow_ends, heights)
   rounds_lose_height(other, rounds.loads, heights, is_timed, rounds.links)
   prove every node, height in heights { ends[node] * height <= rounds.flow_ends[node] * height }
-  prove total_height(ends, heights) <= total_height(rounds.flow_ends, heights)
 }
 
 proof fn flows_lose_height(flows: [Flow], loads: [Int], ends: [Int], heights: [Int]) {
@@ -270,8 +236,6 @@ proof fn rounds_lose_height(
     rounds_lose_height(earlier, loads, heights, is_inside, links)
     (before, after) = (held_after(loads, earlier), held_after(loads, rounds))
     round_loses_height(last, before, after, heights, is_inside, links)
-  } else {
-    prove held_after(loads, rounds) == loads
   }
 }
 
@@ -295,12 +259,5 @@ proof fn round_loses_height(
       .map(node => before[node] - sent(earlier, node) + received(earlier, node))
     round_loses_height(earlier, before, between, heights, is_inside, links)
     one_move_loses_height(between, after, heights, last.from, last.to, last.amount)
-    scaling_keeps_order(
-      heights[last.from] - heights[last.to],
-      Int(not is_inside[last.from]),
-      last.amount,
-    )
-  } else {
-    prove after == before
   }
 }

@@ -79,8 +79,6 @@ proof fn unrolled_is_valid(freight: Freight, job: Job, count: Int) {
   claim freight.is_valid()
 
   supply_adds_up(freight.supply, job, copy_start(job, count), freight.supply.size - 1)
-  prove freight.supply
-    == freight.supply[..freight.supply.size - 1] + [job.least.sum() - job.loads.sum()]
 }
 
 proof fn supply_adds_up(supply: [Int], job: Job, last: Int, count: Int) {
@@ -163,7 +161,6 @@ proof fn moves_by_kind(job: Job, moves: Moves, node: Int) {
   prove at_a(stays(job), moves.staying, node) == (moves.staying.get(node) else 0)
   prove at_b(stays(job), moves.staying, node) == (moves.staying.get(node) else 0)
   prove at_a(turned(job.links), moves.back, node) == at_b(job.links, moves.back, node)
-  prove at_b(turned(job.links), moves.back, node) == at_a(job.links, moves.back, node)
 }
 
 // What's left at a node of the unrolled network, given the flows for so many rounds.
@@ -213,7 +210,6 @@ proof fn layer_costs(job: Job, count: Int, flows: [Int], moves: Moves) {
   costs_join(moves.staying, free, moves.out, paid)
   prove sum_inside(moves.staying, free) == 0
   prove sum_inside(moves.out, paid) == moves.out.sum()
-  prove sum_inside(moves.back, paid) == moves.back.sum()
 }
 
 // Whether flows for so many rounds bring every unit to the last copy, and leave these loads there.
@@ -236,9 +232,6 @@ proof fn add_layer(job: Job, count: Int, flows: [Int], moves: Moves, before: [In
 
   claim brings(job, count + 1, flows + moves.amounts(), after)
 
-  prove copy_start(job, count + 1) == copy_start(job, count) + after.size
-  prove are_within_limits(moves.amounts(), layer(job, count))
-  prove are_within_limits(flows + moves.amounts(), layers(job, count + 1))
   prove every at in 0..copy_start(job, count + 1) + after.size {
     left_at(job, count + 1, flows + moves.amounts(), at)
       == (after.get(at - copy_start(job, count + 1)) else 0)
@@ -261,13 +254,6 @@ proof fn remove_layer(
   claim brings(job, count, flows, before)
   claim every node, load in after { load == moves.after(job, node) } by {
     layer_passes_on(job, count, flows, moves, copy_start(job, count + 1) + node)
-  }
-
-  prove copy_start(job, count + 1) == copy_start(job, count) + after.size
-  prove flows.size == layers(job, count).size
-  prove every at, flow in flows { 0 <= flow <= layers(job, count)[at].limit } by {
-    prove (flows + moves.amounts())[at] == flow
-      and layers(job, count + 1)[at] == layers(job, count)[at]
   }
 
   prove every at in 0..copy_start(job, count) + before.size {
@@ -356,8 +342,6 @@ proof fn rounds_are_flows(job: Job, rounds: [List<Transfer>]) {
       is_never_short(earlier, node, load)
         and sent(last, node) <= before[node]
         and after[node] == before[node] + received(last, node) - sent(last, node)
-    } by {
-      last_round_counts(rounds, node, load)
     }
 
     rounds_are_flows(job, earlier)
@@ -390,10 +374,8 @@ proof fn plan_is_delivery(freight: Freight, job: Job, rounds: [List<Transfer>]) 
   (flows, kept) = (flows_of(job, rounds), kept_after(job, rounds))
   rounds_are_flows(job, rounds)
   loads_stay_in_range(rounds, job.links, job.loads)
-  ends_add_up(stays(job), held_after(job.loads, rounds), job.least, kept, 0)
   pool_takes_the_rest(freight, job, rounds.size, flows, kept, 0)
   prove are_within_limits(kept, pool_links(job, rounds.size))
-  prove are_within_limits(flows + kept, freight.links)
   prove every at, amount in freight.supply {
     amount + inflow(freight.links, flows + kept, at) == 0
   } by {
@@ -513,10 +495,6 @@ proof fn last_layer_fits(job: Job, count: Int, flows: [Int], amounts: [Int]) {
   claim split_moves(job, amounts).fit(job) and split_moves(job, amounts).amounts() == amounts
 
   prove flows.size == layers(job, count).size
-  prove every at, amount in amounts { 0 <= amount <= moves_of(job)[at].limit } by {
-    prove (flows + amounts)[flows.size + at] == amount
-    prove layers(job, count + 1)[flows.size + at] == layer(job, count)[at]
-  }
 }
 
 proof fn flows_are_rounds(job: Job, flows: [Int], count: Int, after: [Int]) {
@@ -555,8 +533,6 @@ proof fn flows_are_rounds(job: Job, flows: [Int], count: Int, after: [Int]) {
     } by {
       last_round_counts(rounds, node, load)
     }
-  } else {
-    prove every node, load in job.loads { left_at(job, 0, used, node) == load }
   }
 }
 
@@ -581,16 +557,6 @@ proof fn delivery_ends_level(
   claim brings(job, count, flows, ends)
     and every node, amount in kept { 0 <= amount <= job.room[node] }
 
-  prove flows.size == layers(job, count).size
-  prove every at, flow in flows { 0 <= flow <= layers(job, count)[at].limit } by {
-    prove (flows + kept)[at] == flow and freight.links[at] == layers(job, count)[at]
-  }
-
-  prove every node, amount in kept { 0 <= amount <= job.room[node] } by {
-    prove (flows + kept)[flows.size + node] == amount
-    prove freight.links[flows.size + node] == pool_links(job, count)[node]
-  }
-
   prove every at in 0..copy_start(job, count) + ends.size {
     left_at(job, count, flows, at) == (ends.get(at - copy_start(job, count)) else 0)
   } by {
@@ -609,7 +575,6 @@ proof fn delivery_is_plan(freight: Freight, job: Job, count: Int, flows: [Int]) 
   claim crossings(plan.rounds) <= freight.cost_of(flows)
 
   (used, kept) = (flows[..layer_start(job, count)], flows[layer_start(job, count)..])
-  prove flows == used + kept and kept.size == job.loads.size
   ends = range_list(0, kept.size).map(node => job.least[node] + kept[node])
   delivery_ends_level(freight, job, count, used, kept, ends)
   pool_takes_the_rest(freight, job, count, used, kept, 0)
