@@ -170,6 +170,7 @@ internal fn Rounds.round_after(self, count: Int) -> List<Transfer>? {
   ahead.next()
 }
 
+// Skips a round. Unlike `next`, this can be called by a claim.
 internal fn Rounds.advanced(take self) -> Rounds {
   claim never panics
   claim terminates
