@@ -27,25 +27,69 @@ targets: [3, 3, 6]
 ```
 demo/main.stet is a longer example.
 
+## Deadlines
+That's the ordinary plan, which moves as little as it can, however long that takes. If you have a
+window to keep, ask how soon the network can be level, and for the cheapest plan that fits.
+
+```stet
+import you/leveling { Link, Node }
+
+fn main() {
+  nodes = [Node { load: 100 }, Node { load: 0 }, Node { load: 50 }]
+  links = [
+    Link { a: 0, b: 1, limit: 1 },
+    Link { a: 0, b: 2, limit: 50 },
+    Link { a: 2, b: 1, limit: 50 },
+  ]
+
+  fewest = leveling.fewest_rounds(nodes, links)
+  Console.print("ordinary: {leveling.plan(nodes, links).count()} rounds, fewest: {fewest}")
+  for round in leveling.plan_by(nodes, links, fewest) {
+    Console.print(round.map(each => "{each.amount} from {each.from} to {each.to}").join(", "))
+  }
+
+  _ = leveling.plan_by(nodes, links, 0) catch :too_soon(node, deadline) {
+    Console.print("node {node} needs more than {deadline} rounds")
+  }
+}
+```
+```text
+ordinary: 50 rounds, fewest: 1
+1 from 0 to 1, 49 from 0 to 2, 49 from 2 to 1
+node 0 needs more than 0 rounds
+```
+A deadline is a number of rounds, from 0 to 1,000. To meet it, a plan may make detours, round the
+shares differently, hold units back, or have a node lend units that it gets back later. A group
+whose ordinary plan is in time gets exactly that.
+
 ## The interface
 | Name | What it is |
 |-|-|
 | `Node { load, capacity }` | Nodes are numbered by their places in your list. Capacity is relative, and is 1 unless you say. A node with 0 is emptied, but can still relay. |
 | `Link { a, b, limit }` | Carries up to `limit` units in a round, in either direction. Two nodes may have several links. One with a limit of 0 doesn't connect its nodes. |
 | `plan(nodes, links)` | Returns `Rounds`, or fails with a `Problem` that names the node or link at fault. |
+| `plan_by(nodes, links, deadline)` | Returns the `Rounds` with the fewest crossings, among those that level the network in at most `deadline` rounds. A crossing is one unit passing over one link. |
+| `fewest_rounds(nodes, links)` | Returns the smallest deadline that can be met, which is 0 for a level network. |
 | `Rounds` | An iterator whose items are lists of transfers. Loop over it, or call `next()`, `list()` or `count()`. `targets` is where the nodes end up, and `loads` is where they are after the rounds that `next()` has returned. |
 | `Transfer { link, from, to, amount }` | `link` is the link's place in your list. |
 
 Make a round's transfers in any order, or all at once, but finish them before you start the next
-round. Rounds are worked out as you ask for them, since a large load on a slow link can need more
-than would fit in memory.
+round. An ordinary plan's rounds are worked out as you ask for them, since a large load on a slow
+link can need more than would fit in memory.
 
 `plan` refuses a negative number, a link to a node that doesn't exist, loads or capacities whose
 total doesn't fit in an Int, and a group of connected nodes that has a load but no capacity.
 
+`plan_by` and `fewest_rounds` refuse those first, and then these:
+
+| `Problem` | Its text |
+|-|-|
+| `:deadline_out_of_range` | "the deadline must be from 0 to 1000 rounds" |
+| `:too_soon(node, deadline)` | "the group of node 5 can't be level by round 4". That's the lowest node in any group that can't meet the deadline. `fewest_rounds` gives it with 1000, if that many are too few. |
+
 ## How it plans
 Each connected group is planned by itself, and gets the same targets and transfers as if it were
-alone. All groups start in the first round, and share one list of rounds.
+alone. All groups start in the first round, and share one list of rounds. For the ordinary plan:
 1. Each node's target is its share of its group's load, rounded up or down. A whole share is met
    exactly. The others are rounded in whichever way lets units cross the fewest links in all.
 2. Surpluses are routed with just that many crossings, which also cancels opposing flows. Among
@@ -60,9 +104,30 @@ up to about 5 seconds for a chain or a ring, 9 for a ladder, 15 for a mesh, and 
 long band a few nodes wide. Those were on a busy machine, and a quiet one took half as long. After
 planning, a round takes time in proportion to its transfers.
 
+`plan_by` first goes through the ordinary plan, up to the deadline. If that's in time, the one
+pass is all that it adds, on a network of any size. A group that's late is unrolled, with a copy of
+its nodes for each round, and its rounds are the cheapest flow through those copies. They're all
+worked out at once. `fewest_rounds` unrolls each group for the rounds that its bottleneck needs, and
+searches up from there. The work grows with a group's links times its rounds, not with its loads.
+
+These times are for either call, on chains, bands, grids, meshes and racks, with loads counted in
+bytes. The slowest of all was a fast chain with slow shortcuts, on a busy machine.
+
+| Nodes | Links | Rounds | Median | Slowest |
+|-|-|-|-|-|
+| 100 | 300 | 100 | 0.03 s | 0.2 s |
+| 1,000 | 3,000 | 100 | 0.8 s | 38 s |
+| 100 | 300 | 1,000 | 2.5 s | 24 s |
+
+The larger two took up to 130 MB, or about 430 bytes for each link in each round. No group is
+refused for its size, so a late one that's very large can run out of memory. A deadline that the
+links are plainly too slow for is refused without unrolling that group.
+
 ## What's proved
 These hold for every network, as long as memory doesn't run out. proved.stet states them for a whole
-plan, apart from the two that name `plan` and `targets`, which are in leveling.stet.
+plan, apart from those about refusals, `targets` and `fewest_rounds`, which are in leveling.stet.
+
+**The ordinary plan.**
 - Every valid network gets a plan, and its rounds come to an end. Neither planning nor `next()` can
   panic or loop forever.
 - `plan` fails for the reasons above, and for no others. The problem is true of the node or link
@@ -77,25 +142,46 @@ plan, apart from the two that name `plan` and `targets`, which are in leveling.s
   connected group's load.
 - Units never go both ways between two nodes, or from a node to itself.
 - No other transfers could bring every node to less than one unit from its share with fewer
-  crossings. A crossing is one unit passing over one link.
+  crossings.
 - A network that's already level gets no rounds.
 - The same input always gives the same targets and rounds.
 - No transfer is put off: in every earlier round, its link was full or its node sent all that it
   held.
 
+**Deadlines.** Here "a plan" is any rounds of transfers between linked nodes, in which no node sends
+more than it held when the round began, and no link carries more than its limit.
+- For a valid network and a deadline from 0 to 1,000, `plan_by` succeeds exactly when some plan
+  could level the network in that many rounds.
+- It gives at most that many rounds, after which every node is less than one unit from its share.
+- No node sends more in a round than it held when the round began. Every transfer is over a link
+  between its two nodes, and no link carries more than its limit. No round is empty, and a link has
+  at most one transfer in each.
+- The total load is the same after every round.
+- No plan that meets the same deadline has fewer crossings. A level network gets no rounds.
+- The deadline that `fewest_rounds` returns can be met, and one fewer can't. It only refuses a valid
+  network if no plan could level it in 1,000 rounds.
+- Both report the network's own problem first, as `plan` does, then a deadline that's out of range,
+  and then `:too_soon` with the deadline.
+- Neither can panic or loop forever, and the same input always gives the same rounds.
+
 **Where the proofs stop.** They rely on what Stet's standard library claims, such as for its sorts.
-They don't limit how long planning takes, or how many rounds there are. No rule rests on a check at
-run time.
+They don't limit how long planning takes, or how many rounds an ordinary plan has. One rule is
+checked on every call: `plan_by` learns that its rounds end in time by going through them. That
+check can't make it panic or give up, since a group that it finds late is just planned again.
 
 `stet add` still counts a few guards and loops as unproved, since it doesn't run the claims that
 cover them. `stet prove deps` does. For the same reason, a file that says `must not panic` can't
 call `plan`. Have it say `must only panic explicitly`.
 
 **Only tested.**
-- That each group's busiest link is as little busy as its targets allow, against the graph library's
-  flows. Where several roundings are equally short, another might have allowed fewer rounds.
+- That in the ordinary plan each group's busiest link is as little busy as its targets allow,
+  against the graph library's flows. Where several roundings are equally short, another might have
+  allowed fewer rounds.
 - That a group gets the same targets and transfers as if it were alone. So the rule that a slow
   group never holds up another is tested, and not proved.
+- That the same goes for a plan to a deadline, that each group starts in the first round, and that
+  one whose ordinary plan is in time gets exactly that.
+- Which node `:too_soon` names.
 - Which link a node serves first when it's short.
 - The wording of each `Problem`.
-- How long planning takes, by test/long.stet and slow/full_size.stet.
+- How long planning takes, by the scripts in test/ and slow/.
