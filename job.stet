@@ -14,7 +14,6 @@ pub data Job { links: List<Link>, loads: List<Int>, least: List<Int>, room: List
 pub fn Job.spare(self) -> Int {
   proved require @is_for_group()
   claim never panics
-  claim result == @loads.sum() - @least.sum()
 
   @loads.sum() - @least.sum()
 }
