@@ -1,7 +1,15 @@
 # Notes
 
 ## Open questions about the spec
-None.
+**What should happen when a node's target is below its reserve?** Take two linked nodes with loads
+20 and 0, and a reserve of 15 at the first. It can't both keep 15 and end at its share of 10. The
+ticket on reserves doesn't cover that. Rules 4 to 6 outrank it, so the reserve gives way, just as
+far as the target: the node gives up its own surplus for good, and never has less than it ends with.
+The other choice is to refuse such a reserve as a bad one.
+
+The same goes for a reserve of 11 on a share of 10.5 that the ordinary plan rounds down, since
+reserves mustn't change that plan's targets. A plan to a deadline may then round it down too, so a
+deadline that the ordinary plan meets is never refused.
 
 ## Rules that must always hold
 1. No node is asked to send more in a round than it held when that round began. So a relay can't
@@ -18,16 +26,26 @@ None.
 7. In the ordinary plan, a slow group never makes another group's busiest link busier than its
    targets need.
 8. A plan to a deadline leaves every node level by that round.
-9. I'm never told that a deadline can't be met when some plan could meet it. The fewest rounds can
-   be met, and one fewer can't.
-10. No plan that meets the same deadline has fewer crossings.
+9. I'm never told that a deadline can't be met when some plan that keeps the reserves could meet it.
+   The fewest rounds can be met by such a plan, and one fewer can't.
+10. No plan that keeps the reserves and meets the same deadline has fewer crossings.
+11. No node dips into its reserve to relay or lend for others, in any plan.
+12. With every reserve at 0, every answer is as it was before there were reserves.
 
 ## Other rules
 - Each target is the node's share, rounded up or down, and a group's targets add up to its load. A
   whole share is met exactly, so a node with no capacity ends empty.
-- Only the crossings, and any deadline, decide which shares are rounded up. A node that holds more
-  than its share may be rounded down, and a small fraction may be rounded up ahead of a large one.
-  Where several choices are equally short, any of them will do.
+- Only the crossings, and any deadline with the reserves that it keeps, decide which shares are
+  rounded up. A node that holds more than its share may be rounded down, and a small fraction may be
+  rounded up ahead of a large one. Where several choices are equally short, any of them will do.
+- A reserve is 0 unless I give one. In a round, a node sends only from what it held above its
+  reserve when that round began. If it starts or ends with less than its reserve, the smaller of
+  those two loads counts as its reserve throughout.
+- No plan to a deadline leaves a node further below its reserve than the ordinary plan would, unless
+  it started at least that far below.
+- Reserves change no share, and targets and loads count reserved units too. The ordinary plan has
+  the same targets, and the same total over each link, as it would without them. In each of its
+  rounds, a node sends all that it may.
 - A network that's already level gets no rounds, so its fewest rounds is 0. No round is empty.
 - Each group is planned as if it were alone. All groups start in the first round, and share one list
   of rounds.
@@ -58,3 +76,5 @@ None.
 - If there are several problems, the nodes are reported first, then the links, and then a group
   with no capacity. Among nodes, or among links, the first in the list that's at fault is named.
   After those comes a deadline that's out of range, and last one that can't be met.
+- At any one node, a negative load is reported first, then a negative capacity, then a negative
+  reserve, and then a total that's too large.
