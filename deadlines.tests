@@ -13,6 +13,11 @@ fn make_network(loads: [Int], links: [(Int, Int, Int)], capacities: [Int] = []) 
   }
 }
 
+fn Network.reserving(take self, reserves: [Int]) -> Network {
+  for at, reserve in reserves { @nodes[at].reserve = reserve }
+  self
+}
+
 fn Network.fewest(self) -> Int { fewest_rounds(@nodes, @links) }
 
 fn pair(first: Int, second: Int) -> Network { make_network([first, second], [(0, 1, 1)]) }
@@ -164,6 +169,17 @@ test "what the ordinary plan refuses is reported before the deadline" {
 
   expect broken.within(each(-1, 0, 1001)) fails found and found == problem
   expect broken.fewest() fails first and first == problem
+}
+
+test "every call refuses a negative reserve, unless that node's load is negative too" {
+  (broken, text) = each(
+    (pair(3, -4).reserving([-1, 0]), "node 0 has a negative reserve"),
+    (pair(3, -4).reserving([0, -1]), "node 1 has a negative load"),
+  )
+
+  expect broken.ordinary() fails first and "{first}" == text
+  expect broken.fewest() fails second and "{second}" == text
+  expect broken.within(1001) fails third and "{third}" == text
 }
 
 // What follows is a slow model that's written from the ticket. It tries every round that the rules

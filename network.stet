@@ -4,6 +4,7 @@
 pub data Node {
   load: Int,
   capacity: Int = 1,  // This is relative to the other nodes, and isn't a ceiling on the load.
+  reserve: Int = 0,   // The node never relays or lends these units.
 }
 
 // Lets nodes a and b exchange up to `limit` units in each round, in either direction.
@@ -18,6 +19,7 @@ pub type Deadline = Int where 0 <= it <= latest_deadline
 pub type Problem =
   | negative_load(Size)
   | negative_capacity(Size)
+  | negative_reserve(Size)
   | load_overflow(Size)
   | capacity_overflow(Size)
   | no_capacity(Size)  // This node holds units, but no node in its group has any capacity.
@@ -31,6 +33,7 @@ Problem is Shown {
     match self {
       :negative_load(node) => "node {node} has a negative load"
       :negative_capacity(node) => "node {node} has a negative capacity"
+      :negative_reserve(node) => "node {node} has a negative reserve"
       :load_overflow(node) => "the loads up to node {node} add up to more than an Int holds"
       :capacity_overflow(node) => {
         "the capacities up to node {node} add up to more than an Int holds"
@@ -55,6 +58,7 @@ pub fn check_nodes(nodes: [Node]) fails Problem {
   for at, node in nodes {
     if node.load < 0 { fail :negative_load(at) }
     if node.capacity < 0 { fail :negative_capacity(at) }
+    if node.reserve < 0 { fail :negative_reserve(at) }
     load = load.checked_add(node.load) else fail :load_overflow(at)
     capacity = capacity.checked_add(node.capacity) else fail :capacity_overflow(at)
   }
@@ -71,7 +75,7 @@ pub fn check_links(links: [Link], node_count: Size) fails Problem {
 }
 
 pub spec fn are_valid_nodes(nodes: [Node]) -> Bool {
-  (every node in nodes { node.load >= 0 and node.capacity >= 0 })
+  (every node in nodes { node.load >= 0 and node.capacity >= 0 and node.reserve >= 0 })
     and nodes.sum(node => node.load) <= Int.max_value()
     and nodes.sum(node => node.capacity) <= Int.max_value()
 }
@@ -87,11 +91,19 @@ pub spec fn is_first_node_problem(problem: Problem, nodes: [Node]) -> Bool {
   match problem {
     :negative_load(at) => is_valid_before(nodes, at) and nodes[at].load < 0
     :negative_capacity(at) => is_valid_before(nodes, at) and nodes[at].capacity < 0
+    :negative_reserve(at) => {
+      is_valid_before(nodes, at)
+        and nodes[at].reserve < 0 <= min(nodes[at].load, nodes[at].capacity)
+    }
     :load_overflow(at) => {
-      is_valid_before(nodes, at) and nodes[..=at].sum(node => node.load) > Int.max_value()
+      is_valid_before(nodes, at)
+        and nodes[at].reserve >= 0
+        and nodes[..=at].sum(node => node.load) > Int.max_value()
     }
     :capacity_overflow(at) => {
-      is_valid_before(nodes, at) and nodes[..=at].sum(node => node.capacity) > Int.max_value()
+      is_valid_before(nodes, at)
+        and nodes[at].reserve >= 0
+        and nodes[..=at].sum(node => node.capacity) > Int.max_value()
     }
     else => false
   }

@@ -12,6 +12,18 @@ test "the totals may reach the largest Int, but not pass it" {
   expect check_nodes([full, Node { load: 0, capacity: 1 }]) fails :capacity_overflow(1)
 }
 
+test "a negative reserve comes after a node's load and capacity, and before the totals" {
+  full = Node { load: most, capacity: most, reserve: most }
+  bad = Node { load: 1, reserve: -1 }
+  expect check_nodes([full, Node { ..bad, load: -1 }]) fails :negative_load(1)
+  expect check_nodes([full, Node { ..bad, capacity: -1 }]) fails :negative_capacity(1)
+  expect check_nodes([full, bad]) fails :negative_reserve(1)
+}
+
+test "reserves may add up to more than an Int holds" {
+  check_nodes(List.filled(2, Node { load: 1, reserve: most }))
+}
+
 test "a refusal names the link at fault" {
   good = Link { a: 0, b: 1, limit: 0 }
   check_links([good], 2)
@@ -23,6 +35,7 @@ test "a refusal names the link at fault" {
 test "each problem is put in its own words" {
   expect "{Problem.negative_load(1)}" == "node 1 has a negative load"
   expect "{Problem.negative_capacity(2)}" == "node 2 has a negative capacity"
+  expect "{Problem.negative_reserve(2)}" == "node 2 has a negative reserve"
   expect "{Problem.unknown_node(3)}" == "link 3 names a node that doesn't exist"
   expect "{Problem.negative_limit(4)}" == "link 4 has a negative limit"
   expect "{Problem.no_capacity(5)}" == "node 5 has a load, but its group has no capacity"
