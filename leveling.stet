@@ -74,7 +74,8 @@ pub fn plan(nodes: [Node], links: [Link]) -> Rounds fails Problem {
     connected_sum(targets, links, node) == group_sum(targets, node_groups, node_groups[node])
   }
 
-  rounds.schedule(links, nodes.map(node => node.load), targets, routing)
+  reserves = nodes.map(node => node.starting_reserve())
+  rounds.schedule(links, nodes.map(node => node.load), reserves, targets, routing)
 }
 
 // Returns the plan with the fewest crossings among those that take at most `deadline` rounds. A

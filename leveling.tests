@@ -179,6 +179,41 @@ test "the faster of two routes takes more, though a slow pair is planned with th
   expect carried_by(links, rounds) == [2, 2, 100, 20, 20]
 }
 
+// Takes each node's load and reserve.
+fn reserving(members: [(Int, Int)]) -> List<Node> {
+  members.map(((load, reserve)) => Node { load, reserve })
+}
+
+test "a relay only sends what it held above its reserve" {
+  var rounds = plan(reserving([(20, 0), (10, 6), (0, 0)]), [link(0, 1, 10), link(1, 2, 10)])
+  expect rounds.targets == [10, 10, 10] and described(rounds) == ["0>1:10 1>2:4", "1>2:6"]
+  expect rounds.next() is not none and rounds.loads == [10, 16, 4]
+}
+
+test "a relay whose whole load is reserved waits for a delivery" {
+  links = [link(0, 1, 10), link(1, 2, 10)]
+  expect plan(equal_nodes([20, 10, 0]), links).count() == 1
+  expect described(plan(reserving([(20, 10), (10, 10), (0, 10)]), links)) == ["0>1:10", "1>2:10"]
+}
+
+test "a node that starts below its reserve keeps what it starts with, and no more" {
+  rounds = plan(reserving([(27, 0), (3, 8), (0, 0)]), [link(0, 1, 6), link(1, 2, 6)])
+  expect rounds.reserves == [0, 3, 0]
+  expect described(rounds) == ["0>1:6", "0>1:6 1>2:6", "0>1:5 1>2:4"]
+}
+
+test "a reserve gives way as far as its node's target, and no further" {
+  nodes = reserving([(15, 0), (15, each(11, 15, Int.max_value())), (0, 0)])
+  rounds = plan(nodes, [link(0, 1, 10), link(1, 2, 10)])
+  expect rounds.targets == [10, 10, 10] and rounds.reserves == [0, 10, 0]
+  expect described(rounds) == ["0>1:5 1>2:5", "1>2:5"]
+}
+
+test "a node with no capacity is emptied, whatever its reserve" {
+  nodes = [Node { load: 2, capacity: 0, reserve: 2 }, Node { load: 0 }]
+  expect carry_out(nodes, chain(2)) == [0, 2]
+}
+
 // What follows is a referee that's written from the spec, and uses none of the package's helpers.
 
 fn reachable_from(start: Int, links: [Link]) -> Set<Int> {
@@ -196,6 +231,8 @@ fn reachable_from(start: Int, links: [Link]) -> Set<Int> {
 
 // Carries out every round, checking each, and returns the loads that are left.
 fn carry_out(nodes: [Node], links: [Link]) -> List<Int> {
+  targets = plan(nodes, links).targets
+  kept = List.filled_by(nodes.size, at => min(nodes[at].reserve, min(nodes[at].load, targets[at])))
   var loads = nodes.map(node => node.load), senders = Map<Int, Int>()
 
   // Each link and end that had both room and units to spare in some round, so can't be needed
@@ -210,7 +247,7 @@ fn carry_out(nodes: [Node], links: [Link]) -> List<Int> {
       expect senders.get_or_insert(transfer.link, transfer.from) == transfer.from
       expect not idled.has((transfer.link, transfer.from))
       loads[transfer.from] -= transfer.amount
-      expect loads[transfer.from] >= 0
+      expect loads[transfer.from] >= kept[transfer.from]
     }
 
     for at, each_link in links {
@@ -219,7 +256,7 @@ fn carry_out(nodes: [Node], links: [Link]) -> List<Int> {
       }
 
       for end in [each_link.a, each_link.b] {
-        if loads[end] > 0 { idled.add((at, end)) }
+        if loads[end] > kept[end] { idled.add((at, end)) }
       }
     }
 
@@ -291,6 +328,7 @@ test "random networks are leveled by the rules, with small numbers or huge ones"
     })
 
     referee(nodes, links)
+    referee(nodes.map(node => Node { ..node, reserve: rng.below(50 * scale) }), links)
   }
 }
 
@@ -335,6 +373,15 @@ test "each group's rounds are as short as the cheapest flow, and its busiest lin
     expect fewest_crossings(links, surplus, ample_rounds) == crossings
     expect busiest == 0 or fewest_crossings(links, surplus, busiest - 1) != crossings
   }
+}
+
+test "reserves change no target, and no link's total" (seed: Int) {
+  Network { nodes, links } = random_network(seed)
+  var rng = random.new(~seed)
+  bare = plan(nodes, links)
+  reserved = plan(nodes.map(node => Node { ..node, reserve: rng.below(60) }), links)
+  expect reserved.targets == bare.targets
+  expect carried_by(links, reserved.list()) == carried_by(links, bare.list())
 }
 
 // This tries every way to round the shares up or down, so it knows nothing of heights or room.

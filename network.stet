@@ -47,6 +47,9 @@ Problem is Shown {
   }
 }
 
+// A node can't keep more than it starts with.
+pub fn Node.starting_reserve(self) -> Int { min(@reserve, @load) }
+
 // Whether a link can move anything from one node to another. Links that can't are ignored.
 pub fn Link.is_open(self) -> Bool { @limit > 0 and @a != @b }
 

@@ -20,6 +20,7 @@ pub type Rounds {
   pub readonly links: List<Link>,
   pub readonly loads: List<Int>,  // What each node holds after the rounds that have been given.
   pub readonly targets: List<Int>,
+  pub readonly reserves: List<Int>,  // What each node keeps throughout.
   flows: List<Flow>,  // What has still to cross each link.
   outlets: List<List<Size>>,  // The links on which each node still has to send, most urgent last.
   ready: List<Size>,  // Only these nodes may be able to send, so a round needn't look at others.
@@ -39,10 +40,12 @@ pub type Rounds {
   claim has_every_sender(@ready, @loads, @outlets)
   claim every link, flow in @flows { @outlets[flow.from].count_of(link) == min(flow.amount, 1) }
 
-// Returns the rounds that carry out a routing. Each sends all that the loads and limits allow.
+// Returns the rounds that carry out a routing. Each sends all that the loads, reserves and limits
+// allow.
 pub fn schedule(
   take links: List<Link>,
   take loads: List<Int>,
+  reserves: [Int],
   take targets: List<Int>,
   routing: Routing,
 ) -> Rounds {
@@ -59,6 +62,7 @@ pub fn schedule(
   Rounds {
     outlets: list_outlets(routing.flows, urgencies(links, routing), loads.size),
     ready: List.filled_by(loads.size, node => Size(node)),
+    reserves: up_to_targets(reserves, targets),
     flows: routing.flows,
     timetable: Deque<List<Transfer>>(),
     heights: proof_only(routing.heights),
@@ -68,6 +72,13 @@ pub fn schedule(
     loads,
     targets,
   }
+}
+
+// A reserve gives way as far as its node's target, or the node could never be level.
+fn up_to_targets(reserves: [Int], targets: [Int]) -> List<Int> {
+  proved require reserves.size == targets.size
+
+  List.filled_by(targets.size, node => min(reserves[node], targets[node]))
 }
 
 fn list_outlets(flows: [Flow], link_urgencies: [i128], node_count: Size) -> List<List<Size>> {
@@ -259,7 +270,7 @@ fn carry_out(edit loads: [Int], round: [Transfer]) {
   }
 }
 
-// Sends as much of each flow as the loads and limits allow.
+// Sends as much of each flow as the loads, reserves and limits allow.
 fn Rounds.send_flows(edit self) -> List<Transfer> {
   claim never panics
   claim terminates
@@ -309,8 +320,9 @@ fn Rounds.send_flows(edit self) -> List<Transfer> {
         or @loads[each.from] == 0
     }
 
-    if @loads[from] > 0 and @outlets[from].pop() is some(link) {
-      amount = min(@loads[from], min(@links[link].limit, @flows[link].amount))
+    free = @loads[from] - @reserves[from]
+    if free > 0 and @outlets[from].pop() is some(link) {
+      amount = min(free, min(@links[link].limit, @flows[link].amount))
       @loads[from] -= amount
       @flows[link].amount -= amount
       round.push(Transfer { link, from, to: @flows[link].to, amount })

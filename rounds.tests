@@ -4,7 +4,8 @@ fn link(a: Int, b: Int, limit: Int) -> Link { Link { a, b, limit } }
 
 fn rounds_between(links: [Link], loads: [Int], targets: [Int]) -> Rounds {
   surplus = List.filled_by(loads.size, node => loads[node] - targets[node])
-  schedule(links, loads, targets, route(links, surplus, loads.map(_ => 0)))
+  zeros = loads.map(_ => 0)
+  schedule(links, loads, zeros, targets, route(links, surplus, zeros))
 }
 
 // Writes each round as text, with its transfers in the order of their links.
