@@ -105,7 +105,8 @@ pub fn Jobs.hurry(self, take rounds: Rounds, deadline: Deadline) -> Rounds fails
     decreases is_late.count(late => not late)
 
     @mark_senders(edit is_late, overrun)
-    rounds.follow(@timetable(is_late, deadline), @groups.map(group => is_late[group]))
+    timetable = @timetable(is_late, deadline)
+    rounds.follow(timetable, @groups.map(group => is_late[group]), @whole.reserves)
   }
 
   proof all_crossings_are_needed(@whole, rounds, ordinary.targets, deadline)
@@ -188,6 +189,7 @@ fn Jobs.job_of(self, group: Size) -> Job {
   Job {
     links: @link_roster.members[group].map(at => renumbered(@whole.links[at], @node_roster.places)),
     loads: members.map(node => @whole.loads[node]),
+    reserves: members.map(node => @whole.reserves[node]),
     least: members.map(node => @whole.least[node]),
     room: members.map(node => @whole.room[node]),
   }

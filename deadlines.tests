@@ -77,7 +77,9 @@ fn Outcome.sent(self, from: Int, to: Int) -> List<Int> {
 // Carries out a plan, and checks the rules of a round. Transfers are put in order of their links.
 fn Network.carry_out(self, take planned: Rounds) -> Outcome {
   var loads = @nodes.map(node => node.load), done = List<List<Transfer>>()
-  expect planned.loads == loads
+  kept =
+    List.filled_by(loads.size, at => min(@nodes[at].reserve, min(loads[at], planned.targets[at])))
+  expect planned.loads == loads and planned.reserves == kept
   while planned.next() is some(round) {
     expect not round.is_empty() and Set.of(round.map(transfer => transfer.link)).size == round.size
     for transfer in round {
@@ -85,6 +87,7 @@ fn Network.carry_out(self, take planned: Rounds) -> Outcome {
       expect [Int(transfer.from), transfer.to][..].sorted() == [used.a, used.b][..].sorted()
       expect used.a != used.b and 1 <= transfer.amount <= min(used.limit, loads[transfer.from])
       loads[transfer.from] -= transfer.amount
+      expect loads[transfer.from] >= kept[transfer.from]
     }
 
     for transfer in round { loads[transfer.to] += transfer.amount }
@@ -169,6 +172,66 @@ test "what the ordinary plan refuses is reported before the deadline" {
 
   expect broken.within(each(-1, 0, 1001)) fails found and found == problem
   expect broken.fewest() fails first and first == problem
+}
+
+test "a relay's reserve adds to the fewest rounds" {
+  bare = make_network([20, 10, 0], [(0, 1, 10), (1, 2, 10)])
+  reserved = bare.reserving(each([0, 6, 0], [10, 10, 10]))
+  expect bare.fewest() == 1 and reserved.fewest() == 2
+  expect reserved.within(2) == reserved.ordinary()
+  expect reserved.within(1) fails problem
+    and "{problem}" == "the group of node 0 can't be level by round 1"
+}
+
+test "a node that starts below its reserve needn't fill it before it relays" {
+  expect make_network([27, 3, 0], [(0, 1, 6), (1, 2, 6)]).reserving([0, 8, 0]).fewest() == 3
+}
+
+test "a detour can't use its relay's reserve" {
+  (small, large) = (slow_cable.reserving([0, 0, 1]), slow_cable.reserving([0, 0, 2]))
+  expect small.fewest() == 1 and large.fewest() == 2 and large.within(2).crossings() == 98
+  expect small.ordinary() == slow_cable.ordinary() and large.ordinary() == slow_cable.ordinary()
+}
+
+test "a node doesn't lend its reserve" {
+  (reserve, rounds, crossings) = each((2, 5, 20), (3, 6, 18), (4, 7, 16))
+  reserved = lender.reserving([0, 0, 0, 0, reserve, 0])
+  expect reserved.fewest() == rounds and reserved.within(rounds).crossings() == crossings
+}
+
+test "reserves may be counted in bytes" {
+  bare = make_network([2 * exa, exa, 0], [(0, 1, most), (1, 2, most)])
+  reserved = bare.reserving([0, exa - 1, 0])
+  outcome = reserved.ordinary()
+  expect outcome.sent(0, 1) == [exa, 0] and outcome.sent(1, 2) == [1, exa - 1]
+  expect reserved.fewest() == 2
+}
+
+test "a reserve above a whole share gives way to it, and the node is hurried like any other" {
+  reserved = slow_cable.reserving([each(51, most), 0, 0])
+  expect reserved.fewest() == 1 and reserved.within(1) == slow_cable.within(1)
+}
+
+test "a deadline can't round a node below a reserve that the ordinary plan keeps" {
+  reserved = slow_end.reserving([6, 0, 0, 0])
+  expect reserved.fewest() == 2
+  expect reserved.within(1) fails :too_soon(0, 1)
+}
+
+test "a deadline may keep a reserve that the ordinary plan rounds away" {
+  reserved = slow_end.reserving([0, 0, 0, 6])
+  expect reserved.ordinary().targets[3] == 5 and reserved.within(2) == reserved.ordinary()
+  expect reserved.fewest() == 1 and reserved.within(1).targets[3] == 6
+}
+
+// To be level in one round, node 3 has to end with 6, and pass on 1 from node 4 as it does.
+test "a reserve that the ordinary plan rounds away still can't be lent" {
+  links = [(0, 1, 5), (1, 2, 5), (2, 3, 1), (3, 4, 1)]
+  bare = make_network([6, 5, 3, 6, 1], links, [1, 1, 1, 1, 0])
+  reserved = bare.reserving([0, 0, 0, 6, 0])
+  expect bare.ordinary().targets[3] == 5 and bare.within(1).targets[3] == 6
+  expect reserved.fewest() == 2
+  expect reserved.within(1) fails :too_soon(0, 1)
 }
 
 test "every call refuses a negative reserve, unless that node's load is negative too" {

@@ -4,6 +4,7 @@ fn relay(load: Int, link_count: Int, limit: Int) -> Job {
   Job {
     links: List.filled_by(link_count, at => Link { a: at, b: at + 1, limit }),
     loads: [load] + zeros,
+    reserves: zeros + [0],
     least: zeros + [load],
     room: zeros + [0],
   }
@@ -21,6 +22,13 @@ test "the search ends at the latest deadline" {
 }
 
 test "a region only keeps as many spare units as there are, and as it has room for" {
-  job = Job { links: [Link { a: 0, b: 1, limit: 1 }], loads: [9, 0], least: [4, 4], room: [5, 1] }
+  job = Job {
+    links: [Link { a: 0, b: 1, limit: 1 }],
+    loads: [9, 0],
+    reserves: [0, 0],
+    least: [4, 4],
+    room: [5, 1],
+  }
+
   expect bottleneck_rounds(job) == 4 and bottleneck_rounds(Job { ..job, room: [0, 1] }) == 5
 }

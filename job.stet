@@ -7,8 +7,15 @@ import ./pipes { inflow }
 import ./regions { outflow, region_is_conserved, sum_inside }
 import ./rounds { Transfer, carried, received, sent, units_in, uses_of }
 
-// Each node has to end with its `least`, and has `room` for some more.
-pub data Job { links: List<Link>, loads: List<Int>, least: List<Int>, room: List<Int> }
+// Each node has to end with its `least`, and has `room` for some more. It keeps its reserve
+// throughout, or what it ends with if that's less.
+pub data Job {
+  links: List<Link>,
+  loads: List<Int>,
+  reserves: List<Int>,
+  least: List<Int>,
+  room: List<Int>,
+}
 
 // What's left once each node has its least.
 pub fn Job.spare(self) -> Int {

@@ -101,9 +101,10 @@ pub fn plan_by(nodes: [Node], links: [Link], deadline: Int) -> Rounds fails Prob
     }
   }
 
-  jobs = list_jobs(nodes, links)
+  (node_groups, shares) = share_out(nodes, links)
   if not (0 <= deadline <= latest_deadline) { fail :deadline_out_of_range }
   ordinary = plan(nodes, links)
+  jobs = list_jobs(nodes, links, node_groups, shares, ordinary.reserves)
   proof ordinary_ends_highest(jobs.whole, ordinary.targets, ordinary.slope(), nodes, links)
   proof job_is_to_level(jobs.whole, nodes, links)
   jobs.hurry(ordinary, deadline)
@@ -119,24 +120,45 @@ pub fn fewest_rounds(nodes: [Node], links: [Link]) -> Int fails Problem {
     can_be_level_by(result, nodes, links) and not can_be_level_by(result - 1, nodes, links)
   }
 
-  jobs = list_jobs(nodes, links)
+  (node_groups, shares) = share_out(nodes, links)
+  jobs = list_jobs(nodes, links, node_groups, shares, find_reserves(nodes, links, shares))
   proof job_is_to_level(jobs.whole, nodes, links)
   jobs.fewest_rounds()
 }
 
-fn list_jobs(nodes: [Node], links: [Link]) -> Jobs fails Problem {
+// Returns what each node keeps in the ordinary plan. Making that plan is slow, so it's only done if
+// the way that it rounds a share could matter.
+fn find_reserves(nodes: [Node], links: [Link], shares: [Share]) -> List<Int> fails Problem {
   claim never panics
   claim terminates
-  claim succeeds == can_be_leveled(nodes, links)
-  claim if fails problem { is_first_problem(problem, nodes, links) }
-  claim if succeeds { is_job_of(result.whole, nodes, links) }
 
-  (node_groups, shares) = share_out(nodes, links)
+  for at, share in shares {
+    if share.room() > 0 and nodes[at].starting_reserve() > share.whole {
+      return plan(nodes, links).reserves
+    }
+  }
+
+  List.filled_by(nodes.size, at => min(nodes[at].starting_reserve(), shares[at].whole))
+}
+
+// No share may be rounded down below `kept`, which is what its node keeps in the ordinary plan.
+fn list_jobs(
+  nodes: [Node],
+  links: [Link],
+  take node_groups: List<Size>,
+  shares: [Share],
+  kept: [Int],
+) -> Jobs {
+  claim never panics
+  claim terminates
+
+  least = List.filled_by(nodes.size, at => max(shares[at].whole, kept[at]))
   whole = Job {
     links,
     loads: nodes.map(node => node.load),
-    least: shares.map(share => share.whole),
-    room: shares.map(share => share.room()),
+    reserves: nodes.map(node => node.starting_reserve()),
+    room: List.filled_by(nodes.size, at => shares[at].whole + shares[at].room() - least[at]),
+    least,
   }
 
   proof shares_make_a_job(whole, node_groups, shares, nodes, links)

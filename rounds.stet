@@ -191,7 +191,12 @@ internal fn Rounds.advanced(take self) -> Rounds {
 }
 
 // Has some whole groups follow a timetable, in place of all that they were to do.
-internal fn Rounds.follow(edit self, take timetable: List<List<Transfer>>, is_timed: [Bool]) {
+internal fn Rounds.follow(
+  edit self,
+  take timetable: List<List<Transfer>>,
+  is_timed: [Bool],
+  reserves: [Int],
+) {
   proved require is_timetable(timetable, is_timed, @loads, @links)
   proved require every node, was_timed in @timed_nodes() { not was_timed or is_timed[node] }
   claim never panics
@@ -218,6 +223,7 @@ internal fn Rounds.follow(edit self, take timetable: List<List<Transfer>>, is_ti
 
   @targets =
     List.filled_by(ends.size, node => if is_timed[node] { ends[node] } else { @targets[node] })
+  @reserves = up_to_targets(reserves, @targets)
   @outlets =
     List.filled_by(ends.size, node => if is_timed[node] { List<Size>() } else { @outlets[node] })
   @flows = @flows.map(flow => if is_timed[flow.from] { Flow { ..flow, amount: 0 } } else { flow })

@@ -62,6 +62,7 @@ test "one group follows a timetable, while another's flows run beside it" {
   rounds.follow(
     [[out], [Transfer { ..out, from: 3, to: 2, amount: 1 }]],
     [false, false, true, true],
+    [0, 0, 0, 0],
   )
   expect rounds.targets == [0, 3, 5, 4]
   expect described(rounds) == ["0>1:1 2>3:5", "0>1:1 3>2:1", "0>1:1"]

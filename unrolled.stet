@@ -4,6 +4,9 @@
 // unit gets to the next copy by staying where it is, which is free, or by crossing a link. In the
 // last copy, each node demands the least that it may end with, and passes what it keeps beyond that
 // to one more node, the pool. So every plan is a flow, and every flow is a plan.
+//
+// Reserved units never move, so they're left out. If a node's reserve is more than its least, it
+// may only end with more by never letting go of it, so its link to the pool is from the first copy.
 
 part proofs/unrolled
 
@@ -64,7 +67,9 @@ fn unroll(job: Job, deadline: Deadline) -> Freight {
 
   node_count = job.loads.size
   moves = list_moves(job)
-  var links = List<Link>(), is_paid = List<Bool>(), supply = job.loads
+  left_out = List.filled_by(node_count, node => min(job.reserves[node], job.least[node]))
+  var links = List<Link>(), is_paid = List<Bool>()
+  var supply = List.filled_by(node_count, node => job.loads[node] - left_out[node])
   for round in 0..deadline {
     invariant links == layers(job, round) and is_paid == paid_moves(job, round)
     invariant supply.size == copy_start(job, round) + node_count
@@ -78,7 +83,7 @@ fn unroll(job: Job, deadline: Deadline) -> Freight {
 
   (last, pool) = (deadline * node_count, supply.size)
   links += List.filled_by(node_count, node => Link {
-    a: last + node,
+    a: if job.reserves[node] > job.least[node] { node } else { last + node },
     b: pool,
     limit: job.room[node],
   })
@@ -89,7 +94,7 @@ fn unroll(job: Job, deadline: Deadline) -> Freight {
       amount == (job.loads.get(at) else 0) - (job.least[..node].get(at - last) else 0)
     }
 
-    supply[last + node] -= least
+    supply[last + node] -= least - left_out[node]
   }
 
   supply.push(-job.spare())

@@ -8,19 +8,19 @@ fn described(job: Job, deadline: Deadline) -> List<Text>? {
 
 test "an empty relay can only pass units on in the round after they arrive" {
   links = [link(0, 1, 9), link(2, 1, 9)]
-  job = Job { links, loads: [4, 0, 0], least: [0, 0, 4], room: [0, 0, 0] }
+  job = Job { links, loads: [4, 0, 0], reserves: [0, 0, 0], least: [0, 0, 4], room: [0, 0, 0] }
   expect not can_meet(job, 1) and described(job, 1) is none
   expect can_meet(job, 2) and described(job, 2) == ["0>1:4", "1>2:4"]
 }
 
 test "a detour only takes what the direct link can't carry in time" {
   links = [link(0, 1, 2), link(0, 2, 9), link(2, 1, 9)]
-  job = Job { links, loads: [5, 0, 0], least: [0, 5, 0], room: [0, 0, 0] }
+  job = Job { links, loads: [5, 0, 0], reserves: [0, 0, 0], least: [0, 5, 0], room: [0, 0, 0] }
   expect described(job, 2) == ["0>1:2 0>2:1", "0>1:2 2>1:1"]
 }
 
 test "a spare unit is only kept where there's room, and a round with nothing to do is left out" {
-  job = Job { links: [link(0, 1, 1)], loads: [1, 0], least: [0, 0], room: [0, 1] }
+  job = Job { links: [link(0, 1, 1)], loads: [1, 0], reserves: [0, 0], least: [0, 0], room: [0, 1] }
   expect described(job, 0) is none and described(job, each(1, 1000)) == ["0>1:1"]
   expect described(Job { ..job, room: [1, 1] }, each(0, 5))?.size == 0
 }

@@ -18,6 +18,7 @@ spec fn Jobs.own_job(self, group: Int) -> Job {
       Link { ..link, a: places[link.a], b: places[link.b] }
     }),
     loads: members.map(node => @whole.loads[node]),
+    reserves: members.map(node => @whole.reserves[node]),
     least: members.map(node => @whole.least[node]),
     room: members.map(node => @whole.room[node]),
   }
