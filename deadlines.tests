@@ -77,8 +77,7 @@ fn Outcome.sent(self, from: Int, to: Int) -> List<Int> {
 // Carries out a plan, and checks the rules of a round. Transfers are put in order of their links.
 fn Network.carry_out(self, take planned: Rounds) -> Outcome {
   var loads = @nodes.map(node => node.load), done = List<List<Transfer>>()
-  kept =
-    List.filled_by(loads.size, at => min(@nodes[at].reserve, min(loads[at], planned.targets[at])))
+  kept = @kept_until(planned.targets)
   expect planned.loads == loads and planned.reserves == kept
   while planned.next() is some(round) {
     expect not round.is_empty() and Set.of(round.map(transfer => transfer.link)).size == round.size
@@ -257,9 +256,17 @@ fn keep_fewer<K: Key + Copy>(edit crossings: Map<K, Int>, take key: K, count: In
 }
 
 // Takes the fewest crossings that lead to each list of loads, and allows one more round.
-fn one_round_later(reached: Map<List<Int>, Int>, links: [Link]) -> Map<List<Int>, Int> {
+fn one_round_later(
+  reached: Map<List<Int>, Int>,
+  links: [Link],
+  kept: [Int],
+) -> Map<List<Int>, Int> {
   var moments = Map<Moment, Int>()
-  for loads, count in reached { moments[Moment { free: loads, loads }] = count }
+  for loads, count in reached {
+    free = List.filled_by(loads.size, at => loads[at] - kept[at])
+    moments[Moment { free, loads }] = count
+  }
+
   for link in links {
     var next = Map<Moment, Int>()
     for moment, count in moments {
@@ -298,23 +305,59 @@ fn random_group(node_count: Int, load: Int, edit rng: random.Rng) -> Network {
   Network { nodes, links: ends.map(((a, b)) => Link { a, b, limit: 1 + 3 * rng.below(2) }) }
 }
 
-test "the fewest rounds and crossings are those of trying every plan" (seed: Int) {
-  var rng = random.new(seed)
-  group = random_group(rng.between(2, 4), rng.between(1, 8), edit rng)
-  var reached = Map.of_pairs([(group.nodes.map(node => node.load), 0)])
-  for deadline in 0..=group.ordinary().rounds.size {
-    options = reached.filter((loads, _) => is_level_group(loads, group.nodes))
-    if options.values().min() is some(crossings) {
+fn Network.with_random_reserves(self, edit rng: random.Rng) -> Network {
+  @reserving(@nodes.map(node => rng.between(0, node.load + 1)))
+}
+
+// What each node has to keep on its way to these loads.
+fn Network.kept_until(self, ends: [Int]) -> List<Int> {
+  List.filled_by(ends.size, at => min(@nodes[at].reserve, min(@nodes[at].load, ends[at])))
+}
+
+// Lists the level loads in which no reserve has given way further than in the ordinary plan.
+fn allowed_ends(group: Network) -> List<List<Int>> {
+  (load, capacity) = (group.nodes.sum(node => node.load), group.nodes.sum(node => node.capacity))
+  var options: List<List<Int>> = [[]]
+  for at, kept in group.kept_until(group.ordinary().targets) {
+    down = load * group.nodes[at].capacity / capacity
+    choices = [down, down + 1].filter(end => end >= kept)
+    options = options.flat_map(ends => choices.map(end => ends + [end]))
+  }
+
+  options.filter(ends => ends.sum() == load and is_level_group(ends, group.nodes))
+}
+
+fn compare_with_every_plan(group: Network) {
+  // For each deadline, the fewest crossings to each of the ends that can be reached by then.
+  var by_deadline = List.filled(group.ordinary().rounds.size + 1, List<Int>())
+  for ends in allowed_ends(group) {
+    var reached = Map.of_pairs([(group.nodes.map(node => node.load), 0)])
+    for deadline in 0..by_deadline.size {
+      if deadline > 0 {
+        reached = one_round_later(reached, group.links, group.kept_until(ends))
+      }
+
+      if reached.get(ends) is some(crossings) { by_deadline[deadline].push(crossings) }
+    }
+  }
+
+  for deadline, options in by_deadline {
+    if options.min() is some(crossings) {
       outcome = group.within(deadline)
-      expect is_level_group(outcome.targets, group.nodes) and outcome.crossings() == crossings
+      expect allowed_ends(group).has(outcome.targets) and outcome.crossings() == crossings
       expect group.fewest() <= deadline
     } else {
       expect group.within(deadline) fails :too_soon(0, found) and found == deadline
       expect group.fewest() > deadline
     }
-
-    reached = one_round_later(reached, group.links)
   }
+}
+
+test "the fewest rounds and crossings are those of trying every plan" (seed: Int) {
+  var rng = random.new(seed)
+  group = random_group(rng.between(2, 4), rng.between(1, 8), edit rng)
+  compare_with_every_plan(group)
+  compare_with_every_plan(group.with_random_reserves(edit rng))
 }
 
 test "each group gets what it would alone, which is its ordinary plan if that's in time" (
@@ -323,10 +366,14 @@ test "each group gets what it would alone, which is its ordinary plan if that's 
   var rng = random.new(seed)
   size = rng.between(2, 8)
   parts = List.filled_by(3, _ => random_group(size, rng.below(60), edit rng))
+  compare_with_each_alone(parts)
+  compare_with_each_alone(parts.map(group => group.with_random_reserves(edit rng)))
+}
 
+fn compare_with_each_alone(parts: [Network]) {
   // The groups take turns in the lists of nodes and links.
   together = Network {
-    nodes: List.filled_by(3 * size, at => parts[at % 3].nodes[at / 3]),
+    nodes: List.filled_by(3 * parts[0].nodes.size, at => parts[at % 3].nodes[at / 3]),
     links: List.filled_by(3 * parts[0].links.size, at => {
       own = parts[at % 3].links[at / 3]
       Link { ..own, a: 3 * own.a + at % 3, b: 3 * own.b + at % 3 }
