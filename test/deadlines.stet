@@ -74,7 +74,18 @@ fn check_time<E>(name: Str, limit: Duration, work: fn() -> Int fails E) -> Int {
   rounds
 }
 
+// The reserves leave each node anything from no units to send at first, to plenty.
 fn check_network(name: Str, nodes: [Node], links: [Link], deadline: Int, limit: Duration) {
+  var rng = random.new(1)
+  reserved = nodes.map(node => {
+    Node { ..node, reserve: max(node.load - rng.below(1 << rng.below(50)), 0) }
+  })
+
+  check_calls(name, nodes, links, deadline, limit)
+  check_calls("{name}, with reserves", reserved, links, deadline, limit)
+}
+
+fn check_calls(name: Str, nodes: [Node], links: [Link], deadline: Int, limit: Duration) {
   // On a long network, units may have further to go than there are rounds.
   used = check_time("{name}, by round {deadline}", limit, () => {
     leveling.plan_by(nodes, links, deadline).count() catch :too_soon(_, _) { 0 }
