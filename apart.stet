@@ -60,6 +60,18 @@ pub fn route_apart(links: [Link], groups: [Size], surplus: [Int], room: [Int]) -
     Flow { ..flow, from: members[flow.from], to: members[flow.to] }
   })
 
+  prove every at, link in links {
+    if link.is_open() {
+      own = routings[groups[link.a]].flows[link_roster.places[at]]
+      members = node_roster.members[groups[link.a]]
+      flows[at].amount == own.amount
+        and flows[at].from == members[own.from]
+        and flows[at].to == members[own.to]
+    } else {
+      flows[at].amount == 0 and flows[at].from == link.a and flows[at].to == link.b
+    }
+  }
+
   heights =
     List.filled_by(groups.size, node => routings[groups[node]].heights[node_roster.places[node]])
   kept = List.filled_by(groups.size, node => routings[groups[node]].kept[node_roster.places[node]])

@@ -6,7 +6,8 @@ import ./apart { Roster, group_of, lists, renumbered }
 import ./fewest { bottleneck_rounds, earliest_deadline }
 import ./job {
   Job, Plan, are_over_links, are_tidy, crossings, empty_rounds_do_nothing, fits_links, gained,
-  held_after, is_never_short, last_round_counts, padded, padding_does_nothing, uses_links_once,
+  held_after, is_never_short, keeps_reserve, last_round_counts, padded, padding_does_nothing,
+  uses_links_once,
 }
 import ./network { Deadline, Link, Problem, joins, latest_deadline }
 import ./rounds {
@@ -135,7 +136,7 @@ fn Jobs.timetable(self, is_late: [Bool], deadline: Deadline) -> List<List<Transf
   claim if fails problem { is_too_soon(problem, @whole, deadline) }
   claim if succeeds {
     result.size <= deadline
-      and is_timetable(result, is_timed, @whole.loads, @whole.links)
+      and is_timetable(result, is_timed, @whole.loads, @whole.reserves, @whole.links)
       and levels_region(@whole, result, is_timed)
       and region_needs(@whole, is_timed, crossings(result), deadline)
   }
@@ -212,7 +213,10 @@ pub spec fn is_too_soon(problem: Problem, job: Job, deadline: Int) -> Bool {
 }
 
 pub spec fn is_plan_for(rounds: Rounds, job: Job) -> Bool {
-  rounds.links == job.links and rounds.loads == job.loads and job.may_end_with(rounds.targets)
+  rounds.links == job.links
+    and rounds.loads == job.loads
+    and job.may_end_with(rounds.targets)
+    and rounds.keeps(job.reserves)
 }
 
 // Whether no plan leaves a node above 0 with more than its target, or one below 0 with less.

@@ -5,7 +5,7 @@ part proofs/job
 import ./network { Link, are_valid_links, joins }
 import ./pipes { inflow }
 import ./regions { outflow, region_is_conserved, sum_inside }
-import ./rounds { Transfer, carried, received, sent, units_in, uses_of }
+import ./rounds { Transfer, carried, holds_reserves, received, sent, units_in, uses_of }
 
 // Each node has to end with its `least`, and has `room` for some more. It keeps its reserve
 // throughout, or what it ends with if that's less.
@@ -31,6 +31,8 @@ pub spec fn Job.is_valid(self) -> Bool {
     and @room.size == @loads.size
     and (every node, load in @loads { load >= 0 and @least[node] >= 0 and @room[node] >= 0 })
     and @loads.sum() <= Int.max_value()
+    and holds_reserves(@loads, @reserves)
+    and every node, reserve in @reserves { reserve <= @least[node] or @room[node] <= 1 }
 }
 
 // A group's job has enough units to go round, and none of the links that can't carry anything.
@@ -55,9 +57,10 @@ pub spec fn Job.needs_crossings(self, count: Int, deadline: Int) -> Bool {
 pub spec fn Job.is_done_by(self, rounds: [List<Transfer>]) -> Bool {
   @least.size == @loads.size
     and @room.size == @loads.size
+    and @reserves.size == @loads.size
     and (every round in rounds { fits_links(round, @links) })
     and every node, load in @loads {
-      is_never_short(rounds, node, load)
+      keeps_reserve(rounds, node, load, @reserves[node])
         and @least[node] <= load + gained(rounds, node) <= @least[node] + @room[node]
     }
 }
@@ -85,6 +88,14 @@ pub spec fn are_over_links(round: [Transfer], links: [Link]) -> Bool {
 // Whether a node that begins with this load only sends what it held when each round began.
 pub spec fn is_never_short(rounds: [List<Transfer>], node: Int, load: Int) -> Bool {
   every at, round in rounds { sent(round, node) <= load + gained(rounds[..at], node) }
+}
+
+// Whether a node only sends from above its reserve, or above what it ends with if that's less.
+pub spec fn keeps_reserve(rounds: [List<Transfer>], node: Int, load: Int, reserve: Int) -> Bool {
+  claim if result { is_never_short(rounds, node, load) }
+
+  kept = min(reserve, load + gained(rounds, node))
+  kept >= 0 and is_never_short(rounds, node, load - kept)
 }
 
 // Whether no round is empty, and a link has at most one transfer in each.

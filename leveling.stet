@@ -23,7 +23,7 @@ import ./network {
   is_first_node_problem, latest_deadline,
 }
 import ./pipes { total_of }
-import ./rounds { carried, is_allowed, sent }
+import ./rounds { carried, holds_reserves, is_allowed, sent, spares_reserves }
 import ./shares {
   Share, find_shares, group_capacity, group_load, group_sum, is_near_share, is_share,
 }
@@ -47,6 +47,7 @@ pub fn plan(nodes: [Node], links: [Link]) -> Rounds fails Problem {
   }
 
   claim if succeeds { is_level(result.targets, nodes, links) }
+  claim if succeeds { result.reserves == kept_until(result.targets, nodes) }
 
   // A group's targets add up to its load.
   claim if succeeds {
@@ -78,8 +79,8 @@ pub fn plan(nodes: [Node], links: [Link]) -> Rounds fails Problem {
   rounds.schedule(links, nodes.map(node => node.load), reserves, targets, routing)
 }
 
-// Returns the plan with the fewest crossings among those that take at most `deadline` rounds. A
-// group that `plan` levels in time gets just what it would from `plan`.
+// Returns the plan with the fewest crossings among those that keep the reserves and take at most
+// `deadline` rounds. A group that `plan` levels in time gets just what it would from `plan`.
 pub fn plan_by(nodes: [Node], links: [Link], deadline: Int) -> Rounds fails Problem {
   claim never panics
   claim terminates
@@ -94,6 +95,11 @@ pub fn plan_by(nodes: [Node], links: [Link], deadline: Int) -> Rounds fails Prob
   }
 
   claim if succeeds {
+    result.reserves == kept_until(result.targets, nodes)
+      and holds_reserves(result.targets, ordinary_reserves(nodes, links))
+  }
+
+  claim if succeeds {
     every other: Plan {
       if other.rounds.size <= deadline and levels(other.rounds, nodes, links) {
         result.units_left() <= crossings(other.rounds)
@@ -104,10 +110,12 @@ pub fn plan_by(nodes: [Node], links: [Link], deadline: Int) -> Rounds fails Prob
   (node_groups, shares) = share_out(nodes, links)
   if not (0 <= deadline <= latest_deadline) { fail :deadline_out_of_range }
   ordinary = plan(nodes, links)
-  jobs = list_jobs(nodes, links, node_groups, shares, ordinary.reserves)
-  proof ordinary_ends_highest(jobs.whole, ordinary.targets, ordinary.slope(), nodes, links)
-  proof job_is_to_level(jobs.whole, nodes, links)
-  jobs.hurry(ordinary, deadline)
+  prove ordinary.reserves == ordinary_reserves(nodes, links)
+  whole = make_job(nodes, links, shares, least_loads(shares, ordinary.reserves))
+  proof shares_make_a_job(whole, node_groups, shares, nodes, links)
+  proof ordinary_ends_highest(whole, ordinary.targets, ordinary.slope(), nodes, links)
+  proof job_is_to_level(whole, nodes, links)
+  Jobs.new(whole, node_groups).hurry(ordinary, deadline)
 }
 
 // Returns the smallest deadline that can be met.
@@ -121,48 +129,49 @@ pub fn fewest_rounds(nodes: [Node], links: [Link]) -> Int fails Problem {
   }
 
   (node_groups, shares) = share_out(nodes, links)
-  jobs = list_jobs(nodes, links, node_groups, shares, find_reserves(nodes, links, shares))
-  proof job_is_to_level(jobs.whole, nodes, links)
-  jobs.fewest_rounds()
+  whole = make_job(nodes, links, shares, find_least(nodes, links, shares))
+  proof shares_make_a_job(whole, node_groups, shares, nodes, links)
+  proof job_is_to_level(whole, nodes, links)
+  Jobs.new(whole, node_groups).fewest_rounds()
 }
 
-// Returns what each node keeps in the ordinary plan. Making that plan is slow, so it's only done if
-// the way that it rounds a share could matter.
-fn find_reserves(nodes: [Node], links: [Link], shares: [Share]) -> List<Int> fails Problem {
+// Returns the least that each node may end with. Making the ordinary plan is slow, so that's only
+// done if rounding a share down would cut into a reserve.
+fn find_least(nodes: [Node], links: [Link], shares: [Share]) -> List<Int> fails Problem {
+  proved require can_be_leveled(nodes, links), are_shares(shares, nodes, links)
   claim never panics
   claim terminates
+  claim succeeds and is_least(result, shares, nodes, links)
 
   for at, share in shares {
+    invariant every i in 0..at {
+      shares[i].room() == 0 or nodes[i].starting_reserve() <= shares[i].whole
+    }
+
     if share.room() > 0 and nodes[at].starting_reserve() > share.whole {
-      return plan(nodes, links).reserves
+      return least_loads(shares, plan(nodes, links).reserves)
     }
   }
 
-  List.filled_by(nodes.size, at => min(nodes[at].starting_reserve(), shares[at].whole))
+  proof reserves_are_within_shares(shares, nodes, links)
+  shares.map(share => share.whole)
 }
 
-// No share may be rounded down below `kept`, which is what its node keeps in the ordinary plan.
-fn list_jobs(
-  nodes: [Node],
-  links: [Link],
-  take node_groups: List<Size>,
-  shares: [Share],
-  kept: [Int],
-) -> Jobs {
-  claim never panics
-  claim terminates
+// A deadline may round a share down, but not below what its node keeps in the ordinary plan.
+fn least_loads(shares: [Share], kept: [Int]) -> List<Int> {
+  proved require kept.size == shares.size
 
-  least = List.filled_by(nodes.size, at => max(shares[at].whole, kept[at]))
-  whole = Job {
+  List.filled_by(shares.size, at => max(shares[at].whole, kept[at]))
+}
+
+fn make_job(nodes: [Node], links: [Link], shares: [Share], take least: List<Int>) -> Job {
+  Job {
     links,
     loads: nodes.map(node => node.load),
     reserves: nodes.map(node => node.starting_reserve()),
     room: List.filled_by(nodes.size, at => shares[at].whole + shares[at].room() - least[at]),
     least,
   }
-
-  proof shares_make_a_job(whole, node_groups, shares, nodes, links)
-  Jobs.new(whole, node_groups)
 }
 
 // Checks a network, and returns each node's group and its share.
@@ -223,13 +232,59 @@ pub spec fn can_be_level_by(deadline: Int, nodes: [Node], links: [Link]) -> Bool
   }
 }
 
-// Whether the nodes and links could carry out these rounds, and would then be level.
+// Whether the nodes and links could carry out these rounds, keep the reserves, and then be level.
 pub spec fn levels(all: [List<Transfer>], nodes: [Node], links: [Link]) -> Bool {
   loads = nodes.map(node => node.load)
-  is_level(held_after(loads, all), nodes, links) and every at, round in all {
-    is_allowed(round, held_after(loads, all[..at]), links)
-      and every each in round { each.from != each.to }
+  is_level(held_after(loads, all), nodes, links)
+    and keeps_reserves(all, nodes, links)
+    and every at, round in all {
+      is_allowed(round, held_after(loads, all[..at]), links)
+        and every each in round { each.from != each.to }
+    }
+}
+
+// Whether no node sends what it has to keep, and no reserve gives way further than it does in the
+// ordinary plan.
+pub spec fn keeps_reserves(all: [List<Transfer>], nodes: [Node], links: [Link]) -> Bool {
+  loads = nodes.map(node => node.load)
+  ends = held_after(loads, all)
+  holds_reserves(ends, ordinary_reserves(nodes, links)) and every at, round in all {
+    spares_reserves(round, held_after(loads, all[..at]), kept_until(ends, nodes))
   }
+}
+
+// What each node has to keep on its way to these loads. That's its reserve, unless it starts or
+// ends with less.
+pub spec fn kept_until(ends: [Int], nodes: [Node]) -> [Int] {
+  require ends.size == nodes.size
+
+  range_list(0, nodes.size).map(at => min(nodes[at].reserve, min(nodes[at].load, ends[at])))
+}
+
+// What each node keeps in the ordinary plan, if there is one.
+pub spec fn ordinary_reserves(nodes: [Node], links: [Link]) -> [Int] {
+  opaque
+
+  claim result.size == nodes.size
+
+  targets = ordinary_targets(nodes, links) else return nodes.map(_ => 0)
+  kept_until(targets.loads, nodes)
+}
+
+spec fn ordinary_targets(nodes: [Node], links: [Link]) -> Loads? {
+  opaque
+
+  claim if result is some(targets) {
+    is_level(targets.loads, nodes, links) and every node in 0..nodes.size {
+      connected_sum(targets.loads, links, node) == connected_load(nodes, links, node)
+    }
+  }
+
+  if max(nodes.size, links.size) <= Size.max_items() and plan(nodes, links) returns ordinary {
+    return Loads { loads: ordinary.targets }
+  }
+
+  none
 }
 
 // Whether a node holds units that no node in its group has the capacity for.

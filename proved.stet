@@ -3,14 +3,16 @@
 
 part proofs/crossings
 
-import ./job { Plan, crossings, held_after }
+import ./job { Plan, crossings, held_after, never_overdrawn }
 import ./leveling {
   Link, Loads, Node, Transfer, can_be_leveled, is_level, is_rounded_by, plan, can_be_level_by,
-  levels, plan_by,
+  keeps_reserves, kept_until, levels, ordinary_reserves, plan_by,
 }
 import ./network { joins }
 import ./regions { one_move_loses_height, total_height }
-import ./rounds { is_allowed, is_held_up, received, sent, units_in, uses_of }
+import ./rounds {
+  holds_reserves, is_allowed, is_held_up, received, sent, spares_reserves, units_in, uses_of,
+}
 
 // It may use no clock, random numbers or other port, so the same input gives the same rounds.
 pub fn all_rounds(nodes: [Node], links: [Link]) -> List<List<Transfer>> uses nothing {
@@ -23,6 +25,15 @@ pub fn all_rounds(nodes: [Node], links: [Link]) -> List<List<Transfer>> uses not
   claim if succeeds {
     every at, round in result { is_allowed(round, loads_after(nodes, result[..at]), links) }
   }
+
+  // A node only sends from what it held above its reserve.
+  claim if succeeds {
+    sends_above(kept_until(loads_after(nodes, result), nodes), result, nodes)
+  }
+
+  // No node is ever below its reserve, unless it started as low or ends as low. So none of a
+  // reserve is given up for units that come later.
+  claim if succeeds { never_dips(result, nodes) }
 
   // The total load never changes.
   claim if succeeds {
@@ -60,23 +71,32 @@ pub fn all_rounds(nodes: [Node], links: [Link]) -> List<List<Transfer>> uses not
     }
   }
 
-  // No transfer is put off. In each earlier round, its link was full or its node sent all it held.
+  // No transfer is put off. In each earlier round, its link was full or its node sent all it may.
   claim if succeeds {
     every at, round in result {
       every each in round {
-        was_held_up(result[..at], each.link, each.from, nodes, links)
+        was_held_up(
+          result[..at],
+          each.link,
+          each.from,
+          kept_until(loads_after(nodes, result), nodes),
+          nodes,
+          links,
+        )
       }
     }
   }
 
   var rounds = plan(nodes, links), done = List<List<Transfer>>()
   spec targets = rounds.targets
+  spec kept = rounds.reserves
   spec heights = rounds.slope()
   while rounds.next() is some(round) {
     decreases rounds.units_left()
     invariant rounds.links == links and rounds.targets == targets and rounds.is_ordinary()
     invariant rounds.loads == loads_after(nodes, done)
     invariant every at, each in done { is_allowed(each, loads_after(nodes, done[..at]), links) }
+    invariant rounds.reserves == kept and sends_above(kept, done, nodes)
     invariant rounds.loads.sum() == nodes.sum(node => node.load)
     invariant every count in 0..done.size {
       loads_after(nodes, done[..count]).sum() == nodes.sum(node => node.load)
@@ -95,11 +115,13 @@ pub fn all_rounds(nodes: [Node], links: [Link]) -> List<List<Transfer>> uses not
     }
 
     invariant every link, flow in rounds.unsent() {
-      flow.amount == 0 or was_held_up(done, link, flow.from, nodes, links)
+      flow.amount == 0 or was_held_up(done, link, flow.from, kept, nodes, links)
     }
 
     invariant every at, earlier in done {
-      every each in earlier { was_held_up(done[..at], each.link, each.from, nodes, links) }
+      every each in earlier {
+        was_held_up(done[..at], each.link, each.from, kept, nodes, links)
+      }
     }
 
     invariant done.sum(earlier => units_in(earlier))
@@ -140,7 +162,7 @@ pub fn all_rounds(nodes: [Node], links: [Link]) -> List<List<Transfer>> uses not
 // Does the same for a plan to a deadline.
 pub fn all_rounds_by(nodes: [Node], links: [Link], deadline: Int) -> List<List<Transfer>>
     uses nothing {
-  // A deadline is met whenever any plan could meet it.
+  // A deadline is met whenever any plan that keeps the reserves could meet it.
   claim never panics
   claim terminates
   claim succeeds
@@ -158,6 +180,15 @@ pub fn all_rounds_by(nodes: [Node], links: [Link], deadline: Int) -> List<List<T
     every at, round in result { is_allowed(round, loads_after(nodes, result[..at]), links) }
   }
 
+  // A node only sends from what it held above its reserve.
+  claim if succeeds {
+    sends_above(kept_until(loads_after(nodes, result), nodes), result, nodes)
+  }
+
+  // No node is ever below its reserve, unless it started as low or ends as low. So none of a
+  // reserve is given up for units that come later.
+  claim if succeeds { never_dips(result, nodes) }
+
   // The total load never changes.
   claim if succeeds {
     every count in 0..=result.size {
@@ -165,7 +196,12 @@ pub fn all_rounds_by(nodes: [Node], links: [Link], deadline: Int) -> List<List<T
     }
   }
 
-  // No plan that meets the same deadline has fewer crossings.
+  // No reserve gives way further than it does in the ordinary plan.
+  claim if succeeds {
+    holds_reserves(loads_after(nodes, result), ordinary_reserves(nodes, links))
+  }
+
+  // No plan that keeps the reserves and meets the same deadline has fewer crossings.
   claim if succeeds {
     every other: Plan {
       if other.rounds.size <= deadline and levels(other.rounds, nodes, links) {
@@ -186,6 +222,7 @@ pub fn all_rounds_by(nodes: [Node], links: [Link], deadline: Int) -> List<List<T
 
   var rounds = plan_by(nodes, links, deadline), done = List<List<Transfer>>()
   spec first = rounds
+  spec kept = rounds.reserves
   loop {
     decreases rounds.units_left()
     invariant identical(rounds, first.after(done.size)) and done.size <= deadline
@@ -194,6 +231,7 @@ pub fn all_rounds_by(nodes: [Node], links: [Link], deadline: Int) -> List<List<T
     invariant crossings(done) + rounds.units_left() == first.units_left()
       and crossings(done) >= done.size
     invariant every at, each in done { is_allowed(each, loads_after(nodes, done[..at]), links) }
+    invariant rounds.reserves == kept and sends_above(kept, done, nodes)
     invariant rounds.loads.sum() == nodes.sum(node => node.load)
     invariant every count in 0..done.size {
       loads_after(nodes, done[..count]).sum() == nodes.sum(node => node.load)
@@ -222,8 +260,33 @@ pub fn all_rounds_by(nodes: [Node], links: [Link], deadline: Int) -> List<List<T
   done
 }
 
+// A deadline is judged among all the plans that keep each reserve in full, or all that a node
+// starts with. So with every reserve at 0, no plan is ruled out.
+pub proof fn full_reserves_are_enough(other: Plan, nodes: [Node], links: [Link]) {
+  spec loads = nodes.map(node => node.load)
+
+  require can_be_leveled(nodes, links), is_level(held_after(loads, other.rounds), nodes, links)
+  require every at, round in other.rounds {
+    held = held_after(loads, other.rounds[..at])
+    is_allowed(round, held, links)
+      and spares_reserves(round, held, nodes.map(node => min(node.reserve, node.load)))
+      and every each in round { each.from != each.to }
+  }
+
+  claim levels(other.rounds, nodes, links)
+
+  prove every node, given in nodes {
+    held_after(loads, other.rounds)[node] >= min(given.reserve, given.load)
+  } by {
+    never_overdrawn(other.rounds, links, node, given.load - min(given.reserve, given.load))
+  }
+}
+
 proof fn rounds_level(done: Plan, nodes: [Node], links: [Link]) {
-  require is_level(loads_after(nodes, done.rounds), nodes, links)
+  spec ends = loads_after(nodes, done.rounds)
+
+  require is_level(ends, nodes, links), holds_reserves(ends, ordinary_reserves(nodes, links))
+  require sends_above(kept_until(ends, nodes), done.rounds, nodes)
   require every at, round in done.rounds {
     is_allowed(round, loads_after(nodes, done.rounds[..at]), links)
       and every each in round { each.from != each.to }
@@ -273,15 +336,31 @@ spec fn goes_one_way(rounds: [List<Transfer>]) -> Bool {
   }
 }
 
+spec fn sends_above(kept: [Int], rounds: [List<Transfer>], nodes: [Node]) -> Bool {
+  every at, round in rounds {
+    spares_reserves(round, loads_after(nodes, rounds[..at]), kept)
+  }
+}
+
+spec fn never_dips(rounds: [List<Transfer>], nodes: [Node]) -> Bool {
+  every at, round in rounds {
+    every node, given in nodes {
+      left = loads_after(nodes, rounds[..at])[node] - sent(round, node)
+      left >= given.reserve or left >= given.load or left >= loads_after(nodes, rounds)[node]
+    }
+  }
+}
+
 // Whether a node couldn't have sent more over a link in any of these rounds.
 spec fn was_held_up(
   rounds: [List<Transfer>],
   link: Int,
   from: Int,
+  kept: [Int],
   nodes: [Node],
   links: [Link],
 ) -> Bool {
   every at, round in rounds {
-    is_held_up(round, link, from, loads_after(nodes, rounds[..at]), links)
+    is_held_up(round, link, from, loads_after(nodes, rounds[..at]), kept, links)
   }
 }

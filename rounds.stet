@@ -4,7 +4,7 @@ part proofs/rounds
 
 import ./job {
   are_over_links, are_tidy, crossings, fits_links, gained, held_after, is_never_short,
-  never_overdrawn, uses_links_once,
+  keeps_reserve, never_overdrawn, uses_links_once,
 }
 import ./network { Link, are_valid_links, joins }
 import ./regions { is_closed, one_move_loses_height, total_height }
@@ -31,13 +31,15 @@ pub type Rounds {
 }
   claim @heights.size == @loads.size and runs_downhill(@flows, @links, @heights)
   claim (every load in @loads { load >= 0 }) and @loads.sum() <= Int.max_value()
+  claim holds_reserves(@loads, @reserves) and holds_reserves(@flow_ends, @reserves)
+  claim holds_reserves(@targets, @reserves)
   claim is_gentle(@heights, @links)
   claim leads_to(@flows, @loads, @flow_ends) and @targets.size == @loads.size
   claim leaves_alone(@flows, @is_timed)
-  claim is_timetable(@timetable.items(), @is_timed, @loads, @links)
+  claim is_timetable(@timetable.items(), @is_timed, @loads, @reserves, @links)
   claim @targets == held_after(@flow_ends, @timetable.items())
   claim holds_own_links(@outlets, @flows)
-  claim has_every_sender(@ready, @loads, @outlets)
+  claim has_every_sender(@ready, @loads, @reserves, @outlets)
   claim every link, flow in @flows { @outlets[flow.from].count_of(link) == min(flow.amount, 1) }
 
 // Returns the rounds that carry out a routing. Each sends all that the loads, reserves and limits
@@ -53,11 +55,11 @@ pub fn schedule(
     runs_downhill(routing.flows, links, routing.heights)
   proved require leads_to(routing.flows, loads, targets), every load in loads { load >= 0 }
   proved require loads.sum() <= Int.max_value(), is_gentle(routing.heights, links)
-  proved require are_valid_links(links, loads.size)
+  proved require are_valid_links(links, loads.size), holds_reserves(loads, reserves)
   claim never panics
   claim terminates
   claim result.links == old links and result.loads == old loads and result.targets == old targets
-  claim result.slope() == routing.heights and result.is_ordinary()
+  claim result.slope() == routing.heights and result.is_ordinary() and result.keeps(reserves)
 
   Rounds {
     outlets: list_outlets(routing.flows, urgencies(links, routing), loads.size),
@@ -77,6 +79,7 @@ pub fn schedule(
 // A reserve gives way as far as its node's target, or the node could never be level.
 fn up_to_targets(reserves: [Int], targets: [Int]) -> List<Int> {
   proved require reserves.size == targets.size
+  claim never panics
 
   List.filled_by(targets.size, node => min(reserves[node], targets[node]))
 }
@@ -119,11 +122,12 @@ pub Rounds is Iterator {
   fn next(edit self) -> List<Transfer>? {
     claim never panics
     claim terminates
-    claim @links == old @links and @targets == old @targets
+    claim @links == old @links and @targets == old @targets and @reserves == old @reserves
     claim if result is none { @loads == old @loads and @loads == @targets }
     claim if result is some(round) {
       round.size > 0
         and is_allowed(round, old @loads, @links)
+        and spares_reserves(round, old @loads, @reserves)
         and @units_left() < (old self).units_left()
     }
 
@@ -146,14 +150,14 @@ pub Rounds is Iterator {
     claim @timed_rounds().size == max((old self).timed_rounds().size - 1, 0)
     claim if result is some(round) and (old self).timed_rounds().size == 0 {
       carries_out(round, (old self).unsent(), @unsent())
-        and sends_all_it_can(round, (old self).unsent(), old @loads, @links)
+        and sends_all_it_can(round, (old self).unsent(), old @loads, @reserves, @links)
     }
 
     spec before = @loads
     flowing = @send_flows()
     spec between = @loads
     timed = @send_timed()
-    proof rounds_join(flowing, timed, @is_timed, before, between, @links)
+    proof rounds_join(flowing, timed, @is_timed, before, between, @reserves, @links)
     prove timed.size > 0 or flowing + timed == flowing
     round = flowing + timed
     if round.is_empty() { none } else { round }
@@ -197,12 +201,13 @@ internal fn Rounds.follow(
   is_timed: [Bool],
   reserves: [Int],
 ) {
-  proved require is_timetable(timetable, is_timed, @loads, @links)
+  proved require is_timetable(timetable, is_timed, @loads, reserves, @links)
+  proved require holds_reserves(@loads, reserves), @keeps(reserves)
   proved require every node, was_timed in @timed_nodes() { not was_timed or is_timed[node] }
   claim never panics
   claim terminates
   claim @links == old @links and @loads == old @loads and @slope() == (old self).slope()
-  claim @timed_rounds() == old timetable and @timed_nodes() == is_timed
+  claim @timed_rounds() == old timetable and @timed_nodes() == is_timed and @keeps(reserves)
   claim every node, target in @targets {
     target
       == if is_timed[node] {
@@ -234,6 +239,7 @@ internal fn Rounds.follow(
   proof flows_are_stopped(before, @flows, is_timed)
   proof others_are_idle(timetable, is_timed, @links)
   proof others_are_idle(before.timed_rounds(), before.is_timed, @links)
+  proof reserves_give_way(timetable, is_timed, @loads, reserves, @reserves, @links)
   @timetable = Deque.of(timetable)
 }
 
@@ -249,7 +255,8 @@ fn Rounds.send_timed(edit self) -> List<Transfer> {
   spec before = self
   round = @timetable.pop_front() else return []
   prove before.timed_rounds() == [round] + @timetable.items()
-  proof first_round_is_allowed(before.timed_rounds(), @is_timed, @loads, @links)
+  proof timed_nodes_have_no_flows(before)
+  proof first_round_is_allowed(before.timed_rounds(), @is_timed, @loads, @reserves, @links)
   carry_out(edit @loads, round)
   @flow_ends = proof_only(
     range_list(0, @loads.size).map(node => @flow_ends[node] + @loads[node] - before.loads[node])
@@ -283,7 +290,7 @@ fn Rounds.send_flows(edit self) -> List<Transfer> {
   claim @has_sent(result, old self) and identical(@timetable, old @timetable)
   claim every each in result { not @is_timed[each.from] }
   claim carries_out(result, old @flows, @flows)
-  claim sends_all_it_can(result, old @flows, old @loads, @links)
+  claim sends_all_it_can(result, old @flows, old @loads, @reserves, @links)
   claim result.size > 0 or (@loads == @flow_ends and @flows.sum(flow => flow.amount) == 0)
 
   spec before = self
@@ -294,9 +301,9 @@ fn Rounds.send_flows(edit self) -> List<Transfer> {
     decreases (@flows.sum(flow => flow.amount), @ready.size)
     invariant @loads.size == before.loads.size and runs_downhill(@flows, @links, @heights)
     invariant holds_own_links(@outlets, @flows)
-    invariant has_every_sender(@ready, @loads, @outlets)
+    invariant has_every_sender(@ready, @loads, @reserves, @outlets)
     invariant every node, load in @loads {
-      load >= 0 and load == before.loads[node] - sent(round, node)
+      load >= @reserves[node] and load == before.loads[node] - sent(round, node)
     }
 
     // Counting what's on its way, each node is still headed for its target.
@@ -320,15 +327,14 @@ fn Rounds.send_flows(edit self) -> List<Transfer> {
       == before.flows.sum(flow => flow.amount)
     invariant carries_out(round, before.flows, @flows)
 
-    // A link only gets less than it could take if its node has run out.
+    // A link only gets less than it could take if its node is down to its reserve.
     invariant every each in round {
       each.amount == min(@links[each.link].limit, before.flows[each.link].amount)
-        or @loads[each.from] == 0
+        or @loads[each.from] == @reserves[each.from]
     }
 
-    free = @loads[from] - @reserves[from]
-    if free > 0 and @outlets[from].pop() is some(link) {
-      amount = min(free, min(@links[link].limit, @flows[link].amount))
+    if @loads[from] > @reserves[from] and @outlets[from].pop() is some(link) {
+      amount = min(@loads[from] - @reserves[from], min(@links[link].limit, @flows[link].amount))
       @loads[from] -= amount
       @flows[link].amount -= amount
       round.push(Transfer { link, from, to: @flows[link].to, amount })
@@ -338,14 +344,16 @@ fn Rounds.send_flows(edit self) -> List<Transfer> {
   }
 
   prove every link, flow in @flows {
-    flow.amount == 0 or carried(round, link) == @links[link].limit or @loads[flow.from] == 0
+    flow.amount == 0
+      or carried(round, link) == @links[link].limit
+      or @loads[flow.from] == @reserves[flow.from]
   } by {
     cases uses_of(round, link) == 0
   }
 
-  prove sends_all_it_can(round, before.flows, before.loads, @links)
+  prove sends_all_it_can(round, before.flows, before.loads, @reserves, @links)
   if round.is_empty() {
-    proof never_stalls(@flows, @links, @heights, @loads, @flow_ends)
+    proof never_stalls(@flows, @links, @heights, @loads, @reserves, @flow_ends)
     proof timetable_is_spared(before, round, @flows, @loads)
     return round
   }
@@ -356,9 +364,9 @@ fn Rounds.send_flows(edit self) -> List<Transfer> {
   for at, transfer in reverse round {
     invariant @loads.size == sent_off.size
     invariant holds_own_links(@outlets, @flows)
-    invariant has_every_sender(@ready, @loads, @outlets)
+    invariant has_every_sender(@ready, @loads, @reserves, @outlets)
     invariant every node, load in @loads {
-      load >= 0 and load == sent_off[node] + received(round[at..], node)
+      load >= @reserves[node] and load == sent_off[node] + received(round[at..], node)
     }
 
     invariant every link, flow in @flows {
@@ -386,6 +394,16 @@ pub spec fn is_allowed(round: [Transfer], loads: [Int], links: [Link]) -> Bool {
   })
     and (every node, load in loads { sent(round, node) <= load })
     and every at, link in links { carried(round, at) <= max(link.limit, 0) }
+}
+
+// Whether each node only sends from what it held above its reserve when the round began.
+pub spec fn spares_reserves(round: [Transfer], loads: [Int], reserves: [Int]) -> Bool {
+  reserves.size == loads.size
+    and every node, load in loads { sent(round, node) <= load - reserves[node] }
+}
+
+pub spec fn holds_reserves(loads: [Int], reserves: [Int]) -> Bool {
+  reserves.size == loads.size and every node, load in loads { 0 <= reserves[node] <= load }
 }
 
 pub spec fn sent(round: [Transfer], node: Int) -> Int {
@@ -422,6 +440,12 @@ internal spec fn Rounds.timed_nodes(self) -> [Bool] {
   @is_timed
 }
 
+// Whether each node keeps this reserve, or its target if that's less.
+internal spec fn Rounds.keeps(self, reserves: [Int]) -> Bool {
+  reserves.size == @reserves.size
+    and every node, kept in @reserves { kept == min(reserves[node], @targets[node]) }
+}
+
 // Whether no group has been hurried.
 internal spec fn Rounds.is_ordinary(self) -> Bool {
   @timed_rounds().size == 0 and every is_timed in @timed_nodes() { not is_timed }
@@ -454,28 +478,33 @@ pub spec fn carries_out(round: [Transfer], before: [Flow], after: [Flow]) -> Boo
     }
 }
 
-// Whether each flow that a round leaves unfinished has filled its link or emptied its node.
+// Whether each flow that a round leaves unfinished has been held up.
 pub spec fn sends_all_it_can(
   round: [Transfer],
   flows: [Flow],
   loads: [Int],
+  reserves: [Int],
   links: [Link],
 ) -> Bool {
   every link, flow in flows {
-    carried(round, link) == flow.amount or is_held_up(round, link, flow.from, loads, links)
+    carried(round, link) == flow.amount
+      or is_held_up(round, link, flow.from, loads, reserves, links)
   }
 }
 
-// Whether a node couldn't have sent more over a link, as that was full or it sent all that it held.
+// Whether a node couldn't have sent more over a link, as that was full or it sent all that it held
+// above its reserve.
 pub spec fn is_held_up(
   round: [Transfer],
   link: Int,
   from: Int,
   loads: [Int],
+  reserves: [Int],
   links: [Link],
 ) -> Bool {
   (0 <= link < links.size and carried(round, link) == links[link].limit)
-    or (0 <= from < loads.size and sent(round, from) == loads[from])
+    or (0 <= from < min(loads.size, reserves.size)
+      and sent(round, from) == loads[from] - reserves[from])
 }
 
 pub spec fn units_in(round: [Transfer]) -> Int { round.sum(each => each.amount) }
@@ -497,26 +526,36 @@ spec fn holds_own_links(outlets: [List<Size>], flows: [Flow]) -> Bool {
   }
 }
 
-spec fn has_every_sender(ready: [Size], loads: [Int], outlets: [List<Size>]) -> Bool {
+spec fn has_every_sender(
+  ready: [Size],
+  loads: [Int],
+  reserves: [Int],
+  outlets: [List<Size>],
+) -> Bool {
   outlets.size == loads.size
+    and reserves.size == loads.size
     and (every node in ready { node < loads.size })
-    and every node, load in loads { load == 0 or outlets[node].size == 0 or ready.has(node) }
+    and every node, load in loads {
+      load == reserves[node] or outlets[node].size == 0 or ready.has(node)
+    }
 }
 
 // If no node can send, then nothing is left to send. Otherwise the highest node that had something
-// to send would have nothing more coming to it, and so would already hold all that it owed.
+// to send would have nothing more coming to it, and so would already hold all that it owed, on top
+// of its reserve.
 proof fn never_stalls(
   flows: [Flow],
   links: [Link],
   heights: [Height],
   loads: [Int],
+  reserves: [Int],
   targets: [Int],
 ) {
   require heights.size == loads.size,
     runs_downhill(flows, links, heights),
     leads_to(flows, loads, targets)
-  require flows.size <= Size.max_items()
-  require every flow in flows { flow.amount == 0 or loads[flow.from] == 0 }
+  require flows.size <= Size.max_items(), holds_reserves(targets, reserves)
+  require every flow in flows { flow.amount == 0 or loads[flow.from] == reserves[flow.from] }
   claim loads == targets and flows.sum(flow => flow.amount) == 0
 
   if flows.filter(flow => flow.amount > 0).max_by(flow => heights[flow.from]) is some(top) {

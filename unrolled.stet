@@ -13,7 +13,7 @@ part proofs/unrolled
 import ./freight { Delivery, Freight, are_within_limits }
 import ./job {
   Job, Plan, are_over_links, are_tidy, at_a, at_b, backward, crossings, ends_add_up, fits_links,
-  forward, gained, held_after, inflow_by_ends, is_never_short, last_round_counts,
+  forward, gained, held_after, inflow_by_ends, is_never_short, keeps_reserve, last_round_counts,
   loads_stay_in_range, padded, padding_does_nothing, round_by_links, sent_over,
   tidying_does_nothing, uses_links_once,
 }
@@ -73,7 +73,7 @@ fn unroll(job: Job, deadline: Deadline) -> Freight {
   for round in 0..deadline {
     invariant links == layers(job, round) and is_paid == paid_moves(job, round)
     invariant supply.size == copy_start(job, round) + node_count
-    invariant every at, amount in supply { amount == (job.loads.get(at) else 0) }
+    invariant every at, amount in supply { amount == (supplies(job).get(at) else 0) }
 
     first = round * node_count
     links += moves.map(move => Link { ..move, a: first + move.a, b: first + node_count + move.b })
@@ -91,7 +91,7 @@ fn unroll(job: Job, deadline: Deadline) -> Freight {
   is_paid.grow_by(node_count, false)
   for node, least in job.least {
     invariant supply.size == pool and every at, amount in supply {
-      amount == (job.loads.get(at) else 0) - (job.least[..node].get(at - last) else 0)
+      amount == (supplies(job).get(at) else 0) - (demands(job)[..node].get(at - last) else 0)
     }
 
     supply[last + node] -= least - left_out[node]

@@ -158,6 +158,26 @@ proof fn fares_the_same(
   }
 }
 
+proof fn keeps_the_same(
+  rounds: [List<Transfer>],
+  node: Int,
+  others: [List<Transfer>],
+  other: Int,
+  load: Int,
+  reserve: Int,
+) {
+  require rounds.size == others.size,
+    every at, round in rounds {
+      sent(round, node) == sent(others[at], other)
+        and received(round, node) == received(others[at], other)
+    }
+
+  claim gained(rounds, node) == gained(others, other)
+  claim keeps_reserve(rounds, node, load, reserve) == keeps_reserve(others, other, load, reserve)
+
+  fares_the_same(rounds, node, others, other, load - min(reserve, load + gained(rounds, node)))
+}
+
 // From a plan for the whole network to one for a group.
 
 spec fn Jobs.own_round(self, round: [Transfer], group: Int) -> List<Transfer> {
@@ -253,9 +273,9 @@ proof fn plan_is_cut_down(jobs: Jobs, group: Int, rounds: [List<Transfer>]) {
 
   prove every place, node in members {
     gained(own, place) == gained(rounds, node)
-      and is_never_short(own, place, jobs.whole.loads[node])
+      and keeps_reserve(own, place, jobs.whole.loads[node], jobs.whole.reserves[node])
   } by {
-    fares_the_same(rounds, node, own, place, jobs.whole.loads[node])
+    keeps_the_same(rounds, node, own, place, jobs.whole.loads[node], jobs.whole.reserves[node])
   }
 }
 
@@ -286,7 +306,7 @@ spec fn levels_region(job: Job, rounds: [List<Transfer>], is_inside: [Bool]) -> 
     and are_among(rounds, is_inside, job.links)
     and every node, load in job.loads {
       if is_inside[node] {
-        is_never_short(rounds, node, load)
+        keeps_reserve(rounds, node, load, job.reserves[node])
           and job.least[node] <= load + gained(rounds, node) <= job.least[node] + job.room[node]
       }
     }
@@ -430,7 +450,7 @@ proof fn rounds_are_merged(
 
   prove every node, load in jobs.whole.loads {
     if is_inside[node] {
-      is_never_short(both, node, load)
+      keeps_reserve(both, node, load, jobs.whole.reserves[node])
         and 0 <= load + gained(both, node) - jobs.whole.least[node] <= jobs.whole.room[node]
     }
   } by {
@@ -443,7 +463,7 @@ proof fn rounds_are_merged(
         round_is_merged(jobs, group, rounds[at], own[at])
       }
 
-      fares_the_same(both, node, own, place, load)
+      keeps_the_same(both, node, own, place, load, jobs.whole.reserves[node])
     } else {
       prove every at, round in both {
         sent(round, node) == sent(rounds[at], node)
@@ -452,7 +472,7 @@ proof fn rounds_are_merged(
         round_is_merged(jobs, group, rounds[at], own[at])
       }
 
-      fares_the_same(both, node, rounds, node, load)
+      keeps_the_same(both, node, rounds, node, load, jobs.whole.reserves[node])
     }
   }
 }
@@ -538,15 +558,21 @@ proof fn timetable_is_tidied(job: Job, rounds: [List<Transfer>], is_inside: [Boo
   require levels_region(job, rounds, is_inside),
     every round in rounds { uses_links_once(round, job.links) }
 
-  claim levels_region(job, busy, is_inside) and is_timetable(busy, is_inside, job.loads, job.links)
+  claim levels_region(job, busy, is_inside)
+    and is_timetable(busy, is_inside, job.loads, job.reserves, job.links)
   claim crossings(busy) == crossings(rounds)
 
   prove every node, load in job.loads {
     if is_inside[node] {
-      is_never_short(busy, node, load) and gained(busy, node) == gained(rounds, node)
+      keeps_reserve(busy, node, load, job.reserves[node])
+        and gained(busy, node) == gained(rounds, node)
     }
   } by {
-    empty_rounds_do_nothing(rounds, node, load)
+    empty_rounds_do_nothing(
+      rounds,
+      node,
+      load - min(job.reserves[node], load + gained(rounds, node)),
+    )
   }
 }
 

@@ -125,9 +125,14 @@ pub proof fn tidying_does_nothing(job: Job, rounds: [List<Transfer>]) {
   claim job.is_done_by(busy) and are_tidy(busy, job.links) and crossings(busy) == crossings(rounds)
 
   prove every node, load in job.loads {
-    is_never_short(busy, node, load) and gained(busy, node) == gained(rounds, node)
+    keeps_reserve(busy, node, load, job.reserves[node])
+      and gained(busy, node) == gained(rounds, node)
   } by {
-    empty_rounds_do_nothing(rounds, node, load)
+    empty_rounds_do_nothing(
+      rounds,
+      node,
+      load - min(job.reserves[node], load + gained(rounds, node)),
+    )
   }
 }
 
@@ -146,10 +151,10 @@ pub proof fn padding_does_nothing(job: Job, rounds: [List<Transfer>], count: Int
   if count > rounds.size {
     padding_does_nothing(job, rounds, count - 1)
     prove every node, load in job.loads {
-      is_never_short(longer, node, load)
+      keeps_reserve(longer, node, load, job.reserves[node])
         and gained(longer, node) == gained(longer[..count - 1], node)
     } by {
-      last_round_counts(longer, node, load)
+      last_round_counts(longer, node, load - min(job.reserves[node], load + gained(longer, node)))
     }
   }
 }

@@ -81,14 +81,65 @@ spec fn is_shared_out(node_groups: [Size], shares: [Share], nodes: [Node], links
     }
 }
 
-// Whether a job begins with these nodes' loads, and may end with just the loads that are level.
+// Whether a job begins with these nodes, and may end with just the loads that are level and hold
+// what the ordinary plan keeps.
 spec fn is_job_of(whole: Job, nodes: [Node], links: [Link]) -> Bool {
   whole.is_valid()
     and whole.links == links
     and whole.loads == nodes.map(node => node.load)
+    and whole.reserves == nodes.map(node => min(node.reserve, node.load))
     and every other: Loads {
-      is_level(other.loads, nodes, links) == whole.may_end_with(other.loads)
+      (is_level(other.loads, nodes, links)
+          and holds_reserves(other.loads, ordinary_reserves(nodes, links)))
+        == whole.may_end_with(other.loads)
     }
+}
+
+spec fn is_least(least: [Int], shares: [Share], nodes: [Node], links: [Link]) -> Bool {
+  least.size == nodes.size and shares.size == nodes.size and every at, share in shares {
+    least[at] == max(share.whole, ordinary_reserves(nodes, links)[at])
+  }
+}
+
+proof fn level_is_within_shares(loads: [Int], shares: [Share], nodes: [Node], links: [Link]) {
+  require are_shares(shares, nodes, links), is_level(loads, nodes, links)
+  claim every at, share in shares { share.whole <= loads[at] <= share.whole + share.room() }
+}
+
+proof fn reserves_are_within_shares(shares: [Share], nodes: [Node], links: [Link]) {
+  require are_valid_nodes(nodes), are_shares(shares, nodes, links)
+  claim every at, kept in ordinary_reserves(nodes, links) {
+    0 <= kept <= min(nodes[at].reserve, nodes[at].load)
+      and kept <= shares[at].whole + shares[at].room()
+  }
+}
+
+// The ordinary plan's targets show that a group has enough for all that its nodes must end with.
+proof fn groups_have_enough(
+  least: [Int],
+  node_groups: [Size],
+  shares: [Share],
+  nodes: [Node],
+  links: [Link],
+) {
+  require is_shared_out(node_groups, shares, nodes, links), is_least(least, shares, nodes, links)
+  claim every group in 0..nodes.size {
+    group_sum(least, node_groups, group) <= group_load(nodes, node_groups, group)
+  } by {
+    if ordinary_targets(nodes, links) is some(ordinary) {
+      targets = ordinary.loads
+      level_is_within_shares(targets, shares, nodes, links)
+      prove ordinary_reserves(nodes, links) == kept_until(targets, nodes)
+      prove every at, amount in least { amount <= targets[at] }
+      prove group_sum(least, node_groups, group) <= group_sum(targets, node_groups, group)
+      if node_groups.find(group) is some(node) {
+        prove connected_sum(targets, links, node) == group_sum(targets, node_groups, group)
+        prove connected_load(nodes, links, node) == group_load(nodes, node_groups, group)
+      }
+    } else {
+      prove least == shares.map(share => share.whole)
+    }
+  }
 }
 
 proof fn shares_make_a_job(
@@ -100,10 +151,16 @@ proof fn shares_make_a_job(
 ) {
   require is_shared_out(node_groups, shares, nodes, links)
   require whole.links == links, whole.loads == nodes.map(node => node.load)
-  require whole.least == shares.map(share => share.whole),
-    whole.room == shares.map(share => share.room())
+  require whole.reserves == nodes.map(node => min(node.reserve, node.load))
+  require is_least(whole.least, shares, nodes, links), whole.room.size == nodes.size
+  require every at, share in shares {
+    whole.least[at] + whole.room[at] == share.whole + share.room()
+  }
+
   claim can_split(whole, node_groups) and is_job_of(whole, nodes, links)
 
+  reserves_are_within_shares(shares, nodes, links)
+  groups_have_enough(whole.least, node_groups, shares, nodes, links)
   prove every group in 0..nodes.size {
     group_sum(whole.loads, node_groups, group) == group_load(nodes, node_groups, group)
   }
@@ -118,6 +175,7 @@ proof fn ordinary_ends_highest(
 ) {
   require is_job_of(whole, nodes, links), is_level(targets, nodes, links)
   require is_rounded_by(heights, targets, nodes, links)
+  require holds_reserves(targets, ordinary_reserves(nodes, links))
   claim whole.may_end_with(targets) and ends_highest(whole, targets, heights)
 
   prove every other: Plan {
@@ -138,6 +196,8 @@ proof fn job_is_to_level(whole: Job, nodes: [Node], links: [Link]) {
     whole.is_done_by(other.rounds) == levels(other.rounds, nodes, links)
   } by {
     ends = Loads { loads: held_after(whole.loads, other.rounds) }
-    prove whole.may_end_with(ends.loads) == is_level(ends.loads, nodes, links)
+    prove whole.may_end_with(ends.loads)
+      == (is_level(ends.loads, nodes, links)
+        and holds_reserves(ends.loads, ordinary_reserves(nodes, links)))
   }
 }

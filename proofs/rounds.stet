@@ -7,6 +7,7 @@ pub spec fn is_timetable(
   rounds: [List<Transfer>],
   is_timed: [Bool],
   loads: [Int],
+  reserves: [Int],
   links: [Link],
 ) -> Bool {
   opaque
@@ -14,9 +15,12 @@ pub spec fn is_timetable(
   claim if result { is_timed.size == loads.size and crossings(rounds) >= 0 }
 
   is_timed.size == loads.size
+    and reserves.size == loads.size
     and are_among(rounds, is_timed, links)
     and are_tidy(rounds, links)
-    and every node, load in loads { not is_timed[node] or is_never_short(rounds, node, load) }
+    and every node, load in loads {
+      not is_timed[node] or keeps_reserve(rounds, node, load, reserves[node])
+    }
 }
 
 // Whether these rounds only use the links of some whole groups.
@@ -42,16 +46,20 @@ spec fn is_after(after: [Int], round: [Transfer], before: [Int]) -> Bool {
 spec fn Rounds.has_sent(self, round: [Transfer], before: Rounds) -> Bool {
   @links == before.links
     and @targets == before.targets
+    and @reserves == before.reserves
     and @heights == before.heights
     and @is_timed == before.is_timed
-    and keeps_the_rules(round, before.loads, @links)
+    and keeps_the_rules(round, before.loads, @reserves, @links)
     and is_after(@loads, round, before.loads)
     and @loads.sum() == before.loads.sum()
     and @units_left() == before.units_left() - units_in(round)
 }
 
-spec fn keeps_the_rules(round: [Transfer], loads: [Int], links: [Link]) -> Bool {
-  is_allowed(round, loads, links) and are_over_links(round, links) and uses_links_once(round, links)
+spec fn keeps_the_rules(round: [Transfer], loads: [Int], reserves: [Int], links: [Link]) -> Bool {
+  is_allowed(round, loads, links)
+    and spares_reserves(round, loads, reserves)
+    and are_over_links(round, links)
+    and uses_links_once(round, links)
 }
 
 pub proof fn others_are_idle(rounds: [List<Transfer>], is_inside: [Bool], links: [Link]) {
@@ -65,6 +73,7 @@ proof fn rounds_join(
   is_timed: [Bool],
   before: [Int],
   between: [Int],
+  reserves: [Int],
   links: [Link],
 ) {
   spec round = flowing + timed
@@ -72,11 +81,13 @@ proof fn rounds_join(
   require is_timed.size == before.size,
     are_valid_links(links, before.size),
     is_closed(is_timed, links)
-  require keeps_the_rules(flowing, before, links), every each in flowing { not is_timed[each.from] }
-  require keeps_the_rules(timed, between, links), every each in timed { is_timed[each.from] }
+  require keeps_the_rules(flowing, before, reserves, links),
+    every each in flowing { not is_timed[each.from] }
+  require keeps_the_rules(timed, between, reserves, links),
+    every each in timed { is_timed[each.from] }
   require is_after(between, flowing, before)
 
-  claim keeps_the_rules(round, before, links)
+  claim keeps_the_rules(round, before, reserves, links)
   claim units_in(round) == units_in(flowing) + units_in(timed)
     and (round.size == 0 or units_in(round) > 0)
 
@@ -93,19 +104,61 @@ proof fn timetable_is_spared(before: Rounds, round: [Transfer], flows: [Flow], l
   require carries_out(round, before.flows, flows), is_after(loads, round, before.loads)
   claim leaves_alone(flows, before.is_timed) and are_over_links(round, before.links)
   claim every each in round { not before.is_timed[each.from] }
-  claim is_timetable(before.timetable.items(), before.is_timed, loads, before.links)
+  claim is_timetable(
+    before.timetable.items(),
+    before.is_timed,
+    loads,
+    before.reserves,
+    before.links,
+  )
 }
 
 proof fn first_round_is_allowed(
   rounds: [List<Transfer>],
   is_timed: [Bool],
   loads: [Int],
+  reserves: [Int],
   links: [Link],
 ) {
-  require is_timetable(rounds, is_timed, loads, links), rounds.size > 0
-  require every load in loads { load >= 0 }
-  claim keeps_the_rules(rounds[0], loads, links) and rounds[0].size > 0
+  require is_timetable(rounds, is_timed, loads, reserves, links), rounds.size > 0
+  require holds_reserves(loads, reserves)
+  require every node, load in loads {
+    not is_timed[node] or reserves[node] <= load + gained(rounds, node)
+  }
+
+  claim keeps_the_rules(rounds[0], loads, reserves, links) and rounds[0].size > 0
   claim every each in rounds[0] { max(each.from, each.to) < loads.size and is_timed[each.from] }
+}
+
+proof fn reserves_give_way(
+  rounds: [List<Transfer>],
+  is_timed: [Bool],
+  loads: [Int],
+  reserves: [Int],
+  kept: [Int],
+  links: [Link],
+) {
+  require is_timetable(rounds, is_timed, loads, reserves, links)
+  require reserves.size == loads.size, kept.size == loads.size
+  require every node, load in loads {
+    not is_timed[node] or kept[node] == min(reserves[node], load + gained(rounds, node))
+  }
+
+  claim is_timetable(rounds, is_timed, loads, kept, links)
+}
+
+proof fn timed_nodes_have_no_flows(rounds: Rounds) {
+  claim every node, load in rounds.loads {
+    not rounds.is_timed[node] or rounds.flow_ends[node] == load
+  }
+
+  is_timed = rounds.timed_nodes()
+  prove is_closed(is_timed, rounds.links)
+  prove every flow in rounds.flows {
+    flow.amount == 0 or not (is_timed[flow.from] or is_timed[flow.to])
+  }
+
+  prove every node, inside in is_timed { not inside or net_inflow(rounds.flows, node) == 0 }
 }
 
 proof fn first_round_counts(round: List<Transfer>, rest: [List<Transfer>], node: Int, load: Int) {
@@ -123,13 +176,15 @@ proof fn timetable_goes_on(
   flow_ends: [Int],
 ) {
   require before.timetable.items() == [round] + rest, is_after(loads, round, before.loads)
-  require is_after(flow_ends, round, before.flow_ends), every load in loads { load >= 0 }
-  claim is_timetable(rest, before.is_timed, loads, before.links)
+  require is_after(flow_ends, round, before.flow_ends), holds_reserves(loads, before.reserves)
+  claim is_timetable(rest, before.is_timed, loads, before.reserves, before.links)
   claim before.targets == held_after(flow_ends, rest) and leads_to(before.flows, loads, flow_ends)
-  claim has_every_sender(before.ready, loads, before.outlets)
+  claim has_every_sender(before.ready, loads, before.reserves, before.outlets)
+  claim holds_reserves(flow_ends, before.reserves)
   claim crossings(before.timetable.items()) == units_in(round) + crossings(rest)
 
   is_timed = before.timed_nodes()
+  timed_nodes_have_no_flows(before)
   prove are_among([round] + rest, is_timed, before.links) and are_tidy([round] + rest, before.links)
   prove every each in round { is_timed[each.from] and is_timed[each.to] }
   prove every flow in before.flows {
@@ -138,10 +193,10 @@ proof fn timetable_goes_on(
 
   prove every node, inside in is_timed { not inside or before.outlets[node].first() is none }
   prove every node, load in loads {
-    (not is_timed[node] or is_never_short(rest, node, load))
+    (not is_timed[node] or keeps_reserve(rest, node, load, before.reserves[node]))
       and before.targets[node] == flow_ends[node] + gained(rest, node)
   } by {
-    first_round_counts(round, rest, node, before.loads[node])
+    first_round_counts(round, rest, node, before.loads[node] - before.reserves[node])
   }
 }
 

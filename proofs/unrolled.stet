@@ -53,8 +53,11 @@ spec fn pool_links(job: Job, count: Int) -> [Link] {
   require job.is_for_group(), 0 <= count <= latest_deadline
 
   last = copy_start(job, count)
-  range_list(0, job.loads.size)
-    .map(node => Link { a: last + node, b: last + job.loads.size, limit: job.room[node] })
+  range_list(0, job.loads.size).map(node => Link {
+    a: if job.reserves[node] > job.least[node] { node } else { last + node },
+    b: last + job.loads.size,
+    limit: job.room[node],
+  })
 }
 
 spec fn is_unrolled(freight: Freight, job: Job, count: Int) -> Bool {
@@ -65,12 +68,32 @@ spec fn is_unrolled(freight: Freight, job: Job, count: Int) -> Bool {
     and is_supply(freight.supply, job, copy_start(job, count))
 }
 
+// How much of each load is free to move, on the way to these ends.
+spec fn free_part(job: Job, loads: [Int], ends: [Int]) -> [Int] {
+  require job.is_valid(), loads.size == job.loads.size, ends.size == job.loads.size
+
+  range_list(0, loads.size).map(node => loads[node] - min(job.reserves[node], ends[node]))
+}
+
+spec fn supplies(job: Job) -> [Int] {
+  require job.is_valid()
+
+  free_part(job, job.loads, job.least)
+}
+
+spec fn demands(job: Job) -> [Int] {
+  require job.is_valid()
+
+  free_part(job, job.least, job.least)
+}
+
 spec fn is_supply(supply: [Int], job: Job, last: Int) -> Bool {
-  last >= 0
+  job.is_valid()
+    and last >= 0
     and supply.size == last + job.loads.size + 1
     and supply[supply.size - 1] == job.least.sum() - job.loads.sum()
     and every at in 0..supply.size - 1 {
-      supply[at] == (job.loads.get(at) else 0) - (job.least.get(at - last) else 0)
+      supply[at] == (supplies(job).get(at) else 0) - (demands(job).get(at - last) else 0)
     }
 }
 
@@ -79,15 +102,17 @@ proof fn unrolled_is_valid(freight: Freight, job: Job, count: Int) {
   claim freight.is_valid()
 
   supply_adds_up(freight.supply, job, copy_start(job, count), freight.supply.size - 1)
+  prove supplies(job).sum() - demands(job).sum() == job.loads.sum() - job.least.sum()
+  prove supplies(job).sum() <= job.loads.sum()
 }
 
 proof fn supply_adds_up(supply: [Int], job: Job, last: Int, count: Int) {
-  spec given = job.loads[..min(count, job.loads.size)].sum()
+  spec given = supplies(job)[..min(count, job.loads.size)].sum()
 
   require job.is_valid(), is_supply(supply, job, last), 0 <= count < supply.size
   decreases count
 
-  claim supply[..count].sum() == given - job.least[..max(count - last, 0)].sum()
+  claim supply[..count].sum() == given - demands(job)[..max(count - last, 0)].sum()
   claim total_of(supply[..count]) <= given
 
   if count > 0 { supply_adds_up(supply, job, last, count - 1) }
@@ -163,15 +188,13 @@ proof fn moves_by_kind(job: Job, moves: Moves, node: Int) {
   prove at_a(turned(job.links), moves.back, node) == at_b(job.links, moves.back, node)
 }
 
-// What's left at a node of the unrolled network, given the flows for so many rounds.
-spec fn left_at(job: Job, count: Int, flows: [Int], at: Int) -> Int {
+// What a node of the unrolled network gains from the flows for so many rounds.
+spec fn gain_at(job: Job, count: Int, flows: [Int], at: Int) -> Int {
   opaque
 
   require job.is_for_group(), 0 <= count <= latest_deadline, flows.size == layers(job, count).size
 
-  (job.loads.get(at) else 0)
-    + at_b(layers(job, count), flows, at)
-    - at_a(layers(job, count), flows, at)
+  at_b(layers(job, count), flows, at) - at_a(layers(job, count), flows, at)
 }
 
 proof fn layer_passes_on(job: Job, count: Int, flows: [Int], moves: Moves, at: Int) {
@@ -180,9 +203,9 @@ proof fn layer_passes_on(job: Job, count: Int, flows: [Int], moves: Moves, at: I
   require job.is_for_group(), 0 <= count < latest_deadline
   require flows.size == layers(job, count).size, moves.fit(job)
 
-  claim left_at(job, count + 1, flows + moves.amounts(), at)
+  claim gain_at(job, count + 1, flows + moves.amounts(), at)
     == if node < job.loads.size {
-      left_at(job, count, flows, at) - moves.before(job, node)
+      gain_at(job, count, flows, at) - moves.before(job, node)
     } else {
       moves.after(job, node - job.loads.size)
     }
@@ -212,28 +235,39 @@ proof fn layer_costs(job: Job, count: Int, flows: [Int], moves: Moves) {
   prove sum_inside(moves.out, paid) == moves.out.sum()
 }
 
-// Whether flows for so many rounds bring every unit to the last copy, and leave these loads there.
-spec fn brings(job: Job, count: Int, flows: [Int], loads: [Int]) -> Bool {
+// Whether flows for so many rounds bring all that starts in the first copy to the last, and leave
+// these loads there.
+spec fn brings(job: Job, count: Int, flows: [Int], start: [Int], loads: [Int]) -> Bool {
   job.is_for_group()
     and 0 <= count <= latest_deadline
     and are_within_limits(flows, layers(job, count))
+    and start.size == job.loads.size
     and loads.size == job.loads.size
     and every at in 0..copy_start(job, count) + loads.size {
-      left_at(job, count, flows, at) == (loads.get(at - copy_start(job, count)) else 0)
+      (start.get(at) else 0) + gain_at(job, count, flows, at)
+        == (loads.get(at - copy_start(job, count)) else 0)
     }
 }
 
-proof fn add_layer(job: Job, count: Int, flows: [Int], moves: Moves, before: [Int], after: [Int]) {
-  require brings(job, count, flows, before), count < latest_deadline
+proof fn add_layer(
+  job: Job,
+  count: Int,
+  flows: [Int],
+  moves: Moves,
+  start: [Int],
+  before: [Int],
+  after: [Int],
+) {
+  require brings(job, count, flows, start, before), count < latest_deadline
   require moves.fit(job), after.size == before.size
   require every node, load in before {
     load == moves.before(job, node) and after[node] == moves.after(job, node)
   }
 
-  claim brings(job, count + 1, flows + moves.amounts(), after)
+  claim brings(job, count + 1, flows + moves.amounts(), start, after)
 
   prove every at in 0..copy_start(job, count + 1) + after.size {
-    left_at(job, count + 1, flows + moves.amounts(), at)
+    (start.get(at) else 0) + gain_at(job, count + 1, flows + moves.amounts(), at)
       == (after.get(at - copy_start(job, count + 1)) else 0)
   } by {
     layer_passes_on(job, count, flows, moves, at)
@@ -245,19 +279,21 @@ proof fn remove_layer(
   count: Int,
   flows: [Int],
   moves: Moves,
+  start: [Int],
   before: [Int],
   after: [Int],
 ) {
-  require count >= 0, brings(job, count + 1, flows + moves.amounts(), after)
+  require count >= 0, brings(job, count + 1, flows + moves.amounts(), start, after)
   require moves.fit(job), after.size == before.size
   require every node, load in before { load == moves.before(job, node) }
-  claim brings(job, count, flows, before)
+  claim brings(job, count, flows, start, before)
   claim every node, load in after { load == moves.after(job, node) } by {
     layer_passes_on(job, count, flows, moves, copy_start(job, count + 1) + node)
   }
 
   prove every at in 0..copy_start(job, count) + before.size {
-    left_at(job, count, flows, at) == (before.get(at - copy_start(job, count)) else 0)
+    (start.get(at) else 0) + gain_at(job, count, flows, at)
+      == (before.get(at - copy_start(job, count)) else 0)
   } by {
     layer_passes_on(job, count, flows, moves, at)
   }
@@ -269,17 +305,21 @@ proof fn pool_takes_the_rest(
   count: Int,
   flows: [Int],
   kept: [Int],
+  ends: [Int],
   at: Int,
 ) {
   spec node = at - copy_start(job, count)
 
   require is_unrolled(freight, job, count), 0 <= at < freight.supply.size
   require flows.size == layers(job, count).size, kept.size == job.loads.size
+  require job.may_end_with(ends), every i, load in ends { load == job.least[i] + kept[i] }
 
   claim freight.cost_of(flows + kept) == sum_inside(flows, paid_moves(job, count))
   claim freight.supply[at] + inflow(freight.links, flows + kept, at)
     == if node < kept.size {
-      left_at(job, count, flows, at) - (job.least.get(node) else 0) - (kept.get(node) else 0)
+      (free_part(job, job.loads, ends).get(at) else 0)
+        + gain_at(job, count, flows, at)
+        - (free_part(job, ends, ends).get(node) else 0)
     } else {
       job.least.sum() + kept.sum() - job.loads.sum()
     }
@@ -288,8 +328,20 @@ proof fn pool_takes_the_rest(
   prove sum_inside(kept, job.loads.map(_ => false)) == 0
   inflow_by_ends(freight.links, flows + kept, at)
   links_join(layers(job, count), flows, pool_links(job, count), kept, at)
-  only_one_counts(kept, node, kept.size)
-  prove at_a(pool_links(job, count), kept, at) == (kept.get(node) else 0)
+
+  // What's kept goes to the pool from either the first copy or the last.
+  nodes = range_list(0, kept.size)
+  early = nodes.map(i => if job.reserves[i] > job.least[i] { kept[i] } else { 0 })
+  late = nodes.map(i => kept[i] - early[i])
+  only_one_counts(early, at, kept.size)
+  only_one_counts(late, node, kept.size)
+  prove at_a(pool_links(job, count), kept, at)
+    == nodes.sum(i => if i == at { early[i] } else { 0 })
+      + nodes.sum(i => if i == node { late[i] } else { 0 })
+  prove (supplies(job).get(at) else 0) - (early.get(at) else 0)
+    == (free_part(job, job.loads, ends).get(at) else 0)
+  prove (demands(job).get(node) else 0) + (late.get(node) else 0)
+    == (free_part(job, ends, ends).get(node) else 0)
   prove at_b(pool_links(job, count), kept, at) == if node < kept.size { 0 } else { kept.sum() }
 }
 
@@ -303,10 +355,10 @@ spec fn moves_in(round: [Transfer], links: [Link], loads: [Int]) -> Moves {
   }
 }
 
-spec fn flows_of(job: Job, rounds: [List<Transfer>]) -> [Int] {
+spec fn flows_of(job: Job, start: [Int], rounds: [List<Transfer>]) -> [Int] {
   last = rounds.last() else return []
   earlier = rounds[..rounds.size - 1]
-  flows_of(job, earlier) + moves_in(last, job.links, held_after(job.loads, earlier)).amounts()
+  flows_of(job, start, earlier) + moves_in(last, job.links, held_after(start, earlier)).amounts()
 }
 
 proof fn round_is_moves(job: Job, round: [Transfer], loads: [Int]) {
@@ -327,36 +379,38 @@ proof fn round_is_moves(job: Job, round: [Transfer], loads: [Int]) {
   prove every node in 0..loads.size { sent(round, node) >= 0 }
 }
 
-proof fn rounds_are_flows(job: Job, rounds: [List<Transfer>]) {
+proof fn rounds_are_flows(job: Job, start: [Int], rounds: [List<Transfer>]) {
+  require start.size == job.loads.size, start.sum() <= Int.max_value()
   require job.is_for_group(), rounds.size <= latest_deadline
   require every round in rounds { fits_links(round, job.links) }
-  require every node, load in job.loads { is_never_short(rounds, node, load) }
+  require every node, load in start { load >= 0 and is_never_short(rounds, node, load) }
   decreases rounds.size
-  claim brings(job, rounds.size, flows_of(job, rounds), held_after(job.loads, rounds))
-  claim sum_inside(flows_of(job, rounds), paid_moves(job, rounds.size)) == crossings(rounds)
+  claim brings(job, rounds.size, flows_of(job, start, rounds), start, held_after(start, rounds))
+  claim sum_inside(flows_of(job, start, rounds), paid_moves(job, rounds.size)) == crossings(rounds)
 
   if rounds.last() is some(last) {
     earlier = rounds[..rounds.size - 1]
-    (before, after) = (held_after(job.loads, earlier), held_after(job.loads, rounds))
-    prove every node, load in job.loads {
+    (before, after) = (held_after(start, earlier), held_after(start, rounds))
+    prove every node, load in start {
       is_never_short(earlier, node, load)
         and sent(last, node) <= before[node]
         and after[node] == before[node] + received(last, node) - sent(last, node)
     }
 
-    rounds_are_flows(job, earlier)
-    loads_stay_in_range(earlier, job.links, job.loads)
+    rounds_are_flows(job, start, earlier)
+    loads_stay_in_range(earlier, job.links, start)
     round_is_moves(job, last, before)
     moves = moves_in(last, job.links, before)
-    add_layer(job, earlier.size, flows_of(job, earlier), moves, before, after)
-    layer_costs(job, earlier.size, flows_of(job, earlier), moves)
+    add_layer(job, earlier.size, flows_of(job, start, earlier), moves, start, before, after)
+    layer_costs(job, earlier.size, flows_of(job, start, earlier), moves)
   }
 }
 
 spec fn delivery_of(job: Job, rounds: [List<Transfer>]) -> Delivery {
   require job.is_valid()
 
-  Delivery { flows: flows_of(job, rounds) + kept_after(job, rounds) }
+  start = free_part(job, job.loads, held_after(job.loads, rounds))
+  Delivery { flows: flows_of(job, start, rounds) + kept_after(job, rounds) }
 }
 
 spec fn kept_after(job: Job, rounds: [List<Transfer>]) -> [Int] {
@@ -371,15 +425,19 @@ proof fn plan_is_delivery(freight: Freight, job: Job, rounds: [List<Transfer>]) 
   claim freight.is_delivered_by(delivery_of(job, rounds).flows)
   claim freight.cost_of(delivery_of(job, rounds).flows) == crossings(rounds)
 
-  (flows, kept) = (flows_of(job, rounds), kept_after(job, rounds))
-  rounds_are_flows(job, rounds)
+  ends = held_after(job.loads, rounds)
+  start = free_part(job, job.loads, ends)
+  (flows, kept) = (flows_of(job, start, rounds), kept_after(job, rounds))
+  prove start.sum() <= job.loads.sum()
+  rounds_are_flows(job, start, rounds)
+  prove held_after(start, rounds) == free_part(job, ends, ends)
   loads_stay_in_range(rounds, job.links, job.loads)
-  pool_takes_the_rest(freight, job, rounds.size, flows, kept, 0)
+  pool_takes_the_rest(freight, job, rounds.size, flows, kept, ends, 0)
   prove are_within_limits(kept, pool_links(job, rounds.size))
   prove every at, amount in freight.supply {
     amount + inflow(freight.links, flows + kept, at) == 0
   } by {
-    pool_takes_the_rest(freight, job, rounds.size, flows, kept, at)
+    pool_takes_the_rest(freight, job, rounds.size, flows, kept, ends, at)
   }
 }
 
@@ -497,20 +555,20 @@ proof fn last_layer_fits(job: Job, count: Int, flows: [Int], amounts: [Int]) {
   prove flows.size == layers(job, count).size
 }
 
-proof fn flows_are_rounds(job: Job, flows: [Int], count: Int, after: [Int]) {
+proof fn flows_are_rounds(job: Job, flows: [Int], count: Int, start: [Int], after: [Int]) {
   spec used = flows[..layer_start(job, count)]
   spec rounds = rounds_from(job, flows, count)
 
   require count >= 0, layer_start(job, count) <= flows.size
   require every flow in flows { 0 <= flow <= Int.max_value() }
-  require brings(job, count, flows[..layer_start(job, count)], after)
+  require brings(job, count, flows[..layer_start(job, count)], start, after)
   decreases count
 
   claim every round in rounds {
     fits_links(round, job.links) and uses_links_once(round, job.links)
   }
 
-  claim every node, load in job.loads {
+  claim every node, load in start {
     is_never_short(rounds, node, load) and after[node] == load + gained(rounds, node)
   }
 
@@ -523,12 +581,12 @@ proof fn flows_are_rounds(job: Job, flows: [Int], count: Int, after: [Int]) {
     last_layer_fits(job, count - 1, earlier, amounts)
     moves = split_moves(job, amounts)
     before = range_list(0, after.size).map(node => moves.before(job, node))
-    remove_layer(job, count - 1, earlier, moves, before, after)
+    remove_layer(job, count - 1, earlier, moves, start, before, after)
     layer_costs(job, count - 1, earlier, moves)
-    flows_are_rounds(job, flows, count - 1, before)
+    flows_are_rounds(job, flows, count - 1, start, before)
     moves_are_round(job, moves, rounds[count - 1])
     prove rounds[..count - 1] == rounds_from(job, flows, count - 1)
-    prove every node, load in job.loads {
+    prove every node, load in start {
       is_never_short(rounds, node, load) and after[node] == load + gained(rounds, node)
     } by {
       last_round_counts(rounds, node, load)
@@ -551,16 +609,22 @@ proof fn delivery_ends_level(
   kept: [Int],
   ends: [Int],
 ) {
+  spec start = free_part(job, job.loads, ends)
+  spec finish = free_part(job, ends, ends)
+
   require is_unrolled(freight, job, count), freight.is_delivered_by(flows + kept)
   require kept.size == job.loads.size, ends.size == kept.size
   require every node, load in ends { load == job.least[node] + kept[node] }
-  claim brings(job, count, flows, ends)
+
+  claim brings(job, count, flows, start, finish)
     and every node, amount in kept { 0 <= amount <= job.room[node] }
 
+  prove every node, amount in kept { 0 <= amount <= job.room[node] }
   prove every at in 0..copy_start(job, count) + ends.size {
-    left_at(job, count, flows, at) == (ends.get(at - copy_start(job, count)) else 0)
+    (start.get(at) else 0) + gain_at(job, count, flows, at)
+      == (finish.get(at - copy_start(job, count)) else 0)
   } by {
-    pool_takes_the_rest(freight, job, count, flows, kept, at)
+    pool_takes_the_rest(freight, job, count, flows, kept, ends, at)
   }
 }
 
@@ -577,8 +641,8 @@ proof fn delivery_is_plan(freight: Freight, job: Job, count: Int, flows: [Int]) 
   (used, kept) = (flows[..layer_start(job, count)], flows[layer_start(job, count)..])
   ends = range_list(0, kept.size).map(node => job.least[node] + kept[node])
   delivery_ends_level(freight, job, count, used, kept, ends)
-  pool_takes_the_rest(freight, job, count, used, kept, 0)
-  flows_are_rounds(job, flows, count, ends)
+  pool_takes_the_rest(freight, job, count, used, kept, ends, 0)
+  flows_are_rounds(job, flows, count, free_part(job, job.loads, ends), free_part(job, ends, ends))
   tidying_does_nothing(job, rounds_from(job, flows, count))
 }
 
