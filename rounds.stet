@@ -375,6 +375,10 @@ fn Rounds.send_flows(edit self) -> List<Transfer> {
 
     invariant @loads.sum() == sent_off.sum() + round[at..].sum(each => each.amount)
 
+    // A node never holds more than the total, so this can't overflow.
+    prove every load in @loads { load >= 0 }
+    prove @loads[transfer.to] <= @loads.sum()
+    prove @loads.sum() + transfer.amount <= before.loads.sum()
     @loads[transfer.to] += transfer.amount
     @ready.push(transfer.to)
     if @flows[transfer.link].amount > 0 {

@@ -101,11 +101,6 @@ spec fn is_least(least: [Int], shares: [Share], nodes: [Node], links: [Link]) ->
   }
 }
 
-proof fn level_is_within_shares(loads: [Int], shares: [Share], nodes: [Node], links: [Link]) {
-  require are_shares(shares, nodes, links), is_level(loads, nodes, links)
-  claim every at, share in shares { share.whole <= loads[at] <= share.whole + share.room() }
-}
-
 proof fn reserves_are_within_shares(shares: [Share], nodes: [Node], links: [Link]) {
   require are_valid_nodes(nodes), are_shares(shares, nodes, links)
   claim every at, kept in ordinary_reserves(nodes, links) {
@@ -128,7 +123,6 @@ proof fn groups_have_enough(
   } by {
     if ordinary_targets(nodes, links) is some(ordinary) {
       targets = ordinary.loads
-      level_is_within_shares(targets, shares, nodes, links)
       prove ordinary_reserves(nodes, links) == kept_until(targets, nodes)
       prove every at, amount in least { amount <= targets[at] }
       prove group_sum(least, node_groups, group) <= group_sum(targets, node_groups, group)

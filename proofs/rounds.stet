@@ -151,14 +151,6 @@ proof fn timed_nodes_have_no_flows(rounds: Rounds) {
   claim every node, load in rounds.loads {
     not rounds.is_timed[node] or rounds.flow_ends[node] == load
   }
-
-  is_timed = rounds.timed_nodes()
-  prove is_closed(is_timed, rounds.links)
-  prove every flow in rounds.flows {
-    flow.amount == 0 or not (is_timed[flow.from] or is_timed[flow.to])
-  }
-
-  prove every node, inside in is_timed { not inside or net_inflow(rounds.flows, node) == 0 }
 }
 
 proof fn first_round_counts(round: List<Transfer>, rest: [List<Transfer>], node: Int, load: Int) {

@@ -102,7 +102,6 @@ proof fn unrolled_is_valid(freight: Freight, job: Job, count: Int) {
   claim freight.is_valid()
 
   supply_adds_up(freight.supply, job, copy_start(job, count), freight.supply.size - 1)
-  prove supplies(job).sum() - demands(job).sum() == job.loads.sum() - job.least.sum()
   prove supplies(job).sum() <= job.loads.sum()
 }
 
@@ -588,8 +587,6 @@ proof fn flows_are_rounds(job: Job, flows: [Int], count: Int, start: [Int], afte
     prove rounds[..count - 1] == rounds_from(job, flows, count - 1)
     prove every node, load in start {
       is_never_short(rounds, node, load) and after[node] == load + gained(rounds, node)
-    } by {
-      last_round_counts(rounds, node, load)
     }
   }
 }
@@ -619,7 +616,6 @@ proof fn delivery_ends_level(
   claim brings(job, count, flows, start, finish)
     and every node, amount in kept { 0 <= amount <= job.room[node] }
 
-  prove every node, amount in kept { 0 <= amount <= job.room[node] }
   prove every at in 0..copy_start(job, count) + ends.size {
     (start.get(at) else 0) + gain_at(job, count, flows, at)
       == (finish.get(at - copy_start(job, count)) else 0)
