@@ -62,23 +62,54 @@ A deadline is a number of rounds, from 0 to 1,000. To meet it, a plan may make d
 shares differently, hold units back, or have a node lend units that it gets back later. A group
 whose ordinary plan is in time gets exactly that.
 
+## Reserves
+A node that relays for others can be stripped bare until its next delivery. Give it a reserve, and
+in each round it only sends from what it held above that when the round began.
+
+```stet
+import you/leveling { Link, Node }
+
+fn main() {
+  nodes = [Node { load: 20 }, Node { load: 10, reserve: 6 }, Node { load: 0 }]
+  links = [Link { a: 0, b: 1, limit: 10 }, Link { a: 1, b: 2, limit: 10 }]
+
+  for round in leveling.plan(nodes, links) {
+    Console.print(round.map(each => "{each.amount} from {each.from} to {each.to}").join(", "))
+  }
+}
+```
+```text
+4 from 1 to 2, 10 from 0 to 1
+6 from 1 to 2
+```
+Reserves change no node's share, and `targets` and `loads` count reserved units too. In the ordinary
+plan, they only change when units move. A deadline, its crossings and the fewest rounds are all
+judged among the plans that keep the reserves.
+
+A node keeps less than its reserve in two cases, and the plan's `reserves` shows how much:
+- **It starts with less.** Its starting load then counts as its reserve throughout.
+- **Its target is less.** Ending level comes first, so the node gives up its surplus for good, and
+  its target counts as its reserve throughout. A deadline never makes a reserve give way further
+  than the ordinary plan does.
+
 ## The interface
 | Name | What it is |
 |-|-|
-| `Node { load, capacity }` | Nodes are numbered by their places in your list. Capacity is relative, and is 1 unless you say. A node with 0 is emptied, but can still relay. |
+| `Node { load, capacity, reserve }` | Nodes are numbered by their places in your list. Capacity is relative, and is 1 unless you say. A node with 0 is emptied, but can still relay. The reserve is 0 unless you say. |
 | `Link { a, b, limit }` | Carries up to `limit` units in a round, in either direction. Two nodes may have several links. One with a limit of 0 doesn't connect its nodes. |
 | `plan(nodes, links)` | Returns `Rounds`, or fails with a `Problem` that names the node or link at fault. |
 | `plan_by(nodes, links, deadline)` | Returns the `Rounds` with the fewest crossings, among those that level the network in at most `deadline` rounds. A crossing is one unit passing over one link. |
 | `fewest_rounds(nodes, links)` | Returns the smallest deadline that can be met, which is 0 for a level network. |
-| `Rounds` | An iterator whose items are lists of transfers. Loop over it, or call `next()`, `list()` or `count()`. `targets` is where the nodes end up, and `loads` is where they are after the rounds that `next()` has returned. |
+| `Rounds` | An iterator whose items are lists of transfers. Loop over it, or call `next()`, `list()` or `count()`. `targets` is where the nodes end up, and `loads` is where they are after the rounds that `next()` has returned. `reserves` is what each node keeps throughout. |
 | `Transfer { link, from, to, amount }` | `link` is the link's place in your list. |
 
 Make a round's transfers in any order, or all at once, but finish them before you start the next
 round. An ordinary plan's rounds are worked out as you ask for them, since a large load on a slow
 link can need more than would fit in memory.
 
-`plan` refuses a negative number, a link to a node that doesn't exist, loads or capacities whose
-total doesn't fit in an Int, and a group of connected nodes that has a load but no capacity.
+`plan` refuses a negative load, capacity, reserve or limit, a link to a node that doesn't exist,
+loads or capacities whose total doesn't fit in an Int, and a group of connected nodes that has a
+load but no capacity.
 
 `plan_by` and `fewest_rounds` refuse those first, and then these:
 
@@ -95,9 +126,9 @@ alone. All groups start in the first round, and share one list of rounds. For th
 2. Surpluses are routed with just that many crossings, which also cancels opposing flows. Among
    routings to those targets that are as short, each group takes one whose busiest link needs the
    fewest rounds. It doesn't make a detour around a slow link.
-3. In each round, every node sends as much of what's routed through it as it holds and its links
-   allow. One that's short serves long chains of relays and slow links first. This isn't always the
-   fewest rounds possible.
+3. In each round, every node sends as much of what's routed through it as it holds above its
+   reserve and its links allow. One that's short serves long chains of relays and slow links first.
+   This isn't always the fewest rounds possible.
 
 Planning took under a second for each network of 10,000 nodes that was tried. For 100,000, it took
 up to about 5 seconds for a chain or a ring, 9 for a ladder, 15 for a mesh, and 35 for a grid or a
@@ -108,7 +139,8 @@ planning, a round takes time in proportion to its transfers.
 pass is all that it adds, on a network of any size. A group that's late is unrolled, with a copy of
 its nodes for each round, and its rounds are the cheapest flow through those copies. They're all
 worked out at once. `fewest_rounds` unrolls each group for the rounds that its bottleneck needs, and
-searches up from there. The work grows with a group's links times its rounds, not with its loads.
+searches up from there. The work grows with a group's links times its rounds, not with its loads. If
+rounding a share down would cut into a reserve, `fewest_rounds` first finds the ordinary targets too.
 
 These times are for either call, on chains, bands, grids, meshes and racks, with loads counted in
 bytes. The slowest of all was a fast chain with slow shortcuts, on a busy machine.
@@ -125,7 +157,14 @@ links are plainly too slow for is refused without unrolling that group.
 
 ## What's proved
 These hold for every network, as long as memory doesn't run out. proved.stet states them for a whole
-plan, apart from those about refusals, `targets` and `fewest_rounds`, which are in leveling.stet.
+plan, apart from those about refusals, `targets`, `reserves` and `fewest_rounds`, which are in
+leveling.stet.
+
+**Reserves.** A node *keeps* the least of its reserve, its starting load and its load after the last
+round.
+- In both kinds of plan, a node only sends from what it held above what it keeps when the round
+  began. So it never dips into its reserve for units that it gets back later.
+- No node ends a plan to a deadline with less than it keeps in the ordinary plan.
 
 **The ordinary plan.**
 - Every valid network gets a plan, and its rounds come to an end. Neither planning nor `next()` can
@@ -146,10 +185,11 @@ plan, apart from those about refusals, `targets` and `fewest_rounds`, which are 
 - A network that's already level gets no rounds.
 - The same input always gives the same targets and rounds.
 - No transfer is put off: in every earlier round, its link was full or its node sent all that it
-  held.
+  held above what it keeps.
 
-**Deadlines.** Here "a plan" is any rounds of transfers between linked nodes, in which no node sends
-more than it held when the round began, and no link carries more than its limit.
+**Deadlines.** Here "a plan" is any rounds of transfers between linked nodes, in which no link carries
+more than its limit, and those two rules on reserves hold. That takes in every plan that keeps the
+reserves in full, so reserves of 0 rule out none that the nodes could carry out.
 - For a valid network and a deadline from 0 to 1,000, `plan_by` succeeds exactly when some plan
   could level the network in that many rounds.
 - It gives at most that many rounds, after which every node is less than one unit from its share.
@@ -181,6 +221,8 @@ call `plan`. Have it say `must only panic explicitly`.
   group never holds up another is tested, and not proved.
 - That the same goes for a plan to a deadline, that each group starts in the first round, and that
   one whose ordinary plan is in time gets exactly that.
+- That reserves change neither the ordinary plan's targets nor its total over any link.
+- That reserves of 0 give the very same transfers as before there were reserves.
 - Which node `:too_soon` names.
 - Which link a node serves first when it's short.
 - The wording of each `Problem`.
