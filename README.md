@@ -155,6 +155,9 @@ The larger two took up to 130 MB, or about 430 bytes for each link in each round
 refused for its size, so a late one that's very large can run out of memory. A deadline that the
 links are plainly too slow for is refused without unrolling that group.
 
+Reserves made little difference to those times, apart from the chain with shortcuts. With every node
+keeping its whole share, that took 51 seconds for 100 nodes and 1,000 rounds.
+
 ## What's proved
 These hold for every network, as long as memory doesn't run out. proved.stet states them for a whole
 plan, apart from those about refusals, `targets`, `reserves` and `fewest_rounds`, which are in
