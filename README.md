@@ -166,8 +166,11 @@ leveling.stet.
 **Reserves.** A node *keeps* the least of its reserve, its starting load and its load after the last
 round.
 - In both kinds of plan, a node only sends from what it held above what it keeps when the round
-  began. So it never dips into its reserve for units that it gets back later.
+  began. So a node that starts and ends with at least its reserve never dips into it.
 - No node ends a plan to a deadline with less than it keeps in the ordinary plan.
+
+A node whose target is below its reserve is only sure to keep that target. It may drop to it in the
+first round, even if it's refilled later and relays more.
 
 **The ordinary plan.**
 - Every valid network gets a plan, and its rounds come to an end. Neither planning nor `next()` can
@@ -190,9 +193,9 @@ round.
 - No transfer is put off: in every earlier round, its link was full or its node sent all that it
   held above what it keeps.
 
-**Deadlines.** Here "a plan" is any rounds of transfers between linked nodes, in which no link carries
-more than its limit, and those two rules on reserves hold. That takes in every plan that keeps the
-reserves in full, so reserves of 0 rule out none that the nodes could carry out.
+**Deadlines.** Here "a plan" is any rounds of transfers that stay within the links' limits and follow
+the two rules under **Reserves** above. Every plan that keeps the reserves in full counts, so
+reserves of 0 rule nothing out.
 - For a valid network and a deadline from 0 to 1,000, `plan_by` succeeds exactly when some plan
   could level the network in that many rounds.
 - It gives at most that many rounds, after which every node is less than one unit from its share.
@@ -206,6 +209,10 @@ reserves in full, so reserves of 0 rule out none that the nodes could carry out.
 - Both report the network's own problem first, as `plan` does, then a deadline that's out of range,
   and then `:too_soon` with the deadline.
 - Neither can panic or loop forever, and the same input always gives the same rounds.
+
+If rounding a share down would cut into a reserve, a plan to a deadline may only do so where the
+ordinary plan does. The ordinary plan may break a tie either way, so listing the same nodes in
+another order can then change the fewest rounds, and which deadlines are refused.
 
 **Where the proofs stop.** They rely on what Stet's standard library claims, such as for its sorts.
 They don't limit how long planning takes, or how many rounds an ordinary plan has. One rule is
@@ -222,8 +229,8 @@ call `plan`. Have it say `must only panic explicitly`.
   allowed fewer rounds.
 - That a group gets the same targets and transfers as if it were alone. So the rule that a slow
   group never holds up another is tested, and not proved.
-- That the same goes for a plan to a deadline, that each group starts in the first round, and that
-  one whose ordinary plan is in time gets exactly that.
+- That in a plan to a deadline, each group is also planned as if it were alone, and starts in the
+  first round. A group whose ordinary plan is in time gets exactly that plan.
 - That reserves change neither the ordinary plan's targets nor its total over any link.
 - That reserves of 0 give the very same transfers as before there were reserves.
 - Which node `:too_soon` names.
