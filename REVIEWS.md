@@ -49,9 +49,9 @@ These follow NOTES.md or README.md, so I don't count them as bugs. Capacities ar
    that on the ordinary plan, whose targets mustn't depend on reserves.
 3. **With reserves, whether a deadline can be met may depend on how the nodes are numbered.** Take
    loads 0, 5, 5, with a limit of 1 on link 0–1 and of 2 on link 0–2, and a reserve of 5 at node 2.
-   The fewest rounds is 2, and a deadline of 1 is refused. List the same nodes in reverse, and it's
-   1. The ordinary plan breaks a tie between targets of 4 and 3 for that node, and a deadline is
-   held to its choice.
+   The fewest rounds is 2, and a deadline of 1 is refused. List the same nodes in reverse, and one
+   round is enough. The ordinary plan breaks a tie between targets of 4 and 3 for that node, and a
+   deadline is held to its choice.
 4. **Refusing a long network can take a lot of memory.** Take a chain of 5,000 nodes with 5,000,000
    units at one end, and limits of 10^9. The far end is plainly more than 1,000 links away, but
    `plan_by` with 1,000 took 3 s and 1.7 GB to refuse it, and `fewest_rounds` took 19 s. That memory
