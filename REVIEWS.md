@@ -56,3 +56,68 @@ These follow NOTES.md or README.md, so I don't count them as bugs. Capacities ar
    units at one end, and limits of 10^9. The far end is plainly more than 1,000 links away, but
    `plan_by` with 1,000 took 3 s and 1.7 GB to refuse it, and `fewest_rounds` took 19 s. That memory
    grows with the length, so a chain of 100,000, which `plan` handles, would need over 30 GB.
+
+## 2027-01-08, a second look
+I found no wrong plan, wrong refusal or panic, and one more case that's slower than NOTES.md allows.
+This one is in the ordinary plan.
+
+### What I tried
+All of it went through built callers that took the package by `stet add`, and aren't committed.
+- 1,667 networks of three groups, each of 10 to 119 nodes, with their nodes and links interleaved. I
+  refereed every round, and checked the busiest link against another library's flows. I also compared
+  each group with itself alone, a group that's in time with its ordinary plan, the ordinary plan with
+  and without reserves, and the node that `:too_soon` names. All agreed.
+- Those networks with every reserve at 0, against a build of 398ab7d, from before reserves. All three
+  calls gave the very same answers.
+- Copying a `Rounds` partway, `count()` and `list()` on the copies, and `next()` after the end.
+- 100,000 late groups in one call, 100,000 parallel links and a star of 100,000 nodes, in all three
+  calls, and the ordinary plan for 1,000 nodes that are all linked. The slowest was `fewest_rounds`
+  on the star, at 20 s.
+- A search that kept changing its slowest network, over regular patterns of loads, capacities and
+  limits. It made about 4,800 ordinary plans and 1,700 with deadlines, and I ran the slowest again
+  at full size.
+
+### Bug: `plan` can take two minutes or more on a band of 100,000 nodes
+**Input.** A band five nodes wide, with 100,000 nodes, 179,995 links and no reserves.
+- Node i has a load of 1,000,000 × i if i is odd, and of 0 if it's even. Its capacity is 2 if i is a
+  multiple of 1,000, and 1 otherwise.
+- Each i from 1 to 99,999 has the link (i − 1, i) unless i is a multiple of 5, followed by
+  (i − 5, i) if i ≥ 5. Every limit is 10^9.
+
+**Right answer.** NOTES.md allows "about a minute at most for 100,000" on the shapes that README.md
+names. "A long band a few nodes wide" is one, for which README.md gives 35 s on a busy machine and
+half that on a quiet one.
+
+**What it did.** `plan` took 89 s and 124 s to return, in two runs with nothing else going on, and
+171 s with all four cores busy. The same band took 2.6 s for 25,000 nodes, and 22 s for 50,000. With
+every capacity at 1, it took 30 s for 100,000.
+
+The slowest that I saw gives node i a capacity of 262,143 + ⌊p / 49⌋, where p is the largest power
+of 2 that divides i + 1. That took 111 s idle, and 220 s busy.
+
+### More on the last review's bug
+`fewest_rounds` can take minutes with no reserves too. This case needs more than the 100 rounds that
+NOTES.md gives a time for, so I don't count it apart, but a cure should be tried on it.
+- There are 1,000 nodes. Node i has a capacity of 511 + ⌊1,024i / 1,000⌋. Its load is 83,820,061
+  times 65,599 if i < 204, and times 63 otherwise.
+- Each i from 999 down has the links (i − 31, i) and (i − 2, i), where those nodes exist. Their limit
+  is 3u if i is even, and u × (3 + ⌊2^25 × i / 1,000⌋) if it's odd, where u is 47,453,132.
+- Then each i from 999 down to 1 has the link (i − 1, i), with a limit of u × ⌊2^(17i / 1,000)⌋.
+
+It took 393 s, idle, to return 274. I stopped `plan_by` with that deadline after 120 s.
+
+### For the owner to decide
+These follow NOTES.md or README.md, so I don't count them as bugs. Capacities are 1 unless given.
+1. **A generous deadline can cost gigabytes where a tight one costs nothing.** Take a grid of 100 by
+   100, numbered row by row, with loads of 2,000 and limits of 1,000. Give node 0 a load of 4,000,
+   node 1 none, and their link a limit of 1. A deadline of 2 took 0.04 s and 19 MB. A deadline of
+   1,000 took 20 s and 5 GB, though only that corner is off its share. README.md warns that a large
+   late group can run out of memory. Should one slow link be enough for that?
+2. **A plainly hopeless deadline may only be refused after all that work.** Add two linked nodes to
+   that grid, as a group of their own, with loads 1,000,000 and 0 and a limit of 1. If they're
+   listed first, a deadline of 1,000 is refused in 0.01 s. If they're last, it takes 18 s and 5 GB.
+3. **The order of the links can turn an ordinary plan of 1 round into one of 51.** Join a node with
+   20 to one with 0 by two chains of 50 relays each, with limits of 10. One chain's relays have no
+   load or capacity, and the other's hold 10 each. The ordinary plan takes 51 rounds if the empty
+   chain's links are listed first, and 1 if they're last, with 510 crossings either way. A deadline
+   of 1 gets the quick plan from both. Should the ordinary plan prefer relays that have stock?
