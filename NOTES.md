@@ -1,16 +1,5 @@
 # Notes
 
-## Open questions about the spec
-**What should happen when a node's target is below its reserve?** Take two linked nodes with loads
-20 and 0, and a reserve of 15 at the first. It can't both keep 15 and end at its share of 10. The
-ticket on reserves doesn't cover that. Rules 4 to 6 outrank it, so the reserve gives way, just as
-far as the target: the node gives up its own surplus for good, and never has less than it ends with.
-The other choice is to refuse such a reserve as a bad one.
-
-The same goes for a reserve of 11 on a share of 10.5 that the ordinary plan rounds down, since
-reserves mustn't change that plan's targets. A plan to a deadline may then round it down too, so a
-deadline that the ordinary plan meets is never refused.
-
 ## Rules that must always hold
 1. No node is asked to send more in a round than it held when that round began. So a relay can't
    pass on units in the round in which they arrive.
@@ -29,8 +18,10 @@ deadline that the ordinary plan meets is never refused.
 9. I'm never told that a deadline can't be met when some plan that keeps the reserves could meet it.
    The fewest rounds can be met by such a plan, and one fewer can't.
 10. No plan that keeps the reserves and meets the same deadline has fewer crossings.
-11. No node dips into its reserve to relay or lend for others, in any plan.
-12. With every reserve at 0, every answer is as it was before there were reserves.
+11. In any plan, a node only sends from what it held above the least of its reserve, its starting
+    load and its target.
+12. With every reserve at 0, every answer is as it was before there were reserves, except that a tie
+    between plans may fall another way.
 
 ## Other rules
 - Each target is the node's share, rounded up or down, and a group's targets add up to its load. A
@@ -41,6 +32,11 @@ deadline that the ordinary plan meets is never refused.
 - A reserve is 0 unless I give one. In a round, a node sends only from what it held above its
   reserve when that round began. If it starts or ends with less than its reserve, the smaller of
   those two loads counts as its reserve throughout.
+- A reserve above its node's target isn't refused, so I can retire a node without editing its
+  reserve. The target counts as the reserve from the first round, even at a relay that's refilled
+  later or has no capacity.
+- That goes too for a reserve that's the share rounded up. Reserves don't break the ordinary plan's
+  ties, so with reserves, the fewest rounds may depend on the nodes' order.
 - No plan to a deadline leaves a node further below its reserve than the ordinary plan would, unless
   it started at least that far below.
 - Reserves change no share, and targets and loads count reserved units too. The ordinary plan has
@@ -53,6 +49,7 @@ deadline that the ordinary plan meets is never refused.
   needs the fewest rounds.
 - "Nearby" is counted in links. The ordinary plan makes no detour around a slow link, however many
   rounds that would save.
+- The ordinary plan needn't prefer relays that have stock.
 - A plan to a deadline may make detours, hold units back, and have a node lend units that it gets
   back later. So units may cross a link both ways, in different rounds.
 - A group whose ordinary plan meets the deadline gets exactly those targets and transfers, in the
@@ -69,6 +66,8 @@ deadline that the ordinary plan meets is never refused.
   links and 100 rounds, and about a minute at most for ten times the network or the rounds, however
   large the loads are. A deadline that the ordinary plan meets should cost little more than going
   through that plan, on any network.
+- A large late group may need memory in proportion to its links times the deadline, even if only one
+  link is slow.
 - A link from a node to itself is accepted, and never used.
 - A link has at most one transfer in a round.
 - The same input always gives the same targets and rounds. The order of transfers within a round

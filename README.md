@@ -232,7 +232,6 @@ call `plan`. Have it say `must only panic explicitly`.
 - That in a plan to a deadline, each group is also planned as if it were alone, and starts in the
   first round. A group whose ordinary plan is in time gets exactly that plan.
 - That reserves change neither the ordinary plan's targets nor its total over any link.
-- That reserves of 0 give the very same transfers as before there were reserves.
 - Which node `:too_soon` names.
 - Which link a node serves first when it's short.
 - The wording of each `Problem`.
