@@ -147,6 +147,16 @@ test "only a late group is hurried, and a refusal names the lowest node that can
   expect three_groups.within(2) fails :too_soon(0, 2)
 }
 
+fn fast_chain(loads: [Int]) -> Network {
+  make_network(loads, List.filled_by(loads.size - 1, at => (at, at + 1, 1_000_000_000)))
+}
+
+test "a unit goes one link in a round, however much a short node already holds" {
+  far = fast_chain([99, 0, 0, 0, each(0, 1)])
+  expect far.fewest() == 4 and far.within(4).rounds.size == 4
+  expect far.within(3) fails :too_soon(0, 3)
+}
+
 test "loads may be counted in bytes" {
   expect in_bytes.within(3).rounds.size == 3 and in_bytes.within(3).crossings() == exa - 3
 }

@@ -1,5 +1,6 @@
 // Checks that a plainly hopeless deadline is refused in little time and memory.
 import leveling { Link, Node, Problem }
+import random
 import unix { Process }
 
 data Network { nodes: List<Node>, links: List<Link> }
@@ -15,6 +16,27 @@ fn chain(loads: [Int]) -> Network {
 
 fn heap_on_chain(node_count: Int, load: Int) -> Network {
   chain([load] + List.filled(node_count - 1, 0))
+}
+
+// Makes a band, in any order, with a node that's short and has no other holder within so many
+// links. That node may hold something itself, and may be the only one around that needs anything.
+fn random_desert(reach: Int, edit rng: random.Rng) -> Network {
+  (width, length) = (rng.between(1, 3), rng.between(2500, 3000))
+  lonely = rng.below(width * length)
+  (own_load, around) = (rng.below(2), rng.below(2))
+  var names = List.filled_by(width * length, at => at)
+  rng.shuffle(edit names)
+
+  var nodes = names.map(_ => Node { load: 0, capacity: around }), links = List<Link>()
+  for at, b in names {
+    steps = (at / width - lonely / width).abs() + (at % width - lonely % width).abs()
+    if steps > reach { nodes[b] = Node { load: rng.between(50, 99) } }
+    if at == lonely { nodes[b] = Node { load: own_load } }
+    if at % width > 0 { links.push(Link { a: names[at - 1], b, limit: fast }) }
+    if at >= width { links.push(Link { a: names[at - width], b, limit: fast }) }
+  }
+
+  Network { nodes, links }
 }
 
 fn check_call(name: Str, expected: Problem, call: fn() -> Int fails Problem) {
@@ -40,8 +62,30 @@ fn Network.check_both(self, name: Str, node: Int) {
   })
 }
 
+fn Network.check_met(self, fewest: Int, crossings: Int) {
+  var total = 0
+  for round in leveling.plan_by(@nodes, @links, fewest) { total += round.sum(each => each.amount) }
+  if leveling.fewest_rounds(@nodes, @links) != fewest or total != crossings {
+    panic("that isn't the right plan")
+  }
+}
+
 fn main() {
   for node_count in [1002, 5000, 100_000] {
     heap_on_chain(node_count, 1000 * node_count).check_both("a chain of {node_count}", 0)
   }
+
+  var rng = random.new(1)
+  for _ in 0..12 {
+    deadline = rng.between(100, 999)
+    random_desert(deadline, edit rng).check_deadline("a desert", 0, deadline)
+    random_desert(1000, edit rng).check_both("a wide desert", 0)
+  }
+
+  heap_on_chain(1001, 1_001_000).check_deadline("a round too few", 0, 999)
+
+  // Length alone refuses nothing. These come last, since they may take more memory.
+  heap_on_chain(1001, 1_001_000).check_met(1000, 500_500_000)
+  heap_on_chain(100_000, 3).check_met(2, 3)
+  chain([20] + List.filled(99_998, 10) + [0]).check_met(1, 999_990)
 }
