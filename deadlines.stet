@@ -3,7 +3,7 @@
 part proofs/deadlines
 
 import ./apart { Roster, group_of, lists, renumbered }
-import ./fewest { bottleneck_rounds, earliest_deadline }
+import ./fewest { earliest_deadline, plainly_needed }
 import ./job {
   Job, Plan, are_over_links, are_tidy, crossings, empty_rounds_do_nothing, fits_links, gained,
   held_after, is_never_short, keeps_reserve, last_round_counts, padded, padding_does_nothing,
@@ -154,7 +154,7 @@ fn Jobs.timetable(self, is_late: [Bool], deadline: Deadline) -> List<List<Transf
     if not is_late[group] { continue }
     job = @job_of(group)
     proof whole_needs_each_group(self, group, deadline)
-    if deadline < bottleneck_rounds(job) { fail :too_soon(group, deadline) }
+    if deadline < plainly_needed(job) { fail :too_soon(group, deadline) }
     own_rounds = cheapest_rounds(job, deadline) else fail :too_soon(group, deadline)
     proof plan_is_merged(self, is_late, group, timetable, own_rounds)
     proof needs_add_up(self, is_late, group, crossings(timetable), crossings(own_rounds), deadline)

@@ -1,12 +1,11 @@
 // Finds the fewest rounds in which one group can be leveled.
 
 import ./job { Job, Plan, border_is_slow, border_limit, held_after, loads_stay_in_range }
-import ./network { Deadline, Link, latest_deadline }
+import ./network { Deadline, Link, latest_deadline, too_many_rounds }
 import ./pipes { Pipes, total_of }
+import ./reach { travel_rounds }
 import ./regions { sum_by_sign, sum_inside }
 import ./unrolled { can_meet }
-
-const too_many = latest_deadline + 1
 
 // Returns none if even the latest deadline can't be met.
 pub fn earliest_deadline(job: Job) -> Deadline? {
@@ -19,29 +18,40 @@ pub fn earliest_deadline(job: Job) -> Deadline? {
     not job.is_possible_by(latest_deadline)
   }
 
-  // A trial is costly, and the answer is usually close to what the bottleneck needs. So this steps
+  // A trial is costly, and the answer is usually close to what's plainly needed. So this steps
   // up from there, twice as far each time, and only then halves the range.
-  first = bottleneck_rounds(job)
-  var needed = first, enough = too_many
+  first = plainly_needed(job)
+  var needed = first, enough = too_many_rounds
   while needed < enough {
     // The answer is always from `needed` to `enough`.
-    invariant first <= needed <= enough <= too_many and not job.is_possible_by(needed - 1)
-    invariant enough == too_many or job.is_possible_by(enough)
+    invariant first <= needed <= enough <= too_many_rounds and not job.is_possible_by(needed - 1)
+    invariant enough == too_many_rounds or job.is_possible_by(enough)
 
     trial = min(needed + (needed - first), (needed + enough) / 2)
     if can_meet(job, trial) { enough = trial } else { needed = trial + 1 }
   }
 
-  if enough == too_many { none } else { enough }
+  if enough == too_many_rounds { none } else { enough }
 }
 
-// Returns the rounds that would be needed even if a relay never had to wait for its units. That
-// takes no unrolling, so a group whose links are far too slow is refused at once.
-pub fn bottleneck_rounds(job: Job) -> Int {
+// Returns the rounds that a group's distances or its slow links call for. That takes no unrolling,
+// so a deadline that's any sooner is refused at once.
+pub fn plainly_needed(job: Job) -> Int {
   proved require job.is_for_group()
   claim never panics
   claim terminates
-  claim 0 <= result <= too_many and not job.is_possible_by(result - 1)
+  claim 0 <= result <= too_many_rounds and not job.is_possible_by(result - 1)
+
+  travel = travel_rounds(job)
+  if travel == too_many_rounds { travel } else { max(travel, bottleneck_rounds(job)) }
+}
+
+// Returns the rounds that would be needed even if a relay never had to wait for its units.
+fn bottleneck_rounds(job: Job) -> Int {
+  proved require job.is_for_group()
+  claim never panics
+  claim terminates
+  claim 0 <= result <= too_many_rounds and not job.is_possible_by(result - 1)
 
   pool = job.loads.size
   to_pool = List.filled_by(pool, node => Link { a: node, b: pool, limit: job.room[node] })
@@ -57,9 +67,9 @@ pub fn bottleneck_rounds(job: Job) -> Int {
   }
 
   loop {
-    invariant 0 <= rounds <= too_many and not job.is_possible_by(rounds - 1)
+    invariant 0 <= rounds <= too_many_rounds and not job.is_possible_by(rounds - 1)
     invariant every at, link in job.links { is_within(pipes.capacities[at], link.limit * rounds) }
-    decreases too_many - rounds
+    decreases too_many_rounds - rounds
 
     is_cut_off = pipes.drain()
     needed = rounds_to_leave(job, is_cut_off[..pool])
@@ -80,7 +90,7 @@ pub fn bottleneck_rounds(job: Job) -> Int {
 fn rounds_to_leave(job: Job, is_inside: [Bool]) -> Int {
   proved require job.is_for_group(), is_inside.size == job.loads.size
   claim never panics
-  claim 0 <= result <= too_many and not job.is_possible_by(result - 1)
+  claim 0 <= result <= too_many_rounds and not job.is_possible_by(result - 1)
 
   var surplus = i128(0), room = i128(0), rate = i128(0)
   for node, load in job.loads {
@@ -104,7 +114,7 @@ fn rounds_to_leave(job: Job, is_inside: [Bool]) -> Int {
   proof leaving_takes_time(job, is_inside, leaving)
   if leaving <= 0 { return 0 }
   needed = if leaving > rate * latest_deadline {
-    too_many
+    too_many_rounds
   } else {
     Int((leaving + rate - 1) / rate)
   }

@@ -12,6 +12,9 @@ pub data Link { a: Int, b: Int, limit: Int }
 
 pub const latest_deadline = 1000
 
+// Stands for any number of rounds that no deadline allows.
+pub const too_many_rounds = latest_deadline + 1
+
 // The most rounds that a plan may take.
 pub type Deadline = Int where 0 <= it <= latest_deadline
 
