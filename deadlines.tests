@@ -157,6 +157,14 @@ test "a unit goes one link in a round, however much a short node already holds" 
   expect far.within(3) fails :too_soon(0, 3)
 }
 
+test "a group that only just misses a deadline is named before a later one that's hopeless" {
+  fast = 1_000_000_000
+  network =
+    make_network([7, 0, 1, 0, 1_000_000, 0], [(0, 1, fast), (1, 2, fast), (2, 3, fast), (4, 5, 1)])
+  expect network.within(2) fails :too_soon(0, 2)
+  expect network.within(3) fails :too_soon(4, 3)
+}
+
 test "loads may be counted in bytes" {
   expect in_bytes.within(3).rounds.size == 3 and in_bytes.within(3).crossings() == exa - 3
 }

@@ -18,6 +18,41 @@ fn heap_on_chain(node_count: Int, load: Int) -> Network {
   chain([load] + List.filled(node_count - 1, 0))
 }
 
+const slow_pair = Network {
+  nodes: [Node { load: 1_000_000 }, Node { load: 0 }],
+  links: [Link { a: 0, b: 1, limit: 1 }],
+}
+
+// Its ordinary plan takes 2,000 rounds, and a detour takes 2.
+fn late_grid(width: Int) -> Network {
+  var nodes = List.filled(width * width, Node { load: 2000 }), links = List<Link>()
+  (nodes[0].load, nodes[1].load) = (4000, 0)
+  for b in 1..nodes.size {
+    if b % width > 0 {
+      links.push(Link { a: b - 1, b, limit: if b == 1 { 1 } else { 1000 } })
+    }
+
+    if b >= width { links.push(Link { a: b - width, b, limit: 1000 }) }
+  }
+
+  Network { nodes, links }
+}
+
+fn listed(groups: [Network]) -> Network {
+  var nodes = List<Node>(), links = List<Link>()
+  for group in groups {
+    links += group.links.map(link => Link {
+      ..link,
+      a: nodes.size + link.a,
+      b: nodes.size + link.b,
+    })
+
+    nodes += group.nodes
+  }
+
+  Network { nodes, links }
+}
+
 // Makes a band, in any order, with a node that's short and has no other holder within so many
 // links. That node may hold something itself, and may be the only one around that needs anything.
 fn random_desert(reach: Int, edit rng: random.Rng) -> Network {
@@ -83,6 +118,10 @@ fn main() {
   }
 
   heap_on_chain(1001, 1_001_000).check_deadline("a round too few", 0, 999)
+
+  listed([late_grid(100), slow_pair]).check_both("a pair after a grid", 10_000)
+  listed([late_grid(100), heap_on_chain(5000, 5_000_000)])
+    .check_both("a chain after a grid", 10_000)
 
   // Length alone refuses nothing. These come last, since they may take more memory.
   heap_on_chain(1001, 1_001_000).check_met(1000, 500_500_000)
