@@ -97,6 +97,26 @@ fn Network.check_both(self, name: Str, node: Int) {
   })
 }
 
+// Every other group could meet the deadline, but would be too large to unroll that far.
+fn check_any_order(edit rng: random.Rng) {
+  var groups = List.filled_by(3, _ => match rng.below(3) {
+    0 => late_grid(rng.between(40, 100))
+    1 => heap_on_chain(5000, rng.between(500, 1001))
+    else => chain([1, 1])
+  })
+
+  place = rng.between(0, groups.size)
+  groups.insert(place, if rng.below(2) == 0 { slow_pair } else { random_desert(1000, edit rng) })
+  listed(groups).check_both("group {place} of 4", groups[..place].sum(group => group.nodes.size))
+}
+
+// Just going through 1,000 rounds of this ordinary plan would take far longer than making it.
+fn check_busy_plan() {
+  var busy = chain(List.filled_by(100_000, node => 1000 * node))
+  for edit link in busy.links { link.limit = 1 }
+  listed([late_grid(10), busy]).check_both("a slow, busy chain", 100)
+}
+
 fn Network.check_met(self, fewest: Int, crossings: Int) {
   var total = 0
   for round in leveling.plan_by(@nodes, @links, fewest) { total += round.sum(each => each.amount) }
@@ -122,6 +142,8 @@ fn main() {
   listed([late_grid(100), slow_pair]).check_both("a pair after a grid", 10_000)
   listed([late_grid(100), heap_on_chain(5000, 5_000_000)])
     .check_both("a chain after a grid", 10_000)
+  for _ in 0..12 { check_any_order(edit rng) }
+  check_busy_plan()
 
   // Length alone refuses nothing. These come last, since they may take more memory.
   heap_on_chain(1001, 1_001_000).check_met(1000, 500_500_000)
