@@ -22,6 +22,7 @@
     load and its target.
 12. With every reserve at 0, every answer is as it was before there were reserves, except that a tie
     between plans may fall another way.
+13. A plainly hopeless deadline gets a refusal that I can catch, however long its group is.
 
 ## Other rules
 - Each target is the node's share, rounded up or down, and a group's targets add up to its load. A
@@ -57,6 +58,10 @@
 - A deadline runs from 0 to 1,000 rounds. One that can't be met is refused with the lowest node in
   any group that can't meet it. Asking for the fewest rounds, where 1,000 are too few, gets the
   refusal that a deadline of 1,000 would.
+- A deadline is plainly hopeless for a group if its links couldn't carry enough in that many rounds,
+  or if a node is a whole unit or more below its share, and no other node within that many links
+  holds anything. Refusing it should cost little more than ordinary planning and, for any late group
+  that's listed earlier, asking for the fewest rounds.
 - A link with a limit of 0 connects nothing.
 - A group with a load and no capacity is refused. One with neither is left alone.
 - No network is refused for its size. On the shapes that README.md names, the ordinary plan should

@@ -3,13 +3,14 @@
 part proofs/deadlines
 
 import ./apart { Roster, group_of, lists, renumbered }
-import ./fewest { earliest_deadline, plainly_needed }
+import ./fewest { can_finish_by, earliest_deadline, plainly_needed }
 import ./job {
   Job, Plan, are_over_links, are_tidy, crossings, empty_rounds_do_nothing, fits_links, gained,
   held_after, is_never_short, keeps_reserve, last_round_counts, padded, padding_does_nothing,
   uses_links_once,
 }
 import ./network { Deadline, Link, Problem, joins, latest_deadline }
+import ./reach { travel_rounds }
 import ./rounds {
   Rounds, Transfer, are_among, carried, crossings_from, flows_are_needed, is_timetable, received,
   sent, units_from, units_in, uses_of,
@@ -47,8 +48,79 @@ pub fn Jobs.new(take whole: Job, take groups: List<Size>) -> Jobs {
   }
 }
 
+// This group plainly can't meet a deadline. One before it may miss that less plainly.
+pub data Hopeless { group: Size }
+
+// Returns the rounds that each group plainly needs, at the position that names it.
+pub fn Jobs.plain_needs(self, may_have_slow_links: [Bool], deadline: Deadline) -> List<Int>
+    fails Hopeless {
+  proved require may_have_slow_links.size == @groups.size
+  claim never panics
+  claim terminates
+  claim if succeeds { @are_needed(result) } else { not @whole.is_possible_by(deadline) }
+
+  var needs = List.filled(@groups.size, 0)
+  for group, named in @groups {
+    invariant @are_needed(needs)
+
+    if named != group { continue }
+    job = @job_of(group)
+    needed = if may_have_slow_links[group] { plainly_needed(job) } else { travel_rounds(job) }
+    proof whole_needs_each_group(self, group, deadline)
+    if needed > deadline { fail Hopeless { group } }
+    needs[group] = needed
+  }
+
+  needs
+}
+
+// Returns the first group that can't meet a deadline, without making a timetable for any. The
+// ordinary plan need only be right for the groups before the hopeless one.
+pub fn Jobs.first_to_miss(
+  self,
+  hopeless: Hopeless,
+  take ordinary: Rounds,
+  deadline: Deadline,
+) -> Size {
+  proved require ordinary.is_ordinary(), ordinary.links == @whole.links
+  proved require ordinary.loads.size == @groups.size
+  claim never panics
+  claim terminates
+
+  var is_late = @overloaded_groups(ordinary, deadline)
+
+  // Going through the rounds takes time too, so the groups that aren't in doubt are left out.
+  is_left_out = @groups.map(group => group >= hopeless.group or is_late[group])
+  reserves = copy ordinary.reserves
+  proof groups_may_be_idle(ordinary, is_left_out)
+  ordinary.follow([], is_left_out, reserves)
+  if ordinary.round_after(deadline) is some(overrun) { @mark_senders(edit is_late, overrun) }
+
+  for group, late in is_late {
+    if group == hopeless.group { break }
+    if late and not can_finish_by(@job_of(group), deadline) { return group }
+  }
+
+  hopeless.group
+}
+
+// Returns whether each group's ordinary plan puts more on some link than it can carry in time.
+fn Jobs.overloaded_groups(self, ordinary: Rounds, deadline: Deadline) -> List<Bool> {
+  proved require ordinary.loads.size == @groups.size
+  claim never panics
+  claim result.size == @groups.size
+
+  var is_overloaded = List.filled(@groups.size, false)
+  for at, link in ordinary.links {
+    if ordinary.overloads(at, deadline) { is_overloaded[@groups[link.a]] = true }
+  }
+
+  is_overloaded
+}
+
 // A group is named by its lowest node, so the first to be refused has the node that's reported.
-pub fn Jobs.fewest_rounds(self) -> Deadline fails Problem {
+pub fn Jobs.fewest_rounds(self, needs: [Int]) -> Deadline fails Problem {
+  proved require @are_needed(needs)
   claim never panics
   claim terminates
   claim if fails problem { is_too_soon(problem, @whole, latest_deadline) }
@@ -66,7 +138,8 @@ pub fn Jobs.fewest_rounds(self) -> Deadline fails Problem {
 
     if named != group { continue }
     proof whole_needs_each_group(self, group, latest_deadline)
-    fewest = earliest_deadline(@job_of(group)) else fail :too_soon(group, latest_deadline)
+    fewest =
+      earliest_deadline(@job_of(group), needs[group]) else fail :too_soon(group, latest_deadline)
     slowest = max(slowest, fewest)
   }
 
@@ -88,6 +161,11 @@ pub fn Jobs.hurry(self, take rounds: Rounds, deadline: Deadline) -> Rounds fails
   claim if succeeds { @whole.needs_crossings(result.units_left(), deadline) }
 
   spec ordinary = rounds
+
+  // A group's links aren't too slow if they can carry its ordinary plan's totals in time.
+  _ = @plain_needs(@overloaded_groups(rounds, deadline), deadline) catch hopeless {
+    fail :too_soon(@first_to_miss(hopeless, rounds, deadline), deadline)
+  }
 
   // A group sends something in every round until it's level, so the first look finds all that are
   // late. The second finds none, since one group's timetable has no effect on another.
@@ -154,7 +232,6 @@ fn Jobs.timetable(self, is_late: [Bool], deadline: Deadline) -> List<List<Transf
     if not is_late[group] { continue }
     job = @job_of(group)
     proof whole_needs_each_group(self, group, deadline)
-    if deadline < plainly_needed(job) { fail :too_soon(group, deadline) }
     own_rounds = cheapest_rounds(job, deadline) else fail :too_soon(group, deadline)
     proof plan_is_merged(self, is_late, group, timetable, own_rounds)
     proof needs_add_up(self, is_late, group, crossings(timetable), crossings(own_rounds), deadline)
@@ -205,6 +282,12 @@ pub spec fn can_split(job: Job, groups: [Size]) -> Bool {
     and every group in 0..groups.size {
       group_sum(job.least, groups, group) <= group_sum(job.loads, groups, group)
     }
+}
+
+pub spec fn Jobs.are_needed(self, needs: [Int]) -> Bool {
+  needs.size == @groups.size and every group, needed in needs {
+    0 <= needed <= latest_deadline and not @own_job(group).is_possible_by(needed - 1)
+  }
 }
 
 // Whether a problem gives this deadline, and no plan could meet it.

@@ -400,7 +400,7 @@ fn compare_with_each_alone(parts: [Network]) {
 
   fewest = parts.map(group => group.fewest())
   expect together.fewest() == fewest.max()
-  for deadline in fewest + [together.fewest() + 1] {
+  for deadline in fewest + fewest.map(count => max(count - 1, 0)) + [together.fewest() + 1] {
     if fewest.find_where(count => count > deadline) is some(first) {
       expect together.within(deadline) fails :too_soon(node, _) and node == first
       continue

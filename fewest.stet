@@ -7,9 +7,10 @@ import ./reach { travel_rounds }
 import ./regions { sum_by_sign, sum_inside }
 import ./unrolled { can_meet }
 
-// Returns none if even the latest deadline can't be met.
-pub fn earliest_deadline(job: Job) -> Deadline? {
-  proved require job.is_for_group()
+// Takes the first deadline that isn't plainly hopeless. Returns none if even the latest can't be
+// met.
+pub fn earliest_deadline(job: Job, first: Deadline) -> Deadline? {
+  proved require job.is_for_group(), not job.is_possible_by(first - 1)
   claim never panics
   claim terminates
   claim if result is some(fewest) {
@@ -20,7 +21,6 @@ pub fn earliest_deadline(job: Job) -> Deadline? {
 
   // A trial is costly, and the answer is usually close to what's plainly needed. So this steps
   // up from there, twice as far each time, and only then halves the range.
-  first = plainly_needed(job)
   var needed = first, enough = too_many_rounds
   while needed < enough {
     // The answer is always from `needed` to `enough`.
@@ -32,6 +32,25 @@ pub fn earliest_deadline(job: Job) -> Deadline? {
   }
 
   if enough == too_many_rounds { none } else { enough }
+}
+
+// Tries sooner deadlines first, so that a group is unrolled little further than its fewest rounds.
+pub fn can_finish_by(job: Job, deadline: Deadline) -> Bool {
+  proved require job.is_for_group()
+  claim never panics
+  claim terminates
+  claim result == job.is_possible_by(deadline)
+
+  var needed = plainly_needed(job)
+  while needed <= deadline {
+    invariant needed >= 0 and not job.is_possible_by(needed - 1)
+
+    trial = min(needed + needed / 4, deadline)
+    if can_meet(job, trial) { return true }
+    needed = trial + 1
+  }
+
+  false
 }
 
 // Returns the rounds that a group's distances or its slow links call for. That takes no unrolling,

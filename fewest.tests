@@ -10,15 +10,22 @@ fn relay(load: Int, link_count: Int, limit: Int) -> Job {
   }
 }
 
+fn earliest(job: Job) -> Deadline? { earliest_deadline(job, try Deadline.of(plainly_needed(job))) }
+
 test "each relay adds a round to what the bottleneck needs" {
   relays = each(0..40)
   expect bottleneck_rounds(relay(10, relays + 1, 3)) == 4
-  expect earliest_deadline(relay(10, relays + 1, 3)) == 4 + relays
+  expect earliest(relay(10, relays + 1, 3)) == 4 + relays
+}
+
+test "a group can finish by its fewest rounds or any later deadline" {
+  deadline = each(0..60)
+  expect can_finish_by(relay(30, 20, 1), deadline) == (deadline >= 49)
 }
 
 test "the search ends at the latest deadline" {
-  expect earliest_deadline(relay(998, 3, 1)) == 1000
-  expect earliest_deadline(relay(each(999, 1000, 1001, Int.max_value()), 3, 1)) is none
+  expect earliest(relay(998, 3, 1)) == 1000
+  expect earliest(relay(each(999, 1000, 1001, Int.max_value()), 3, 1)) is none
 }
 
 test "a region only keeps as many spare units as there are, and as it has room for" {

@@ -132,7 +132,32 @@ pub fn fewest_rounds(nodes: [Node], links: [Link]) -> Int fails Problem {
   whole = make_job(nodes, links, shares, find_least(nodes, links, shares))
   proof shares_make_a_job(whole, node_groups, shares, nodes, links)
   proof job_is_to_level(whole, nodes, links)
-  Jobs.new(whole, node_groups).fewest_rounds()
+  jobs = Jobs.new(whole, node_groups)
+  needs = jobs.plain_needs(nodes.map(_ => true), latest_deadline) catch hopeless {
+    ordinary = plan_before(hopeless.group, jobs.groups, nodes, links)
+    fail :too_soon(jobs.first_to_miss(hopeless, ordinary, latest_deadline), latest_deadline)
+  }
+
+  jobs.fewest_rounds(needs)
+}
+
+// Makes the ordinary plan for just the groups before this one, by leaving the others empty.
+fn plan_before(group: Size, groups: [Size], nodes: [Node], links: [Link]) -> Rounds fails Problem {
+  proved require can_be_leveled(nodes, links), groups.size == nodes.size
+  claim never panics
+  claim terminates
+  claim succeeds
+    and result.is_ordinary()
+    and result.links == links
+    and result.loads.size == nodes.size
+
+  earlier = List.filled_by(nodes.size, at => Node {
+    ..nodes[at],
+    load: if groups[at] < group { nodes[at].load } else { 0 },
+  })
+
+  proof less_can_be_leveled(earlier, nodes, links)
+  plan(earlier, links)
 }
 
 // Returns the least that each node may end with. Making the ordinary plan is slow, so that's only

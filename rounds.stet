@@ -185,6 +185,14 @@ internal fn Rounds.round_after(self, count: Int) -> List<Transfer>? {
   ahead.next()
 }
 
+// Whether more has still to flow over a link than it could carry in so many rounds.
+internal fn Rounds.overloads(self, link: Size, count: Int) -> Bool {
+  proved require link < @links.size
+  claim never panics
+
+  @flows[link].amount > i128(@links[link].limit) * count
+}
+
 // Skips a round. Unlike `next`, this can be called by a claim.
 internal fn Rounds.advanced(take self) -> Rounds {
   claim never panics

@@ -195,3 +195,17 @@ proof fn job_is_to_level(whole: Job, nodes: [Node], links: [Link]) {
         and holds_reserves(ends.loads, ordinary_reserves(nodes, links)))
   }
 }
+
+proof fn less_can_be_leveled(lighter: [Node], nodes: [Node], links: [Link]) {
+  require can_be_leveled(nodes, links), lighter.size == nodes.size
+  require every at, node in lighter {
+    0 <= node.load <= nodes[at].load and node.capacity == nodes[at].capacity and node.reserve >= 0
+  }
+
+  claim can_be_leveled(lighter, links)
+
+  prove are_valid_nodes(lighter)
+  prove every at in 0..nodes.size {
+    connected_capacity(lighter, links, at) == connected_capacity(nodes, links, at)
+  }
+}
