@@ -1,0 +1,39 @@
+// Checks that the ordinary plan for a long band is ready well inside a minute.
+import leveling { Link, Node }
+
+const node_count = 100_000
+
+fn band(width: Int) -> List<Link> {
+  var links = List<Link>()
+  for b in 1..node_count {
+    if b % width > 0 { links.push(Link { a: b - 1, b, limit: 1_000_000_000 }) }
+    if b >= width { links.push(Link { a: b - width, b, limit: 1_000_000_000 }) }
+  }
+
+  links
+}
+
+fn timed_targets(name: Str, nodes: [Node], links: [Link]) -> List<Int> {
+  start = Clock.monotonic()
+  targets = leveling.plan(nodes, links).targets
+  taken = Clock.monotonic() - start
+  Console.print("{name}: {taken.ms()} ms")
+  if taken > 40s { panic("planning was too slow") }
+  targets
+}
+
+fn odd_ones_rise(capacity: fn(Int) -> Int) -> List<Node> {
+  List.filled_by(node_count, at => Node { load: at % 2 * at * 1_000_000, capacity: capacity(at) })
+}
+
+fn main() {
+  nodes = odd_ones_rise(at => if at % 1000 == 0 { 2 } else { 1 })
+  targets = timed_targets("a few double capacities", nodes, band(5))
+  extras = List.filled_by(node_count, at => targets[at] - 24_975_024_975 * nodes[at].capacity)
+  if extras.sum() != 2500 or extras.any(extra => extra is not 0..=1) {
+    panic("those aren't the right targets")
+  }
+
+  ruled = odd_ones_rise(at => 262_143 + ((at + 1) & -(at + 1)) / 49)
+  _ = timed_targets("capacities by powers of 2", ruled, band(5))
+}
