@@ -1,9 +1,9 @@
 // Moves as much surplus as it can to deficits, within a capacity for each direction of each link.
-// This is the push-relabel method for maximum flow. It's here, and not taken from the graph
-// library, because amounts need 64 bits, and routing has to resume a flow after changing its
-// capacities.
+// This is the push-relabel method for maximum flow, and trees.stet takes over where that's slow.
+// It's here, and not taken from the graph library, because amounts need 64 bits, and routing has to
+// resume a flow after changing its capacities.
 
-part proofs/pipes, proofs/draining
+part trees, proofs/pipes, proofs/draining
 
 import ./network { Link, are_valid_links, joins }
 
@@ -45,8 +45,13 @@ type Search {
 
 const unreachable = Int.max_value()
 
-// Most drains need fewer searches than this, and sweeping and pulling would only slow them down.
-const searches_before_pulling = 8
+// Most drains need no more searches than this, and anything but pushing would only slow them down.
+const plain_searches = 8
+
+const searches_per_pull = 4
+
+// Trees need a few dozen searches. Only pushing is proved to finish, so it takes over again here.
+const most_searches = 10_000
 
 // How many binary digits an arc's room can have.
 const widest = 63
@@ -212,7 +217,7 @@ pub fn Pipes.drain(edit self) -> List<Bool> {
   loop {
     // Each search finds distances that are at least those with which the last one ended.
     invariant @are_distances(known)
-    decreases (total_of(@surplus), effort_left(@surplus, known))
+    decreases (most_searches - searches, total_of(@surplus), effort_left(@surplus, known))
 
     var search = @start_search(proof_only(known))
     if search.queue.is_empty() {
@@ -222,10 +227,18 @@ pub fn Pipes.drain(edit self) -> List<Bool> {
 
     proof further_is_less_effort(@surplus, known, search.distances)
     left = @total_surplus()
-    @follow(edit search)
-    spec known = search.distances
-    searches = min(searches + 1, searches_before_pulling)
-    if searches == searches_before_pulling and @total_surplus() < left {
+    searches = min(searches + 1, most_searches)
+    if plain_searches < searches < most_searches {
+      @merge_trees(search)
+      spec known = @surplus.map(_ => 0)
+    } else {
+      @follow(edit search)
+      spec known = search.distances
+    }
+
+    if searches >= plain_searches
+        and searches % searches_per_pull == 0
+        and @total_surplus() < left {
       @sweep()
       @pull()
       spec known = @surplus.map(_ => 0)
@@ -305,8 +318,7 @@ fn Pipes.pull(edit self) {
   claim total_of(@surplus) <= total_of(old @surplus)
 
   @mirror()
-  var search = @start_search(proof_only(@surplus.map(_ => 0)))
-  @follow(edit search)
+  @merge_trees(@start_search(proof_only(@surplus.map(_ => 0))))
   @mirror()
 }
 

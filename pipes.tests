@@ -6,6 +6,10 @@ fn pipes_with_limits(links: [Link], take surplus: List<Int>) -> Pipes {
   pipes
 }
 
+fn Pipes.merge_once(edit self) {
+  @merge_trees(@start_search(proof_only(@surplus.map(_ => 0))))
+}
+
 test "what doesn't fit stays behind the full link, until that's widened" {
   links = [Link { a: 0, b: 1, limit: 9 }, Link { a: 1, b: 2, limit: 2 }]
   var pipes = pipes_with_limits(links, [5, 0, -5])
@@ -54,6 +58,13 @@ test "a sweep fills every narrow rung between two wide lanes" {
   expect pipes.total_surplus() == 1
 }
 
+test "what a narrow link leaves behind goes back along its tree, and out another way" {
+  ends = [(0, 1, 9), (1, 2, 1), (0, 3, 9), (3, 4, 9), (4, 2, 9)]
+  var pipes = pipes_with_limits(ends.map(((a, b, limit)) => Link { a, b, limit }), [9, 0, -9, 0, 0])
+  pipes.merge_once()
+  expect pipes.flow(0) == 1 and pipes.flow(1) == 1 and pipes.flow(2) == 8
+}
+
 type Place = Int where 0 <= it < 6
 type Amount = Int where -9 <= it <= 9
 
@@ -64,6 +75,7 @@ test "it delivers as much as the graph library's maximum flow" (
   links = ends.map(((a, b, limit)) => Link { a, b, limit })
   var pipes = pipes_with_limits(links, surplus.map(amount => Int(amount)))
   if each(false, true) { pipes.sweep() }
+  if each(false, true) { pipes.merge_once() }
   _ = pipes.drain()
 
   (source, sink) = (6, 7)
