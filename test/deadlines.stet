@@ -48,7 +48,7 @@ fn make_node(pattern: Pattern, node: Int, count: Int, edit rng: random.Rng) -> N
 
 // Multiplies the loads until the links need about so many rounds. That's when one round would just
 // do, if the links were that many times as fast and every node had plenty to lend.
-fn scaled(nodes: [Node], links: [Link], rounds: Int) -> List<Node> {
+pub fn scaled(nodes: [Node], links: [Link], rounds: Int) -> List<Node> {
   (load, capacity) = (nodes.sum(node => node.load), nodes.sum(node => node.capacity))
   faster = links.map(link => Link { ..link, limit: link.limit * rounds })
   var scale = 1
@@ -65,7 +65,7 @@ fn scaled(nodes: [Node], links: [Link], rounds: Int) -> List<Node> {
   nodes.map(node => Node { ..node, load: node.load * scale })
 }
 
-fn check_time<E>(name: Str, limit: Duration, work: fn() -> Int fails E) -> Int {
+pub fn check_time<E>(name: Str, limit: Duration, work: fn() -> Int fails E) -> Int {
   start = Clock.monotonic()
   rounds = work()
   taken = Clock.monotonic() - start
@@ -85,7 +85,7 @@ fn check_network(name: Str, nodes: [Node], links: [Link], deadline: Int, limit: 
   check_calls("{name}, with reserves", reserved, links, deadline, limit)
 }
 
-fn check_calls(name: Str, nodes: [Node], links: [Link], deadline: Int, limit: Duration) {
+pub fn check_calls(name: Str, nodes: [Node], links: [Link], deadline: Int, limit: Duration) {
   // On a long network, units may have further to go than there are rounds.
   used = check_time("{name}, by round {deadline}", limit, () => {
     leveling.plan_by(nodes, links, deadline).count() catch :too_soon(_, _) { 0 }
@@ -97,15 +97,26 @@ fn check_calls(name: Str, nodes: [Node], links: [Link], deadline: Int, limit: Du
   if not (tight == fewest and fewest <= used <= deadline) { panic("the answers don't agree") }
 }
 
+fn check_kind(
+  shape: Shape,
+  limits: Limits,
+  pattern: Pattern,
+  node_count: Int,
+  deadline: Int,
+  limit: Duration,
+) {
+  var rng = random.new(1)
+  links = make_links(shape, limits, node_count, edit rng)
+  nodes = List.filled_by(node_count, node => make_node(pattern, node, node_count, edit rng))
+  name = "{node_count} nodes, {shape}, {limits}, {pattern}"
+  check_network(name, scaled(nodes, links, deadline * 9 / 10), links, deadline, limit)
+}
+
 pub fn check_size(node_count: Int, deadline: Int, limit: Duration) {
   for shape in Shape.all {
     for limits in Limits.all {
       for pattern in Pattern.all {
-        var rng = random.new(1)
-        links = make_links(shape, limits, node_count, edit rng)
-        nodes = List.filled_by(node_count, node => make_node(pattern, node, node_count, edit rng))
-        name = "{node_count} nodes, {shape}, {limits}, {pattern}"
-        check_network(name, scaled(nodes, links, deadline * 9 / 10), links, deadline, limit)
+        check_kind(shape, limits, pattern, node_count, deadline, limit)
       }
     }
   }
@@ -152,4 +163,8 @@ fn check_in_time(node_count: Int) {
 fn main() {
   check_size(100, 100, 5s)
   check_in_time(30_000)
+
+  // slow/deadlines.stet tries every kind at these sizes.
+  check_kind(:chain, :alike, :any_load, 1000, 100, 40s)
+  check_kind(:grid, :alike, :half_full, 100, 1000, 40s)
 }
