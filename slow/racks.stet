@@ -1,7 +1,8 @@
 // Checks the slowest deadlines that are known for 1,000 nodes. A fast chain with slow shortcuts has
 // detours of every length, and uneven loads leave most of its relays with nothing to lend.
 import leveling { Link, Node }
-import /test/deadlines { check_time }
+import random
+import /test/deadlines { check_calls, check_time, scaled }
 
 const node_count = 1000
 
@@ -37,6 +38,21 @@ fn check_stocked_racks() {
   check_fewest("stocked racks", nodes, racks(1 << 40), 91, 40s)
 }
 
+fn check_random_racks(seed: Int) {
+  var rng = random.new(seed)
+  var links = racks(1 << rng.between(28, 36))
+  for edit link in links[node_count - 1..] { link.limit = 1 << rng.below(24) }
+
+  (stock, rarity) = (rng.below(3), rng.between(1, 9))
+  nodes = List.filled_by(node_count, _ => {
+    capacity = 1 << rng.below(10)
+    reserve = if rng.below(rarity) == 0 { Int.max_value() } else { 0 }
+    Node { load: (1 << rng.below(12)) + stock * capacity, capacity, reserve }
+  })
+
+  check_calls("racks {seed}", scaled(nodes, links, rng.between(30, 80)), links, 100, 40s)
+}
+
 // These need over 100 rounds, for which NOTES.md promises no time.
 fn check_longer_plans() {
   bare = List.filled_by(node_count, i => Node {
@@ -70,5 +86,6 @@ fn check_longer_plans() {
 
 fn main() {
   check_stocked_racks()
+  for seed in 0..16 { check_random_racks(seed) }
   check_longer_plans()
 }
