@@ -73,12 +73,9 @@ fn bottleneck_rounds(job: Job) -> Int {
   claim 0 <= result <= too_many_rounds and not job.is_possible_by(result - 1)
 
   pool = job.loads.size
-  to_pool = List.filled_by(pool, node => Link { a: node, b: pool, limit: job.room[node] })
-  surplus = List.filled_by(pool, node => job.loads[node] - job.least[node])
-  prove surplus.sum() == job.loads.sum() - job.least.sum() and total_of(surplus) <= job.loads.sum()
-  supply = surplus + [-job.spare()]
+  supply = job.supply()
   proof sum_by_sign(supply)
-  var pipes = Pipes.new(job.links + to_pool, supply), rounds = 0
+  var pipes = Pipes.new(job.links + job.links_to_pool(), supply), rounds = 0
   for node, room in job.room {
     invariant every at in 0..job.links.size { pipes.capacities[at] == (0, 0) }
 

@@ -4,10 +4,10 @@
 // drops by less, so no other flow could lose that height as cheaply. The nodes whose surplus is
 // stuck are raised by 1, until none is left. How often depends on the routes, not on the amounts.
 
-part proofs/freight
+part filling, proofs/freight
 
 import ./network { Link, are_valid_links }
-import ./pipes { Pipes, gain, inflow, is_conserved, total_of }
+import ./pipes { Pipes, gain, inflow, is_conserved, lack_of, one_flow_changes, total_of }
 import ./regions {
   holds_at_most_all, leaving, one_move_loses_height, parts_surplus, total_height,
   region_is_conserved, sum_by_sign, sum_inside, total_is_conserved,
@@ -35,26 +35,28 @@ pub fn Freight.can_be_delivered(self) -> Bool {
   pipes.total_surplus() == 0
 }
 
-// Returns the flow over each link.
-pub fn Freight.cheapest_flows(self) -> List<Int> {
-  proved require @is_valid(), @has_delivery()
+// Returns the flow over each link, and leaves the heights that suit it. Any will do to start from,
+// but it's quicker the closer they are to those.
+pub fn Freight.cheapest_flows(self, edit heights: List<i128>) -> List<Int> {
+  proved require @is_valid(), @has_delivery(), heights.size == @supply.size
   claim never panics
   claim terminates
-  claim @is_delivered_by(result)
+  claim @is_delivered_by(result) and heights.size == @supply.size
   claim every other: Delivery {
     if @is_delivered_by(other.flows) { @cost_of(result) <= @cost_of(other.flows) }
   }
 
-  var flows = List.filled(@links.size, 0), surplus = copy @supply
-  var heights = List.filled(@supply.size, i128(0))
-  prove @cost_of(flows) == 0 and total_height(surplus, heights) == 0
+  var (flows, surplus) = @start_from(edit heights)
+  spec start = @estimate(flows, surplus, heights)
+  proof estimate_has_floor(self, flows, surplus, heights)
+  proof no_delivery_costs_less(self, flows, surplus, heights)
   spec var passes = 0
   while surplus.any(amount => amount > 0) {
     invariant @suits(flows, heights) and @leaves(flows, surplus)
-    invariant 0 <= passes <= @highest_cost() + 1
-    invariant total_of(surplus) == 0 or passes <= @estimate(flows, surplus, heights)
-    invariant every height in heights { 0 <= height <= passes }
-    decreases @highest_cost() + 1 - passes
+    invariant 0 <= passes <= @highest_cost() - start + 1
+    invariant total_of(surplus) == 0 or start + passes <= @estimate(flows, surplus, heights)
+    invariant every height in heights { 0 <= height <= highest_start + passes }
+    decreases @highest_cost() - start + 1 - passes
 
     prove total_of(surplus) > 0
     proof no_delivery_costs_less(self, flows, surplus, heights)

@@ -17,7 +17,20 @@ test "a free route is filled before a paid one, however large the amounts are" {
     supply: [most, 0, -most],
   }
 
-  expect freight.cheapest_flows() == [most - 5, 5, 5]
+  // Any heights will do to start from.
+  var heights: List<i128> = each([0, 0, 0], [2, 0, 0], [0, 9, 0], [-1, 0, 0], [1 << 126, 0, 0])
+  expect freight.cheapest_flows(edit heights) == [most - 5, 5, 5]
+}
+
+test "a start is dropped if it would fill links with more than an Int holds" {
+  freight = Freight {
+    links: List.filled(2, link(0, 1, Int.max_value())),
+    is_paid: [true, false],
+    supply: [1, -1],
+  }
+
+  var heights: List<i128> = [2, 0]
+  expect freight.cheapest_flows(edit heights) == [0, 1]
 }
 
 test "random freight costs what the graph library's cheapest flow does" (seed: Int) {
@@ -38,8 +51,9 @@ test "random freight costs what the graph library's cheapest flow does" (seed: I
   expect freight.can_be_delivered() == (expected.total == total)
   if expected.total < total { return }
 
-  var left = supply, cost = 0
-  for at, flow in freight.cheapest_flows() {
+  tallest = each(0, 4)
+  var left = copy supply, cost = 0, heights = supply.map(_ => i128(rng.between(0, tallest)))
+  for at, flow in freight.cheapest_flows(edit heights) {
     expect 0 <= flow <= links[at].limit
     left[links[at].a] -= flow
     left[links[at].b] += flow

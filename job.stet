@@ -3,7 +3,7 @@
 part proofs/job
 
 import ./network { Link, are_valid_links, joins }
-import ./pipes { inflow }
+import ./pipes { inflow, total_of }
 import ./regions { outflow, region_is_conserved, sum_inside }
 import ./rounds { Transfer, carried, holds_reserves, received, sent, units_in, uses_of }
 
@@ -23,6 +23,24 @@ pub fn Job.spare(self) -> Int {
   claim never panics
 
   @loads.sum() - @least.sum()
+}
+
+// Lets each node pass what it keeps beyond its least to one more node, the pool.
+pub fn Job.links_to_pool(self) -> List<Link> {
+  claim never panics
+
+  List.filled_by(@room.size, node => Link { a: node, b: @room.size, limit: @room[node] })
+}
+
+// What each node has beyond its least, and last the pool's demand for all that's spare.
+pub fn Job.supply(self) -> List<Int> {
+  proved require @is_for_group()
+  claim never panics
+  claim result.size == @loads.size + 1 and result.sum() == 0 and total_of(result) <= Int.max_value()
+
+  surplus = List.filled_by(@loads.size, node => @loads[node] - @least[node])
+  prove surplus.sum() == @loads.sum() - @least.sum() and total_of(surplus) <= @loads.sum()
+  surplus + [-@spare()]
 }
 
 pub spec fn Job.is_valid(self) -> Bool {

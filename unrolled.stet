@@ -11,6 +11,7 @@
 part proofs/unrolled
 
 import ./freight { Delivery, Freight, are_within_limits }
+import ./guess { guess_heights }
 import ./job {
   Job, Plan, are_over_links, are_tidy, at_a, at_b, backward, crossings, ends_add_up, fits_links,
   forward, gained, held_after, inflow_by_ends, is_never_short, keeps_reserve, last_round_counts,
@@ -45,7 +46,8 @@ pub fn cheapest_rounds(job: Job, deadline: Deadline) -> List<List<Transfer>>? {
 
   freight = unroll(job, deadline)
   if not freight.can_be_delivered() { return none }
-  flows = freight.cheapest_flows()
+  var heights = guess_heights(job, deadline, freight.supply.size)
+  flows = freight.cheapest_flows(edit heights)
   width = job.loads.size + 2 * job.links.size
   var rounds = List<List<Transfer>>()
   for at in 0..deadline {

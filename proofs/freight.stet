@@ -181,3 +181,13 @@ proof fn raising_adds(surplus: [Int], is_inside: [Bool], heights: [Int], raised:
     amount * raised[node] == amount * heights[node] + if is_inside[node] { amount } else { 0 }
   }
 }
+
+proof fn estimate_has_floor(freight: Freight, flows: [Int], surplus: [Int], heights: [Int]) {
+  require freight.suits(flows, heights), freight.leaves(flows, surplus)
+  require every height in heights { 0 <= height <= highest_start }
+  claim freight.estimate(flows, surplus, heights) >= -highest_start * Int.max_value()
+
+  sum_by_sign(surplus)
+  prove every node, amount in surplus { -highest_start * max(-amount, 0) <= amount * heights[node] }
+  prove total_height(surplus, heights) >= -highest_start * lack_of(surplus)
+}

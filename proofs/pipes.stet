@@ -91,7 +91,7 @@ spec fn degree(links: [Link], node: Int) -> Int {
   links.count(link => link.is_open() and (link.a == node or link.b == node))
 }
 
-proof fn one_flow_changes(links: [Link], flows: [Int], at: Int, flow: Int, node_count: Int) {
+pub proof fn one_flow_changes(links: [Link], flows: [Int], at: Int, flow: Int, node_count: Int) {
   spec changed = flows.with_item_at(at, flow)
 
   require flows.size == links.size, 0 <= at < links.size
