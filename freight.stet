@@ -4,7 +4,7 @@
 // drops by less, so no other flow could lose that height as cheaply. The nodes whose surplus is
 // stuck are raised by 1, until none is left. How often depends on the routes, not on the amounts.
 
-part filling, proofs/freight
+part filling, leaps, proofs/freight
 
 import ./network { Link, are_valid_links }
 import ./pipes { Pipes, gain, inflow, is_conserved, lack_of, one_flow_changes, total_of }
@@ -50,12 +50,12 @@ pub fn Freight.cheapest_flows(self, edit heights: List<i128>) -> List<Int> {
   spec start = @estimate(flows, surplus, heights)
   proof estimate_has_floor(self, flows, surplus, heights)
   proof no_delivery_costs_less(self, flows, surplus, heights)
-  spec var passes = 0
+  var passes = i128(0)
   while surplus.any(amount => amount > 0) {
     invariant @suits(flows, heights) and @leaves(flows, surplus)
     invariant 0 <= passes <= @highest_cost() - start + 1
     invariant total_of(surplus) == 0 or start + passes <= @estimate(flows, surplus, heights)
-    invariant every height in heights { 0 <= height <= highest_start + passes }
+    invariant every height in heights { 0 <= height <= highest_start + passes * (1 + highest_leap) }
     decreases @highest_cost() - start + 1 - passes
 
     prove total_of(surplus) > 0
@@ -64,7 +64,8 @@ pub fn Freight.cheapest_flows(self, edit heights: List<i128>) -> List<Int> {
     raised = List.filled_by(heights.size, node => heights[node] + Int(is_cut_off[node]))
     proof raising_adds(surplus, is_cut_off, heights, raised)
     heights = raised
-    spec passes += 1
+    passes += 1
+    if passes % passes_per_leap == 0 { @leap(edit heights, flows, surplus) }
   }
 
   proof all_is_delivered(surplus)

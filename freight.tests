@@ -33,6 +33,18 @@ test "a start is dropped if it would fill links with more than an Int holds" {
   expect freight.cheapest_flows(edit heights) == [0, 1]
 }
 
+test "one leap gives every surplus a way to a demand, even by taking back a flow" {
+  freight = Freight {
+    links: [link(1, 0, 9), link(2, 1, 9), link(3, 2, 9), link(3, 4, 1)],
+    is_paid: [true, true, true, false],
+    supply: [-2, 1, 0, 1, 0],
+  }
+
+  var heights = List.filled(5, i128(0))
+  freight.leap(edit heights, [0, 0, 0, 1], [-2, 1, 0, 0, 1])
+  expect heights == [0, 1, 2, 3, 3]
+}
+
 test "random freight costs what the graph library's cheapest flow does" (seed: Int) {
   var rng = random.new(seed)
   (last, total) = (rng.between(1, 9), rng.below(12))

@@ -182,6 +182,17 @@ proof fn raising_adds(surplus: [Int], is_inside: [Bool], heights: [Int], raised:
   }
 }
 
+proof fn leaping_takes_nothing(surplus: [Int], heights: [Int], raised: [Int]) {
+  require heights.size == surplus.size, raised.size == surplus.size
+  require every node, height in heights {
+    raised[node] == height or (raised[node] > height and surplus[node] >= 0)
+  }
+
+  claim total_height(surplus, raised) >= total_height(surplus, heights)
+
+  prove every node, amount in surplus { amount * heights[node] <= amount * raised[node] }
+}
+
 proof fn estimate_has_floor(freight: Freight, flows: [Int], surplus: [Int], heights: [Int]) {
   require freight.suits(flows, heights), freight.leaves(flows, surplus)
   require every height in heights { 0 <= height <= highest_start }
