@@ -5,7 +5,13 @@ import ./network { Deadline, Link, latest_deadline, too_many_rounds }
 import ./pipes { Pipes, total_of }
 import ./reach { travel_rounds }
 import ./regions { sum_by_sign, sum_inside }
-import ./unrolled { can_meet }
+import ./unrolled { late_units }
+
+// Aiming usually saves half the trials, but could also creep up on the answer a round at a time.
+const most_aims = 5
+
+// A deadline that was tried, and how many units were late for it.
+type Miss { deadline: Deadline, late: Int }
 
 // Takes the first deadline that isn't plainly hopeless. Returns none if even the latest can't be
 // met.
@@ -20,18 +26,45 @@ pub fn earliest_deadline(job: Job, first: Deadline) -> Deadline? {
   }
 
   // A trial is costly, and the answer is usually close to what's plainly needed. So this steps
-  // up from there, twice as far each time, and only then halves the range.
+  // up from there, twice as far each time, and only then halves the range. Where the misses point
+  // to a deadline, it aims for that instead.
   var needed = first, enough = too_many_rounds
+  var misses = List<Miss>(), aims = 0
   while needed < enough {
     // The answer is always from `needed` to `enough`.
     invariant first <= needed <= enough <= too_many_rounds and not job.is_possible_by(needed - 1)
     invariant enough == too_many_rounds or job.is_possible_by(enough)
 
-    trial = min(needed + (needed - first), (needed + enough) / 2)
-    if can_meet(job, trial) { enough = trial } else { needed = trial + 1 }
+    var trial = min(needed + (needed - first), (needed + enough) / 2)
+    if aims < most_aims
+        and likely_deadline(misses) is some(aim)
+        and needed <= aim <= min(enough, 3 * needed) {
+      trial = min(aim, enough - 1)
+      aims += 1
+    }
+
+    late = late_units(job, trial)
+    if late == 0 {
+      enough = trial
+    } else {
+      needed = trial + 1
+      misses.push(Miss { deadline: trial, late })
+    }
   }
 
   if enough == too_many_rounds { none } else { enough }
+}
+
+// Returns when no units would be late, if they kept dwindling as they did over the last two misses.
+fn likely_deadline(misses: [Miss]) -> Deadline? {
+  claim never panics
+
+  [.., before, last] = misses else return none
+  if not (0 < last.late < before.late) { return none }
+  gained = before.late - last.late
+  Deadline.of(
+    last.deadline + (i128(last.late) * (last.deadline - before.deadline) + gained - 1) / gained
+  )
 }
 
 // Tries sooner deadlines first, so that a group is unrolled little further than its fewest rounds.
@@ -46,7 +79,7 @@ pub fn can_finish_by(job: Job, deadline: Deadline) -> Bool {
     invariant needed >= 0 and not job.is_possible_by(needed - 1)
 
     trial = min(needed + needed / 4, deadline)
-    if can_meet(job, trial) { return true }
+    if late_units(job, trial) == 0 { return true }
     needed = trial + 1
   }
 

@@ -23,6 +23,14 @@ test "a group can finish by its fewest rounds or any later deadline" {
   expect can_finish_by(relay(30, 20, 1), deadline) == (deadline >= 49)
 }
 
+test "the misses only point to a deadline if fewer units were late for the last" {
+  first = Miss { deadline: 10, late: 900 }
+  expect likely_deadline([first, Miss { deadline: 12, late: 700 }]) == 19
+  expect likely_deadline([first, Miss { deadline: 12, late: 701 }]) == 20
+  expect likely_deadline([first, Miss { deadline: 12, late: each(899, 900) }]) is none
+  expect likely_deadline([first]) is none
+}
+
 test "the search ends at the latest deadline" {
   expect earliest(relay(998, 3, 1)) == 1000
   expect earliest(relay(each(999, 1000, 1001, Int.max_value()), 3, 1)) is none

@@ -16,11 +16,12 @@ import ./regions {
 // Here a link only carries units from a to b. A negative supply is a demand.
 pub data Freight { links: List<Link>, is_paid: List<Bool>, supply: List<Int> }
 
-pub fn Freight.can_be_delivered(self) -> Bool {
+// Returns how much of the supply can't be delivered.
+pub fn Freight.shortfall(self) -> Int {
   proved require @is_valid()
   claim never panics
   claim terminates
-  claim result == @has_delivery()
+  claim result >= 0 and (result == 0) == @has_delivery()
 
   proof sum_by_sign(@supply)
   var pipes = Pipes.new(@links, @supply)
@@ -32,7 +33,7 @@ pub fn Freight.can_be_delivered(self) -> Bool {
 
   is_cut_off = pipes.drain()
   proof drained_if_possible(self, pipes, is_cut_off)
-  pipes.total_surplus() == 0
+  pipes.total_surplus()
 }
 
 // Returns the flow over each link, and leaves the heights that suit it. Any will do to start from,

@@ -4,9 +4,9 @@ import random
 fn link(a: Int, b: Int, limit: Int) -> Link { Link { a, b, limit } }
 
 test "a link only carries units forward, and within its limit" {
-  expect Freight { links: [link(0, 1, 3)], is_paid: [true], supply: [3, -3] }.can_be_delivered()
-  blocked = each(link(1, 0, 3), link(0, 1, 2))
-  expect not Freight { links: [blocked], is_paid: [true], supply: [3, -3] }.can_be_delivered()
+  expect Freight { links: [link(0, 1, 3)], is_paid: [true], supply: [3, -3] }.shortfall() == 0
+  (blocked, left) = each((link(1, 0, 3), 3), (link(0, 1, 2), 1))
+  expect Freight { links: [blocked], is_paid: [true], supply: [3, -3] }.shortfall() == left
 }
 
 test "a free route is filled before a paid one, however large the amounts are" {
@@ -60,7 +60,7 @@ test "random freight costs what the graph library's cheapest flow does" (seed: I
   edges = links.map(made => (made.a, made.b))
   reference = graph.Network.from_edges(last + 1, edges) else panic("every node exists")
   expected = reference.min_cost_flow(0, last, links.map(made => u32(made.limit)), costs, total)
-  expect freight.can_be_delivered() == (expected.total == total)
+  expect freight.shortfall() == total - expected.total
   if expected.total < total { return }
 
   tallest = each(0, 4)

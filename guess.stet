@@ -20,7 +20,7 @@ pub fn guess_heights(job: Job, deadline: Deadline, count: Size) -> List<i128> {
   var heights = List.filled(pool + 1, i128(0))
   if deadline >= shortest_guessed {
     freight = single_copy(job, deadline)
-    if freight.can_be_delivered() { _ = freight.cheapest_flows(edit heights) }
+    if freight.shortfall() == 0 { _ = freight.cheapest_flows(edit heights) }
   }
 
   List.filled_by(count, node => if node < pool * (deadline + 1) {

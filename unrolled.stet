@@ -23,13 +23,14 @@ import ./pipes { inflow, total_of }
 import ./regions { sum_inside }
 import ./rounds { Transfer, received, sent, units_in, uses_of }
 
-pub fn can_meet(job: Job, deadline: Deadline) -> Bool {
+// Returns how many units can't get where they're needed in time.
+pub fn late_units(job: Job, deadline: Deadline) -> Int {
   proved require job.is_for_group()
   claim never panics
   claim terminates
-  claim result == job.is_possible_by(deadline)
+  claim result >= 0 and (result == 0) == job.is_possible_by(deadline)
 
-  unroll(job, deadline).can_be_delivered()
+  unroll(job, deadline).shortfall()
 }
 
 pub fn cheapest_rounds(job: Job, deadline: Deadline) -> List<List<Transfer>>? {
@@ -45,7 +46,7 @@ pub fn cheapest_rounds(job: Job, deadline: Deadline) -> List<List<Transfer>>? {
   }
 
   freight = unroll(job, deadline)
-  if not freight.can_be_delivered() { return none }
+  if freight.shortfall() > 0 { return none }
   var heights = guess_heights(job, deadline, freight.supply.size)
   flows = freight.cheapest_flows(edit heights)
   width = job.loads.size + 2 * job.links.size

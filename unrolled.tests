@@ -9,8 +9,8 @@ fn described(job: Job, deadline: Deadline) -> List<Text>? {
 test "an empty relay can only pass units on in the round after they arrive" {
   links = [link(0, 1, 9), link(2, 1, 9)]
   job = Job { links, loads: [4, 0, 0], reserves: [0, 0, 0], least: [0, 0, 4], room: [0, 0, 0] }
-  expect not can_meet(job, 1) and described(job, 1) is none
-  expect can_meet(job, 2) and described(job, 2) == ["0>1:4", "1>2:4"]
+  expect late_units(job, 1) == 4 and described(job, 1) is none
+  expect late_units(job, 2) == 0 and described(job, 2) == ["0>1:4", "1>2:4"]
 }
 
 test "a detour only takes what the direct link can't carry in time" {
