@@ -60,10 +60,10 @@ pub fn Jobs.plain_needs(self, may_have_slow_links: [Bool], deadline: Deadline) -
   claim if succeeds { @are_needed(result) } else { not @whole.is_possible_by(deadline) }
 
   var needs = List.filled(@groups.size, 0)
-  for group, named in @groups {
+  for group, links in @link_roster.members {
     invariant @are_needed(needs)
 
-    if named != group { continue }
+    if links.is_empty() { continue }
     job = @job_of(group)
     needed = if may_have_slow_links[group] { plainly_needed(job) } else { travel_rounds(job) }
     proof whole_needs_each_group(self, group, deadline)
