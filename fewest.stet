@@ -2,12 +2,12 @@
 
 import ./job { Job, Plan, border_is_slow, border_limit, held_after, loads_stay_in_range }
 import ./network { Deadline, Link, latest_deadline, too_many_rounds }
-import ./pipes { Pipes, total_of }
+import ./pipes { Pipes }
 import ./reach { travel_rounds }
 import ./regions { sum_by_sign, sum_inside }
 import ./unrolled { late_units }
 
-// Aiming usually saves half the trials, but could also creep up on the answer a round at a time.
+// Aiming usually saves a few trials, but could also creep up on the answer a round at a time.
 const most_aims = 5
 
 // A deadline that was tried, and how many units were late for it.
@@ -27,7 +27,7 @@ pub fn earliest_deadline(job: Job, first: Deadline) -> Deadline? {
 
   // A trial is costly, and the answer is usually close to what's plainly needed. So this steps
   // up from there, twice as far each time, and only then halves the range. Where the misses point
-  // to a deadline, it aims for that instead.
+  // to a deadline, it aims for that instead, unless a wrong aim would take far too much memory.
   var needed = first, enough = too_many_rounds
   var misses = List<Miss>(), aims = 0
   while needed < enough {

@@ -4,7 +4,6 @@
 import ./freight { Freight }
 import ./job { Job }
 import ./network { Deadline, Link }
-import ./pipes { total_of }
 
 // With fewer rounds than this, a single copy isn't much less work than all of them.
 const shortest_guessed = 4
