@@ -88,9 +88,9 @@ judged among the plans that keep the reserves.
 
 A node keeps less than its reserve in two cases, and the plan's `reserves` shows how much:
 - **It starts with less.** Its starting load then counts as its reserve throughout.
-- **Its target is less.** Ending level comes first, so the node gives up its surplus for good, and
-  its target counts as its reserve throughout. A deadline never makes a reserve give way further
-  than the ordinary plan does.
+- **Its target is less.** Ending level comes first, so its target counts as its reserve from the
+  first round, and you can retire a node without editing its reserve. A deadline never makes a
+  reserve give way further than the ordinary plan does.
 
 ## The interface
 | Name | What it is |
@@ -130,33 +130,63 @@ alone. All groups start in the first round, and share one list of rounds. For th
    reserve and its links allow. One that's short serves long chains of relays and slow links first.
    This isn't always the fewest rounds possible.
 
-Planning took under a second for each network of 10,000 nodes that was tried. For 100,000, it took
-up to about 5 seconds for a chain or a ring, 9 for a ladder, 15 for a mesh, and 35 for a grid or a
-long band a few nodes wide. Those were on a busy machine, and a quiet one took half as long. After
-planning, a round takes time in proportion to its transfers.
+`plan_by` first looks for a group that's plainly hopeless, and then goes through the ordinary plan,
+up to the deadline. If that's in time, it adds nothing more, on a network of any size. A group
+that's late is unrolled, with a copy of its nodes for each round, and its rounds are the cheapest
+flow through those copies. They're all worked out at once. `fewest_rounds` unrolls each group for
+the rounds that it plainly needs, and searches up from there. The work grows with a group's links
+times its rounds, not with its loads. If rounding a share down would cut into a reserve,
+`fewest_rounds` first finds the ordinary targets too.
 
-`plan_by` first goes through the ordinary plan, up to the deadline. If that's in time, the one
-pass is all that it adds, on a network of any size. A group that's late is unrolled, with a copy of
-its nodes for each round, and its rounds are the cheapest flow through those copies. They're all
-worked out at once. `fewest_rounds` unrolls each group for the rounds that its bottleneck needs, and
-searches up from there. The work grows with a group's links times its rounds, not with its loads. If
-rounding a share down would cut into a reserve, `fewest_rounds` first finds the ordinary targets too.
+## Time and memory
+These times were measured with three of the machine's four cores busy, mostly by the scripts in
+test/ and slow/.
 
-These times are for either call, on chains, bands, grids, meshes and racks, with loads counted in
-bytes. The slowest of all was a fast chain with slow shortcuts, on a busy machine.
+**The ordinary plan** took under half a second for each network of 10,000 nodes that was tried. For
+100,000, it took up to about 3 seconds for a chain or a ring, 5 for a ladder, 9 for a mesh, 15 for a
+long band a few nodes wide, and 16 for a grid. The two bands in test/bands.stet whose odd nodes hold
+rising loads took 4 and 3 seconds. After planning, a round takes time in proportion to its
+transfers.
+
+**Deadlines.** These times are for either call, on chains, bands, grids, meshes and racks, with and
+without reserves, and with loads counted in bytes.
 
 | Nodes | Links | Rounds | Median | Slowest |
 |-|-|-|-|-|
-| 100 | 300 | 100 | 0.03 s | 0.2 s |
-| 1,000 | 3,000 | 100 | 0.8 s | 38 s |
-| 100 | 300 | 1,000 | 2.5 s | 24 s |
+| 100 | 300 | 100 | 0.04 s | 0.2 s |
+| 1,000 | 3,000 | 100 | 0.8 s | 4 s |
+| 100 | 300 | 1,000 | 1.2 s | 11 s |
 
-The larger two took up to 130 MB, or about 430 bytes for each link in each round. No group is
-refused for its size, so a late one that's very large can run out of memory. A deadline that the
-links are plainly too slow for is refused without unrolling that group.
+A fast chain with slow shortcuts and uneven loads is slower, as the last four rows here show. Those
+are from slow/racks.stet, and have 1,000 nodes and about 3,000 links.
 
-Reserves made little difference to those times, apart from the chain with shortcuts. With every node
-keeping its whole share, that took 51 seconds for 100 nodes and 1,000 rounds.
+| Network | Fewest rounds | `fewest_rounds` | `plan_by`, for that many |
+|-|-|-|-|
+| A chain of 1,000 with any loads | 90 | 0.6 s | 1 s, and the same for 100 |
+| A half-full grid of 100, with reserves | 901 | 6 to 9 s | 3 s |
+| Stocked racks, with reserves | 91 | 12 s | 11 s, and 2 s to refuse 90 |
+| Random racks | 38 to 85 | up to 14 s | up to 11 s, and 14 s for 100 |
+| Bare racks | 132 | 9 s | 20 s |
+| A widening chain | 274 | 30 s | 73 s |
+
+Loads that add up to nearly the largest Int can take longer: `plan_by` then took 20 seconds on the
+stocked racks.
+
+**Memory.** A late group takes about 270 to 430 bytes for each link in each round, even if only one
+link is slow. No group is refused for its size, so a late one that's very large can run out of
+memory. **A tighter deadline saves that memory.** A grid of 10,000 nodes with one slow link took
+5.4 GB for a deadline of 1,000, and 22 MB for its fewest rounds, which is 2.
+
+**Quick refusals.** A deadline is plainly hopeless, and is refused without unrolling that group, if:
+- the group's links couldn't carry enough in that many rounds, even if no relay had to wait, or
+- a node is a whole unit or more below its share, and no other node within that many links holds
+  anything.
+
+A chain of 100,000 nodes with all its load at one end was refused by either call in about 0.1
+seconds and 75 MB. The group may be listed anywhere. But the refusal names the lowest node that
+can't meet the deadline, so each earlier group whose ordinary plan is late is unrolled for about its
+own fewest rounds. After that grid, a hopeless group was refused in 0.02 seconds. Any other refusal
+may cost as much as a plan.
 
 ## What's proved
 These hold for every network, as long as memory doesn't run out. proved.stet states them for a whole
@@ -236,3 +266,5 @@ call `plan`. Have it say `must only panic explicitly`.
 - Which link a node serves first when it's short.
 - The wording of each `Problem`.
 - How long planning takes, by the scripts in test/ and slow/.
+- That every plainly hopeless deadline is refused in little time and memory. What's proved is that
+  no such refusal is wrong.
