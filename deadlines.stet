@@ -61,8 +61,6 @@ pub fn Jobs.plain_needs(self, may_have_slow_links: [Bool], deadline: Deadline) -
 
   var needs = List.filled(@groups.size, 0)
   for group, links in @link_roster.members {
-    invariant @are_needed(needs)
-
     if links.is_empty() { continue }
     job = @job_of(group)
     needed = if may_have_slow_links[group] { plainly_needed(job) } else { travel_rounds(job) }
@@ -92,7 +90,6 @@ pub fn Jobs.first_to_miss(
   // Going through the rounds takes time too, so the groups that aren't in doubt are left out.
   is_left_out = @groups.map(group => group >= hopeless.group or is_late[group])
   reserves = copy ordinary.reserves
-  proof groups_may_be_idle(ordinary, is_left_out)
   ordinary.follow([], is_left_out, reserves)
   if ordinary.round_after(deadline) is some(overrun) { @mark_senders(edit is_late, overrun) }
 
@@ -132,6 +129,8 @@ pub fn Jobs.fewest_rounds(self, needs: [Int]) -> Deadline fails Problem {
   for group, named in @groups {
     // The network can't be faster than its slowest group, and the others can wait for that.
     invariant not @whole.is_possible_by(slowest - 1)
+
+    // Each group so far can be level by then.
     invariant every done in 0..group {
       @groups[done] != done or @own_job(done).is_possible_by(slowest)
     }

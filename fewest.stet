@@ -33,6 +33,8 @@ pub fn earliest_deadline(job: Job, first: Deadline) -> Deadline? {
   while needed < enough {
     // The answer is always from `needed` to `enough`.
     invariant first <= needed <= enough <= too_many_rounds and not job.is_possible_by(needed - 1)
+
+    // Only a deadline that was met counts as enough.
     invariant enough == too_many_rounds or job.is_possible_by(enough)
 
     var trial = min(needed + (needed - first), (needed + enough) / 2)
@@ -76,8 +78,6 @@ pub fn can_finish_by(job: Job, deadline: Deadline) -> Bool {
 
   var needed = plainly_needed(job)
   while needed <= deadline {
-    invariant needed >= 0 and not job.is_possible_by(needed - 1)
-
     trial = min(needed + needed / 4, deadline)
     if late_units(job, trial) == 0 { return true }
     needed = trial + 1
@@ -109,14 +109,9 @@ fn bottleneck_rounds(job: Job) -> Int {
   supply = job.supply()
   proof sum_by_sign(supply)
   var pipes = Pipes.new(job.links + job.links_to_pool(), supply), rounds = 0
-  for node, room in job.room {
-    invariant every at in 0..job.links.size { pipes.capacities[at] == (0, 0) }
-
-    pipes.set_capacities(job.links.size + node, room, 0)
-  }
+  for node, room in job.room { pipes.set_capacities(job.links.size + node, room, 0) }
 
   loop {
-    invariant 0 <= rounds <= too_many_rounds and not job.is_possible_by(rounds - 1)
     invariant every at, link in job.links { is_within(pipes.capacities[at], link.limit * rounds) }
     decreases too_many_rounds - rounds
 

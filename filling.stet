@@ -17,10 +17,8 @@ fn Freight.start_from(self, edit heights: List<i128>) -> (List<Int>, List<Int>) 
   if heights.all(height => 0 <= height <= highest_start) {
     (flows, left) = @fill_links(heights)
     if fits_an_int(left) {
-      proof sum_by_sign(left)
       prove every amount in left { -lack_of(left) <= amount <= total_of(left) }
       surplus = left.map(amount => Int(amount))
-      prove surplus == left
       return (flows, surplus)
     }
   }
@@ -43,9 +41,6 @@ fn Freight.fill_links(self, heights: [i128]) -> (List<Int>, List<i128>) {
     invariant are_within_limits(flows, @links)
       and is_conserved(left, @supply, @links, flows)
       and left.sum() == 0
-    invariant every i, flow in flows {
-      flow == if i < at and @profit(heights, i) > 0 { @links[i].limit } else { 0 }
-    }
 
     invariant every amount in left {
       -(at + 2) * Int.max_value() <= amount <= (at + 2) * Int.max_value()
@@ -57,10 +52,6 @@ fn Freight.fill_links(self, heights: [i128]) -> (List<Int>, List<i128>) {
   }
 
   for at, link in @links {
-    invariant @suits(flows, heights)
-      and is_conserved(left, @supply, @links, flows)
-      and left.sum() == 0
-    invariant every i in at..flows.size { flows[i] == 0 or @profit(heights, i) > 0 }
     invariant every amount in left {
       -(@links.size + at + 2) * Int.max_value()
         <= amount

@@ -23,11 +23,6 @@ fn Freight.leap(self, edit heights: List<i128>, flows: [Int], surplus: [Int]) {
   rises = @find_rises(heights, flows, surplus)
   raised = List.filled_by(heights.size, node => heights[node] + rises[node])
   for at, link in @links {
-    invariant every i in 0..at {
-      (@profit(raised, i) >= 0 or flows[i] == 0)
-        and (@profit(raised, i) <= 0 or flows[i] == @links[i].limit)
-    }
-
     profit = raised[link.a] - raised[link.b] - Int(@is_paid[at])
     if (profit < 0 and flows[at] > 0) or (profit > 0 and flows[at] < link.limit) { return }
   }
@@ -49,8 +44,6 @@ fn Freight.find_rises(self, heights: [i128], flows: [Int], surplus: [Int]) -> Li
   var rises = surplus.map(amount => if amount < 0 { 0 } else { highest_leap })
   var queue = Heap<Step>(), highest = 0
   for node, amount in surplus {
-    invariant every step in queue.items() { step.node < surplus.size }
-
     if amount < 0 { queue.push(Step { node, rise: 0 }, is_lower) }
   }
 
@@ -68,8 +61,6 @@ fn Freight.find_rises(self, heights: [i128], flows: [Int], surplus: [Int]) -> Li
     var next = ways.latest[node]
     while next is some(at) {
       invariant are_rises(rises, surplus) and rises.sum() + queue.size <= work
-      invariant every step in queue.items() { step.node < surplus.size }
-      invariant (next else -1) < ways.all.size
       decreases 1 + (next else -1)
 
       Way { link, from, earlier } = ways.all[at]
@@ -103,8 +94,6 @@ fn Freight.list_ways(self, flows: [Int]) -> Ways {
 
   var all = List<Way>(), latest = List<Size?>.filled(@supply.size, none)
   for at, link in @links {
-    invariant @are_ways(all, latest)
-
     if flows[at] < link.limit {
       all.push(Way { link: at, from: link.a, earlier: latest[link.b] })
       latest[link.b] = all.size - 1

@@ -2,10 +2,8 @@
 
 part proofs/reach
 
-import ./job {
-  Job, Plan, are_over_links, gained, held_after, is_never_short, last_round_counts, never_overdrawn,
-}
-import ./network { Link, are_valid_links, joins, too_many_rounds }
+import ./job { Job, Plan, are_over_links, held_after, is_never_short }
+import ./network { Link, are_valid_links, too_many_rounds }
 import ./pipes { Pipes }
 import ./regions { sum_inside }
 import ./rounds { Transfer, received, sent }
@@ -31,9 +29,7 @@ pub fn travel_rounds(job: Job) -> Int {
     distances[node]
   })
 
-  for at, link in job.links {
-    invariant are_gaps(gaps, nearest, distances, job.loads, job.links[..at])
-
+  for link in job.links {
     (a, b) = (nearest[link.a], nearest[link.b])
     if a == b { continue }
     gap = distances[link.a] + 1 + distances[link.b]
@@ -43,8 +39,6 @@ pub fn travel_rounds(job: Job) -> Int {
 
   var furthest = 0
   for node, gap in gaps {
-    invariant 0 <= furthest <= too_many_rounds and not job.is_possible_by(furthest - 1)
-
     if job.loads[node] >= job.least[node] { continue }
     proof gap_takes_time(job, gaps, nearest, distances, node)
     furthest = max(furthest, gap)
@@ -79,7 +73,6 @@ fn find_holders(job: Job) -> Holders {
     spec left = distances.sum() + queue.size
     for at, arc in pipes.arcs_from(node) {
       invariant are_holders(nearest, distances, job.loads) and distances.sum() + queue.size <= left
-      invariant every each in queue.items() { each < distances.size }
       invariant has_looked(distances, queue.items(), job.links, node)
       invariant every done in pipes.links_from(node)[..at] {
         max(distances[job.links[done].a], distances[job.links[done].b]) <= distances[node] + 1

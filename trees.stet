@@ -34,9 +34,6 @@ fn Pipes.merge_trees(edit self, take search: Search) {
   }
 
   while trees.steps_left > 0 and trees.search.queue.pop_front() is some(root) {
-    invariant @has_network_of(old self)
-      and @capacities == old @capacities
-      and @is_as_level_as(old self)
     invariant @can_walk(trees)
     decreases max(trees.steps_left, 0)
 
@@ -118,9 +115,6 @@ fn Pipes.pass_up(edit self, edit trees: Trees, first: Size) {
 
   var node = first
   while trees.steps_left > 0 and @surplus[node] > 0 {
-    invariant @has_network_of(old self)
-      and @capacities == old @capacities
-      and @is_as_level_as(old self)
     invariant @can_walk(trees) and node < @surplus.size
 
     trees.steps_left -= 1

@@ -596,8 +596,3 @@ proof fn all_crossings_are_needed(
     flows_are_needed(rounds, plan.rounds)
   }
 }
-
-proof fn groups_may_be_idle(rounds: Rounds, is_idle: [Bool]) {
-  require is_idle.size == rounds.loads.size, are_among([], is_idle, rounds.links)
-  claim is_timetable([], is_idle, rounds.loads, rounds.reserves, rounds.links)
-}

@@ -189,8 +189,6 @@ proof fn leaping_takes_nothing(surplus: [Int], heights: [Int], raised: [Int]) {
   }
 
   claim total_height(surplus, raised) >= total_height(surplus, heights)
-
-  prove every node, amount in surplus { amount * heights[node] <= amount * raised[node] }
 }
 
 proof fn estimate_has_floor(freight: Freight, flows: [Int], surplus: [Int], heights: [Int]) {

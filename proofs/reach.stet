@@ -61,11 +61,8 @@ proof fn gap_takes_time(job: Job, gaps: [Int], nearest: [Size], distances: [Int]
   } by {
     climbing_takes_time(plan.rounds, job.links, job.loads, hill)
     ends = held_after(job.loads, plan.rounds)
-    prove every node, load in ends { load >= 0 } by {
-      never_overdrawn(plan.rounds, job.links, node, job.loads[node])
-    }
+    prove every node, load in ends { load >= 0 }
 
-    counts_each(ends, above(hill, plan.rounds.size), short)
     counts_each(job.loads, above(hill, 0), short)
   }
 }
@@ -110,19 +107,12 @@ proof fn climbing_takes_time(
       is_never_short(earlier, node, load)
         and sent(last, node) <= before[node]
         and after[node] == before[node] - sent(last, node) + received(last, node)
-    } by {
-      last_round_counts(rounds, node, load)
     }
 
     climbing_takes_time(earlier, links, loads, heights)
     (outer, inner) = (above(heights, earlier.size), above(heights, rounds.size))
-    prove every each in last {
-      each.amount > 0 and (inner.get(each.to) != true or outer.get(each.from) == true)
-    }
 
     only_fed_from(last, before, after, outer, inner)
-  } else {
-    prove held_after(loads, rounds) == loads
   }
 }
 
@@ -149,11 +139,6 @@ proof fn only_fed_from(
   claim sum_inside(after, inner) <= sum_inside(before, outer)
 
   nodes_add_up(round, before, after, outer, inner, before.size)
-  sum_le(
-    round,
-    each => if each.to < inner.size and inner[each.to] { each.amount } else { 0 },
-    each => if each.from < outer.size and outer[each.from] { each.amount } else { 0 },
-  )
 }
 
 proof fn nodes_add_up(
