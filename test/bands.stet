@@ -1,10 +1,9 @@
 // Checks that the ordinary plan for a long band is ready well inside a minute.
 import leveling { Link, Node }
-import random
 
-const node_count = 100_000
+pub const node_count = 100_000
 
-fn band(width: Int) -> List<Link> {
+pub fn band(width: Int) -> List<Link> {
   var links = List<Link>()
   for b in 1..node_count {
     if b % width > 0 { links.push(Link { a: b - 1, b, limit: 1_000_000_000 }) }
@@ -14,7 +13,7 @@ fn band(width: Int) -> List<Link> {
   links
 }
 
-fn timed_targets(name: Str, nodes: [Node], links: [Link]) -> List<Int> {
+pub fn timed_targets(name: Str, nodes: [Node], links: [Link]) -> List<Int> {
   start = Clock.monotonic()
   targets = leveling.plan(nodes, links).targets
   taken = Clock.monotonic() - start
@@ -27,19 +26,6 @@ fn odd_ones_rise(capacity: fn(Int) -> Int) -> List<Node> {
   List.filled_by(node_count, at => Node { load: at % 2 * at * 1_000_000, capacity: capacity(at) })
 }
 
-// Loads and capacities that repeat make units change lanes all along the band.
-pub fn check_random_pattern(seed: Int) {
-  var rng = random.new(seed)
-  (width, period) = (3 + 2 * rng.below(4), 2 << rng.below(2))
-  (rarity, scale) = (width * period * rng.between(10, 300), 1 << rng.between(12, 28))
-  nodes = List.filled_by(node_count, at => Node {
-    load: if at % period == 1 { at * scale } else { 0 },
-    capacity: 1 + Int(at % rarity == 0),
-  })
-
-  _ = timed_targets("{width} wide, with a load every {period}", nodes, band(width))
-}
-
 fn main() {
   nodes = odd_ones_rise(at => if at % 1000 == 0 { 2 } else { 1 })
   targets = timed_targets("a few double capacities", nodes, band(5))
@@ -50,5 +36,4 @@ fn main() {
 
   ruled = odd_ones_rise(at => 262_143 + ((at + 1) & -(at + 1)) / 49)
   _ = timed_targets("capacities by powers of 2", ruled, band(5))
-  for seed in 0..3 { check_random_pattern(seed) }
 }

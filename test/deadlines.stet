@@ -3,9 +3,9 @@
 import leveling { Link, Node }
 import random
 
-type Shape = chain | band | grid | mesh | racks
-type Pattern = heap | half_full | any_load | mostly_relays
-type Limits = alike | any_magnitude
+pub type Shape = chain | band | grid | mesh | racks
+pub type Pattern = heap | half_full | any_load | mostly_relays
+pub type Limits = alike | any_magnitude
 
 // Returns the earlier nodes that a node is linked to.
 fn neighbors(shape: Shape, node: Int, node_count: Int, edit rng: random.Rng) -> List<Int> {
@@ -97,7 +97,7 @@ pub fn check_calls(name: Str, nodes: [Node], links: [Link], deadline: Int, limit
   if not (tight == fewest and fewest <= used <= deadline) { panic("the answers don't agree") }
 }
 
-fn check_kind(
+pub fn check_kind(
   shape: Shape,
   limits: Limits,
   pattern: Pattern,
@@ -164,7 +164,6 @@ fn main() {
   check_size(100, 100, 5s)
   check_in_time(30_000)
 
-  // slow/deadlines.stet tries every kind at these sizes.
+  // slow/deadlines.stet tries every kind at this size.
   check_kind(:chain, :alike, :any_load, 1000, 100, 40s)
-  check_kind(:grid, :alike, :half_full, 100, 1000, 40s)
 }
