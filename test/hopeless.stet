@@ -74,14 +74,21 @@ fn random_desert(reach: Int, edit rng: random.Rng) -> Network {
   Network { nodes, links }
 }
 
+fn peak_memory() -> Int {
+  :ok(_, _, peak) = Process.resource_usage() else panic("memory can't be measured")
+  peak
+}
+
 fn check_call(name: Str, expected: Problem, call: fn() -> Int fails Problem) {
+  // A process begins with the peak of the one that started it.
+  most_memory = max(peak_memory(), 200_000_000)
   start = Clock.monotonic()
   answer = "{call()} rounds" catch problem { "{problem}" }
   taken = Clock.monotonic() - start
-  :ok(_, _, peak) = Process.resource_usage() else panic("memory can't be measured")
+  peak = peak_memory()
   Console.print("{name}: {answer}, in {taken.ms()} ms, with {peak / 1_000_000} MB so far")
   if answer != "{expected}" { panic("that isn't the right refusal") }
-  if taken > 2s or peak > 200_000_000 { panic("the refusal cost too much") }
+  if taken > 2s or peak > most_memory { panic("the refusal cost too much") }
 }
 
 fn Network.check_deadline(self, name: Str, node: Int, deadline: Int) {
