@@ -1,7 +1,6 @@
 import random
 import ./leveling { Link, Node, fewest_rounds, plan, plan_by }
-
-type Network { nodes: List<Node>, links: List<Link> }
+import ./helpers { Network, Outcome }
 
 // Each link is its two ends and its limit. Capacities are 1 unless they're given.
 fn make_network(loads: [Int], links: [(Int, Int, Int)], capacities: [Int] = []) -> Network {
@@ -65,37 +64,11 @@ test "a refusal names the lowest node, though a later group is more plainly too 
   expect network.within(1000) fails :too_soon(1, 1000)
 }
 
-data Outcome { targets: List<Int>, rounds: List<List<Transfer>> }
-
 fn Outcome.crossings(self) -> Int { @rounds.sum(round => round.sum(transfer => transfer.amount)) }
 
 // What goes from one node to another in each round.
 fn Outcome.sent(self, from: Int, to: Int) -> List<Int> {
   @rounds.map(round => round.sum(made => made.amount * Int(made.from == from and made.to == to)))
-}
-
-// Carries out a plan, and checks the rules of a round. Transfers are put in order of their links.
-fn Network.carry_out(self, take planned: Rounds) -> Outcome {
-  var loads = @nodes.map(node => node.load), done = List<List<Transfer>>()
-  kept = @kept_until(planned.targets)
-  expect planned.loads == loads and planned.reserves == kept
-  while planned.next() is some(round) {
-    expect not round.is_empty() and Set.of(round.map(transfer => transfer.link)).size == round.size
-    for transfer in round {
-      used = @links[transfer.link]
-      expect [Int(transfer.from), transfer.to][..].sorted() == [used.a, used.b][..].sorted()
-      expect used.a != used.b and 1 <= transfer.amount <= min(used.limit, loads[transfer.from])
-      loads[transfer.from] -= transfer.amount
-      expect loads[transfer.from] >= kept[transfer.from]
-    }
-
-    for transfer in round { loads[transfer.to] += transfer.amount }
-    expect planned.loads == loads
-    done.push(round.sorted_by(transfer => transfer.link))
-  }
-
-  expect planned.targets == loads and planned.next() is none
-  Outcome { targets: loads, rounds: done }
 }
 
 fn Network.ordinary(self) -> Outcome { @carry_out(plan(@nodes, @links)) }
@@ -325,11 +298,6 @@ fn random_group(node_count: Int, load: Int, edit rng: random.Rng) -> Network {
 
 fn Network.with_random_reserves(self, edit rng: random.Rng) -> Network {
   @reserving(@nodes.map(node => rng.between(0, node.load + 1)))
-}
-
-// What each node has to keep on its way to these loads.
-fn Network.kept_until(self, ends: [Int]) -> List<Int> {
-  List.filled_by(ends.size, at => min(@nodes[at].reserve, min(@nodes[at].load, ends[at])))
 }
 
 // Lists the level loads in which no reserve has given way further than in the ordinary plan.

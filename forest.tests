@@ -1,6 +1,5 @@
 import random
-
-fn link(a: Int, b: Int, limit: Int = 1) -> Link { Link { a, b, limit } }
+import ./helpers { chain, link }
 
 fn forest_of(links: [Link], node_count: Size) -> Forest {
   Forest.new(Pipes.new(links, List.filled(node_count, 0)))
@@ -24,7 +23,7 @@ test "along a chain, what has to cross each link changes by less than a step" (s
   surplus.push(-surplus.sum())
   step = rng.between(1, 200)
 
-  rough = forest_of(List.filled_by(20, at => link(at, at + 1)), 21).roughen(surplus, step)
+  rough = forest_of(chain(21), 21).roughen(surplus, step)
   expect rough.all(amount => amount % step == 0)
   for at in 0..=20 {
     expect (rough[at..].sum() - surplus[at..].sum()).abs() < step

@@ -1,7 +1,6 @@
 import graph
 import random
-
-fn link(a: Int, b: Int, limit: Int) -> Link { Link { a, b, limit } }
+import ./helpers { link }
 
 test "a link only carries units forward, and within its limit" {
   expect Freight { links: [link(0, 1, 3)], is_paid: [true], supply: [3, -3] }.shortfall() == 0

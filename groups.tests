@@ -1,4 +1,4 @@
-fn link(a: Int, b: Int, limit: Int = 1) -> Link { Link { a, b, limit } }
+import ./helpers { link }
 
 expect find_groups([], 0) == []
 

@@ -1,11 +1,6 @@
 import random
 import ./cheapest { ample_rounds, fewest_crossings }
-
-fn link(a: Int, b: Int, limit: Int) -> Link { Link { a, b, limit } }
-
-fn chain(node_count: Int) -> List<Link> {
-  List.filled_by(node_count - 1, at => link(at, at + 1, 1))
-}
+import ./helpers { Network, chain, described, link }
 
 fn equal_nodes(loads: [Int]) -> List<Node> { loads.map(load => Node { load }) }
 
@@ -81,20 +76,14 @@ test "the largest load can be moved whole, or a unit at a time" {
     Node { load: 0, capacity: 0 },
     Node { load: 0, capacity: most },
   ]
-  expect carry_out(nodes, [link(0, 1, most), link(2, 1, most), link(1, 2, most)]) == [0, 0, most]
+  expect ordinary_ends(nodes, [link(0, 1, most), link(2, 1, most), link(1, 2, most)])
+    == [0, 0, most]
   expect plan(nodes, [link(0, 1, 1), link(1, 2, 1)]).get(2)?.size == 2
 }
 
 // Returns the targets for one group on a chain, given each node's load and capacity.
 fn targets_of(members: [(Int, Int)]) -> List<Int> {
   plan(members.map(((load, capacity)) => Node { load, capacity }), chain(members.size)).targets
-}
-
-// Writes each round as text, with its transfers in the order of their links.
-fn described(take rounds: Rounds) -> List<Text> {
-  (take rounds).map(round => {
-    round.sorted_by(each => each.link).map(each => "{each.from}>{each.to}:{each.amount}").join(" ")
-  })
 }
 
 test "a spare unit stays where it is" {
@@ -211,7 +200,7 @@ test "a reserve gives way as far as its node's target, and no further" {
 
 test "a node with no capacity is emptied, whatever its reserve" {
   nodes = [Node { load: 2, capacity: 0, reserve: 2 }, Node { load: 0 }]
-  expect carry_out(nodes, chain(2)) == [0, 2]
+  expect ordinary_ends(nodes, chain(2)) == [0, 2]
 }
 
 // What follows is a referee that's written from the spec, and uses none of the package's helpers.
@@ -229,25 +218,22 @@ fn reachable_from(start: Int, links: [Link]) -> Set<Int> {
   found
 }
 
-// Carries out every round, checking each, and returns the loads that are left.
-fn carry_out(nodes: [Node], links: [Link]) -> List<Int> {
-  targets = plan(nodes, links).targets
-  kept = List.filled_by(nodes.size, at => min(nodes[at].reserve, min(nodes[at].load, targets[at])))
+// Carries out the ordinary plan, and returns the loads that are left. On top of the rules of any
+// round, it checks that each link is only used one way, and that no transfer is put off.
+fn ordinary_ends(nodes: [Node], links: [Link]) -> List<Int> {
+  given = Network { nodes, links }
+  outcome = given.carry_out(plan(nodes, links))
+  kept = given.kept_until(outcome.targets)
   var loads = nodes.map(node => node.load), senders = Map<Int, Int>()
 
   // Each link and end that had both room and units to spare in some round, so can't be needed
   // later.
   var idled = Set<(Int, Int)>()
-  for round in plan(nodes, links) {
-    expect not round.is_empty() and Set.of(round.map(transfer => transfer.link)).size == round.size
+  for round in outcome.rounds {
     for transfer in round {
-      used = links[transfer.link]
-      expect [Int(transfer.from), transfer.to][..].sorted() == [used.a, used.b][..].sorted()
-      expect 1 <= transfer.amount <= used.limit
       expect senders.get_or_insert(transfer.link, transfer.from) == transfer.from
       expect not idled.has((transfer.link, transfer.from))
       loads[transfer.from] -= transfer.amount
-      expect loads[transfer.from] >= kept[transfer.from]
     }
 
     for at, each_link in links {
@@ -277,7 +263,7 @@ fn referee(nodes: [Node], links: [Link]) {
     }
   }
 
-  ends = carry_out(nodes, links)
+  ends = ordinary_ends(nodes, links)
   for at, node in nodes {
     expect members[at].sum(member => ends[member]) == loads[at]
     error = i128(ends[at]) * capacities[at] - i128(loads[at]) * node.capacity
@@ -331,8 +317,6 @@ test "random networks are leveled by the rules, with small numbers or huge ones"
     referee(nodes.map(node => Node { ..node, reserve: rng.below(50 * scale) }), links)
   }
 }
-
-type Network { nodes: List<Node>, links: List<Link> }
 
 // Most of these have several groups, whose nodes and links are mixed up with each other's.
 fn random_network(seed: Int) -> Network {

@@ -1,18 +1,10 @@
 import ./routing { route }
-
-fn link(a: Int, b: Int, limit: Int) -> Link { Link { a, b, limit } }
+import ./helpers { described, link }
 
 fn rounds_between(links: [Link], loads: [Int], targets: [Int]) -> Rounds {
   surplus = List.filled_by(loads.size, node => loads[node] - targets[node])
   zeros = loads.map(_ => 0)
   schedule(links, loads, zeros, targets, route(links, surplus, zeros))
-}
-
-// Writes each round as text, with its transfers in the order of their links.
-fn described(take rounds: Rounds) -> List<Text> {
-  (take rounds).map(round => {
-    round.sorted_by(each => each.link).map(each => "{each.from}>{each.to}:{each.amount}").join(" ")
-  })
 }
 
 test "a link carries no more than its limit in a round" {

@@ -1,9 +1,6 @@
 import random
 import ./cheapest { ample_rounds, fewest_crossings }
-
-fn link(a: Int, b: Int, limit: Int = 1) -> Link { Link { a, b, limit } }
-
-fn chain(node_count: Int) -> List<Link> { List.filled_by(node_count - 1, at => link(at, at + 1)) }
+import ./helpers { chain, link }
 
 // No node has room to keep anything.
 fn route_all(links: [Link], surplus: [Int]) -> Routing {
