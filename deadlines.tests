@@ -1,6 +1,6 @@
 import random
 import ./leveling { Link, Node, fewest_rounds, plan, plan_by }
-import ./helpers { Network, Outcome }
+import ./helpers { Network, Outcome, carried_by }
 
 // Each link is its two ends and its limit. Capacities are 1 unless they're given.
 fn make_network(loads: [Int], links: [(Int, Int, Int)], capacities: [Int] = []) -> Network {
@@ -233,6 +233,73 @@ test "every call refuses a negative reserve, unless that node's load is negative
   expect broken.ordinary() fails first and "{first}" == text
   expect broken.fewest() fails second and "{second}" == text
   expect broken.within(1001) fails third and "{third}" == text
+}
+
+test "a deadline uses parallel links, and neither closed ones nor those from a node to itself" {
+  links = [(0, 0, 9), (0, 1, 0), (0, 1, 1), (1, 0, 2), (0, 2, 20), (2, 1, 20)]
+  network = make_network([30, 0, 15], links)
+  expect network.ordinary().rounds.size == 5 and network.fewest() == 1
+  expect carried_by(network.links, network.within(2).rounds) == [0, 0, 2, 4, 9, 9]
+}
+
+test "a reserve above its target gives way at once, even at a relay that's refilled later" {
+  bare = make_network([20, 10, 20, 0], [(0, 1, 10), (1, 2, 10), (2, 3, 10)], [1, 1, 1, 2])
+  reserved = bare.reserving([0, 10, 15, 0])
+  var planned = plan(reserved.nodes, reserved.links), held = List<Int>()
+  while planned.next() is not none { held.push(planned.loads[2]) }
+  expect planned.reserves == [0, 10, 10, 0] and held == [10, 20, 10]
+  expect reserved.fewest() == 3
+}
+
+test "a relay with no capacity keeps none of its reserve on a detour" {
+  bare = make_network([20, 0, 6], [(0, 1, 2), (0, 2, 9), (2, 1, 9)], [0, 1, 0])
+  reserved = bare.reserving([0, 0, 6])
+  outcome = reserved.within(3)
+  expect outcome.targets == [0, 26, 0] and outcome.crossings() == 40
+  expect plan_by(reserved.nodes, reserved.links, 3).reserves == [0, 0, 0]
+  expect reserved.within(2) fails :too_soon(0, 2)
+}
+
+test "one more reserved unit can put a group past the latest deadline" {
+  bare = make_network([2000, 1000, 0], [(0, 1, 1), (1, 2, 1)])
+  expect bare.reserving([0, 999, 0]).fewest() == 1000
+
+  reserved = bare.reserving([0, 1000, 0])
+  expect reserved.ordinary().rounds.size == 1001
+  expect reserved.fewest() fails :too_soon(0, 1000)
+  expect reserved.within(1000) fails :too_soon(0, 1000)
+}
+
+test "a hopeless group is only named once every group before it can meet the deadline" {
+  links = [(0, 1, 1), (0, 2, 50), (2, 1, 50), (3, 4, 9), (4, 5, 9), (5, 6, 9), (7, 8, 1)]
+  network = make_network([100, 0, 50, 7, 0, 1, 0, 3000, 0], links)
+  (deadline, named) = each((0, 0), (1, 3), (2, 3), (3, 7))
+  expect network.within(deadline) fails problem and problem == :too_soon(named, deadline)
+  expect network.fewest() fails :too_soon(7, 1000)
+}
+
+test "a group with no load and no capacity meets any deadline" {
+  links = [(0, 1, 5), (1, 2, 0), (2, 3, 1), (2, 4, 50), (4, 3, 50)]
+  network = make_network([0, 0, 100, 0, 50], links, [0, 0])
+  expect network.within(0) fails :too_soon(2, 0)
+  expect network.within(1).targets == [0, 0, 50, 50, 50] and network.within(1).crossings() == 99
+}
+
+test "a plan to a deadline can be copied partway, and each copy goes on by itself" {
+  var original = plan_by(slow_cable.nodes, slow_cable.links, 10)
+  for _ in 0..4 { expect original.next() is not none }
+  loads = copy original.loads
+
+  var rest = copy original
+  for _ in 0..6 { expect rest.next() is not none }
+  expect rest.loads == [50, 50, 50] and rest.next() is none
+  expect original.loads == loads and (take original).count() == 6
+}
+
+test "a network with no nodes meets any deadline that's in range" {
+  nothing = make_network([], [])
+  expect nothing.within(each(0, 1000)).rounds.is_empty()
+  expect nothing.within(each(most, Int.min_value())) fails :deadline_out_of_range
 }
 
 // What follows is a slow model that's written from the ticket. It tries every round that the rules

@@ -19,6 +19,16 @@ pub fn described(take rounds: Rounds) -> List<Text> {
   (take rounds).map(round => round_text(round.sorted_by(each => each.link)))
 }
 
+// Returns all that crosses each link.
+pub fn carried_by(links: [Link], rounds: [List<Transfer>]) -> List<Int> {
+  var carried = List.filled(links.size, 0)
+  for round in rounds {
+    for transfer in round { carried[transfer.link] += transfer.amount }
+  }
+
+  carried
+}
+
 pub data Network { nodes: List<Node>, links: List<Link> }
 
 pub data Outcome { targets: List<Int>, rounds: List<List<Transfer>> }

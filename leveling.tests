@@ -1,18 +1,8 @@
 import random
 import ./cheapest { ample_rounds, fewest_crossings }
-import ./helpers { Network, chain, described, link }
+import ./helpers { Network, carried_by, chain, described, link }
 
 fn equal_nodes(loads: [Int]) -> List<Node> { loads.map(load => Node { load }) }
-
-// Returns all that crosses each link.
-fn carried_by(links: [Link], rounds: [List<Transfer>]) -> List<Int> {
-  var carried = List.filled(links.size, 0)
-  for round in rounds {
-    for transfer in round { carried[transfer.link] += transfer.amount }
-  }
-
-  carried
-}
 
 test "a surplus is relayed along a chain" {
   rounds = plan(equal_nodes([9, 0, 0]), [link(0, 1, 4), link(1, 2, 4)])
