@@ -6,5 +6,5 @@ fn main() {
   check_size(100, 1000, 60s)
 
   // With reserves, this is about the slowest kind, and should still be well inside the minute.
-  check_kind(:grid, :alike, :half_full, 100, 1000, 40s)
+  check_kind(:diagonal_grid, :alike, :half_full, 100, 1000, 40s)
 }

@@ -2,26 +2,24 @@
 // detours of every length, and uneven loads leave most of its relays with nothing to lend.
 import leveling { Link, Node }
 import random
-import /test/deadlines { check_calls, check_time, scaled }
+import /test/deadlines { check_calls, scaled }
+import /test/shapes { Shape }
+import /test/stopwatch { timed_rounds }
 
 const node_count = 1000
 
-// Each node is linked to its rack's first node, and to its like in the rack before.
+// The chain's links come first, and then shortcuts of many speeds.
 fn racks(chain_limit: Int) -> List<Link> {
-  var ends = List<(Int, Int)>()
-  for b in 1..node_count {
-    if b >= 10 { ends.push((b - 10, b)) }
-    ends.push((if b % 10 == 0 { 0 } else { b - b % 10 }, b))
-  }
-
-  List.filled_by(node_count - 1, a => Link { a, b: a + 1, limit: chain_limit })
-    + List.filled_by(ends.size, k => Link { a: ends[k].0, b: ends[k].1, limit: 1 << (7 * k % 30) })
+  var shortcuts = Shape.rack_shortcuts.links(node_count, 0)
+  for k in 0..shortcuts.size { shortcuts[k].limit = 1 << (7 * k % 30) }
+  Shape.chain.links(node_count, chain_limit) + shortcuts
 }
 
 fn check_fewest(name: Str, nodes: [Node], links: [Link], expected: Int, limit: Duration) {
-  fewest = check_time("{name}, the fewest", limit, () => leveling.fewest_rounds(nodes, links))
-  used = check_time("{name}, by then", limit, () => leveling.plan_by(nodes, links, fewest).count())
-  sooner = check_time("{name}, sooner", limit, () => {
+  fewest = timed_rounds("{name}, the fewest", limit, () => leveling.fewest_rounds(nodes, links))
+  used =
+    timed_rounds("{name}, by then", limit, () => leveling.plan_by(nodes, links, fewest).count())
+  sooner = timed_rounds("{name}, sooner", limit, () => {
     leveling.plan_by(nodes, links, fewest - 1).count() catch :too_soon(0, _) { 0 }
   })
 

@@ -1,24 +1,15 @@
 // Checks that the ordinary plan for a long band is ready well inside a minute.
 import leveling { Link, Node }
+import ./shapes { Shape }
+import ./stopwatch { check_time, timed }
 
 pub const node_count = 100_000
 
-pub fn band(width: Int) -> List<Link> {
-  var links = List<Link>()
-  for b in 1..node_count {
-    if b % width > 0 { links.push(Link { a: b - 1, b, limit: 1_000_000_000 }) }
-    if b >= width { links.push(Link { a: b - width, b, limit: 1_000_000_000 }) }
-  }
-
-  links
-}
+pub fn band(width: Int) -> List<Link> { Shape.band(width).links(node_count, 1_000_000_000) }
 
 pub fn timed_targets(name: Str, nodes: [Node], links: [Link]) -> List<Int> {
-  start = Clock.monotonic()
-  targets = leveling.plan(nodes, links).targets
-  taken = Clock.monotonic() - start
-  Console.print("{name}: {taken.ms()} ms")
-  if taken > 40s { panic("planning was too slow") }
+  (targets, taken) = timed(() => leveling.plan(nodes, links).targets)
+  check_time(name, taken, 40s)
   targets
 }
 

@@ -2,36 +2,19 @@
 // three links for each node.
 import leveling { Link, Node }
 import random
+import ./shapes { Shape }
+import ./stopwatch { timed, timed_rounds }
 
-pub type Shape = chain | band | grid | mesh | racks
+const tried_shapes: List<Shape> = [:triple_chain, :braid, :diagonal_grid, :mesh, :racks]
+
 pub type Pattern = heap | half_full | any_load | mostly_relays
 pub type Limits = alike | any_magnitude
 
-// Returns the earlier nodes that a node is linked to.
-fn neighbors(shape: Shape, node: Int, node_count: Int, edit rng: random.Rng) -> List<Int> {
-  width = node_count.isqrt()
-  earlier: List<Int> = match shape {
-    :chain => [node - 1, node - 1, node - 1]
-    :band => [node - 1, node - 2, node - 3]
-    :grid if node % width == 0 => [node - width]
-    :grid => [node - 1, node - width, node - width - 1]
-    :mesh => [rng.below(node), rng.below(node), rng.below(node)]
-    :racks => [node - 1, node - 10, if node % 10 == 0 { 0 } else { node - node % 10 }]
-  }
-
-  earlier.filter(other => other >= 0)
-}
-
 fn make_links(shape: Shape, limits: Limits, node_count: Int, edit rng: random.Rng) -> List<Link> {
-  var links = List<Link>()
-  for b in 1..node_count {
-    for a in neighbors(shape, b, node_count, edit rng) {
-      most = if limits is :alike { 1 << 30 } else { 1 << rng.between(16, 36) }
-      links.push(Link { a, b, limit: rng.between(most / 10, most) })
-    }
-  }
-
-  links
+  shape.random_links(node_count, edit rng, (edit source) => {
+    most = if limits is :alike { 1 << 30 } else { 1 << source.between(16, 36) }
+    source.between(most / 10, most)
+  })
 }
 
 fn make_node(pattern: Pattern, node: Int, count: Int, edit rng: random.Rng) -> Node {
@@ -65,15 +48,6 @@ pub fn scaled(nodes: [Node], links: [Link], rounds: Int) -> List<Node> {
   nodes.map(node => Node { ..node, load: node.load * scale })
 }
 
-pub fn check_time<E>(name: Str, limit: Duration, work: fn() -> Int fails E) -> Int {
-  start = Clock.monotonic()
-  rounds = work()
-  taken = Clock.monotonic() - start
-  Console.print("{name}: {rounds} rounds in {taken.ms()} ms")
-  if taken > limit { panic("planning was too slow") }
-  rounds
-}
-
 // The reserves leave each node anything from no units to send at first, to plenty.
 fn check_network(name: Str, nodes: [Node], links: [Link], deadline: Int, limit: Duration) {
   var rng = random.new(1)
@@ -87,13 +61,14 @@ fn check_network(name: Str, nodes: [Node], links: [Link], deadline: Int, limit: 
 
 pub fn check_calls(name: Str, nodes: [Node], links: [Link], deadline: Int, limit: Duration) {
   // On a long network, units may have further to go than there are rounds.
-  used = check_time("{name}, by round {deadline}", limit, () => {
+  used = timed_rounds("{name}, by round {deadline}", limit, () => {
     leveling.plan_by(nodes, links, deadline).count() catch :too_soon(_, _) { 0 }
   })
 
   if used == 0 { return }
-  fewest = check_time("{name}, the fewest", limit, () => leveling.fewest_rounds(nodes, links))
-  tight = check_time("{name}, by then", limit, () => leveling.plan_by(nodes, links, fewest).count())
+  fewest = timed_rounds("{name}, the fewest", limit, () => leveling.fewest_rounds(nodes, links))
+  tight =
+    timed_rounds("{name}, by then", limit, () => leveling.plan_by(nodes, links, fewest).count())
   if not (tight == fewest and fewest <= used <= deadline) { panic("the answers don't agree") }
 }
 
@@ -113,7 +88,7 @@ pub fn check_kind(
 }
 
 pub fn check_size(node_count: Int, deadline: Int, limit: Duration) {
-  for shape in Shape.all {
+  for shape in tried_shapes {
     for limits in Limits.all {
       for pattern in Pattern.all {
         check_kind(shape, limits, pattern, node_count, deadline, limit)
@@ -128,11 +103,11 @@ pub fn check_size(node_count: Int, deadline: Int, limit: Duration) {
 // length, and the cheapest plan needs them all.
 fn check_shortcuts(node_count: Int, deadline: Int, limit: Duration) {
   var rng = random.new(1)
-  var links = List.filled_by(node_count - 1, a => Link { a, b: a + 1, limit: Int.max_value() })
+  var links = Shape.chain.links(node_count, Int.max_value())
   for skip in [2, 7] {
-    for b in skip..node_count {
-      links.push(Link { a: b - skip, b, limit: rng.between(1, 1 << rng.below(40)) })
-    }
+    links += Shape.skips(skip).random_links(node_count, edit rng, (edit source) => {
+      source.between(1, 1 << source.below(40))
+    })
   }
 
   var nodes = List.filled(node_count, Node { load: 1 << 50 })
@@ -147,17 +122,19 @@ fn check_in_time(node_count: Int) {
   var links = make_links(:mesh, :alike, node_count, edit rng)
   var nodes = List.filled_by(node_count, _ => Node { load: rng.below(1 << 35) })
 
-  start = Clock.monotonic()
-  ordinary = leveling.plan(nodes, links).count()
-  measure = Clock.monotonic() - start
+  (ordinary, measure) = timed(() => leveling.plan(nodes, links).count())
   Console.print("the ordinary plan: {ordinary} rounds in {measure.ms()} ms")
-  used = check_time("in time", measure * 5, () => leveling.plan_by(nodes, links, 1000).count())
+  used = timed_rounds("in time", measure * 5, () => leveling.plan_by(nodes, links, 1000).count())
   if used != ordinary { panic("that isn't the ordinary plan") }
 
   (a, b, relay) = (node_count, node_count + 1, node_count + 2)
   nodes += [Node { load: 4000 }, Node { load: 0 }, Node { load: 2000 }]
   links += [Link { a, b, limit: 1 }, Link { a, b: relay, limit: 9 }, Link { a: relay, b, limit: 9 }]
-  _ = check_time("one group late", measure * 5, () => leveling.plan_by(nodes, links, 1000).count())
+  _ = timed_rounds(
+    "one group late",
+    measure * 5,
+    () => leveling.plan_by(nodes, links, 1000).count(),
+  )
 }
 
 fn main() {
@@ -165,5 +142,5 @@ fn main() {
   check_in_time(30_000)
 
   // slow/deadlines.stet tries every kind at this size.
-  check_kind(:chain, :alike, :any_load, 1000, 100, 40s)
+  check_kind(:triple_chain, :alike, :any_load, 1000, 100, 40s)
 }

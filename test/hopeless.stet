@@ -2,16 +2,15 @@
 import leveling { Link, Node, Problem }
 import random
 import unix { Process }
+import ./shapes { Shape }
+import ./stopwatch { check_time, timed }
 
 data Network { nodes: List<Node>, links: List<Link> }
 
 const fast = 1_000_000_000
 
 fn chain(loads: [Int]) -> Network {
-  Network {
-    nodes: loads.map(load => Node { load }),
-    links: List.filled_by(loads.size - 1, a => Link { a, b: a + 1, limit: fast }),
-  }
+  Network { nodes: loads.map(load => Node { load }), links: Shape.chain.links(loads.size, fast) }
 }
 
 fn heap_on_chain(node_count: Int, load: Int) -> Network {
@@ -25,16 +24,10 @@ const slow_pair = Network {
 
 // Its ordinary plan takes 2,000 rounds, and a detour takes 2.
 fn late_grid(width: Int) -> Network {
-  var nodes = List.filled(width * width, Node { load: 2000 }), links = List<Link>()
+  var nodes = List.filled(width * width, Node { load: 2000 })
+  var links = Shape.grid.links(nodes.size, 1000)
   (nodes[0].load, nodes[1].load) = (4000, 0)
-  for b in 1..nodes.size {
-    if b % width > 0 {
-      links.push(Link { a: b - 1, b, limit: if b == 1 { 1 } else { 1000 } })
-    }
-
-    if b >= width { links.push(Link { a: b - width, b, limit: 1000 }) }
-  }
-
+  links[0].limit = 1  // This joins those two nodes.
   Network { nodes, links }
 }
 
@@ -62,16 +55,18 @@ fn random_desert(reach: Int, edit rng: random.Rng) -> Network {
   var names = List.filled_by(width * length, at => at)
   rng.shuffle(edit names)
 
-  var nodes = names.map(_ => Node { load: 0, capacity: around }), links = List<Link>()
+  var nodes = names.map(_ => Node { load: 0, capacity: around })
   for at, b in names {
     steps = (at / width - lonely / width).abs() + (at % width - lonely % width).abs()
     if steps > reach { nodes[b] = Node { load: rng.between(50, 99) } }
     if at == lonely { nodes[b] = Node { load: own_load } }
-    if at % width > 0 { links.push(Link { a: names[at - 1], b, limit: fast }) }
-    if at >= width { links.push(Link { a: names[at - width], b, limit: fast }) }
   }
 
-  Network { nodes, links }
+  in_order = Shape.band(width).links(nodes.size, fast)
+  Network {
+    nodes,
+    links: in_order.map(link => Link { ..link, a: names[link.a], b: names[link.b] }),
+  }
 }
 
 fn peak_memory() -> Int {
@@ -82,13 +77,11 @@ fn peak_memory() -> Int {
 fn check_call(name: Str, expected: Problem, call: fn() -> Int fails Problem) {
   // A process begins with the peak of the one that started it.
   most_memory = max(peak_memory(), 200_000_000)
-  start = Clock.monotonic()
-  answer = "{call()} rounds" catch problem { "{problem}" }
-  taken = Clock.monotonic() - start
+  (answer, taken) = timed(() => "{call()} rounds" catch problem { "{problem}" })
   peak = peak_memory()
-  Console.print("{name}: {answer}, in {taken.ms()} ms, with {peak / 1_000_000} MB so far")
+  check_time("{name}, {answer}, {peak / 1_000_000} MB so far", taken, 2s)
   if answer != "{expected}" { panic("that isn't the right refusal") }
-  if taken > 2s or peak > most_memory { panic("the refusal cost too much") }
+  if peak > most_memory { panic("the refusal took too much memory") }
 }
 
 fn Network.check_deadline(self, name: Str, node: Int, deadline: Int) {

@@ -1,23 +1,13 @@
 // Levels large networks of several shapes, carries out every round, and prints how long that took.
 // An argument sets the number of nodes.
-import leveling { Link, Node }
+import leveling { Link, Node, Rounds }
 import random
+import ./shapes { Shape }
+import ./stopwatch { timed }
 
-type Shape = chain | star | tree | grid | mesh
+const tried_shapes: List<Shape> = [:chain, :star, :tree, :grid, :mesh]
+
 type Loads = scattered | one_surplus | one_deficit
-
-// Returns the earlier nodes that a node is linked to.
-fn neighbors(shape: Shape, node: Int, width: Int, edit rng: random.Rng) -> List<Int> {
-  match shape {
-    :chain => [node - 1]
-    :star => [0]
-    :tree => [rng.below(node)]
-    :grid if node < width => [node - 1]
-    :grid if node % width == 0 => [node - width]
-    :grid => [node - 1, node - width]
-    :mesh => [rng.below(node), rng.below(node), rng.below(node)]
-  }
-}
 
 fn make_node(loads: Loads, node: Int, node_count: Int, edit rng: random.Rng) -> Node {
   match loads {
@@ -27,20 +17,10 @@ fn make_node(loads: Loads, node: Int, node_count: Int, edit rng: random.Rng) -> 
   }
 }
 
-fn level(shape: Shape, kind: Loads, node_count: Int) {
-  var rng = random.new(1), links = List<Link>()
-  nodes = List.filled_by(node_count, node => make_node(kind, node, node_count, edit rng))
-  for b in 1..node_count {
-    for a in neighbors(shape, b, node_count.isqrt(), edit rng) {
-      links.push(Link { a, b, limit: rng.between(50, 500) })
-    }
-  }
-
-  start = Clock.monotonic()
-  rounds = leveling.plan(nodes, links)
-  planned = Clock.monotonic()
+// Returns how many rounds and transfers there were.
+fn check_rounds(take rounds: Rounds, nodes: [Node], links: [Link]) -> Text {
   var loads = nodes.map(node => node.load), round_count = 0, transfer_count = 0
-  for round in rounds {
+  for round in take rounds {
     for transfer in round {
       loads[transfer.from] -= transfer.amount
       if loads[transfer.from] < 0 { panic("a node sent more than it held") }
@@ -61,9 +41,17 @@ fn level(shape: Shape, kind: Loads, node_count: Int) {
     }
   }
 
-  times =
-    "{(planned - start).ms()} ms to plan, {(Clock.monotonic() - planned).ms()} ms to carry out"
-  Console.print("{shape}, {kind}: {round_count} rounds, {transfer_count} transfers, {times}")
+  "{round_count} rounds, {transfer_count} transfers"
+}
+
+fn level(shape: Shape, kind: Loads, node_count: Int) {
+  var rng = random.new(1)
+  nodes = List.filled_by(node_count, node => make_node(kind, node, node_count, edit rng))
+  links = shape.random_links(node_count, edit rng, (edit source) => source.between(50, 500))
+  (rounds, planning) = timed(() => leveling.plan(nodes, links))
+  (counts, checking) = timed(() => check_rounds(rounds, nodes, links))
+  times = "{planning.ms()} ms to plan, {checking.ms()} ms to carry out"
+  Console.print("{shape}, {kind}: {counts}, {times}")
 }
 
 fn main() {
@@ -72,7 +60,7 @@ fn main() {
     else => 10_000
   }
 
-  for shape in Shape.all {
+  for shape in tried_shapes {
     for kind in Loads.all { level(shape, kind, node_count) }
   }
 }

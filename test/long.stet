@@ -2,15 +2,16 @@
 // measure is the time for the same links with level loads, so a slow machine gets a longer limit.
 import leveling { Link, Node }
 import random
+import ./shapes { Shape }
+import ./stopwatch { check_time, timed }
 
 const node_count = 60_000
+const tried_shapes: List<Shape> = [:chain, :ring, :ladder]
 
 // Each limit is a few times what the slowest case needs, and well under what work that grew with
 // the square of the length would. A ladder has a choice of routes at every rung, so needs more.
-table Shape | most_times_slower: Int {
-  chain     | 400
-  ring      | 400
-  ladder    | 1500
+fn most_times_slower(shape: Shape) -> Int {
+  if shape is :ladder { 1500 } else { 400 }
 }
 
 // Which nodes have a load, or a capacity. A node with neither only relays.
@@ -28,17 +29,6 @@ pub type Pattern =
   | spare_heap
   | spare_heaps
   | nearly_level
-
-fn make_links(shape: Shape) -> List<Link> {
-  var links = List<Link>()
-  for b in 1..node_count {
-    if shape is not :ladder or b % 2 == 1 { links.push(Link { a: b - 1, b, limit: 100 }) }
-    if shape is :ladder and b >= 2 { links.push(Link { a: b - 2, b, limit: 100 }) }
-  }
-
-  if shape is :ring { links.push(Link { a: node_count - 1, b: 0, limit: 100 }) }
-  links
-}
 
 fn amount_at(places: Places, node: Int) -> Int {
   match places {
@@ -67,30 +57,24 @@ pub fn make_node(pattern: Pattern, node: Int, count: Int, edit rng: random.Rng) 
   }
 }
 
-fn micros_to_plan(nodes: [Node], links: [Link]) -> Int {
-  start = Clock.monotonic()
-  _ = leveling.plan(nodes, links)
-  (Clock.monotonic() - start).micros()
+fn time_to_plan(nodes: [Node], links: [Link]) -> Duration {
+  timed(() => leveling.plan(nodes, links).targets).1
 }
 
 fn check_speed(shape: Shape, name: Str, nodes: [Node], links: [Link]) {
-  measure = micros_to_plan(nodes.map(_ => Node { load: 1 }), links)
-  taken = micros_to_plan(nodes, links)
-  Console.print("{shape}, {name}: {taken / 1000} ms, or {taken / measure} times the measure")
-  if taken > shape.most_times_slower * measure { panic("planning was too slow") }
-}
-
-fn check_pattern(shape: Shape, pattern: Pattern) {
-  var rng = random.new(1)
-  nodes = List.filled_by(node_count, node => make_node(pattern, node, node_count, edit rng))
-  check_speed(shape, "{pattern}", nodes, make_links(shape))
+  measure = time_to_plan(nodes.map(_ => Node { load: 1 }), links)
+  check_time("{shape}, {name}", time_to_plan(nodes, links), measure * most_times_slower(shape))
 }
 
 fn main() {
-  for shape in Shape.all {
-    for pattern in Pattern.all { check_pattern(shape, pattern) }
+  for shape in tried_shapes {
+    links = shape.links(node_count, 100)
+    for pattern in Pattern.all {
+      var rng = random.new(1)
+      nodes = List.filled_by(node_count, node => make_node(pattern, node, node_count, edit rng))
+      check_speed(shape, "{pattern}", nodes, links)
+    }
 
-    links = make_links(shape)
     for loads in Places.all {
       for capacities in Places.all {
         nodes = List.filled_by(node_count, node => {
