@@ -65,6 +65,13 @@ test "what a narrow link leaves behind goes back along its tree, and out another
   expect pipes.flow(0) == 1 and pipes.flow(1) == 1 and pipes.flow(2) == 8
 }
 
+test "pushing comes first and last, and a boost may follow every fourth search from the eighth" {
+  searches = each(1, 4, 7, 8, 9, 11, 12, 9996, 9999, last_counted)
+  turn = turn_after(searches)
+  expect (turn.method is :pseudoflow) == (8 < searches < last_counted)
+  expect turn.may_boost == (searches >= 8 and searches % 4 == 0)
+}
+
 type Place = Int where 0 <= it < 6
 type Amount = Int where -9 <= it <= 9
 

@@ -3,13 +3,29 @@
 
 part of pipes
 
-// Most drains need no more searches than this, and anything but pushing would only slow them down.
-const plain_searches = 8
+// A sweep and a pull go over the whole network several times, so together they cost more than a
+// search does. Spacing them out leaves most of the time for the main method.
+const searches_per_boost = 4
 
-const searches_per_pull = 4
+// The count of searches stops once it reaches the table's last row.
+const last_counted = 10_000
 
-// Trees need a few dozen searches. Only pushing is proved to finish, so it takes over again here.
-const most_searches = 10_000
+type Method = pushing | pseudoflow
+
+// What follows a search. A boost is a sweep and then a pull, which come after the main method.
+type Turn { method: Method, may_boost: Bool }
+
+table turn_after(searches: Int) -> Turn {
+  // Most drains need no more searches than this, and anything but pushing would slow them down.
+  1..=7     => Turn { method: :pushing, may_boost: false }
+  8         => Turn { method: :pushing, may_boost: true }
+
+  // The rest need a few dozen.
+  9..=9_999 => Turn { method: :pseudoflow, may_boost: searches % searches_per_boost == 0 }
+
+  // Only pushing is proved to finish, so it takes over again in the end.
+  else      => Turn { method: :pushing, may_boost: true }
+}
 
 // Moves surplus until what's left can't reach a deficit. That may be left at any node along its
 // way, and so may a deficit. Returns whether each node is cut off from every deficit.
@@ -24,7 +40,7 @@ pub fn Pipes.drain(edit self) -> List<Bool> {
   loop {
     // Each search finds distances that are at least those with which the last one ended.
     invariant @are_distances(known)
-    decreases (most_searches - searches, total_of(@surplus), effort_left(@surplus, known))
+    decreases (last_counted - searches, total_of(@surplus), effort_left(@surplus, known))
 
     var search = @start_search(proof_only(known))
     if search.queue.is_empty() {
@@ -34,18 +50,21 @@ pub fn Pipes.drain(edit self) -> List<Bool> {
 
     proof further_is_less_effort(@surplus, known, search.distances)
     left = @total_surplus()
-    searches = min(searches + 1, most_searches)
-    if plain_searches < searches < most_searches {
-      @merge_trees(search)
-      spec known = @surplus.map(_ => 0)
-    } else {
-      @follow(edit search)
-      spec known = search.distances
+    searches = min(searches + 1, last_counted)
+    turn = turn_after(searches)
+    match turn.method {
+      :pushing => {
+        @follow(edit search)
+        spec known = search.distances
+      }
+      :pseudoflow => {
+        @merge_trees(search)
+        spec known = @surplus.map(_ => 0)
+      }
     }
 
-    if searches >= plain_searches
-        and searches % searches_per_pull == 0
-        and @total_surplus() < left {
+    // A boost can undo the progress of a turn that delivered nothing, so that might never end.
+    if turn.may_boost and @total_surplus() < left {
       @sweep()
       @pull()
       spec known = @surplus.map(_ => 0)
