@@ -15,6 +15,7 @@ import ./regions {
 import ./slopes {
   Height, follows_slope, is_gentle, is_sealed, is_within, leads_down_from, most_slopes, reaches_all,
 }
+import ./pool { links_to_pool }
 
 pub type Basin {
   pub readonly pipes: Pipes,  // The pool comes after the nodes, and its links after theirs.
@@ -59,9 +60,8 @@ pub fn Basin.new(links: [Link], surplus: [Int], room: [Int], heights: [Height]) 
   prove supply.sum() == 0 and total_of(supply) <= total_of(surplus)
   proof sum_by_sign(supply)
 
-  to_pool = List.filled_by(room.size, node => Link { a: node, b: room.size, limit: room[node] })
   var basin = Basin {
-    pipes: Pipes.new(links + to_pool, supply),
+    pipes: Pipes.new(links + links_to_pool(room), supply),
     supply: proof_only(surplus),
     links,
     room,

@@ -6,6 +6,7 @@ import ./pipes { Pipes }
 import ./reach { travel_rounds }
 import ./regions { sum_by_sign, sum_inside }
 import ./unrolled { late_units }
+import ./pool { links_to_pool }
 
 // Aiming usually saves a few trials, but could also creep up on the answer a round at a time.
 const most_aims = 5
@@ -105,10 +106,9 @@ fn bottleneck_rounds(job: Job) -> Int {
   claim terminates
   claim 0 <= result <= too_many_rounds and not job.is_possible_by(result - 1)
 
-  pool = job.loads.size
   supply = job.supply()
   proof sum_by_sign(supply)
-  var pipes = Pipes.new(job.links + job.links_to_pool(), supply), rounds = 0
+  var pipes = Pipes.new(job.links + links_to_pool(job.room), supply), rounds = 0
   for node, room in job.room { pipes.set_capacities(job.links.size + node, room, 0) }
 
   loop {
@@ -116,7 +116,7 @@ fn bottleneck_rounds(job: Job) -> Int {
     decreases too_many_rounds - rounds
 
     is_cut_off = pipes.drain()
-    needed = rounds_to_leave(job, is_cut_off[..pool])
+    needed = rounds_to_leave(job, is_cut_off[..job.loads.size])
     if needed <= rounds { return rounds }
     prove every link in job.links { link.limit * rounds <= link.limit * needed }
     rounds = needed

@@ -46,9 +46,7 @@ fn Freight.fill_links(self, heights: [i128]) -> (List<Int>, List<i128>) {
       -(at + 2) * Int.max_value() <= amount <= (at + 2) * Int.max_value()
     }
 
-    if heights[link.a] - heights[link.b] > Int(@is_paid[at]) {
-      @send(edit flows, edit left, at, link.limit)
-    }
+    if @profit_at(heights, at) > 0 { @send(edit flows, edit left, at, link.limit) }
   }
 
   for at, link in @links {

@@ -98,11 +98,7 @@ fn Freight.drain(
   // Those are few, so it pays to lay new pipes and spare each search the rest.
   usable = List.filled_by(@links.size, at => {
     link = @links[at]
-    if heights[link.a] - heights[link.b] == Int(@is_paid[at]) {
-      link
-    } else {
-      Link { ..link, limit: 0 }
-    }
+    if @profit_at(heights, at) == 0 { link } else { Link { ..link, limit: 0 } }
   })
 
   proof sum_by_sign(surplus)
@@ -127,6 +123,16 @@ fn Freight.drain(
   flows = changed
   surplus = pipes.surplus
   is_cut_off
+}
+
+// Returns how much further a link drops than it costs.
+inline fn Freight.profit_at(self, heights: [i128], at: Size) -> i128 {
+  proved require @is_valid(), at < @links.size
+  proved require heights.size == @supply.size, every height in heights { height >= 0 }
+  claim never panics
+  claim result == @profit(heights, at)
+
+  heights[@links[at].a] - heights[@links[at].b] - Int(@is_paid[at])
 }
 
 pub spec fn Freight.is_valid(self) -> Bool {

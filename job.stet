@@ -25,13 +25,6 @@ pub fn Job.spare(self) -> Int {
   @loads.sum() - @least.sum()
 }
 
-// Lets each node pass what it keeps beyond its least to one more node, the pool.
-pub fn Job.links_to_pool(self) -> List<Link> {
-  claim never panics
-
-  List.filled_by(@room.size, node => Link { a: node, b: @room.size, limit: @room[node] })
-}
-
 // What each node has beyond its least, and last the pool's demand for all that's spare.
 pub fn Job.supply(self) -> List<Int> {
   proved require @is_for_group()

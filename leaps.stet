@@ -23,7 +23,7 @@ fn Freight.leap(self, edit heights: List<i128>, flows: [Int], surplus: [Int]) {
   rises = @find_rises(heights, flows, surplus)
   raised = List.filled_by(heights.size, node => heights[node] + rises[node])
   for at, link in @links {
-    profit = raised[link.a] - raised[link.b] - Int(@is_paid[at])
+    profit = @profit_at(raised, at)
     if (profit < 0 and flows[at] > 0) or (profit > 0 and flows[at] < link.limit) { return }
   }
 
@@ -66,7 +66,7 @@ fn Freight.find_rises(self, heights: [i128], flows: [Int], surplus: [Int]) -> Li
       Way { link, from, earlier } = ways.all[at]
       next = earlier
       if rises[from] <= rise { continue }
-      profit = heights[@links[link].a] - heights[@links[link].b] - Int(@is_paid[link])
+      profit = @profit_at(heights, link)
       if profit.abs() < rises[from] - rise {
         rises[from] = rise + Int(profit.abs())
         queue.push(Step { node: from, rise: rises[from] }, is_lower)

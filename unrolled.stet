@@ -47,7 +47,7 @@ pub fn cheapest_rounds(job: Job, deadline: Deadline) -> List<List<Transfer>>? {
 
   freight = unroll(job, deadline)
   if freight.shortfall() > 0 { return none }
-  var heights = guess_heights(job, deadline, freight.supply.size)
+  var heights = unroll_heights(guess_heights(job, deadline), deadline)
   flows = freight.cheapest_flows(edit heights)
   width = job.loads.size + 2 * job.links.size
   var rounds = List<List<Transfer>>()
@@ -62,6 +62,7 @@ pub fn cheapest_rounds(job: Job, deadline: Deadline) -> List<List<Transfer>>? {
   rounds.filter(round => round.size > 0)
 }
 
+// Numbers the nodes a copy at a time, and the pool last.
 fn unroll(job: Job, deadline: Deadline) -> Freight {
   proved require job.is_for_group()
   claim never panics
@@ -105,6 +106,24 @@ fn unroll(job: Job, deadline: Deadline) -> Freight {
   proof unrolled_is_valid(freight, job, deadline)
   proof both_are_possible(freight, job, deadline)
   freight
+}
+
+// Takes a height for each node and last for the pool, and gives each node's to all its copies.
+fn unroll_heights(heights: [i128], deadline: Deadline) -> List<i128> {
+  proved require heights.size > 0
+  claim never panics
+  claim result.size == deadline * (heights.size - 1) + heights.size
+
+  var all = List<i128>()
+  all.reserve(deadline * (heights.size - 1) + heights.size)
+  for round in 0..deadline {
+    invariant all.size == round * (heights.size - 1)
+
+    all.extend(heights[..heights.size - 1])
+  }
+
+  all.extend(heights)
+  all
 }
 
 // Lists where a unit can go in a round: nowhere, or over a link from a to b, or from b to a.

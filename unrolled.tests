@@ -22,3 +22,10 @@ test "a spare unit is only kept where there's room, and a round with nothing to 
   expect cheapest_text(job, 0) is none and cheapest_text(job, each(1, 1000)) == ["0>1:1"]
   expect cheapest_text(Job { ..job, room: [1, 1] }, each(0, 5))?.size == 0
 }
+
+test "every copy of a node starts at its height, and the pool comes last" {
+  deadline = each(0, 1, 8, 9)
+  heights = unroll_heights([5, 6, 7, 2], deadline)
+  expect heights.size == 3 * (deadline + 1) + 1 and heights.last() == 2
+  for round in 0..=deadline { expect heights[3 * round..3 * round + 3] == [5, 6, 7] }
+}
