@@ -6,7 +6,7 @@ import ./basin { can_route, is_room }
 import ./groups { are_connected, stays_inside }
 import ./network { Link, are_valid_links, joins }
 import ./pipes { total_of }
-import ./regions { Region, can_be_kept, is_closed, sum_inside }
+import ./regions { Region, can_be_absorbed, is_closed, sum_inside }
 import ./routing { Flow, Routing, is_routing, net_inflow, route }
 import ./shares { group_sum }
 
@@ -23,7 +23,7 @@ pub fn route_apart(links: [Link], groups: [Size], surplus: [Int], room: [Int]) -
   claim terminates
   claim is_routing(result, links, surplus, room)
   claim every group in 0..groups.size {
-    group_sum(result.kept, groups, group) == group_sum(surplus, groups, group)
+    group_sum(result.absorbed, groups, group) == group_sum(surplus, groups, group)
   }
 
   node_roster = Roster.new(groups.map(group => some(group)), groups.size)
@@ -38,7 +38,7 @@ pub fn route_apart(links: [Link], groups: [Size], surplus: [Int], room: [Int]) -
 
     // A group is named by one of its nodes, so most names aren't in use.
     if members.is_empty() {
-      routings.push(Routing { flows: [], heights: [], kept: [] })
+      routings.push(Routing { flows: [], heights: [], absorbed: [] })
       proof no_nodes_need_nothing(split, group, routings[group])
       continue
     }
@@ -74,8 +74,9 @@ pub fn route_apart(links: [Link], groups: [Size], surplus: [Int], room: [Int]) -
 
   heights =
     List.filled_by(groups.size, node => routings[groups[node]].heights[node_roster.places[node]])
-  kept = List.filled_by(groups.size, node => routings[groups[node]].kept[node_roster.places[node]])
-  whole = Routing { flows, heights, kept }
+  absorbed =
+    List.filled_by(groups.size, node => routings[groups[node]].absorbed[node_roster.places[node]])
+  whole = Routing { flows, heights, absorbed }
   proof groups_make_a_whole(split, routings, whole)
   whole
 }

@@ -1,16 +1,17 @@
-// Pipes in which a node can keep some of its surplus, if it has room.
+// Pipes in which a node can absorb some of its surplus, if it has room. Those are the spare units,
+// which are left once every share has been rounded down.
 //
-// What a node keeps is sent over a link of its own to a pool, whose deficit is all that has to be
-// kept. Those links aren't crossings, so the pool acts like a water level. A node above it fills
-// its room, one below it keeps nothing, and one that's at it keeps whatever suits the others.
+// What a node absorbs is sent over a link of its own to a pool, whose deficit is all that's spare.
+// Those links aren't crossings, so the pool acts like a water level. A node above it fills its
+// room, one below it absorbs nothing, and one that's at it absorbs whatever suits the others.
 
 part proofs/basin
 
 import ./network { Link, are_valid_links }
 import ./pipes { Pipes, gain, inflow, is_conserved, lack_of, total_of }
 import ./regions {
-  Region, can_be_kept, drains_unless_blocked, holds_at_most_all, leaving, outflow, parts_surplus,
-  region_is_conserved, spare_fits, sum_by_sign, sum_inside, total_is_conserved,
+  Region, can_be_absorbed, drains_unless_blocked, holds_at_most_all, leaving, outflow,
+  parts_surplus, region_is_conserved, spare_fits, sum_by_sign, sum_inside, total_is_conserved,
 }
 import ./slopes {
   Height, follows_slope, is_gentle, is_sealed, is_within, leads_down_from, most_slopes, reaches_all,
@@ -22,8 +23,8 @@ pub type Basin {
   pub readonly links: List<Link>,
   pub readonly room: List<Int>,
   pub readonly level: Height,
-  head_start: List<Int>,                      // What each node kept before anything flowed.
-  pub readonly supply: ProofOnly<List<Int>>,  // Each node's surplus before it kept any.
+  head_start: List<Int>,                      // What each node absorbed before anything flowed.
+  pub readonly supply: ProofOnly<List<Int>>,  // Each node's surplus before it absorbed any.
 }
   claim can_route(@links, @supply, @room) and adds_pool(@pipes.links, @links, @room)
   claim @head_start.size == @room.size and @pipes.surplus.size == @room.size + 1
@@ -55,7 +56,7 @@ pub fn Basin.new(links: [Link], surplus: [Int], room: [Int], heights: [Height]) 
   level = find_level(heights, room, spare)
   head_start = List.filled_by(room.size, node => if heights[node] > level { room[node] } else { 0 })
   prove head_start.sum() == room_over(level, heights, room)
-  var supply = less_kept(surplus, head_start)
+  var supply = less_absorbed(surplus, head_start)
   supply.push(head_start.sum() - spare)
   prove supply.sum() == 0 and total_of(supply) <= total_of(surplus)
   proof sum_by_sign(supply)
@@ -73,22 +74,22 @@ pub fn Basin.new(links: [Link], surplus: [Int], room: [Int], heights: [Height]) 
   basin
 }
 
-// Returns what's left of each surplus once some of the spare units are kept.
-pub fn less_kept(surplus: [Int], kept: [Int]) -> List<Int> {
-  spec rest = unkept(surplus, kept)
+// Returns what's left of each surplus once some of the spare units are absorbed.
+pub fn less_absorbed(surplus: [Int], absorbed: [Int]) -> List<Int> {
+  spec rest = unabsorbed(surplus, absorbed)
 
-  proved require kept.size == surplus.size, every amount in kept { amount >= 0 }
-  proved require kept.sum() <= surplus.sum(), total_of(surplus) <= Int.max_value()
+  proved require absorbed.size == surplus.size, every amount in absorbed { amount >= 0 }
+  proved require absorbed.sum() <= surplus.sum(), total_of(surplus) <= Int.max_value()
 
   claim never panics
-  claim result == rest and result.sum() == surplus.sum() - kept.sum()
+  claim result == rest and result.sum() == surplus.sum() - absorbed.sum()
   claim total_of(result) <= total_of(surplus)
 
-  proof keeping_leaves_less(surplus, kept, rest)
+  proof absorbing_leaves_less(surplus, absorbed, rest)
   proof sum_by_sign(rest)
   prove every amount in rest { -amount <= lack_of(rest) }
 
-  List.filled_by(surplus.size, node => surplus[node] - kept[node])
+  List.filled_by(surplus.size, node => surplus[node] - absorbed[node])
 }
 
 // Returns the lowest level at which the nodes above it have no more room than there are spare
@@ -129,10 +130,10 @@ fn room_above(level: Height, heights: [Height], room: [Int]) -> Int {
   total
 }
 
-pub fn Basin.kept(self, node: Size) -> Int {
+pub fn Basin.absorbed_by(self, node: Size) -> Int {
   proved require node < @room.size
   claim never panics
-  claim result == @keeps()[node]
+  claim result == @absorbed()[node]
 
   @head_start[node] + @pipes.flow(@links.size + node)
 }
@@ -179,13 +180,13 @@ pub spec fn can_route(links: [Link], surplus: [Int], room: [Int]) -> Bool {
     and total_of(surplus) <= Int.max_value()
     and room.size == surplus.size
     and is_room(room)
-    and can_be_kept(surplus, room, links)
+    and can_be_absorbed(surplus, room, links)
 }
 
-pub spec fn unkept(surplus: [Int], kept: [Int]) -> [Int] {
-  require kept.size == surplus.size
+pub spec fn unabsorbed(surplus: [Int], absorbed: [Int]) -> [Int] {
+  require absorbed.size == surplus.size
 
-  range_list(0, surplus.size).map(node => surplus[node] - kept[node])
+  range_list(0, surplus.size).map(node => surplus[node] - absorbed[node])
 }
 
 pub spec fn is_room(room: [Int]) -> Bool {
@@ -198,17 +199,17 @@ pub spec fn is_among(level: Int, heights: [Int]) -> Bool {
     or ((any height in heights { height <= level }) and any height in heights { height >= level })
 }
 
-// Whether these heights are gentle, and explain what has flowed and what's been kept.
+// Whether these heights are gentle, and explain what has flowed and what's been absorbed.
 pub spec fn Basin.suits(self, heights: [Int]) -> Bool {
   heights.size == @room.size
     and is_gentle(heights, @links)
     and follows_slope(@flows(), @links, heights)
-    and highest_keep(@keeps(), @room, heights, @level)
+    and highest_absorb(@absorbed(), @room, heights, @level)
 }
 
-// Whether the nodes above a level have filled their room, and those below it keep nothing.
-pub spec fn highest_keep(kept: [Int], room: [Int], heights: [Int], level: Int) -> Bool {
-  kept.size == room.size and heights.size == room.size and every node, amount in kept {
+// Whether the nodes above a level have filled their room, and those below it absorb nothing.
+pub spec fn highest_absorb(absorbed: [Int], room: [Int], heights: [Int], level: Int) -> Bool {
+  absorbed.size == room.size and heights.size == room.size and every node, amount in absorbed {
     0 <= amount <= room[node]
       and (heights[node] <= level or amount == room[node])
       and (heights[node] >= level or amount == 0)
@@ -218,10 +219,10 @@ pub spec fn highest_keep(kept: [Int], room: [Int], heights: [Int], level: Int) -
 // The net flow over each of the nodes' own links.
 pub spec fn Basin.flows(self) -> [Int] { @pipes.flows[..@links.size] }
 
-// What each node has neither passed on nor kept.
+// What each node has neither passed on nor absorbed.
 pub spec fn Basin.surplus(self) -> [Int] { @pipes.surplus[..@room.size] }
 
-pub spec fn Basin.keeps(self) -> [Int] {
+pub spec fn Basin.absorbed(self) -> [Int] {
   claim result.size == @room.size and every node, amount in result { 0 <= amount <= @room[node] }
 
   range_list(0, @room.size).map(node => @head_start[node] + @pipes.flows[@links.size + node])

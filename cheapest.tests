@@ -4,8 +4,8 @@ import graph
 import ./network { Link }
 
 // Asks the graph library for the fewest link crossings that settle every surplus, if each link may
-// be used for so many rounds. Returns none if that isn't enough. A node may keep as much as it has
-// room for.
+// be used for so many rounds. Returns none if that isn't enough. A node may absorb as much as it
+// has room for.
 pub fn fewest_crossings(links: [Link], surplus: [Int], rounds: Int, room: [Int] = []) -> Int? {
   (source, spare, sink) = (surplus.size, surplus.size + 1, surplus.size + 2)
   var edges = List<(Int, Int)>(), capacities = List<u32>(), costs = List<u32>()

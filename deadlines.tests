@@ -302,8 +302,8 @@ test "a network with no nodes meets any deadline that's in range" {
   expect nothing.within(each(most, Int.min_value())) fails :deadline_out_of_range
 }
 
-// What follows is a slow model that's written from the ticket. It tries every round that the rules
-// allow, so knows nothing of flows or heights.
+// What follows is a slow model of the rules in NOTES.md and README.md. It tries every round that
+// they allow, so knows nothing of flows or heights.
 
 // Partway through a round: what each node may still send, and what it'll hold afterward.
 data Moment { free: List<Int>, loads: List<Int> }

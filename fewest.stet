@@ -189,15 +189,15 @@ proof fn leaving_takes_time(job: Job, is_inside: [Bool], leaving: Int) {
   } by {
     border_is_slow(plan.rounds, job.links, job.loads, is_inside)
     loads_stay_in_range(plan.rounds, job.links, job.loads)
-    little_is_kept(job, held_after(job.loads, plan.rounds), is_inside)
+    little_is_absorbed(job, held_after(job.loads, plan.rounds), is_inside)
   }
 }
 
-proof fn little_is_kept(job: Job, ends: [Int], is_inside: [Bool]) {
-  spec kept = sum_inside(ends, is_inside) - sum_inside(job.least, is_inside)
+proof fn little_is_absorbed(job: Job, ends: [Int], is_inside: [Bool]) {
+  spec absorbed = sum_inside(ends, is_inside) - sum_inside(job.least, is_inside)
 
   require job.is_valid(), ends.size == job.loads.size, is_inside.size == ends.size
   require every node, load in ends { job.least[node] <= load <= job.least[node] + job.room[node] }
 
-  claim kept <= sum_inside(job.room, is_inside) and kept <= ends.sum() - job.least.sum()
+  claim absorbed <= sum_inside(job.room, is_inside) and absorbed <= ends.sum() - job.least.sum()
 }

@@ -36,7 +36,7 @@ test "the search ends at the latest deadline" {
   expect earliest(relay(each(999, 1000, 1001, Int.max_value()), 3, 1)) is none
 }
 
-test "a region only keeps as many spare units as there are, and as it has room for" {
+test "a region only absorbs as many spare units as there are, and as it has room for" {
   job = Job {
     links: [Link { a: 0, b: 1, limit: 1 }],
     loads: [9, 0],

@@ -14,7 +14,7 @@ must terminate
 part proofs/leveling
 
 import ./apart { route_apart }
-import ./basin { highest_keep }
+import ./basin { highest_absorb }
 import ./deadlines { Jobs, can_split, ends_highest }
 import ./groups { are_connected, find_groups }
 import ./job { Job, Plan, crossings, fits_links, gained, held_after }
@@ -68,9 +68,9 @@ pub fn plan(nodes: [Node], links: [Link]) -> Rounds fails Problem {
   prove total_of(surplus) <= nodes.sum(node => node.load) and room.sum() <= room.size
   routing = route_apart(links, node_groups, surplus, room)
 
-  targets = List.filled_by(nodes.size, node => shares[node].whole + routing.kept[node])
-  proof targets_are_level(nodes, links, shares, routing.kept, routing.heights, targets)
-  proof targets_add_up(nodes, node_groups, surplus, routing.kept, targets)
+  targets = List.filled_by(nodes.size, node => shares[node].whole + routing.absorbed[node])
+  proof targets_are_level(nodes, links, shares, routing.absorbed, routing.heights, targets)
+  proof targets_add_up(nodes, node_groups, surplus, routing.absorbed, targets)
   prove every node in 0..nodes.size {
     connected_sum(targets, links, node) == group_sum(targets, node_groups, node_groups[node])
   }
@@ -183,10 +183,10 @@ fn find_least(nodes: [Node], links: [Link], shares: [Share]) -> List<Int> fails 
 }
 
 // A deadline may round a share down, but not below what its node keeps in the ordinary plan.
-fn least_loads(shares: [Share], kept: [Int]) -> List<Int> {
-  proved require kept.size == shares.size
+fn least_loads(shares: [Share], reserves: [Int]) -> List<Int> {
+  proved require reserves.size == shares.size
 
-  List.filled_by(shares.size, at => max(shares[at].whole, kept[at]))
+  List.filled_by(shares.size, at => max(shares[at].whole, reserves[at]))
 }
 
 fn make_job(nodes: [Node], links: [Link], shares: [Share], take least: List<Int>) -> Job {

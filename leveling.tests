@@ -81,7 +81,7 @@ test "a spare unit stays where it is" {
   expect targets_of([(0, 1), (0, 1), (7, 1)]) == [2, 2, 3]
 }
 
-test "a spare unit that has to move goes to the nearest node that can keep it" {
+test "a spare unit that has to move goes to the nearest node that can absorb it" {
   rounds = plan(equal_nodes([5, 5, 5, 5, 7]), chain(5))
   expect rounds.targets == [5, 5, 5, 6, 6] and described(rounds) == ["4>3:1"]
 }

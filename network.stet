@@ -4,7 +4,7 @@
 pub data Node {
   load: Int,
   capacity: Int = 1,  // This is relative to the other nodes, and isn't a ceiling on the load.
-  reserve: Int = 0,   // The node never relays or lends these units.
+  reserve: Int = 0,   // The node keeps this many, or its starting load or target if that's less.
 }
 
 // Lets nodes a and b exchange up to `limit` units in each round, in either direction.

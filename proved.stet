@@ -31,8 +31,8 @@ pub fn all_rounds(nodes: [Node], links: [Link]) -> List<List<Transfer>> uses not
     sends_above(kept_until(loads_after(nodes, result), nodes), result, nodes)
   }
 
-  // No node is ever below its reserve, unless it started as low or ends as low. So none of a
-  // reserve is given up for units that come later.
+  // No node is ever below its reserve, unless it started as low or ends as low. One that ends
+  // below its reserve may drop that far at once, even if it's refilled later.
   claim if succeeds { never_dips(result, nodes) }
 
   // The total load never changes.
@@ -185,8 +185,8 @@ pub fn all_rounds_by(nodes: [Node], links: [Link], deadline: Int) -> List<List<T
     sends_above(kept_until(loads_after(nodes, result), nodes), result, nodes)
   }
 
-  // No node is ever below its reserve, unless it started as low or ends as low. So none of a
-  // reserve is given up for units that come later.
+  // No node is ever below its reserve, unless it started as low or ends as low. One that ends
+  // below its reserve may drop that far at once, even if it's refilled later.
   claim if succeeds { never_dips(result, nodes) }
 
   // The total load never changes.

@@ -7,9 +7,9 @@ import ./pipes { Pipes, gain, inflow, is_conserved, lack_of, total_of }
 // Lets a claim speak of every set of nodes.
 pub spec data Region { is_inside: List<Bool> }
 
-// Whether every region that no open link leaves has enough to fill its deficits, and room to keep
+// Whether every region that no open link leaves has enough to fill its deficits, and room to absorb
 // the rest.
-pub spec fn can_be_kept(surplus: [Int], room: [Int], links: [Link]) -> Bool {
+pub spec fn can_be_absorbed(surplus: [Int], room: [Int], links: [Link]) -> Bool {
   opaque
 
   room.size == surplus.size and every region: Region {
@@ -99,7 +99,7 @@ pub proof fn sum_by_sign(surplus: [Int]) {
 
 // The whole network is a region that no link leaves.
 pub proof fn spare_fits(surplus: [Int], room: [Int], links: [Link]) {
-  require are_valid_links(links, surplus.size), can_be_kept(surplus, room, links)
+  require are_valid_links(links, surplus.size), can_be_absorbed(surplus, room, links)
   claim room.size == surplus.size and 0 <= surplus.sum() <= room.sum()
   claim lack_of(surplus) <= total_of(surplus)
 

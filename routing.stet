@@ -5,17 +5,17 @@
 // that height in fewer. The work is in finding heights that let every surplus run down to a
 // deficit.
 //
-// The heights also decide which nodes keep a spare unit. It's the highest, so that no other choice
-// could lose less height in all.
+// The heights also decide which nodes absorb a spare unit. It's the highest, so that no other
+// choice could lose less height in all.
 
 part proofs/routing
 
-import ./basin { Basin, can_route, highest_keep, less_kept, nodes_add_up, unkept }
-import ./forest { Forest, is_rough_copy }
+import ./basin { Basin, can_route, highest_absorb, less_absorbed, nodes_add_up, unabsorbed }
+import ./roughening { Forest, is_rough_copy }
 import ./network { Link, are_valid_links, joins }
 import ./pipes { Pipes, fits, gain, inflow, is_conserved, lack_of, total_of }
 import ./regions {
-  Region, can_be_kept, holds_at_most_all, leaving, outflow, region_is_conserved, spare_fits,
+  Region, can_be_absorbed, holds_at_most_all, leaving, outflow, region_is_conserved, spare_fits,
   sum_by_sign, sum_inside, total_is_conserved,
 }
 import ./slopes {
@@ -31,27 +31,27 @@ const scale_count = 16
 // All that crosses one link. Flows in opposite directions have already been canceled.
 pub data Flow { from: Size, to: Size, amount: Int }
 
-// There's a flow for each link. Each node has a height, and keeps some of the spare units. One
-// above 0 fills its room, and one below keeps nothing.
-pub data Routing { flows: List<Flow>, heights: List<Height>, kept: List<Int> }
+// There's a flow for each link. Each node has a height, and absorbs some of the spare units. One
+// above 0 fills its room, and one below absorbs nothing.
+pub data Routing { flows: List<Flow>, heights: List<Height>, absorbed: List<Int> }
 
-// A deficit is a negative surplus. What's spare once those are filled is kept by nodes that have
-// room, so each connected group has to have enough of that.
+// A deficit is a negative surplus. What's spare once those are filled is absorbed by nodes that
+// have room, so each connected group has to have enough of that.
 pub fn route(links: [Link], surplus: [Int], room: [Int]) -> Routing {
   proved require can_route(links, surplus, room)
   claim never panics
   claim terminates
-  claim is_routing(result, links, surplus, room) and result.kept.sum() == surplus.sum()
+  claim is_routing(result, links, surplus, room) and result.absorbed.sum() == surplus.sum()
 
   var heights = List.filled(surplus.size, Height(0))
   basin = find_heights(edit heights, links, surplus, room)
   prove every height in heights { is_within(height - basin.level, 2 * most_slopes) }
   from_level = heights.map(height => height - basin.level)
-  kept = List.filled_by(surplus.size, node => basin.kept(node))
-  prove kept == basin.keeps()
+  absorbed = List.filled_by(surplus.size, node => basin.absorbed_by(node))
+  prove absorbed == basin.absorbed()
 
   proof has_run_off(basin, from_level)
-  pipes = spread(links, less_kept(surplus, kept), from_level)
+  pipes = spread(links, less_absorbed(surplus, absorbed), from_level)
   flows = List.filled_by(links.size, at => flow_over(links[at], pipes.flow(at)))
 
   proof nothing_is_left(pipes)
@@ -61,7 +61,7 @@ pub fn route(links: [Link], surplus: [Int], room: [Int]) -> Routing {
     flows_agree(flows, links, pipes.flows, node)
   }
 
-  Routing { flows, heights: from_level, kept }
+  Routing { flows, heights: from_level, absorbed }
 }
 
 fn flow_over(link: Link, net_flow: Int) -> Flow {
@@ -108,8 +108,8 @@ fn find_heights(edit heights: [Height], links: [Link], surplus: [Int], room: [In
   settle(edit heights, links, surplus, room, proof_only(added))
 }
 
-// Adjusts the heights until every surplus has run down to a deficit or is kept, unless it runs out
-// of passes first.
+// Adjusts the heights until every surplus has run down to a deficit or is absorbed, unless it runs
+// out of passes first.
 fn settle(
   edit heights: [Height],
   links: [Link],
@@ -217,14 +217,14 @@ fn open_downhill(edit pipes: Pipes, links: [Link], heights: [Height], rounds: In
   }
 }
 
-// Whether the flows run down gentle heights, and leave each node with just what it keeps.
+// Whether the flows run down gentle heights, and leave each node with just what it absorbs.
 pub spec fn is_routing(routing: Routing, links: [Link], surplus: [Int], room: [Int]) -> Bool {
   routing.heights.size == surplus.size
     and runs_downhill(routing.flows, links, routing.heights)
     and is_gentle(routing.heights, links)
-    and highest_keep(routing.kept, room, routing.heights, 0)
+    and highest_absorb(routing.absorbed, room, routing.heights, 0)
     and every node, amount in surplus {
-      amount + net_inflow(routing.flows, node) == routing.kept[node]
+      amount + net_inflow(routing.flows, node) == routing.absorbed[node]
     }
 }
 

@@ -2,7 +2,7 @@ import random
 import ./cheapest { ample_rounds, fewest_crossings }
 import ./helpers { chain, link }
 
-// No node has room to keep anything.
+// No node has room to absorb anything.
 fn route_all(links: [Link], surplus: [Int]) -> Routing {
   route(links, surplus, surplus.map(_ => 0))
 }
@@ -97,7 +97,7 @@ test "a long network, which is first routed roughly, still gets the cheapest flo
   expect crossings == fewest_crossings(links, surplus, ample_rounds)
 }
 
-test "a long network keeps its spare units where the cheapest flow does" (seed: Int) {
+test "a long network absorbs its spare units where the cheapest flow does" (seed: Int) {
   var rng = random.new(seed), links = chain(150)
   for _ in 0..rng.below(20) {
     at = rng.below(147)
@@ -113,8 +113,8 @@ test "a long network keeps its spare units where the cheapest flow does" (seed: 
   surplus[rng.below(150)] += lacking
 
   routing = route(links, surplus, room)
-  expect routing.kept.sum() == surplus.sum()
-  for node, kept in routing.kept { expect 0 <= kept <= room[node] }
+  expect routing.absorbed.sum() == surplus.sum()
+  for node, absorbed in routing.absorbed { expect 0 <= absorbed <= room[node] }
   expect routing.flows.sum(flow => flow.amount)
     == fewest_crossings(links, surplus, ample_rounds, room)
 }

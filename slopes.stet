@@ -4,7 +4,7 @@ part proofs/slopes
 
 import ./basin { Basin, region_adds_up }
 import ./network { Link, are_valid_links, joins }
-import ./regions { Region, can_be_kept, is_closed, leaving, outflow, sum_inside }
+import ./regions { Region, can_be_absorbed, is_closed, leaving, outflow, sum_inside }
 
 // This is wide enough that no number of passes can overflow it.
 pub type Height = i128
@@ -44,14 +44,19 @@ pub fn add_slope(edit heights: [Height], basin: Basin, sign: Int, added: ProofOn
 }
 
 // Returns how far a node has to be moved to serve as a source for the search, if it ever can. One
-// that could give up what it keeps, or keep more, does that once it's at the pool's level.
+// that could give up what it absorbs, or absorb more, does that once it's at the pool's level.
 fn start_cost(heights: [Height], basin: Basin, sign: Int, node: Size) -> Height? {
   proved require can_search(heights, basin, sign, most_slopes), node < heights.size
   claim never panics
   claim (result else no_way) == start_of(basin, heights, sign, node) and result != no_way
 
   if basin.pipes.surplus[node].sign() == sign { return 0 }
-  can_change = if sign == 1 { basin.kept(node) > 0 } else { basin.kept(node) < basin.room[node] }
+  can_change = if sign == 1 {
+    basin.absorbed_by(node) > 0
+  } else {
+    basin.absorbed_by(node) < basin.room[node]
+  }
+
   if can_change { sign * (heights[node] - basin.level) } else { none }
 }
 

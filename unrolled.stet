@@ -2,8 +2,8 @@
 //
 // The network is unrolled in time, with a copy of its nodes before each round and after the last. A
 // unit gets to the next copy by staying where it is, which is free, or by crossing a link. In the
-// last copy, each node demands the least that it may end with, and passes what it keeps beyond that
-// to one more node, the pool. So every plan is a flow, and every flow is a plan.
+// last copy, each node demands the least that it may end with, and passes what it absorbs beyond
+// that to one more node, the pool. So every plan is a flow, and every flow is a plan.
 //
 // Reserved units never move, so they're left out. If a node's reserve is more than its least, it
 // may only end with more by never letting go of it, so its link to the pool is from the first copy.

@@ -17,7 +17,7 @@ test "a detour only takes what the direct link can't carry in time" {
   expect cheapest_text(job, 2) == ["0>1:2 0>2:1", "0>1:2 2>1:1"]
 }
 
-test "a spare unit is only kept where there's room, and a round with nothing to do is left out" {
+test "a spare unit is only absorbed where there's room, and an empty round is left out" {
   job = Job { links: [link(0, 1, 1)], loads: [1, 0], reserves: [0, 0], least: [0, 0], room: [0, 1] }
   expect cheapest_text(job, 0) is none and cheapest_text(job, each(1, 1000)) == ["0>1:1"]
   expect cheapest_text(Job { ..job, room: [1, 1] }, each(0, 5))?.size == 0

@@ -66,7 +66,7 @@ spec fn Split.is_routed(self, group: Int, routing: Routing) -> Bool {
   require @is_sound(), 0 <= group < @groups.size
 
   is_routing(routing, @own_links(group), @own(@surplus, group), @own(@room, group))
-    and routing.kept.sum() == @own(@surplus, group).sum()
+    and routing.absorbed.sum() == @own(@surplus, group).sum()
 }
 
 spec fn Split.are_routed(self, routings: [Routing]) -> Bool {
@@ -88,7 +88,7 @@ proof fn group_is_within_total(amounts: [Int], groups: [Size], group: Int) {
 proof fn no_nodes_need_nothing(split: Split, group: Int, routing: Routing) {
   require split.is_sound(), 0 <= group < split.groups.size
   require split.node_roster.members[group].size == 0
-  require routing.flows.size == 0, routing.heights.size == 0, routing.kept.size == 0
+  require routing.flows.size == 0, routing.heights.size == 0, routing.absorbed.size == 0
   claim split.is_routed(group, routing)
 
   if split.link_roster.members[group].first() is some(at) { prove split.link_groups()[at] == group }
@@ -170,7 +170,7 @@ proof fn flows_are_in_range(split: Split, routings: [Routing]) {
   require split.are_routed(routings)
   claim every node, group in split.groups {
     split.node_roster.places[node] < routings[group].heights.size
-      and split.node_roster.places[node] < routings[group].kept.size
+      and split.node_roster.places[node] < routings[group].absorbed.size
   }
 
   claim every at, link in split.links {
@@ -188,11 +188,11 @@ proof fn flows_are_in_range(split: Split, routings: [Routing]) {
 spec fn Split.is_joined(self, routings: [Routing], whole: Routing) -> Bool {
   @are_routed(routings)
     and whole.heights.size == @groups.size
-    and whole.kept.size == @groups.size
+    and whole.absorbed.size == @groups.size
     and whole.flows.size == @links.size
     and (every node, group in @groups {
       routings[group].heights.get(@node_roster.places[node]) == whole.heights[node]
-        and routings[group].kept.get(@node_roster.places[node]) == whole.kept[node]
+        and routings[group].absorbed.get(@node_roster.places[node]) == whole.absorbed[node]
     })
     and every at, link in @links {
       flow = whole.flows[at]
@@ -212,15 +212,15 @@ proof fn groups_make_a_whole(split: Split, routings: [Routing], whole: Routing) 
   require split.is_joined(routings, whole)
   claim is_routing(whole, split.links, split.surplus, split.room)
   claim every group in 0..split.groups.size {
-    group_sum(whole.kept, split.groups, group) == group_sum(split.surplus, split.groups, group)
+    group_sum(whole.absorbed, split.groups, group) == group_sum(split.surplus, split.groups, group)
   } by {
-    own_sum(split, whole.kept, group)
+    own_sum(split, whole.absorbed, group)
     prove split.is_routed(group, routings[group])
     prove every place, node in split.node_roster.members[group] {
-      split.node_groups()[node] == group and routings[group].kept[place] == whole.kept[node]
+      split.node_groups()[node] == group and routings[group].absorbed[place] == whole.absorbed[node]
     }
 
-    prove split.own(whole.kept, group) == routings[group].kept
+    prove split.own(whole.absorbed, group) == routings[group].absorbed
   }
 
   prove every at, link in split.links { runs_down(whole.flows[at], link, whole.heights) }
@@ -240,13 +240,13 @@ spec fn runs_down(flow: Flow, link: Link, heights: [Int]) -> Bool {
 }
 
 spec fn is_settled(split: Split, whole: Routing, node: Int) -> Bool {
-  whole.kept.get(node) is some(kept)
+  whole.absorbed.get(node) is some(absorbed)
     and whole.heights.get(node) is some(height)
     and split.room.get(node) is some(room)
-    and split.surplus.get(node) == kept - net_inflow(whole.flows, node)
-    and 0 <= kept <= room
-    and (height <= 0 or kept == room)
-    and (height >= 0 or kept == 0)
+    and split.surplus.get(node) == absorbed - net_inflow(whole.flows, node)
+    and 0 <= absorbed <= room
+    and (height <= 0 or absorbed == room)
+    and (height >= 0 or absorbed == 0)
 }
 
 spec fn brought(flow: Flow, node: Int) -> Int {

@@ -35,16 +35,16 @@ proof fn sum_is_within_totals(surplus: [Int], count: Int) {
   claim -lack_of(surplus) <= surplus[..count].sum() <= total_of(surplus)
 }
 
-proof fn keeping_leaves_less(surplus: [Int], kept: [Int], rest: [Int]) {
-  require kept.size == surplus.size, rest.size == surplus.size
-  require every node, amount in kept { amount >= 0 and rest[node] == surplus[node] - amount }
-  claim rest.sum() == surplus.sum() - kept.sum() and total_of(rest) <= total_of(surplus)
+proof fn absorbing_leaves_less(surplus: [Int], absorbed: [Int], rest: [Int]) {
+  require absorbed.size == surplus.size, rest.size == surplus.size
+  require every node, amount in absorbed { amount >= 0 and rest[node] == surplus[node] - amount }
+  claim rest.sum() == surplus.sum() - absorbed.sum() and total_of(rest) <= total_of(surplus)
 }
 
-// Each node has what it began with and what has flowed in, less what it keeps.
+// Each node has what it began with and what has flowed in, less what it absorbs.
 pub proof fn nodes_add_up(basin: Basin) {
   claim every node, amount in basin.surplus() {
-    amount + basin.keeps()[node] == basin.supply[node] + inflow(basin.links, basin.flows(), node)
+    amount + basin.absorbed()[node] == basin.supply[node] + inflow(basin.links, basin.flows(), node)
   } by {
     pool_takes(basin, node, basin.room.size)
     prove range_list(0, basin.links.size)
@@ -70,11 +70,11 @@ proof fn pool_takes(basin: Basin, node: Int, count: Int) {
 
 pub proof fn region_adds_up(basin: Basin, is_inside: [Bool]) {
   require is_inside.size == basin.room.size
-  claim sum_inside(basin.surplus(), is_inside) + sum_inside(basin.keeps(), is_inside)
+  claim sum_inside(basin.surplus(), is_inside) + sum_inside(basin.absorbed(), is_inside)
     == sum_inside(basin.supply, is_inside) - outflow(basin.links, basin.flows(), is_inside)
 
   nodes_add_up(basin)
-  held = range_list(0, is_inside.size).map(node => basin.surplus()[node] + basin.keeps()[node])
+  held = range_list(0, is_inside.size).map(node => basin.surplus()[node] + basin.absorbed()[node])
   region_is_conserved(held, basin.supply, basin.links, basin.flows(), is_inside)
 }
 
@@ -87,7 +87,7 @@ proof fn full_outlet_empties(basin: Basin, is_inside: [Bool]) {
   }
 
   claim every node, inside in is_inside {
-    not inside or (basin.surplus()[node] == 0 and basin.keeps()[node] == 0)
+    not inside or (basin.surplus()[node] == 0 and basin.absorbed()[node] == 0)
   }
 
   region_adds_up(basin, is_inside)
@@ -96,7 +96,7 @@ proof fn full_outlet_empties(basin: Basin, is_inside: [Bool]) {
     leaving(link, basin.flows()[at], is_inside) <= outflow(basin.links, basin.flows(), is_inside)
   }
 
-  prove sum_inside(basin.surplus(), is_inside) == 0 and sum_inside(basin.keeps(), is_inside) == 0
+  prove sum_inside(basin.surplus(), is_inside) == 0 and sum_inside(basin.absorbed(), is_inside) == 0
 }
 
 // If the pool were inside a blocked region, some deficit would have no way from it or from a
@@ -129,7 +129,7 @@ proof fn is_never_blocked(basin: Basin, opened: Pipes, heights: [Int], is_inside
       opened.links[basin.links.size + node].a == node
         and (heights[node] != basin.level
           or nodes[node] == is_inside[pool]
-          or basin.keeps()[node] == if nodes[node] { basin.room[node] } else { 0 })
+          or basin.absorbed()[node] == if nodes[node] { basin.room[node] } else { 0 })
     }
 
     has_outlet = basin.links.any(link => leads_down_from(nodes, link, heights))

@@ -1,4 +1,4 @@
-// Why the routing is always given room for the spare units, and why what it keeps is level.
+// Why the routing is always given room for the spare units, and why what it absorbs is level.
 // Then why doing the job that a deadline is given is the same as leveling the network.
 
 part of leveling
@@ -28,13 +28,13 @@ proof fn targets_are_level(
   nodes: [Node],
   links: [Link],
   shares: [Share],
-  kept: [Int],
+  absorbed: [Int],
   heights: [Int],
   targets: [Int],
 ) {
   require are_shares(shares, nodes, links), targets.size == nodes.size
-  require highest_keep(kept, shares.map(share => share.room()), heights, 0)
-  require every node, target in targets { target == shares[node].whole + kept[node] }
+  require highest_absorb(absorbed, shares.map(share => share.room()), heights, 0)
+  require every node, target in targets { target == shares[node].whole + absorbed[node] }
   claim is_level(targets, nodes, links) and is_rounded_by(heights, targets, nodes, links)
 }
 
@@ -42,16 +42,19 @@ proof fn targets_add_up(
   nodes: [Node],
   node_groups: [Size],
   surplus: [Int],
-  kept: [Int],
+  absorbed: [Int],
   targets: [Int],
 ) {
-  require surplus.size == nodes.size, kept.size == nodes.size, targets.size == nodes.size
-  require every node, target in targets { target == nodes[node].load - surplus[node] + kept[node] }
+  require surplus.size == nodes.size, absorbed.size == nodes.size, targets.size == nodes.size
+  require every node, target in targets {
+    target == nodes[node].load - surplus[node] + absorbed[node]
+  }
+
   claim every group in 0..nodes.size {
     group_sum(targets, node_groups, group)
       == group_load(nodes, node_groups, group)
         - group_sum(surplus, node_groups, group)
-        + group_sum(kept, node_groups, group)
+        + group_sum(absorbed, node_groups, group)
   }
 }
 

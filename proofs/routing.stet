@@ -58,15 +58,16 @@ proof fn outlets_are_full(pipes: Pipes, heights: [Int], rounds: Int, is_inside: 
   }
 }
 
-// Every surplus has run off or been kept, so every region that had more to spare has a way down.
+// Every surplus has run off or been absorbed, so every region that had more to spare has a way
+// down.
 proof fn has_run_off(basin: Basin, heights: [Int]) {
-  spec surplus = unkept(basin.supply, basin.keeps())
+  spec surplus = unabsorbed(basin.supply, basin.absorbed())
 
   require heights.size == basin.room.size, total_of(basin.pipes.surplus) == 0
   require follows_slope(basin.flows(), basin.links, heights)
 
   claim can_run_off(surplus, basin.links, heights)
-  claim surplus.sum() == 0 and basin.keeps().sum() == basin.supply.sum()
+  claim surplus.sum() == 0 and basin.absorbed().sum() == basin.supply.sum()
 
   nothing_is_left(basin.pipes)
   nodes_add_up(basin)
@@ -106,7 +107,7 @@ proof fn rough_copies_can_route(
   claim can_route(links, rough_surplus, rough_room)
 
   room_is_all_surplus(room)
-  unfold can_be_kept(surplus, room, links)
+  unfold can_be_absorbed(surplus, room, links)
 }
 
 // With no surplus left, there can be no deficit either.

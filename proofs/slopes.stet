@@ -25,10 +25,10 @@ spec fn start_of(basin: Basin, heights: [Int], sign: Int, node: Int) -> Int {
   amount = basin.surplus()[node]
   if sign == 1 {
     if amount > 0 { return 0 }
-    if basin.keeps()[node] > 0 { heights[node] - basin.level } else { no_way }
+    if basin.absorbed()[node] > 0 { heights[node] - basin.level } else { no_way }
   } else {
     if amount < 0 { return 0 }
-    if basin.keeps()[node] < basin.room[node] { basin.level - heights[node] } else { no_way }
+    if basin.absorbed()[node] < basin.room[node] { basin.level - heights[node] } else { no_way }
   }
 }
 
@@ -287,7 +287,7 @@ proof fn opens_ways(before: [Int], heights: [Int], costs: [Height?], basin: Basi
   unreached_are_level(before, costs, basin, sign)
 }
 
-// The nodes that have no cost are whole groups. With a sign of 1 they have no surplus and keep
+// The nodes that have no cost are whole groups. With a sign of 1 they have no surplus and absorb
 // nothing, so they can have no deficit. With -1 they have no deficit and no room left.
 proof fn unreached_are_level(heights: [Int], costs: [Height?], basin: Basin, sign: Int) {
   require can_search(heights, basin, sign, most_slopes), are_costs(costs, heights, basin, sign)
@@ -305,14 +305,14 @@ proof fn unreached_are_level(heights: [Int], costs: [Height?], basin: Basin, sig
   region_adds_up(basin, is_inside)
   if sign == 1 {
     prove every node, inside in is_inside {
-      not inside or (basin.surplus()[node] <= 0 and basin.keeps()[node] == 0)
+      not inside or (basin.surplus()[node] <= 0 and basin.absorbed()[node] == 0)
     }
   } else {
     prove every node, inside in is_inside {
-      not inside or (basin.surplus()[node] >= 0 and basin.keeps()[node] == basin.room[node])
+      not inside or (basin.surplus()[node] >= 0 and basin.absorbed()[node] == basin.room[node])
     }
 
-    prove sum_inside(basin.keeps(), is_inside) == sum_inside(basin.room, is_inside)
+    prove sum_inside(basin.absorbed(), is_inside) == sum_inside(basin.room, is_inside)
   }
 }
 

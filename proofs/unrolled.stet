@@ -303,45 +303,46 @@ proof fn pool_takes_the_rest(
   job: Job,
   count: Int,
   flows: [Int],
-  kept: [Int],
+  absorbed: [Int],
   ends: [Int],
   at: Int,
 ) {
   spec node = at - copy_start(job, count)
 
   require is_unrolled(freight, job, count), 0 <= at < freight.supply.size
-  require flows.size == layers(job, count).size, kept.size == job.loads.size
-  require job.may_end_with(ends), every i, load in ends { load == job.least[i] + kept[i] }
+  require flows.size == layers(job, count).size, absorbed.size == job.loads.size
+  require job.may_end_with(ends), every i, load in ends { load == job.least[i] + absorbed[i] }
 
-  claim freight.cost_of(flows + kept) == sum_inside(flows, paid_moves(job, count))
-  claim freight.supply[at] + inflow(freight.links, flows + kept, at)
-    == if node < kept.size {
+  claim freight.cost_of(flows + absorbed) == sum_inside(flows, paid_moves(job, count))
+  claim freight.supply[at] + inflow(freight.links, flows + absorbed, at)
+    == if node < absorbed.size {
       (free_part(job, job.loads, ends).get(at) else 0)
         + gain_at(job, count, flows, at)
         - (free_part(job, ends, ends).get(node) else 0)
     } else {
-      job.least.sum() + kept.sum() - job.loads.sum()
+      job.least.sum() + absorbed.sum() - job.loads.sum()
     }
 
-  costs_join(flows, paid_moves(job, count), kept, job.loads.map(_ => false))
-  prove sum_inside(kept, job.loads.map(_ => false)) == 0
-  inflow_by_ends(freight.links, flows + kept, at)
-  links_join(layers(job, count), flows, pool_links(job, count), kept, at)
+  costs_join(flows, paid_moves(job, count), absorbed, job.loads.map(_ => false))
+  prove sum_inside(absorbed, job.loads.map(_ => false)) == 0
+  inflow_by_ends(freight.links, flows + absorbed, at)
+  links_join(layers(job, count), flows, pool_links(job, count), absorbed, at)
 
-  // What's kept goes to the pool from either the first copy or the last.
-  nodes = range_list(0, kept.size)
-  early = nodes.map(i => if job.reserves[i] > job.least[i] { kept[i] } else { 0 })
-  late = nodes.map(i => kept[i] - early[i])
-  only_one_counts(early, at, kept.size)
-  only_one_counts(late, node, kept.size)
-  prove at_a(pool_links(job, count), kept, at)
+  // What's absorbed goes to the pool from either the first copy or the last.
+  nodes = range_list(0, absorbed.size)
+  early = nodes.map(i => if job.reserves[i] > job.least[i] { absorbed[i] } else { 0 })
+  late = nodes.map(i => absorbed[i] - early[i])
+  only_one_counts(early, at, absorbed.size)
+  only_one_counts(late, node, absorbed.size)
+  prove at_a(pool_links(job, count), absorbed, at)
     == nodes.sum(i => if i == at { early[i] } else { 0 })
       + nodes.sum(i => if i == node { late[i] } else { 0 })
   prove (supplies(job).get(at) else 0) - (early.get(at) else 0)
     == (free_part(job, job.loads, ends).get(at) else 0)
   prove (demands(job).get(node) else 0) + (late.get(node) else 0)
     == (free_part(job, ends, ends).get(node) else 0)
-  prove at_b(pool_links(job, count), kept, at) == if node < kept.size { 0 } else { kept.sum() }
+  prove at_b(pool_links(job, count), absorbed, at)
+    == if node < absorbed.size { 0 } else { absorbed.sum() }
 }
 
 // From a plan to a flow.
@@ -409,10 +410,10 @@ spec fn delivery_of(job: Job, rounds: [List<Transfer>]) -> Delivery {
   require job.is_valid()
 
   start = free_part(job, job.loads, held_after(job.loads, rounds))
-  Delivery { flows: flows_of(job, start, rounds) + kept_after(job, rounds) }
+  Delivery { flows: flows_of(job, start, rounds) + absorbed_after(job, rounds) }
 }
 
-spec fn kept_after(job: Job, rounds: [List<Transfer>]) -> [Int] {
+spec fn absorbed_after(job: Job, rounds: [List<Transfer>]) -> [Int] {
   require job.is_valid()
 
   range_list(0, job.loads.size)
@@ -426,17 +427,17 @@ proof fn plan_is_delivery(freight: Freight, job: Job, rounds: [List<Transfer>]) 
 
   ends = held_after(job.loads, rounds)
   start = free_part(job, job.loads, ends)
-  (flows, kept) = (flows_of(job, start, rounds), kept_after(job, rounds))
+  (flows, absorbed) = (flows_of(job, start, rounds), absorbed_after(job, rounds))
   prove start.sum() <= job.loads.sum()
   rounds_are_flows(job, start, rounds)
   prove held_after(start, rounds) == free_part(job, ends, ends)
   loads_stay_in_range(rounds, job.links, job.loads)
-  pool_takes_the_rest(freight, job, rounds.size, flows, kept, ends, 0)
-  prove are_within_limits(kept, pool_links(job, rounds.size))
+  pool_takes_the_rest(freight, job, rounds.size, flows, absorbed, ends, 0)
+  prove are_within_limits(absorbed, pool_links(job, rounds.size))
   prove every at, amount in freight.supply {
-    amount + inflow(freight.links, flows + kept, at) == 0
+    amount + inflow(freight.links, flows + absorbed, at) == 0
   } by {
-    pool_takes_the_rest(freight, job, rounds.size, flows, kept, ends, at)
+    pool_takes_the_rest(freight, job, rounds.size, flows, absorbed, ends, at)
   }
 }
 
@@ -603,24 +604,24 @@ proof fn delivery_ends_level(
   job: Job,
   count: Int,
   flows: [Int],
-  kept: [Int],
+  absorbed: [Int],
   ends: [Int],
 ) {
   spec start = free_part(job, job.loads, ends)
   spec finish = free_part(job, ends, ends)
 
-  require is_unrolled(freight, job, count), freight.is_delivered_by(flows + kept)
-  require kept.size == job.loads.size, ends.size == kept.size
-  require every node, load in ends { load == job.least[node] + kept[node] }
+  require is_unrolled(freight, job, count), freight.is_delivered_by(flows + absorbed)
+  require absorbed.size == job.loads.size, ends.size == absorbed.size
+  require every node, load in ends { load == job.least[node] + absorbed[node] }
 
   claim brings(job, count, flows, start, finish)
-    and every node, amount in kept { 0 <= amount <= job.room[node] }
+    and every node, amount in absorbed { 0 <= amount <= job.room[node] }
 
   prove every at in 0..copy_start(job, count) + ends.size {
     (start.get(at) else 0) + gain_at(job, count, flows, at)
       == (finish.get(at - copy_start(job, count)) else 0)
   } by {
-    pool_takes_the_rest(freight, job, count, flows, kept, ends, at)
+    pool_takes_the_rest(freight, job, count, flows, absorbed, ends, at)
   }
 }
 
@@ -634,10 +635,10 @@ proof fn delivery_is_plan(freight: Freight, job: Job, count: Int, flows: [Int]) 
     and are_tidy(plan.rounds, job.links)
   claim crossings(plan.rounds) <= freight.cost_of(flows)
 
-  (used, kept) = (flows[..layer_start(job, count)], flows[layer_start(job, count)..])
-  ends = range_list(0, kept.size).map(node => job.least[node] + kept[node])
-  delivery_ends_level(freight, job, count, used, kept, ends)
-  pool_takes_the_rest(freight, job, count, used, kept, ends, 0)
+  (used, absorbed) = (flows[..layer_start(job, count)], flows[layer_start(job, count)..])
+  ends = range_list(0, absorbed.size).map(node => job.least[node] + absorbed[node])
+  delivery_ends_level(freight, job, count, used, absorbed, ends)
+  pool_takes_the_rest(freight, job, count, used, absorbed, ends, 0)
   flows_are_rounds(job, flows, count, free_part(job, job.loads, ends), free_part(job, ends, ends))
   tidying_does_nothing(job, rounds_from(job, flows, count))
 }

@@ -99,8 +99,8 @@ pub fn check_size(node_count: Int, deadline: Int, limit: Duration) {
   check_shortcuts(node_count, deadline, limit)
 }
 
-// This is the slowest shape that's known. A fast chain with slow shortcuts has detours of every
-// length, and the cheapest plan needs them all.
+// A fast chain with slow shortcuts has detours of every length, and the cheapest plan needs them
+// all. slow/racks.stet has slower networks of this kind, whose loads are uneven too.
 fn check_shortcuts(node_count: Int, deadline: Int, limit: Duration) {
   var rng = random.new(1)
   var links = Shape.chain.links(node_count, Int.max_value())

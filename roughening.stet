@@ -1,4 +1,5 @@
 // Makes a rough copy of the surpluses, which is quicker to route and needs nearly the same heights.
+// What's rounded off is passed along a spanning forest.
 
 import ./network { Link, are_valid_links, joins }
 import ./pipes { Pipes, lack_of, total_of }
