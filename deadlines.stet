@@ -2,7 +2,6 @@
 
 part proofs/deadlines
 
-import ./apart { Roster, group_of, lists, renumbered }
 import ./fewest { can_finish_by, earliest_deadline, plainly_needed }
 import ./job {
   Job, Plan, are_over_links, are_tidy, crossings, empty_rounds_do_nothing, fits_links, gained,
@@ -17,35 +16,20 @@ import ./rounds {
 }
 import ./shares { group_sum }
 import ./unrolled { cheapest_rounds }
-
-// A whole network's job, with the nodes and links of each group listed.
-pub type Jobs {
-  pub readonly whole: Job,
-  pub readonly groups: List<Size>,
-  node_roster: Roster,
-  link_roster: Roster,
+import ./split {
+  Split, group_is_within_total, link_groups, links_are_renumbered, node_groups, own_sum,
 }
-  claim can_split(@whole, @groups)
-  claim @node_roster.members.size == @groups.size and @link_roster.members.size == @groups.size
-  claim lists(@node_roster.members, @node_roster.places, node_groups(@groups), @groups.size)
-  claim lists(
-    @link_roster.members,
-    @link_roster.places,
-    link_groups(@whole.links, @groups),
-    @whole.links.size,
-  )
 
-pub fn Jobs.new(take whole: Job, take groups: List<Size>) -> Jobs {
-  proved require can_split(whole, groups)
+// A whole network's job, which is split into one for each group.
+pub type Jobs { pub readonly whole: Job, pub readonly split: Split }
+  claim can_split(@whole, @split.groups) and @split.links == @whole.links
+
+pub fn Jobs.new(take whole: Job, take split: Split) -> Jobs {
+  proved require can_split(whole, split.groups), split.links == whole.links
   claim never panics
-  claim result.whole == old whole and result.groups == old groups
+  claim result.whole == old whole and result.split.groups == old split.groups
 
-  Jobs {
-    node_roster: Roster.new(groups.map(group => some(group)), groups.size),
-    link_roster: Roster.new(whole.links.map(link => group_of(link, groups)), groups.size),
-    whole,
-    groups,
-  }
+  Jobs { whole, split }
 }
 
 // This group plainly can't meet a deadline. One before it may miss that less plainly.
@@ -54,13 +38,13 @@ pub data Hopeless { group: Size }
 // Returns the rounds that each group plainly needs, at the position that names it.
 pub fn Jobs.plain_needs(self, may_have_slow_links: [Bool], deadline: Deadline) -> List<Int>
     fails Hopeless {
-  proved require may_have_slow_links.size == @groups.size
+  proved require may_have_slow_links.size == @split.groups.size
   claim never panics
   claim terminates
   claim if succeeds { @are_needed(result) } else { not @whole.is_possible_by(deadline) }
 
-  var needs = List.filled(@groups.size, 0)
-  for group, links in @link_roster.members {
+  var needs = List.filled(@split.groups.size, 0)
+  for group, links in @split.link_roster.members {
     if links.is_empty() { continue }
     job = @job_of(group)
     needed = if may_have_slow_links[group] { plainly_needed(job) } else { travel_rounds(job) }
@@ -81,14 +65,14 @@ pub fn Jobs.first_to_miss(
   deadline: Deadline,
 ) -> Size {
   proved require ordinary.is_ordinary(), ordinary.links == @whole.links
-  proved require ordinary.loads.size == @groups.size
+  proved require ordinary.loads.size == @split.groups.size
   claim never panics
   claim terminates
 
   var is_late = @overloaded_groups(ordinary, deadline)
 
   // Going through the rounds takes time too, so the groups that aren't in doubt are left out.
-  is_left_out = @groups.map(group => group >= hopeless.group or is_late[group])
+  is_left_out = @split.groups.map(group => group >= hopeless.group or is_late[group])
   reserves = copy ordinary.reserves
   ordinary.follow([], is_left_out, reserves)
   if ordinary.round_after(deadline) is some(overrun) { @mark_senders(edit is_late, overrun) }
@@ -103,13 +87,13 @@ pub fn Jobs.first_to_miss(
 
 // Returns whether each group's ordinary plan puts more on some link than it can carry in time.
 fn Jobs.overloaded_groups(self, ordinary: Rounds, deadline: Deadline) -> List<Bool> {
-  proved require ordinary.loads.size == @groups.size
+  proved require ordinary.loads.size == @split.groups.size
   claim never panics
-  claim result.size == @groups.size
+  claim result.size == @split.groups.size
 
-  var is_overloaded = List.filled(@groups.size, false)
+  var is_overloaded = List.filled(@split.groups.size, false)
   for at, link in ordinary.links {
-    if ordinary.overloads(at, deadline) { is_overloaded[@groups[link.a]] = true }
+    if ordinary.overloads(at, deadline) { is_overloaded[@split.groups[link.a]] = true }
   }
 
   is_overloaded
@@ -126,13 +110,13 @@ pub fn Jobs.fewest_rounds(self, needs: [Int]) -> Deadline fails Problem {
   }
 
   var slowest: Deadline = 0
-  for group, named in @groups {
+  for group, named in @split.groups {
     // The network can't be faster than its slowest group, and the others can wait for that.
     invariant not @whole.is_possible_by(slowest - 1)
 
     // Each group so far can be level by then.
     invariant every done in 0..group {
-      @groups[done] != done or @own_job(done).is_possible_by(slowest)
+      @split.groups[done] != done or @own_job(done).is_possible_by(slowest)
     }
 
     if named != group { continue }
@@ -142,7 +126,7 @@ pub fn Jobs.fewest_rounds(self, needs: [Int]) -> Deadline fails Problem {
     slowest = max(slowest, fewest)
   }
 
-  proof groups_make_a_whole(self, @groups.size, slowest)
+  proof groups_make_a_whole(self, @split.groups.size, slowest)
   slowest
 }
 
@@ -168,13 +152,13 @@ pub fn Jobs.hurry(self, take rounds: Rounds, deadline: Deadline) -> Rounds fails
 
   // A group sends something in every round until it's level, so the first look finds all that are
   // late. The second finds none, since one group's timetable has no effect on another.
-  var is_late = List.filled(@groups.size, false)
+  var is_late = List.filled(@split.groups.size, false)
   proof nothing_levels_nothing(self, is_late, [])
   prove rounds.timed_nodes() == @among(is_late, 0)
   while rounds.round_after(deadline) is some(overrun) {
     invariant is_plan_for(rounds, @whole) and rounds.slope() == ordinary.slope()
     invariant every node, is_timed in rounds.timed_nodes() {
-      is_timed == is_late[@groups[node]]
+      is_timed == is_late[@split.groups[node]]
         and (is_timed or rounds.targets[node] == ordinary.targets[node])
     }
 
@@ -184,7 +168,7 @@ pub fn Jobs.hurry(self, take rounds: Rounds, deadline: Deadline) -> Rounds fails
 
     @mark_senders(edit is_late, overrun)
     timetable = @timetable(is_late, deadline)
-    rounds.follow(timetable, @groups.map(group => is_late[group]), @whole.reserves)
+    rounds.follow(timetable, @split.groups.map(group => is_late[group]), @whole.reserves)
   }
 
   proof all_crossings_are_needed(@whole, rounds, ordinary.targets, deadline)
@@ -194,20 +178,21 @@ pub fn Jobs.hurry(self, take rounds: Rounds, deadline: Deadline) -> Rounds fails
 fn Jobs.mark_senders(self, edit is_late: [Bool], round: [Transfer]) {
   spec unmarked = (old is_late).count(late => not late)
 
-  proved require is_late.size == @groups.size, every each in round { each.from < @groups.size }
-  proved require round.size > 0, not is_late[@groups[round[0].from]]
+  proved require is_late.size == @split.groups.size,
+    every each in round { each.from < @split.groups.size }
+  proved require round.size > 0, not is_late[@split.groups[round[0].from]]
   claim never panics
   claim is_late.count(late => not late) < unmarked
   claim every group, was_late in old is_late { is_late[group] or not was_late }
 
-  for transfer in round { is_late[@groups[transfer.from]] = true }
+  for transfer in round { is_late[@split.groups[transfer.from]] = true }
 }
 
 // Returns the cheapest rounds for the late groups, which all start in the first.
 fn Jobs.timetable(self, is_late: [Bool], deadline: Deadline) -> List<List<Transfer>> fails Problem {
-  spec is_timed = @groups.map(group => is_late[group])
+  spec is_timed = @split.groups.map(group => is_late[group])
 
-  proved require is_late.size == @groups.size
+  proved require is_late.size == @split.groups.size
   claim never panics
   claim terminates
   claim if fails problem { is_too_soon(problem, @whole, deadline) }
@@ -220,7 +205,7 @@ fn Jobs.timetable(self, is_late: [Bool], deadline: Deadline) -> List<List<Transf
 
   var timetable = List.filled(deadline, List<Transfer>())
   proof nothing_levels_nothing(self, is_late, timetable)
-  for group in 0..@groups.size {
+  for group in 0..@split.groups.size {
     invariant timetable.size == deadline
       and levels_region(@whole, timetable, @among(is_late, group))
 
@@ -243,32 +228,33 @@ fn Jobs.timetable(self, is_late: [Bool], deadline: Deadline) -> List<List<Transf
 
 // Adds a group's rounds, with the numbers that their links and nodes have in the whole network.
 fn Jobs.merge(self, edit timetable: [List<Transfer>], own_rounds: [List<Transfer>], group: Size) {
-  proved require own_rounds.size <= timetable.size, group < @groups.size
+  proved require own_rounds.size <= timetable.size, group < @split.groups.size
   proved require every round in own_rounds { @is_own(round, group) }
   claim never panics
   claim timetable == @merged(old timetable, own_rounds, group).rounds
 
-  (links, nodes) = (@link_roster.members[group][..], @node_roster.members[group][..])
   for at, round in own_rounds {
-    timetable[at] += round.map(each => {
-      Transfer { ..each, link: links[each.link], from: nodes[each.from], to: nodes[each.to] }
+    timetable[at] += round.map(each => Transfer {
+      ..each,
+      link: @split.whole_link(group, each.link),
+      from: @split.whole_node(group, each.from),
+      to: @split.whole_node(group, each.to),
     })
   }
 }
 
 fn Jobs.job_of(self, group: Size) -> Job {
-  proved require group < @groups.size
+  proved require group < @split.groups.size
   claim never panics
   claim result == @own_job(group) and result.is_for_group()
 
   proof group_is_valid(self, group)
-  members = @node_roster.members[group]
   Job {
-    links: @link_roster.members[group].map(at => renumbered(@whole.links[at], @node_roster.places)),
-    loads: members.map(node => @whole.loads[node]),
-    reserves: members.map(node => @whole.reserves[node]),
-    least: members.map(node => @whole.least[node]),
-    room: members.map(node => @whole.room[node]),
+    links: @split.links_of(group),
+    loads: @split.amounts_of(@whole.loads, group),
+    reserves: @split.amounts_of(@whole.reserves, group),
+    least: @split.amounts_of(@whole.least, group),
+    room: @split.amounts_of(@whole.room, group),
   }
 }
 
@@ -284,7 +270,7 @@ pub spec fn can_split(job: Job, groups: [Size]) -> Bool {
 }
 
 pub spec fn Jobs.are_needed(self, needs: [Int]) -> Bool {
-  needs.size == @groups.size and every group, needed in needs {
+  needs.size == @split.groups.size and every group, needed in needs {
     0 <= needed <= latest_deadline and not @own_job(group).is_possible_by(needed - 1)
   }
 }

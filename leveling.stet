@@ -27,6 +27,7 @@ import ./rounds { carried, holds_reserves, is_allowed, sent, spares_reserves }
 import ./shares {
   Share, find_shares, group_capacity, group_load, group_sum, is_near_share, is_share,
 }
+import ./split { Split }
 
 pub type Node = network.Node
 pub type Link = network.Link
@@ -66,7 +67,7 @@ pub fn plan(nodes: [Node], links: [Link]) -> Rounds fails Problem {
   room = shares.map(share => share.room())
   proof spare_units_add_up(nodes, node_groups, shares, surplus)
   prove total_of(surplus) <= nodes.sum(node => node.load) and room.sum() <= room.size
-  routing = route_apart(links, node_groups, surplus, room)
+  routing = route_apart(Split.new(links, node_groups), surplus, room)
 
   targets = List.filled_by(nodes.size, node => shares[node].whole + routing.absorbed[node])
   proof targets_are_level(nodes, links, shares, routing.absorbed, routing.heights, targets)
@@ -115,7 +116,7 @@ pub fn plan_by(nodes: [Node], links: [Link], deadline: Int) -> Rounds fails Prob
   proof shares_make_a_job(whole, node_groups, shares, nodes, links)
   proof ordinary_ends_highest(whole, ordinary.targets, ordinary.slope(), nodes, links)
   proof job_is_to_level(whole, nodes, links)
-  Jobs.new(whole, node_groups).hurry(ordinary, deadline)
+  Jobs.new(whole, Split.new(links, node_groups)).hurry(ordinary, deadline)
 }
 
 // Returns the smallest deadline that can be met.
@@ -132,9 +133,9 @@ pub fn fewest_rounds(nodes: [Node], links: [Link]) -> Int fails Problem {
   whole = make_job(nodes, links, shares, find_least(nodes, links, shares))
   proof shares_make_a_job(whole, node_groups, shares, nodes, links)
   proof job_is_to_level(whole, nodes, links)
-  jobs = Jobs.new(whole, node_groups)
+  jobs = Jobs.new(whole, Split.new(links, node_groups))
   needs = jobs.plain_needs(nodes.map(_ => true), latest_deadline) catch hopeless {
-    ordinary = plan_before(hopeless.group, jobs.groups, nodes, links)
+    ordinary = plan_before(hopeless.group, node_groups, nodes, links)
     fail :too_soon(jobs.first_to_miss(hopeless, ordinary, latest_deadline), latest_deadline)
   }
 

@@ -2,123 +2,61 @@
 
 part of apart
 
-// Whether these are the members of each group, and their places, among the first `count`.
-pub spec fn lists(members: [List<Int>], places: [Size], groups: [Size?], count: Int) -> Bool {
-  places.size == groups.size
-    and 0 <= count <= groups.size
-    and (every group, list in members {
-      list == range_list(0, count).filter(at => groups[at] == group)
-    })
-    and (every group, list in members {
-      every place, at in list {
-        0 <= at < count and groups[at] == group and places[at] == place
-      }
-    })
-    and every at in 0..count {
-      groups[at] is not some(group)
-        or (group < members.size
-          and places[at] < members[group].size
-          and members[group][places[at]] == at)
-    }
+spec fn is_routed(split: Split, surplus: [Int], room: [Int], group: Int, routing: Routing) -> Bool {
+  require can_route_groups(split, surplus, room), 0 <= group < split.groups.size
+
+  is_routing(routing, split.own_links(group), split.own(surplus, group), split.own(room, group))
+    and routing.absorbed.sum() == split.own(surplus, group).sum()
 }
 
-spec data Split {
-  links: List<Link>,
-  groups: List<Size>,
-  surplus: List<Int>,
-  room: List<Int>,
-  node_roster: Roster,
-  link_roster: Roster,
+spec fn are_routed(split: Split, surplus: [Int], room: [Int], routings: [Routing]) -> Bool {
+  can_route_groups(split, surplus, room)
+    and routings.size == split.groups.size
+    and every group, routing in routings { is_routed(split, surplus, room, group, routing) }
 }
 
-spec fn Split.node_groups(self) -> [Size?] { @groups.map(group => some(group)) }
-
-spec fn Split.link_groups(self) -> [Size?] {
-  require are_valid_links(@links, @groups.size)
-
-  @links.map(link => if link.is_open() { some(@groups[link.a]) } else { none })
-}
-
-spec fn Split.is_sound(self) -> Bool {
-  can_route_groups(@links, @groups, @surplus, @room)
-    and @node_roster.members.size == @groups.size
-    and @link_roster.members.size == @groups.size
-    and lists(@node_roster.members, @node_roster.places, @node_groups(), @groups.size)
-    and lists(@link_roster.members, @link_roster.places, @link_groups(), @links.size)
-}
-
-spec fn Split.own(self, amounts: [Int], group: Int) -> [Int] {
-  require @is_sound(), amounts.size == @groups.size, 0 <= group < @groups.size
-
-  @node_roster.members[group].map(node => amounts[node])
-}
-
-spec fn Split.own_links(self, group: Int) -> [Link] {
-  require @is_sound(), 0 <= group < @groups.size
-
-  @link_roster.members[group].map(at => {
-    link = @links[at]
-    Link { ..link, a: @node_roster.places[link.a], b: @node_roster.places[link.b] }
-  })
-}
-
-spec fn Split.is_routed(self, group: Int, routing: Routing) -> Bool {
-  require @is_sound(), 0 <= group < @groups.size
-
-  is_routing(routing, @own_links(group), @own(@surplus, group), @own(@room, group))
-    and routing.absorbed.sum() == @own(@surplus, group).sum()
-}
-
-spec fn Split.are_routed(self, routings: [Routing]) -> Bool {
-  @is_sound()
-    and routings.size == @groups.size
-    and every group, routing in routings { @is_routed(group, routing) }
-}
-
-proof fn own_sum(split: Split, amounts: [Int], group: Int) {
-  require split.is_sound(), amounts.size == split.groups.size, 0 <= group < split.groups.size
-  claim split.own(amounts, group).sum() == group_sum(amounts, split.groups, group)
-}
-
-proof fn group_is_within_total(amounts: [Int], groups: [Size], group: Int) {
-  require every amount in amounts { amount >= 0 }
-  claim group_sum(amounts, groups, group) <= amounts.sum()
-}
-
-proof fn no_nodes_need_nothing(split: Split, group: Int, routing: Routing) {
-  require split.is_sound(), 0 <= group < split.groups.size
+proof fn no_nodes_need_nothing(
+  split: Split,
+  surplus: [Int],
+  room: [Int],
+  group: Int,
+  routing: Routing,
+) {
+  require can_route_groups(split, surplus, room), 0 <= group < split.groups.size
   require split.node_roster.members[group].size == 0
   require routing.flows.size == 0, routing.heights.size == 0, routing.absorbed.size == 0
-  claim split.is_routed(group, routing)
+  claim is_routed(split, surplus, room, group, routing)
 
-  if split.link_roster.members[group].first() is some(at) { prove split.link_groups()[at] == group }
+  if split.link_roster.members[group].first() is some(at) {
+    prove link_groups(split.links, split.groups)[at] == group
+  }
 }
 
-proof fn group_can_be_routed(split: Split, group: Int) {
+proof fn group_can_be_routed(split: Split, surplus: [Int], room: [Int], group: Int) {
   spec links = split.own_links(group)
-  spec surplus = split.own(split.surplus, group)
-  spec room = split.own(split.room, group)
+  spec own_surplus = split.own(surplus, group)
+  spec own_room = split.own(room, group)
 
-  require split.is_sound(), 0 <= group < split.groups.size
+  require can_route_groups(split, surplus, room), 0 <= group < split.groups.size
 
-  claim can_route(links, surplus, room)
+  claim can_route(links, own_surplus, own_room)
 
-  prove are_valid_links(links, surplus.size)
-  prove total_of(surplus) <= Int.max_value() by {
-    positive = split.surplus.map(amount => max(amount, 0))
+  prove are_valid_links(links, own_surplus.size)
+  prove total_of(own_surplus) <= Int.max_value() by {
+    positive = surplus.map(amount => max(amount, 0))
     own_sum(split, positive, group)
     group_is_within_total(positive, split.groups, group)
   }
 
-  group_is_within_total(split.room, split.groups, group)
+  group_is_within_total(room, split.groups, group)
 
   prove every region: Region {
-    if region.is_inside.size == surplus.size and is_closed(region.is_inside, links) {
-      0 <= sum_inside(surplus, region.is_inside) <= sum_inside(room, region.is_inside)
+    if region.is_inside.size == own_surplus.size and is_closed(region.is_inside, links) {
+      0 <= sum_inside(own_surplus, region.is_inside) <= sum_inside(own_room, region.is_inside)
     }
   } by {
     group_is_connected(split, group, region.is_inside)
-    all_or_nothing(surplus, region.is_inside)
+    all_or_nothing(own_surplus, region.is_inside)
   }
 }
 
@@ -132,7 +70,8 @@ proof fn group_is_connected(split: Split, group: Int, is_inside: [Bool]) {
   spec members = split.node_roster.members[group]
   spec places = split.node_roster.places
 
-  require split.is_sound(), 0 <= group < split.groups.size
+  require every node, named in split.groups { are_connected(split.links, node, named) }
+  require 0 <= group < split.groups.size
   require is_inside.size == members.size, is_closed(is_inside, split.own_links(group))
 
   claim every inside in is_inside { inside == is_inside[0] }
@@ -150,55 +89,44 @@ proof fn group_is_connected(split: Split, group: Int, is_inside: [Bool]) {
   }
 }
 
-// An open link is among its group's, and joins the same nodes there.
-proof fn link_is_listed(split: Split, at: Int) {
-  spec link = split.links[at]
-  spec group = split.groups[link.a]
-  spec members = split.node_roster.members[group]
-  spec place = split.link_roster.places[at]
-  spec own = split.own_links(group)[place]
-
-  require split.is_sound(), 0 <= at < split.links.size, split.links[at].is_open()
-
-  claim place < split.own_links(group).size and split.groups[link.b] == group
-  claim own.a == split.node_roster.places[link.a] and own.b == split.node_roster.places[link.b]
-  claim own.a < members.size and own.b < members.size and own.limit == link.limit
-  claim members[own.a] == link.a and members[own.b] == link.b and own.is_open()
+// Whether each node and open link has an answer in its group's routing.
+spec fn are_in_range(split: Split, routings: [Routing]) -> Bool {
+  routings.size == split.groups.size
+    and (every node, group in split.groups {
+      split.node_roster.places[node] < routings[group].heights.size
+        and split.node_roster.places[node] < routings[group].absorbed.size
+    })
+    and every at, link in split.links {
+      if link.is_open() {
+        members = split.node_roster.members[split.groups[link.a]]
+        routings[split.groups[link.a]].flows.get(split.link_roster.places[at]) is some(flow)
+          and flow.from < members.size
+          and flow.to < members.size
+          and joins(link, members[flow.from], members[flow.to])
+      }
+    }
 }
 
-proof fn flows_are_in_range(split: Split, routings: [Routing]) {
-  require split.are_routed(routings)
-  claim every node, group in split.groups {
-    split.node_roster.places[node] < routings[group].heights.size
-      and split.node_roster.places[node] < routings[group].absorbed.size
-  }
-
-  claim every at, link in split.links {
-    if link.is_open() {
-      members = split.node_roster.members[split.groups[link.a]]
-      routings[split.groups[link.a]].flows.get(split.link_roster.places[at]) is some(flow)
-        and flow.from < members.size
-        and flow.to < members.size
-        and joins(link, members[flow.from], members[flow.to])
-    }
-  }
+proof fn flows_are_in_range(split: Split, surplus: [Int], room: [Int], routings: [Routing]) {
+  require are_routed(split, surplus, room, routings)
+  claim are_in_range(split, routings)
 }
 
 // Whether a routing is just those of the groups, with the nodes and links given their own numbers.
-spec fn Split.is_joined(self, routings: [Routing], whole: Routing) -> Bool {
-  @are_routed(routings)
-    and whole.heights.size == @groups.size
-    and whole.absorbed.size == @groups.size
-    and whole.flows.size == @links.size
-    and (every node, group in @groups {
-      routings[group].heights.get(@node_roster.places[node]) == whole.heights[node]
-        and routings[group].absorbed.get(@node_roster.places[node]) == whole.absorbed[node]
+spec fn is_joined(split: Split, routings: [Routing], whole: Routing) -> Bool {
+  routings.size == split.groups.size
+    and whole.heights.size == split.groups.size
+    and whole.absorbed.size == split.groups.size
+    and whole.flows.size == split.links.size
+    and (every node, group in split.groups {
+      routings[group].heights.get(split.node_roster.places[node]) == whole.heights[node]
+        and routings[group].absorbed.get(split.node_roster.places[node]) == whole.absorbed[node]
     })
-    and every at, link in @links {
+    and every at, link in split.links {
       flow = whole.flows[at]
-      members = @node_roster.members[@groups[link.a]]
+      members = split.node_roster.members[split.groups[link.a]]
       if link.is_open() {
-        routings[@groups[link.a]].flows.get(@link_roster.places[at]) is some(own)
+        routings[split.groups[link.a]].flows.get(split.link_roster.places[at]) is some(own)
           and flow.amount == own.amount
           and members.get(own.from) == flow.from
           and members.get(own.to) == flow.to
@@ -208,16 +136,23 @@ spec fn Split.is_joined(self, routings: [Routing], whole: Routing) -> Bool {
     }
 }
 
-proof fn groups_make_a_whole(split: Split, routings: [Routing], whole: Routing) {
-  require split.is_joined(routings, whole)
-  claim is_routing(whole, split.links, split.surplus, split.room)
+proof fn groups_make_a_whole(
+  split: Split,
+  surplus: [Int],
+  room: [Int],
+  routings: [Routing],
+  whole: Routing,
+) {
+  require are_routed(split, surplus, room, routings), is_joined(split, routings, whole)
+  claim is_routing(whole, split.links, surplus, room)
   claim every group in 0..split.groups.size {
-    group_sum(whole.absorbed, split.groups, group) == group_sum(split.surplus, split.groups, group)
+    group_sum(whole.absorbed, split.groups, group) == group_sum(surplus, split.groups, group)
   } by {
     own_sum(split, whole.absorbed, group)
-    prove split.is_routed(group, routings[group])
+    prove is_routed(split, surplus, room, group, routings[group])
     prove every place, node in split.node_roster.members[group] {
-      split.node_groups()[node] == group and routings[group].absorbed[place] == whole.absorbed[node]
+      node_groups(split.groups)[node] == group
+        and routings[group].absorbed[place] == whole.absorbed[node]
     }
 
     prove split.own(whole.absorbed, group) == routings[group].absorbed
@@ -225,8 +160,8 @@ proof fn groups_make_a_whole(split: Split, routings: [Routing], whole: Routing) 
 
   prove every at, link in split.links { runs_down(whole.flows[at], link, whole.heights) }
 
-  prove every node in 0..split.groups.size { is_settled(split, whole, node) } by {
-    node_is_settled(split, routings, whole, node)
+  prove every node in 0..split.groups.size { is_settled(split, surplus, room, whole, node) } by {
+    node_is_settled(split, surplus, room, routings, whole, node)
   }
 }
 
@@ -239,13 +174,13 @@ spec fn runs_down(flow: Flow, link: Link, heights: [Int]) -> Bool {
     and (not link.is_open() or -1 <= heights[link.a] - heights[link.b] <= 1)
 }
 
-spec fn is_settled(split: Split, whole: Routing, node: Int) -> Bool {
+spec fn is_settled(split: Split, surplus: [Int], room: [Int], whole: Routing, node: Int) -> Bool {
   whole.absorbed.get(node) is some(absorbed)
     and whole.heights.get(node) is some(height)
-    and split.room.get(node) is some(room)
-    and split.surplus.get(node) == absorbed - net_inflow(whole.flows, node)
-    and 0 <= absorbed <= room
-    and (height <= 0 or absorbed == room)
+    and room.get(node) is some(most)
+    and surplus.get(node) == absorbed - net_inflow(whole.flows, node)
+    and 0 <= absorbed <= most
+    and (height <= 0 or absorbed == most)
     and (height >= 0 or absorbed == 0)
 }
 
@@ -258,17 +193,29 @@ proof fn all_brought(flows: [Flow], node: Int) {
 }
 
 // Only its own group's links bring a node anything.
-proof fn node_is_settled(split: Split, routings: [Routing], whole: Routing, node: Int) {
-  require split.is_joined(routings, whole), 0 <= node < split.groups.size
-  claim is_settled(split, whole, node)
+proof fn node_is_settled(
+  split: Split,
+  surplus: [Int],
+  room: [Int],
+  routings: [Routing],
+  whole: Routing,
+  node: Int,
+) {
+  require are_routed(split, surplus, room, routings),
+    is_joined(split, routings, whole),
+    0 <= node < split.groups.size
+  claim is_settled(split, surplus, room, whole, node)
 
   group = split.groups[node]
   place = split.node_roster.places[node]
   own_links = split.link_roster.members[group]
-  prove split.node_groups()[node] == group and split.is_routed(group, routings[group])
+  prove node_groups(split.groups)[node] == group
+    and is_routed(split, surplus, room, group, routings[group])
 
   amounts = whole.flows.map(flow => brought(flow, node))
-  prove every at, amount in amounts { split.link_groups()[at] == group or amount == 0 }
+  prove every at, amount in amounts {
+    link_groups(split.links, split.groups)[at] == group or amount == 0
+  }
 
   prove own_links.map(at => amounts[at]) == routings[group].flows.map(flow => brought(flow, place))
   prove own_links.map(at => amounts[at]).sum() == amounts.sum()

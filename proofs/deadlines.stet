@@ -2,73 +2,40 @@
 
 part of deadlines
 
-spec fn node_groups(groups: [Size]) -> [Size?] { groups.map(group => some(group)) }
-
-spec fn link_groups(links: [Link], groups: [Size]) -> [Size?] {
-  links.map(link => if link.is_open() { groups.get(link.a) } else { none })
-}
-
 spec fn Jobs.own_job(self, group: Int) -> Job {
-  require 0 <= group < @groups.size
+  require 0 <= group < @split.groups.size
 
-  (members, places) = (@node_roster.members[group], @node_roster.places)
   Job {
-    links: @link_roster.members[group].map(at => {
-      link = @whole.links[at]
-      Link { ..link, a: places[link.a], b: places[link.b] }
-    }),
-    loads: members.map(node => @whole.loads[node]),
-    reserves: members.map(node => @whole.reserves[node]),
-    least: members.map(node => @whole.least[node]),
-    room: members.map(node => @whole.room[node]),
-  }
-}
-
-proof fn own_sum(jobs: Jobs, amounts: [Int], group: Int) {
-  require amounts.size == jobs.groups.size, 0 <= group < jobs.groups.size
-  require every amount in amounts { amount >= 0 }
-  claim jobs.node_roster.members[group].map(node => amounts[node]).sum()
-    == group_sum(amounts, jobs.groups, group)
-  claim group_sum(amounts, jobs.groups, group) <= amounts.sum()
-}
-
-// A group's link joins the same nodes as it does in the whole network.
-proof fn links_are_renumbered(jobs: Jobs, group: Int) {
-  spec members = jobs.node_roster.members[group]
-
-  require 0 <= group < jobs.groups.size
-
-  claim every place, at in jobs.link_roster.members[group] {
-    (link, own) = (jobs.whole.links[at], jobs.own_job(group).links[place])
-    link.is_open()
-      and own.is_open()
-      and own.limit == link.limit
-      and members.get(own.a) == link.a
-      and members.get(own.b) == link.b
+    links: @split.own_links(group),
+    loads: @split.own(@whole.loads, group),
+    reserves: @split.own(@whole.reserves, group),
+    least: @split.own(@whole.least, group),
+    room: @split.own(@whole.room, group),
   }
 }
 
 proof fn group_is_valid(jobs: Jobs, group: Int) {
-  require 0 <= group < jobs.groups.size
+  require 0 <= group < jobs.split.groups.size
   claim jobs.own_job(group).is_for_group()
 
-  own_sum(jobs, jobs.whole.loads, group)
-  own_sum(jobs, jobs.whole.least, group)
-  links_are_renumbered(jobs, group)
+  own_sum(jobs.split, jobs.whole.loads, group)
+  own_sum(jobs.split, jobs.whole.least, group)
+  group_is_within_total(jobs.whole.loads, jobs.split.groups, group)
+  links_are_renumbered(jobs.split, group)
 }
 
 // Whether a round only names links and nodes that a group has.
 spec fn Jobs.is_own(self, round: [Transfer], group: Int) -> Bool {
-  0 <= group < @groups.size and every each in round {
-    each.link < @link_roster.members[group].size
-      and max(each.from, each.to) < @node_roster.members[group].size
+  0 <= group < @split.groups.size and every each in round {
+    each.link < @split.link_roster.members[group].size
+      and max(each.from, each.to) < @split.node_roster.members[group].size
   }
 }
 
 spec fn Jobs.whole_round(self, own: [Transfer], group: Int) -> List<Transfer> {
   require @is_own(own, group)
 
-  (links, nodes) = (@link_roster.members[group], @node_roster.members[group])
+  (links, nodes) = (@split.link_roster.members[group], @split.node_roster.members[group])
   own.map(each => Transfer {
     ..each,
     link: links[each.link],
@@ -83,31 +50,31 @@ proof fn renumbering_changes_nothing(jobs: Jobs, group: Int, own: [Transfer]) {
   require jobs.is_own(own, group)
 
   claim units_in(round) == units_in(own)
-    and every each in round { jobs.groups.get(each.from) == group }
+    and every each in round { jobs.split.groups.get(each.from) == group }
   claim are_over_links(round, jobs.whole.links) == are_over_links(own, jobs.own_job(group).links)
-  claim every node, place in jobs.node_roster.places {
-    if jobs.groups[node] == group {
+  claim every node, place in jobs.split.node_roster.places {
+    if jobs.split.groups[node] == group {
       sent(round, node) == sent(own, place) and received(round, node) == received(own, place)
     } else {
       sent(round, node) == 0 and received(round, node) == 0
     }
   } by {
-    prove node_groups(jobs.groups)[node] == jobs.groups[node]
-    nodes_match(round, node, own, if jobs.groups[node] == group { place } else { -1 })
+    prove node_groups(jobs.split.groups)[node] == jobs.split.groups[node]
+    nodes_match(round, node, own, if jobs.split.groups[node] == group { place } else { -1 })
   }
 
-  claim every link, place in jobs.link_roster.places {
-    if link_groups(jobs.whole.links, jobs.groups)[link] == group {
+  claim every link, place in jobs.split.link_roster.places {
+    if link_groups(jobs.whole.links, jobs.split.groups)[link] == group {
       carried(round, link) == carried(own, place) and uses_of(round, link) == uses_of(own, place)
     } else {
       carried(round, link) == 0 and uses_of(round, link) == 0
     }
   } by {
-    is_own = link_groups(jobs.whole.links, jobs.groups)[link] == group
+    is_own = link_groups(jobs.whole.links, jobs.split.groups)[link] == group
     links_match(round, link, own, if is_own { place } else { -1 })
   }
 
-  links_are_renumbered(jobs, group)
+  links_are_renumbered(jobs.split, group)
   prove every at, each in own {
     (made, own_link) = (round[at], jobs.own_job(group).links[each.link])
     joins(jobs.whole.links[made.link], made.from, made.to) == joins(own_link, each.from, each.to)
@@ -181,8 +148,8 @@ proof fn keeps_the_same(
 // From a plan for the whole network to one for a group.
 
 spec fn Jobs.own_round(self, round: [Transfer], group: Int) -> List<Transfer> {
-  (links, nodes) = (@link_roster.places, @node_roster.places)
-  round.filter(each => @groups.get(each.from) == group).map(each => {
+  (links, nodes) = (@split.link_roster.places, @split.node_roster.places)
+  round.filter(each => @split.groups.get(each.from) == group).map(each => {
     Transfer {
       ..each,
       link: links.get(each.link) else 0,
@@ -196,36 +163,36 @@ spec fn Jobs.own_plan(self, rounds: [List<Transfer>], group: Int) -> Plan {
   Plan { rounds: rounds.map(round => @own_round(round, group)) }
 }
 
-spec fn Jobs.only(self, group: Int) -> [Bool] { @groups.map(each => each == group) }
+spec fn Jobs.only(self, group: Int) -> [Bool] { @split.groups.map(each => each == group) }
 
 proof fn round_is_cut_down(jobs: Jobs, group: Int, round: [Transfer]) {
   spec own = jobs.own_round(round, group)
 
-  require 0 <= group < jobs.groups.size, fits_links(round, jobs.whole.links)
+  require 0 <= group < jobs.split.groups.size, fits_links(round, jobs.whole.links)
 
   claim fits_links(own, jobs.own_job(group).links)
     and units_in(own) == units_from(round, jobs.only(group))
-  claim every place, node in jobs.node_roster.members[group] {
+  claim every place, node in jobs.split.node_roster.members[group] {
     sent(round, node) == sent(own, place) and received(round, node) == received(own, place)
   }
 
-  part = round.filter(each => jobs.groups.get(each.from) == group)
+  part = round.filter(each => jobs.split.groups.get(each.from) == group)
   part_is_renumbered(jobs, group, part, own)
   renumbering_changes_nothing(jobs, group, own)
-  part_is_all_it_sees(round, jobs.groups, group)
-  links_are_renumbered(jobs, group)
+  part_is_all_it_sees(round, jobs.split.groups, group)
+  links_are_renumbered(jobs.split, group)
 }
 
 proof fn part_is_renumbered(jobs: Jobs, group: Int, part: [Transfer], own: [Transfer]) {
-  require 0 <= group < jobs.groups.size,
+  require 0 <= group < jobs.split.groups.size,
     are_over_links(part, jobs.whole.links),
     own.size == part.size
   require every at, each in part {
-    jobs.groups[each.from] == group
+    jobs.split.groups[each.from] == group
       and own[at].amount == each.amount
-      and own[at].link == jobs.link_roster.places[each.link]
-      and own[at].from == jobs.node_roster.places[each.from]
-      and own[at].to == jobs.node_roster.places[each.to]
+      and own[at].link == jobs.split.link_roster.places[each.link]
+      and own[at].from == jobs.split.node_roster.places[each.from]
+      and own[at].to == jobs.split.node_roster.places[each.to]
   }
 
   claim jobs.is_own(own, group) and jobs.whole_round(own, group) == part
@@ -254,12 +221,12 @@ proof fn part_is_all_it_sees(round: [Transfer], groups: [Size], group: Int) {
 proof fn plan_is_cut_down(jobs: Jobs, group: Int, rounds: [List<Transfer>]) {
   spec own = jobs.own_plan(rounds, group).rounds
 
-  require 0 <= group < jobs.groups.size, jobs.whole.is_done_by(rounds)
+  require 0 <= group < jobs.split.groups.size, jobs.whole.is_done_by(rounds)
 
   claim own.size == rounds.size and jobs.own_job(group).is_done_by(own)
   claim crossings(own) == crossings_from(rounds, jobs.only(group))
 
-  members = jobs.node_roster.members[group]
+  members = jobs.split.node_roster.members[group]
   prove every at, round in rounds {
     fits_links(own[at], jobs.own_job(group).links)
       and units_in(own[at]) == units_from(round, jobs.only(group))
@@ -280,7 +247,7 @@ proof fn plan_is_cut_down(jobs: Jobs, group: Int, rounds: [List<Transfer>]) {
 }
 
 proof fn whole_needs_each_group(jobs: Jobs, group: Int, deadline: Int) {
-  require 0 <= group < jobs.groups.size
+  require 0 <= group < jobs.split.groups.size
   claim if jobs.whole.is_possible_by(deadline) { jobs.own_job(group).is_possible_by(deadline) }
 
   prove every plan: Plan {
@@ -296,7 +263,7 @@ proof fn whole_needs_each_group(jobs: Jobs, group: Int, deadline: Int) {
 
 // Whether each node is in a chosen group whose name is less than `count`.
 spec fn Jobs.among(self, is_chosen: [Bool], count: Int) -> [Bool] {
-  @groups.map(group => group < count and is_chosen.get(group) == true)
+  @split.groups.map(group => group < count and is_chosen.get(group) == true)
 }
 
 // Whether some rounds level a region, and leave the rest alone.
@@ -341,7 +308,7 @@ proof fn nothing_levels_nothing(jobs: Jobs, is_chosen: [Bool], rounds: [List<Tra
 }
 
 proof fn own_rounds_are_in_range(jobs: Jobs, group: Int, own: [List<Transfer>]) {
-  require 0 <= group < jobs.groups.size, jobs.own_job(group).is_done_by(own)
+  require 0 <= group < jobs.split.groups.size, jobs.own_job(group).is_done_by(own)
   claim every round in own { jobs.is_own(round, group) }
 }
 
@@ -351,16 +318,16 @@ proof fn round_is_merged(jobs: Jobs, group: Int, round: [Transfer], own: [Transf
 
   require jobs.is_own(own, group), fits_links(own, jobs.own_job(group).links)
   require fits_links(round, jobs.whole.links),
-    every each in round { jobs.groups[each.from] != group }
+    every each in round { jobs.split.groups[each.from] != group }
 
   claim fits_links(both, links) and units_in(both) == units_in(round) + units_in(own)
-  claim every at, each in both { at < round.size or jobs.groups[each.from] == group }
+  claim every at, each in both { at < round.size or jobs.split.groups[each.from] == group }
   claim if uses_links_once(round, links) and uses_links_once(own, jobs.own_job(group).links) {
     uses_links_once(both, links)
   }
 
-  claim every node, place in jobs.node_roster.places {
-    if jobs.groups[node] == group {
+  claim every node, place in jobs.split.node_roster.places {
+    if jobs.split.groups[node] == group {
       sent(both, node) == sent(own, place) and received(both, node) == received(own, place)
     } else {
       sent(both, node) == sent(round, node) and received(both, node) == received(round, node)
@@ -368,19 +335,20 @@ proof fn round_is_merged(jobs: Jobs, group: Int, round: [Transfer], own: [Transf
   }
 
   prove every each in round {
-    jobs.groups[each.to] != group and link_groups(links, jobs.groups)[each.link] != group
+    jobs.split.groups[each.to] != group
+      and link_groups(links, jobs.split.groups)[each.link] != group
   }
 
-  prove every node, named in jobs.groups {
+  prove every node, named in jobs.split.groups {
     named != group or (sent(round, node) == 0 and received(round, node) == 0)
   }
 
-  prove every link, named in link_groups(links, jobs.groups) {
+  prove every link, named in link_groups(links, jobs.split.groups) {
     named != group or (carried(round, link) == 0 and uses_of(round, link) == 0)
   }
 
   renumbering_changes_nothing(jobs, group, own)
-  links_are_renumbered(jobs, group)
+  links_are_renumbered(jobs.split, group)
 }
 
 proof fn plan_is_merged(
@@ -393,7 +361,7 @@ proof fn plan_is_merged(
   spec links = jobs.whole.links
   spec both = jobs.merged(rounds, own, group).rounds
 
-  require 0 <= group < jobs.groups.size, is_chosen.get(group) == true
+  require 0 <= group < jobs.split.groups.size, is_chosen.get(group) == true
   require levels_region(jobs.whole, rounds, jobs.among(is_chosen, group))
   require jobs.own_job(group).is_done_by(own), own.size <= rounds.size
   require every round in own { jobs.is_own(round, group) }
@@ -423,7 +391,7 @@ proof fn rounds_are_merged(
   spec links = jobs.whole.links
   spec is_inside = jobs.among(is_chosen, group + 1)
 
-  require 0 <= group < jobs.groups.size, is_chosen.get(group) == true
+  require 0 <= group < jobs.split.groups.size, is_chosen.get(group) == true
   require levels_region(jobs.whole, rounds, jobs.among(is_chosen, group))
   require jobs.own_job(group).is_done_by(own), own.size == rounds.size, both.size == rounds.size
   require every at, round in both {
@@ -454,8 +422,8 @@ proof fn rounds_are_merged(
         and 0 <= load + gained(both, node) - jobs.whole.least[node] <= jobs.whole.room[node]
     }
   } by {
-    place = jobs.node_roster.places[node]
-    if jobs.groups[node] == group {
+    place = jobs.split.node_roster.places[node]
+    if jobs.split.groups[node] == group {
       prove every at, round in both {
         sent(round, node) == sent(own[at], place)
           and received(round, node) == received(own[at], place)
@@ -488,7 +456,7 @@ proof fn needs_add_up(
   spec before = jobs.among(is_chosen, group)
   spec after = jobs.among(is_chosen, group + 1)
 
-  require 0 <= group < jobs.groups.size, is_chosen.get(group) == true
+  require 0 <= group < jobs.split.groups.size, is_chosen.get(group) == true
   require region_needs(jobs.whole, before, count, deadline)
   require jobs.own_job(group).needs_crossings(more, deadline)
 
@@ -513,23 +481,23 @@ proof fn regions_add_up(rounds: [List<Transfer>], both: [Bool], first: [Bool], s
 spec fn Jobs.are_possible_by(self, count: Int, deadline: Int) -> Bool {
   any plan: Plan {
     plan.rounds.size == deadline
-      and levels_region(@whole, plan.rounds, @among(@groups.map(_ => true), count))
+      and levels_region(@whole, plan.rounds, @among(@split.groups.map(_ => true), count))
   }
 }
 
 proof fn groups_make_a_whole(jobs: Jobs, count: Int, deadline: Int) {
-  require 0 <= count <= jobs.groups.size, deadline >= 0
+  require 0 <= count <= jobs.split.groups.size, deadline >= 0
   require every group in 0..count {
-    jobs.groups[group] != group or jobs.own_job(group).is_possible_by(deadline)
+    jobs.split.groups[group] != group or jobs.own_job(group).is_possible_by(deadline)
   }
 
   decreases count
   claim jobs.are_possible_by(count, deadline)
 
-  (all, group) = (jobs.groups.map(_ => true), count - 1)
+  (all, group) = (jobs.split.groups.map(_ => true), count - 1)
   if count == 0 {
     nothing_levels_nothing(jobs, all, Plan { rounds: padded([], deadline) }.rounds)
-  } else if jobs.groups[group] != group {
+  } else if jobs.split.groups[group] != group {
     groups_make_a_whole(jobs, group, deadline)
     prove jobs.among(all, count) == jobs.among(all, group)
   } else {
