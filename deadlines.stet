@@ -72,9 +72,7 @@ pub fn Jobs.first_to_miss(
   var is_late = @overloaded_groups(ordinary, deadline)
 
   // Going through the rounds takes time too, so the groups that aren't in doubt are left out.
-  is_left_out = @split.groups.map(group => group >= hopeless.group or is_late[group])
-  reserves = copy ordinary.reserves
-  ordinary.follow([], is_left_out, reserves)
+  ordinary.stop(@split.groups.map(group => group >= hopeless.group or is_late[group]))
   if ordinary.round_after(deadline) is some(overrun) { @mark_senders(edit is_late, overrun) }
 
   for group, late in is_late {

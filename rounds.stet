@@ -26,7 +26,7 @@ pub type Rounds {
   ready: List<Size>,  // Only these nodes may be able to send, so a round needn't look at others.
   timetable: Deque<List<Transfer>>,  // The rounds to come for groups that a deadline has hurried.
   heights: ProofOnly<List<Height>>,
-  is_timed: ProofOnly<List<Bool>>,  // Whether each node is in such a group.
+  is_timed: ProofOnly<List<Bool>>,  // Whether each node is in such a group, or a stopped one.
   flow_ends: ProofOnly<List<Int>>,  // The loads that the flows alone would leave.
 }
   claim @heights.size == @loads.size and runs_downhill(@flows, @links, @heights)
@@ -225,7 +225,7 @@ internal fn Rounds.follow(
       }
   }
 
-  spec before = self
+  @stop(is_timed)
   var ends = copy @loads
   for at, round in timetable {
     invariant ends == held_after(@loads, timetable[..at])
@@ -237,18 +237,38 @@ internal fn Rounds.follow(
   @targets =
     List.filled_by(ends.size, node => if is_timed[node] { ends[node] } else { @targets[node] })
   @reserves = up_to_targets(reserves, @targets)
-  @outlets =
-    List.filled_by(ends.size, node => if is_timed[node] { List<Size>() } else { @outlets[node] })
-  @flows = @flows.map(flow => if is_timed[flow.from] { Flow { ..flow, amount: 0 } } else { flow })
-  @is_timed = proof_only(is_timed)
-  @flow_ends = proof_only(
-    range_list(0, ends.size).map(node => if is_timed[node] { @loads[node] } else { @targets[node] })
-  )
-  proof flows_are_stopped(before, @flows, is_timed)
   proof others_are_idle(timetable, is_timed, @links)
-  proof others_are_idle(before.timed_rounds(), before.is_timed, @links)
   proof reserves_give_way(timetable, is_timed, @loads, reserves, @reserves, @links)
   @timetable = Deque.of(timetable)
+}
+
+// Cancels all that some whole groups were to do, so that they end with the loads they have.
+internal fn Rounds.stop(edit self, is_stopped: [Bool]) {
+  proved require is_stopped.size == @loads.size, is_closed(is_stopped, @links)
+  proved require every node, was_timed in @timed_nodes() { not was_timed or is_stopped[node] }
+  claim never panics
+  claim terminates
+  claim @links == old @links and @loads == old @loads and @slope() == (old self).slope()
+  claim @timed_rounds().size == 0 and @timed_nodes() == is_stopped and @reserves == old @reserves
+  claim every node, target in @targets {
+    target == if is_stopped[node] { @loads[node] } else { (old @targets)[node] }
+  }
+
+  spec before = self
+  @targets = List.filled_by(@loads.size, node => {
+    if is_stopped[node] { @loads[node] } else { @targets[node] }
+  })
+
+  @outlets = List.filled_by(@loads.size, node => {
+    if is_stopped[node] { List<Size>() } else { @outlets[node] }
+  })
+
+  @flows = @flows.map(flow => if is_stopped[flow.from] { Flow { ..flow, amount: 0 } } else { flow })
+  @timetable = Deque<List<Transfer>>()
+  @is_timed = proof_only(is_stopped)
+  @flow_ends = proof_only(@targets)
+  proof flows_are_stopped(before, @flows, is_stopped)
+  proof others_are_idle(before.timed_rounds(), before.is_timed, @links)
 }
 
 // Takes the next round from the timetable.

@@ -60,3 +60,10 @@ test "one group follows a timetable, while another's flows run beside it" {
   expect described(rounds) == ["0>1:1 2>3:5", "0>1:1 3>2:1", "0>1:1"]
   expect rounds.next() is not none and rounds.loads == [2, 1, 4, 5]
 }
+
+test "a group that's stopped stays as it is, while another goes on" {
+  var rounds = rounds_between([link(0, 1, 1), link(2, 3, 1)], [2, 0, 9, 0], [0, 2, 0, 9])
+  expect rounds.next() is not none
+  rounds.stop([false, false, true, true])
+  expect rounds.targets == [0, 2, 8, 1] and described(rounds) == ["0>1:1"]
+}
