@@ -1,6 +1,6 @@
 // Holds each connected group to a deadline as a network of its own.
 
-part proofs/deadlines
+part hopeless, proofs/deadlines
 
 import ./fewest { can_finish_by, earliest_deadline, plainly_needed }
 import ./job {
@@ -8,7 +8,7 @@ import ./job {
   held_after, is_never_short, keeps_reserve, last_round_counts, padded, padding_does_nothing,
   uses_links_once,
 }
-import ./network { Deadline, Link, Problem, joins, latest_deadline }
+import ./network { Deadline, Link, Node, Problem, joins, latest_deadline }
 import ./reach { travel_rounds }
 import ./rounds {
   Rounds, Transfer, are_among, carried, crossings_from, flows_are_needed, is_timetable, received,
@@ -19,87 +19,27 @@ import ./unrolled { cheapest_rounds }
 import ./split {
   Split, group_is_within_total, link_groups, links_are_renumbered, node_groups, own_sum,
 }
+import ./leveling { can_be_leveled, less_can_be_leveled, plan }
 
 // A whole network's job, which is split into one for each group.
-pub type Jobs { pub readonly whole: Job, pub readonly split: Split }
+pub type Jobs {
+  pub readonly whole: Job,
+  split: Split,
+  needs: List<Deadline>,  // The rounds that each group is known to need.
+}
   claim can_split(@whole, @split.groups) and @split.links == @whole.links
+  claim are_needed(@needs, @whole, @split)
 
 pub fn Jobs.new(take whole: Job, take split: Split) -> Jobs {
   proved require can_split(whole, split.groups), split.links == whole.links
   claim never panics
-  claim result.whole == old whole and result.split.groups == old split.groups
+  claim result.whole == old whole
 
-  Jobs { whole, split }
-}
-
-// This group plainly can't meet a deadline. One before it may miss that less plainly.
-pub data Hopeless { group: Size }
-
-// Returns the rounds that each group plainly needs, at the position that names it.
-pub fn Jobs.plain_needs(self, may_have_slow_links: [Bool], deadline: Deadline) -> List<Int>
-    fails Hopeless {
-  proved require may_have_slow_links.size == @split.groups.size
-  claim never panics
-  claim terminates
-  claim if succeeds { @are_needed(result) } else { not @whole.is_possible_by(deadline) }
-
-  var needs = List.filled(@split.groups.size, 0)
-  for group, links in @split.link_roster.members {
-    if links.is_empty() { continue }
-    job = @job_of(group)
-    needed = if may_have_slow_links[group] { plainly_needed(job) } else { travel_rounds(job) }
-    proof whole_needs_each_group(self, group, deadline)
-    if needed > deadline { fail Hopeless { group } }
-    needs[group] = needed
-  }
-
-  needs
-}
-
-// Returns the first group that can't meet a deadline, without making a timetable for any. The
-// ordinary plan need only be right for the groups before the hopeless one.
-pub fn Jobs.first_to_miss(
-  self,
-  hopeless: Hopeless,
-  take ordinary: Rounds,
-  deadline: Deadline,
-) -> Size {
-  proved require ordinary.is_ordinary(), ordinary.links == @whole.links
-  proved require ordinary.loads.size == @split.groups.size
-  claim never panics
-  claim terminates
-
-  var is_late = @overloaded_groups(ordinary, deadline)
-
-  // Going through the rounds takes time too, so the groups that aren't in doubt are left out.
-  ordinary.stop(@split.groups.map(group => group >= hopeless.group or is_late[group]))
-  if ordinary.round_after(deadline) is some(overrun) { @mark_senders(edit is_late, overrun) }
-
-  for group, late in is_late {
-    if group == hopeless.group { break }
-    if late and not can_finish_by(@job_of(group), deadline) { return group }
-  }
-
-  hopeless.group
-}
-
-// Returns whether each group's ordinary plan puts more on some link than it can carry in time.
-fn Jobs.overloaded_groups(self, ordinary: Rounds, deadline: Deadline) -> List<Bool> {
-  proved require ordinary.loads.size == @split.groups.size
-  claim never panics
-  claim result.size == @split.groups.size
-
-  var is_overloaded = List.filled(@split.groups.size, false)
-  for at, link in ordinary.links {
-    if ordinary.overloads(at, deadline) { is_overloaded[@split.groups[link.a]] = true }
-  }
-
-  is_overloaded
+  Jobs { needs: List.filled(split.groups.size, Deadline(0)), whole, split }
 }
 
 // A group is named by its lowest node, so the first to be refused has the node that's reported.
-pub fn Jobs.fewest_rounds(self, needs: [Int]) -> Deadline fails Problem {
-  proved require @are_needed(needs)
+pub fn Jobs.fewest_rounds(self) -> Deadline fails Problem {
   claim never panics
   claim terminates
   claim if fails problem { is_too_soon(problem, @whole, latest_deadline) }
@@ -120,7 +60,7 @@ pub fn Jobs.fewest_rounds(self, needs: [Int]) -> Deadline fails Problem {
     if named != group { continue }
     proof whole_needs_each_group(self, group, latest_deadline)
     fewest =
-      earliest_deadline(@job_of(group), needs[group]) else fail :too_soon(group, latest_deadline)
+      earliest_deadline(@job_of(group), @needs[group]) else fail :too_soon(group, latest_deadline)
     slowest = max(slowest, fewest)
   }
 
@@ -142,11 +82,6 @@ pub fn Jobs.hurry(self, take rounds: Rounds, deadline: Deadline) -> Rounds fails
   claim if succeeds { @whole.needs_crossings(result.units_left(), deadline) }
 
   spec ordinary = rounds
-
-  // A group's links aren't too slow if they can carry its ordinary plan's totals in time.
-  _ = @plain_needs(@overloaded_groups(rounds, deadline), deadline) catch hopeless {
-    fail :too_soon(@first_to_miss(hopeless, rounds, deadline), deadline)
-  }
 
   // A group sends something in every round until it's level, so the first look finds all that are
   // late. The second finds none, since one group's timetable has no effect on another.
@@ -265,12 +200,6 @@ pub spec fn can_split(job: Job, groups: [Size]) -> Bool {
     and every group in 0..groups.size {
       group_sum(job.least, groups, group) <= group_sum(job.loads, groups, group)
     }
-}
-
-pub spec fn Jobs.are_needed(self, needs: [Int]) -> Bool {
-  needs.size == @split.groups.size and every group, needed in needs {
-    0 <= needed <= latest_deadline and not @own_job(group).is_possible_by(needed - 1)
-  }
 }
 
 // Whether a problem gives this deadline, and no plan could meet it.

@@ -1,5 +1,5 @@
 import random
-import ./leveling { Link, Node, fewest_rounds, plan, plan_by }
+import ./leveling { fewest_rounds, plan_by }
 import ./helpers { Network, Outcome, carried_by }
 
 // Each link is its two ends and its limit. Capacities are 1 unless they're given.

@@ -116,7 +116,9 @@ pub fn plan_by(nodes: [Node], links: [Link], deadline: Int) -> Rounds fails Prob
   proof shares_make_a_job(whole, node_groups, shares, nodes, links)
   proof ordinary_ends_highest(whole, ordinary.targets, ordinary.slope(), nodes, links)
   proof job_is_to_level(whole, nodes, links)
-  Jobs.new(whole, Split.new(links, node_groups)).hurry(ordinary, deadline)
+  var jobs = Jobs.new(whole, Split.new(links, node_groups))
+  jobs.refuse_if_hopeless(deadline, nodes, ordinary)
+  jobs.hurry(ordinary, deadline)
 }
 
 // Returns the smallest deadline that can be met.
@@ -133,32 +135,9 @@ pub fn fewest_rounds(nodes: [Node], links: [Link]) -> Int fails Problem {
   whole = make_job(nodes, links, shares, find_least(nodes, links, shares))
   proof shares_make_a_job(whole, node_groups, shares, nodes, links)
   proof job_is_to_level(whole, nodes, links)
-  jobs = Jobs.new(whole, Split.new(links, node_groups))
-  needs = jobs.plain_needs(nodes.map(_ => true), latest_deadline) catch hopeless {
-    ordinary = plan_before(hopeless.group, node_groups, nodes, links)
-    fail :too_soon(jobs.first_to_miss(hopeless, ordinary, latest_deadline), latest_deadline)
-  }
-
-  jobs.fewest_rounds(needs)
-}
-
-// Makes the ordinary plan for just the groups before this one, by leaving the others empty.
-fn plan_before(group: Size, groups: [Size], nodes: [Node], links: [Link]) -> Rounds fails Problem {
-  proved require can_be_leveled(nodes, links), groups.size == nodes.size
-  claim never panics
-  claim terminates
-  claim succeeds
-    and result.is_ordinary()
-    and result.links == links
-    and result.loads.size == nodes.size
-
-  earlier = List.filled_by(nodes.size, at => Node {
-    ..nodes[at],
-    load: if groups[at] < group { nodes[at].load } else { 0 },
-  })
-
-  proof less_can_be_leveled(earlier, nodes, links)
-  plan(earlier, links)
+  var jobs = Jobs.new(whole, Split.new(links, node_groups))
+  jobs.refuse_if_hopeless(latest_deadline, nodes)
+  jobs.fewest_rounds()
 }
 
 // Returns the least that each node may end with. Making the ordinary plan is slow, so that's only

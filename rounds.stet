@@ -164,19 +164,22 @@ pub Rounds is Iterator {
   }
 }
 
-// Returns the round that would follow so many more, if there's one.
-internal fn Rounds.round_after(self, count: Int) -> List<Transfer>? {
+// Returns the round that would follow so many more, if there's one. It takes the plan, so that a
+// caller who is done with it doesn't pay for a copy.
+internal fn Rounds.round_after(take self, count: Int) -> List<Transfer>? {
+  spec first = old self
+
   proved require @timed_rounds().size <= count
   claim never panics
   claim terminates
-  claim (result is none) == (@after(count).units_left() == 0)
+  claim (result is none) == (first.after(count).units_left() == 0)
   claim if result is some(round) {
-    round.size > 0 and every each in round { @timed_nodes().get(each.from) == false }
+    round.size > 0 and every each in round { first.timed_nodes().get(each.from) == false }
   }
 
-  var ahead = copy self
+  var ahead = self
   for done in 0..count {
-    invariant identical(ahead, @after(done)) and ahead.timed_nodes() == @timed_nodes()
+    invariant identical(ahead, first.after(done)) and ahead.timed_nodes() == first.timed_nodes()
     invariant ahead.timed_rounds().size <= count - done
 
     ahead = ahead.advanced()

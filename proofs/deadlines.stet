@@ -2,16 +2,33 @@
 
 part of deadlines
 
+spec fn part_of(whole: Job, split: Split, group: Int) -> Job {
+  require can_split(whole, split.groups), 0 <= group < split.groups.size
+
+  Job {
+    links: split.own_links(group),
+    loads: split.own(whole.loads, group),
+    reserves: split.own(whole.reserves, group),
+    least: split.own(whole.least, group),
+    room: split.own(whole.room, group),
+  }
+}
+
 spec fn Jobs.own_job(self, group: Int) -> Job {
   require 0 <= group < @split.groups.size
 
-  Job {
-    links: @split.own_links(group),
-    loads: @split.own(@whole.loads, group),
-    reserves: @split.own(@whole.reserves, group),
-    least: @split.own(@whole.least, group),
-    room: @split.own(@whole.room, group),
-  }
+  part_of(@whole, @split, group)
+}
+
+// Whether no group could be level in fewer rounds than these.
+spec fn are_needed(needs: [Int], whole: Job, split: Split) -> Bool {
+  opaque
+
+  require can_split(whole, split.groups)
+  claim if result { needs.size == split.groups.size }
+
+  needs.size == split.groups.size
+    and every group, needed in needs { not part_of(whole, split, group).is_possible_by(needed - 1) }
 }
 
 proof fn group_is_valid(jobs: Jobs, group: Int) {

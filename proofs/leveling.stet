@@ -199,7 +199,7 @@ proof fn job_is_to_level(whole: Job, nodes: [Node], links: [Link]) {
   }
 }
 
-proof fn less_can_be_leveled(lighter: [Node], nodes: [Node], links: [Link]) {
+internal proof fn less_can_be_leveled(lighter: [Node], nodes: [Node], links: [Link]) {
   require can_be_leveled(nodes, links), lighter.size == nodes.size
   require every at, node in lighter {
     0 <= node.load <= nodes[at].load and node.capacity == nodes[at].capacity and node.reserve >= 0
