@@ -6,7 +6,7 @@ import ./basin { can_route, is_room }
 import ./groups { are_connected, stays_inside }
 import ./network { Link, are_valid_links, joins }
 import ./pipes { total_of }
-import ./regions { Region, can_be_absorbed, is_closed, sum_inside }
+import ./regions { Region, is_closed, sum_inside }
 import ./routing { Flow, Routing, is_routing, net_inflow, route }
 import ./shares { group_sum }
 import ./split { Split, group_is_within_total, link_groups, link_is_listed, node_groups, own_sum }

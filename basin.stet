@@ -8,7 +8,8 @@
 part proofs/basin
 
 import ./network { Link, are_valid_links }
-import ./pipes { Pipes, gain, inflow, is_conserved, lack_of, total_of }
+import ./pipes { Pipes, gain, inflow, lack_of, total_of }
+import ./pool { links_to_pool }
 import ./regions {
   Region, can_be_absorbed, drains_unless_blocked, holds_at_most_all, leaving, outflow,
   parts_surplus, region_is_conserved, spare_fits, sum_by_sign, sum_inside, total_is_conserved,
@@ -16,7 +17,6 @@ import ./regions {
 import ./slopes {
   Height, follows_slope, is_gentle, is_sealed, is_within, leads_down_from, most_slopes, reaches_all,
 }
-import ./pool { links_to_pool }
 
 pub type Basin {
   pub readonly pipes: Pipes,  // The pool comes after the nodes, and its links after theirs.

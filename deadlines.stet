@@ -5,9 +5,9 @@ part hopeless, proofs/deadlines
 import ./fewest { can_finish_by, earliest_deadline, plainly_needed }
 import ./job {
   Job, Plan, are_over_links, are_tidy, crossings, empty_rounds_do_nothing, fits_links, gained,
-  held_after, is_never_short, keeps_reserve, last_round_counts, padded, padding_does_nothing,
-  uses_links_once,
+  held_after, is_never_short, keeps_reserve, padded, padding_does_nothing, uses_links_once,
 }
+import ./leveling { can_be_leveled, less_can_be_leveled, plan }
 import ./network { Deadline, Link, Node, Problem, joins, latest_deadline }
 import ./reach { travel_rounds }
 import ./rounds {
@@ -15,11 +15,10 @@ import ./rounds {
   sent, units_from, units_in, uses_of,
 }
 import ./shares { group_sum }
-import ./unrolled { cheapest_rounds }
 import ./split {
   Split, group_is_within_total, link_groups, links_are_renumbered, node_groups, own_sum,
 }
-import ./leveling { can_be_leveled, less_can_be_leveled, plan }
+import ./unrolled { cheapest_rounds }
 
 // A whole network's job, which is split into one for each group.
 pub type Jobs {

@@ -1,6 +1,6 @@
 import random
-import ./leveling { fewest_rounds, plan_by }
 import ./helpers { Network, Outcome, carried_by }
+import ./leveling { fewest_rounds, plan_by }
 
 // Each link is its two ends and its limit. Capacities are 1 unless they're given.
 fn make_network(loads: [Int], links: [(Int, Int, Int)], capacities: [Int] = []) -> Network {

@@ -3,10 +3,10 @@
 import ./job { Job, Plan, border_is_slow, border_limit, held_after, loads_stay_in_range }
 import ./network { Deadline, Link, latest_deadline, too_many_rounds }
 import ./pipes { Pipes }
+import ./pool { links_to_pool }
 import ./reach { travel_rounds }
 import ./regions { sum_by_sign, sum_inside }
 import ./unrolled { late_units }
-import ./pool { links_to_pool }
 
 // Aiming usually saves a few trials, but could also creep up on the answer a round at a time.
 const most_aims = 5

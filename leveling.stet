@@ -17,7 +17,7 @@ import ./apart { route_apart }
 import ./basin { highest_absorb }
 import ./deadlines { Jobs, can_split, ends_highest }
 import ./groups { are_connected, find_groups }
-import ./job { Job, Plan, crossings, fits_links, gained, held_after }
+import ./job { Job, Plan, crossings, held_after }
 import ./network {
   are_valid_links, are_valid_nodes, check_links, check_nodes, is_first_link_problem,
   is_first_node_problem, latest_deadline,

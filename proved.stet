@@ -6,7 +6,7 @@ part proofs/crossings
 import ./job { Plan, crossings, held_after, never_overdrawn }
 import ./leveling {
   Link, Loads, Node, Transfer, can_be_leveled, is_level, is_rounded_by, plan, can_be_level_by,
-  keeps_reserves, kept_until, levels, ordinary_reserves, plan_by,
+  kept_until, levels, ordinary_reserves, plan_by,
 }
 import ./network { joins }
 import ./regions { one_move_loses_height, total_height }

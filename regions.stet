@@ -2,7 +2,7 @@
 // border, and how high its units are.
 
 import ./network { Link, are_valid_links }
-import ./pipes { Pipes, gain, inflow, is_conserved, lack_of, total_of }
+import ./pipes { Pipes, gain, is_conserved, lack_of, total_of }
 
 // Lets a claim speak of every set of nodes.
 pub spec data Region { is_inside: List<Bool> }

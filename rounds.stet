@@ -4,7 +4,7 @@ part proofs/rounds
 
 import ./job {
   are_over_links, are_tidy, crossings, fits_links, gained, held_after, is_never_short,
-  keeps_reserve, never_overdrawn, uses_links_once,
+  keeps_reserve, uses_links_once,
 }
 import ./network { Link, are_valid_links, joins }
 import ./regions { is_closed, one_move_loses_height, total_height }

@@ -1,5 +1,5 @@
-import ./routing { route }
 import ./helpers { described, link }
+import ./routing { route }
 
 fn rounds_between(links: [Link], loads: [Int], targets: [Int]) -> Rounds {
   surplus = List.filled_by(loads.size, node => loads[node] - targets[node])

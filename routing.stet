@@ -11,13 +11,13 @@
 part proofs/routing
 
 import ./basin { Basin, can_route, highest_absorb, less_absorbed, nodes_add_up, unabsorbed }
-import ./roughening { Forest, is_rough_copy }
 import ./network { Link, are_valid_links, joins }
-import ./pipes { Pipes, fits, gain, inflow, is_conserved, lack_of, total_of }
+import ./pipes { Pipes, fits, gain, inflow, lack_of, total_of }
 import ./regions {
   Region, can_be_absorbed, holds_at_most_all, leaving, outflow, region_is_conserved, spare_fits,
   sum_by_sign, sum_inside, total_is_conserved,
 }
+import ./roughening { Forest, is_rough_copy }
 import ./slopes {
   Height, add_slope, follows_slope, is_gentle, is_within, leads_down_from, most_slopes,
 }

@@ -4,7 +4,7 @@ part proofs/slopes
 
 import ./basin { Basin, region_adds_up }
 import ./network { Link, are_valid_links, joins }
-import ./regions { Region, can_be_absorbed, is_closed, leaving, outflow, sum_inside }
+import ./regions { Region, is_closed, leaving, outflow, sum_inside }
 
 // This is wide enough that no number of passes can overflow it.
 pub type Height = i128

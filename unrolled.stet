@@ -14,9 +14,8 @@ import ./freight { Delivery, Freight, are_within_limits }
 import ./guess { guess_heights }
 import ./job {
   Job, Plan, are_over_links, are_tidy, at_a, at_b, backward, crossings, ends_add_up, fits_links,
-  forward, gained, held_after, inflow_by_ends, is_never_short, keeps_reserve, last_round_counts,
-  loads_stay_in_range, padded, padding_does_nothing, round_by_links, sent_over,
-  tidying_does_nothing, uses_links_once,
+  forward, gained, held_after, inflow_by_ends, is_never_short, loads_stay_in_range, padded,
+  padding_does_nothing, round_by_links, sent_over, tidying_does_nothing, uses_links_once,
 }
 import ./network { Deadline, Link, latest_deadline }
 import ./pipes { inflow, total_of }

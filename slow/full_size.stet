@@ -1,6 +1,6 @@
 // Checks the limits on planning time that NOTES.md gives, on each shape that README.md names.
 // Nearly every share has a fraction, and the links have limits of many sizes.
-import leveling { Link, Node }
+import leveling { Link }
 import random
 import /test/long { Pattern, make_node }
 import /test/shapes { Shape }
