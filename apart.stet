@@ -55,11 +55,17 @@ fn join_routings(split: Split, routings: [Routing]) -> Routing {
     Flow { ..flow, from: split.whole_node(group, flow.from), to: split.whole_node(group, flow.to) }
   })
 
-  Routing {
-    flows,
-    heights: split.gather((group, node) => routings[group].heights[node]),
-    absorbed: split.gather((group, node) => routings[group].absorbed[node]),
-  }
+  heights = List.filled_by(split.groups.size, node => {
+    (group, place) = split.find_node(node)
+    routings[group].heights[place]
+  })
+
+  absorbed = List.filled_by(split.groups.size, node => {
+    (group, place) = split.find_node(node)
+    routings[group].absorbed[place]
+  })
+
+  Routing { flows, heights, absorbed }
 }
 
 // Whether each group is connected, and has enough for its deficits and room for the rest.

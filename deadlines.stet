@@ -87,7 +87,7 @@ pub fn Jobs.hurry(self, take rounds: Rounds, deadline: Deadline) -> Rounds fails
   var is_late = List.filled(@split.groups.size, false)
   proof nothing_levels_nothing(self, is_late, [])
   prove rounds.timed_nodes() == @among(is_late, 0)
-  while rounds.round_after(deadline) is some(overrun) {
+  while (copy rounds).round_after(deadline) is some(overrun) {
     invariant is_plan_for(rounds, @whole) and rounds.slope() == ordinary.slope()
     invariant every node, is_timed in rounds.timed_nodes() {
       is_timed == is_late[@split.groups[node]]

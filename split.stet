@@ -96,16 +96,18 @@ pub fn Split.whole_link(self, group: Size, link: Size) -> Size {
   @link_roster.members[group][link]
 }
 
-// Returns a link's group and its number there, if it's in one.
+// Returns a node's group, and its number there.
+pub fn Split.find_node(self, node: Size) -> (Size, Size) {
+  proved require node < @groups.size
+
+  (@groups[node], @node_roster.places[node])
+}
+
+// Does the same for a link, if it's in a group.
 pub fn Split.find_link(self, at: Size) -> (Size, Size)? {
   proved require at < @links.size
 
   (try group_of(@links[at], @groups), @link_roster.places[at])
-}
-
-// Lists an answer for each node of the whole network, by its group and its number there.
-pub fn Split.gather<T: Plain>(self, answer: pure fn(Size, Size) -> T) -> List<T> {
-  List.filled_by(@groups.size, node => answer(@groups[node], @node_roster.places[node]))
 }
 
 // Whether each group is named by a node, and no open link joins two of them.

@@ -14,6 +14,8 @@ test "a group gets its own nodes and open links, in the order that they had" {
 
 test "a group's numbers lead back to those of the whole network" {
   split = Split.new(links, groups)
-  expect split.gather((group, node) => split.whole_node(group, node)) == [0, 1, 2, 3, 4]
+  node = each(0..5)
+  (group, place) = split.find_node(node)
+  expect split.whole_node(group, place) == node
   expect split.whole_link(0, 0) == 2 and split.whole_link(1, 1) == 4
 }

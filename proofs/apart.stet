@@ -160,7 +160,7 @@ proof fn groups_make_a_whole(
 
   prove every at, link in split.links { runs_down(whole.flows[at], link, whole.heights) }
 
-  prove every node in 0..split.groups.size { is_settled(split, surplus, room, whole, node) } by {
+  prove every node in 0..split.groups.size { is_settled(surplus, room, whole, node) } by {
     node_is_settled(split, surplus, room, routings, whole, node)
   }
 }
@@ -174,7 +174,7 @@ spec fn runs_down(flow: Flow, link: Link, heights: [Int]) -> Bool {
     and (not link.is_open() or -1 <= heights[link.a] - heights[link.b] <= 1)
 }
 
-spec fn is_settled(split: Split, surplus: [Int], room: [Int], whole: Routing, node: Int) -> Bool {
+spec fn is_settled(surplus: [Int], room: [Int], whole: Routing, node: Int) -> Bool {
   whole.absorbed.get(node) is some(absorbed)
     and whole.heights.get(node) is some(height)
     and room.get(node) is some(most)
@@ -204,7 +204,7 @@ proof fn node_is_settled(
   require are_routed(split, surplus, room, routings),
     is_joined(split, routings, whole),
     0 <= node < split.groups.size
-  claim is_settled(split, surplus, room, whole, node)
+  claim is_settled(surplus, room, whole, node)
 
   group = split.groups[node]
   place = split.node_roster.places[node]
