@@ -17,7 +17,6 @@ fn Freight.start_from(self, edit heights: List<i128>) -> (List<Int>, List<Int>) 
   if heights.all(height => 0 <= height <= highest_start) {
     (flows, left) = @fill_links(heights)
     if fits_an_int(left) {
-      prove every amount in left { -lack_of(left) <= amount <= total_of(left) }
       surplus = left.map(amount => Int(amount))
       return (flows, surplus)
     }

@@ -95,7 +95,6 @@ pub fn all_rounds(nodes: [Node], links: [Link]) -> List<List<Transfer>> uses not
     decreases rounds.units_left()
     invariant rounds.links == links and rounds.targets == targets and rounds.is_ordinary()
     invariant rounds.loads == loads_after(nodes, done)
-    invariant every at, each in done { is_allowed(each, loads_after(nodes, done[..at]), links) }
     invariant rounds.reserves == kept and sends_above(kept, done, nodes)
     invariant rounds.loads.sum() == nodes.sum(node => node.load)
     invariant every count in 0..done.size {
@@ -110,6 +109,10 @@ pub fn all_rounds(nodes: [Node], links: [Link]) -> List<List<Transfer>> uses not
       }
     }
 
+    // Each round so far kept the rules, which is what `next` claims of one round.
+    invariant every at, each in done { is_allowed(each, loads_after(nodes, done[..at]), links) }
+
+    // None was empty, or used a link twice.
     invariant every earlier in done {
       earlier.size > 0 and every link in 0..links.size { uses_of(earlier, link) <= 1 }
     }
@@ -246,10 +249,8 @@ pub fn all_rounds_by(nodes: [Node], links: [Link], deadline: Int) -> List<List<T
     spec following = rounds.advanced()
     round = rounds.next() else break
     prove identical(rounds, following)
-    spec earlier_rounds = done
     prove loads_after(nodes, done + [round]) == moved(loads_after(nodes, done), round)
     done.push(round)
-    prove every count in 0..done.size { done[..count] == earlier_rounds[..count] }
   }
 
   proof rounds_level(Plan { rounds: done }, nodes, links)

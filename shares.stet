@@ -58,9 +58,7 @@ pub fn find_shares(nodes: [Node], groups: [Size]) -> List<Share> fails Problem {
     if node.load > 0 and totals[groups[at]].capacity == 0 { fail :no_capacity(at) }
   }
 
-  prove every at, node in nodes { node.capacity <= totals[groups[at]].capacity } by {
-    member_is_within_group(nodes, groups, at)
-  }
+  prove every at, node in nodes { node.capacity <= totals[groups[at]].capacity }
 
   shares = List.filled_by(nodes.size, at => share_of(nodes[at].capacity, totals[groups[at]]))
   prove every group in 0..nodes.size {

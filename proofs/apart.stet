@@ -149,7 +149,6 @@ proof fn groups_make_a_whole(
     group_sum(whole.absorbed, split.groups, group) == group_sum(surplus, split.groups, group)
   } by {
     own_sum(split, whole.absorbed, group)
-    prove is_routed(split, surplus, room, group, routings[group])
     prove every place, node in split.node_roster.members[group] {
       node_groups(split.groups)[node] == group
         and routings[group].absorbed[place] == whole.absorbed[node]

@@ -36,7 +36,6 @@ proof fn group_is_valid(jobs: Jobs, group: Int) {
   claim jobs.own_job(group).is_for_group()
 
   own_sum(jobs.split, jobs.whole.loads, group)
-  own_sum(jobs.split, jobs.whole.least, group)
   group_is_within_total(jobs.whole.loads, jobs.split.groups, group)
   links_are_renumbered(jobs.split, group)
 }

@@ -111,9 +111,6 @@ pub proof fn empty_rounds_do_nothing(rounds: [List<Transfer>], node: Int, load: 
   if rounds.last() is some(last) {
     earlier = rounds[..rounds.size - 1]
     empty_rounds_do_nothing(earlier, node, load)
-    if last.size > 0 {
-      prove busy == earlier.filter(round => round.size > 0) + [last]
-    }
   }
 }
 

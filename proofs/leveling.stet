@@ -126,7 +126,6 @@ proof fn groups_have_enough(
   } by {
     if ordinary_targets(nodes, links) is some(ordinary) {
       targets = ordinary.loads
-      prove ordinary_reserves(nodes, links) == kept_until(targets, nodes)
       prove every at, amount in least { amount <= targets[at] }
       prove group_sum(least, node_groups, group) <= group_sum(targets, node_groups, group)
       if node_groups.find(group) is some(node) {

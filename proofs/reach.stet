@@ -62,29 +62,10 @@ proof fn gap_takes_time(job: Job, gaps: [Int], nearest: [Size], distances: [Int]
     climbing_takes_time(plan.rounds, job.links, job.loads, hill)
     ends = held_after(job.loads, plan.rounds)
     prove every node, load in ends { load >= 0 }
-
-    counts_each(job.loads, above(hill, 0), short)
   }
 }
 
 spec fn above(heights: [Int], level: Int) -> [Bool] { heights.map(height => height > level) }
-
-proof fn counts_each(loads: [Int], is_inside: [Bool], member: Int) {
-  require is_inside.size == loads.size,
-    is_inside.get(member) == true,
-    every load in loads { load >= 0 }
-  claim loads[member] <= sum_inside(loads, is_inside)
-  claim if (every node, load in loads { node == member or load == 0 or not is_inside[node] }) {
-    sum_inside(loads, is_inside) == loads[member]
-  }
-
-  sum_differs_at(
-    range_list(0, loads.size),
-    member,
-    i => if is_inside[i] and i != member { loads[i] } else { 0 },
-    i => if is_inside[i] { loads[i] } else { 0 },
-  )
-}
 
 // Only units that began above the foot of a hill can be higher than there have been rounds.
 proof fn climbing_takes_time(
@@ -103,11 +84,6 @@ proof fn climbing_takes_time(
   if rounds.last() is some(last) {
     earlier = rounds[..rounds.size - 1]
     (before, after) = (held_after(loads, earlier), held_after(loads, rounds))
-    prove every node, load in loads {
-      is_never_short(earlier, node, load)
-        and sent(last, node) <= before[node]
-        and after[node] == before[node] - sent(last, node) + received(last, node)
-    }
 
     climbing_takes_time(earlier, links, loads, heights)
     (outer, inner) = (above(heights, earlier.size), above(heights, rounds.size))

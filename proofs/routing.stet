@@ -107,7 +107,6 @@ proof fn rough_copies_can_route(
   claim can_route(links, rough_surplus, rough_room)
 
   room_is_all_surplus(room)
-  unfold can_be_absorbed(surplus, room, links)
 }
 
 // With no surplus left, there can be no deficit either.

@@ -14,11 +14,6 @@ proof fn fractions_are_room(shares: [Share], groups: [Size], group: Int) {
     == group_sum(shares.map(share => share.room()), groups, group)
 }
 
-proof fn member_is_within_group(nodes: [Node], groups: [Size], at: Int) {
-  require are_valid_nodes(nodes), groups.size == nodes.size, 0 <= at < nodes.size
-  claim nodes[at].capacity <= group_capacity(nodes, groups, groups[at])
-}
-
 proof fn group_is_within_network(nodes: [Node], groups: [Size], group: Int, count: Int) {
   require are_valid_nodes(nodes), groups.size == nodes.size, 0 <= count <= nodes.size
   claim range_list(0, count).sum(i => if groups[i] == group { nodes[i].load } else { 0 })

@@ -297,9 +297,6 @@ proof fn unreached_are_level(heights: [Int], costs: [Height?], basin: Basin, sig
   is_inside = unreached.is_inside
   prove is_closed(is_inside, basin.links)
   prove 0 <= sum_inside(basin.supply, is_inside) <= sum_inside(basin.room, is_inside)
-  prove every at, link in basin.links {
-    basin.pipes.links[at] == link and leaving(link, basin.flows()[at], is_inside) == 0
-  }
 
   prove outflow(basin.links, basin.flows(), is_inside) == 0
   region_adds_up(basin, is_inside)
